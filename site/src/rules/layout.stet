@@ -1,0 +1,88 @@
+// Where every wafer is, with no clock. The real run and the look-ahead's imagined ones are both
+// made of layouts, so neither can put two wafers in a chamber.
+import ./tool { Place, Tool }
+
+// `stages` counts the moves that each wafer has made along its route.
+pub type Layout { pub readonly routes: Frozen<List<List<Place>>>, pub readonly stages: List<Size> }
+  claim @stages.size == @routes.size
+  claim every wafer in 0..@stages.size { @stages[wafer] <= @routes[wafer].size }
+  // A chamber never holds two wafers.
+  claim every a in 0..@stages.size {
+    every b in 0..@stages.size {
+      if a != b and place_at(@routes[a], @stages[a]) is :chamber(_) {
+        place_at(@routes[a], @stages[a]) != place_at(@routes[b], @stages[b])
+      }
+    }
+  }
+
+fn place_at(route: [Place], stage: Size) -> Place {
+  if stage == 0 { :load_port } else { route[stage - 1] }
+}
+
+// Every wafer starts in the load port.
+pub fn Layout.new(tool: Tool) -> Layout {
+  claim result.stages.size == tool.lot.size
+  claim every wafer in 0..tool.lot.size {
+    result.stages[wafer] == 0 and result.routes[wafer] == tool.recipe_of(wafer).route()
+  }
+
+  routes = tool.lot.map(recipe => tool.recipes[recipe].route())
+  Layout { routes: Frozen.of(routes), stages: List.filled(tool.lot.size, Size(0)) }
+}
+
+pub fn Layout.wafer_count(self) -> Size { @stages.size }
+
+pub fn Layout.place(self, wafer: Size) -> Place { place_at(@routes[wafer], @stages[wafer]) }
+
+// This is none once the wafer has finished.
+pub fn Layout.next_place(self, wafer: Size) -> Place? { @routes[wafer].get(@stages[wafer]) }
+
+pub fn Layout.road_ahead(self, wafer: Size) -> [Place] { @routes[wafer][@stages[wafer]..] }
+
+pub fn Layout.is_inside(self, wafer: Size) -> Bool {
+  wafer < @wafer_count() and @place(wafer) is :chamber(_)
+}
+
+pub fn Layout.wafers_inside(self) -> List<Size> {
+  var inside = List<Size>()
+  for wafer in 0..@wafer_count() {
+    if @is_inside(wafer) { inside.push(wafer) }
+  }
+
+  inside
+}
+
+// The wafer that fills a place. A port has room for the whole lot, so none fills that.
+pub fn Layout.occupant(self, place: Place) -> Size? {
+  claim if result is some(wafer) { @is_inside(wafer) and @place(wafer) == place }
+  claim every wafer in 0..@wafer_count() {
+    if @is_inside(wafer) and @place(wafer) == place { result == some(wafer) }
+  }
+
+  if place is not :chamber(_) { return none }
+  for wafer in 0..@wafer_count() {
+    if @place(wafer) == place { return wafer }
+  }
+
+  none
+}
+
+// The wafer that's in the chamber which this one needs next.
+pub fn Layout.blocker(self, wafer: Size) -> Size? { @occupant(try @next_place(wafer)) }
+
+pub fn Layout.can_move(self, wafer: Size) -> Bool {
+  wafer < @wafer_count() and @next_place(wafer) is not none and @blocker(wafer) is none
+}
+
+// The layout once a wafer has been carried to the next place on its route.
+pub fn Layout.after(self, wafer: Size) -> Layout {
+  require @can_move(wafer)
+  claim result.routes == @routes
+  claim every other in 0..@wafer_count() {
+    result.stages[other] == @stages[other] + if other == wafer { 1 } else { 0 }
+  }
+
+  var stages = @stages
+  stages[wafer] += 1
+  Layout { routes: @routes, stages }
+}

@@ -1,0 +1,43 @@
+// What an engineer describes: the chambers, the recipes and the lot of wafers to run.
+
+// The look-ahead tries every order, so these limits are what keeps it quick.
+pub const max_chambers = 6
+pub const max_recipes = 4
+pub const max_steps = 8
+
+// A standard carrier has 25 slots.
+pub const max_wafers = 25
+pub const max_seconds = 3600
+
+pub type Seconds = Int where 1 <= it <= max_seconds
+pub type Place = load_port | chamber(Size) | unload_port
+
+pub data Step { chamber: Size, seconds: Seconds }
+pub data Recipe { name: Text, steps: List<Step> } where 1 <= steps.size <= max_steps
+
+// Chambers, recipes and wafers are all known by their positions. `lot` has each wafer's recipe, in
+// the order that the wafers leave the load port.
+pub data Tool {
+  name: Text,
+  chambers: List<Text>,
+  recipes: List<Recipe>,
+  lot: List<Size>,
+  transfer_seconds: Seconds,
+}
+  where 1 <= chambers.size <= max_chambers
+    and 1 <= recipes.size <= max_recipes
+    and 1 <= lot.size <= max_wafers
+    and lot.all(recipe => recipe < recipes.size)
+    and recipes.all(recipe => recipe.steps.all(step => step.chamber < chambers.size))
+
+pub fn Tool.recipe_of(self, wafer: Size) -> read Recipe { @recipes[@lot[wafer]] }
+
+// The places that a wafer has to be carried to: each step's chamber, and then the unload port.
+pub fn Recipe.route(self) -> List<Place> {
+  claim result.size == @steps.size + 1 and result[@steps.size] == :unload_port
+  claim every at in 0..@steps.size { result[at] == :chamber(@steps[at].chamber) }
+
+  var route = @steps.map(step => Place.chamber(step.chamber))
+  route.push(:unload_port)
+  route
+}
