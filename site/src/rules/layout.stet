@@ -43,6 +43,16 @@ pub fn Layout.is_inside(self, wafer: Size) -> Bool {
   wafer < @wafer_count() and @place(wafer) is :chamber(_)
 }
 
+pub fn Layout.is_empty(self) -> Bool {
+  claim result == every wafer in 0..@wafer_count() { not @is_inside(wafer) }
+
+  for wafer in 0..@wafer_count() {
+    if @is_inside(wafer) { return false }
+  }
+
+  true
+}
+
 pub fn Layout.wafers_inside(self) -> List<Size> {
   var inside = List<Size>()
   for wafer in 0..@wafer_count() {
@@ -82,7 +92,7 @@ pub fn Layout.after(self, wafer: Size) -> Layout {
     result.stages[other] == @stages[other] + if other == wafer { 1 } else { 0 }
   }
 
-  var stages = @stages
+  var stages = copy @stages
   stages[wafer] += 1
   Layout { routes: @routes, stages }
 }
