@@ -9,7 +9,8 @@ pub spec fn is_circle(layout: Layout, wafers: [Size]) -> Bool {
 }
 
 spec fn waits_for(layout: Layout, wafer: Size, other: Size) -> Bool {
-  layout.is_inside(wafer)
+  wafer != other
+    and layout.is_inside(wafer)
     and layout.is_inside(other)
     and layout.next_place(wafer) == some(layout.place(other))
 }

@@ -77,8 +77,12 @@ pub fn Layout.occupant(self, place: Place) -> Size? {
   none
 }
 
-// The wafer that's in the chamber which this one needs next.
-pub fn Layout.blocker(self, wafer: Size) -> Size? { @occupant(try @next_place(wafer)) }
+// The other wafer that's in the chamber which this one needs next. If a recipe has the same chamber
+// twice running, the arm lifts the wafer out and puts it back, so nothing is in its way.
+pub fn Layout.blocker(self, wafer: Size) -> Size? {
+  occupant = try @occupant(try @next_place(wafer))
+  if occupant == wafer { none } else { occupant }
+}
 
 pub fn Layout.can_move(self, wafer: Size) -> Bool {
   wafer < @wafer_count() and @next_place(wafer) is not none and @blocker(wafer) is none

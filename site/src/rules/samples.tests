@@ -22,3 +22,13 @@ pub fn layout_of(routes: [Str], moved: [Size]) -> Layout {
   for wafer in moved { layout = layout.after(wafer) }
   layout
 }
+
+// Generated tests have only four chambers, so that the wafers often get in each other's way.
+pub type Letter = u8 where 'A' <= it <= 'D'
+pub type Route = List<Letter> where 1 <= it.size <= 5
+pub type Routes = [Route; 4]
+
+pub fn generated_tool(routes: Routes) -> Tool {
+  names = routes.map(route => route.map(letter => "{Char(letter)}").join(""))
+  tool_of(names.map(name => name[..]))
+}
