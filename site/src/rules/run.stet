@@ -1,0 +1,117 @@
+// A run is the list of the arm's moves, with their times. The page's rules are claims on this type,
+// so they hold whatever makes the moves.
+import ./circle { finishing_order_rules_out_circle, is_circle }
+import ./finishing { finishes }
+import ./layout { Layout }
+import ./tool { Place, Tool }
+
+// `cleared` holds the finishing order that the look-ahead found.
+pub type Permit = cleared(order: List<Size>) | forced
+
+// The times are seconds from the start of the run. The arm begins at `start` and sets the wafer
+// down at `arrival`, and the chamber has finished with it at `done`.
+pub data Move {
+  wafer: Size,
+  from: Place,
+  to: Place,
+  start: Int,
+  arrival: Int,
+  done: Int,
+  permit: Permit,
+  is_by_hand: Bool,
+}
+
+// A turn is a position in the run: `layouts[turn]` is how things stand before `moves[turn]`.
+pub type Run {
+  pub readonly tool: Tool,
+  pub readonly moves: List<Move>,
+  pub readonly layouts: List<Layout>,
+}
+  claim @layouts.size == @moves.size + 1 and @layouts[0] == Layout(@tool)
+  claim every turn in 0..@moves.size { leads_to(@layouts[turn], @moves[turn], @layouts[turn + 1]) }
+  // An unforced move is allowed only when a finishing order has been found.
+  claim every turn in 0..@moves.size {
+    if @moves[turn].permit is :cleared(order) { finishes(@layouts[turn + 1], order) }
+  }
+  claim every later in 0..@moves.size {
+    every earlier in 0..later {
+      leaves_time(@moves[earlier], @moves[later].wafer, @moves[later].start)
+    }
+  }
+
+spec fn leads_to(before: Layout, move: Move, after: Layout) -> Bool {
+  before.can_move(move.wafer)
+    and move.from == before.place(move.wafer)
+    and some(move.to) == before.next_place(move.wafer)
+    and after == before.after(move.wafer)
+}
+
+// The arm carries one wafer at a time, and never takes one that's still being processed.
+spec fn leaves_time(earlier: Move, wafer: Size, start: Int) -> Bool {
+  earlier.arrival <= start and (earlier.wafer != wafer or earlier.done <= start)
+}
+
+pub fn Run.new(tool: Tool) -> Run { Run { tool, moves: [], layouts: [Layout(tool)] } }
+
+pub fn Run.last_layout(self) -> read Layout { @layouts[@moves.size] }
+
+// The soonest that the arm could go for a wafer, at this turn.
+pub fn Run.earliest_start(self, turn: Size, wafer: Size) -> Int {
+  require turn <= @moves.size
+  claim every earlier in 0..turn { leaves_time(@moves[earlier], wafer, result) }
+
+  var start = 0
+  for move in @moves[..turn] {
+    start = max(start, move.arrival)
+    if move.wafer == wafer { start = max(start, move.done) }
+  }
+
+  start
+}
+
+pub fn Run.add_move(edit self, wafer: Size, take permit: Permit, is_by_hand: Bool = false) {
+  require @last_layout().can_move(wafer)
+  proved require if permit is :cleared(order) { finishes(@last_layout().after(wafer), order) }
+
+  layout = @last_layout()
+  (from, next) = (layout.place(wafer), layout.after(wafer))
+  to = layout.next_place(wafer) else panic("a wafer that can move has somewhere to go")
+  start = @earliest_start(@moves.size, wafer)
+  arrival = start + @tool.transfer_seconds
+
+  // There's no step, and so nothing to wait for, at the unload port.
+  done = arrival + (@tool.recipe_of(wafer).steps.get(layout.stages[wafer])?.seconds else 0)
+  @moves.push(Move { wafer, from, to, start, arrival, done, permit, is_by_hand })
+  @layouts.push(next)
+}
+
+pub fn Run.rewind(edit self, turn: Size) {
+  require turn <= @moves.size
+  claim @moves == (old @moves)[..turn]
+
+  @moves.truncate(turn)
+  @layouts.truncate(turn + 1)
+}
+
+// At every turn, the places that a wafer has been carried to are the start of its recipe's route.
+pub proof fn recipe_is_followed(run: Run, wafer: Size, turn: Size) {
+  require wafer < run.tool.lot.size and turn <= run.moves.size
+
+  spec route = run.tool.recipe_of(wafer).route()
+  spec layout = run.layouts[turn]
+  spec visited = run.moves[..turn].filter(move => move.wafer == wafer).map(move => move.to)
+  claim layout.wafer_count() == run.tool.lot.size and layout.routes[wafer] == route
+  claim visited == route[..layout.stages[wafer]]
+
+  if turn > 0 { recipe_is_followed(run, wafer, turn - 1) }
+}
+
+// Only a forced move can leave the tool in deadlock.
+pub proof fn unforced_move_never_deadlocks(run: Run, turn: Size, wafers: [Size]) {
+  require turn < run.moves.size and run.moves[turn].permit != :forced
+  claim not is_circle(run.layouts[turn + 1], wafers)
+
+  if run.moves[turn].permit is :cleared(order) {
+    finishing_order_rules_out_circle(run.layouts[turn + 1], wafers, order)
+  }
+}

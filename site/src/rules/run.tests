@@ -1,0 +1,19 @@
+import ./samples { tool_of }
+
+fn run_of(routes: [Str], moved: [Size]) -> Run {
+  var run = Run(tool_of(routes))
+  for wafer in moved { run.add_move(wafer, :forced) }
+  run
+}
+
+test "a move waits for the arm and for its wafer, and no longer" {
+  run = run_of(["AB", "C"], [0, 1, 0, 1, 0])
+  expect run.moves.map(move => (move.start, move.arrival, move.done))
+    == [(0, 2, 12), (2, 4, 14), (12, 14, 24), (14, 16, 16), (24, 26, 26)]
+}
+
+test "rewinding forgets the later moves" {
+  var run = run_of(["AB", "C"], [0, 1, 0, 1])
+  run.rewind(1)
+  expect run == run_of(["AB", "C"], [0])
+}
