@@ -1,0 +1,103 @@
+// Decides the arm's next move: the soonest one that the look-ahead allows.
+import ./circle { find_circles }
+import ./layout { Layout }
+import ./run { Run }
+import ./tool { Place, Tool }
+import ./trial { look_ahead }
+
+pub type Verdict = allowed(order: List<Size>) | refused | occupied(occupant: Size)
+
+// A move that some wafer wants at a turn. `start` is the soonest that it could begin.
+pub data Candidate { key wafer: Size, from: Place, to: Place, start: Int, verdict: Verdict }
+
+// Every move that's wanted at this turn, in the order that the robot considers them.
+pub fn candidates(run: Run, turn: Size) -> List<Candidate> {
+  layout = run.layouts[turn]
+  queue(run, turn).map(wafer => Candidate {
+    wafer,
+    from: layout.place(wafer),
+    to: layout.next_place(wafer) else panic("a finished wafer was queued"),
+    start: run.earliest_start(turn, wafer),
+    verdict: judge(layout, wafer),
+  })
+}
+
+// The wafers inside, and the next one in the load port. A tie goes to the one that's earlier in the
+// lot, so that the tool is drained before it's fed.
+fn queue(run: Run, turn: Size) -> List<Size> {
+  layout = run.layouts[turn]
+  var wafers = layout.wafers_inside()
+  if layout.stages.find(0) is some(next_to_load) { wafers.push(next_to_load) }
+  wafers.sorted_by(wafer => (run.earliest_start(turn, wafer), wafer))
+}
+
+fn judge(layout: Layout, wafer: Size) -> Verdict {
+  if layout.blocker(wafer) is some(occupant) { return :occupied(occupant) }
+  if look_ahead(layout, wafer).order is some(order) { :allowed(order) } else { :refused }
+}
+
+// The run that the robot makes when it's left alone.
+pub fn plan(tool: Tool) -> Run {
+  claim every move in result.moves { move.permit != :forced }
+
+  var run = Run(tool)
+  carry_on(edit run)
+  run
+}
+
+// Puts an engineer's move in place of the one at this turn, and plans the rest afresh. The move is
+// forced if the look-ahead refuses it.
+pub fn overrule(edit run: Run, turn: Size, wafer: Size) {
+  run.rewind(turn)
+  if not add_if_allowed(edit run, wafer, is_by_hand: true) {
+    // allow(slow-guard): Not even a forced move may enter a full chamber, and a lot is small.
+    run.add_move(wafer, :forced, is_by_hand: true)
+  }
+
+  carry_on(edit run)
+}
+
+// Once every move is refused, forces the soonest one at each turn until a circle has closed.
+pub fn keep_forcing(edit run: Run) {
+  while find_circles(run.last_layout()).is_empty() {
+    wafer = queue(run, run.moves.size).first_where(it => run.last_layout().can_move(it)) else return
+    run.add_move(wafer, :forced, is_by_hand: true)
+  }
+}
+
+// Adds moves until the lot has finished or none is allowed.
+fn carry_on(edit run: Run) {
+  claim adds_only_cleared(old run, run)
+
+  while add_soonest_allowed(edit run) {}
+}
+
+fn add_soonest_allowed(edit run: Run) -> Bool {
+  claim adds_only_cleared(old run, run)
+
+  for wafer in queue(run, run.moves.size) {
+    if add_if_allowed(edit run, wafer) { return true }
+  }
+
+  false
+}
+
+fn add_if_allowed(edit run: Run, wafer: Size, is_by_hand: Bool = false) -> Bool {
+  claim adds_only_cleared(old run, run)
+
+  if not run.last_layout().can_move(wafer) { return false }
+  order = look_ahead(run.last_layout(), wafer).order else return false
+  run.add_move(wafer, :cleared(order), is_by_hand)
+  true
+}
+
+// The robot never forces a move, nor changes one that has been made.
+spec fn adds_only_cleared(before: Run, after: Run) -> Bool {
+  before.moves.size <= after.moves.size and every turn in 0..after.moves.size {
+    if turn < before.moves.size {
+      after.moves[turn] == before.moves[turn]
+    } else {
+      after.moves[turn].permit != :forced
+    }
+  }
+}
