@@ -1,0 +1,17 @@
+.stage { display: block; width: 100%; max-height: max(24rem, 100dvh - 16.5rem); margin: auto }
+
+.hub { fill: #141f31; stroke: var(--steel); stroke-width: 3; stroke-linejoin: round }
+.gate { fill: var(--steel) }
+.housing { fill: #0c1422; stroke: var(--steel); stroke-width: 6 }
+
+.name { fill: #eef3fb; font-size: 20px; font-weight: 650 }
+.activity { fill: #93a3bd; font-size: 16px; font-variant-numeric: tabular-nums }
+
+.wafer circle { fill: var(--recipe); stroke: #fffa; stroke-width: 1.5 }
+.wafer .dies { stroke: #fff5; stroke-width: 1.2 }
+.wafer text { fill: var(--on-recipe); font-size: 24px; font-weight: 750; text-anchor: middle }
+
+@media (width < 40rem) {
+  .name { font-size: 25px }
+  .activity { font-size: 19px }
+}
