@@ -37,6 +37,34 @@ h2 { font-size: 1.1rem }
 .console > header { padding: 0.9rem 1.1rem 0.25rem }
 .readout { color: #b5c2d8; font-variant-numeric: tabular-nums }
 
+.panel {
+  display: flex;
+  flex-direction: column;
+  gap: 0.75rem;
+  padding: 0.9rem 1.1rem 1.1rem;
+  border: 1px solid var(--border);
+  border-radius: 0.9rem;
+  background: var(--card);
+}
+
+.wafer-chip {
+  display: inline-grid;
+  flex: none;
+  place-items: center;
+  width: 2.7em;
+  height: 2.7em;
+  border-radius: 50%;
+  background: var(--recipe);
+  color: var(--on-recipe);
+  font-size: 0.75rem;
+  font-weight: 700;
+}
+
+/* Beside the picture, the look-ahead takes the picture's height and scrolls. */
+@media (width >= 64rem) {
+  .side { contain: size; overflow-y: auto }
+}
+
 @media (width < 64rem) {
   main { padding: 1rem 0.75rem 2rem }
   .bench { grid-template-columns: minmax(0, 1fr) }

@@ -1,4 +1,5 @@
 import ./session
+import ./views/decision { Decision }
 import ./views/stage { Stage }
 import ./views/transport { Transport }
 import ./words
@@ -13,6 +14,7 @@ view Page() {
     </header>
     <div class="bench">
       <ToolPanel/>
+      <aside class="panel side" aria-label="The look-ahead" tabindex="-1"><Decision/></aside>
     </div>
   </main>
 }

@@ -12,3 +12,23 @@ pub fn place_name(tool: Tool, place: Place) -> Text {
 }
 
 pub fn seconds(count: Int) -> Text { "{count.with_commas()} s" }
+
+pub fn transfer(tool: Tool, from: Place, to: Place) -> Text {
+  "{place_name(tool, from)} → {place_name(tool, to)}"
+}
+
+// The wafers in the order that they'd leave, which each does at its last move.
+pub fn leavers(order: [Size]) -> Text {
+  var names = List<Text>()
+  for turn, wafer in order {
+    if not order[turn + 1..].has(wafer) { names.push(wafer_name(wafer)) }
+  }
+
+  names.join(", ")
+}
+
+pub fn finishing_order(order: [Size]) -> Text {
+  if order.is_empty() { "No wafer is left inside." } else { "Finishing order: {leavers(order)}." }
+}
+
+expect finishing_order([0, 2, 2, 0, 1]) == "Finishing order: W3, W1, W2."

@@ -22,6 +22,14 @@ pub fn polar(angle: F64, radius: F64) -> Point {
 
 pub fn Point.text(self) -> Text { "{@x.to_fixed(1)},{@y.to_fixed(1)}" }
 
+pub fn Point.distance_to(self, other: Point) -> F64 { (other.x - @x).hypot(other.y - @y) }
+
+pub fn Point.toward(self, other: Point, share: F64) -> Point {
+  Point { x: mix(@x, other.x, share), y: mix(@y, other.y, share) }
+}
+
+pub fn mix(from: F64, to: F64, share: F64) -> F64 { from + (to - from) * share }
+
 // The hub has a side for each chamber, and one for each port.
 fn side_angle(tool: Tool) -> F64 { 360.0 / F64(tool.chambers.size + 2) }
 

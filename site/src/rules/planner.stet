@@ -22,6 +22,10 @@ pub fn candidates(run: Run, turn: Size) -> List<Candidate> {
   })
 }
 
+pub fn refused_at(run: Run, turn: Size) -> List<Size> {
+  queue(run, turn).filter(wafer => judge(run.layouts[turn], wafer) == :refused)
+}
+
 // The wafers inside, and the next one in the load port. A tie goes to the one that's earlier in the
 // lot, so that the tool is drained before it's fed.
 fn queue(run: Run, turn: Size) -> List<Size> {

@@ -11,6 +11,13 @@
 .wafer .dies { stroke: #fff5; stroke-width: 1.2 }
 .wafer text { fill: var(--on-recipe); font-size: 24px; font-weight: 750; text-anchor: middle }
 
+.arrow.allowed { color: var(--allowed) }
+.arrow.refused { color: var(--refused) }
+.shaft { fill: none; stroke: currentColor; stroke-width: 5; stroke-linecap: round }
+.refused .shaft { stroke-dasharray: 3 10 }
+.head, .cross circle { fill: currentColor }
+.cross path { stroke: #0b1220; stroke-width: 3; stroke-linecap: round }
+
 @media (width < 40rem) {
   .name { font-size: 25px }
   .activity { font-size: 19px }

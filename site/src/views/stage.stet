@@ -1,4 +1,5 @@
 // The tool, seen from above.
+import ../picture/arrows { Arrow, arrow_for }
 import ../picture/geometry { Spot, station_radius, wafer_radius }
 import ../rules/tool { Place }
 import ../session
@@ -13,10 +14,43 @@ pub view Stage() {
     <Port place={:load_port}/>
     <Port place={:unload_port}/>
     for chamber in 0..session.tool.chambers.size { <Chamber chamber={chamber}/> }
+    for arrow in real_arrows() { <ArrowMark arrow={arrow}/> }
     for wafer in 0..session.tool.lot.size {
       <Wafer wafer={wafer} spot={geometry.spot_of(session.tool, session.layout, wafer)}/>
     }
   </svg>
+}
+
+fn real_arrows() -> List<Arrow> {
+  var shown =
+    session.refusals[session.turn].map(wafer => arrow_for(session.layout, wafer, :refused))
+  if session.next_move is some(move) and move.permit != :forced {
+    shown.push(arrow_for(session.layout, move.wafer, :allowed))
+  }
+
+  shown
+}
+
+view ArrowMark(arrow: Arrow) {
+  curve = arrow.curve(session.tool)
+
+  <g class="arrow {arrow.meaning.name}">
+    <title>
+      "{wafer_name(arrow.wafer)} {arrow.meaning.name}: {words.transfer(session.tool, arrow.from, arrow.to)}"
+    </title>
+    <path class="shaft" d={curve.path}/>
+    <path
+      class="head"
+      d="M-3-10 16 0-3 10z"
+      transform="translate({curve.tip.text()}) rotate({curve.heading})"
+    />
+    if arrow.meaning == :refused {
+      <g class="cross" transform="translate({curve.middle.text()})">
+        <circle r="13"/>
+        <path d="M-5-5 5 5M5-5-5 5"/>
+      </g>
+    }
+  </g>
 }
 
 view Port(place: Place) {

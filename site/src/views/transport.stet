@@ -18,6 +18,9 @@ pub view Transport() {
     <button disabled={session.is_at_end} on.click={session.go_to(session.turn + 1)}>
       "Step"<Icon name={icons.chevron_right}/>
     </button>
+    <button disabled={session.next_refusal is none} on.click={session.go_to_next_refusal()}>
+      "Next refusal"<Icon name={icons.chevrons_right}/>
+    </button>
     <input
       type="range"
       aria-label="Moves made"

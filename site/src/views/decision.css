@@ -1,0 +1,24 @@
+.candidates { display: grid; gap: 0.5rem; margin: 0; padding: 0; list-style: none }
+
+.candidate {
+  display: grid;
+  grid-template-columns: auto minmax(0, 1fr);
+  gap: 0.3rem 0.7rem;
+  margin: 0;
+  padding: 0.65rem 0.75rem;
+  border: 1px solid var(--border);
+  border-radius: 0.6rem;
+}
+
+.candidate > :global(:not(.wafer-chip)) { grid-column: 2 }
+.candidate > :global(.wafer-chip) { grid-row: 1 / 3 }
+.candidate .row { --gap: 0.5rem }
+.candidate h3 { font-size: 0.95rem }
+
+.next { --tone: var(--allowed) }
+.refused { --tone: var(--refused) }
+
+.next, .refused {
+  border-color: color-mix(in srgb, var(--tone) 55%, transparent);
+  background: color-mix(in srgb, var(--tone) 6%, transparent);
+}
