@@ -24,7 +24,7 @@ view ToolPanel() {
     <header class="row">
       <h2>{session.tool.name}</h2>
       <p class="readout end">
-        "{session.turn} of {session.run.moves.size} moves made · {words.seconds(session.clock)}"
+        "{session.turn} of {session.run.moves.size} moves made · {words.seconds(session.seconds)}"
       </p>
     </header>
     <Stage/>

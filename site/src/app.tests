@@ -1,4 +1,4 @@
-import test_tabs { css, open_tab }
+import test_tabs { css, open_tab, wait }
 
 with test_tabs
 
@@ -6,6 +6,7 @@ test "the run can be stepped both ways, and scrubbed" {
   tab = open_tab("/")
   tab.type("Moves made", "0")
   tab.click("Step")
+  wait(3s)
   expect tab.texts(css(".readout")) == ["1 of 33 moves made · 5 s"]
   tab.type("Moves made", "4")
   tab.click("Back")
@@ -41,4 +42,57 @@ test "Next refusal goes from one to another until there are no more" {
     tab.click("Next refusal")
     expect tab.texts(css(".candidate .badge")).has("Refused")
   }
+}
+
+test "the picture says what each chamber is doing, and has an arrow for each verdict" {
+  tab = open_tab("/")
+  expect tab.texts(css(".activity")) == [
+    "3 to go", "0 finished", "20 s left", "35 s left", "empty", "blocked 0 s",
+    "empty",
+  ]
+  expect tab.count(css(".arrow")) == 2
+  tab.click("Step")
+  wait(4s)
+  expect tab.texts(css(".activity"))
+    == ["3 to go", "0 finished", "blocked 20 s", "empty", "20 s left", "blocked 40 s", "empty"]
+}
+
+test "playing runs to the end of the lot" {
+  tab = open_tab("/")
+  tab.set_frame_rate(10)
+  tab.click("6×")
+  tab.click("Play")
+  wait(30s)
+  expect tab.is_visible("The lot is finished")
+    and tab.is_disabled("Play")
+    and tab.is_disabled("Step")
+  expect tab.texts(css(".activity"))[..2] == ["0 to go", "6 finished"]
+}
+
+test "a pause holds the clock partway through a move, and Back returns to its start" {
+  tab = open_tab("/")
+  tab.click("Play")
+  wait(600ms)
+  tab.click("Pause")
+  paused = tab.texts(css(".readout"))
+  wait(10s)
+  expect tab.texts(css(".readout")) == paused and paused != ["4 of 33 moves made · 35 s"]
+  tab.click("Back")
+  expect tab.texts(css(".readout")) == ["4 of 33 moves made · 35 s"]
+}
+
+test "three quick presses of Step make three moves" {
+  tab = open_tab("/")
+  for _ in 0..3 { tab.click("Step") }
+  wait(10s)
+  expect tab.is_visible("Choosing move 8")
+}
+
+test "scrubbing to the end during a transfer stops the arm" {
+  tab = open_tab("/")
+  tab.click("Play")
+  wait(2s)
+  tab.type("Moves made", "33")
+  wait(2s)
+  expect tab.is_visible("The lot is finished")
 }

@@ -1,16 +1,30 @@
 // The run that's on the page, and the turn that it's being looked at from.
 import ./examples { Example }
+import ./picture/motion { Phase }
 import ./rules/planner
 import ./rules/run { Run }
-import ./rules/usage
+
+pub table Speed | label: Str | factor: F64 {
+  ordinary      | "1×"       | 1.0
+  quick         | "2×"       | 2.0
+  rushed        | "6×"       | 6.0
+}
 
 pub var run = planner.plan(Example.two_products.tool())
 pub var turn: Size = opening_turn(@run)
+pub var phase = Phase.resting
+pub var speed = Speed.ordinary
 
+// While the arm is being played, this is the turn at which it will stop.
+var stop_at: Size? = none
+
+pub live is_playing = @stop_at is not none
 pub live tool = @run.tool
 pub live layout = @run.layouts[@turn]
-pub live clock = usage.time_at(@run, @turn)
+pub live clock = motion.clock_at(@run, @turn, @phase)
+pub live seconds = motion.whole_seconds(@clock)
 pub live next_move = @run.moves.get(@turn)
+pub live is_at_start = @turn == 0 and @phase == :resting
 pub live is_at_end = @next_move is none
 pub live candidates = planner.candidates(@run, @turn)
 
@@ -29,6 +43,50 @@ fn opening_turn(opened: Run) -> Size {
   0
 }
 
-pub fn go_to(wanted: Int) { @turn = wanted.clamp(0, @run.moves.size) }
+pub fn go_to(wanted: Int) {
+  @turn = wanted.clamp(0, @run.moves.size)
+  @phase = :resting
+  @stop_at = none
+}
+
+// Partway through a move, this goes back to its start.
+pub fn step_back() {
+  go_to(if @phase == :resting { @turn - 1 } else { @turn })
+}
+
+// Plays one move. If one is playing already, it's finished at once, so that no press is lost.
+pub fn step() {
+  if @is_playing { go_to(@turn + 1) }
+  if not @is_at_end { @stop_at = @turn + 1 }
+}
+
+pub fn play_or_pause() {
+  @stop_at = if @is_playing or @is_at_end { none } else { @run.moves.size }
+}
+
+pub fn set_speed(chosen: Speed) { @speed = chosen }
 
 pub fn go_to_next_refusal() { go_to(@next_refusal else return) }
+
+task animate {
+  run while @is_playing
+
+  var last_frame = await Window.next_frame()
+  loop {
+    now = await Window.next_frame()
+
+    // A hidden tab gets no frames, so the gap is limited.
+    advance(min(now - last_frame, 100.0) / 1000.0 * @speed.factor)
+    last_frame = now
+  }
+}
+
+fn advance(elapsed: F64) {
+  last_turn = @stop_at else return
+  if @phase.after(@run, @turn, elapsed) is some(later) {
+    @phase = later
+  } else {
+    go_to(@turn + 1)
+    if @turn < last_turn { @stop_at = last_turn }
+  }
+}

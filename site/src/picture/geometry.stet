@@ -28,6 +28,10 @@ pub fn Point.toward(self, other: Point, share: F64) -> Point {
   Point { x: mix(@x, other.x, share), y: mix(@y, other.y, share) }
 }
 
+pub fn Spot.toward(self, other: Spot, share: F64) -> Spot {
+  Spot { center: @center.toward(other.center, share), scale: mix(@scale, other.scale, share) }
+}
+
 pub fn mix(from: F64, to: F64, share: F64) -> F64 { from + (to - from) * share }
 
 // The hub has a side for each chamber, and one for each port.

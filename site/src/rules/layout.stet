@@ -62,6 +62,10 @@ pub fn Layout.wafers_inside(self) -> List<Size> {
   inside
 }
 
+pub fn Layout.count_at(self, place: Place) -> Size {
+  List.filled_by(@wafer_count(), wafer => @place(wafer)).count(it => it == place)
+}
+
 // The wafer that fills a place. A port has room for the whole lot, so none fills that.
 pub fn Layout.occupant(self, place: Place) -> Size? {
   claim if result is some(wafer) { @is_inside(wafer) and @place(wafer) == place }

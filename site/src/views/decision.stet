@@ -8,7 +8,7 @@ pub view Decision() {
   <header>
     if session.candidates.is_empty() {
       <h2>"The lot is finished"</h2>
-      <p class="muted">"Every wafer reached the unload port, in {seconds(session.clock)}."</p>
+      <p class="muted">"Every wafer reached the unload port, in {seconds(session.seconds)}."</p>
     } else {
       <h2>"Choosing move {session.turn + 1}"</h2>
       <p class="muted">"The robot takes the soonest move that has a finishing order."</p>

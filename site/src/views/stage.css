@@ -3,6 +3,9 @@
 .hub { fill: #141f31; stroke: var(--steel); stroke-width: 3; stroke-linejoin: round }
 .gate { fill: var(--steel) }
 .housing { fill: #0c1422; stroke: var(--steel); stroke-width: 6 }
+.progress { fill: #5aa2ff26; stroke: #cfe3ff; stroke-width: 6; stroke-linecap: round }
+.blocked .housing { fill: #2b230f; stroke: var(--blocked) }
+.blocked .activity { fill: var(--blocked) }
 
 .name { fill: #eef3fb; font-size: 20px; font-weight: 650 }
 .activity { fill: #93a3bd; font-size: 16px; font-variant-numeric: tabular-nums }

@@ -1,34 +1,27 @@
 // The tool, seen from above.
-import ../picture/arrows { Arrow, arrow_for }
+import ../picture/arrows { Arrow }
 import ../picture/geometry { Spot, station_radius, wafer_radius }
+import ../picture/scene { Activity, real_scene }
 import ../rules/tool { Place }
 import ../session
-import ../words { place_name, wafer_name }
+import ../words { place_name, seconds, wafer_name }
+import ./arm { Arm }
 
 pub view Stage() {
+  live shown = real_scene(session.run, session.turn, session.phase, session.refusals[session.turn])
+  live corners = geometry.hub_corners(session.tool).map(corner => corner.text()).join(" ")
+
   <svg class="stage" viewBox="-400 -320 800 622" role="img" aria-label="The tool, seen from above">
-    <polygon
-      class="hub"
-      points={geometry.hub_corners(session.tool).map(it => it.text()).join(" ")}
-    />
-    <Port place={:load_port}/>
-    <Port place={:unload_port}/>
-    for chamber in 0..session.tool.chambers.size { <Chamber chamber={chamber}/> }
-    for arrow in real_arrows() { <ArrowMark arrow={arrow}/> }
-    for wafer in 0..session.tool.lot.size {
-      <Wafer wafer={wafer} spot={geometry.spot_of(session.tool, session.layout, wafer)}/>
+    <polygon class="hub" points={@corners}/>
+    <Port place={:load_port} status="{@shown.layout.count_at(:load_port)} to go"/>
+    <Port place={:unload_port} status="{@shown.layout.count_at(:unload_port)} finished"/>
+    for chamber, activity in @shown.activities key chamber {
+      <Chamber chamber={chamber} activity={activity}/>
     }
+    <Arm pose={@shown.pose}/>
+    for arrow in @shown.arrows { <ArrowMark arrow={arrow}/> }
+    for wafer, spot in @shown.spots key wafer { <Wafer wafer={wafer} spot={spot}/> }
   </svg>
-}
-
-fn real_arrows() -> List<Arrow> {
-  var shown =
-    session.refusals[session.turn].map(wafer => arrow_for(session.layout, wafer, :refused))
-  if session.next_move is some(move) and move.permit != :forced {
-    shown.push(arrow_for(session.layout, move.wafer, :allowed))
-  }
-
-  shown
 }
 
 view ArrowMark(arrow: Arrow) {
@@ -53,8 +46,8 @@ view ArrowMark(arrow: Arrow) {
   </g>
 }
 
-view Port(place: Place) {
-  <Station place={place} status="">
+view Port(place: Place, status: Str) {
+  <Station place={place} status={status}>
     side = 2.0 * station_radius
     <rect
       class="housing"
@@ -67,16 +60,38 @@ view Port(place: Place) {
   </Station>
 }
 
-view Chamber(chamber: Size) {
-  <Station place={:chamber(chamber)} status="">
+view Chamber(chamber: Size, activity: Activity) {
+  <Station
+    place={:chamber(chamber)}
+    status={describe(activity)}
+    class.blocked={activity is :blocked(_)}
+  >
     <circle class="housing" r={station_radius}/>
+    if activity is :working(_, share) {
+      <circle
+        class="progress"
+        r={station_radius}
+        pathLength="1"
+        stroke-dasharray="{share} 1"
+        transform="rotate(-90)"
+      />
+    }
   </Station>
 }
 
-view Station(place: Place, status: Str, children: view()) {
+fn describe(activity: Activity) -> Text {
+  match activity {
+    :empty => "empty"
+    :transfer => "transfer"
+    :working(left, _) => "{seconds(left)} left"
+    :blocked(since) => "blocked {seconds(since)}"
+  }
+}
+
+view Station(place: Place, status: Str, children: view(), ...g) {
   (caption, anchor) = geometry.caption_of(session.tool, place)
 
-  <g class="station" transform="translate({geometry.center_of(session.tool, place).text()})">
+  <g class="station" transform="translate({geometry.center_of(session.tool, place).text()})" ...>
     <rect
       class="gate"
       transform="rotate({geometry.angle_of(session.tool, place)})"

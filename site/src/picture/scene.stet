@@ -1,0 +1,66 @@
+// Everything that the picture of the tool shows at one instant.
+import ../rules/layout { Layout }
+import ../rules/run { Run }
+import ../rules/tool { Place, Tool }
+import ./arrows { Arrow, arrow_for }
+import ./geometry { Spot }
+import ./motion { Phase, Pose }
+
+pub type Activity = empty | transfer | working(left: Int, share: F64) | blocked(seconds: Int)
+
+// `spots` has an item for each wafer, and `activities` for each chamber.
+pub data Scene {
+  layout: Layout,
+  spots: List<Spot>,
+  activities: List<Activity>,
+  arrows: List<Arrow>,
+  pose: Pose,
+}
+
+pub fn real_scene(run: Run, turn: Size, phase: Phase, refused: [Size]) -> Scene {
+  layout = run.layouts[turn]
+  clock = motion.clock_at(run, turn, phase)
+  var scene = Scene {
+    layout,
+    spots: spots_in(run.tool, layout),
+    activities: List.filled_by(
+      run.tool.chambers.size,
+      chamber => activity(run, turn, chamber, clock),
+    ),
+    arrows: real_arrows(run, turn, refused),
+    pose: motion.pose_at(run, turn, phase),
+  }
+
+  if phase is :transferring(share) {
+    move = run.moves[turn]
+    scene.spots[move.wafer] = motion.carried_spot(run, turn, share)
+    scene.arrows.clear()
+    for place in [move.from, move.to] {
+      if place is :chamber(chamber) { scene.activities[chamber] = :transfer }
+    }
+  }
+
+  scene
+}
+
+fn spots_in(tool: Tool, layout: Layout) -> List<Spot> {
+  List.filled_by(layout.wafer_count(), wafer => geometry.spot_of(tool, layout, wafer))
+}
+
+fn activity(run: Run, turn: Size, chamber: Size, clock: F64) -> Activity {
+  wafer = run.layouts[turn].occupant(:chamber(chamber)) else return :empty
+  move = run.moves[..turn].last_where(it => it.wafer == wafer) else panic("no move brought it")
+  now = motion.whole_seconds(clock)
+  if now >= move.done { return :blocked(now - move.done) }
+  :working(move.done - now, (clock - F64(move.arrival)) / F64(move.done - move.arrival))
+}
+
+fn real_arrows(run: Run, turn: Size, refused: [Size]) -> List<Arrow> {
+  layout = run.layouts[turn]
+  var shown = refused.map(wafer => arrow_for(layout, wafer, :refused))
+  if run.moves.get(turn) is some(move) and move.permit != :forced {
+    shown.push(arrow_for(layout, move.wafer, :allowed))
+  }
+
+  shown
+}
