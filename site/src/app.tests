@@ -26,7 +26,7 @@ test "the page opens at the first refusal, with a verdict on each move" {
   expect tab.texts(css(".candidate small")) == ["at 35 s", "at 70 s"]
   expect tab.texts(css(".route [aria-current=step]")) == ["Anneal", "Clean", "Etch"]
   expect tab.texts(css(".reason")) == [
-    "There’s room in Cool, but then no order finishes every wafer.",
+    "There’s room, but then no order finishes every wafer.",
     "Anneal is holding W2.",
     "Etch is holding W1.",
     "Finishing order: W1, W3, W2.",

@@ -1,6 +1,7 @@
 // The run that's on the page, and the turn that it's being looked at from.
 import ./examples { Example }
 import ./picture/motion { Phase }
+import ./rules/outlook { outlook_at }
 import ./rules/planner
 import ./rules/run { Run }
 
@@ -26,6 +27,8 @@ pub live seconds = motion.whole_seconds(@clock)
 pub live next_move = @run.moves.get(@turn)
 pub live is_at_start = @turn == 0 and @phase == :resting
 pub live is_at_end = @next_move is none
+pub live outlook = outlook_at(@run, @turn)
+pub live first_forced = @run.moves.find_where(move => move.permit == :forced)
 pub live candidates = planner.candidates(@run, @turn)
 
 // The wafers that are refused a move, at each turn.
@@ -67,6 +70,23 @@ pub fn play_or_pause() {
 pub fn set_speed(chosen: Speed) { @speed = chosen }
 
 pub fn go_to_next_refusal() { go_to(@next_refusal else return) }
+
+// Plays this wafer's move in place of the robot's, by force if the look-ahead refuses it.
+pub fn overrule(wafer: Size) {
+  go_to(@turn)
+  planner.overrule(edit @run, @turn, wafer)
+  step()
+}
+
+pub fn keep_forcing() {
+  planner.keep_forcing(edit @run)
+  @stop_at = @run.moves.size
+}
+
+pub fn take_back_forcing() {
+  go_to(@first_forced else return)
+  planner.replan_from(edit @run, @turn)
+}
 
 task animate {
   run while @is_playing

@@ -1,4 +1,5 @@
 // How the page names things. People count wafers and moves from 1.
+import ./rules/layout { Layout }
 import ./rules/tool { Place, Tool }
 
 pub fn wafer_name(wafer: Size) -> Text { "W{wafer + 1}" }
@@ -15,6 +16,12 @@ pub fn seconds(count: Int) -> Text { "{count.with_commas()} s" }
 
 pub fn transfer(tool: Tool, from: Place, to: Place) -> Text {
   "{place_name(tool, from)} → {place_name(tool, to)}"
+}
+
+// This follows the name of the wafer that's waiting.
+pub fn wait(tool: Tool, layout: Layout, wafer: Size, holder: Size) -> Text {
+  (here, wanted) = (place_name(tool, layout.place(wafer)), place_name(tool, layout.place(holder)))
+  "is in {here} and needs {wanted}, which holds {wafer_name(holder)}."
 }
 
 // The wafers in the order that they'd leave, which each does at its last move.

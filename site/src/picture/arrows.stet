@@ -3,7 +3,7 @@ import ../rules/layout { Layout }
 import ../rules/tool { Place, Tool }
 import ./geometry { Point, polar }
 
-pub type Meaning = allowed | refused
+pub type Meaning = allowed | refused | forced | waiting
 
 pub data Arrow { key wafer: Size, from: Place, to: Place, meaning: Meaning }
 

@@ -1,5 +1,7 @@
 // Everything that the picture of the tool shows at one instant.
+import ../rules/circle { Circle }
 import ../rules/layout { Layout }
+import ../rules/outlook { outlook_at }
 import ../rules/run { Run }
 import ../rules/tool { Place, Tool }
 import ./arrows { Arrow, arrow_for }
@@ -34,7 +36,7 @@ pub fn real_scene(run: Run, turn: Size, phase: Phase, refused: [Size]) -> Scene 
   if phase is :transferring(share) {
     move = run.moves[turn]
     scene.spots[move.wafer] = motion.carried_spot(run, turn, share)
-    scene.arrows.clear()
+    scene.arrows.retain(arrow => arrow.meaning == :waiting)
     for place in [move.from, move.to] {
       if place is :chamber(chamber) { scene.activities[chamber] = :transfer }
     }
@@ -57,10 +59,23 @@ fn activity(run: Run, turn: Size, chamber: Size, clock: F64) -> Activity {
 
 fn real_arrows(run: Run, turn: Size, refused: [Size]) -> List<Arrow> {
   layout = run.layouts[turn]
+  if outlook_at(run, turn) is :deadlock(circles) { return circles.flat_map(circle_arrows) }
+
   var shown = refused.map(wafer => arrow_for(layout, wafer, :refused))
-  if run.moves.get(turn) is some(move) and move.permit != :forced {
-    shown.push(arrow_for(layout, move.wafer, :allowed))
+  if run.moves.get(turn) is some(move) {
+    shown.retain(arrow => arrow.wafer != move.wafer)
+    shown.push(
+      arrow_for(layout, move.wafer, if move.permit == :forced { :forced } else { :allowed })
+    )
   }
 
   shown
+}
+
+fn circle_arrows(circle: Circle) -> List<Arrow> {
+  circle.wafers.map(wafer => arrow_for(circle.layout, wafer, :waiting))
+}
+
+pub fn Scene.is_in_circle(self, place: Place) -> Bool {
+  @arrows.any(arrow => arrow.meaning == :waiting and arrow.from == place)
 }

@@ -69,6 +69,12 @@ pub fn keep_forcing(edit run: Run) {
   }
 }
 
+// Forgets the moves from this turn on, and lets the robot choose them again.
+pub fn replan_from(edit run: Run, turn: Size) {
+  run.rewind(turn)
+  carry_on(edit run)
+}
+
 // Adds moves until the lot has finished or none is allowed.
 fn carry_on(edit run: Run) {
   claim adds_only_cleared(old run, run)

@@ -1,3 +1,9 @@
+.situation { display: grid; gap: 0.3rem }
+.situation > * { margin: 0 }
+.situation .row { --gap: 0.5rem }
+.trouble { gap: 0.6rem; padding: 0.8rem 0.9rem; border: 1px solid; border-radius: 0.6rem }
+.trouble h2 { color: var(--refused) }
+
 .candidates { display: grid; gap: 0.5rem; margin: 0; padding: 0; list-style: none }
 
 .candidate {
@@ -16,9 +22,9 @@
 .candidate h3 { font-size: 0.95rem }
 
 .next { --tone: var(--allowed) }
-.refused { --tone: var(--refused) }
+.refused, .trouble { --tone: var(--refused) }
 
-.next, .refused {
+.next, .refused, .trouble {
   border-color: color-mix(in srgb, var(--tone) 55%, transparent);
   background: color-mix(in srgb, var(--tone) 6%, transparent);
 }

@@ -6,6 +6,7 @@
 .progress { fill: #5aa2ff26; stroke: #cfe3ff; stroke-width: 6; stroke-linecap: round }
 .blocked .housing { fill: #2b230f; stroke: var(--blocked) }
 .blocked .activity { fill: var(--blocked) }
+.in-circle .housing { fill: #34131c; stroke: var(--refused) }
 
 .name { fill: #eef3fb; font-size: 20px; font-weight: 650 }
 .activity { fill: #93a3bd; font-size: 16px; font-variant-numeric: tabular-nums }
@@ -14,8 +15,12 @@
 .wafer .dies { stroke: #fff5; stroke-width: 1.2 }
 .wafer text { fill: var(--on-recipe); font-size: 24px; font-weight: 750; text-anchor: middle }
 
+/* The arm fades while there are arrows to read across it. */
+.stage :global(.arm) { transition: opacity 0.2s }
+.stage:has(.arrow) :global(.arm) { opacity: 0.55 }
+
 .arrow.allowed { color: var(--allowed) }
-.arrow.refused { color: var(--refused) }
+.arrow:is(.refused, .forced, .waiting) { color: var(--refused) }
 .shaft { fill: none; stroke: currentColor; stroke-width: 5; stroke-linecap: round }
 .refused .shaft { stroke-dasharray: 3 10 }
 .head, .cross circle { fill: currentColor }

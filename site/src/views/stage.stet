@@ -16,7 +16,11 @@ pub view Stage() {
     <Port place={:load_port} status="{@shown.layout.count_at(:load_port)} to go"/>
     <Port place={:unload_port} status="{@shown.layout.count_at(:unload_port)} finished"/>
     for chamber, activity in @shown.activities key chamber {
-      <Chamber chamber={chamber} activity={activity}/>
+      <Chamber
+        chamber={chamber}
+        activity={activity}
+        is_in_circle={@shown.is_in_circle(:chamber(chamber))}
+      />
     }
     <Arm pose={@shown.pose}/>
     for arrow in @shown.arrows { <ArrowMark arrow={arrow}/> }
@@ -60,11 +64,12 @@ view Port(place: Place, status: Str) {
   </Station>
 }
 
-view Chamber(chamber: Size, activity: Activity) {
+view Chamber(chamber: Size, activity: Activity, is_in_circle: Bool) {
   <Station
     place={:chamber(chamber)}
     status={describe(activity)}
     class.blocked={activity is :blocked(_)}
+    class.in-circle={is_in_circle}
   >
     <circle class="housing" r={station_radius}/>
     if activity is :working(_, share) {

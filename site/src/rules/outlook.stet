@@ -1,0 +1,30 @@
+// How a run stands at a turn.
+import ./circle { Circle, find_circles }
+import ./run { Run, unforced_move_never_deadlocks }
+
+// A run is `doomed` between a forced move and the closing of a circle.
+pub type Outlook = running | finished | doomed | deadlock(List<Circle>)
+
+pub fn outlook_at(run: Run, turn: Size) -> Outlook {
+  // Deadlock is announced only with a circle of wafers that are waiting at this very turn.
+  claim if result is :deadlock(circles) {
+    circles.size > 0 and every circle in circles { circle.layout == run.layouts[turn] }
+  }
+
+  claim if turn > 0 and run.moves[turn - 1].permit != :forced { result is :running | :finished }
+
+  layout = run.layouts[turn]
+  found = find_circles(layout)
+  if not found.is_empty() {
+    prove if turn > 0 { run.moves[turn - 1].permit == :forced } by {
+      if run.moves[turn - 1].permit != :forced {
+        unforced_move_never_deadlocks(run, turn - 1, found[0].wafers)
+      }
+    }
+
+    return :deadlock(found)
+  }
+
+  if layout.count_at(:unload_port) == layout.wafer_count() { return :finished }
+  if turn > 0 and run.moves[turn - 1].permit == :forced { :doomed } else { :running }
+}

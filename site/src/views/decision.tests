@@ -1,0 +1,60 @@
+import test_tabs { css, open_tab, wait }
+
+with test_tabs
+
+test "a forced move dooms the run, and deadlock is announced once the circle has closed" {
+  tab = open_tab("/")
+  tab.click("Force W2")
+  wait(3s)
+  expect tab.is_visible("No way to finish") and not tab.is_visible("Deadlock")
+  expect tab.is_disabled("Step") and tab.count(css(".candidate .badge.success")) == 0
+
+  always(
+    () => tab.is_visible("Deadlock")
+      == (tab.count(css(".circle li")) > 1 and tab.count(css(".arrow.waiting")) > 1),
+    () => {
+      tab.click("Keep forcing")
+      wait(12s)
+    },
+  )
+
+  expect tab.is_visible("Deadlock")
+  expect tab.texts(css(".circle li")) == [
+    "W1 is in Deposit and needs Etch, which holds W3.",
+    "W3 is in Etch and needs Deposit, which holds W1.",
+  ]
+  expect tab.texts(css(".in-circle .name")) == ["Etch", "Deposit"]
+}
+
+test "taking back returns to the first forced move, even while the arm is moving" {
+  tab = open_tab("/")
+  before = tab.screen()
+  tab.click("Force W2")
+  wait(3s)
+  tab.click("Keep forcing")
+  wait(3s)
+  tab.click("Take back move 5")
+  wait(3s)
+  expect tab.screen() == before
+}
+
+test "rewinding keeps a forced move until another is chosen in its place" {
+  tab = open_tab("/")
+  tab.click("Force W2")
+  wait(3s)
+  tab.click("Back")
+  expect tab.texts(css(".candidate .badge"))
+    == ["Forced", "Chamber full", "Chamber full", "Allowed"]
+  tab.click("Move W1 instead")
+  wait(4s)
+  expect tab.texts(css(".readout")) == ["5 of 33 moves made · 75 s"]
+}
+
+test "forcing partway through the robot's move replaces that move" {
+  tab = open_tab("/")
+  tab.click("Play")
+  wait(2s)
+  tab.click("Force W2")
+  wait(5s)
+  expect tab.texts(css(".readout")) == ["5 of 5 moves made · 40 s"]
+}
