@@ -25,17 +25,9 @@ h2 { font-size: 1.1rem }
 
 .bench { display: grid; grid-template-columns: minmax(0, 1fr) 29rem; gap: 1rem }
 
-.console {
-  display: flex;
-  flex-direction: column;
-  overflow: hidden;
-  border: 1px solid #ffffff1a;
-  border-radius: 0.9rem;
-  background: radial-gradient(circle at 50% 42%, #1b2a44, #0b1220 75%);
-}
-
-.console > header { padding: 0.9rem 1.1rem 0.25rem }
-.readout { color: #b5c2d8; font-variant-numeric: tabular-nums }
+/* An item of a legend, with its swatch. */
+.key { display: inline-flex; gap: 0.35rem; align-items: center; font-size: 0.8rem }
+.key::before { content: ""; width: 0.7rem; height: 0.7rem; border-radius: 50%; background: var(--recipe) }
 
 .panel {
   display: flex;
@@ -62,7 +54,7 @@ h2 { font-size: 1.1rem }
 
 /* Beside the picture, the look-ahead takes the picture's height and scrolls. */
 @media (width >= 64rem) {
-  .side { contain: size; overflow-y: auto }
+  #look-ahead { contain: size; overflow-y: auto }
 }
 
 @media (width < 64rem) {

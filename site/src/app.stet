@@ -1,8 +1,8 @@
+import widgets/tooltips
 import ./session
 import ./views/decision { Decision }
-import ./views/stage { Stage }
-import ./views/transport { Transport }
-import ./words
+import ./views/tool_panel { ToolPanel }
+import ./views/trial_panel { TrialPanel }
 
 view Page() {
   <main>
@@ -14,20 +14,10 @@ view Page() {
     </header>
     <div class="bench">
       <ToolPanel/>
-      <aside class="panel side" aria-label="The look-ahead" tabindex="-1"><Decision/></aside>
+      <aside id="look-ahead" class="panel" aria-label="The look-ahead" tabindex="-1">
+        if session.open_trial is some(open) { <TrialPanel open={open}/> } else { <Decision/> }
+      </aside>
     </div>
+    <tooltips.Tooltips/>
   </main>
-}
-
-view ToolPanel() {
-  <section class="console dark" aria-label="The tool">
-    <header class="row">
-      <h2>{session.tool.name}</h2>
-      <p class="readout end">
-        "{session.turn} of {session.run.moves.size} moves made · {words.seconds(session.seconds)}"
-      </p>
-    </header>
-    <Stage/>
-    <Transport/>
-  </section>
 }

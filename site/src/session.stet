@@ -4,6 +4,10 @@ import ./picture/motion { Phase }
 import ./rules/outlook { outlook_at }
 import ./rules/planner
 import ./rules/run { Run }
+import ./rules/trial { Trial, look_ahead }
+
+// The trial of a wafer's move at the current turn, and the step of it that's shown.
+pub data OpenTrial { wafer: Size, trial: Trial, at: Size = 0 }
 
 pub table Speed | label: Str | factor: F64 {
   ordinary      | "1×"       | 1.0
@@ -14,6 +18,7 @@ pub table Speed | label: Str | factor: F64 {
 pub var run = planner.plan(Example.two_products.tool())
 pub var turn: Size = opening_turn(@run)
 pub var phase = Phase.resting
+pub var open_trial: OpenTrial? = none
 pub var speed = Speed.ordinary
 
 // While the arm is being played, this is the turn at which it will stop.
@@ -50,6 +55,7 @@ pub fn go_to(wanted: Int) {
   @turn = wanted.clamp(0, @run.moves.size)
   @phase = :resting
   @stop_at = none
+  close_trial()
 }
 
 // Partway through a move, this goes back to its start.
@@ -87,6 +93,19 @@ pub fn take_back_forcing() {
   go_to(@first_forced else return)
   planner.replan_from(edit @run, @turn)
 }
+
+pub fn show_trial(wafer: Size) {
+  go_to(@turn)
+  @open_trial = OpenTrial { wafer, trial: look_ahead(@layout, wafer) }
+}
+
+pub fn go_to_trial_step(wanted: Int) {
+  if edit @open_trial is some(open) { open.at = wanted.clamp(0, open.trial.steps.size - 1) }
+}
+
+pub fn move_in_trial(steps: Int) { go_to_trial_step((@open_trial?.at else return) + steps) }
+
+pub fn close_trial() { @open_trial = none }
 
 task animate {
   run while @is_playing

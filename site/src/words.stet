@@ -1,4 +1,5 @@
 // How the page names things. People count wafers and moves from 1.
+import ./rules/circle { Circle }
 import ./rules/layout { Layout }
 import ./rules/tool { Place, Tool }
 
@@ -22,6 +23,11 @@ pub fn transfer(tool: Tool, from: Place, to: Place) -> Text {
 pub fn wait(tool: Tool, layout: Layout, wafer: Size, holder: Size) -> Text {
   (here, wanted) = (place_name(tool, layout.place(wafer)), place_name(tool, layout.place(holder)))
   "is in {here} and needs {wanted}, which holds {wafer_name(holder)}."
+}
+
+pub fn chain(circle: Circle) -> Text {
+  holders = circle.links().map(link => wafer_name(link.1))
+  "{wafer_name(circle.wafers[0])} waits for {holders.join(", which waits for ")}"
 }
 
 // The wafers in the order that they'd leave, which each does at its last move.

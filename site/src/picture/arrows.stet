@@ -3,9 +3,9 @@ import ../rules/layout { Layout }
 import ../rules/tool { Place, Tool }
 import ./geometry { Point, polar }
 
-pub type Meaning = allowed | refused | forced | waiting
+pub type Meaning = allowed | refused | forced | waiting | supposed
 
-pub data Arrow { key wafer: Size, from: Place, to: Place, meaning: Meaning }
+pub data Arrow { wafer: Size, from: Place, to: Place, meaning: Meaning }
 
 // `path` is for an SVG path, and the head points along `heading`.
 pub data Curve { path: Text, middle: Point, tip: Point, heading: F64 }

@@ -4,19 +4,26 @@ import ../rules/layout { Layout }
 import ../rules/outlook { outlook_at }
 import ../rules/run { Run }
 import ../rules/tool { Place, Tool }
+import ../rules/trial { Trial }
 import ./arrows { Arrow, arrow_for }
 import ./geometry { Spot }
 import ./motion { Phase, Pose }
 
-pub type Activity = empty | transfer | working(left: Int, share: F64) | blocked(seconds: Int)
+// A trial has no clock, so there a full chamber just says where its wafer is bound.
+pub type Activity =
+  | empty
+  | transfer
+  | working(left: Int, share: F64)
+  | blocked(seconds: Int)
+  | bound_for(Place)
 
-// `spots` has an item for each wafer, and `activities` for each chamber.
+// `spots` has an item for each wafer, and `activities` for each chamber. A trial has no arm.
 pub data Scene {
   layout: Layout,
   spots: List<Spot>,
   activities: List<Activity>,
   arrows: List<Arrow>,
-  pose: Pose,
+  pose: Pose?,
 }
 
 pub fn real_scene(run: Run, turn: Size, phase: Phase, refused: [Size]) -> Scene {
@@ -43,6 +50,40 @@ pub fn real_scene(run: Run, turn: Size, phase: Phase, refused: [Size]) -> Scene 
   }
 
   scene
+}
+
+// `real` is the layout that the trial starts from.
+pub fn trial_scene(tool: Tool, real: Layout, trial: Trial, at: Size) -> Scene {
+  layout = trial.steps[at].layout
+  before = if at == 0 { real } else { trial.steps[at - 1].layout }
+  Scene {
+    layout,
+    spots: spots_in(tool, layout),
+    activities: List.filled_by(
+      tool.chambers.size,
+      chamber => bound_for(layout, chamber) else :empty,
+    ),
+    arrows: match trial.steps[at].event {
+      :suppose(wafer) | :advance(wafer) => [arrow_for(before, wafer, :supposed)]
+      :run_out(wafer, road) => road_arrows(wafer, [before.place(wafer)] + road)
+      :dead_end(circle) => circle_arrows(circle)
+      else => []
+    },
+    pose: none,
+  }
+}
+
+fn bound_for(layout: Layout, chamber: Size) -> Activity? {
+  :bound_for(try layout.next_place(try layout.occupant(:chamber(chamber))))
+}
+
+fn road_arrows(wafer: Size, places: [Place]) -> List<Arrow> {
+  List.filled_by(places.size - 1, at => Arrow {
+    wafer,
+    from: places[at],
+    to: places[at + 1],
+    meaning: :allowed,
+  })
 }
 
 fn spots_in(tool: Tool, layout: Layout) -> List<Spot> {

@@ -81,6 +81,9 @@ view CandidateCard(candidate: Candidate) {
     <p class="reason">{reason(candidate)}</p>
     if can_move {
       <div class="row">
+        <button class="small" on.click={session.show_trial(candidate.wafer)}>
+          <Icon name={icons.route}/>"See {wafer_name(candidate.wafer)}’s trial"
+        </button>
         if not is_next { <Overrule candidate={candidate}/> }
       </div>
     }

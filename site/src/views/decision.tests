@@ -4,6 +4,7 @@ with test_tabs
 
 test "a forced move dooms the run, and deadlock is announced once the circle has closed" {
   tab = open_tab("/")
+  tab.set_frame_rate(10)
   tab.click("Force W2")
   wait(3s)
   expect tab.is_visible("No way to finish") and not tab.is_visible("Deadlock")

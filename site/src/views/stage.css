@@ -26,6 +26,17 @@
 .head, .cross circle { fill: currentColor }
 .cross path { stroke: #0b1220; stroke-width: 3; stroke-linecap: round }
 
+.arrow.supposed { color: #fff }
+.imagined { --steel: #7fa6ee }
+.imagined .activity { fill: #b9cdf5 }
+.imagined .hub { fill: #ffffff08; stroke-width: 1.5; stroke-dasharray: 7 6 }
+.imagined .gate { fill: none; stroke: var(--steel); stroke-width: 1.5 }
+.imagined :not(.in-circle) > .housing { fill: #0d2859; stroke-width: 2 }
+
+@media (prefers-reduced-motion: no-preference) {
+  .imagined .wafer { transition: transform 0.45s ease-in-out }
+}
+
 @media (width < 40rem) {
   .name { font-size: 25px }
   .activity { font-size: 19px }

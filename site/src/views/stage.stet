@@ -1,17 +1,28 @@
 // The tool, seen from above.
 import ../picture/arrows { Arrow }
 import ../picture/geometry { Spot, station_radius, wafer_radius }
-import ../picture/scene { Activity, real_scene }
+import ../picture/scene { Activity, real_scene, trial_scene }
 import ../rules/tool { Place }
 import ../session
 import ../words { place_name, seconds, wafer_name }
 import ./arm { Arm }
 
 pub view Stage() {
-  live shown = real_scene(session.run, session.turn, session.phase, session.refusals[session.turn])
+  live shown = if session.open_trial is some(open) {
+    trial_scene(session.tool, session.layout, open.trial, open.at)
+  } else {
+    real_scene(session.run, session.turn, session.phase, session.refusals[session.turn])
+  }
+
   live corners = geometry.hub_corners(session.tool).map(corner => corner.text()).join(" ")
 
-  <svg class="stage" viewBox="-400 -320 800 622" role="img" aria-label="The tool, seen from above">
+  <svg
+    class="stage"
+    class.imagined={session.open_trial is not none}
+    viewBox="-400 -320 800 622"
+    role="img"
+    aria-label="The tool, seen from above"
+  >
     <polygon class="hub" points={@corners}/>
     <Port place={:load_port} status="{@shown.layout.count_at(:load_port)} to go"/>
     <Port place={:unload_port} status="{@shown.layout.count_at(:unload_port)} finished"/>
@@ -22,8 +33,8 @@ pub view Stage() {
         is_in_circle={@shown.is_in_circle(:chamber(chamber))}
       />
     }
-    <Arm pose={@shown.pose}/>
-    for arrow in @shown.arrows { <ArrowMark arrow={arrow}/> }
+    if @shown.pose is some(pose) { <Arm pose={pose}/> }
+    for at, arrow in @shown.arrows key at { <ArrowMark arrow={arrow}/> }
     for wafer, spot in @shown.spots key wafer { <Wafer wafer={wafer} spot={spot}/> }
   </svg>
 }
@@ -88,6 +99,8 @@ fn describe(activity: Activity) -> Text {
   match activity {
     :empty => "empty"
     :transfer => "transfer"
+    :bound_for(:unload_port) => "can leave"
+    :bound_for(place) => "needs {place_name(session.tool, place)}"
     :working(left, _) => "{seconds(left)} left"
     :blocked(since) => "blocked {seconds(since)}"
   }

@@ -1,0 +1,23 @@
+// Tells the story of a trial, with a sentence for each of its steps.
+import ./rules/tool { Tool }
+import ./rules/trial { Trial }
+import ./words { place_name, wafer_name }
+
+pub fn narrate(tool: Tool, trial: Trial, at: Size) -> Text {
+  layout = trial.steps[at].layout
+  match trial.steps[at].event {
+    :suppose(wafer) =>
+      "Suppose {wafer_name(wafer)} moves to {place_name(tool, layout.place(wafer))}."
+    :run_out(wafer, road) => {
+      places = road.map(place => place_name(tool, place)).join(" → ")
+      "{wafer_name(wafer)} has a clear road: {places}."
+    }
+    :advance(wafer) =>
+      "No road is clear. Try {wafer_name(wafer)} in {place_name(tool, layout.place(wafer))}."
+    :dead_end(circle) => "Dead end: {words.chain(circle)}."
+    :tried_before => "Dead end: this position has been tried already."
+    :take_back(wafer) => "Put {wafer_name(wafer)} back in {place_name(tool, layout.place(wafer))}."
+    :found => "No wafer is left inside, so the move is allowed."
+    :exhausted => "No order finishes every wafer, so the move is refused."
+  }
+}
