@@ -29,6 +29,8 @@ h2 { font-size: 1.1rem }
 .key { display: inline-flex; gap: 0.35rem; align-items: center; font-size: 0.8rem }
 .key::before { content: ""; width: 0.7rem; height: 0.7rem; border-radius: 50%; background: var(--recipe) }
 
+.hatched, .blocked-key::before { background: repeating-linear-gradient(135deg, #f2ae2b 0 2px, #f2ae2b4d 2px 5px) }
+
 .panel {
   display: flex;
   flex-direction: column;

@@ -1,6 +1,7 @@
 import widgets/tooltips
 import ./session
 import ./views/decision { Decision }
+import ./views/timeline { Timeline }
 import ./views/tool_panel { ToolPanel }
 import ./views/trial_panel { TrialPanel }
 
@@ -18,6 +19,7 @@ view Page() {
         if session.open_trial is some(open) { <TrialPanel open={open}/> } else { <Decision/> }
       </aside>
     </div>
+    <Timeline/>
     <tooltips.Tooltips/>
   </main>
 }

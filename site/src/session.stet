@@ -5,6 +5,7 @@ import ./rules/outlook { outlook_at }
 import ./rules/planner
 import ./rules/run { Run }
 import ./rules/trial { Trial, look_ahead }
+import ./rules/usage
 
 // The trial of a wafer's move at the current turn, and the step of it that's shown.
 pub data OpenTrial { wafer: Size, trial: Trial, at: Size = 0 }
@@ -29,6 +30,7 @@ pub live tool = @run.tool
 pub live layout = @run.layouts[@turn]
 pub live clock = motion.clock_at(@run, @turn, @phase)
 pub live seconds = motion.whole_seconds(@clock)
+pub live end_time = usage.end_time(@run)
 pub live next_move = @run.moves.get(@turn)
 pub live is_at_start = @turn == 0 and @phase == :resting
 pub live is_at_end = @next_move is none
@@ -57,6 +59,8 @@ pub fn go_to(wanted: Int) {
   @stop_at = none
   close_trial()
 }
+
+pub fn go_to_time(time: F64) { go_to(@run.moves.count(move => F64(move.arrival) <= time)) }
 
 // Partway through a move, this goes back to its start.
 pub fn step_back() {
