@@ -7,7 +7,7 @@
   --on-recipe: #0b1322;
   --allowed: light-dark(#0b7a52, #4ade9d);
   --refused: light-dark(#c22a3d, #ff7183);
-  --blocked: light-dark(#c77c02, #fbbf3c);
+  --blocked: light-dark(#9a5b00, #fbbf3c);
 }
 
 body { min-height: 100dvh; background: light-dark(#f1f4f9, #080c14) }

@@ -1,6 +1,7 @@
 import widgets/tooltips
 import ./session
 import ./views/decision { Decision }
+import ./views/results { Results }
 import ./views/timeline { Timeline }
 import ./views/tool_panel { ToolPanel }
 import ./views/trial_panel { TrialPanel }
@@ -20,6 +21,7 @@ view Page() {
       </aside>
     </div>
     <Timeline/>
+    <Results/>
     <tooltips.Tooltips/>
   </main>
 }

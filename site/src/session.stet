@@ -31,11 +31,13 @@ pub live layout = @run.layouts[@turn]
 pub live clock = motion.clock_at(@run, @turn, @phase)
 pub live seconds = motion.whole_seconds(@clock)
 pub live end_time = usage.end_time(@run)
+pub live robot_end_time = usage.end_time(planner.plan(@tool))
 pub live next_move = @run.moves.get(@turn)
 pub live is_at_start = @turn == 0 and @phase == :resting
 pub live is_at_end = @next_move is none
 pub live outlook = outlook_at(@run, @turn)
 pub live first_forced = @run.moves.find_where(move => move.permit == :forced)
+pub live first_by_hand = @run.moves.find_where(move => move.is_by_hand)
 pub live candidates = planner.candidates(@run, @turn)
 
 // The wafers that are refused a move, at each turn.
@@ -93,9 +95,13 @@ pub fn keep_forcing() {
   @stop_at = @run.moves.size
 }
 
-pub fn take_back_forcing() {
-  go_to(@first_forced else return)
-  planner.replan_from(edit @run, @turn)
+pub fn take_back_forcing() { replan_from(@first_forced else return) }
+
+pub fn restore_plan() { replan_from(@first_by_hand else return) }
+
+fn replan_from(earlier: Size) {
+  go_to(earlier)
+  planner.replan_from(edit @run, earlier)
 }
 
 pub fn show_trial(wafer: Size) {

@@ -5,6 +5,9 @@ import ./run { Run }
 // `arrival` to `done`, and is blocked from then until the arm sets out for the wafer at `left`.
 pub data Stay { key turn: Size, wafer: Size, chamber: Size, arrival: Int, done: Int, left: Int }
 
+pub fn Stay.working(self) -> Int { @done - @arrival }
+pub fn Stay.blocked(self) -> Int { @left - @done }
+
 pub data Usage { visits: Int, working: Int, blocked: Int, empty: Int }
 
 // A run that's cut short still lasts until its chambers have finished what they began.
@@ -41,7 +44,7 @@ pub fn stays(run: Run) -> List<Stay> {
 
 pub fn usage_of(run: Run, chamber: Size) -> Usage {
   here = stays(run).filter(stay => stay.chamber == chamber)
-  working = here.sum(stay => stay.done - stay.arrival)
-  blocked = here.sum(stay => stay.left - stay.done)
+  working = here.sum(stay => stay.working())
+  blocked = here.sum(stay => stay.blocked())
   Usage { visits: here.size, working, blocked, empty: end_time(run) - working - blocked }
 }

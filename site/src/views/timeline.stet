@@ -28,9 +28,11 @@ pub view Timeline() {
   </section>
 }
 
+// The keyboard reaches the same turns by the slider and the move list.
 view Lanes() {
   <div
     class="lanes"
+    role="presentation"
     style.min-width="{session.run.moves.size * least_pixels_a_move}px"
     on.click={session.go_to_time(event.x / event.width * F64(session.end_time))}
   >
@@ -86,16 +88,16 @@ view StayBars(stay: Stay) {
     class="bar working recipe-{session.tool.lot[stay.wafer]}"
     data-tip="Working on {wafer_name(stay.wafer)} from {seconds(stay.arrival)} to {seconds(stay.done)}"
     style.left="{percent(stay.arrival)}%"
-    style.width="{percent(stay.done - stay.arrival)}%"
+    style.width="{percent(stay.working())}%"
   >
     <span>{wafer_name(stay.wafer)}</span>
   </div>
-  if stay.left > stay.done {
+  if stay.blocked() > 0 {
     <div
       class="bar hatched"
       data-tip="Blocked by {wafer_name(stay.wafer)} from {seconds(stay.done)} to {seconds(stay.left)}"
       style.left="{percent(stay.done)}%"
-      style.width="{percent(stay.left - stay.done)}%"
+      style.width="{percent(stay.blocked())}%"
     ></div>
   }
 }

@@ -1,0 +1,110 @@
+// The page's output: the move list, and each chamber's working and blocked time.
+import csv
+import fields
+import ./rules/outlook { outlook_at }
+import ./rules/run { Move, Run }
+import ./rules/usage
+import ./words { place_name, wafer_name }
+
+// `working` and `blocked` are the times of the stay that this move begins. There's no stay at the
+// unload port.
+pub data MoveRow {
+  number: Int,
+  start: Int,
+  wafer: Size,
+  from: Text,
+  to: Text,
+  working: Int?,
+  blocked: Int?,
+  basis: Text,
+}
+
+pub data ChamberRow {
+  chamber: Size,
+  name: Text,
+  visits: Int,
+  working: Int,
+  blocked: Int,
+  empty: Int,
+}
+
+pub MoveRow is fields.Fields
+pub ChamberRow is fields.Fields
+
+pub fn move_rows(run: Run) -> List<MoveRow> {
+  stays = usage.stays(run)
+  List.filled_by(run.moves.size, turn => {
+    move = run.moves[turn]
+    stay = stays.first_where(it => it.turn == turn)
+    MoveRow {
+      number: turn + 1,
+      start: move.start,
+      wafer: move.wafer,
+      from: place_name(run.tool, move.from),
+      to: place_name(run.tool, move.to),
+      working: stay.map(it => it.working()),
+      blocked: stay.map(it => it.blocked()),
+      basis: basis(move),
+    }
+  })
+}
+
+fn basis(move: Move) -> Text {
+  :cleared(order) = move.permit else return "None: forced"
+  leavers = if order.is_empty() { "Tool empty" } else { words.leavers(order) }
+  if move.is_by_hand { "{leavers} (by hand)" } else { leavers }
+}
+
+pub fn chamber_rows(run: Run) -> List<ChamberRow> {
+  List.filled_by(run.tool.chambers.size, chamber => {
+    usage.Usage { visits, working, blocked, empty } = usage.usage_of(run, chamber)
+    ChamberRow { chamber, name: run.tool.chambers[chamber], visits, working, blocked, empty }
+  })
+}
+
+pub fn ending(run: Run) -> Text {
+  match outlook_at(run, run.moves.size) {
+    :finished => "Every wafer finishes."
+    :deadlock(circles) => "The run ends in deadlock: {circles.map(words.chain).join("; ")}."
+    :doomed => "The run stops after a forced move, with no way to finish."
+    :running => panic("the robot stopped though it had a finishing order")
+  }
+}
+
+// Both tables go in one sheet, with a row of empty cells between them.
+pub fn spreadsheet(run: Run) -> Text {
+  var out = csv.Writer.for_people(',')
+  out.write_row([
+    "Move", "Start (s)", "Wafer", "From", "To", "Working (s)", "Blocked (s)", "Finishing order",
+  ])
+  for row in move_rows(run) {
+    out.write_row([
+      cell(row.number),
+      cell(row.start),
+      wafer_name(row.wafer),
+      row.from,
+      row.to,
+      cell(row.working),
+      cell(row.blocked),
+      row.basis,
+    ])
+  }
+
+  out.write_row(["", ""])
+  out.write_row(["Chamber", "Visits", "Working (s)", "Blocked (s)", "Empty (s)"])
+  for row in chamber_rows(run) {
+    out.write_row([
+      row.name,
+      cell(row.visits),
+      cell(row.working),
+      cell(row.blocked),
+      cell(row.empty),
+    ])
+  }
+
+  out.write_row(["", ""])
+  out.write_row([ending(run)])
+  out.take_text()
+}
+
+fn cell(number: Int?) -> Text { number.map(it => "{it}") else "" }

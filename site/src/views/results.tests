@@ -1,0 +1,33 @@
+import test_tabs { css, open_tab, wait }
+
+with test_tabs
+
+test "each chamber's working time is the sum of the lot's steps there" {
+  tab = open_tab("/")
+
+  // There are three wafers of each recipe, so Etch works for 3 × (40 + 40) + 3 × 30 seconds.
+  expect tab.texts(css(".chamber-times tbody td:nth-child(2)"))
+    == ["105 s", "330 s", "60 s", "75 s", "150 s"]
+  expect tab.texts(css(".figures dd"))[1..3] == ["6 of 6", "165 s"]
+}
+
+test "the figures follow a forced move, and so does the download" {
+  tab = open_tab("/")
+  tab.set_frame_rate(10)
+  tab.click("Force W2")
+  wait(3s)
+  expect tab.texts(css(".figures dd")) == ["75 s", "0 of 6", "25 s", "3"]
+  expect tab.texts(css(".chamber-times tbody td"))[..4] == ["Clean", "40 s", "20 s", "15 s"]
+  expect tab.texts(css("[data-move='4'] td"))
+    == ["4", "30 s", "W3", "Load port", "Clean", "20 s", "20 s", "W1, W3, W2"]
+  tab.click("Download CSV")
+  expect tab.downloads()[0].text().contains("5,35,W2,Anneal,Cool,35,0,None: forced")
+  tab.click("Restore the robot’s plan")
+  expect tab.is_visible("Every wafer finishes.") and tab.is_visible("Choosing move 5")
+}
+
+test "a row of the move list rewinds to that move" {
+  tab = open_tab("/")
+  tab.click("Go to move 2")
+  expect tab.is_visible("Choosing move 2")
+}
