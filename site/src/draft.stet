@@ -1,0 +1,163 @@
+// A tool while it's being edited. It may be half filled in, so numbers are kept as they were typed,
+// and its parts refer to each other by ids, which survive a removal or a change of order.
+import unicode
+import ./rules/tool { Recipe, Seconds, Step, Tool, max_seconds }
+
+// Anything longer wouldn't fit beside its chamber in the picture.
+pub const max_chamber_name = 12
+pub const max_name = 30
+
+pub data DraftChamber { key id: Int, name: Text }
+pub data DraftStep { key id: Int, chamber_id: Int, seconds: Text }
+pub data DraftRecipe { key id: Int, name: Text, steps: List<DraftStep> }
+pub data DraftWafer { key id: Int, recipe_id: Int }
+
+pub data Draft {
+  name: Text,
+  transfer_seconds: Text,
+  chambers: List<DraftChamber>,
+  recipes: List<DraftRecipe>,
+  lot: List<DraftWafer>,
+}
+
+pub data Problem { message: Text }
+
+pub fn Draft.new(tool: Tool) -> Draft {
+  Draft {
+    name: tool.name,
+    transfer_seconds: "{tool.transfer_seconds}",
+    chambers: List.filled_by(tool.chambers.size, id => DraftChamber {
+      id,
+      name: tool.chambers[id],
+    }),
+    recipes: List.filled_by(tool.recipes.size, id => draft_recipe(id, tool.recipes[id])),
+    lot: List.filled_by(tool.lot.size, id => DraftWafer { id, recipe_id: tool.lot[id] }),
+  }
+}
+
+fn draft_recipe(id: Int, recipe: Recipe) -> DraftRecipe {
+  var steps = List<DraftStep>()
+  for at, step in recipe.steps {
+    steps.push(DraftStep { id: at, chamber_id: step.chamber, seconds: "{step.seconds}" })
+  }
+
+  DraftRecipe { id, name: recipe.name, steps }
+}
+
+fn unused_id(ids: [Int]) -> Int { (ids.max() else 0) + 1 }
+
+// The first of "Chamber 1", "Chamber 2" and so on that isn't taken.
+pub fn unused_name(stem: Str, taken: [Text]) -> Text {
+  var number = 1
+  while has_name(taken, "{stem} {number}") { number += 1 }
+  "{stem} {number}"
+}
+
+fn has_name(names: [Text], name: Str) -> Bool {
+  names.any(other => unicode.name_key(other) == unicode.name_key(name))
+}
+
+pub fn Draft.add_chamber(edit self) {
+  name = unused_name("Chamber", @chambers.map(it => it.name))
+  @chambers.push(DraftChamber { id: unused_id(@chambers.map(it => it.id)), name })
+}
+
+// The steps that use it go too.
+pub fn Draft.remove_chamber(edit self, id: Int) {
+  @chambers.retain(chamber => chamber.id != id)
+  for edit recipe in @recipes { recipe.steps.retain(step => step.chamber_id != id) }
+}
+
+// It starts with a step and a wafer, so that it takes part in the run.
+pub fn Draft.add_recipe(edit self) {
+  id = unused_id(@recipes.map(it => it.id))
+  name = unused_name("Recipe", @recipes.map(it => it.name))
+  @recipes.push(DraftRecipe { id, name, steps: [] })
+  @add_step(@recipes.size - 1)
+  @add_wafer(id)
+}
+
+// Its wafers go too.
+pub fn Draft.remove_recipe(edit self, id: Int) {
+  @recipes.retain(recipe => recipe.id != id)
+  @lot.retain(wafer => wafer.recipe_id != id)
+}
+
+// A new step is in the chamber after the last step's.
+pub fn Draft.add_step(edit self, recipe: Size) {
+  following =
+    @recipes[recipe].steps.last().map(step => @chamber_position(step.chamber_id) + 1) else 0
+  chamber_id = @chambers[following % @chambers.size].id
+  edit steps = @recipes[recipe].steps
+  steps.push(DraftStep { id: unused_id(steps.map(it => it.id)), chamber_id, seconds: "30" })
+}
+
+pub fn Draft.add_wafer(edit self, recipe_id: Int) {
+  @lot.push(DraftWafer { id: unused_id(@lot.map(it => it.id)), recipe_id })
+}
+
+pub fn Draft.chamber_position(self, id: Int) -> Size {
+  @chambers.find_where(chamber => chamber.id == id) else panic("a step outlived its chamber")
+}
+
+pub fn Draft.recipe_position(self, id: Int) -> Size {
+  @recipes.find_where(recipe => recipe.id == id) else panic("a wafer outlived its recipe")
+}
+
+// Fails with the first Problem, going down the form. `other_tools` has the names that are taken.
+pub fn Draft.to_tool(self, other_tools: [Text]) -> Tool {
+  name = read_name(@name, "tool", max_name, other_tools)
+  transfer_seconds = read_seconds(@transfer_seconds, "A transfer")
+  var chambers = List<Text>(), recipes = List<Recipe>()
+  for chamber in @chambers {
+    chambers.push(read_name(chamber.name, "chamber", max_chamber_name, chambers))
+  }
+
+  for recipe in @recipes {
+    recipes.push(@read_recipe(recipe, recipes.map(it => it.name)))
+  }
+
+  if @lot.is_empty() {
+    fail Problem { message: "The lot needs at least one wafer." }
+  }
+
+  lot = @lot.map(wafer => @recipe_position(wafer.recipe_id))
+  Tool { name, chambers, recipes, lot, transfer_seconds }
+}
+
+fn Draft.read_recipe(self, recipe: DraftRecipe, taken: [Text]) -> Recipe {
+  name = read_name(recipe.name, "recipe", max_name, taken)
+  if recipe.steps.is_empty() { fail Problem { message: "{name} needs at least one step." } }
+
+  var steps = List<Step>()
+  for at, step in recipe.steps {
+    seconds = read_seconds(step.seconds, "Step {at + 1} of {name}")
+    steps.push(Step { chamber: @chamber_position(step.chamber_id), seconds })
+  }
+
+  Recipe { name, steps }
+}
+
+fn read_name(typed: Str, kind: Str, limit: Int, taken: [Text]) -> Text {
+  name = unicode.trim(typed)
+  if name.is_empty() { fail Problem { message: "Every {kind} needs a name." } }
+  if name.char_count() > limit {
+    fail Problem { message: "“{name}” is too long. A {kind}’s name can have {limit} characters." }
+  }
+
+  if has_name(taken, name) {
+    fail Problem { message: "There’s already a {kind} called “{name}”." }
+  }
+
+  name
+}
+
+fn read_seconds(typed: Str, subject: Str) -> Seconds {
+  if typed.trim().to_int() is some(number) and Seconds.of(number) is some(seconds) {
+    return seconds
+  }
+
+  fail Problem {
+    message: "{subject} has to take a whole number of seconds, from 1 to {max_seconds}.",
+  }
+}

@@ -1,0 +1,46 @@
+import ./examples { Example }
+
+fn problem_after(change: fn(edit Draft)) -> Text {
+  var draft = Draft(Example.two_products.tool())
+  change(edit draft)
+  _ = draft.to_tool(["Taken"]) catch problem { return problem.message }
+  ""
+}
+
+test "an untouched draft gives back its tool" {
+  tool = each(Example.all).tool()
+  expect Draft(tool).to_tool([]) == tool
+}
+
+test "removing a chamber drops its steps, and the others keep their chambers" {
+  var draft = Draft(Example.two_products.tool())
+  draft.remove_chamber(1)
+  tool = draft.to_tool([])
+  expect tool.recipes[0].steps.map(step => tool.chambers[step.chamber])
+    == ["Clean", "Deposit", "Cool"]
+}
+
+test "removing a recipe drops its wafers, and the others keep their recipes" {
+  var draft = Draft(Example.two_products.tool())
+  draft.remove_recipe(0)
+  draft.add_recipe()
+  tool = draft.to_tool([])
+  expect tool.lot.map(recipe => tool.recipes[recipe].name)
+    == ["Contact", "Contact", "Contact", "Recipe 1"]
+}
+
+test "a time that's out of range or isn't a whole number is refused" {
+  typed = each("", "0", "-5", "2.5", "3601", "soon")
+  expect problem_after(draft => draft.recipes[1].steps[2].seconds = typed)
+    == "Step 3 of Contact has to take a whole number of seconds, from 1 to 3600."
+}
+
+test "each other mistake is explained" {
+  expect problem_after(draft => draft.name = "taken") == "There’s already a tool called “taken”."
+  expect problem_after(draft => draft.chambers[2].name = " ") == "Every chamber needs a name."
+  expect problem_after(draft => draft.chambers[2].name = "etch ")
+    == "There’s already a chamber called “etch”."
+  expect problem_after(draft => draft.chambers[2].name = "Electroplating").contains("too long")
+  expect problem_after(draft => draft.recipes[0].steps.clear()) == "Gate needs at least one step."
+  expect problem_after(draft => draft.lot.clear()) == "The lot needs at least one wafer."
+}
