@@ -3,6 +3,7 @@ import ./session
 import ./views/decision { Decision }
 import ./views/results { Results }
 import ./views/timeline { Timeline }
+import ./views/tool_menu { ToolMenu }
 import ./views/tool_panel { ToolPanel }
 import ./views/trial_panel { TrialPanel }
 
@@ -13,6 +14,9 @@ view Page() {
         <h1>"The Wafer Robot’s Next Move"</h1>
         <p>"Before each transfer, the robot asks: could every wafer inside still finish?"</p>
       </hgroup>
+      <div class="row end">
+        <ToolMenu/>
+      </div>
     </header>
     <div class="bench">
       <ToolPanel/>

@@ -1,11 +1,12 @@
 // The run that's on the page, and the turn that it's being looked at from.
-import ./examples { Example }
 import ./picture/motion { Phase }
 import ./rules/outlook { outlook_at }
 import ./rules/planner
 import ./rules/run { Run }
+import ./rules/tool { Tool }
 import ./rules/trial { Trial, look_ahead }
 import ./rules/usage
+import ./shelf
 
 // The trial of a wafer's move at the current turn, and the step of it that's shown.
 pub data OpenTrial { wafer: Size, trial: Trial, at: Size = 0 }
@@ -16,7 +17,7 @@ pub table Speed | label: Str | factor: F64 {
   rushed        | "6×"       | 6.0
 }
 
-pub var run = planner.plan(Example.two_products.tool())
+pub var run = planner.plan(shelf.last_opened)
 pub var turn: Size = opening_turn(@run)
 pub var phase = Phase.resting
 pub var open_trial: OpenTrial? = none
@@ -53,6 +54,12 @@ fn opening_turn(opened: Run) -> Size {
   }
 
   0
+}
+
+pub fn open_tool(opened: Tool) {
+  shelf.remember_opened(opened)
+  @run = planner.plan(opened)
+  go_to(opening_turn(@run))
 }
 
 pub fn go_to(wanted: Int) {

@@ -1,4 +1,5 @@
 // What an engineer describes: the chambers, the recipes and the lot of wafers to run.
+import json { Json }
 
 // The look-ahead tries every order, so these limits are what keeps it quick.
 pub const max_chambers = 6
@@ -29,6 +30,8 @@ pub data Tool {
     and 1 <= lot.size <= max_wafers
     and lot.all(recipe => recipe < recipes.size)
     and recipes.all(recipe => recipe.steps.all(step => step.chamber < chambers.size))
+
+pub Tool is Json
 
 pub fn Tool.recipe_of(self, wafer: Size) -> read Recipe { @recipes[@lot[wafer]] }
 

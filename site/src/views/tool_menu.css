@@ -1,0 +1,1 @@
+.lines { display: grid; padding-block: 0.2rem; white-space: normal }

@@ -1,0 +1,35 @@
+import test_tabs { css, open_tab, wait }
+
+with test_tabs
+
+test "an example opens at its first refusal, even during a move, and is still open after a reload" {
+  tab = open_tab("/")
+  tab.set_frame_rate(10)
+  tab.type("Moves made", "30")
+  tab.click("Play")
+  wait(1500ms)
+  tab.click("Open a tool")
+  tab.click("Open Return visit")
+  wait(3s)
+  expect tab.texts(css(".readout")) == ["2 of 12 moves made · 40 s"]
+  tab.reload()
+  expect tab.texts(css(".readout")) == ["2 of 12 moves made · 40 s"]
+}
+
+test "opening a smaller tool closes the trial" {
+  tab = open_tab("/")
+  tab.click("See W2’s trial")
+  tab.click("Open a tool")
+  tab.click("Open Head-on")
+  expect tab.texts(css(".readout")) == ["1 of 12 moves made · 4 s"]
+}
+
+test "a saved tool that names a missing chamber isn't loaded" {
+  (chamber, title) = each((0, "Saved"), (1, "Two products"))
+  tab = open_tab("/")
+  saved = `{"last_opened": {"name": "Saved", "chambers": ["A"], "lot": [0], "transfer_seconds": 1,`
+    + `"recipes": [{"name": "R", "steps": [{"chamber": ?, "seconds": 1}]}]}}`
+  tab.store(:local, "wafer-tools", saved.replace("?", "{chamber}"))
+  tab.reload()
+  expect tab.texts(css("#tool h2")) == [title]
+}
