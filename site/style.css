@@ -21,6 +21,7 @@ body { min-height: 100dvh; background: light-dark(#f1f4f9, #080c14) }
 main { display: grid; grid-template-columns: minmax(0, 1fr); gap: 1rem; max-width: 90rem; margin: auto; padding: 1.25rem 1.5rem 3rem }
 
 .masthead h1 { font-size: 1.6rem; letter-spacing: -0.02em }
+.masthead .row > button { background: var(--card); box-shadow: 0 0 0 1px var(--border) }
 h2 { font-size: 1.1rem }
 
 .bench { display: grid; grid-template-columns: minmax(0, 1fr) 29rem; gap: 1rem }
@@ -53,6 +54,10 @@ h2 { font-size: 1.1rem }
   font-size: 0.75rem;
   font-weight: 700;
 }
+
+/* A sortable list of small things, laid out in rows. */
+.tiles { gap: 0.4rem }
+.tiles > li { gap: 0.25rem; padding: 0.2rem }
 
 /* Beside the picture, the look-ahead takes the picture's height and scrolls. */
 @media (width >= 64rem) {

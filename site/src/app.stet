@@ -1,6 +1,10 @@
+import icons { Icon }
+import widgets/dialog
+import widgets/toasts
 import widgets/tooltips
 import ./session
 import ./views/decision { Decision }
+import ./views/editor { Editor }
 import ./views/results { Results }
 import ./views/timeline { Timeline }
 import ./views/tool_menu { ToolMenu }
@@ -8,6 +12,8 @@ import ./views/tool_panel { ToolPanel }
 import ./views/trial_panel { TrialPanel }
 
 view Page() {
+  var is_editing = false
+
   <main>
     <header class="masthead row">
       <hgroup>
@@ -16,6 +22,7 @@ view Page() {
       </hgroup>
       <div class="row end">
         <ToolMenu/>
+        <button on.click={@is_editing = true}><Icon name={icons.pencil}/>"Edit the tool"</button>
       </div>
     </header>
     <div class="bench">
@@ -26,6 +33,9 @@ view Page() {
     </div>
     <Timeline/>
     <Results/>
+    if @is_editing { <Editor on.close={@is_editing = false}/> }
+    <dialog.ConfirmDialog/>
+    <toasts.ToastList/>
     <tooltips.Tooltips/>
   </main>
 }

@@ -1,7 +1,7 @@
 // A tool while it's being edited. It may be half filled in, so numbers are kept as they were typed,
 // and its parts refer to each other by ids, which survive a removal or a change of order.
 import unicode
-import ./rules/tool { Recipe, Seconds, Step, Tool, max_seconds }
+import ./rules/tool { Recipe, Seconds, Step, Tool, max_seconds, max_wafers }
 
 // Anything longer wouldn't fit beside its chamber in the picture.
 pub const max_chamber_name = 12
@@ -74,7 +74,7 @@ pub fn Draft.add_recipe(edit self) {
   name = unused_name("Recipe", @recipes.map(it => it.name))
   @recipes.push(DraftRecipe { id, name, steps: [] })
   @add_step(@recipes.size - 1)
-  @add_wafer(id)
+  if @lot.size < max_wafers { @add_wafer(id) }
 }
 
 // Its wafers go too.
@@ -123,6 +123,11 @@ pub fn Draft.to_tool(self, other_tools: [Text]) -> Tool {
 
   lot = @lot.map(wafer => @recipe_position(wafer.recipe_id))
   Tool { name, chambers, recipes, lot, transfer_seconds }
+}
+
+pub fn Draft.problem(self, other_tools: [Text]) -> Text? {
+  _ = @to_tool(other_tools) catch problem { return problem.message }
+  none
 }
 
 fn Draft.read_recipe(self, recipe: DraftRecipe, taken: [Text]) -> Recipe {

@@ -3,8 +3,7 @@ import ./examples { Example }
 fn problem_after(change: fn(edit Draft)) -> Text {
   var draft = Draft(Example.two_products.tool())
   change(edit draft)
-  _ = draft.to_tool(["Taken"]) catch problem { return problem.message }
-  ""
+  draft.problem(["Taken"]) else ""
 }
 
 test "an untouched draft gives back its tool" {
@@ -43,4 +42,11 @@ test "each other mistake is explained" {
   expect problem_after(draft => draft.chambers[2].name = "Electroplating").contains("too long")
   expect problem_after(draft => draft.recipes[0].steps.clear()) == "Gate needs at least one step."
   expect problem_after(draft => draft.lot.clear()) == "The lot needs at least one wafer."
+}
+
+test "a new recipe doesn't overfill the lot" {
+  var draft = Draft(Example.two_products.tool())
+  while draft.lot.size < max_wafers { draft.add_wafer(0) }
+  draft.add_recipe()
+  expect draft.to_tool([]).lot.size == max_wafers
 }

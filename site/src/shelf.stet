@@ -2,6 +2,7 @@
 // was open last.
 import json { Json }
 import storage
+import ./draft { unused_name }
 import ./examples { Example }
 import ./rules/tool { Tool }
 
@@ -11,6 +12,7 @@ Shelf is Json
 live store = storage.slot("wafer-tools", Shelf {})
 
 pub live tools = @store.value.tools
+pub live names = @tools.map(it => it.name)
 pub live last_opened = @store.value.last_opened else Example.two_products.tool()
 
 pub fn remember_opened(opened: Tool) { @store.change(shelf => shelf.last_opened = copy opened) }
@@ -25,4 +27,17 @@ pub fn save(saved: Tool) {
 
 pub fn remove(name: Str) {
   @store.change(shelf => shelf.tools.retain(other => other.name != name))
+}
+
+// Puts back a tool that was removed. It's renamed if another has taken its name since.
+pub fn restore(removed: Tool) -> Tool {
+  name = if @names.has(removed.name) {
+    unused_name(removed.name, @names)
+  } else {
+    copy removed.name
+  }
+
+  restored = Tool { ..removed, name }
+  save(restored)
+  restored
 }

@@ -1,8 +1,10 @@
 import icons { Icon }
 import widgets/menus
+import widgets/toasts
 import ../examples { Example }
 import ../rules/tool { Tool }
 import ../session
+import ../shelf
 
 pub view ToolMenu() {
   <menus.Menu>
@@ -10,7 +12,29 @@ pub view ToolMenu() {
     for example in Example.all {
       <ToolItem tool={example.tool()} detail={example.lesson}/>
     }
+    for saved in shelf.tools key saved.name {
+      <ToolItem
+        tool={saved}
+        detail="Yours: {saved.chambers.size.with_noun("chamber", "chambers")}, {saved.lot.size.with_noun("wafer", "wafers")}."
+      />
+    }
+    if shelf.tools.has(session.tool) {
+      <hr/>
+      <menus.MenuItem on.click={delete(session.tool)}>
+        <Icon name={icons.trash_2}/>"Delete {session.tool.name}"
+      </menus.MenuItem>
+    }
   </menus.Menu>
+}
+
+action delete(deleted: Tool) {
+  overlap if running
+
+  shelf.remove(deleted.name)
+  session.open_tool(Example.two_products.tool())
+  if await toasts.show_with_button("Deleted {deleted.name}.", "Undo") {
+    session.open_tool(shelf.restore(deleted))
+  }
 }
 
 view ToolItem(tool: Tool, detail: Str) {

@@ -1,0 +1,94 @@
+import test_tabs { css, open_tab }
+
+with test_tabs
+
+test "a described tool is planned, saved and listed" {
+  tab = open_tab("/")
+  tab.click("Edit the tool")
+  tab.type("Tool name", "Bench")
+  tab.type("Seconds for a transfer", "2")
+  tab.click("Remove recipe 1")
+  tab.click("Remove chamber 2")
+  tab.click("Add a chamber")
+  tab.type("Name of chamber 5", "Polish")
+  tab.type("Chamber for step 2 of Contact", "Polish")
+  tab.type("Seconds for step 2 of Contact", "7")
+  tab.click("Add a step to Contact")
+  tab.click("Remove step 1 of Contact")
+  tab.click("Remove W1")
+  tab.click("Save and plan")
+  expect tab.texts(css(".chamber-times tbody td:nth-child(1)"))
+    == ["Clean", "Deposit", "Anneal", "Cool", "Polish"]
+  expect tab.texts(css(".chamber-times tbody td:nth-child(2)"))
+    == ["30 s", "60 s", "0 s", "0 s", "14 s"]
+
+  tab.click("Open a tool")
+  tab.click("Open Head-on")
+  tab.reload()
+  tab.click("Open a tool")
+  tab.click("Open Bench")
+  expect tab.texts(css(".readout")) == ["0 of 8 moves made · 0 s"]
+}
+
+test "a mistake is explained until it's mended" {
+  tab = open_tab("/")
+  tab.click("Edit the tool")
+  tab.type("Name of chamber 1", "Etch")
+  tab.click("Save and plan")
+  expect tab.is_visible("There’s already a chamber called “Etch”.")
+  tab.type("Name of chamber 1", "Etch 2")
+  expect not tab.is_visible("There’s already a chamber called “Etch”.")
+}
+
+test "a half-filled form isn't lost without a question" {
+  tab = open_tab("/")
+  tab.click("Edit the tool")
+  tab.type("Name of chamber 1", "Wash")
+  tab.press("escape")
+  tab.click("Keep editing")
+  expect tab.value("Name of chamber 1") == "Wash"
+  tab.click("Cancel")
+  tab.click("Discard")
+  tab.click("Edit the tool")
+  expect tab.value("Name of chamber 1") == "Clean"
+}
+
+test "a saved tool is edited in place, and its deletion can be undone" {
+  tab = open_tab("/")
+  for _ in 0..2 {
+    tab.click("Edit the tool")
+    tab.click("Add a wafer for Gate")
+    tab.click("Save and plan")
+  }
+
+  tab.click("Open a tool")
+  expect tab.count(css("[role=menuitemradio]")) == 6
+  tab.click("Delete My tool 1")
+  tab.click("Open a tool")
+  expect tab.count(css("[role=menuitemradio]")) == 5
+  tab.press("escape")
+  tab.click("Undo")
+  tab.click("Open a tool")
+  expect tab.is_visible("Yours: 5 chambers, 8 wafers.")
+}
+
+test "steps and wafers can be put in another order" {
+  tab = open_tab("/")
+  tab.click("Edit the tool")
+  for list in ["Steps of Contact", "Lot"] {
+    tab.focus(css("[aria-label='{list}'] li:first-child > button:first-child"))
+    for key in ["space", "right", "space"] { tab.press(key) }
+  }
+
+  tab.click("Save and plan")
+  expect tab.texts(css("[data-move='1'] td"))[2..6] == ["W1", "Load port", "Cool", "35 s"]
+}
+
+test "two tabs don't overwrite each other's tools" {
+  (first, second) = (open_tab("/"), open_tab("/"))
+  first.click("Edit the tool")
+  second.click("Edit the tool")
+  first.click("Save and plan")
+  second.click("Save and plan")
+  expect second.is_visible("There’s already a tool called “My tool 1”.")
+}

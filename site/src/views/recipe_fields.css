@@ -1,0 +1,4 @@
+.recipe { display: grid; gap: 0.5rem; padding: 0.2rem 0 0.2rem 0.75rem; border-left: 4px solid var(--recipe) }
+.recipe-name { width: 12rem; font-weight: 600 }
+select { width: auto }
+.seconds { width: 3.6rem; text-align: end }
