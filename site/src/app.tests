@@ -96,3 +96,27 @@ test "scrubbing to the end during a transfer stops the arm" {
   wait(2s)
   expect tab.is_visible("The lot is finished")
 }
+
+test "the arrow keys move through an open trial, and otherwise through the run" {
+  tab = open_tab("/")
+  for key in ["t", "right", "right", "left", "p"] { tab.press(key) }
+  expect tab.texts(css(".readout")) == ["Only imagined · step 2 of 10"]
+  for key in ["escape", "left"] { tab.press(key) }
+  expect tab.is_visible("Choosing move 4") and tab.is_visible("Play")
+  tab.press("n")
+  expect tab.is_visible("Choosing move 5")
+}
+
+test "an arrow key on the slider moves one turn, and not two" {
+  tab = open_tab("/")
+  tab.press_in("Moves made", "left")
+  expect tab.is_visible("Choosing move 4")
+}
+
+test "keys do nothing to the run while the help is open" {
+  tab = open_tab("/")
+  tab.click("How it works")
+  tab.press("n")
+  tab.click("Close")
+  expect tab.is_visible("Choosing move 5")
+}

@@ -1,0 +1,1 @@
+.help { width: 38rem }

@@ -1,0 +1,38 @@
+import widgets/dialog
+import widgets/shortcuts
+import ../commands
+
+pub view Help(on.close) {
+  <dialog.Dialog class="help" aria-label="How it works" on.close={on.close()}>
+    <div class="stack">
+      <header class="row">
+        <h2>"How it works"</h2>
+        <button class="small end" on.click={on.close()}>"Close"</button>
+      </header>
+      <p>
+        "The arm carries one wafer at a time, and a chamber holds only one. So if two wafers each "
+        "need the other’s chamber, neither can ever move. The same goes for a longer circle."
+      </p>
+      <p>
+        <strong>"The look-ahead"</strong>
+        " keeps that from happening. It supposes that a move has been made and that no more wafers "
+        "enter, and then searches for an order that gets every wafer out:"
+      </p>
+      <ol>
+        <li>"A wafer whose road is clear runs all the way out."</li>
+        <li>"If none can, one wafer is tried a single step further on."</li>
+        <li>"If that leads to a circle, it’s put back and another is tried."</li>
+      </ol>
+      <p>
+        "A move is refused when every try fails. The order that’s found is a way out, and not a "
+        "schedule: the robot looks ahead afresh before each transfer."
+      </p>
+      <p>
+        <strong>"You can overrule it."</strong>
+        " Force a refused move to see where it leads, or choose another allowed one. The robot is "
+        "safe but greedy, so you may well beat its time."
+      </p>
+      <shortcuts.Sheet commands={commands.all()}/>
+    </div>
+  </dialog.Dialog>
+}
