@@ -1,4 +1,7 @@
+import json
 import test_tabs { css, open_tab, wait }
+import ./rules/samples { tool_of }
+import ./rules/tool { Tool }
 
 with test_tabs
 
@@ -119,4 +122,16 @@ test "keys do nothing to the run while the help is open" {
   tab.press("n")
   tab.click("Close")
   expect tab.is_visible("Choosing move 5")
+}
+
+// A search over thousands of tools found these recipes to give the look-ahead the most work.
+test "the largest and most tangled tool finishes its lot" {
+  set_time_limit(120s)
+  tangled = tool_of(["EEBDADDF", "CBDEBEEF", "AACCCECD", "FFDAFAEB"])
+  largest = Tool { ..tangled, lot: List.filled_by(25, wafer => Size(wafer % 4)) }
+  tab = open_tab("/")
+  tab.store(:local, "wafer-tools", "\{\"last_opened\": {json.encode(largest)}}")
+  tab.reload()
+  expect tab.texts(css(".figures dd"))[1..3] == ["25 of 25", "450 s"]
+  expect tab.count(css(".move-list tbody tr")) == 225
 }

@@ -98,6 +98,9 @@ fn Search.guess(edit self, layout: Layout, depth: Size) -> List<Size>? {
     @note(:advance(wafer), next, depth + 1)
     if @explore(next, depth + 1) is some(rest) { return [wafer] + rest }
     @note(:take_back(wafer), layout, depth + 1)
+
+    // A step within one chamber changes nothing for the others, so no other guess can do better.
+    if next.place(wafer) == layout.place(wafer) { break }
   }
 
   none

@@ -41,6 +41,14 @@ test "a wafer doesn't wait for itself when a chamber comes twice running" {
   expect story(look_ahead(layout_of(["BAA"], [0]), 0)) == "suppose 0, out 0, found"
 }
 
+test "steps within one chamber aren't tried in every order" {
+  layout = layout_of(["AAAAAAAB", "BBBBBBBC", "CCCCCCCD", "DDDDDDDA"], [0, 1, 2])
+  trial = look_ahead(layout, 3)
+
+  // Each wafer has six such steps, to try and to take back.
+  expect trial.order is none and trial.steps.size == 4 * 6 * 2 + 3
+}
+
 // The slow way tries every move at every turn, and knows nothing of circles or clear roads.
 fn can_finish(layout: Layout) -> Bool {
   inside = layout.wafers_inside()
