@@ -3,6 +3,7 @@
 @palette { color: #2563c9; gray: cool }
 
 :root {
+  --card: light-dark(#fff, #111826);
   --steel: #34445f;
   --on-recipe: #0b1322;
   --allowed: light-dark(#0b7a52, #4ade9d);
@@ -66,5 +67,7 @@ h2 { font-size: 1.1rem }
 
 @media (width < 64rem) {
   main { padding: 1rem 0.75rem 2rem }
+  .masthead hgroup { flex: 1 1 auto }
+  .masthead .end { margin: 0 }
   .bench { grid-template-columns: minmax(0, 1fr) }
 }

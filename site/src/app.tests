@@ -21,18 +21,18 @@ test "the run can be stepped both ways, and scrubbed" {
 test "the page opens at the first refusal, with a verdict on each move" {
   tab = open_tab("/")
   expect tab.is_visible("Choosing move 5")
-  expect tab.texts(css(".candidate .wafer-chip")) == ["W2", "W4", "W3", "W1"]
+  expect tab.texts(css(".candidate .wafer-chip")) == ["W2", "W1", "W4", "W3"]
   expect tab.texts(css(".candidate h3"))
-    == ["Anneal → Cool", "Load port → Anneal", "Clean → Etch", "Etch → Deposit"]
+    == ["Anneal → Cool", "Etch → Deposit", "Load port → Anneal", "Clean → Etch"]
   expect tab.texts(css(".candidate .badge"))
-    == ["Refused", "Chamber full", "Chamber full", "Next move"]
+    == ["Refused", "Next move", "Chamber full", "Chamber full"]
   expect tab.texts(css(".candidate small")) == ["at 35 s", "at 70 s"]
-  expect tab.texts(css(".route [aria-current=step]")) == ["Anneal", "Clean", "Etch"]
+  expect tab.texts(css(".route [aria-current=step]")) == ["Anneal", "Etch", "Clean"]
   expect tab.texts(css(".reason")) == [
     "There’s room, but then no order finishes every wafer.",
+    "Finishing order: W1, W3, W2.",
     "Anneal is holding W2.",
     "Etch is holding W1.",
-    "Finishing order: W1, W3, W2.",
   ]
 }
 
@@ -134,4 +134,12 @@ test "the largest and most tangled tool finishes its lot" {
   tab.reload()
   expect tab.texts(css(".figures dd"))[1..3] == ["25 of 25", "450 s"]
   expect tab.count(css(".move-list tbody tr")) == 225
+}
+
+test "on a phone the page fits, and the timeline scrolls to the present" {
+  tab = open_tab("/")
+  tab.resize(390, 800)
+  expect not tab.overflows_horizontally(css("html"))
+  tab.type("Moves made", "28")
+  expect 0.0 < tab.bounding_box(css(".future")).x < 390.0
 }

@@ -69,8 +69,6 @@ pub fn go_to(wanted: Int) {
   close_trial()
 }
 
-pub fn go_to_time(time: F64) { go_to(@run.moves.count(move => F64(move.arrival) <= time)) }
-
 // Partway through a move, this goes back to its start.
 pub fn step_back() {
   go_to(if @phase == :resting { @turn - 1 } else { @turn })

@@ -4,12 +4,16 @@ import ../rules/planner { Candidate }
 import ../session
 import ../words { place_name, seconds, wafer_name }
 import ./chips { Route, WaferChip }
+import ./tool_panel { reveal_tool }
 import ./waiting_circle { WaitingCircle }
 
 pub view Decision() {
   <Situation/>
   <ul class="candidates">
-    for candidate in session.candidates { <CandidateCard candidate={candidate}/> }
+    // The moves that there's room for come first, since the choice is among those.
+    for candidate in session.candidates.sorted_by(it => it.verdict is :occupied(_)) {
+      <CandidateCard candidate={candidate}/>
+    }
   </ul>
 }
 
@@ -81,7 +85,13 @@ view CandidateCard(candidate: Candidate) {
     <p class="reason">{reason(candidate)}</p>
     if can_move {
       <div class="row">
-        <button class="small" on.click={session.show_trial(candidate.wafer)}>
+        <button
+          class="small"
+          on.click={
+            session.show_trial(candidate.wafer)
+            reveal_tool()
+          }
+        >
           <Icon name={icons.route}/>"See {wafer_name(candidate.wafer)}’s trial"
         </button>
         if not is_next { <Overrule candidate={candidate}/> }
@@ -93,7 +103,14 @@ view CandidateCard(candidate: Candidate) {
 view Overrule(candidate: Candidate) {
   is_refused = candidate.verdict == :refused
 
-  <button class="small" class.danger={is_refused} on.click={session.overrule(candidate.wafer)}>
+  <button
+    class="small"
+    class.danger={is_refused}
+    on.click={
+      session.overrule(candidate.wafer)
+      reveal_tool()
+    }
+  >
     if is_refused {
       <Icon name={icons.zap}/>"Force {wafer_name(candidate.wafer)}"
     } else {

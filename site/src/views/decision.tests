@@ -45,7 +45,7 @@ test "rewinding keeps a forced move until another is chosen in its place" {
   wait(3s)
   tab.click("Back")
   expect tab.texts(css(".candidate .badge"))
-    == ["Forced", "Chamber full", "Chamber full", "Allowed"]
+    == ["Forced", "Allowed", "Chamber full", "Chamber full"]
   tab.click("Move W1 instead")
   wait(4s)
   expect tab.texts(css(".readout")) == ["5 of 33 moves made · 75 s"]

@@ -1,4 +1,8 @@
-.results { --background: var(--card); display: grid; grid-template-columns: minmax(0, 2fr) minmax(0, 3fr); gap: 1rem }
+.results { display: grid; grid-template-columns: 29rem minmax(0, 1fr); gap: 1rem }
+.results :global(tr) { --row-background: var(--card) }
+.results :global(tr:has([aria-current])) { --row-background: color-mix(in srgb, var(--primary) 14%, var(--card)) }
+.results :global(th) { background: var(--card) }
+.results :global(:is(th, td)) { padding-inline: 0.5rem }
 
 .figures { display: grid; grid-template-columns: repeat(4, auto); gap: 0.75rem; margin: 0 }
 .figures dt { color: var(--muted-foreground); font-size: 0.8rem; font-weight: 400 }
@@ -14,4 +18,8 @@
 
 @media (width < 78rem) {
   .results { grid-template-columns: minmax(0, 1fr) }
+}
+
+@media (width < 30rem) {
+  .chamber-times :global(tr > :nth-child(5)) { display: none }
 }

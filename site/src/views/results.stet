@@ -7,6 +7,7 @@ import ../rules/tool { max_steps, max_wafers }
 import ../session
 import ../words { seconds }
 import ./chips { WaferChip }
+import ./tool_panel { reveal_tool }
 
 pub view Results() {
   <div class="results">
@@ -71,8 +72,10 @@ view ChamberTable() {
     view cell(row, field) {
       match field {
         "name" => "{row.name}"
-        "share" => <Share row={row}/>
-        else => "{@table.cell_text(row, field)} s"
+        "working" => "{seconds(row.working)}"
+        "blocked" => "{seconds(row.blocked)}"
+        "empty" => "{seconds(row.empty)}"
+        else => <Share row={row}/>
       }
     }
   </data_table.Table>
@@ -125,7 +128,10 @@ view MoveCell(row: MoveRow, field: Text) {
       class="link row-link"
       aria-label="Go to move {row.number}"
       aria-current={if turn == session.turn { "step" } else { none }}
-      on.click={session.go_to(turn)}
+      on.click={
+        session.go_to(turn)
+        reveal_tool()
+      }
     >
       {row.number}
     </button>

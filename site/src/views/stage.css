@@ -1,4 +1,4 @@
-.stage { display: block; width: 100%; max-height: max(24rem, 100dvh - 16.5rem); margin: auto }
+.stage { display: block; width: 100%; max-height: max(24rem, 100dvh - 16.5rem); margin: auto; overflow: visible }
 
 .hub { fill: #141f31; stroke: var(--steel); stroke-width: 3; stroke-linejoin: round }
 .gate { fill: var(--steel) }
@@ -38,6 +38,6 @@
 }
 
 @media (width < 40rem) {
-  .name { font-size: 25px }
-  .activity { font-size: 19px }
+  .short-names .name { font-size: 26px }
+  .short-names .activity { font-size: 20px }
 }

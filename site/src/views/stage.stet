@@ -18,6 +18,7 @@ pub view Stage() {
 
   <svg
     class="stage"
+    class.short-names={session.tool.chambers.all(name => name.char_count() <= 8)}
     class.imagined={session.open_trial is not none}
     viewBox="-400 -320 800 622"
     role="img"

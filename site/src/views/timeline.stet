@@ -5,10 +5,24 @@ import ../words { seconds, wafer_name }
 
 // A long run scrolls sideways before its moves get any narrower than this.
 const least_pixels_a_move = 20
+const pixels_of_past = 160.0
 
+// The timeline doesn't scroll to a turn that was picked on it, which would move it under the
+// pointer.
+var clicked_turn: Size? = none
+
+live least_width = session.run.moves.size * least_pixels_a_move
 live stays = usage.stays(session.run)
 
 pub view Timeline() {
+  task keep_present_in_view {
+    restart on session.turn
+
+    if replace(edit @clicked_turn, none) == session.turn { return }
+    left = F64(@least_width) * session.clock / F64(session.end_time) - pixels_of_past
+    Window.scroll("timeline-frame", left.round().to_int() else 0, 0)
+  }
+
   <section class="panel" aria-label="Timeline">
     <header class="row">
       <h2>"Timeline"</h2>
@@ -23,7 +37,7 @@ pub view Timeline() {
         <div class="muted">"Arm"</div>
         for at, name in session.tool.chambers key at { <div>{name}</div> }
       </div>
-      <div class="scroller"><Lanes/></div>
+      <div id="timeline-frame" class="scroller"><Lanes/></div>
     </div>
   </section>
 }
@@ -33,8 +47,8 @@ view Lanes() {
   <div
     class="lanes"
     role="presentation"
-    style.min-width="{session.run.moves.size * least_pixels_a_move}px"
-    on.click={session.go_to_time(event.x / event.width * F64(session.end_time))}
+    style.min-width="{@least_width}px"
+    on.click={pick(turn_at(event.x / event.width))}
   >
     <div><RefusalMarks/></div>
     <div class="lane"><Transfers/></div>
@@ -65,7 +79,7 @@ view RefusalMarks() {
       style.left="{percent(usage.time_at(session.run, turn))}%"
       on.click={
         event.stop_propagation()
-        session.go_to(turn)
+        pick(turn)
       }
     ></button>
   }
@@ -100,6 +114,15 @@ view StayBars(stay: Stay) {
       style.width="{percent(stay.blocked())}%"
     ></div>
   }
+}
+
+fn pick(turn: Size) {
+  @clicked_turn = turn
+  session.go_to(turn)
+}
+
+fn turn_at(share: F64) -> Size {
+  session.run.moves.count(move => F64(move.arrival) <= share * F64(session.end_time))
 }
 
 fn percent(time: Int) -> F64 { 100.0 * F64(time) / F64(session.end_time) }

@@ -4,6 +4,9 @@ import ../words
 import ./stage { Stage }
 import ./transport { RunControls, TrialControls }
 
+// A control that's far from the picture calls this, so that its effect is seen.
+pub fn reveal_tool() { Window.scroll_into_view("tool") }
+
 pub view ToolPanel() {
   <section
     id="tool"
