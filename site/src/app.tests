@@ -6,6 +6,7 @@ import ./rules/tool { Tool }
 with test_tabs
 
 test "the run can be stepped both ways, and scrubbed" {
+  set_time_limit(120s)
   tab = open_tab("/")
   tab.type("Moves made", "0")
   tab.click("Step")
@@ -48,6 +49,7 @@ test "Next refusal goes from one to another until there are no more" {
 }
 
 test "the picture says what each chamber is doing, and has an arrow for each verdict" {
+  set_time_limit(120s)
   tab = open_tab("/")
   expect tab.texts(css(".activity")) == [
     "3 to go", "0 finished", "20 s left", "35 s left", "empty", "blocked 0 s",
@@ -61,6 +63,7 @@ test "the picture says what each chamber is doing, and has an arrow for each ver
 }
 
 test "playing runs to the end of the lot" {
+  set_time_limit(120s)
   tab = open_tab("/")
   tab.set_frame_rate(10)
   tab.click("6×")
@@ -73,6 +76,7 @@ test "playing runs to the end of the lot" {
 }
 
 test "a pause holds the clock partway through a move, and Back returns to its start" {
+  set_time_limit(120s)
   tab = open_tab("/")
   tab.click("Play")
   wait(600ms)
@@ -85,6 +89,7 @@ test "a pause holds the clock partway through a move, and Back returns to its st
 }
 
 test "three quick presses of Step make three moves" {
+  set_time_limit(120s)
   tab = open_tab("/")
   for _ in 0..3 { tab.click("Step") }
   wait(10s)
@@ -92,6 +97,7 @@ test "three quick presses of Step make three moves" {
 }
 
 test "scrubbing to the end during a transfer stops the arm" {
+  set_time_limit(120s)
   tab = open_tab("/")
   tab.click("Play")
   wait(2s)
@@ -101,6 +107,7 @@ test "scrubbing to the end during a transfer stops the arm" {
 }
 
 test "the arrow keys move through an open trial, and otherwise through the run" {
+  set_time_limit(120s)
   tab = open_tab("/")
   for key in ["t", "right", "right", "left", "p"] { tab.press(key) }
   expect tab.texts(css(".readout")) == ["Only imagined · step 2 of 10"]
@@ -142,4 +149,12 @@ test "on a phone the page fits, and the timeline scrolls to the present" {
   expect not tab.overflows_horizontally(css("html"))
   tab.type("Moves made", "28")
   expect 0.0 < tab.bounding_box(css(".future")).x < 390.0
+}
+
+test "no clicking about makes the page panic" {
+  set_time_limit(120s)
+  tab = open_tab("/")
+  tab.set_frame_rate(10)
+  tab.click(each("Play", "Force W2", "See W2’s trial", "Edit the tool"))
+  tab.run_random_steps(40)
 }

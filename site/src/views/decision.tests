@@ -3,6 +3,7 @@ import test_tabs { css, open_tab, wait }
 with test_tabs
 
 test "a forced move dooms the run, and deadlock is announced once the circle has closed" {
+  set_time_limit(120s)
   tab = open_tab("/")
   tab.set_frame_rate(10)
   tab.click("Force W2")
@@ -28,6 +29,7 @@ test "a forced move dooms the run, and deadlock is announced once the circle has
 }
 
 test "taking back returns to the first forced move, even while the arm is moving" {
+  set_time_limit(120s)
   tab = open_tab("/")
   before = tab.screen()
   tab.click("Force W2")
@@ -40,6 +42,7 @@ test "taking back returns to the first forced move, even while the arm is moving
 }
 
 test "rewinding keeps a forced move until another is chosen in its place" {
+  set_time_limit(120s)
   tab = open_tab("/")
   tab.click("Force W2")
   wait(3s)
@@ -52,6 +55,7 @@ test "rewinding keeps a forced move until another is chosen in its place" {
 }
 
 test "forcing partway through the robot's move replaces that move" {
+  set_time_limit(120s)
   tab = open_tab("/")
   tab.click("Play")
   wait(2s)

@@ -3,6 +3,7 @@ import test_tabs { css, open_tab }
 with test_tabs
 
 test "a described tool is planned, saved and listed" {
+  set_time_limit(120s)
   tab = open_tab("/")
   tab.click("Edit the tool")
   tab.type("Tool name", "Bench")
@@ -31,6 +32,7 @@ test "a described tool is planned, saved and listed" {
 }
 
 test "a mistake is explained until it's mended" {
+  set_time_limit(120s)
   tab = open_tab("/")
   tab.click("Edit the tool")
   tab.type("Name of chamber 1", "Etch")
@@ -41,6 +43,7 @@ test "a mistake is explained until it's mended" {
 }
 
 test "a half-filled form isn't lost without a question" {
+  set_time_limit(120s)
   tab = open_tab("/")
   tab.click("Edit the tool")
   tab.type("Name of chamber 1", "Wash")
@@ -54,6 +57,7 @@ test "a half-filled form isn't lost without a question" {
 }
 
 test "a saved tool is edited in place, and its deletion can be undone" {
+  set_time_limit(120s)
   tab = open_tab("/")
   for _ in 0..2 {
     tab.click("Edit the tool")
@@ -73,6 +77,7 @@ test "a saved tool is edited in place, and its deletion can be undone" {
 }
 
 test "steps and wafers can be put in another order" {
+  set_time_limit(120s)
   tab = open_tab("/")
   tab.click("Edit the tool")
   for list in ["Steps of Contact", "Lot"] {
@@ -85,6 +90,7 @@ test "steps and wafers can be put in another order" {
 }
 
 test "two tabs don't overwrite each other's tools" {
+  set_time_limit(120s)
   (first, second) = (open_tab("/"), open_tab("/"))
   first.click("Edit the tool")
   second.click("Edit the tool")

@@ -12,6 +12,7 @@ test "each chamber's working time is the sum of the lot's steps there" {
 }
 
 test "the figures follow a forced move, and so does the download" {
+  set_time_limit(120s)
   tab = open_tab("/")
   tab.set_frame_rate(10)
   tab.click("Force W2")

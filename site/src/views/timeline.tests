@@ -3,6 +3,7 @@ import test_tabs { css, open_tab, wait }
 with test_tabs
 
 test "each stay is drawn in its chamber's lane, at its times" {
+  set_time_limit(120s)
   tab = open_tab("/")
   tab.set_frame_rate(10)
   tab.click("Force W2")

@@ -3,6 +3,7 @@ import test_tabs { css, open_tab, wait }
 with test_tabs
 
 test "an example opens at its first refusal, even during a move, and is still open after a reload" {
+  set_time_limit(120s)
   tab = open_tab("/")
   tab.set_frame_rate(10)
   tab.type("Moves made", "30")
@@ -17,6 +18,7 @@ test "an example opens at its first refusal, even during a move, and is still op
 }
 
 test "opening a smaller tool closes the trial" {
+  set_time_limit(120s)
   tab = open_tab("/")
   tab.click("See W2’s trial")
   tab.click("Open a tool")

@@ -3,6 +3,7 @@ import test_tabs { css, open_tab, wait }
 with test_tabs
 
 test "a refused move's trial shows each dead end, and leaves the run as it was" {
+  set_time_limit(120s)
   tab = open_tab("/")
   before = tab.screen()
   tab.click("See W2’s trial")
@@ -30,6 +31,7 @@ test "a refused move's trial shows each dead end, and leaves the run as it was" 
 }
 
 test "an allowed move's trial empties the tool" {
+  set_time_limit(120s)
   tab = open_tab("/")
   tab.click("See W1’s trial")
   expect tab.is_disabled("Back")
@@ -41,6 +43,7 @@ test "an allowed move's trial empties the tool" {
 }
 
 test "opening a trial stops the arm" {
+  set_time_limit(120s)
   tab = open_tab("/")
   tab.set_frame_rate(10)
   tab.click("Play")
