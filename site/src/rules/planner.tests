@@ -58,3 +58,10 @@ test "every refusal, if forced, ends in a circle, and no allowed move does" (rou
     }
   }
 }
+
+test "when two moves could start together, the earlier wafer goes first" {
+  // At 20 s the arm comes free, the first wafer is done and the third could be loaded.
+  run = plan(Tool { ..tool_of(["A", "B", "C"]), transfer_seconds: 10 })
+  expect candidates(run, 2).map(it => (it.wafer, it.start)) == [(0, 20), (2, 20), (1, 30)]
+  expect run.moves[2].wafer == 0
+}

@@ -1,3 +1,4 @@
+import random
 import ./samples { Routes, generated_tool, layout_of }
 
 fn story(trial: Trial) -> Text {
@@ -64,4 +65,32 @@ test "a move is refused only if no order at all would finish" (routes: Routes, p
     expect (look_ahead(layout, wafer).order is not none) == can_finish(layout.after(wafer))
     layout = layout.after(wafer)
   }
+}
+
+// Generated routes are mostly easy. These start with four wafers inside and long roads ahead.
+test "an order isn't missed when it lies beyond several dead ends" {
+  set_time_limit(120s)
+  var rng = random.new(1), found_late = 0
+  for _ in 0..3000 {
+    var routes: List<Text> = ["A", "B", "C", "D"]
+    for edit route in routes {
+      for _ in 0..3 {
+        route.add(["A", "B", "C", "D", "E", "F", "E", "F"][rng.below(8)])
+      }
+    }
+
+    layout = layout_of(routes.map(route => route[..]), [0, 1, 2])
+    trial = look_ahead(layout, 3)
+    expect (trial.order is not none) == can_finish(layout.after(3))
+    if trial.order is not none and trial.steps.count(step => step.event is :take_back(_)) > 1 {
+      found_late += 1
+    }
+  }
+
+  expect found_late > 50
+}
+
+test "a position that's reached in two ways is searched once" {
+  trial = look_ahead(layout_of(["ABCDE", "EDCBA"], [0]), 1)
+  expect story(trial).contains("try 1, try 0, again, back 0")
 }

@@ -32,3 +32,22 @@ test "a row of the move list rewinds to that move" {
   tab.click("Go to move 2")
   expect tab.is_visible("Choosing move 2")
 }
+
+test "a move that's chosen by hand is compared with the robot's own time" {
+  tab = open_tab("/")
+  tab.click("Go to move 4")
+  tab.click("Move W2 instead")
+  expect tab.texts(css(".figures dd"))[0] == "525 s"
+  expect tab.is_visible("Left alone, the robot takes 540 s.")
+  expect tab.has_text(css("[data-move='4']"), "(by hand)")
+}
+
+test "a chamber's bar is in proportion to its times" {
+  tab = open_tab("/")
+  widths = [".share", ".worked", ".hatched"].map(part => {
+    tab.bounding_box(css(".chamber-times tbody tr:first-child {part}")).width
+  })
+
+  // Clean works for 105 s of the 540, and is blocked for 145.
+  expect widths.map(width => (100.0 * width / widths[0]).round()) == [100.0, 19.0, 27.0]
+}
