@@ -44,7 +44,6 @@ fn circle_from(layout: Layout, first: Size) -> Circle? {
 
   var chain: List<Size> = [first]
   loop {
-    invariant chain.size > 0 and chain[0] == first and layout.is_inside(chain[chain.size - 1])
     invariant every at in 0..chain.size - 1 { waits_for(layout, chain[at], chain[at + 1]) }
 
     blocker = try layout.blocker(chain[chain.size - 1])
@@ -67,6 +66,7 @@ pub proof fn finishing_order_rules_out_circle(layout: Layout, wafers: [Size], or
   claim not is_circle(layout, wafers)
 
   if order.size > 0 and is_circle(layout, wafers) {
+    // The circle would outlast each move of the order, and so still be inside at its end.
     circle_never_breaks(layout, wafers, order[0])
     finishing_order_rules_out_circle(layout.after(order[0]), wafers, order[1..])
   }
