@@ -4,7 +4,7 @@ import ./rules/tool { Recipe, Seconds, Step, Tool }
 pub table Example | title: Str      | lesson: Str {
   two_products    | "Two products"  | "Two recipes share five chambers, and one comes back to Etch."
   return_visit    | "Return visit"  | "The smallest trap: an empty chamber that a wafer needs again."
-  head_on         | "Head-on"       | "Opposite routes. The mistake comes moves before the circle closes."
+  head_on         | "Head-on"       | "Opposite routes, where all is lost before any circle has closed."
   roundabout      | "Roundabout"    | "Any two wafers get along, but a third would close the circle."
   passing_place   | "Passing place" | "An order is found only because one wafer can step aside."
 }

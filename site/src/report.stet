@@ -62,6 +62,17 @@ pub fn chamber_rows(run: Run) -> List<ChamberRow> {
   })
 }
 
+// `waited` is the time for which the wafer kept chambers blocked.
+pub data Journey { entered: Int, left: Int, waited: Int }
+
+pub fn journey(run: Run, wafer: Size) -> Journey {
+  require run.last_layout().place(wafer) == :unload_port
+
+  moves = run.moves.filter(move => move.wafer == wafer)
+  waited = usage.stays(run).filter(stay => stay.wafer == wafer).sum(stay => stay.blocked())
+  Journey { entered: moves[0].start, left: moves[moves.size - 1].arrival, waited }
+}
+
 pub fn ending(run: Run) -> Text {
   match outlook_at(run, run.moves.size) {
     :finished => "Every wafer finishes."

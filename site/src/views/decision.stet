@@ -4,11 +4,16 @@ import ../rules/planner { Candidate }
 import ../session
 import ../words { place_name, seconds, wafer_name }
 import ./chips { Route, WaferChip }
+import ./finish { Finish }
 import ./tool_panel { reveal_tool }
 import ./waiting_circle { WaitingCircle }
 
 pub view Decision() {
   <Situation/>
+  if session.outlook == :finished { <Finish/> } else { <Candidates/> }
+}
+
+view Candidates() {
   <ul class="candidates">
     // The moves that there's room for come first, since the choice is among those.
     for candidate in session.candidates.sorted_by(it => it.verdict is :occupied(_)) {

@@ -63,3 +63,12 @@ test "forcing partway through the robot's move replaces that move" {
   wait(5s)
   expect tab.texts(css(".readout")) == ["5 of 5 moves made · 40 s"]
 }
+
+test "the end of the lot shows each wafer's time in the tool" {
+  tab = open_tab("/")
+  tab.type("Moves made", "33")
+
+  // W1 never waits, and has 135 s of steps and six transfers. W2 has 105 s and five.
+  expect tab.texts(css(".journeys li"))[..2]
+    == ["W1 In at 0 s, out at 165 s Gate", "W2 In at 5 s, out at 265 s Contact Waited 130 s"]
+}

@@ -1,0 +1,21 @@
+// What each wafer went through, once the whole lot is out.
+import ../report
+import ../session
+import ../words { seconds }
+import ./chips { WaferChip }
+
+pub view Finish() {
+  <ul class="list journeys" aria-label="Each wafer’s time in the tool">
+    for wafer in 0..session.tool.lot.size {
+      journey = report.journey(session.run, wafer)
+      <li>
+        <WaferChip wafer={wafer}/>
+        <div>
+          "In at {seconds(journey.entered)}, out at {seconds(journey.left)}"
+          <small>{session.tool.recipe_of(wafer).name}</small>
+        </div>
+        if journey.waited > 0 { <span class="badge warning">"Waited {seconds(journey.waited)}"</span> }
+      </li>
+    }
+  </ul>
+}
