@@ -14,7 +14,9 @@ pub view Finish() {
           "In at {seconds(journey.entered)}, out at {seconds(journey.left)}"
           <small>{session.tool.recipe_of(wafer).name}</small>
         </div>
-        if journey.waited > 0 { <span class="badge warning">"Waited {seconds(journey.waited)}"</span> }
+        if journey.waited > 0 {
+          <span class="badge warning">"Waited {seconds(journey.waited)}"</span>
+        }
       </li>
     }
   </ul>
