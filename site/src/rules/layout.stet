@@ -6,6 +6,10 @@ import ./tool { Place, Tool }
 pub type Layout { pub readonly routes: Frozen<List<List<Place>>>, pub readonly stages: List<Size> }
   claim @stages.size == @routes.size
   claim every wafer in 0..@stages.size { @stages[wafer] <= @routes[wafer].size }
+  // Wafers enter in the lot's order.
+  claim every later in 0..@stages.size {
+    every earlier in 0..later { @stages[later] == 0 or @stages[earlier] > 0 }
+  }
   // A chamber never holds two wafers.
   claim every a in 0..@stages.size {
     every b in 0..@stages.size {
@@ -88,8 +92,12 @@ pub fn Layout.blocker(self, wafer: Size) -> Size? {
   if occupant == wafer { none } else { occupant }
 }
 
+// A wafer can't leave the load port before the one that's ahead of it in the lot.
 pub fn Layout.can_move(self, wafer: Size) -> Bool {
-  wafer < @wafer_count() and @next_place(wafer) is not none and @blocker(wafer) is none
+  wafer < @wafer_count()
+    and (wafer == 0 or @stages[wafer - 1] > 0)
+    and @next_place(wafer) is not none
+    and @blocker(wafer) is none
 }
 
 // The layout once a wafer has been carried to the next place on its route.

@@ -21,3 +21,10 @@ test "the unload port has room for every wafer" {
   layout = layout_of(["A", "B"], [0, 1, 0])
   expect layout.wafers_inside() == [1] and layout.can_move(1)
 }
+
+test "only the first wafer in the load port can leave it, even while its chamber is full" {
+  layout = layout_of(["A", "A", "B"], [0])
+  expect not layout.can_move(1) and not layout.can_move(2)
+  expect layout.after(0).can_move(1) and not layout.after(0).can_move(2)
+  expect layout.after(0).after(1).can_move(2)
+}

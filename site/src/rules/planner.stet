@@ -52,6 +52,8 @@ pub fn plan(tool: Tool) -> Run {
 // Puts an engineer's move in place of the one at this turn, and plans the rest afresh. The move is
 // forced if the look-ahead refuses it.
 pub fn overrule(edit run: Run, turn: Size, wafer: Size) {
+  require turn <= run.moves.size and run.layouts[turn].can_move(wafer)
+
   run.rewind(turn)
   if not add_if_allowed(edit run, wafer, is_by_hand: true) {
     // allow(slow-guard): Not even a forced move may enter a full chamber, and a lot is small.

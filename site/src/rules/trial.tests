@@ -17,8 +17,8 @@ fn story(trial: Trial) -> Text {
 }
 
 test "wafers with clear roads leave one after another" {
-  trial = look_ahead(layout_of(["ABA", "BC"], [1]), 0)
-  expect story(trial) == "suppose 0, out 1, out 0, found"
+  trial = look_ahead(layout_of(["ABA", "BC"], [0]), 1)
+  expect story(trial) == "suppose 1, out 1, out 0, found"
   expect trial.order == some([1, 1, 0, 0, 0])
 }
 

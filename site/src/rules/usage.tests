@@ -17,6 +17,12 @@ test "in a deadlock the clock stops when the last chamber does" {
   expect usage_of(run, 0) == Usage { visits: 1, working: 10, blocked: 2, empty: 2 }
 }
 
+test "a wafer that isn't next to load doesn't hold the clock back" {
+  var run = plan(tool_of(each(["AB", "BA", "A"][..], ["AB", "BA", "A", "C"][..])))
+  overrule(edit run, 1, 1)
+  expect time_at(run, 2) == 14
+}
+
 // Watches a chamber for one second after another, with a timer that's set from the recipe.
 fn stopwatch(run: Run, chamber: Size) -> Usage {
   var usage = Usage { visits: 0, working: 0, blocked: 0, empty: 0 }
