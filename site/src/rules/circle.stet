@@ -1,5 +1,5 @@
 // A deadlock is a circle of wafers, each of which needs the chamber that the next one is in.
-import ./finishing { finishes }
+import ./finishing { can_finish, order_shows_can_finish, finishes }
 import ./layout { Layout }
 
 pub spec fn is_circle(layout: Layout, wafers: [Size]) -> Bool {
@@ -69,5 +69,19 @@ pub proof fn finishing_order_rules_out_circle(layout: Layout, wafers: [Size], or
     // The circle would outlast each move of the order, and so still be inside at its end.
     circle_never_breaks(layout, wafers, order[0])
     finishing_order_rules_out_circle(layout.after(order[0]), wafers, order[1..])
+  }
+}
+
+pub proof fn circle_rules_out_finishing(layout: Layout, wafers: [Size]) {
+  require is_circle(layout, wafers)
+  claim not can_finish(layout)
+  decreases layout.moves_left()
+
+  // The circle outlasts any move, and so its wafers are always inside.
+  prove every moved in 0..layout.wafer_count() {
+    if layout.can_move(moved) { not can_finish(layout.after(moved)) }
+  } by {
+    circle_never_breaks(layout, wafers, moved)
+    circle_rules_out_finishing(layout.after(moved), wafers)
   }
 }

@@ -23,3 +23,54 @@ pub fn is_finishing_order(start: Layout, order: [Size]) -> Bool {
 
   layout.is_empty()
 }
+
+// Whether there's any finishing order. It tries every move at every turn, with none of the search's
+// shortcuts.
+pub spec fn can_finish(layout: Layout) -> Bool {
+  decreases layout.moves_left()
+
+  (every wafer in 0..layout.wafer_count() { not layout.is_inside(wafer) })
+    or any wafer in 0..layout.wafer_count() {
+      layout.is_inside(wafer) and layout.can_move(wafer) and can_finish(layout.after(wafer))
+    }
+}
+
+// So where `can_finish` is false, no order at all finishes.
+pub proof fn order_shows_can_finish(layout: Layout, order: [Size]) {
+  require finishes(layout, order)
+  claim can_finish(layout)
+
+  if order.size > 0 { order_shows_can_finish(layout.after(order[0]), order[1..]) }
+}
+
+// Each wafer that's inside `easier` is in the same chamber in `harder`, at the same step or the one
+// before. So `easier` may have fewer wafers inside.
+pub spec fn is_no_harder(easier: Layout, harder: Layout) -> Bool {
+  easier.routes == harder.routes and every wafer in 0..easier.wafer_count() {
+    if easier.is_inside(wafer) {
+      easier.place(wafer) == harder.place(wafer)
+        and harder.stages[wafer] <= easier.stages[wafer] <= harder.stages[wafer] + 1
+    }
+  }
+}
+
+// This is why the search's shortcuts lose nothing. The easier layout copies the harder one's moves,
+// and skips those that it doesn't need.
+pub proof fn easier_can_finish(easier: Layout, harder: Layout) {
+  require is_no_harder(easier, harder) and can_finish(harder)
+  claim can_finish(easier)
+  decreases harder.moves_left()
+
+  prove every wafer in 0..harder.wafer_count() {
+    if harder.is_inside(wafer) and harder.can_move(wafer) and can_finish(harder.after(wafer)) {
+      can_finish(easier)
+    }
+  } by {
+    if easier.is_inside(wafer) and easier.stages[wafer] == harder.stages[wafer] {
+      prove easier.can_move(wafer)
+      easier_can_finish(easier.after(wafer), harder.after(wafer))
+    } else {
+      easier_can_finish(easier, harder.after(wafer))
+    }
+  }
+}

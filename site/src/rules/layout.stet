@@ -6,6 +6,7 @@ import ./tool { Place, Tool }
 pub type Layout { pub readonly routes: Frozen<List<List<Place>>>, pub readonly stages: List<Size> }
   claim @stages.size == @routes.size
   claim every wafer in 0..@stages.size { @stages[wafer] <= @routes[wafer].size }
+  claim every wafer in 0..@stages.size { is_route(@routes[wafer]) }
   // Wafers enter in the lot's order.
   claim every later in 0..@stages.size {
     every earlier in 0..later { @stages[later] == 0 or @stages[earlier] > 0 }
@@ -18,6 +19,13 @@ pub type Layout { pub readonly routes: Frozen<List<List<Place>>>, pub readonly s
       }
     }
   }
+
+// A route goes through one chamber or more, and then to the unload port.
+spec fn is_route(route: [Place]) -> Bool {
+  route.size > 1
+    and route[route.size - 1] == :unload_port
+    and every at in 0..route.size - 1 { route[at] is :chamber(_) }
+}
 
 fn place_at(route: [Place], stage: Size) -> Place {
   if stage == 0 { :load_port } else { route[stage - 1] }
@@ -58,6 +66,8 @@ pub fn Layout.is_empty(self) -> Bool {
 }
 
 pub fn Layout.wafers_inside(self) -> List<Size> {
+  claim every wafer: Size { result.has(wafer) == @is_inside(wafer) }
+
   var inside = List<Size>()
   for wafer in 0..@wafer_count() {
     if @is_inside(wafer) { inside.push(wafer) }
@@ -100,10 +110,17 @@ pub fn Layout.can_move(self, wafer: Size) -> Bool {
     and @blocker(wafer) is none
 }
 
+// Each move takes one from this, so no run or trial can go on for ever.
+pub spec fn Layout.moves_left(self) -> Int {
+  claim result >= 0
+
+  @routes.sum(route => route.size) - @stages.sum()
+}
+
 // The layout once a wafer has been carried to the next place on its route.
 pub fn Layout.after(self, wafer: Size) -> Layout {
   require @can_move(wafer)
-  claim result.routes == @routes
+  claim result.routes == @routes and result.moves_left() == @moves_left() - 1
   claim every other in 0..@wafer_count() {
     result.stages[other] == @stages[other] + if other == wafer { 1 } else { 0 }
   }

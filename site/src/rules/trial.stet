@@ -1,7 +1,9 @@
 // The look-ahead. It supposes that a move has been made, searches for an order in which every wafer
 // inside could then finish, and keeps each step of that search so that it can be shown.
-import ./circle { Circle, find_circles }
-import ./finishing { finishes, is_finishing_order }
+import ./circle { Circle, circle_rules_out_finishing, find_circles }
+import ./finishing {
+  can_finish, easier_can_finish, finishes, is_finishing_order, is_no_harder, order_shows_can_finish,
+}
 import ./layout { Layout }
 import ./tool { Place }
 
@@ -24,6 +26,7 @@ pub data Trial { steps: List<TrialStep>, order: List<Size>? }
 pub fn look_ahead(layout: Layout, wafer: Size) -> Trial {
   require layout.can_move(wafer)
   claim if result.order is some(order) { finishes(layout.after(wafer), order) }
+  claim (result.order is none) == not can_finish(layout.after(wafer))
 
   supposed = layout.after(wafer)
   var search = Search {}
@@ -31,6 +34,7 @@ pub fn look_ahead(layout: Layout, wafer: Size) -> Trial {
   found = search.explore(supposed, 0)
   if found is some(order) {
     if not is_finishing_order(supposed, order) { panic("the search's order doesn't finish") }
+    proof order_shows_can_finish(supposed, order)
   } else {
     search.note(:exhausted, supposed, 0)
   }
@@ -40,17 +44,29 @@ pub fn look_ahead(layout: Layout, wafer: Size) -> Trial {
 
 type Search { steps: List<TrialStep> = [], hopeless: Set<List<Size>> = Set() }
 
+// The search remembers a layout by its stages alone, since all of its layouts have the same routes.
+spec fn are_hopeless(remembered: Set<List<Size>>, like: Layout) -> Bool {
+  every layout: Layout {
+    if layout.routes == like.routes and remembered.has(layout.stages) { not can_finish(layout) }
+  }
+}
+
 fn Search.note(edit self, take event: Event, layout: Layout, depth: Size) {
   @steps.push(TrialStep { event, layout, depth })
 }
 
 fn Search.explore(edit self, start: Layout, depth: Size) -> List<Size>? {
+  proved require are_hopeless(@hopeless, start)
+  claim are_hopeless(@hopeless, start)
+  claim if result is none { not can_finish(start) }
+
   if @hopeless.has(start.stages) {
     @note(:tried_before, start, depth)
     return none
   }
 
   if find_circles(start).first() is some(circle) {
+    proof circle_rules_out_finishing(start, circle.wafers)
     @note(:dead_end(circle), start, depth)
     return none
   }
@@ -63,16 +79,32 @@ fn Search.explore(edit self, start: Layout, depth: Size) -> List<Size>? {
   }
 
   if @guess(layout, depth) is some(rest) { return certain + rest }
+  prove every same: Layout {
+    if same.routes == start.routes and same.stages == start.stages { not can_finish(same) }
+  } by {
+    if can_finish(same) { easier_can_finish(layout, same) }
+  }
+
   @hopeless.add(start.stages)
   none
 }
 
 // A wafer that leaves only makes room for the others, so this never needs to be taken back.
 fn Search.run_out_clear_roads(edit self, edit layout: Layout, depth: Size) -> List<Size> {
+  claim is_no_harder(layout, old layout) and identical(@hopeless, old @hopeless)
+
   var order = List<Size>()
   while first_with_clear_road(layout) is some(wafer) {
+    invariant is_no_harder(layout, old layout)
+
     road: List<Place> = layout.road_ahead(wafer)
-    for _ in road {
+    spec before = layout
+    for at, _ in road {
+      invariant layout.routes == before.routes
+      invariant every other in 0..before.wafer_count() {
+        layout.stages[other] == before.stages[other] + if other == wafer { at } else { 0 }
+      }
+
       layout = layout.after(wafer)
       order.push(wafer)
     }
@@ -92,7 +124,17 @@ fn first_with_clear_road(layout: Layout) -> Size? {
 
 // When no wafer can run straight out, one may still make way for another by moving a single step.
 fn Search.guess(edit self, layout: Layout, depth: Size) -> List<Size>? {
-  for wafer in layout.wafers_inside() {
+  proved require are_hopeless(@hopeless, layout) and not layout.is_empty()
+  claim are_hopeless(@hopeless, layout)
+  claim if result is none { not can_finish(layout) }
+
+  inside = layout.wafers_inside()
+  for at, wafer in inside {
+    invariant are_hopeless(@hopeless, layout)
+    invariant every tried in inside[..at] {
+      if layout.can_move(tried) { not can_finish(layout.after(tried)) }
+    }
+
     if not layout.can_move(wafer) { continue }
     next = layout.after(wafer)
     @note(:advance(wafer), next, depth + 1)
@@ -100,7 +142,10 @@ fn Search.guess(edit self, layout: Layout, depth: Size) -> List<Size>? {
     @note(:take_back(wafer), layout, depth + 1)
 
     // A step within one chamber changes nothing for the others, so no other guess can do better.
-    if next.place(wafer) == layout.place(wafer) { break }
+    if next.place(wafer) == layout.place(wafer) {
+      proof if can_finish(layout) { easier_can_finish(next, layout) }
+      return none
+    }
   }
 
   none

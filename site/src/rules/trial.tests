@@ -1,5 +1,6 @@
 import random
-import ./samples { Routes, generated_tool, layout_of }
+import ./samples { Routes, generated_tool, layout_of, tool_of }
+import ./tool { Tool, max_chambers, max_steps }
 
 fn story(trial: Trial) -> Text {
   trial.steps
@@ -51,10 +52,10 @@ test "steps within one chamber aren't tried in every order" {
 }
 
 // The slow way tries every move at every turn, and knows nothing of circles or clear roads.
-fn can_finish(layout: Layout) -> Bool {
+fn finishes_slowly(layout: Layout) -> Bool {
   inside = layout.wafers_inside()
   inside.is_empty()
-    or inside.any(wafer => layout.can_move(wafer) and can_finish(layout.after(wafer)))
+    or inside.any(wafer => layout.can_move(wafer) and finishes_slowly(layout.after(wafer)))
 }
 
 test "a move is refused only if no order at all would finish" (routes: Routes, picks: [u8; 24]) {
@@ -62,7 +63,7 @@ test "a move is refused only if no order at all would finish" (routes: Routes, p
   for pick in picks {
     wafer = Size(pick % 4)
     if not layout.can_move(wafer) { continue }
-    expect (look_ahead(layout, wafer).order is not none) == can_finish(layout.after(wafer))
+    expect (look_ahead(layout, wafer).order is not none) == finishes_slowly(layout.after(wafer))
     layout = layout.after(wafer)
   }
 }
@@ -81,13 +82,79 @@ test "an order isn't missed when it lies beyond several dead ends" {
 
     layout = layout_of(routes.map(route => route[..]), [0, 1, 2])
     trial = look_ahead(layout, 3)
-    expect (trial.order is not none) == can_finish(layout.after(3))
+    expect (trial.order is not none) == finishes_slowly(layout.after(3))
     if trial.order is not none and trial.steps.count(step => step.event is :take_back(_)) > 1 {
       found_late += 1
     }
   }
 
   expect found_late > 50
+}
+
+// A model that shares no code with Layout. Each road starts with the chamber that its wafer is in,
+// and is empty once the wafer has left.
+fn can_clear(roads: List<List<Place>>, edit seen: Set<List<Int>>) -> Bool {
+  if roads.all(road => road.is_empty()) { return true }
+  position: List<Int> = roads.map(road => Int(road.size))
+  if seen.has(position) { return false }
+  seen.add(position)
+  for wafer, road in roads {
+    if road.is_empty() { continue }
+    var moved = copy roads
+    moved[wafer].remove(0)
+    is_shared = road.size > 1 and moved.count(other => other.size > 0 and other[0] == road[1]) > 1
+    if not is_shared and can_clear(moved, edit seen) { return true }
+  }
+
+  false
+}
+
+fn roads_in(layout: Layout) -> List<List<Place>> {
+  layout.wafers_inside().map(wafer => {
+    route = layout.routes[wafer]
+    route[layout.stages[wafer] - 1..route.size - 1].map(place => place)
+  })
+}
+
+// Wafers mostly go forward, or hardly any layout with six inside could finish.
+fn longest_route(edit rng: random.Rng) -> Text {
+  var route = "", chamber = rng.below(2)
+  for _ in 0..max_steps {
+    route.push('A' + u8(chamber))
+    chamber = (chamber + [0, 1, 1, 1, 1, 1, 2, 5][rng.below(8)]) % max_chambers
+  }
+
+  route
+}
+
+test "the verdicts match a model's with every chamber full, and with the longest recipes" {
+  set_time_limit(120s)
+  var rng = random.new(1)
+
+  // These count the verdicts by the number of wafers inside.
+  var allowed = [0; 7], refused = [0; 7]
+  for _ in 0..60 {
+    routes = List.filled_by(4, _ => longest_route(edit rng))
+    lot = List.filled_by(12, _ => Size(rng.below(4)))
+    var layout = Layout(Tool { ..tool_of(routes.map(route => route[..])), lot })
+    loop {
+      var safe = List<Size>()
+      for wafer in 0..lot.size {
+        if not layout.can_move(wafer) { continue }
+        roads = roads_in(layout.after(wafer))
+        var seen = Set<List<Int>>()
+        is_allowed = look_ahead(layout, wafer).order is not none
+        expect is_allowed == can_clear(roads, edit seen)
+        if is_allowed { allowed[roads.size] += 1 } else { refused[roads.size] += 1 }
+        if is_allowed { safe.push(wafer) }
+      }
+
+      // Moving the latest wafer that's allowed keeps the tool crowded.
+      layout = layout.after(safe.last() else break)
+    }
+  }
+
+  for inside in 2..=max_chambers { expect allowed[inside] > 20 and refused[inside] > 20 }
 }
 
 test "a position that's reached in two ways is searched once" {
