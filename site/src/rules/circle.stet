@@ -24,16 +24,40 @@ pub fn Circle.links(self) -> List<(Size, Size)> {
   List.filled_by(@wafers.size, at => (@wafers[at], @wafers[(at + 1) % @wafers.size]))
 }
 
+pub spec fn has_circle(layout: Layout) -> Bool {
+  any wafers: List<Size> { is_circle(layout, wafers) }
+}
+
+spec fn is_listed(wafers: [Size], circles: [Circle]) -> Bool {
+  any circle in circles { has_same_wafers(circle.wafers, wafers) }
+}
+
+spec fn has_same_wafers(one: [Size], other: [Size]) -> Bool {
+  (every wafer in one { other.has(wafer) }) and every wafer in other { one.has(wafer) }
+}
+
 // Every circle in the layout, each starting from its lowest wafer.
 pub fn find_circles(layout: Layout) -> List<Circle> {
   claim every circle in result { circle.layout == layout }
+  claim result.is_empty() == not has_circle(layout)
+  claim every wafers: List<Size> {
+    if is_circle(layout, wafers) { is_listed(wafers, result) }
+  }
 
   var circles = List<Circle>()
-  for wafer in layout.wafers_inside() {
+  inside = layout.wafers_inside()
+  for at, wafer in inside {
+    invariant every wafers: List<Size> {
+      if is_circle(layout, wafers) and wafers.min() is some(lowest) and inside[..at].has(lowest) {
+        is_listed(wafers, circles)
+      }
+    }
+
     circle = circle_from(layout, wafer) else continue
     if circle.wafers.min() == wafer { circles.push(circle) }
   }
 
+  prove if circles.size > 0 { is_circle(layout, circles[0].wafers) }
   circles
 }
 
@@ -41,15 +65,79 @@ pub fn find_circles(layout: Layout) -> List<Circle> {
 fn circle_from(layout: Layout, first: Size) -> Circle? {
   require layout.is_inside(first)
   claim if result is some(circle) { circle.layout == layout }
+  claim every wafers: List<Size> {
+    if is_circle(layout, wafers) and wafers.has(first) {
+      result is some(circle) and has_same_wafers(circle.wafers, wafers)
+    }
+  }
 
   var chain: List<Size> = [first]
   loop {
     invariant every at in 0..chain.size - 1 { waits_for(layout, chain[at], chain[at + 1]) }
+    invariant chain.size > 0 and chain[0] == first and not chain[1..].has(first)
+    invariant every wafers: List<Size> {
+      if is_circle(layout, wafers) and wafers.has(first) {
+        every wafer in chain { wafers.has(wafer) }
+      }
+    }
 
     blocker = try layout.blocker(chain[chain.size - 1])
-    if blocker == first { return Circle { layout, wafers: chain } }
-    if chain.has(blocker) { return none }
+    if blocker == first {
+      prove every wafers: List<Size> {
+        if is_circle(layout, wafers) and wafers.has(first) {
+          every wafer in wafers { chain.has(wafer) }
+        }
+      } by {
+        circle_is_all_in(layout, wafers, chain, first)
+      }
+
+      return Circle { layout, wafers: chain }
+    }
+
+    if chain.has(blocker) {
+      prove every wafers: List<Size> {
+        if is_circle(layout, wafers) and wafers.has(first) { chain[1..].has(first) }
+      } by {
+        circle_is_all_in(layout, wafers, chain[1..], blocker)
+      }
+
+      return none
+    }
+
     chain.push(blocker)
+  }
+}
+
+// Each wafer in the group waits for another in the group.
+spec fn is_closed(layout: Layout, group: [Size]) -> Bool {
+  every wafer in group {
+    layout.is_inside(wafer) and layout.blocker(wafer) is some(other) and group.has(other)
+  }
+}
+
+// A closed group has all of a circle, or none of it.
+proof fn circle_is_all_in(layout: Layout, wafers: [Size], group: [Size], member: Size) {
+  require is_circle(layout, wafers) and wafers.has(member) and group.has(member)
+  require is_closed(layout, group)
+  claim every wafer in wafers { group.has(wafer) }
+
+  if wafers.find(member) is some(from) {
+    prove every to in 0..wafers.size { group.has(wafers[to]) } by {
+      group_goes_round(layout, wafers, group, from, to)
+    }
+  }
+}
+
+proof fn group_goes_round(layout: Layout, wafers: [Size], group: [Size], from: Int, to: Int) {
+  require is_circle(layout, wafers) and 0 <= from < wafers.size and 0 <= to < wafers.size
+  require is_closed(layout, group) and group.has(wafers[from])
+  claim group.has(wafers[to])
+  decreases if from <= to { to - from } else { to + wafers.size - from }
+
+  if from != to {
+    next = if from + 1 == wafers.size { 0 } else { from + 1 }
+    prove layout.blocker(wafers[from]) == some(wafers[next])
+    group_goes_round(layout, wafers, group, next, to)
   }
 }
 

@@ -65,6 +65,10 @@ pub fn Layout.is_empty(self) -> Bool {
   true
 }
 
+pub spec fn Layout.is_finished(self) -> Bool {
+  every wafer in 0..@wafer_count() { @place(wafer) == :unload_port }
+}
+
 pub fn Layout.wafers_inside(self) -> List<Size> {
   claim every wafer: Size { result.has(wafer) == @is_inside(wafer) }
 
@@ -77,6 +81,8 @@ pub fn Layout.wafers_inside(self) -> List<Size> {
 }
 
 pub fn Layout.count_at(self, place: Place) -> Size {
+  claim (result == @wafer_count()) == every wafer in 0..@wafer_count() { @place(wafer) == place }
+
   List.filled_by(@wafer_count(), wafer => @place(wafer)).count(it => it == place)
 }
 

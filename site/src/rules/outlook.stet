@@ -1,5 +1,5 @@
 // How a run stands at a turn.
-import ./circle { Circle, find_circles }
+import ./circle { Circle, circle_rules_out_finishing, find_circles, has_circle }
 import ./run { Run, unforced_move_never_deadlocks }
 
 // A run is `doomed` between a forced move and the closing of a circle.
@@ -12,6 +12,10 @@ pub fn outlook_at(run: Run, turn: Size) -> Outlook {
   }
 
   claim if turn > 0 and run.moves[turn - 1].permit != :forced { result is :running | :finished }
+
+  // A closed circle is never missed, and the lot is finished just when every wafer is unloaded.
+  claim (result is :deadlock(_)) == has_circle(run.layouts[turn])
+  claim (result is :finished) == run.layouts[turn].is_finished()
 
   layout = run.layouts[turn]
   found = find_circles(layout)
