@@ -33,6 +33,10 @@ pub type Run {
   claim every turn in 0..@moves.size {
     if @moves[turn].permit is :cleared(order) { finishes(@layouts[turn + 1], order) }
   }
+  claim every turn in 0..@moves.size { is_timed(@tool, @layouts[turn], @moves[turn]) }
+  claim every turn in 0..@moves.size {
+    is_prompt(@moves[..turn], @moves[turn].wafer, @moves[turn].start)
+  }
   claim every later in 0..@moves.size {
     every earlier in 0..later {
       leaves_time(@moves[earlier], @moves[later].wafer, @moves[later].start)
@@ -44,6 +48,28 @@ spec fn leads_to(before: Layout, move: Move, after: Layout) -> Bool {
     and move.from == before.place(move.wafer)
     and some(move.to) == before.next_place(move.wafer)
     and after == before.after(move.wafer)
+}
+
+// A move takes the tool's transfer time, and its chamber then works for the time of that step.
+spec fn is_timed(tool: Tool, before: Layout, move: Move) -> Bool {
+  move.wafer < tool.lot.size
+    and move.wafer < before.wafer_count()
+    and move.start >= 0
+    and move.arrival == move.start + tool.transfer_seconds
+    and move.done == move.arrival + step_seconds(tool, move.wafer, before.stages[move.wafer])
+}
+
+// After its last step a wafer goes to the unload port, where there's nothing to wait for.
+pub spec fn step_seconds(tool: Tool, wafer: Size, step: Int) -> Int {
+  steps = tool.recipes[tool.lot[wafer]].steps
+  if step < steps.size { steps[step].seconds } else { 0 }
+}
+
+// A move doesn't wait for nothing: it begins just as the arm or its wafer comes free.
+spec fn is_prompt(earlier: [Move], wafer: Size, start: Int) -> Bool {
+  start == 0 or any move in earlier {
+    start == move.arrival or (move.wafer == wafer and start == move.done)
+  }
 }
 
 // The arm carries one wafer at a time, and never takes one that's still being processed.
@@ -59,6 +85,7 @@ pub fn Run.last_layout(self) -> read Layout { @layouts[@moves.size] }
 pub fn Run.earliest_start(self, turn: Size, wafer: Size) -> Int {
   require turn <= @moves.size
   claim every earlier in 0..turn { leaves_time(@moves[earlier], wafer, result) }
+  claim result >= 0 and is_prompt(@moves[..turn], wafer, result)
 
   var start = 0
   for move in @moves[..turn] {
