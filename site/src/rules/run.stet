@@ -60,9 +60,14 @@ spec fn is_timed(tool: Tool, before: Layout, move: Move) -> Bool {
 }
 
 // After its last step a wafer goes to the unload port, where there's nothing to wait for.
-pub spec fn step_seconds(tool: Tool, wafer: Size, step: Int) -> Int {
+spec fn step_seconds(tool: Tool, wafer: Size, step: Int) -> Int {
   steps = tool.recipes[tool.lot[wafer]].steps
   if step < steps.size { steps[step].seconds } else { 0 }
+}
+
+pub spec fn recipe_seconds(run: Run, turn: Int) -> Int {
+  wafer = run.moves[turn].wafer
+  step_seconds(run.tool, wafer, run.layouts[turn].stages[wafer])
 }
 
 // A move doesn't wait for nothing: it begins just as the arm or its wafer comes free.
@@ -141,4 +146,35 @@ pub proof fn unforced_move_never_deadlocks(run: Run, turn: Size, wafers: [Size])
   if run.moves[turn].permit is :cleared(order) {
     finishing_order_rules_out_circle(run.layouts[turn + 1], wafers, order)
   }
+}
+
+// Between two moves to a chamber, the wafer that came first is lifted out.
+pub proof fn chamber_is_emptied_first(run: Run, first: Size, second: Size) {
+  require first < second < run.moves.size
+  require run.moves[first].to is :chamber(_) and run.moves[second].to == run.moves[first].to
+  claim any turn in first + 1..=second { run.moves[turn].wafer == run.moves[first].wafer }
+
+  if every turn in first + 1..second { run.moves[turn].wafer != run.moves[first].wafer } {
+    stays_put(run, first, second)
+  }
+}
+
+proof fn stays_put(run: Run, first: Size, until: Size) {
+  require first < until <= run.moves.size
+
+  spec wafer = run.moves[first].wafer
+
+  require every turn in first + 1..until { run.moves[turn].wafer != run.moves[first].wafer }
+
+  claim wafer < run.layouts[until].wafer_count()
+    and run.layouts[until].place(wafer) == run.moves[first].to
+
+  if until > first + 1 { stays_put(run, first, until - 1) }
+}
+
+pub proof fn step_takes_time(run: Run, turn: Size) {
+  require turn < run.moves.size and run.moves[turn].to is :chamber(_)
+  claim recipe_seconds(run, turn) > 0
+
+  recipe_is_followed(run, run.moves[turn].wafer, turn)
 }
