@@ -1,5 +1,6 @@
 // Decides the arm's next move: the soonest one that the look-ahead allows.
 import ./circle { find_circles }
+import ./finishing { can_finish, finishes }
 import ./layout { Layout }
 import ./run { Run }
 import ./tool { Place, Tool }
@@ -10,8 +11,43 @@ pub type Verdict = allowed(order: List<Size>) | refused | occupied(occupant: Siz
 // A move that some wafer wants at a turn. `start` is the soonest that it could begin.
 pub data Candidate { key wafer: Size, from: Place, to: Place, start: Int, verdict: Verdict }
 
+// Only one of these can be true of a move.
+spec fn is_right_verdict(layout: Layout, wafer: Size, verdict: Verdict) -> Bool {
+  match verdict {
+    :allowed(order) => layout.can_move(wafer) and finishes(layout.after(wafer), order)
+    :refused => is_refused(layout, wafer)
+    :occupied(other) => other != wafer
+      and layout.is_inside(other)
+      and layout.next_place(wafer) == some(layout.place(other))
+  }
+}
+
+spec fn is_refused(layout: Layout, wafer: Size) -> Bool {
+  layout.can_move(wafer) and not can_finish(layout.after(wafer))
+}
+
+// A wafer wants to move if it's inside, or is the first of those in the load port.
+spec fn wants_move(layout: Layout, wafer: Size) -> Bool {
+  layout.is_inside(wafer)
+    or (wafer < layout.wafer_count()
+      and layout.stages[wafer] == 0
+      and every earlier in 0..wafer { layout.stages[earlier] > 0 })
+}
+
 // Every move that's wanted at this turn, in the order that the robot considers them.
 pub fn candidates(run: Run, turn: Size) -> List<Candidate> {
+  spec now = run.layouts[turn]
+  claim every wafer: Size {
+    wants_move(now, wafer) == any it in result { it.wafer == wafer }
+  }
+
+  claim every it in result { is_right_verdict(now, it.wafer, it.verdict) }
+  claim every it in result {
+    it.from == now.place(it.wafer)
+      and some(it.to) == now.next_place(it.wafer)
+      and it.start == run.earliest_start(turn, it.wafer)
+  }
+
   layout = run.layouts[turn]
   queue(run, turn).map(wafer => Candidate {
     wafer,
@@ -23,12 +59,16 @@ pub fn candidates(run: Run, turn: Size) -> List<Candidate> {
 }
 
 pub fn refused_at(run: Run, turn: Size) -> List<Size> {
+  claim every wafer: Size { result.has(wafer) == is_refused(run.layouts[turn], wafer) }
+
   queue(run, turn).filter(wafer => judge(run.layouts[turn], wafer) == :refused)
 }
 
 // The wafers inside, and the next one in the load port. A tie goes to the one that's earlier in the
 // lot, so that the tool is drained before it's fed.
 fn queue(run: Run, turn: Size) -> List<Size> {
+  claim every wafer: Size { result.has(wafer) == wants_move(run.layouts[turn], wafer) }
+
   layout = run.layouts[turn]
   var wafers = layout.wafers_inside()
   if layout.stages.find(0) is some(next_to_load) { wafers.push(next_to_load) }
@@ -36,6 +76,8 @@ fn queue(run: Run, turn: Size) -> List<Size> {
 }
 
 fn judge(layout: Layout, wafer: Size) -> Verdict {
+  claim is_right_verdict(layout, wafer, result)
+
   if layout.blocker(wafer) is some(occupant) { return :occupied(occupant) }
   if look_ahead(layout, wafer).order is some(order) { :allowed(order) } else { :refused }
 }
