@@ -74,3 +74,13 @@ pub proof fn easier_can_finish(easier: Layout, harder: Layout) {
     }
   }
 }
+
+// Once there's no finishing order, no move brings one back, and nor does loading another wafer.
+pub proof fn no_move_rescues(layout: Layout, wafer: Size) {
+  require layout.can_move(wafer) and not can_finish(layout)
+  claim not can_finish(layout.after(wafer))
+
+  if not layout.is_inside(wafer) and can_finish(layout.after(wafer)) {
+    easier_can_finish(layout, layout.after(wafer))
+  }
+}

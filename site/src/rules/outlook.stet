@@ -1,6 +1,7 @@
 // How a run stands at a turn.
 import ./circle { Circle, circle_rules_out_finishing, find_circles, has_circle }
-import ./run { Run, unforced_move_never_deadlocks }
+import ./finishing { can_finish }
+import ./run { Run, only_forcing_dooms, unforced_move_never_deadlocks }
 
 // A run is `doomed` between a forced move and the closing of a circle.
 pub type Outlook = running | finished | doomed | deadlock(List<Circle>)
@@ -17,7 +18,11 @@ pub fn outlook_at(run: Run, turn: Size) -> Outlook {
   claim (result is :deadlock(_)) == has_circle(run.layouts[turn])
   claim (result is :finished) == run.layouts[turn].is_finished()
 
+  // A run is said to have no way to finish just when there's none.
+  claim (result is :doomed | :deadlock(_)) == not can_finish(run.layouts[turn])
+
   layout = run.layouts[turn]
+  proof only_forcing_dooms(run, turn)
   found = find_circles(layout)
   if not found.is_empty() {
     prove if turn > 0 { run.moves[turn - 1].permit == :forced } by {
@@ -26,9 +31,10 @@ pub fn outlook_at(run: Run, turn: Size) -> Outlook {
       }
     }
 
+    proof circle_rules_out_finishing(layout, found[0].wafers)
     return :deadlock(found)
   }
 
   if layout.count_at(:unload_port) == layout.wafer_count() { return :finished }
-  if turn > 0 and run.moves[turn - 1].permit == :forced { :doomed } else { :running }
+  if run.follows_forcing(turn) { :doomed } else { :running }
 }

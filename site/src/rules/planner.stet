@@ -1,6 +1,6 @@
 // Decides the arm's next move: the soonest one that the look-ahead allows.
 import ./circle { find_circles }
-import ./finishing { can_finish, finishes }
+import ./finishing { can_finish, finishes, no_move_rescues }
 import ./layout { Layout }
 import ./run { Run }
 import ./tool { Place, Tool }
@@ -20,6 +20,10 @@ spec fn is_right_verdict(layout: Layout, wafer: Size, verdict: Verdict) -> Bool 
       and layout.is_inside(other)
       and layout.next_place(wafer) == some(layout.place(other))
   }
+}
+
+spec fn is_allowed(layout: Layout, wafer: Size) -> Bool {
+  layout.can_move(wafer) and can_finish(layout.after(wafer))
 }
 
 spec fn is_refused(layout: Layout, wafer: Size) -> Bool {
@@ -84,7 +88,8 @@ fn judge(layout: Layout, wafer: Size) -> Verdict {
 
 // The run that the robot makes when it's left alone.
 pub fn plan(tool: Tool) -> Run {
-  claim every move in result.moves { move.permit != :forced }
+  claim result.tool == tool
+  claim every move in result.moves { move.permit != :forced and not move.is_by_hand }
 
   var run = Run(tool)
   carry_on(edit run)
@@ -95,6 +100,10 @@ pub fn plan(tool: Tool) -> Run {
 // forced if the look-ahead refuses it.
 pub fn overrule(edit run: Run, turn: Size, wafer: Size) {
   require turn <= run.moves.size and run.layouts[turn].can_move(wafer)
+  claim keeps_the_past(old run, run, turn)
+  claim turn < run.moves.size and run.moves[turn].wafer == wafer and run.moves[turn].is_by_hand
+  claim (run.moves[turn].permit == :forced) == is_refused((old run).layouts[turn], wafer)
+  claim is_robots_from(run, turn + 1)
 
   run.rewind(turn)
   if not add_if_allowed(edit run, wafer, is_by_hand: true) {
@@ -105,16 +114,25 @@ pub fn overrule(edit run: Run, turn: Size, wafer: Size) {
   carry_on(edit run)
 }
 
-// Once every move is refused, forces the soonest one at each turn until a circle has closed.
+// After a forced move every move is refused, so this forces the soonest one at each turn until a
+// circle has closed.
 pub fn keep_forcing(edit run: Run) {
-  while find_circles(run.last_layout()).is_empty() {
+  claim keeps_the_past(old run, run, (old run).moves.size)
+  claim every turn in (old run).moves.size..run.moves.size {
+    run.moves[turn].permit == :forced and run.moves[turn].is_by_hand
+  }
+
+  while run.follows_forcing(run.moves.size) and find_circles(run.last_layout()).is_empty() {
     wafer = queue(run, run.moves.size).first_where(it => run.last_layout().can_move(it)) else return
+    proof no_move_rescues(run.last_layout(), wafer)
     run.add_move(wafer, :forced, is_by_hand: true)
   }
 }
 
 // Forgets the moves from this turn on, and lets the robot choose them again.
 pub fn replan_from(edit run: Run, turn: Size) {
+  claim keeps_the_past(old run, run, turn) and is_robots_from(run, turn)
+
   run.rewind(turn)
   carry_on(edit run)
 }
@@ -137,7 +155,14 @@ fn add_soonest_allowed(edit run: Run) -> Bool {
 }
 
 fn add_if_allowed(edit run: Run, wafer: Size, is_by_hand: Bool = false) -> Bool {
-  claim adds_only_cleared(old run, run)
+  spec turn = (old run).moves.size
+  claim result == is_allowed((old run).last_layout(), wafer)
+  claim keeps_the_past(old run, run, turn) and run.moves.size == turn + Int(result)
+  claim if result {
+    run.moves[turn].wafer == wafer
+      and run.moves[turn].is_by_hand == is_by_hand
+      and run.moves[turn].permit != :forced
+  }
 
   if not run.last_layout().can_move(wafer) { return false }
   order = look_ahead(run.last_layout(), wafer).order else return false
@@ -147,11 +172,18 @@ fn add_if_allowed(edit run: Run, wafer: Size, is_by_hand: Bool = false) -> Bool 
 
 // The robot never forces a move, nor changes one that has been made.
 spec fn adds_only_cleared(before: Run, after: Run) -> Bool {
-  before.moves.size <= after.moves.size and every turn in 0..after.moves.size {
-    if turn < before.moves.size {
-      after.moves[turn] == before.moves[turn]
-    } else {
-      after.moves[turn].permit != :forced
-    }
+  keeps_the_past(before, after, before.moves.size) and is_robots_from(after, before.moves.size)
+}
+
+spec fn keeps_the_past(before: Run, after: Run, until: Int) -> Bool {
+  after.tool == before.tool
+    and until <= min(before.moves.size, after.moves.size)
+    and (every turn in 0..until { after.moves[turn] == before.moves[turn] })
+    and every turn in 0..=until { after.layouts[turn] == before.layouts[turn] }
+}
+
+spec fn is_robots_from(run: Run, first: Size) -> Bool {
+  every turn in first..run.moves.size {
+    run.moves[turn].permit != :forced and not run.moves[turn].is_by_hand
   }
 }

@@ -65,3 +65,11 @@ test "when two moves could start together, the earlier wafer goes first" {
   expect candidates(run, 2).map(it => (it.wafer, it.start)) == [(0, 20), (2, 20), (1, 30)]
   expect run.moves[2].wafer == 0
 }
+
+test "nothing is forced in a run that can still finish" {
+  var run = plan(tool_of(["ABC", "CBA"]))
+  run.rewind(each(0..3))
+  before = copy run
+  keep_forcing(edit run)
+  expect run == before
+}

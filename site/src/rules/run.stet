@@ -1,7 +1,7 @@
 // A run is the list of the arm's moves, with their times. The page's rules are claims on this type,
 // so they hold whatever makes the moves.
 import ./circle { finishing_order_rules_out_circle, is_circle }
-import ./finishing { finishes }
+import ./finishing { can_finish, finishes, order_shows_can_finish }
 import ./layout { Layout }
 import ./tool { Place, Tool }
 
@@ -32,6 +32,10 @@ pub type Run {
   // An unforced move is allowed only when a finishing order has been found.
   claim every turn in 0..@moves.size {
     if @moves[turn].permit is :cleared(order) { finishes(@layouts[turn + 1], order) }
+  }
+  // A move is marked as forced only when there's no such order.
+  claim every turn in 0..@moves.size {
+    if @moves[turn].permit == :forced { not can_finish(@layouts[turn + 1]) }
   }
   claim every turn in 0..@moves.size { is_timed(@tool, @layouts[turn], @moves[turn]) }
   claim every turn in 0..@moves.size {
@@ -84,6 +88,10 @@ spec fn leaves_time(earlier: Move, wafer: Size, start: Int) -> Bool {
 
 pub fn Run.new(tool: Tool) -> Run { Run { tool, moves: [], layouts: [Layout(tool)] } }
 
+pub fn Run.follows_forcing(self, turn: Size) -> Bool {
+  turn > 0 and @moves[turn - 1].permit == :forced
+}
+
 pub fn Run.last_layout(self) -> read Layout { @layouts[@moves.size] }
 
 // The soonest that the arm could go for a wafer, at this turn.
@@ -104,6 +112,7 @@ pub fn Run.earliest_start(self, turn: Size, wafer: Size) -> Int {
 pub fn Run.add_move(edit self, wafer: Size, take permit: Permit, is_by_hand: Bool = false) {
   require @last_layout().can_move(wafer)
   proved require if permit is :cleared(order) { finishes(@last_layout().after(wafer), order) }
+  proved require if permit == :forced { not can_finish(@last_layout().after(wafer)) }
 
   layout = @last_layout()
   (from, next) = (layout.place(wafer), layout.after(wafer))
@@ -119,7 +128,7 @@ pub fn Run.add_move(edit self, wafer: Size, take permit: Permit, is_by_hand: Boo
 
 pub fn Run.rewind(edit self, turn: Size) {
   require turn <= @moves.size
-  claim @moves == (old @moves)[..turn]
+  claim @moves == (old @moves)[..turn] and @tool == old @tool
 
   @moves.truncate(turn)
   @layouts.truncate(turn + 1)
@@ -136,6 +145,15 @@ pub proof fn recipe_is_followed(run: Run, wafer: Size, turn: Size) {
   claim visited == route[..layout.stages[wafer]]
 
   if turn > 0 { recipe_is_followed(run, wafer, turn - 1) }
+}
+
+pub proof fn only_forcing_dooms(run: Run, turn: Size) {
+  require turn <= run.moves.size
+  claim can_finish(run.layouts[turn]) == not run.follows_forcing(turn)
+
+  if turn > 0 and run.moves[turn - 1].permit is :cleared(order) {
+    order_shows_can_finish(run.layouts[turn], order)
+  }
 }
 
 // Only a forced move can leave the tool in deadlock.

@@ -1,8 +1,13 @@
 import ./samples { tool_of }
+import ./trial { look_ahead }
 
 fn run_of(routes: [Str], moved: [Size]) -> Run {
   var run = Run(tool_of(routes))
-  for wafer in moved { run.add_move(wafer, :forced) }
+  for wafer in moved {
+    order = look_ahead(run.last_layout(), wafer).order else panic("the move is refused")
+    run.add_move(wafer, :cleared(order))
+  }
+
   run
 }
 
