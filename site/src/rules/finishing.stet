@@ -84,3 +84,14 @@ pub proof fn no_move_rescues(layout: Layout, wafer: Size) {
     easier_can_finish(layout, layout.after(wafer))
   }
 }
+
+pub proof fn lone_wafer_can_finish(layout: Layout, wafer: Size) {
+  require every other in 0..layout.wafer_count() { other == wafer or not layout.is_inside(other) }
+  claim can_finish(layout)
+  decreases layout.moves_left()
+
+  if layout.is_inside(wafer) {
+    prove layout.can_move(wafer)
+    lone_wafer_can_finish(layout.after(wafer), wafer)
+  }
+}

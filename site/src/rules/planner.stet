@@ -1,6 +1,6 @@
 // Decides the arm's next move: the soonest one that the look-ahead allows.
 import ./circle { find_circles }
-import ./finishing { can_finish, finishes, no_move_rescues }
+import ./finishing { can_finish, finishes, lone_wafer_can_finish, no_move_rescues }
 import ./layout { Layout }
 import ./run { Run }
 import ./tool { Place, Tool }
@@ -88,7 +88,8 @@ fn judge(layout: Layout, wafer: Size) -> Verdict {
 
 // The run that the robot makes when it's left alone.
 pub fn plan(tool: Tool) -> Run {
-  claim result.tool == tool
+  claim result.tool == tool and result.last_layout().is_finished()
+  claim is_robots_from(result, 0)
   claim every move in result.moves { move.permit != :forced and not move.is_by_hand }
 
   var run = Run(tool)
@@ -104,6 +105,11 @@ pub fn overrule(edit run: Run, turn: Size, wafer: Size) {
   claim turn < run.moves.size and run.moves[turn].wafer == wafer and run.moves[turn].is_by_hand
   claim (run.moves[turn].permit == :forced) == is_refused((old run).layouts[turn], wafer)
   claim is_robots_from(run, turn + 1)
+  claim if run.moves[turn].permit == :forced {
+    run.moves.size == turn + 1
+  } else {
+    run.last_layout().is_finished()
+  }
 
   run.rewind(turn)
   if not add_if_allowed(edit run, wafer, is_by_hand: true) {
@@ -132,6 +138,7 @@ pub fn keep_forcing(edit run: Run) {
 // Forgets the moves from this turn on, and lets the robot choose them again.
 pub fn replan_from(edit run: Run, turn: Size) {
   claim keeps_the_past(old run, run, turn) and is_robots_from(run, turn)
+  claim if can_finish((old run).layouts[turn]) { run.last_layout().is_finished() }
 
   run.rewind(turn)
   carry_on(edit run)
@@ -140,14 +147,36 @@ pub fn replan_from(edit run: Run, turn: Size) {
 // Adds moves until the lot has finished or none is allowed.
 fn carry_on(edit run: Run) {
   claim adds_only_cleared(old run, run)
+  claim if can_finish((old run).last_layout()) {
+    run.last_layout().is_finished()
+  } else {
+    run.moves.size == (old run).moves.size
+  }
 
-  while add_soonest_allowed(edit run) {}
+  while add_soonest_allowed(edit run) {
+    invariant adds_only_cleared(old run, run)
+    invariant if can_finish((old run).last_layout()) {
+      can_finish(run.last_layout())
+    } else {
+      run.moves.size == (old run).moves.size
+    }
+  }
 }
 
 fn add_soonest_allowed(edit run: Run) -> Bool {
   claim adds_only_cleared(old run, run)
+  claim result
+    == (can_finish((old run).last_layout()) and not (old run).last_layout().is_finished())
+  claim run.moves.size == (old run).moves.size + Int(result)
+  claim if result { can_finish(run.last_layout()) }
 
-  for wafer in queue(run, run.moves.size) {
+  spec layout = run.last_layout()
+  proof some_move_is_allowed(layout)
+  wafers = queue(run, run.moves.size)
+  for at, wafer in wafers {
+    invariant run == old run
+    invariant every passed in wafers[..at] { not is_allowed(layout, passed) }
+
     if add_if_allowed(edit run, wafer) { return true }
   }
 
@@ -158,6 +187,7 @@ fn add_if_allowed(edit run: Run, wafer: Size, is_by_hand: Bool = false) -> Bool 
   spec turn = (old run).moves.size
   claim result == is_allowed((old run).last_layout(), wafer)
   claim keeps_the_past(old run, run, turn) and run.moves.size == turn + Int(result)
+  claim result or identical(run, old run)
   claim if result {
     run.moves[turn].wafer == wafer
       and run.moves[turn].is_by_hand == is_by_hand
@@ -185,5 +215,23 @@ spec fn keeps_the_past(before: Run, after: Run, until: Int) -> Bool {
 spec fn is_robots_from(run: Run, first: Size) -> Bool {
   every turn in first..run.moves.size {
     run.moves[turn].permit != :forced and not run.moves[turn].is_by_hand
+  }
+}
+
+// The robot has a move to make just when the lot can finish and hasn't yet.
+proof fn some_move_is_allowed(layout: Layout) {
+  claim (can_finish(layout) and not layout.is_finished())
+    == any wafer in 0..layout.wafer_count() { is_allowed(layout, wafer) }
+
+  if not can_finish(layout) {
+    prove every wafer in 0..layout.wafer_count() {
+      if layout.can_move(wafer) { not can_finish(layout.after(wafer)) }
+    } by {
+      no_move_rescues(layout, wafer)
+    }
+  } else if layout.is_empty() and layout.stages.find(0) is some(next) {
+    prove layout.can_move(next)
+    lone_wafer_can_finish(layout.after(next), next)
+    prove is_allowed(layout, next)
   }
 }
