@@ -2,7 +2,7 @@
 import ./circle { find_circles }
 import ./finishing { can_finish, finishes, lone_wafer_can_finish, no_move_rescues }
 import ./layout { Layout }
-import ./run { Run }
+import ./run { Move, Run, is_free_by }
 import ./tool { Place, Tool }
 import ./trial { look_ahead }
 
@@ -72,6 +72,12 @@ pub fn refused_at(run: Run, turn: Size) -> List<Size> {
 // lot, so that the tool is drained before it's fed.
 fn queue(run: Run, turn: Size) -> List<Size> {
   claim every wafer: Size { result.has(wafer) == wants_move(run.layouts[turn], wafer) }
+  claim every later in 0..result.size {
+    every earlier in 0..later {
+      (run.earliest_start(turn, result[earlier]), result[earlier])
+        <= (run.earliest_start(turn, result[later]), result[later])
+    }
+  }
 
   layout = run.layouts[turn]
   var wafers = layout.wafers_inside()
@@ -177,6 +183,24 @@ fn add_soonest_allowed(edit run: Run) -> Bool {
     invariant run == old run
     invariant every passed in wafers[..at] { not is_allowed(layout, passed) }
 
+    spec start = run.earliest_start(run.moves.size, wafer)
+    prove every other in wafers[at..] {
+      (start, wafer) <= (run.earliest_start(run.moves.size, other), other)
+    }
+
+    prove every other in wafers[at..] {
+      not is_free_by(
+        run.moves[..run.moves.size],
+        other,
+        if other < wafer { start } else { start - 1 },
+      )
+    }
+
+    prove every other in 0..layout.wafer_count() {
+      if is_allowed(layout, other) { wafers[at..].has(other) }
+    }
+
+    prove is_soonest(run.moves[..run.moves.size], layout, wafer, start)
     if add_if_allowed(edit run, wafer) { return true }
   }
 
@@ -192,6 +216,7 @@ fn add_if_allowed(edit run: Run, wafer: Size, is_by_hand: Bool = false) -> Bool 
     run.moves[turn].wafer == wafer
       and run.moves[turn].is_by_hand == is_by_hand
       and run.moves[turn].permit != :forced
+      and run.moves[turn].start == (old run).earliest_start(turn, wafer)
   }
 
   if not run.last_layout().can_move(wafer) { return false }
@@ -214,7 +239,23 @@ spec fn keeps_the_past(before: Run, after: Run, until: Int) -> Bool {
 
 spec fn is_robots_from(run: Run, first: Size) -> Bool {
   every turn in first..run.moves.size {
-    run.moves[turn].permit != :forced and not run.moves[turn].is_by_hand
+    run.moves[turn].permit != :forced
+      and not run.moves[turn].is_by_hand
+      and is_soonest(
+        run.moves[..turn],
+        run.layouts[turn],
+        run.moves[turn].wafer,
+        run.moves[turn].start,
+      )
+  }
+}
+
+// No allowed move could start sooner, and none of an earlier wafer could start at the same time.
+spec fn is_soonest(earlier: [Move], layout: Layout, wafer: Size, start: Int) -> Bool {
+  every other in 0..layout.wafer_count() {
+    if is_allowed(layout, other) {
+      not is_free_by(earlier, other, if other < wafer { start } else { start - 1 })
+    }
   }
 }
 

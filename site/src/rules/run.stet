@@ -81,6 +81,11 @@ spec fn is_prompt(earlier: [Move], wafer: Size, start: Int) -> Bool {
   }
 }
 
+// Whether the arm and the wafer are both free by this time, after those earlier moves.
+pub spec fn is_free_by(earlier: [Move], wafer: Size, time: Int) -> Bool {
+  time >= 0 and every move in earlier { leaves_time(move, wafer, time) }
+}
+
 // The arm carries one wafer at a time, and never takes one that's still being processed.
 spec fn leaves_time(earlier: Move, wafer: Size, start: Int) -> Bool {
   earlier.arrival <= start and (earlier.wafer != wafer or earlier.done <= start)
@@ -98,6 +103,7 @@ pub fn Run.last_layout(self) -> read Layout { @layouts[@moves.size] }
 pub fn Run.earliest_start(self, turn: Size, wafer: Size) -> Int {
   require turn <= @moves.size
   claim every earlier in 0..turn { leaves_time(@moves[earlier], wafer, result) }
+  claim every time: Int { is_free_by(@moves[..turn], wafer, time) == (time >= result) }
   claim result >= 0 and is_prompt(@moves[..turn], wafer, result)
 
   var start = 0
