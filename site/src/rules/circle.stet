@@ -61,6 +61,14 @@ pub fn find_circles(layout: Layout) -> List<Circle> {
   circles
 }
 
+// Different wafers, each of which but the last waits for the next.
+spec fn is_chain(layout: Layout, chain: [Size]) -> Bool {
+  chain.size > 0
+    and chain.all_distinct(wafer => Int(wafer))
+    and (every wafer in chain { layout.is_inside(wafer) })
+    and every at in 0..chain.size - 1 { waits_for(layout, chain[at], chain[at + 1]) }
+}
+
 // Follows who waits for whom, to see whether that leads back to the first wafer.
 fn circle_from(layout: Layout, first: Size) -> Circle? {
   require layout.is_inside(first)
@@ -73,8 +81,7 @@ fn circle_from(layout: Layout, first: Size) -> Circle? {
 
   var chain: List<Size> = [first]
   loop {
-    invariant every at in 0..chain.size - 1 { waits_for(layout, chain[at], chain[at + 1]) }
-    invariant chain.size > 0 and chain[0] == first and not chain[1..].has(first)
+    invariant is_chain(layout, chain) and chain[0] == first
     invariant every wafers: List<Size> {
       if is_circle(layout, wafers) and wafers.has(first) {
         every wafer in chain { wafers.has(wafer) }
@@ -171,5 +178,36 @@ pub proof fn circle_rules_out_finishing(layout: Layout, wafers: [Size]) {
   } by {
     circle_never_breaks(layout, wafers, moved)
     circle_rules_out_finishing(layout.after(moved), wafers)
+  }
+}
+
+// If no wafer inside can move, following who waits for whom has to come round again.
+pub proof fn standstill_has_circle(layout: Layout) {
+  require not layout.is_empty()
+  require every wafer in 0..layout.wafer_count() { not layout.can_move(wafer) }
+  claim has_circle(layout)
+
+  prove every first in 0..layout.wafer_count() {
+    if layout.is_inside(first) { has_circle(layout) }
+  } by {
+    chain_comes_round(layout, [first])
+  }
+}
+
+proof fn chain_comes_round(layout: Layout, chain: [Size]) {
+  require is_chain(layout, chain)
+  require every wafer in 0..layout.wafer_count() { not layout.can_move(wafer) }
+  claim has_circle(layout)
+  decreases layout.wafer_count() - chain.size
+
+  pigeonhole_in_range(chain, wafer => Int(wafer), 0, layout.wafer_count())
+  prove not layout.can_move(chain[chain.size - 1])
+  if layout.blocker(chain[chain.size - 1]) is some(blocker) {
+    if chain.find(blocker) is some(at) {
+      prove is_circle(layout, chain[at..])
+    } else {
+      pigeonhole_in_range(chain + [blocker], wafer => Int(wafer), 0, layout.wafer_count())
+      chain_comes_round(layout, chain + [blocker])
+    }
   }
 }

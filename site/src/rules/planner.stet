@@ -1,8 +1,8 @@
 // Decides the arm's next move: the soonest one that the look-ahead allows.
-import ./circle { find_circles }
+import ./circle { find_circles, has_circle, standstill_has_circle }
 import ./finishing { can_finish, finishes, lone_wafer_can_finish, no_move_rescues }
 import ./layout { Layout }
-import ./run { Move, Run, is_free_by }
+import ./run { Move, Run, is_free_by, only_forcing_dooms }
 import ./tool { Place, Tool }
 import ./trial { look_ahead }
 
@@ -134,7 +134,20 @@ pub fn keep_forcing(edit run: Run) {
     run.moves[turn].permit == :forced and run.moves[turn].is_by_hand
   }
 
+  claim if can_finish((old run).last_layout()) {
+    run.moves.size == (old run).moves.size
+  } else {
+    has_circle(run.last_layout())
+  }
+
+  proof only_forcing_dooms(run, run.moves.size)
   while run.follows_forcing(run.moves.size) and find_circles(run.last_layout()).is_empty() {
+    invariant run.follows_forcing(run.moves.size) == not can_finish((old run).last_layout())
+
+    proof if every it in 0..run.last_layout().wafer_count() { not run.last_layout().can_move(it) } {
+      standstill_has_circle(run.last_layout())
+    }
+
     wafer = queue(run, run.moves.size).first_where(it => run.last_layout().can_move(it)) else return
     proof no_move_rescues(run.last_layout(), wafer)
     run.add_move(wafer, :forced, is_by_hand: true)
