@@ -82,6 +82,7 @@ fn circle_from(layout: Layout, first: Size) -> Circle? {
   var chain: List<Size> = [first]
   loop {
     invariant is_chain(layout, chain) and chain[0] == first
+    decreases layout.wafer_count() - chain.size
     invariant every wafers: List<Size> {
       if is_circle(layout, wafers) and wafers.has(first) {
         every wafer in chain { wafers.has(wafer) }
@@ -112,6 +113,7 @@ fn circle_from(layout: Layout, first: Size) -> Circle? {
     }
 
     chain.push(blocker)
+    proof pigeonhole_in_range(chain, wafer => Int(wafer), 0, layout.wafer_count())
   }
 }
 

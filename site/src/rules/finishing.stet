@@ -95,3 +95,25 @@ pub proof fn lone_wafer_can_finish(layout: Layout, wafer: Size) {
     lone_wafer_can_finish(layout.after(wafer), wafer)
   }
 }
+
+// The order's moves can all be made by wafers that are inside, and turn `start` into `end`.
+pub spec fn reaches(start: Layout, order: [Size], end: Layout) -> Bool {
+  wafer = order.first() else return start == end
+  start.is_inside(wafer) and start.can_move(wafer) and reaches(start.after(wafer), order[1..], end)
+}
+
+pub proof fn reaches_further(start: Layout, order: [Size], end: Layout, wafer: Size) {
+  require reaches(start, order, end) and end.is_inside(wafer) and end.can_move(wafer)
+  claim reaches(start, order + [wafer], end.after(wafer))
+
+  if order.size > 0 {
+    reaches_further(start.after(order[0]), order[1..], end, wafer)
+  }
+}
+
+pub proof fn orders_join(start: Layout, order: [Size], middle: Layout, rest: [Size]) {
+  require reaches(start, order, middle) and finishes(middle, rest)
+  claim finishes(start, order + rest)
+
+  if order.size > 0 { orders_join(start.after(order[0]), order[1..], middle, rest) }
+}

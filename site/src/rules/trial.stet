@@ -3,6 +3,7 @@
 import ./circle { Circle, circle_rules_out_finishing, find_circles }
 import ./finishing {
   can_finish, easier_can_finish, finishes, is_finishing_order, is_no_harder, order_shows_can_finish,
+  orders_join, reaches, reaches_further,
 }
 import ./layout { Layout }
 import ./tool { Place }
@@ -27,6 +28,8 @@ pub fn look_ahead(layout: Layout, wafer: Size) -> Trial {
   require layout.can_move(wafer)
   claim if result.order is some(order) { finishes(layout.after(wafer), order) }
   claim (result.order is none) == not can_finish(layout.after(wafer))
+  claim terminates
+  claim never panics except ["deep recursion"]
 
   supposed = layout.after(wafer)
   var search = Search {}
@@ -56,9 +59,11 @@ fn Search.note(edit self, take event: Event, layout: Layout, depth: Size) {
 }
 
 fn Search.explore(edit self, start: Layout, depth: Size) -> List<Size>? {
-  proved require are_hopeless(@hopeless, start)
+  proved require are_hopeless(@hopeless, start) and depth < @steps.size
   claim are_hopeless(@hopeless, start)
-  claim if result is none { not can_finish(start) }
+  claim if result is some(order) { finishes(start, order) } else { not can_finish(start) }
+  claim @steps.size >= old @steps.size
+  decreases (start.moves_left(), 1)
 
   if @hopeless.has(start.stages) {
     @note(:tried_before, start, depth)
@@ -75,10 +80,15 @@ fn Search.explore(edit self, start: Layout, depth: Size) -> List<Size>? {
   certain = @run_out_clear_roads(edit layout, depth)
   if layout.is_empty() {
     @note(:found, layout, depth)
+    proof orders_join(start, certain, layout, [])
     return certain
   }
 
-  if @guess(layout, depth) is some(rest) { return certain + rest }
+  if @guess(layout, depth) is some(rest) {
+    proof orders_join(start, certain, layout, rest)
+    return certain + rest
+  }
+
   prove every same: Layout {
     if same.routes == start.routes and same.stages == start.stages { not can_finish(same) }
   } by {
@@ -92,19 +102,26 @@ fn Search.explore(edit self, start: Layout, depth: Size) -> List<Size>? {
 // A wafer that leaves only makes room for the others, so this never needs to be taken back.
 fn Search.run_out_clear_roads(edit self, edit layout: Layout, depth: Size) -> List<Size> {
   claim is_no_harder(layout, old layout) and identical(@hopeless, old @hopeless)
+  claim reaches(old layout, result, layout) and layout.moves_left() <= (old layout).moves_left()
+  claim @steps.size >= old @steps.size
 
   var order = List<Size>()
   while first_with_clear_road(layout) is some(wafer) {
-    invariant is_no_harder(layout, old layout)
+    invariant is_no_harder(layout, old layout) and reaches(old layout, order, layout)
+    decreases layout.moves_left()
 
     road: List<Place> = layout.road_ahead(wafer)
     spec before = layout
     for at, _ in road {
-      invariant layout.routes == before.routes
+      invariant layout.routes == before.routes and reaches(old layout, order, layout)
+      invariant layout.moves_left() == before.moves_left() - at
       invariant every other in 0..before.wafer_count() {
         layout.stages[other] == before.stages[other] + if other == wafer { at } else { 0 }
       }
 
+      prove layout.next_place(wafer) == some(road[at]) and layout.is_inside(wafer)
+      prove layout.can_move(wafer)
+      proof reaches_further(old layout, order, layout, wafer)
       layout = layout.after(wafer)
       order.push(wafer)
     }
@@ -117,6 +134,14 @@ fn Search.run_out_clear_roads(edit self, edit layout: Layout, depth: Size) -> Li
 
 // A wafer isn't in its own way when it comes back to the chamber that it's in now.
 fn first_with_clear_road(layout: Layout) -> Size? {
+  claim if result is some(wafer) {
+    layout.is_inside(wafer) and every other in 0..layout.wafer_count() {
+      if other != wafer and layout.is_inside(other) {
+        not layout.road_ahead(wafer).has(layout.place(other))
+      }
+    }
+  }
+
   layout.wafers_inside().first_where(wafer => {
     layout.road_ahead(wafer).all(place => (layout.occupant(place) else wafer) == wafer)
   })
@@ -124,9 +149,11 @@ fn first_with_clear_road(layout: Layout) -> Size? {
 
 // When no wafer can run straight out, one may still make way for another by moving a single step.
 fn Search.guess(edit self, layout: Layout, depth: Size) -> List<Size>? {
-  proved require are_hopeless(@hopeless, layout) and not layout.is_empty()
+  proved require are_hopeless(@hopeless, layout) and not layout.is_empty() and depth < @steps.size
   claim are_hopeless(@hopeless, layout)
-  claim if result is none { not can_finish(layout) }
+  claim if result is some(order) { finishes(layout, order) } else { not can_finish(layout) }
+  claim @steps.size >= old @steps.size
+  decreases (layout.moves_left(), 0)
 
   inside = layout.wafers_inside()
   for at, wafer in inside {
