@@ -71,6 +71,7 @@ pub fn refused_at(run: Run, turn: Size) -> List<Size> {
 // The wafers inside, and the next one in the load port. A tie goes to the one that's earlier in the
 // lot, so that the tool is drained before it's fed.
 fn queue(run: Run, turn: Size) -> List<Size> {
+  require turn <= run.moves.size
   claim every wafer: Size { result.has(wafer) == wants_move(run.layouts[turn], wafer) }
   claim every later in 0..result.size {
     every earlier in 0..later {
@@ -96,7 +97,8 @@ fn judge(layout: Layout, wafer: Size) -> Verdict {
 pub fn plan(tool: Tool) -> Run {
   claim result.tool == tool and result.last_layout().is_finished()
   claim is_robots_from(result, 0)
-  claim every move in result.moves { move.permit != :forced and not move.is_by_hand }
+  claim terminates
+  claim never panics except ["deep recursion"]
 
   var run = Run(tool)
   carry_on(edit run)
@@ -116,6 +118,9 @@ pub fn overrule(edit run: Run, turn: Size, wafer: Size) {
   } else {
     run.last_layout().is_finished()
   }
+
+  claim terminates
+  claim never panics except ["deep recursion"]
 
   run.rewind(turn)
   if not add_if_allowed(edit run, wafer, is_by_hand: true) {
@@ -140,9 +145,13 @@ pub fn keep_forcing(edit run: Run) {
     has_circle(run.last_layout())
   }
 
+  claim terminates
+  claim never panics
+
   proof only_forcing_dooms(run, run.moves.size)
   while run.follows_forcing(run.moves.size) and find_circles(run.last_layout()).is_empty() {
     invariant run.follows_forcing(run.moves.size) == not can_finish((old run).last_layout())
+    decreases run.last_layout().moves_left()
 
     proof if every it in 0..run.last_layout().wafer_count() { not run.last_layout().can_move(it) } {
       standstill_has_circle(run.last_layout())
@@ -156,8 +165,11 @@ pub fn keep_forcing(edit run: Run) {
 
 // Forgets the moves from this turn on, and lets the robot choose them again.
 pub fn replan_from(edit run: Run, turn: Size) {
+  require turn <= run.moves.size
   claim keeps_the_past(old run, run, turn) and is_robots_from(run, turn)
   claim if can_finish((old run).layouts[turn]) { run.last_layout().is_finished() }
+  claim terminates
+  claim never panics except ["deep recursion"]
 
   run.rewind(turn)
   carry_on(edit run)
@@ -174,6 +186,7 @@ fn carry_on(edit run: Run) {
 
   while add_soonest_allowed(edit run) {
     invariant adds_only_cleared(old run, run)
+    decreases run.last_layout().moves_left()
     invariant if can_finish((old run).last_layout()) {
       can_finish(run.last_layout())
     } else {

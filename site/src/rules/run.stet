@@ -3,7 +3,7 @@
 import ./circle { finishing_order_rules_out_circle, is_circle }
 import ./finishing { can_finish, finishes, order_shows_can_finish }
 import ./layout { Layout }
-import ./tool { Place, Tool }
+import ./tool { Place, Tool, max_seconds }
 
 // `cleared` holds the finishing order that the look-ahead found.
 pub type Permit = cleared(order: List<Size>) | forced
@@ -28,6 +28,7 @@ pub type Run {
   pub readonly layouts: List<Layout>,
 }
   claim @layouts.size == @moves.size + 1 and @layouts[0] == Layout(@tool)
+  claim every layout in @layouts { layout.wafer_count() == @tool.lot.size }
   claim every turn in 0..@moves.size { leads_to(@layouts[turn], @moves[turn], @layouts[turn + 1]) }
   // An unforced move is allowed only when a finishing order has been found.
   claim every turn in 0..@moves.size {
@@ -37,6 +38,8 @@ pub type Run {
   claim every turn in 0..@moves.size {
     if @moves[turn].permit == :forced { not can_finish(@layouts[turn + 1]) }
   }
+  // So no time can overflow.
+  claim every turn in 0..@moves.size { @moves[turn].done <= 2 * max_seconds * (turn + 1) }
   claim every turn in 0..@moves.size { is_timed(@tool, @layouts[turn], @moves[turn]) }
   claim every turn in 0..@moves.size {
     is_prompt(@moves[..turn], @moves[turn].wafer, @moves[turn].start)
@@ -56,9 +59,7 @@ spec fn leads_to(before: Layout, move: Move, after: Layout) -> Bool {
 
 // A move takes the tool's transfer time, and its chamber then works for the time of that step.
 spec fn is_timed(tool: Tool, before: Layout, move: Move) -> Bool {
-  move.wafer < tool.lot.size
-    and move.wafer < before.wafer_count()
-    and move.start >= 0
+  move.start >= 0
     and move.arrival == move.start + tool.transfer_seconds
     and move.done == move.arrival + step_seconds(tool, move.wafer, before.stages[move.wafer])
 }
@@ -104,7 +105,7 @@ pub fn Run.earliest_start(self, turn: Size, wafer: Size) -> Int {
   require turn <= @moves.size
   claim every earlier in 0..turn { leaves_time(@moves[earlier], wafer, result) }
   claim every time: Int { is_free_by(@moves[..turn], wafer, time) == (time >= result) }
-  claim result >= 0 and is_prompt(@moves[..turn], wafer, result)
+  claim 0 <= result <= 2 * max_seconds * turn and is_prompt(@moves[..turn], wafer, result)
 
   var start = 0
   for move in @moves[..turn] {
