@@ -2,7 +2,7 @@
 import csv
 import fields
 import ./rules/outlook { outlook_at }
-import ./rules/run { Move, Run }
+import ./rules/run { Move, Run, recipe_seconds }
 import ./rules/usage
 import ./words { place_name, wafer_name }
 
@@ -31,7 +31,25 @@ pub data ChamberRow {
 pub MoveRow is fields.Fields
 pub ChamberRow is fields.Fields
 
+spec fn is_row_for(run: Run, turn: Size, row: MoveRow) -> Bool {
+  move = run.moves[turn]
+  row.number == turn + 1
+    and row.start == move.start
+    and row.wafer == move.wafer
+    and if move.to is :chamber(_) {
+      row.working is some(working)
+        and working == recipe_seconds(run, turn)
+        and row.blocked is some(blocked)
+        and usage.is_departure(run, turn, move.done + blocked)
+    } else {
+      row.working is none and row.blocked is none
+    }
+}
+
 pub fn move_rows(run: Run) -> List<MoveRow> {
+  claim result.size == run.moves.size
+  claim every turn, row in result { is_row_for(run, turn, row) }
+
   stays = usage.stays(run)
   List.filled_by(run.moves.size, turn => {
     move = run.moves[turn]
@@ -56,6 +74,17 @@ fn basis(move: Move) -> Text {
 }
 
 pub fn chamber_rows(run: Run) -> List<ChamberRow> {
+  claim result.size == run.tool.chambers.size
+  claim every chamber, row in result {
+    row.name == run.tool.chambers[chamber]
+      and usage.usage_of(run, chamber) == usage.Usage {
+        visits: row.visits,
+        working: row.working,
+        blocked: row.blocked,
+        empty: row.empty,
+      }
+  }
+
   List.filled_by(run.tool.chambers.size, chamber => {
     usage.Usage { visits, working, blocked, empty } = usage.usage_of(run, chamber)
     ChamberRow { chamber, name: run.tool.chambers[chamber], visits, working, blocked, empty }

@@ -17,10 +17,13 @@ spec fn waits_for(layout: Layout, wafer: Size, other: Size) -> Bool {
 
 // Only this file can make a Circle, and the page needs one to announce a deadlock.
 pub type Circle { pub readonly layout: Layout, pub readonly wafers: List<Size> }
-  claim is_circle(@layout, @wafers)
+  claim is_circle(@layout, @wafers) and @wafers.all_distinct(wafer => Int(wafer))
 
 // Each wafer, with the one that it waits for.
 pub fn Circle.links(self) -> List<(Size, Size)> {
+  claim result.size == @wafers.size
+  claim every at, link in result { link.0 == @wafers[at] and waits_for(@layout, link.0, link.1) }
+
   List.filled_by(@wafers.size, at => (@wafers[at], @wafers[(at + 1) % @wafers.size]))
 }
 

@@ -52,6 +52,8 @@ pub fn Layout.next_place(self, wafer: Size) -> Place? { @routes[wafer].get(@stag
 pub fn Layout.road_ahead(self, wafer: Size) -> [Place] { @routes[wafer][@stages[wafer]..] }
 
 pub fn Layout.is_inside(self, wafer: Size) -> Bool {
+  claim result == (wafer < @stages.size and 0 < @stages[wafer] < @routes[wafer].size)
+
   wafer < @wafer_count() and @place(wafer) is :chamber(_)
 }
 
@@ -110,6 +112,17 @@ pub fn Layout.blocker(self, wafer: Size) -> Size? {
 
 // A wafer can't leave the load port before the one that's ahead of it in the lot.
 pub fn Layout.can_move(self, wafer: Size) -> Bool {
+  // The other claims all rest on this function, so here it's checked against the routes themselves.
+  claim result
+    == (wafer < @stages.size
+      and @stages[wafer] < @routes[wafer].size
+      and (every earlier in 0..wafer { @stages[earlier] > 0 })
+      and every other in 0..@stages.size {
+        if other != wafer and 0 < @stages[other] < @routes[other].size {
+          @routes[other][@stages[other] - 1] != @routes[wafer][@stages[wafer]]
+        }
+      })
+
   wafer < @wafer_count()
     and (wafer == 0 or @stages[wafer - 1] > 0)
     and @next_place(wafer) is not none

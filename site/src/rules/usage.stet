@@ -54,7 +54,7 @@ spec fn is_stay(run: Run, stay: Stay) -> Bool {
 }
 
 // The start of the wafer's first move after this turn, or the run's end if it has none.
-spec fn is_departure(run: Run, turn: Size, time: Int) -> Bool {
+pub spec fn is_departure(run: Run, turn: Size, time: Int) -> Bool {
   wafer = run.moves[turn].wafer
   is_a_start = any later in turn + 1..run.moves.size {
     run.moves[later].wafer == wafer and time == run.moves[later].start
