@@ -161,3 +161,70 @@ test "a position that's reached in two ways is searched once" {
   trial = look_ahead(layout_of(["ABCDE", "EDCBA"], [0]), 1)
   expect story(trial).contains("try 1, try 0, again, back 0")
 }
+
+// Replays a trial as a reader would, from its events alone, to see that each step shows the layout
+// that its sentence describes.
+fn check_story(real: Layout, moved: Size) {
+  trial = look_ahead(real, moved)
+  expect trial.steps[0].event == :suppose(moved)
+  var shown = copy real, guesses = List<(Size, Layout)>(), order = List<Size>()
+  var given_up = List<Layout>(), order_sizes = List<Size>()
+  for at, step in trial.steps {
+    expect (step.event is :found | :exhausted) == (at == trial.steps.size - 1)
+    match step.event {
+      :suppose(wafer) => shown = shown.after(wafer)
+      :run_out(wafer, road) => {
+        for place in road {
+          shown = shown.after(wafer)
+          order.push(wafer)
+          expect shown.place(wafer) == place
+        }
+
+        expect shown.place(wafer) == :unload_port
+      }
+      :advance(wafer) => {
+        // The page says "No road is clear."
+        for inside in shown.wafers_inside() {
+          var alone = copy shown
+          while alone.can_move(inside) { alone = alone.after(inside) }
+          expect alone.is_inside(inside)
+        }
+
+        guesses.push((wafer, copy shown))
+        order_sizes.push(order.size)
+        shown = shown.after(wafer)
+        order.push(wafer)
+      }
+      :dead_end(circle) => expect circle.layout == shown
+      :tried_before => expect given_up.has(shown)
+      :take_back(wafer) => {
+        expect step.depth == guesses.size
+        (guessed, before) = guesses.pop() else panic("nothing was guessed")
+        expect guessed == wafer
+        given_up.push(before.after(wafer))
+        order.truncate(order_sizes.pop() else panic("nothing was guessed"))
+        shown = before
+      }
+      :found => expect shown.is_empty() and trial.order == some(order)
+      :exhausted => {
+        expect guesses.is_empty() and trial.order is none
+        shown = real.after(moved)
+      }
+    }
+
+    expect step.layout == shown
+    if step.event is not :take_back(_) { expect step.depth == guesses.size }
+  }
+}
+
+test "each step of a trial follows from the one before, and they add up to its order" (seed: u32) {
+  var rng = random.new(seed)
+  for _ in 0..10 {
+    var routes: List<Text> = ["A", "B", "C", "D"]
+    for edit route in routes {
+      for _ in 0..=rng.below(4) { route.push('A' + u8(rng.below(max_chambers))) }
+    }
+
+    check_story(layout_of(routes.map(route => route[..]), [0, 1, 2]), 3)
+  }
+}
