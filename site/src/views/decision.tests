@@ -1,4 +1,6 @@
-import test_tabs { css, open_tab, wait }
+import json
+import test_tabs { BrowserTab, css, open_tab, wait }
+import ../rules/samples { tool_of }
 
 with test_tabs
 
@@ -71,4 +73,63 @@ test "the end of the lot shows each wafer's time in the tool" {
   // W1 never waits, and has 135 s of steps and six transfers. W2 has 105 s and five.
   expect tab.texts(css(".journeys li"))[..2]
     == ["W1 In at 0 s, out at 165 s Gate", "W2 In at 5 s, out at 265 s Contact Waited 130 s"]
+}
+
+fn open_routes(routes: [Str]) -> BrowserTab {
+  tab = open_tab("/")
+  tab.store(:local, "wafer-tools", "\{\"last_opened\": {json.encode(tool_of(routes))}}")
+  tab.reload()
+  tab.set_frame_rate(10)
+  tab
+}
+
+test "a wafer that isn't next to load is offered no move, and doesn't stop a deadlock's clock" {
+  set_time_limit(120s)
+  tab = open_routes(["AB", "BA", "A", "C"])
+  tab.click("Force W2")
+  wait(3s)
+  expect tab.is_visible("Deadlock")
+  expect tab.texts(css(".candidate .wafer-chip")) == ["W3", "W1", "W2"]
+  expect tab.count(css(".candidate button")) == 0
+  expect tab.texts(css(".readout")) == ["2 of 2 moves made · 14 s"]
+  expect tab.texts(css(".activity"))[2..5] == ["blocked 2 s", "blocked 0 s", "empty"]
+}
+
+test "when a second circle closes, both are listed, drawn and reported" {
+  set_time_limit(120s)
+  tab = open_routes(["AB", "BA", "CD", "DC"])
+  for name in ["W2", "W3", "W4"] {
+    tab.click("Force {name}")
+    wait(3s)
+  }
+
+  expect tab.texts(css(".circle li")) == [
+    "W1 is in A and needs B, which holds W2.",
+    "W2 is in B and needs A, which holds W1.",
+    "W3 is in C and needs D, which holds W4.",
+    "W4 is in D and needs C, which holds W3.",
+  ]
+  expect tab.count(css(".arrow.waiting")) == 4
+  expect tab.texts(css(".in-circle .name")) == ["A", "B", "C", "D"]
+  expect tab.texts(css(".ending")) == [
+    "The run ends in deadlock: W1 waits for W2, which waits for W1; W3 waits for W4, which waits for W3.",
+  ]
+}
+
+test "a circle of three is listed in the order that its wafers wait, without one that's behind it" {
+  set_time_limit(120s)
+  tab = open_routes(["AC", "BA", "CB", "DA"])
+  for name in ["W3", "W4"] {
+    tab.click("Force {name}")
+    wait(3s)
+  }
+
+  expect tab.texts(css(".circle li")) == [
+    "W1 is in A and needs C, which holds W3.",
+    "W3 is in C and needs B, which holds W2.",
+    "W2 is in B and needs A, which holds W1.",
+  ]
+  expect tab.texts(css(".in-circle .name")) == ["A", "B", "C"]
+  tab.type("Moves made", "2")
+  expect not tab.is_visible("Deadlock") and tab.count(css(".arrow.waiting")) == 0
 }
