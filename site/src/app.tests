@@ -117,6 +117,26 @@ test "the arrow keys move through an open trial, and otherwise through the run" 
   expect tab.is_visible("Choosing move 5")
 }
 
+test "P plays and pauses" {
+  set_time_limit(120s)
+  tab = open_tab("/")
+  tab.press("p")
+  expect tab.is_visible("Pause")
+  tab.press("p")
+  expect tab.is_visible("Play")
+}
+
+test "T passes over a move whose chamber is full" {
+  tab = open_tab("/")
+  tab.click("Open a tool")
+  tab.click("Open Return visit")
+  tab.click("Back")
+
+  // W2 could start sooner, but Etch is holding W1.
+  tab.press("t")
+  expect tab.is_visible("Trial of W1: Etch → Rinse")
+}
+
 test "an arrow key on the slider moves one turn, and not two" {
   tab = open_tab("/")
   tab.press_in("Moves made", "left")

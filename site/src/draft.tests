@@ -50,3 +50,7 @@ test "a new recipe doesn't overfill the lot" {
   draft.add_recipe()
   expect draft.to_tool([]).lot.size == max_wafers
 }
+
+test "a new name passes over those that are taken, however they're spelled" {
+  expect unused_name("Recipe", ["Recipe 1", "recipe 2", "Recipe 4"]) == "Recipe 3"
+}

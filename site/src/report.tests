@@ -28,3 +28,9 @@ test "a report of a deadlock names its circle" {
   expect ending(run) == "The run ends in deadlock: W1 waits for W2, which waits for W1."
   expect move_rows(run)[1].basis == "None: forced"
 }
+
+test "a report of a doomed run announces neither a finish nor a deadlock" {
+  var run = plan(tool_of(["ABC", "CBA"]))
+  overrule(edit run, 1, 1)
+  expect ending(run) == "The run stops after a forced move, with no way to finish."
+}

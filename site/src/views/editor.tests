@@ -98,3 +98,40 @@ test "two tabs don't overwrite each other's tools" {
   second.click("Save and plan")
   expect second.is_visible("There’s already a tool called “My tool 1”.")
 }
+
+test "each list can be filled to its limit and no further, and the result can be planned" {
+  set_time_limit(120s)
+  tab = open_tab("/")
+  tab.click("Edit the tool")
+
+  // The example has 5 chambers, 2 recipes, 5 steps in Gate and 6 wafers. A recipe brings a wafer.
+  for (button, room) in [
+    ("Add a chamber", 1),
+    ("Add a recipe", 2),
+    ("Add a step to Gate", 3),
+    ("Add a wafer for Gate", 17),
+  ] {
+    for _ in 0..room { tab.click(button) }
+    expect tab.is_disabled(button)
+  }
+
+  tab.click("Save and plan")
+  expect tab.texts(css(".figures dd"))[1] == "25 of 25"
+}
+
+test "undoing a deletion doesn't overwrite a tool that has taken the name since" {
+  set_time_limit(120s)
+  tab = open_tab("/")
+  tab.click("Edit the tool")
+  tab.click("Save and plan")
+  tab.click("Open a tool")
+  tab.click("Delete My tool 1")
+  tab.click("Edit the tool")
+  tab.click("Add a wafer for Gate")
+  tab.click("Save and plan")
+  tab.click("Undo")
+  expect tab.texts(css("#tool h2")) == ["My tool 1 1"]
+  tab.click("Open a tool")
+  expect tab.is_visible("Yours: 5 chambers, 6 wafers.")
+    and tab.is_visible("Yours: 5 chambers, 7 wafers.")
+}

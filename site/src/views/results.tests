@@ -51,3 +51,16 @@ test "a chamber's bar is in proportion to its times" {
   // Clean works for 105 s of the 540, and is blocked for 145.
   expect widths.map(width => (100.0 * width / widths[0]).round()) == [100.0, 19.0, 27.0]
 }
+
+test "restoring the robot's plan undoes every move by hand, and not just the last" {
+  set_time_limit(120s)
+  tab = open_tab("/")
+  before = tab.texts(css(".move-list tbody tr"))
+  tab.click("Go to move 2")
+  tab.click("Move W1 instead")
+  tab.click("Go to move 3")
+  tab.click("Move W1 instead")
+  expect tab.texts(css(".move-list tbody tr")).count(row => row.contains("(by hand)")) == 2
+  tab.click("Restore the robot’s plan")
+  expect tab.texts(css(".move-list tbody tr")) == before and tab.is_visible("Choosing move 2")
+}
