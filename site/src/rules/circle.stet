@@ -148,7 +148,6 @@ proof fn group_goes_round(layout: Layout, wafers: [Size], group: [Size], from: I
 
   if from != to {
     next = if from + 1 == wafers.size { 0 } else { from + 1 }
-    prove layout.blocker(wafers[from]) == some(wafers[next])
     group_goes_round(layout, wafers, group, next, to)
   }
 }
@@ -177,10 +176,10 @@ pub proof fn circle_rules_out_finishing(layout: Layout, wafers: [Size]) {
   claim not can_finish(layout)
   decreases layout.moves_left()
 
-  // The circle outlasts any move, and so its wafers are always inside.
   prove every moved in 0..layout.wafer_count() {
     if layout.can_move(moved) { not can_finish(layout.after(moved)) }
   } by {
+    // The circle outlasts any move, and so its wafers are always inside.
     circle_never_breaks(layout, wafers, moved)
     circle_rules_out_finishing(layout.after(moved), wafers)
   }
@@ -206,12 +205,10 @@ proof fn chain_comes_round(layout: Layout, chain: [Size]) {
   decreases layout.wafer_count() - chain.size
 
   pigeonhole_in_range(chain, wafer => Int(wafer), 0, layout.wafer_count())
-  prove not layout.can_move(chain[chain.size - 1])
   if layout.blocker(chain[chain.size - 1]) is some(blocker) {
     if chain.find(blocker) is some(at) {
       prove is_circle(layout, chain[at..])
     } else {
-      pigeonhole_in_range(chain + [blocker], wafer => Int(wafer), 0, layout.wafer_count())
       chain_comes_round(layout, chain + [blocker])
     }
   }

@@ -67,7 +67,6 @@ pub proof fn easier_can_finish(easier: Layout, harder: Layout) {
     }
   } by {
     if easier.is_inside(wafer) and easier.stages[wafer] == harder.stages[wafer] {
-      prove easier.can_move(wafer)
       easier_can_finish(easier.after(wafer), harder.after(wafer))
     } else {
       easier_can_finish(easier, harder.after(wafer))
@@ -90,10 +89,7 @@ pub proof fn lone_wafer_can_finish(layout: Layout, wafer: Size) {
   claim can_finish(layout)
   decreases layout.moves_left()
 
-  if layout.is_inside(wafer) {
-    prove layout.can_move(wafer)
-    lone_wafer_can_finish(layout.after(wafer), wafer)
-  }
+  if layout.is_inside(wafer) { lone_wafer_can_finish(layout.after(wafer), wafer) }
 }
 
 // The order's moves can all be made by wafers that are inside, and turn `start` into `end`.

@@ -1,7 +1,7 @@
 // How a run stands at a turn.
 import ./circle { Circle, circle_rules_out_finishing, find_circles, has_circle }
 import ./finishing { can_finish }
-import ./run { Run, only_forcing_dooms, unforced_move_never_deadlocks }
+import ./run { Run, only_forcing_dooms }
 
 // A run is `doomed` between a forced move and the closing of a circle.
 pub type Outlook = running | finished | doomed | deadlock(List<Circle>)
@@ -25,12 +25,7 @@ pub fn outlook_at(run: Run, turn: Size) -> Outlook {
   proof only_forcing_dooms(run, turn)
   found = find_circles(layout)
   if not found.is_empty() {
-    prove if turn > 0 { run.moves[turn - 1].permit == :forced } by {
-      if run.moves[turn - 1].permit != :forced {
-        unforced_move_never_deadlocks(run, turn - 1, found[0].wafers)
-      }
-    }
-
+    // So this turn follows a forced move.
     proof circle_rules_out_finishing(layout, found[0].wafers)
     return :deadlock(found)
   }

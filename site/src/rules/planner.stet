@@ -297,8 +297,6 @@ proof fn some_move_is_allowed(layout: Layout) {
       no_move_rescues(layout, wafer)
     }
   } else if layout.is_empty() and layout.stages.find(0) is some(next) {
-    prove layout.can_move(next)
     lone_wafer_can_finish(layout.after(next), next)
-    prove is_allowed(layout, next)
   }
 }

@@ -59,6 +59,7 @@ fn Search.note(edit self, take event: Event, layout: Layout, depth: Size) {
 }
 
 fn Search.explore(edit self, start: Layout, depth: Size) -> List<Size>? {
+  // Each guess has been noted, which is why `depth` can't overflow.
   proved require are_hopeless(@hopeless, start) and depth < @steps.size
   claim are_hopeless(@hopeless, start)
   claim if result is some(order) { finishes(start, order) } else { not can_finish(start) }
@@ -85,10 +86,12 @@ fn Search.explore(edit self, start: Layout, depth: Size) -> List<Size>? {
   }
 
   if @guess(layout, depth) is some(rest) {
+    // The certain moves lead to the layout that the rest finishes from.
     proof orders_join(start, certain, layout, rest)
     return certain + rest
   }
 
+  // `layout` was no harder than `start`, and the memory will stand for any with `start`'s stages.
   prove every same: Layout {
     if same.routes == start.routes and same.stages == start.stages { not can_finish(same) }
   } by {
@@ -107,20 +110,17 @@ fn Search.run_out_clear_roads(edit self, edit layout: Layout, depth: Size) -> Li
 
   var order = List<Size>()
   while first_with_clear_road(layout) is some(wafer) {
-    invariant is_no_harder(layout, old layout) and reaches(old layout, order, layout)
     decreases layout.moves_left()
 
     road: List<Place> = layout.road_ahead(wafer)
     spec before = layout
     for at, _ in road {
       invariant layout.routes == before.routes and reaches(old layout, order, layout)
-      invariant layout.moves_left() == before.moves_left() - at
       invariant every other in 0..before.wafer_count() {
         layout.stages[other] == before.stages[other] + if other == wafer { at } else { 0 }
       }
 
       prove layout.next_place(wafer) == some(road[at]) and layout.is_inside(wafer)
-      prove layout.can_move(wafer)
       proof reaches_further(old layout, order, layout, wafer)
       layout = layout.after(wafer)
       order.push(wafer)
