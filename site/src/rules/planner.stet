@@ -6,6 +6,8 @@ import ./run { Move, Run, is_free_by, only_forcing_dooms }
 import ./tool { Place, Tool }
 import ./trial { look_ahead }
 
+part proofs/planner
+
 pub type Verdict = allowed(order: List<Size>) | refused | occupied(occupant: Size)
 
 // A move that some wafer wants at a turn. `start` is the soonest that it could begin.
@@ -73,17 +75,21 @@ pub fn refused_at(run: Run, turn: Size) -> List<Size> {
 fn queue(run: Run, turn: Size) -> List<Size> {
   require turn <= run.moves.size
   claim every wafer: Size { result.has(wafer) == wants_move(run.layouts[turn], wafer) }
-  claim every later in 0..result.size {
-    every earlier in 0..later {
-      (run.earliest_start(turn, result[earlier]), result[earlier])
-        <= (run.earliest_start(turn, result[later]), result[later])
-    }
-  }
+  claim is_in_order(run, turn, result)
 
   layout = run.layouts[turn]
   var wafers = layout.wafers_inside()
   if layout.stages.find(0) is some(next_to_load) { wafers.push(next_to_load) }
   wafers.sorted_by(wafer => (run.earliest_start(turn, wafer), wafer))
+}
+
+spec fn is_in_order(run: Run, turn: Size, wafers: [Size]) -> Bool {
+  every later in 0..wafers.size {
+    every earlier in 0..later {
+      (run.earliest_start(turn, wafers[earlier]), wafers[earlier])
+        <= (run.earliest_start(turn, wafers[later]), wafers[later])
+    }
+  }
 }
 
 fn judge(layout: Layout, wafer: Size) -> Verdict {
@@ -186,12 +192,9 @@ fn carry_on(edit run: Run) {
 
   while add_soonest_allowed(edit run) {
     invariant adds_only_cleared(old run, run)
+    invariant can_finish(run.last_layout()) == can_finish((old run).last_layout())
+    invariant can_finish(run.last_layout()) or run.moves.size == (old run).moves.size
     decreases run.last_layout().moves_left()
-    invariant if can_finish((old run).last_layout()) {
-      can_finish(run.last_layout())
-    } else {
-      run.moves.size == (old run).moves.size
-    }
   }
 }
 
@@ -209,24 +212,7 @@ fn add_soonest_allowed(edit run: Run) -> Bool {
     invariant run == old run
     invariant every passed in wafers[..at] { not is_allowed(layout, passed) }
 
-    spec start = run.earliest_start(run.moves.size, wafer)
-    prove every other in wafers[at..] {
-      (start, wafer) <= (run.earliest_start(run.moves.size, other), other)
-    }
-
-    prove every other in wafers[at..] {
-      not is_free_by(
-        run.moves[..run.moves.size],
-        other,
-        if other < wafer { start } else { start - 1 },
-      )
-    }
-
-    prove every other in 0..layout.wafer_count() {
-      if is_allowed(layout, other) { wafers[at..].has(other) }
-    }
-
-    prove is_soonest(run.moves[..run.moves.size], layout, wafer, start)
+    proof first_is_soonest(run, wafers[at..])
     if add_if_allowed(edit run, wafer) { return true }
   }
 
@@ -263,6 +249,7 @@ spec fn keeps_the_past(before: Run, after: Run, until: Int) -> Bool {
     and every turn in 0..=until { after.layouts[turn] == before.layouts[turn] }
 }
 
+// From this turn on, every move is the one that the robot should choose.
 spec fn is_robots_from(run: Run, first: Size) -> Bool {
   every turn in first..run.moves.size {
     run.moves[turn].permit != :forced
@@ -282,21 +269,5 @@ spec fn is_soonest(earlier: [Move], layout: Layout, wafer: Size, start: Int) -> 
     if is_allowed(layout, other) {
       not is_free_by(earlier, other, if other < wafer { start } else { start - 1 })
     }
-  }
-}
-
-// The robot has a move to make just when the lot can finish and hasn't yet.
-proof fn some_move_is_allowed(layout: Layout) {
-  claim (can_finish(layout) and not layout.is_finished())
-    == any wafer in 0..layout.wafer_count() { is_allowed(layout, wafer) }
-
-  if not can_finish(layout) {
-    prove every wafer in 0..layout.wafer_count() {
-      if layout.can_move(wafer) { not can_finish(layout.after(wafer)) }
-    } by {
-      no_move_rescues(layout, wafer)
-    }
-  } else if layout.is_empty() and layout.stages.find(0) is some(next) {
-    lone_wafer_can_finish(layout.after(next), next)
   }
 }

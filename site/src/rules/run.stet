@@ -5,6 +5,8 @@ import ./finishing { can_finish, finishes, order_shows_can_finish }
 import ./layout { Layout }
 import ./tool { Place, Tool, max_seconds }
 
+part proofs/run
+
 // `cleared` holds the finishing order that the look-ahead found.
 pub type Permit = cleared(order: List<Size>) | forced
 
@@ -38,8 +40,7 @@ pub type Run {
   claim every turn in 0..@moves.size {
     if @moves[turn].permit == :forced { not can_finish(@layouts[turn + 1]) }
   }
-  // So no time can overflow.
-  claim every turn in 0..@moves.size { @moves[turn].done <= 2 * max_seconds * (turn + 1) }
+  // The times come from the tool and the recipes, and transfers never overlap.
   claim every turn in 0..@moves.size { is_timed(@tool, @layouts[turn], @moves[turn]) }
   claim every turn in 0..@moves.size {
     is_prompt(@moves[..turn], @moves[turn].wafer, @moves[turn].start)
@@ -49,6 +50,8 @@ pub type Run {
       leaves_time(@moves[earlier], @moves[later].wafer, @moves[later].start)
     }
   }
+  // This bound is only here to show that no time overflows.
+  claim every turn in 0..@moves.size { @moves[turn].done <= 2 * max_seconds * (turn + 1) }
 
 spec fn leads_to(before: Layout, move: Move, after: Layout) -> Bool {
   before.can_move(move.wafer)
@@ -70,6 +73,7 @@ spec fn step_seconds(tool: Tool, wafer: Size, step: Int) -> Int {
   if step < steps.size { steps[step].seconds } else { 0 }
 }
 
+// The time that the recipe gives for the step which this move begins.
 pub spec fn recipe_seconds(run: Run, turn: Int) -> Int {
   wafer = run.moves[turn].wafer
   step_seconds(run.tool, wafer, run.layouts[turn].stages[wafer])
@@ -94,6 +98,7 @@ spec fn leaves_time(earlier: Move, wafer: Size, start: Int) -> Bool {
 
 pub fn Run.new(tool: Tool) -> Run { Run { tool, moves: [], layouts: [Layout(tool)] } }
 
+// Whether the move that led to this turn was forced.
 pub fn Run.follows_forcing(self, turn: Size) -> Bool {
   turn > 0 and @moves[turn - 1].permit == :forced
 }
@@ -154,6 +159,7 @@ pub proof fn recipe_is_followed(run: Run, wafer: Size, turn: Size) {
   if turn > 0 { recipe_is_followed(run, wafer, turn - 1) }
 }
 
+// A run has no way to finish after a forced move, and at no other turn.
 pub proof fn only_forcing_dooms(run: Run, turn: Size) {
   require turn <= run.moves.size
   claim can_finish(run.layouts[turn]) == not run.follows_forcing(turn)
@@ -171,35 +177,4 @@ pub proof fn unforced_move_never_deadlocks(run: Run, turn: Size, wafers: [Size])
   if run.moves[turn].permit is :cleared(order) {
     finishing_order_rules_out_circle(run.layouts[turn + 1], wafers, order)
   }
-}
-
-// Between two moves to a chamber, the wafer that came first is lifted out.
-pub proof fn chamber_is_emptied_first(run: Run, first: Size, second: Size) {
-  require first < second < run.moves.size
-  require run.moves[first].to is :chamber(_) and run.moves[second].to == run.moves[first].to
-  claim any turn in first + 1..=second { run.moves[turn].wafer == run.moves[first].wafer }
-
-  if every turn in first + 1..second { run.moves[turn].wafer != run.moves[first].wafer } {
-    stays_put(run, first, second)
-  }
-}
-
-proof fn stays_put(run: Run, first: Size, until: Size) {
-  require first < until <= run.moves.size
-
-  spec wafer = run.moves[first].wafer
-
-  require every turn in first + 1..until { run.moves[turn].wafer != run.moves[first].wafer }
-
-  claim wafer < run.layouts[until].wafer_count()
-    and run.layouts[until].place(wafer) == run.moves[first].to
-
-  if until > first + 1 { stays_put(run, first, until - 1) }
-}
-
-pub proof fn step_takes_time(run: Run, turn: Size) {
-  require turn < run.moves.size and run.moves[turn].to is :chamber(_)
-  claim recipe_seconds(run, turn) > 0
-
-  recipe_is_followed(run, run.moves[turn].wafer, turn)
 }

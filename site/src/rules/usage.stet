@@ -1,5 +1,5 @@
 // How each chamber spends a run: working on a wafer, blocked by a finished one, or empty.
-import ./run { Run, recipe_seconds, step_takes_time, chamber_is_emptied_first }
+import ./run { Run, chamber_is_emptied_first, recipe_seconds, step_takes_time }
 
 // One wafer's time in a chamber, which began with the move at `turn`. The chamber works from
 // `arrival` to `done`, and is blocked from then until the arm sets out for the wafer at `left`.
