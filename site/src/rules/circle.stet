@@ -33,7 +33,7 @@ pub spec fn has_circle(layout: Layout) -> Bool {
   any wafers: List<Size> { is_circle(layout, wafers) }
 }
 
-spec fn is_listed(wafers: [Size], circles: [Circle]) -> Bool {
+pub spec fn is_listed(wafers: [Size], circles: [Circle]) -> Bool {
   any circle in circles { has_same_wafers(circle.wafers, wafers) }
 }
 

@@ -1,5 +1,7 @@
 // How a run stands at a turn.
-import ./circle { Circle, circle_rules_out_finishing, find_circles, has_circle }
+import ./circle {
+  Circle, circle_rules_out_finishing, find_circles, has_circle, is_circle, is_listed,
+}
 import ./finishing { can_finish }
 import ./run { Run, only_forcing_dooms }
 
@@ -14,8 +16,15 @@ pub fn outlook_at(run: Run, turn: Size) -> Outlook {
 
   claim if turn > 0 and run.moves[turn - 1].permit != :forced { result is :running | :finished }
 
-  // A closed circle is never missed, and the lot is finished just when every wafer is unloaded.
+  // A closed circle is never missed, nor left out of the announcement.
   claim (result is :deadlock(_)) == has_circle(run.layouts[turn])
+  claim every wafers: List<Size> {
+    if is_circle(run.layouts[turn], wafers) {
+      result is :deadlock(circles) and is_listed(wafers, circles)
+    }
+  }
+
+  // The lot is finished just when every wafer is unloaded.
   claim (result is :finished) == run.layouts[turn].is_finished()
 
   // A run is said to have no way to finish just when there's none.
