@@ -28,8 +28,9 @@ The page opens at the first move that the robot refuses.
 The brief leaves these open, so they were decided here.
 
 - The arm has one blade and nowhere to park a wafer. Every transfer takes the same time.
-- Wafers enter in the lot's order. The robot takes the allowed move that can start soonest, and a tie
-  goes to the earlier wafer. That's safe, but not always fastest.
+- Wafers enter in the lot's order, which not even a forced move can change.
+- The robot takes the allowed move that can start soonest, and a tie goes to the earlier wafer.
+  That's safe, but not always fastest.
 - If a recipe has a chamber twice running, the arm lifts the wafer out and puts it back.
 - A chamber is *working* for its step's time, and then *blocked* until the arm sets out to fetch the
   wafer. The rest, including transfers, is *empty* time.
@@ -44,29 +45,50 @@ every run, whether or not it has forced moves.
 
 | Rule | Where |
 |-|-|
-| A chamber never holds two wafers, in the run or in a trial. | `Layout`, in layout.stet |
-| Each wafer is carried to its recipe's chambers in exact order, and then to the unload port. | `recipe_is_followed`, in run.stet |
-| Every unforced move comes with an order of possible moves that empties the tool. The search isn't trusted for this: its answer is checked on every call, by a check that's proved. | `Run`, and finishing.stet |
-| The robot never forces a move, and an unforced move never leaves a circle of waiting wafers. | planner.stet and run.stet |
-| A turn is judged a deadlock only with a circle of wafers, each of which needs the next one's chamber. Drawing that circle is only tested. | outlook.stet and circle.stet |
-| No wafer in such a circle can ever move. | `circle_never_breaks` |
-| Transfers never overlap, and none begins before its wafer's recorded finishing time. That those times come from the recipe is only tested. | `Run` |
+| A chamber never holds two wafers, in the run or in a trial. Nor do two stays in it overlap on the clock. | `Layout`, `stays` |
+| Wafers enter in the lot's order, even by force. Nothing else but a full chamber keeps an unfinished wafer from moving. | `Layout`, `can_move` |
+| Each wafer is carried to its recipe's chambers in exact order, and then to the unload port. | `recipe_is_followed` |
+| Every unforced move comes with an order of possible moves that empties the tool, and never leaves a circle. | `Run`, `unforced_move_never_deadlocks` |
+| A move is refused, or marked as forced, only if no order at all would finish. | `look_ahead`, `Run`, `order_shows_can_finish` |
+| Every move that's wanted gets a verdict, and it's true: allowed, refused, or held up by the wafer that's named. | `candidates`, `refused_at` |
+| The robot never forces a move. It takes the allowed one that can start soonest, and a tie goes to the earlier wafer. | `plan`, `is_robots_from` |
+| The robot finishes its lot: left alone, after an allowed move by hand, and when the first forced move is taken back. | `plan`, `overrule`, `replan_from` |
+| A move by hand changes no earlier move, and is forced just when the look-ahead refuses it. Forcing on always closes a circle. | `overrule`, `keep_forcing` |
+| A turn is judged a deadlock just when there's a circle of wafers, each of which needs the next one's chamber. Every such circle is found, and none of its wafers can ever move. | `outlook_at`, `find_circles`, `circle_never_breaks` |
+| A turn is judged finished just when every wafer is unloaded, and doomed just when there's no way to finish and no circle yet. | `outlook_at` |
+| A transfer takes the tool's transfer time, and a step takes its recipe's. Each move begins as soon as the arm and its wafer are free, and no sooner. | `Run` |
+| A chamber works for the time of the steps that were begun in it, and is blocked from each one's end until the arm sets out for that wafer, or the run ends. With its empty time those add up to the run's, and none is negative. | `stays`, `usage_of`, and the rows in report.stet |
+| The clock at a turn is when the last move ended, or the run's end once nothing can move. | `time_at` |
 
-The proofs don't say that the code never panics. These are only tested:
+### Where the proofs stop
 
-- **A move is refused only if no order would finish.** The search is compared with one that tries
-  every move, on thousands of small tools.
-- **Left alone, the robot finishes every lot,** and forcing on from a refusal ends in a circle that's
-  found. Both are tried on generated tools.
-- **Working and blocked times** are compared with a second-by-second stopwatch.
-- **All that the page shows and does,** including the trial's story, the editor, saving and the CSV.
-  Page tests read back the picture, the timeline and the tables.
+- The look-ahead, planning, overruling and forcing are proved to end without a panic, unless they run
+  out of memory or stack. That doesn't say how soon. For the rest, a claim covers the calls that
+  return, and nothing proves that there's no panic.
+- That the page asks only for a possible move, at a turn that exists, is checked on every call. So is
+  each order that the search finds, though that check is proved to pass.
+- A saved tool is checked against the limits as it's read.
+- The proofs end at the values that the page is given. None is about a view, or about which run and
+  turn the page passes to the rules.
+
+### What's only tested
+
+- **A trial's steps.** Its answer is proved, but not the story of how it got there. Generated trials
+  are replayed, to see that each step follows from the last and that they add up to the answer.
+- **Showing a deadlock's circle.** Page tests read it back from the list, the picture and the report.
+- **All else that the page shows and does,** including the names and wording, the order in which
+  wafers are said to leave, each wafer's time in the tool, the counts, the editor, saving and the CSV.
+- **That the largest tools can be planned in a browser.** A page test opens the hardest one known.
+
+In case a claim shares a mistake with the code, the verdicts are also compared with a separate model,
+with up to six wafers inside and eight steps each, and the times with a second-by-second stopwatch.
 
 ## The code
 
 | In site/src | What it has |
 |-|-|
 | rules/ | Tools, layouts, the look-ahead, the run and its times |
+| rules/proofs/ | Lemmas that the rules' proofs use |
 | picture/ | The geometry and motion of the picture, as plain functions |
 | draft, examples, narration, report, words | The editor's checks, the sample tools and the page's wording |
 | session, shelf, commands | The run that's open, the saved tools and the keys |
