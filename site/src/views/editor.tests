@@ -135,3 +135,24 @@ test "undoing a deletion doesn't overwrite a tool that has taken the name since"
   expect tab.is_visible("Yours: 5 chambers, 6 wafers.")
     and tab.is_visible("Yours: 5 chambers, 7 wafers.")
 }
+
+test "a tool that's brought back while the editor is open isn't overwritten by the form" {
+  set_time_limit(120s)
+  tab = open_tab("/")
+  tab.click("Edit the tool")
+  tab.click("Add a wafer for Gate")
+  tab.click("Save and plan")
+  tab.click("Open a tool")
+  tab.click("Delete My tool 1")
+
+  // The form starts as a copy of an example, under the name that has just come free.
+  tab.click("Edit the tool")
+  tab.click("Undo")
+  tab.click("Save and plan")
+  expect tab.is_visible("There’s already a tool called “My tool 1”.")
+  tab.type("Tool name", "Bench")
+  tab.click("Save and plan")
+  tab.click("Open a tool")
+  expect tab.is_visible("Yours: 5 chambers, 7 wafers.")
+    and tab.is_visible("Yours: 5 chambers, 6 wafers.")
+}
