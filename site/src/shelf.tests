@@ -1,0 +1,129 @@
+import json
+import random
+import test_tabs { BrowserTab, css, open_tab }
+import ./rules/samples { tool_of }
+import ./rules/tool { Seconds }
+
+with test_tabs
+
+// With so few names, tools often want the same one.
+const tool_names: List<Text> = ["Bench", "Rig", "Spare"]
+
+fn stored(tab: BrowserTab) -> Shelf {
+  json.decode<Shelf>(tab.stored(:local, "wafer-tools") else return Shelf {})
+}
+
+fn is_same_name(one: Str, other: Str) -> Bool { one == other }
+
+fn holds_just(tab: BrowserTab, expected: [Tool]) -> Bool {
+  found = stored(tab).tools
+  found.size == expected.size and expected.all(it => found.has(it))
+}
+
+// Someone at the page. Each tool that's saved has a transfer time of its own, to tell it apart.
+type Engineer {
+  tab: BrowserTab,
+  last_seconds: Seconds = 10,
+  is_editing: Bool = false,
+  original: Tool? = none,
+  deleted: Tool? = none,
+}
+
+// The tool that's open, if it's a saved one.
+fn Engineer.saved_tool(self) -> Tool? {
+  shelf = stored(@tab)
+  shelf.tools.first_where(it => shelf.last_opened == it)
+}
+
+fn Engineer.start_editing(edit self) {
+  if @is_editing { return }
+  @original = @saved_tool()
+  @tab.click("Edit the tool")
+  @is_editing = true
+}
+
+fn Engineer.open_menu(edit self) {
+  if @is_editing {
+    @tab.click("Cancel")
+    if @tab.is_visible("Discard") { @tab.click("Discard") }
+    @is_editing = false
+  }
+
+  @tab.click("Open a tool")
+}
+
+fn Engineer.open(edit self, name: Str) {
+  if not stored(@tab).tools.any(it => it.name == name) { return }
+  @open_menu()
+  @tab.click("Open {name}")
+}
+
+// Another tab saves a tool, and this one doesn't hear of it before its next click.
+fn Engineer.be_overtaken(edit self, rival: Text?) {
+  name = rival else return
+  @last_seconds += 1
+  var shelf = stored(@tab)
+  shelf.tools.retain(it => not is_same_name(it.name, name))
+  shelf.tools.push(Tool { ..tool_of(["A"]), name, transfer_seconds: @last_seconds })
+  @tab.store(:local, "wafer-tools", json.encode(shelf), is_heard: false)
+}
+
+// A form replaces only the tool that it was opened on, and is refused any other's name.
+fn Engineer.save(edit self, name: Str, rival: Text?) {
+  @start_editing()
+  @be_overtaken(rival)
+  @last_seconds += 1
+  @tab.type("Tool name", name)
+  @tab.type("Seconds for a transfer", "{@last_seconds}")
+  before = stored(@tab).tools
+  @tab.click("Save and plan")
+  if before.any(it => is_same_name(it.name, name) and @original != it) {
+    expect holds_just(@tab, before)
+    expect @tab.is_visible("There’s already a tool called “{name}”.")
+    return
+  }
+
+  expect not @tab.is_visible("Describe the tool")
+  @is_editing = false
+  saved = @saved_tool() else panic("the tool wasn't saved")
+  expect saved.name == name and saved.transfer_seconds == @last_seconds
+  expect holds_just(@tab, before.filter(it => not is_same_name(it.name, name)) + [saved])
+}
+
+fn Engineer.delete(edit self, rival: Text?) {
+  if @deleted is not none { return }
+  shown = @saved_tool() else return
+  @open_menu()
+  @be_overtaken(rival)
+  before = stored(@tab).tools
+  @tab.click("Delete {shown.name}")
+  expect holds_just(@tab, before.filter(it => it != shown))
+  @deleted = shown
+}
+
+fn Engineer.undo(edit self, rival: Text?) {
+  deleted = @deleted.take() else return
+  @be_overtaken(rival)
+  before = stored(@tab).tools
+  @tab.click("Undo")
+  restored = @saved_tool() else panic("the tool didn't come back")
+  expect Tool { ..restored, name: deleted.name } == deleted
+  expect holds_just(@tab, before + [restored])
+  expect (restored.name != deleted.name) == before.any(it => is_same_name(it.name, deleted.name))
+}
+
+test "a saved tool goes only when it's the one that's edited or deleted, whatever happens between" {
+  set_time_limit(120s)
+  var rng = random.new(u64(each(0..4))), engineer = Engineer { tab: open_tab("/") }
+  for _ in 0..50 {
+    name = tool_names[rng.below(tool_names.size)]
+    rival: Text? = if rng.below(4) == 0 { tool_names[rng.below(tool_names.size)] } else { none }
+    match rng.below(6) {
+      0 => engineer.open(name)
+      1 => engineer.start_editing()
+      2 => engineer.delete(rival)
+      3 => engineer.undo(rival)
+      else => engineer.save(name, rival)
+    }
+  }
+}
