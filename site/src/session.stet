@@ -28,6 +28,7 @@ var stop_at: Size? = none
 
 pub live is_playing = @stop_at is not none
 pub live tool = @run.tool
+pub live saved_tool = shelf.tools.first_where(it => it == @tool)
 pub live layout = @run.layouts[@turn]
 pub live clock = motion.clock_at(@run, @turn, @phase)
 pub live seconds = motion.whole_seconds(@clock)

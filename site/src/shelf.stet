@@ -1,10 +1,11 @@
 // The tools that are saved in the browser: those that an engineer has described, and the one that
-// was open last.
+// was open last. Each change is decided inside `change`, where it sees what other tabs have saved.
 import json { Json }
 import storage
-import ./draft { unused_name }
+import ./draft { Draft }
 import ./examples { Example }
 import ./rules/tool { Tool }
+import ./saved_tools
 
 data Shelf { tools: List<Tool> = [], last_opened: Tool? = none }
 Shelf is Json
@@ -17,27 +18,15 @@ pub live last_opened = @store.value.last_opened else Example.two_products.tool()
 
 pub fn remember_opened(opened: Tool) { @store.change(shelf => shelf.last_opened = copy opened) }
 
-// This replaces the tool of the same name, if there's one.
-pub fn save(saved: Tool) {
-  @store.change(shelf => {
-    shelf.tools.retain(other => other.name != saved.name)
-    shelf.tools.push(saved)
-  })
+// Fails with the draft's Problem. `original` is the saved tool that the editor was opened on.
+pub fn save(draft: Draft, original: Tool?) -> Tool {
+  @store.change(shelf => saved_tools.save(edit shelf.tools, draft, original))
 }
 
-pub fn remove(name: Str) {
-  @store.change(shelf => shelf.tools.retain(other => other.name != name))
+pub fn remove(removed: Tool) {
+  @store.change(shelf => shelf.tools.retain(it => it != removed))
 }
 
-// Puts back a tool that was removed. It's renamed if another has taken its name since.
 pub fn restore(removed: Tool) -> Tool {
-  name = if @names.has(removed.name) {
-    unused_name(removed.name, @names)
-  } else {
-    copy removed.name
-  }
-
-  restored = Tool { ..removed, name }
-  save(restored)
-  restored
+  @store.change(shelf => saved_tools.restore(edit shelf.tools, removed))
 }

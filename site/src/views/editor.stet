@@ -4,6 +4,7 @@ import extra/sortable { Sortable }
 import widgets/dialog
 import ../draft { Draft, unused_name }
 import ../rules/tool { Tool, max_chambers, max_recipes, max_wafers }
+import ../saved_tools
 import ../session
 import ../shelf
 import ../words
@@ -11,24 +12,23 @@ import ./recipe_fields { RecipeFields, RemoveButton }
 
 // An example is edited as a copy, under a name of its own.
 fn first_draft() -> Draft {
-  if shelf.tools.has(session.tool) { return Draft(session.tool) }
-  Draft(Tool { ..session.tool, name: unused_name("My tool", shelf.names) })
+  Draft(session.saved_tool else Tool { ..session.tool, name: unused_name("My tool", shelf.names) })
 }
 
 pub view Editor(on.close) {
+  // This doesn't follow the session, since Undo can open another tool behind the dialog.
+  var original = session.saved_tool
   var untouched = first_draft()
   var edited = first_draft()
   var has_tried = false
 
-  // Only the very tool that's being edited may be replaced, and not one that another tab has saved.
-  live other_names = shelf.tools.filter(it => it != session.tool).map(it => it.name)
+  live other_names = saved_tools.names_taken(shelf.tools, @original)
   live problem = if @has_tried { @edited.problem(@other_names) } else { none }
 
   fn save() {
     @has_tried = true
-    described = @edited.to_tool(@other_names) catch _ { return }
-    shelf.save(described)
-    session.open_tool(described)
+    saved = shelf.save(@edited, @original) catch _ { return }
+    session.open_tool(saved)
     on.close()
   }
 

@@ -18,7 +18,7 @@ pub view ToolMenu() {
         detail="Yours: {saved.chambers.size.with_noun("chamber", "chambers")}, {saved.lot.size.with_noun("wafer", "wafers")}."
       />
     }
-    if shelf.tools.has(session.tool) {
+    if session.saved_tool is not none {
       <hr/>
       <menus.MenuItem on.click={delete(session.tool)}>
         <Icon name={icons.trash_2}/>"Delete {session.tool.name}"
@@ -30,7 +30,7 @@ pub view ToolMenu() {
 action delete(deleted: Tool) {
   overlap if running
 
-  shelf.remove(deleted.name)
+  shelf.remove(deleted)
   session.open_tool(Example.two_products.tool())
   if await toasts.show_with_button("Deleted {deleted.name}.", "Undo") {
     session.open_tool(shelf.restore(deleted))
