@@ -1,4 +1,4 @@
-import test_tabs { css, open_tab }
+import test_tabs { BrowserTab, css, open_tab }
 
 with test_tabs
 
@@ -155,4 +155,35 @@ test "a tool that's brought back while the editor is open isn't overwritten by t
   tab.click("Open a tool")
   expect tab.is_visible("Yours: 5 chambers, 7 wafers.")
     and tab.is_visible("Yours: 5 chambers, 6 wafers.")
+}
+
+fn save_as(tab: BrowserTab, name: Str) {
+  tab.click("Edit the tool")
+  tab.type("Tool name", name)
+  tab.click("Save and plan")
+}
+
+test "a tool can still be saved after its name's capitals have been changed" {
+  set_time_limit(120s)
+  tab = open_tab("/")
+  for name in ["bench", "Bench", "Bench"] {
+    save_as(tab, name)
+    expect not tab.is_visible("Describe the tool")
+  }
+
+  tab.click("Open a tool")
+  expect tab.is_visible("Open Bench") and not tab.is_visible("Open bench")
+}
+
+test "a tool that Undo brings back can be saved again, whatever has taken its name" {
+  set_time_limit(120s)
+  longest = "Six-chamber metallization tool"
+  (deleted, taker) = each((longest, longest), ("Bench", "bench"))
+  tab = open_tab("/")
+  save_as(tab, deleted)
+  tab.click("Open a tool")
+  tab.click("Delete {deleted}")
+  save_as(tab, taker)
+  for button in ["Undo", "Edit the tool", "Save and plan"] { tab.click(button) }
+  expect not tab.is_visible("Describe the tool")
 }
