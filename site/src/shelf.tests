@@ -6,14 +6,14 @@ import ./rules/tool { Seconds }
 
 with test_tabs
 
-// With so few names, tools often want the same one.
-const tool_names: List<Text> = ["Bench", "Rig", "Spare"]
+// With so few names, tools often want the same one. The last is as long as a name can be.
+const tool_names: List<Text> = ["Bench", "bench", "Rig", "Six-chamber metallization tool"]
 
 fn stored(tab: BrowserTab) -> Shelf {
   json.decode<Shelf>(tab.stored(:local, "wafer-tools") else return Shelf {})
 }
 
-fn is_same_name(one: Str, other: Str) -> Bool { one == other }
+fn is_same_name(one: Str, other: Str) -> Bool { one.lower_ascii() == other.lower_ascii() }
 
 fn holds_just(tab: BrowserTab, expected: [Tool]) -> Bool {
   found = stored(tab).tools
@@ -112,7 +112,7 @@ fn Engineer.undo(edit self, rival: Text?) {
   expect (restored.name != deleted.name) == before.any(it => is_same_name(it.name, deleted.name))
 }
 
-test "a saved tool goes only when it's the one that's edited or deleted, whatever happens between" {
+test "whatever is done, a saved tool stays until it's edited or deleted, and can be saved again" {
   set_time_limit(120s)
   var rng = random.new(u64(each(0..4))), engineer = Engineer { tab: open_tab("/") }
   for _ in 0..50 {
@@ -124,6 +124,12 @@ test "a saved tool goes only when it's the one that's edited or deleted, whateve
       2 => engineer.delete(rival)
       3 => engineer.undo(rival)
       else => engineer.save(name, rival)
+    }
+
+    // The editor would take each saved tool back as it is.
+    kept = stored(engineer.tab).tools
+    for tool in kept {
+      expect Draft(tool).problem(kept.filter(it => it != tool).map(it => it.name)) is none
     }
   }
 }
