@@ -46,16 +46,23 @@ fn draft_recipe(id: Int, recipe: Recipe) -> DraftRecipe {
 
 fn unused_id(ids: [Int]) -> Int { (ids.max() else 0) + 1 }
 
-// The first of "Chamber 1", "Chamber 2" and so on that isn't taken.
+// The first of "Chamber 1", "Chamber 2" and so on that isn't taken. A long stem is cut to fit.
 pub fn unused_name(stem: Str, taken: [Text]) -> Text {
   var number = 1
-  while has_name(taken, "{stem} {number}") { number += 1 }
-  "{stem} {number}"
+  loop {
+    ending = " {number}"
+    name = "{stem.first_chars(max_name - ending.size)}{ending}"
+    if not has_name(taken, name) { return name }
+    number += 1
+  }
 }
 
-fn has_name(names: [Text], name: Str) -> Bool {
-  names.any(other => unicode.name_key(other) == unicode.name_key(name))
+// Capitals don't tell two names apart.
+pub fn is_same_name(one: Str, other: Str) -> Bool {
+  unicode.name_key(one) == unicode.name_key(other)
 }
+
+pub fn has_name(names: [Text], name: Str) -> Bool { names.any(other => is_same_name(other, name)) }
 
 pub fn Draft.add_chamber(edit self) {
   name = unused_name("Chamber", @chambers.map(it => it.name))

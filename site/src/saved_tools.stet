@@ -1,5 +1,5 @@
 // How a tool joins those that are saved.
-import ./draft { Draft, unused_name }
+import ./draft { Draft, has_name, is_same_name, unused_name }
 import ./rules/tool { Tool }
 
 // A draft may keep the name of its `original`, the saved tool that the editor was opened on.
@@ -13,7 +13,7 @@ pub fn save(edit tools: List<Tool>, draft: Draft, original: Tool?) -> Tool {
   claim every tool in old tools { tools.has(tool) or original == tool }
 
   saved = draft.to_tool(names_taken(tools, original))
-  tools.retain(it => original != it or it.name != saved.name)
+  tools.retain(it => original != it or not is_same_name(it.name, saved.name))
   tools.push(saved)
   saved
 }
@@ -23,7 +23,7 @@ pub fn restore(edit tools: List<Tool>, removed: Tool) -> Tool {
   claim tools == old tools + [result] and result == Tool { ..removed, name: result.name }
 
   names = tools.map(it => it.name)
-  name = if names.has(removed.name) { unused_name(removed.name, names) } else { copy removed.name }
+  name = if has_name(names, removed.name) { unused_name(removed.name, names) } else { copy removed.name }
   restored = Tool { ..removed, name }
   tools.push(restored)
   restored
