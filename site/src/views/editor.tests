@@ -187,3 +187,12 @@ test "a tool that Undo brings back can be saved again, whatever has taken its na
   for button in ["Undo", "Edit the tool", "Save and plan"] { tab.click(button) }
   expect not tab.is_visible("Describe the tool")
 }
+
+test "a reload doesn't throw a half-filled form away without a question" {
+  set_time_limit(120s)
+  tab = open_tab("/")
+  tab.click("Edit the tool")
+  tab.type("Name of chamber 1", "Wash")
+  tab.reload()
+  expect tab.browser_messages() == ["Leave site?"]
+}
