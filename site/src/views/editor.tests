@@ -196,3 +196,26 @@ test "a reload doesn't throw a half-filled form away without a question" {
   tab.reload()
   expect tab.browser_messages() == ["Leave site?"]
 }
+
+type WayOut = cancel | escape | reload | another_address | save
+
+test "each way out of the editor asks first, just when there are changes that it would lose" {
+  set_time_limit(120s)
+  (way_out, is_changed) = (each(WayOut.all), each(false, true))
+  tab = open_tab("/")
+  tab.click("Edit the tool")
+  if is_changed { tab.click("Add a wafer for Gate") }
+  match way_out {
+    :cancel => tab.click("Cancel")
+    :escape => tab.press("escape")
+    :reload => tab.reload()
+    :another_address => tab.visit("/?elsewhere")
+    :save => {
+      tab.click("Save and plan")
+      tab.reload()
+    }
+  }
+
+  has_asked = tab.browser_messages() == ["Leave site?"] or tab.is_visible("Discard your changes?")
+  expect has_asked == (is_changed and way_out != :save)
+}
