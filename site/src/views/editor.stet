@@ -1,5 +1,6 @@
 // The form in which an engineer describes a tool.
 import icons { Icon }
+import router
 import extra/sortable { Sortable }
 import widgets/dialog
 import ../draft { Draft, unused_name }
@@ -22,8 +23,15 @@ pub view Editor(on.close) {
   var edited = first_draft()
   var has_tried = false
 
+  live is_changed = @edited != @untouched
   live other_names = saved_tools.names_taken(shelf.tools, @original)
   live problem = if @has_tried { @edited.problem(@other_names) } else { none }
+
+  task guard_changes {
+    run while @is_changed
+
+    await router.ask_before_leaving("Discard your changes?")
+  }
 
   fn save() {
     @has_tried = true
@@ -35,7 +43,7 @@ pub view Editor(on.close) {
   action cancel() {
     skip if running
 
-    if @edited == @untouched
+    if not @is_changed
         or await dialog.confirm(
           "Discard your changes?",
           accept: "Discard",
