@@ -64,3 +64,14 @@ test "restoring the robot's plan undoes every move by hand, and not just the las
   tab.click("Restore the robot’s plan")
   expect tab.texts(css(".move-list tbody tr")) == before and tab.is_visible("Choosing move 2")
 }
+
+test "the download is marked as UTF-8, so that a spreadsheet shows a chamber's name as typed" {
+  set_time_limit(120s)
+  tab = open_tab("/")
+  tab.click("Edit the tool")
+  tab.type("Name of chamber 1", "Kühlen 25°C")
+  tab.click("Save and plan")
+  tab.click("Download CSV")
+  file = tab.downloads()[0].body
+  expect file.starts_with("\u{feff}Move,") and file.contains("Load port,Kühlen 25°C,")
+}
