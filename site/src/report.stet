@@ -144,7 +144,9 @@ pub fn spreadsheet(run: Run) -> Text {
 
   out.write_row(["", ""])
   out.write_row([ending(run)])
-  out.take_text()
+
+  // Without this byte-order mark, Excel garbles any name that isn't ASCII.
+  "\u{feff}{out.take_text()}"
 }
 
 fn cell(number: Int?) -> Text { number.map(it => "{it}") else "" }

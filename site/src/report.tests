@@ -5,7 +5,7 @@ import ./rules/tool { Tool }
 test "the spreadsheet has every move, and every chamber's totals" {
   tool = Tool { ..tool_of(["AB", "CB"]), chambers: ["A", "B", "C"] }
   expect spreadsheet(plan(tool)).replace("\r", "").trim() == """
-    Move,Start (s),Wafer,From,To,Working (s),Blocked (s),Finishing order
+    \u{feff}Move,Start (s),Wafer,From,To,Working (s),Blocked (s),Finishing order
     1,0,W1,Load port,A,10,0,W1
     2,2,W2,Load port,C,10,12,"W1, W2"
     3,12,W1,A,B,10,0,"W1, W2"
