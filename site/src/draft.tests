@@ -54,3 +54,8 @@ test "a new recipe doesn't overfill the lot" {
 test "a new name passes over those that are taken, however they're spelled" {
   expect unused_name("Recipe", ["Recipe 1", "recipe 2", "Recipe 4"]) == "Recipe 3"
 }
+
+test "a chamber can't have a port's name" {
+  expect problem_after(draft => draft.chambers[1].name = "Unload port")
+    == "Every tool has a port called “Unload port”, so a chamber needs another name."
+}
