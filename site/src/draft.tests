@@ -1,4 +1,6 @@
 import ./examples { Example }
+import ./rules/tool { Place }
+import ./words { place_name }
 
 fn problem_after(change: fn(edit Draft)) -> Text {
   var draft = Draft(Example.two_products.tool())
@@ -58,4 +60,15 @@ test "a new name passes over those that are taken, however they're spelled" {
 test "a chamber can't have a port's name" {
   expect problem_after(draft => draft.chambers[1].name = "Unload port")
     == "Every tool has a port called “Unload port”, so a chamber needs another name."
+}
+
+test "no two places that a wafer can be in share a name" {
+  tool = Example.two_products.tool()
+  chambers = List.filled_by(tool.chambers.size, at => Place.chamber(at))
+  places = chambers + [Place.load_port, Place.unload_port]
+  (renamed, namesake) = (each(0..chambers.size), each(places))
+  name = place_name(tool, namesake)
+  typed = each(copy name, name.upper_ascii(), " {name} ")
+  is_accepted = problem_after(draft => draft.chambers[renamed].name = copy typed) == ""
+  expect is_accepted == (namesake == chambers[renamed])
 }
