@@ -2,6 +2,7 @@
 // and its parts refer to each other by ids, which survive a removal or a change of order.
 import unicode
 import ./rules/tool { Recipe, Seconds, Step, Tool, max_seconds, max_wafers }
+import ./words { load_port_name, unload_port_name }
 
 // Anything longer wouldn't fit beside its chamber in the picture.
 pub const max_chamber_name = 12
@@ -116,9 +117,7 @@ pub fn Draft.to_tool(self, other_tools: [Text]) -> Tool {
   name = read_name(@name, "tool", max_name, other_tools)
   transfer_seconds = read_seconds(@transfer_seconds, "A transfer")
   var chambers = List<Text>(), recipes = List<Recipe>()
-  for chamber in @chambers {
-    chambers.push(read_name(chamber.name, "chamber", max_chamber_name, chambers))
-  }
+  for chamber in @chambers { chambers.push(read_chamber_name(chamber.name, chambers)) }
 
   for recipe in @recipes {
     recipes.push(@read_recipe(recipe, recipes.map(it => it.name)))
@@ -148,6 +147,18 @@ fn Draft.read_recipe(self, recipe: DraftRecipe, taken: [Text]) -> Recipe {
   }
 
   Recipe { name, steps }
+}
+
+// The move list knows a place only by its name.
+fn read_chamber_name(typed: Str, taken: [Text]) -> Text {
+  name = read_name(typed, "chamber", max_chamber_name, taken)
+  if is_same_name(name, load_port_name) or is_same_name(name, unload_port_name) {
+    fail Problem {
+      message: "Every tool has a port called “{name}”, so a chamber needs another name.",
+    }
+  }
+
+  name
 }
 
 fn read_name(typed: Str, kind: Str, limit: Int, taken: [Text]) -> Text {

@@ -3,13 +3,16 @@ import ./rules/circle { Circle }
 import ./rules/layout { Layout }
 import ./rules/tool { Place, Tool }
 
+pub const load_port_name = "Load port"
+pub const unload_port_name = "Unload port"
+
 pub fn wafer_name(wafer: Size) -> Text { "W{wafer + 1}" }
 
 pub fn place_name(tool: Tool, place: Place) -> Text {
   match place {
-    :load_port => "Load port"
+    :load_port => load_port_name
     :chamber(chamber) => tool.chambers[chamber]
-    :unload_port => "Unload port"
+    :unload_port => unload_port_name
   }
 }
 
