@@ -1,6 +1,7 @@
 import json
-import test_tabs { BrowserTab, css, open_tab, wait }
+import test_tabs { BrowserTab, becomes_true, css, open_tab, wait }
 import ../rules/samples { tool_of }
+import ../rules/tool { Tool }
 
 with test_tabs
 
@@ -75,9 +76,11 @@ test "the end of the lot shows each wafer's time in the tool" {
     == ["W1 In at 0 s, out at 165 s Gate", "W2 In at 5 s, out at 265 s Contact Waited 130 s"]
 }
 
-fn open_routes(routes: [Str]) -> BrowserTab {
+fn open_routes(routes: [Str]) -> BrowserTab { open_tool(tool_of(routes)) }
+
+fn open_tool(tool: Tool) -> BrowserTab {
   tab = open_tab("/")
-  tab.store(:local, "wafer-tools", "\{\"last_opened\": {json.encode(tool_of(routes))}}")
+  tab.store(:local, "wafer-tools", "\{\"last_opened\": {json.encode(tool)}}")
   tab.reload()
   tab.set_frame_rate(10)
   tab
@@ -132,4 +135,24 @@ test "a circle of three is listed in the order that its wafers wait, without one
   expect tab.texts(css(".in-circle .name")) == ["A", "B", "C"]
   tab.type("Moves made", "2")
   expect not tab.is_visible("Deadlock") and tab.count(css(".arrow.waiting")) == 0
+}
+
+fn shows_in_panel(tab: BrowserTab, target: Str) -> Bool {
+  (panel, box) = (tab.bounding_box(css("#look-ahead")), tab.bounding_box(target))
+  box.y + box.height <= panel.y + panel.height
+}
+
+// The speeds are the last controls before the panel.
+fn check_keys_reach(tab: BrowserTab, target: Str) {
+  expect not shows_in_panel(tab, target)
+  tab.focus("6×")
+  for key in ["tab", "end"] { tab.press(key) }
+  expect becomes_true(5s, () => shows_in_panel(tab, target))
+}
+
+test "the keyboard can reach the last wafer's time in a long lot" {
+  set_time_limit(120s)
+  tab = open_tool(Tool { ..tool_of(["A"]), lot: List.filled(25, Size(0)) })
+  tab.type("Moves made", "50")
+  check_keys_reach(tab, css(".journeys li:last-child"))
 }
