@@ -156,3 +156,25 @@ test "the keyboard can reach the last wafer's time in a long lot" {
   tab.type("Moves made", "50")
   check_keys_reach(tab, css(".journeys li:last-child"))
 }
+
+test "the keyboard can reach the end of the panel, however the run stands" {
+  set_time_limit(120s)
+  (routes, moves_made, forced, heading) = each(
+    ("A B C D", 4, List<Text>(), "Choosing move 5"),
+    ("ABC CBA D E", 1, ["W2", "W3", "W4"], "No way to finish"),
+    ("AB BA D E", 1, ["W2", "W3", "W4"], "Deadlock"),
+    ("A B C D", 24, [], "The lot is finished"),
+  )
+
+  tool = tool_of(routes.split(' ').list())
+  tab = open_tool(Tool { ..tool, lot: List.filled_by(12, wafer => Size(wafer % 4)) })
+  tab.resize(1280, 500)
+  tab.type("Moves made", "{moves_made}")
+  for name in forced {
+    tab.click("Force {name}")
+    wait(3s)
+  }
+
+  expect tab.is_visible(heading)
+  check_keys_reach(tab, css("#look-ahead > ul > li:last-child"))
+}
