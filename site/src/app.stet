@@ -62,7 +62,8 @@ view LookAhead() {
     Window.scroll("look-ahead", 0, 0)
   }
 
-  <aside id="look-ahead" class="panel" aria-label="The look-ahead" tabindex="-1">
+  // Tab stops here, so that the keyboard can scroll the panel even when it has no buttons.
+  <aside id="look-ahead" class="panel" aria-label="The look-ahead" tabindex="0">
     if session.open_trial is some(open) { <TrialPanel open={open}/> } else { <Decision/> }
   </aside>
 }
