@@ -1,7 +1,7 @@
 import json
 import test_tabs { css, open_tab, wait }
 import ./rules/samples { tool_of }
-import ./rules/tool { Tool }
+import ./rules/tool { Recipe, Seconds, Step, Tool }
 
 with test_tabs
 
@@ -151,7 +151,7 @@ test "keys do nothing to the run while the help is open" {
   expect tab.is_visible("Choosing move 5")
 }
 
-// A search over thousands of tools found these recipes to give the look-ahead the most work.
+// A search over thousands of tools found these recipes to give the look-ahead a lot of work.
 test "the largest and most tangled tool finishes its lot" {
   set_time_limit(120s)
   tangled = tool_of(["EEBDADDF", "CBDEBEEF", "AACCCECD", "FFDAFAEB"])
@@ -161,6 +161,37 @@ test "the largest and most tangled tool finishes its lot" {
   tab.reload()
   expect tab.texts(css(".figures dd"))[1..3] == ["25 of 25", "450 s"]
   expect tab.count(css(".move-list tbody tr")) == 225
+}
+
+// A search that kept changing the routes, times and lot found this to give it the most work yet.
+test "the hardest tool known is planned, and its longest trial can be followed to the end" {
+  set_time_limit(120s)
+  routed = tool_of(["DDDDDDBF", "EBCCBCAE", "AFBFACEE", "CAECAFDB"])
+  times: [[Seconds; 8]; 4] = [
+    [174, 109, 21, 130, 69, 4, 19, 10],
+    [19, 38, 52, 40, 4, 175, 102, 96],
+    [44, 189, 140, 60, 44, 21, 49, 85],
+    [72, 151, 43, 40, 14, 194, 34, 146],
+  ]
+  recipes = List.filled_by(4, at => Recipe {
+    ..routed.recipes[at],
+    steps: List.filled_by(8, step => Step {
+      ..routed.recipes[at].steps[step],
+      seconds: times[at][step],
+    }),
+  })
+
+  lot = "2323012301000000002301000".bytes.map(digit => Size(digit - '0'))
+  hardest = Tool { ..routed, recipes, lot }
+  tab = open_tab("/")
+  tab.store(:local, "wafer-tools", "\{\"last_opened\": {json.encode(hardest)}}")
+  tab.reload()
+  expect tab.texts(css(".figures dd"))[1] == "25 of 25"
+  tab.type("Moves made", "76")
+  tab.click("See W7’s trial")
+  tab.press_in("Trial step", "end")
+  expect tab.texts(css(".readout")) == ["Only imagined · step 2698 of 2698"]
+  expect tab.texts(css(".trial-step [aria-current=step]")) == tab.texts(css(".caption"))
 }
 
 test "on a phone the page fits, and the timeline scrolls to the present" {
