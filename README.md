@@ -11,6 +11,19 @@ It runs in the browser, with no server. It's written in Stet, whose pages are ex
     stet prove
     stet release        # writes the site to site/dist
 
+## Questions for the owner
+
+- **Should moves by hand be kept?** They're dropped without a question by a reload, by opening or
+  saving a tool (even the one that's open), and by changing an earlier move. They could be saved
+  with the tool, or have an Undo.
+- **Should a forced run's totals be marked as cut short?** They stop when its last chamber finishes
+  working, so a chamber that's deadlocked for good can show 0 s blocked.
+- **Should the page say when its saved tools can't be read?** If one is damaged, as by editing the
+  browser's storage, none is listed, and there's no notice. The next save puts their text aside under
+  the key "wafer-tools.unread". The page could warn, and keep the good ones.
+- **Should a trial say why it skips some guesses?** When a step within one chamber fails, no other
+  guess there can do better, so none is tried. The verdict is right, but a reader isn't told why.
+
 ## Using it
 
 The page opens at the first move that the robot refuses.
@@ -20,7 +33,9 @@ The page opens at the first move that the robot refuses.
   another allowed move, and try to beat the robot's time.
 - **Play, step or rewind** by the buttons, the arrow keys, the timeline or the move list.
 - **Edit the tool** to describe your own, with up to 6 chambers, 4 recipes of 8 steps, and 25
-  wafers. Tools are saved in the browser. Moves that you make by hand aren't.
+  wafers. Tools are saved in the browser. Moves that you make by hand aren't. A new name saves a new
+  tool, but a change of capitals isn't a new name. A chamber can't have a port's name. You're asked
+  before a changed form is lost, though a phone's browser may not ask at a reload.
 - **Download CSV** gives the move list, and each chamber's working and blocked time.
 
 ## The model
@@ -60,6 +75,9 @@ every run, whether or not it has forced moves.
 | A chamber works for the time of the steps that were begun in it, and is blocked from each one's end until the arm sets out for that wafer, or the run ends. With its empty time those add up to the run's, and none is negative. | `stays`, `usage_of`, and the rows in report.stet |
 | The clock at a turn is when the last move ended, or the run's end once nothing can move. | `time_at` |
 
+Of the saved tools, it's proved in saved_tools.stet that saving drops none but the one that's being
+edited, and that undoing a deletion drops none.
+
 ### Where the proofs stop
 
 - The look-ahead, planning, overruling and forcing are proved to end without a panic, unless they run
@@ -67,18 +85,21 @@ every run, whether or not it has forced moves.
   return, and nothing proves that there's no panic.
 - That the page asks only for a possible move, at a turn that exists, is checked on every call. So is
   each order that the search finds, though that check is proved to pass.
-- A saved tool is checked against the limits as it's read.
-- The proofs end at the values that the page is given. None is about a view, or about which run and
-  turn the page passes to the rules.
+- A saved tool's numbers are checked against the limits as it's read. Only the editor checks names.
+- The proofs end at the values that the page is given. None is about a view, or about which run,
+  turn or tool the page passes to the rules.
 
 ### What's only tested
 
 - **A trial's steps.** Its answer is proved, but not the story of how it got there. Generated trials
   are replayed, to see that each step follows from the last and that they add up to the answer.
 - **Showing a deadlock's circle.** Page tests read it back from the list, the picture and the report.
+- **Which tool a save replaces, and when it's refused.** A page test edits, deletes and undoes at
+  random while another tab saves, and checks what's stored after each step.
 - **All else that the page shows and does,** including the names and wording, the order in which
-  wafers are said to leave, each wafer's time in the tool, the counts, the editor, saving and the CSV.
-- **That the largest tools can be planned in a browser.** A page test opens the hardest one known.
+  wafers are said to leave, each wafer's time in the tool, the counts, the editor and the CSV.
+- **That the largest tools can be planned in a browser.** A page test opens the hardest one known,
+  which takes two or three seconds.
 
 In case a claim shares a mistake with the code, the verdicts are also compared with a separate model,
 with up to six wafers inside and eight steps each, and the times with a second-by-second stopwatch.
@@ -90,8 +111,9 @@ with up to six wafers inside and eight steps each, and the times with a second-b
 | rules/ | Tools, layouts, the look-ahead, the run and its times |
 | rules/proofs/ | Lemmas that the rules' proofs use |
 | picture/ | The geometry and motion of the picture, as plain functions |
-| draft, examples, narration, report, words | The editor's checks, the sample tools and the page's wording |
-| session, shelf, commands | The run that's open, the saved tools and the keys |
+| draft, saved_tools | The editor's checks, and how a tool joins those that are saved |
+| examples, narration, report, words | The sample tools and the page's wording |
+| session, shelf, commands | The run that's open, the browser's storage and the keys |
 | views/ | The markup, with its styles and page tests |
 
 Of Stet's parts, the page uses the look, data_table, sortable, icons, dialog, menus, toasts, tooltips
