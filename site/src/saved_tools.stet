@@ -23,7 +23,12 @@ pub fn restore(edit tools: List<Tool>, removed: Tool) -> Tool {
   claim tools == old tools + [result] and result == Tool { ..removed, name: result.name }
 
   names = tools.map(it => it.name)
-  name = if has_name(names, removed.name) { unused_name(removed.name, names) } else { copy removed.name }
+  name = if has_name(names, removed.name) {
+    unused_name(removed.name, names)
+  } else {
+    copy removed.name
+  }
+
   restored = Tool { ..removed, name }
   tools.push(restored)
   restored
