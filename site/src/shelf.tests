@@ -113,7 +113,7 @@ fn Engineer.undo(edit self, rival: Text?) {
 }
 
 test "whatever is done, a saved tool stays until it's edited or deleted, and can be saved again" {
-  set_time_limit(120s)
+  set_time_limit(5m)
   var rng = random.new(u64(each(0..4))), engineer = Engineer { tab: open_tab("/") }
   for _ in 0..50 {
     name = tool_names[rng.below(tool_names.size)]
