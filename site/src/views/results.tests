@@ -1,4 +1,4 @@
-import test_tabs { css, open_tab, wait }
+import test_tabs { BrowserTab, css, open_tab, wait }
 
 with test_tabs
 
@@ -74,4 +74,79 @@ test "the download is marked as UTF-8, so that a spreadsheet shows a chamber's n
   tab.click("Download CSV")
   file = tab.downloads()[0].body
   expect file.starts_with("\u{feff}Move,") and file.contains("Load port,Kühlen 25°C,")
+}
+
+fn open_and_force(example: Str, wafer: Str) -> BrowserTab {
+  tab = open_tab("/")
+  tab.set_frame_rate(10)
+  tab.click("Open a tool")
+  tab.click("Open {example}")
+  tab.click("Force {wafer}")
+  wait(4s)
+  tab
+}
+
+fn chambers_blocked(tab: BrowserTab) -> List<Text> {
+  tab.texts(css(".chamber-times tbody td:nth-child(3)"))
+}
+
+fn moves_blocked(tab: BrowserTab) -> List<Text> {
+  tab.texts(css(".move-list tbody td:nth-child(7)"))
+}
+
+fn run_time(tab: BrowserTab) -> List<Text> { tab.texts(css(".figures > :first-child > *")) }
+
+test "a deadlocked run's times are marked as cut short, but stay plain numbers in the download" {
+  set_time_limit(120s)
+  tab = open_and_force("Roundabout", "W3")
+  expect run_time(tab) == ["Stopped at", "45 s"]
+  expect tab.texts(css(".ending + p"))
+    == ["Times stop at 45 s. Still holding a wafer: Etch, Strip, Clean."]
+  expect chambers_blocked(tab) == ["0 s or more", "0 s or more", "0 s or more"]
+  expect moves_blocked(tab) == ["0 s or more", "0 s or more", "0 s or more"]
+  expect tab.texts(css(".activity"))[2..]
+    == ["blocked for good", "blocked for good", "blocked for good"]
+  tab.click("Download CSV")
+  expect tab.downloads()[0].text().replace("\r", "").lines()[1..] == [
+    "1,0,W1,Load port,Etch,40,0,W1",
+    `2,5,W2,Load port,Strip,35,0,"W2, W1"`,
+    "3,10,W3,Load port,Clean,30,0,None: forced",
+    ",",
+    "Chamber,Visits,Working (s),Blocked (s),Empty (s)",
+    "Etch,1,40,0,5",
+    "Strip,1,35,0,10",
+    "Clean,1,30,0,15",
+    ",",
+    `"The run ends in deadlock: W1 waits for W2, which waits for W3, which waits for W1."`,
+    `"Times stop at 45 s. Still holding a wafer: Etch, Strip, Clean."`,
+  ]
+}
+
+test "times are cut short before a circle has closed, and not once the forcing is taken back" {
+  set_time_limit(120s)
+  tab = open_and_force("Head-on", "W2")
+  expect tab.is_visible("Times stop at 24 s. Still holding a wafer: Coat, Cool.")
+  expect chambers_blocked(tab) == ["0 s or more", "0 s", "1 s or more"]
+  expect not tab.screen().contains("blocked for good")
+  tab.click("Keep forcing")
+  wait(10s)
+  expect tab.is_visible("Times stop at 52 s. Still holding a wafer: Coat, Bake.")
+  expect chambers_blocked(tab) == ["28 s or more", "0 s or more", "0 s"]
+  expect tab.texts(css(".activity"))[2..] == ["blocked for good", "blocked for good", "empty"]
+  tab.click("Take back move 2")
+  expect run_time(tab) == ["Run time", "258 s"]
+  expect not tab.screen().contains("Times stop") and not tab.screen().contains("or more")
+}
+
+test "a stay that ended isn't marked, and rewinding changes the picture but not the tables" {
+  set_time_limit(120s)
+  tab = open_and_force("Return visit", "W2")
+
+  // W1 left Etch, though W2 is stuck there now.
+  expect moves_blocked(tab) == ["0 s", "15 s or more", "0 s or more"]
+  expect tab.texts(css(".activity"))[2..] == ["blocked for good", "blocked for good"]
+  tab.click("Back")
+  expect tab.texts(css(".activity"))[2..] == ["empty", "20 s left"]
+  expect moves_blocked(tab) == ["0 s", "15 s or more", "0 s or more"]
+  expect chambers_blocked(tab) == ["0 s or more", "15 s or more"]
 }
