@@ -1,4 +1,7 @@
+import json
+import random
 import test_tabs { BrowserTab, css, open_tab, wait }
+import ../rules/samples { tool_of }
 
 with test_tabs
 
@@ -149,4 +152,74 @@ test "a stay that ended isn't marked, and rewinding changes the picture but not 
   expect tab.texts(css(".activity"))[2..] == ["empty", "20 s left"]
   expect moves_blocked(tab) == ["0 s", "15 s or more", "0 s or more"]
   expect chambers_blocked(tab) == ["0 s or more", "15 s or more"]
+}
+
+fn is_marked(time: Str) -> Bool { time.ends_with(" s or more") }
+
+// Works out from the move list's wafers and places which stays never end, and returns their number.
+fn check_marks(tab: BrowserTab) -> Int {
+  wafers = tab.texts(css(".move-list tbody td:nth-child(3)"))
+  places = tab.texts(css(".move-list tbody td:nth-child(5)"))
+  var holders = Map<Text, Text>()
+  for at, time in moves_blocked(tab) {
+    never_ends = places[at] != "Unload port" and not wafers[at + 1..].has(wafers[at])
+    expect is_marked(time) == never_ends
+    if never_ends { holders[places[at]] = wafers[at] }
+  }
+
+  chambers = tab.texts(css(".chamber-times tbody td:nth-child(1)"))
+  for at, time in chambers_blocked(tab) {
+    expect is_marked(time) == holders.has(chambers[at])
+
+    // The timeline has a bar for the present stay only if it has been blocked for some time.
+    lane = "[data-chamber='{at}']"
+    expect tab.count(css("{lane} [data-tip$=' s or more']"))
+      == if holders.has(chambers[at]) { tab.count(css("{lane} .hatched:last-child")) } else { 0 }
+    expect tab.count(css("{lane} [data-tip$=' s or more']:not(.hatched:last-child)")) == 0
+  }
+
+  [label, time] = run_time(tab) else panic("there's no run time")
+  if holders.size == 0 {
+    expect label == "Run time" and not tab.screen().contains("Times stop")
+  } else {
+    holding = chambers.filter(name => holders.has(name)).join(", ")
+    expect label == "Stopped at"
+    expect tab.is_visible("Times stop at {time}. Still holding a wafer: {holding}.")
+  }
+
+  // A chamber in a circle that's still working says so. The first two stations are the ports.
+  in_circle = tab.texts(css(".in-circle .name"))
+  for at, caption in tab.texts(css(".activity"))[2..] {
+    expect (caption == "blocked for good")
+      == (caption.starts_with("blocked") and in_circle.has(chambers[at]))
+  }
+
+  holders.size
+}
+
+test "whatever is forced, a blocked time is marked just when it includes a stay that never ends" {
+  set_time_limit(120s)
+  var rng = random.new(u64(each(0..3))), never_ended = 0
+  tab = open_tab("/")
+  for _ in 0..4 {
+    routes = List.filled_by(4, _ => {
+      List.filled_by(3, _ => "{Char('A' + u8(rng.below(5)))}").join("")
+    })
+
+    tool = tool_of(routes.map(route => route[..]))
+    tab.store(:local, "wafer-tools", "\{\"last_opened\": {json.encode(tool)}}")
+    tab.reload()
+    tab.set_frame_rate(10)
+    tab.click("6×")
+    expect check_marks(tab) == 0
+    for _ in 0..5 {
+      forcible = tab.texts(css(".candidate button.danger"))
+      if forcible.is_empty() { break }
+      tab.click(forcible[rng.below(forcible.size)])
+      wait(2s)
+      never_ended += check_marks(tab)
+    }
+  }
+
+  expect never_ended > 10
 }
