@@ -16,8 +16,6 @@ It runs in the browser, with no server. It's written in Stet, whose pages are ex
 - **Should moves by hand be kept?** They're dropped without a question by a reload, by opening or
   saving a tool (even the one that's open), and by changing an earlier move. They could be saved
   with the tool, or have an Undo.
-- **Should a forced run's totals be marked as cut short?** They stop when its last chamber finishes
-  working, so a chamber that's deadlocked for good can show 0 s blocked.
 - **Should the page say when its saved tools can't be read?** If one is damaged, as by editing the
   browser's storage, none is listed, and there's no notice. The next save puts their text aside under
   the key "wafer-tools.unread". The page could warn, and keep the good ones.
@@ -51,7 +49,11 @@ The brief leaves these open, so they were decided here.
   wafer. The rest, including transfers, is *empty* time.
 - A finishing order is a list of moves. The page shows it as the order in which the wafers leave.
 - After a forced move nothing has a finishing order, so each later move has to be forced too. The
-  totals of such a run stop when its last chamber finishes working.
+  totals of such a run stop when its last chamber finishes working. The page and the CSV say when
+  that is, and which chambers still hold a wafer.
+- A blocked time that includes a stay which the run never ends is marked "or more", in both tables
+  and in the timeline's tips. In the CSV it's a plain number. The picture shows one instant, so it
+  has no such mark, but a blocked chamber whose wafer is in a circle says "blocked for good".
 
 ## The rules, and what's proved
 
@@ -73,6 +75,7 @@ every run, whether or not it has forced moves.
 | A turn is judged finished just when every wafer is unloaded, and doomed just when there's no way to finish and no circle yet. | `outlook_at` |
 | A transfer takes the tool's transfer time, and a step takes its recipe's. Each move begins as soon as the arm and its wafer are free, and no sooner. | `Run` |
 | A chamber works for the time of the steps that were begun in it, and is blocked from each one's end until the arm sets out for that wafer, or the run ends. With its empty time those add up to the run's, and none is negative. | `stays`, `usage_of`, and the rows in report.stet |
+| A move's or a chamber's row is flagged as cut short just when it has a stay that no later move ends. There's a sentence on where the times stop just when the run doesn't finish. | `move_rows`, `chamber_rows`, `cut_off` |
 | The clock at a turn is when the last move ended, or the run's end once nothing can move. | `time_at` |
 
 Of the saved tools, it's proved in saved_tools.stet that saving drops none but the one that's being
@@ -94,6 +97,8 @@ edited, and that undoing a deletion drops none.
 - **A trial's steps.** Its answer is proved, but not the story of how it got there. Generated trials
   are replayed, to see that each step follows from the last and that they add up to the answer.
 - **Showing a deadlock's circle.** Page tests read it back from the list, the picture and the report.
+- **Showing what's cut short.** A page test forces moves at random, and reads back each "or more",
+  "blocked for good" and "Stopped at", and that sentence.
 - **Which tool a save replaces, and when it's refused.** A page test edits, deletes and undoes at
   random while another tab saves, and checks what's stored after each step.
 - **All else that the page shows and does,** including the names and wording, the order in which

@@ -2,12 +2,12 @@
 import csv
 import fields
 import ./rules/outlook { outlook_at }
-import ./rules/run { Move, Run, recipe_seconds }
+import ./rules/run { Move, Run, full_means_stayed, recipe_seconds, stays_until }
 import ./rules/usage
 import ./words { place_name, wafer_name }
 
 // `working` and `blocked` are the times of the stay that this move begins. There's no stay at the
-// unload port.
+// unload port. A row is cut short if its blocked time includes a stay that the run never ends.
 pub data MoveRow {
   number: Int,
   start: Int,
@@ -16,6 +16,7 @@ pub data MoveRow {
   to: Text,
   working: Int?,
   blocked: Int?,
+  is_cut_short: Bool,
   basis: Text,
 }
 
@@ -25,17 +26,24 @@ pub data ChamberRow {
   visits: Int,
   working: Int,
   blocked: Int,
+  is_cut_short: Bool,
   empty: Int,
 }
 
 pub MoveRow is fields.Fields
 pub ChamberRow is fields.Fields
 
+// Whether this move begins a stay, and no later one ends it.
+spec fn never_ends(run: Run, turn: Int) -> Bool {
+  run.moves[turn].to is :chamber(_) and stays_until(run, turn, run.moves.size)
+}
+
 spec fn is_row_for(run: Run, turn: Size, row: MoveRow) -> Bool {
   move = run.moves[turn]
   row.number == turn + 1
     and row.start == move.start
     and row.wafer == move.wafer
+    and row.is_cut_short == never_ends(run, turn)
     and if move.to is :chamber(_) {
       row.working is some(working)
         and working == recipe_seconds(run, turn)
@@ -62,6 +70,7 @@ pub fn move_rows(run: Run) -> List<MoveRow> {
       to: place_name(run.tool, move.to),
       working: stay.map(it => it.working()),
       blocked: stay.map(it => it.blocked()),
+      is_cut_short: stay?.is_cut_short else false,
       basis: basis(move),
     }
   })
@@ -85,9 +94,18 @@ pub fn chamber_rows(run: Run) -> List<ChamberRow> {
       }
   }
 
+  claim every chamber, row in result {
+    row.is_cut_short == any turn in 0..run.moves.size {
+      run.moves[turn].to == :chamber(chamber) and never_ends(run, turn)
+    }
+  }
+
   List.filled_by(run.tool.chambers.size, chamber => {
     usage.Usage { visits, working, blocked, empty } = usage.usage_of(run, chamber)
-    ChamberRow { chamber, name: run.tool.chambers[chamber], visits, working, blocked, empty }
+    name = run.tool.chambers[chamber]
+    proof full_means_stayed(run, chamber, run.moves.size)
+    is_cut_short = run.last_layout().occupant(:chamber(chamber)) is not none
+    ChamberRow { chamber, name, visits, working, blocked, is_cut_short, empty }
   })
 }
 
@@ -109,6 +127,15 @@ pub fn ending(run: Run) -> Text {
     :doomed => "The run stops after a forced move, with no way to finish."
     :running => panic("the robot stopped though it had a finishing order")
   }
+}
+
+// The sentence that follows the ending of a run that doesn't finish.
+pub fn cut_off(run: Run) -> Text? {
+  claim (result is none) == run.last_layout().is_finished()
+
+  if outlook_at(run, run.moves.size) == :finished { return none }
+  holding = chamber_rows(run).filter(row => row.is_cut_short).map(row => row.name).join(", ")
+  "Times stop at {words.seconds(usage.end_time(run))}. Still holding a wafer: {holding}."
 }
 
 // Both tables go in one sheet, with a row of empty cells between them.
@@ -144,6 +171,7 @@ pub fn spreadsheet(run: Run) -> Text {
 
   out.write_row(["", ""])
   out.write_row([ending(run)])
+  if cut_off(run) is some(sentence) { out.write_row([sentence]) }
 
   // Without this byte-order mark, Excel garbles any name that isn't ASCII.
   "\u{feff}{out.take_text()}"

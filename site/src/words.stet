@@ -18,6 +18,11 @@ pub fn place_name(tool: Tool, place: Place) -> Text {
 
 pub fn seconds(count: Int) -> Text { "{count.with_commas()} s" }
 
+// For a time that may have been cut short by the end of the run.
+pub fn seconds_or_more(count: Int, is_cut_short: Bool) -> Text {
+  if is_cut_short { "{seconds(count)} or more" } else { seconds(count) }
+}
+
 pub fn transfer(tool: Tool, from: Place, to: Place) -> Text {
   "{place_name(tool, from)} → {place_name(tool, to)}"
 }

@@ -79,6 +79,11 @@ pub spec fn recipe_seconds(run: Run, turn: Int) -> Int {
   step_seconds(run.tool, wafer, run.layouts[turn].stages[wafer])
 }
 
+// Whether the move at `turn` is its wafer's last before the turn `until`.
+pub spec fn stays_until(run: Run, turn: Int, until: Int) -> Bool {
+  every later in turn + 1..until { run.moves[later].wafer != run.moves[turn].wafer }
+}
+
 // A move doesn't wait for nothing: it begins just as the arm or its wafer comes free.
 spec fn is_prompt(earlier: [Move], wafer: Size, start: Int) -> Bool {
   start == 0 or any move in earlier {

@@ -1,9 +1,18 @@
 // How each chamber spends a run: working on a wafer, blocked by a finished one, or empty.
-import ./run { Run, chamber_is_emptied_first, recipe_seconds, step_takes_time }
+import ./run { Run, chamber_is_emptied_first, recipe_seconds, stays_until, step_takes_time }
 
 // One wafer's time in a chamber, which began with the move at `turn`. The chamber works from
-// `arrival` to `done`, and is blocked from then until the arm sets out for the wafer at `left`.
-pub data Stay { key turn: Size, wafer: Size, chamber: Size, arrival: Int, done: Int, left: Int }
+// `arrival` to `done`, and is blocked from then until the arm sets out for the wafer at `left`. If
+// the arm never does, the stay is cut short, and `left` is the run's end.
+pub data Stay {
+  key turn: Size,
+  wafer: Size,
+  chamber: Size,
+  arrival: Int,
+  done: Int,
+  left: Int,
+  is_cut_short: Bool,
+}
 
 pub fn Stay.working(self) -> Int { @done - @arrival }
 pub fn Stay.blocked(self) -> Int { @left - @done }
@@ -51,6 +60,7 @@ spec fn is_stay(run: Run, stay: Stay) -> Bool {
     and stay.arrival == run.moves[stay.turn].arrival
     and stay.done - stay.arrival == recipe_seconds(run, stay.turn)
     and is_departure(run, stay.turn, stay.left)
+    and stay.is_cut_short == stays_until(run, stay.turn, run.moves.size)
 }
 
 // The start of the wafer's first move after this turn, or the run's end if it has none.
@@ -115,7 +125,8 @@ pub fn stays(run: Run) -> List<Stay> {
     invariant are_apart(found)
 
     :chamber(chamber) = move.to else continue
-    left = run.moves[turn + 1..].first_where(later => later.wafer == move.wafer)?.start else end
+    departure = run.moves[turn + 1..].first_where(later => later.wafer == move.wafer)?.start
+    left = departure else end
     proof step_takes_time(run, turn)
     prove is_departure(run, turn, left)
     prove every stay in found {
@@ -131,6 +142,7 @@ pub fn stays(run: Run) -> List<Stay> {
       arrival: move.arrival,
       done: move.done,
       left,
+      is_cut_short: departure is none,
     })
   }
 

@@ -95,7 +95,7 @@ test "a wafer that isn't next to load is offered no move, and doesn't stop a dea
   expect tab.texts(css(".candidate .wafer-chip")) == ["W3", "W1", "W2"]
   expect tab.count(css(".candidate button")) == 0
   expect tab.texts(css(".readout")) == ["2 of 2 moves made · 14 s"]
-  expect tab.texts(css(".activity"))[2..5] == ["blocked 2 s", "blocked 0 s", "empty"]
+  expect tab.texts(css(".activity"))[2..5] == ["blocked for good", "blocked for good", "empty"]
 }
 
 test "when a second circle closes, both are listed, drawn and reported" {

@@ -12,6 +12,9 @@
 .worked { background: var(--primary) }
 .held { color: var(--blocked); font-weight: 600 }
 
+/* On a phone, "or more" would push the next column out of sight if it couldn't wrap. */
+.cut-short { white-space: normal }
+
 .move-list { max-height: 28rem }
 .move-list :global(td) { padding-block: 0.25rem }
 .move-list :global(.wafer-chip) { font-size: 0.65rem }

@@ -5,7 +5,7 @@ import extra/data_table { column }
 import ../report { ChamberRow, MoveRow }
 import ../rules/tool { max_steps, max_wafers }
 import ../session
-import ../words { seconds }
+import ../words { seconds, seconds_or_more }
 import ./chips { WaferChip }
 import ./tool_panel { reveal_tool }
 
@@ -37,10 +37,17 @@ pub view Results() {
 
 view Summary() {
   finished = session.run.last_layout().count_at(:unload_port)
+  cut_off = report.cut_off(session.run)
 
   <p class="ending" class.danger={session.first_forced is not none}>{report.ending(session.run)}</p>
+  if cut_off is some(sentence) { <p>{sentence}</p> }
   <dl class="figures">
-    <div><dt>"Run time"</dt><dd>{seconds(session.end_time)}</dd></div>
+    <div>
+      <dt>
+        if cut_off is none { "Run time" } else { "Stopped at" }
+      </dt>
+      <dd>{seconds(session.end_time)}</dd>
+    </div>
     <div><dt>"Finished"</dt><dd>"{finished} of {session.tool.lot.size}"</dd></div>
     <div>
       <dt>"Arm busy"</dt><dd>{seconds(session.run.moves.size * session.tool.transfer_seconds)}</dd>
@@ -73,7 +80,9 @@ view ChamberTable() {
       match field {
         "name" => "{row.name}"
         "working" => "{seconds(row.working)}"
-        "blocked" => "{seconds(row.blocked)}"
+        "blocked" => <span class.cut-short={row.is_cut_short}>
+          {seconds_or_more(row.blocked, row.is_cut_short)}
+        </span>
         "empty" => "{seconds(row.empty)}"
         else => <Share row={row}/>
       }
@@ -141,7 +150,7 @@ view MoveCell(row: MoveRow, field: Text) {
     "to" => "{row.to}"
     "working" => "{row.working.map(seconds) else "–"}"
     "blocked" => <span class.held={(row.blocked else 0) > 0}>
-      {row.blocked.map(seconds) else "–"}
+      {row.blocked.map(time => seconds_or_more(time, row.is_cut_short)) else "–"}
     </span>
     else => <span class.danger={session.run.moves.get(turn)?.permit == :forced}>{row.basis}</span>
   }

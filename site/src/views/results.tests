@@ -21,9 +21,9 @@ test "the figures follow a forced move, and so does the download" {
   tab.click("Force W2")
   wait(3s)
   expect tab.texts(css(".figures dd")) == ["75 s", "0 of 6", "25 s", "3"]
-  expect tab.texts(css(".chamber-times tbody td"))[..4] == ["Clean", "40 s", "20 s", "15 s"]
+  expect tab.texts(css(".chamber-times tbody td"))[..4] == ["Clean", "40 s", "20 s or more", "15 s"]
   expect tab.texts(css("[data-move='4'] td"))
-    == ["4", "30 s", "W3", "Load port", "Clean", "20 s", "20 s", "W1, W3, W2"]
+    == ["4", "30 s", "W3", "Load port", "Clean", "20 s", "20 s or more", "W1, W3, W2"]
   tab.click("Download CSV")
   expect tab.downloads()[0].text().contains("5,35,W2,Anneal,Cool,35,0,None: forced")
   tab.click("Restore the robot’s plan")
@@ -222,4 +222,15 @@ test "whatever is forced, a blocked time is marked just when it includes a stay 
   }
 
   expect never_ended > 10
+}
+
+test "on a phone, the marks don't push a chamber's empty time out of sight" {
+  set_time_limit(120s)
+  tab = open_and_force("Head-on", "W2")
+  tab.click("Keep forcing")
+  tab.resize(375, 800)
+  expect chambers_blocked(tab)[0] == "28 s or more"
+  marked_width = tab.bounding_box(css(".chamber-times thead")).width
+  tab.click("Take back move 2")
+  expect marked_width == tab.bounding_box(css(".chamber-times thead")).width
 }

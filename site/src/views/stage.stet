@@ -79,7 +79,7 @@ view Port(place: Place, status: Str) {
 view Chamber(chamber: Size, activity: Activity, is_in_circle: Bool) {
   <Station
     place={:chamber(chamber)}
-    status={describe(activity)}
+    status={describe(activity, is_in_circle)}
     class.blocked={activity is :blocked(_)}
     class.in-circle={is_in_circle}
   >
@@ -96,13 +96,14 @@ view Chamber(chamber: Size, activity: Activity, is_in_circle: Bool) {
   </Station>
 }
 
-fn describe(activity: Activity) -> Text {
+fn describe(activity: Activity, is_in_circle: Bool) -> Text {
   match activity {
     :empty => "empty"
     :transfer => "transfer"
     :bound_for(:unload_port) => "can leave"
     :bound_for(place) => "needs {place_name(session.tool, place)}"
     :working(left, _) => "{seconds(left)} left"
+    :blocked(_) if is_in_circle => "blocked for good"
     :blocked(since) => "blocked {seconds(since)}"
   }
 }

@@ -1,7 +1,7 @@
 // The whole run against the clock, with a lane for the arm and one for each chamber.
 import ../rules/usage { Stay }
 import ../session
-import ../words { seconds, wafer_name }
+import ../words { seconds, seconds_or_more, wafer_name }
 
 // A long run scrolls sideways before its moves get any narrower than this.
 const least_pixels_a_move = 20
@@ -109,7 +109,7 @@ view StayBars(stay: Stay) {
   if stay.blocked() > 0 {
     <div
       class="bar hatched"
-      data-tip="Blocked by {wafer_name(stay.wafer)} from {seconds(stay.done)} to {seconds(stay.left)}"
+      data-tip="Blocked by {wafer_name(stay.wafer)} from {seconds(stay.done)} to {seconds_or_more(stay.left, stay.is_cut_short)}"
       style.left="{percent(stay.done)}%"
       style.width="{percent(stay.blocked())}%"
     ></div>

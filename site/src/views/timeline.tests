@@ -13,7 +13,7 @@ test "each stay is drawn in its chamber's lane, at its times" {
   expect tab.texts(css("[data-chamber='0'] .working")) == ["W1", "W3"]
   expect tab.count(css(".lane .hatched")) == 2
   expect tab.attribute(css("[data-chamber='0'] .hatched"), "data-tip")
-    == "Blocked by W3 from 55 s to 75 s"
+    == "Blocked by W3 from 55 s to 75 s or more"
   lanes = tab.bounding_box(css(".lanes"))
   for (bar, from, to) in [
     ("[data-chamber='0'] .hatched", 55.0, 75.0),
