@@ -1,6 +1,6 @@
 import json
 import random
-import test_tabs { BrowserTab, css, open_tab }
+import test_tabs { BrowserTab, css, open_blank_tab, open_tab, role, wait }
 import ./rules/samples { tool_of }
 import ./rules/tool { Seconds }
 
@@ -132,4 +132,72 @@ test "whatever is done, a saved tool stays until it's edited or deleted, and can
       expect Draft(tool).problem(kept.filter(it => it != tool).map(it => it.name)) is none
     }
   }
+}
+
+// As stored, a tool with one chamber, one step and one wafer. A step of 0 s can't be read.
+fn tool_text(name: Str, seconds: Int) -> Text {
+  json.fill(
+    `{"name": ?, "chambers": ["A"], "recipes": [{"name": "R", "steps": [{"chamber": 0, "seconds": ?}]}], "lot": [0], "transfer_seconds": 5}`,
+    name,
+    seconds,
+  )
+}
+
+fn shelf_text(entries: [Text], opened: Str) -> Text {
+  "\{\"tools\":[{entries.join(",")}],\"last_opened\":{opened}}"
+}
+
+fn open_stored(text: Str) -> BrowserTab {
+  tab = open_blank_tab()
+  tab.store(:local, "wafer-tools", text)
+  tab.visit("/")
+  tab
+}
+
+// The names of the saved tools in the menu.
+fn listed(tab: BrowserTab) -> List<Text> {
+  tab.click("Open a tool")
+  items = tab.texts(role(:menuitemradio))[Example.all.size..].map(item => copy item)
+  tab.press("escape")
+  items.map(item => Text(item.cut_text(" Yours: ").0))
+}
+
+fn save_as(tab: BrowserTab, name: Str) {
+  tab.click("Edit the tool")
+  tab.type("Tool name", name)
+  tab.click("Save and plan")
+}
+
+fn is_in_storage(tab: BrowserTab, text: Str) -> Bool {
+  tab.stored_keys(:local).any(key => tab.stored(:local, key) is some(kept) and kept.contains(text))
+}
+
+test "a damaged tool is reported and kept, and doesn't hide a good one" {
+  set_time_limit(120s)
+  (bench, rig) = (tool_text("Bench", 30), tool_text("Rig", 0))
+  tab = open_stored(shelf_text([bench, rig], bench))
+  expect tab.texts(css("#tool h2")) == ["Bench"] and tab.texts(css(".figures dd"))[0] == "40 s"
+
+  // The notice waits for someone who has looked away.
+  wait(1m)
+  expect tab.is_visible("1 saved tool couldn’t be read.")
+  expect listed(tab) == ["Bench"]
+  save_as(tab, "Third")
+  tab.reload()
+  expect listed(tab) == ["Bench", "Third"] and is_in_storage(tab, rig)
+  expect not tab.screen().contains("couldn’t be read")
+}
+
+test "if the damaged tool was open last, Two products opens, and the tool is counted once" {
+  set_time_limit(120s)
+  (bench, rig) = (tool_text("Bench", 30), tool_text("Rig", 0))
+  tab = open_stored(shelf_text([bench, rig], rig))
+  expect tab.texts(css("#tool h2")) == ["Two products"] and listed(tab) == ["Bench"]
+  expect tab.is_visible("1 saved tool couldn’t be read.")
+}
+
+test "text that can't be divided into tools is reported" {
+  tab = open_stored(`{"tools": [`)
+  expect tab.texts(css("#tool h2")) == ["Two products"]
+  expect tab.is_visible("Your saved tools couldn’t be read.")
 }
