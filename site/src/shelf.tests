@@ -201,3 +201,95 @@ test "text that can't be divided into tools is reported" {
   expect tab.texts(css("#tool h2")) == ["Two products"]
   expect tab.is_visible("Your saved tools couldn’t be read.")
 }
+
+// Each of these is a way for a tool to be damaged. A strict JSON parser refuses the last three.
+fn damaged_texts(name: Str) -> List<Text> {
+  whole = tool_text(name, 30)
+  [
+    tool_text(name, 0),
+    whole.replace(`"chamber":0`, `"chamber":1`),
+    whole.replace(`"lot":[0],`, ""),
+    whole.replace(`["A"]`, `"A"`),
+    whole.replace("30", "1e999"),
+    json.quote(name),
+    whole.replace(`"lot":`, `"lot":[],"lot":`),
+    whole.replace(`"A"`, `"\ud800"`),
+    whole.replace(`"A"`, "[".repeat(200) + "]".repeat(200)),
+  ]
+}
+
+test "whatever is damaged and whatever is done next, good tools are listed and no text is lost" {
+  set_time_limit(120s)
+  first_kind = each(0..9)
+  var rng = random.new(u64(first_kind)), entries = List<Text>()
+  var good = List<Text>(), damaged = List<Text>()
+  for at in 0..5 {
+    name = "Tool {at}"
+    if at == first_kind % 5 or rng.below(3) == 0 {
+      damaged.push(damaged_texts(name)[(first_kind + damaged.size) % 9])
+      entries.push(damaged[damaged.size - 1])
+    } else {
+      good.push(name)
+      entries.push(tool_text(name, 30))
+    }
+  }
+
+  last = rng.below(entries.size)
+  tab = open_stored(shelf_text(entries, entries[last]))
+  expect tab.texts(css("#tool h2"))[0]
+    == if good.has("Tool {last}") { "Tool {last}" } else { "Two products" }
+  expect tab.is_visible("{damaged.size.with_noun("saved tool", "saved tools")} couldn’t be read.")
+  expect listed(tab) == good
+  for step in 0..4 {
+    // More damage is done, which this tab doesn't hear of before its next click.
+    text = tab.stored(:local, "wafer-tools") else panic("nothing is stored")
+    damaged.push(damaged_texts("Late {step}")[rng.below(9)])
+    separator = if text.contains(`"tools":[]`) { "" } else { "," }
+    spoiled = text.replace(`"tools":[`, "\"tools\":[{damaged[damaged.size - 1]}{separator}")
+    tab.store(:local, "wafer-tools", spoiled, is_heard: false)
+
+    shown = tab.texts(css("#tool h2"))[0]
+    if good.has(shown) and rng.below(2) == 0 {
+      tab.click("Open a tool")
+      tab.click("Delete {shown}")
+      good.retain(name => name != shown)
+    } else if rng.below(2) == 0 {
+      tab.click("Open a tool")
+      tab.click("Open {good.first() else "Head-on"}")
+    } else {
+      save_as(tab, "New {step}")
+      good.push("New {step}")
+    }
+
+    if rng.below(2) == 0 { tab.reload() }
+    expect listed(tab) == good
+    for lost in damaged { expect is_in_storage(tab, lost) }
+  }
+}
+
+test "damage outside any tool hides nothing that can be read, and is kept however often it's done" {
+  set_time_limit(120s)
+  (bench, rig) = (tool_text("Bench", 30), tool_text("Rig", 0))
+  tab = open_tab("/")
+  var damaged = List<Text>()
+  rounds: List<(Text, Text, Text, List<Text>)> = [
+    (`{"tools": [`, `{"tools": [`, "Two products", []),
+    ("[{bench}]", "[{bench}]", "Two products", []),
+    ("\{\"tools\":\{\"0\":{bench}},\"last_opened\":{bench}}", "\{\"0\":{bench}}", "Bench", []),
+    (shelf_text([bench], rig), rig, "Two products", ["Bench"]),
+  ]
+
+  for (text, unreadable, opens, lists) in rounds {
+    tab.store(:local, "wafer-tools", text)
+    tab.reload()
+    expect tab.texts(css("#tool h2")) == [opens] and listed(tab) == lists
+    expect tab.is_visible("Your saved tools couldn’t be read.") == lists.is_empty()
+    expect tab.screen().contains("couldn’t be read") == lists.is_empty()
+    save_as(tab, "Third")
+    expect listed(tab) == lists + ["Third"] and is_in_storage(tab, unreadable)
+
+    // The next round overwrites the shelf, but not what was put aside under other keys.
+    if json.try_decode<Map<Text, json.RawJson>>(text) is none { damaged.push(unreadable) }
+    for lost in damaged { expect is_in_storage(tab, lost) }
+  }
+}
