@@ -16,9 +16,6 @@ It runs in the browser, with no server. It's written in Stet, whose pages are ex
 - **Should moves by hand be kept?** They're dropped without a question by a reload, by opening or
   saving a tool (even the one that's open), and by changing an earlier move. They could be saved
   with the tool, or have an Undo.
-- **Should the page say when its saved tools can't be read?** If one is damaged, as by editing the
-  browser's storage, none is listed, and there's no notice. The next save puts their text aside under
-  the key "wafer-tools.unread". The page could warn, and keep the good ones.
 - **Should a trial say why it skips some guesses?** When a step within one chamber fails, no other
   guess there can do better, so none is tried. The verdict is right, but a reader isn't told why.
 
@@ -35,6 +32,13 @@ The page opens at the first move that the robot refuses.
   tool, but a change of capitals isn't a new name. A chamber can't have a port's name. You're asked
   before a changed form is lost, though a phone's browser may not ask at a reload.
 - **Download CSV** gives the move list, and each chamber's working and blocked time.
+
+If a saved tool is damaged, the others are still listed, and the page says as it opens how many
+couldn't be read. The tool that was open last opens if it's readable, and otherwise Two products.
+That's kept as a copy, so damage to it alone isn't counted. The next change to what's saved puts the
+damaged text aside, and the notice then stops. The text is in the browser's local storage, in the
+`unread` list under the key "wafer-tools". If it wasn't a JSON object at all, it's under
+"wafer-tools.unread", or ".unread.2" and so on.
 
 ## The model
 
@@ -101,6 +105,8 @@ edited, and that undoing a deletion drops none.
   "blocked for good" and "Stopped at", and that sentence.
 - **Which tool a save replaces, and when it's refused.** A page test edits, deletes and undoes at
   random while another tab saves, and checks what's stored after each step.
+- **That a damaged tool hides or loses no other, and that its text is kept.** A page test mixes nine
+  kinds of damage with good tools, and then opens, saves and deletes at random.
 - **All else that the page shows and does,** including the names and wording, the order in which
   wafers are said to leave, each wafer's time in the tool, the counts, the editor and the CSV.
 - **That the largest tools can be planned in a browser.** A page test opens the hardest one known,

@@ -5,6 +5,7 @@ import widgets/toasts
 import widgets/tooltips
 import ./commands
 import ./session
+import ./shelf
 import ./views/decision { Decision }
 import ./views/editor { Editor }
 import ./views/help { Help }
@@ -16,6 +17,16 @@ import ./views/trial_panel { TrialPanel }
 
 view Page() {
   var listener = shortcuts.Listener()
+
+  // The notice stays until it's dismissed.
+  task report_damage {
+    subject = match shelf.damage else return {
+      :tools(count) => count.with_noun("saved tool", "saved tools")
+      :list => "Your saved tools"
+    }
+
+    toasts.show("{subject} couldn’t be read.", kind: :warning, duration: 0s)
+  }
 
   <main
     on.keydown={

@@ -202,7 +202,7 @@ test "text that can't be divided into tools is reported" {
   expect tab.is_visible("Your saved tools couldn’t be read.")
 }
 
-// Each of these is a way for a tool to be damaged. A strict JSON parser refuses the last three.
+// Each of these is a way for a tool to be damaged. json.parse couldn't read the last two at all.
 fn damaged_texts(name: Str) -> List<Text> {
   whole = tool_text(name, 30)
   [
@@ -212,8 +212,8 @@ fn damaged_texts(name: Str) -> List<Text> {
     whole.replace(`["A"]`, `"A"`),
     whole.replace("30", "1e999"),
     json.quote(name),
+    whole.replace("30", `"\ud800"`),
     whole.replace(`"lot":`, `"lot":[],"lot":`),
-    whole.replace(`"A"`, `"\ud800"`),
     whole.replace(`"A"`, "[".repeat(200) + "]".repeat(200)),
   ]
 }
@@ -276,6 +276,7 @@ test "damage outside any tool hides nothing that can be read, and is kept howeve
     (`{"tools": [`, `{"tools": [`, "Two products", []),
     ("[{bench}]", "[{bench}]", "Two products", []),
     ("\{\"tools\":\{\"0\":{bench}},\"last_opened\":{bench}}", "\{\"0\":{bench}}", "Bench", []),
+    ("\{\"tols\":[{bench}]}", bench, "Two products", []),
     (shelf_text([bench], rig), rig, "Two products", ["Bench"]),
   ]
 
@@ -292,4 +293,14 @@ test "damage outside any tool hides nothing that can be read, and is kept howeve
     if json.try_decode<Map<Text, json.RawJson>>(text) is none { damaged.push(unreadable) }
     for lost in damaged { expect is_in_storage(tab, lost) }
   }
+}
+
+test "a damaged tool is still there after a save that there's no room for" {
+  set_time_limit(120s)
+  (bench, rig) = (tool_text("Bench", 30), tool_text("Rig", 0))
+  tab = open_stored(shelf_text([bench, rig], bench))
+  tab.set_storage_full(true)
+  save_as(tab, "Third")
+  tab.reload()
+  expect listed(tab) == ["Bench"] and is_in_storage(tab, rig)
 }
