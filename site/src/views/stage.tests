@@ -1,5 +1,7 @@
-import test_tabs { BrowserTab, css, open_tab, wait }
+import json
+import test_tabs { BoundingBox, BrowserTab, css, open_tab, wait }
 import ../picture/geometry { Point }
+import ../rules/tool { Recipe, Step, Tool }
 
 with test_tabs
 
@@ -30,4 +32,70 @@ test "each wafer is drawn where it is, and each arrow points where it's wanted" 
   tab.click("Step")
   wait(4s)
   expect nearest_station(tab, css(".wafer", text: "W1")) == "Deposit"
+}
+
+// Each wafer goes round the chambers twice.
+fn open_chambers(tab: BrowserTab, chambers: List<Text>) {
+  steps = List.filled_by(min(2 * chambers.size, 8), at => Step {
+    chamber: at % chambers.size,
+    seconds: 3600,
+  })
+
+  recipes: List<Recipe> = [Recipe { name: "Round", steps }]
+  tool = Tool {
+    name: "Named",
+    chambers,
+    recipes,
+    lot: List.filled(7, Size(0)),
+    transfer_seconds: 1,
+  }
+
+  tab.store(:local, "wafer-tools", "\{\"last_opened\": {json.encode(tool)}}")
+  tab.reload()
+}
+
+fn touches(one: BoundingBox, other: BoundingBox) -> Bool {
+  one.x <= other.x + other.width
+    and other.x <= one.x + one.width
+    and one.y <= other.y + other.height
+    and other.y <= one.y + one.height
+}
+
+fn is_inside(inner: BoundingBox, outer: BoundingBox) -> Bool {
+  outer.x <= inner.x
+    and inner.x + inner.width <= outer.x + outer.width
+    and outer.y <= inner.y
+    and inner.y + inner.height <= outer.y + outer.height
+}
+
+// Each station has a name, and then a line on what it's doing, which can have another's name in it.
+fn check_captions(tab: BrowserTab) {
+  picture = tab.bounding_box(css(".stage"))
+  captions = tab.bounding_boxes(css(".station text"))
+  housings = tab.bounding_boxes(css(".housing"))
+  for at, caption in captions {
+    expect is_inside(caption, picture)
+    expect not captions[..at - at % 2].any(other => touches(caption, other))
+    expect not housings.any(housing => touches(caption, housing))
+  }
+}
+
+test "long names are whole and apart, on a phone and on a desktop" {
+  set_time_limit(120s)
+  first = each("ANNEAL WARM2", "WWWWWWWWWWWW")
+  names: List<Text> = [
+    first,
+    "CHAMBER PM-A",
+    "DEGAS MODULE",
+    "COOLDOWN 250",
+    "CVD CHAMBER2",
+    "WARM CHAMBER",
+  ]
+  tab = open_tab("/")
+  open_chambers(tab, names)
+  for width in [375, 1280] {
+    tab.resize(width, 800)
+    check_captions(tab)
+    expect tab.texts(css(".station .name"))[2..] == names
+  }
 }
