@@ -1,7 +1,8 @@
 import json
+import random
 import test_tabs { BoundingBox, BrowserTab, css, open_tab, wait }
 import ../picture/geometry { Point }
-import ../rules/tool { Recipe, Step, Tool }
+import ../rules/tool { Recipe, Step, Tool, max_chambers }
 
 with test_tabs
 
@@ -97,5 +98,48 @@ test "long names are whole and apart, on a phone and on a desktop" {
     tab.resize(width, 800)
     check_captions(tab)
     expect tab.texts(css(".station .name"))[2..] == names
+  }
+}
+
+// The widest names of each length that's drawn differently, some that break badly, and drawn ones.
+fn awkward_names(count: Int) -> List<List<Text>> {
+  var rng = random.new(u64(count))
+  letters = "ABCDEFGHIJKLMNOPQRSTUVWXYZabcdefghijklmnopqrstuvwxyz0123456789   ---"
+  drawn = List.filled_by(count, _ => {
+    middle = List.filled_by(4 + rng.below(7), _ => "{Char(letters[rng.below(letters.size)])}")
+    "M{middle.join("").replace("  ", " W")}m"
+  })
+
+  lopsided: List<Text> = [
+    "W WWWWWWWWWW", "MMMMMMMMMM-M", "mmmmmmmmmmmm", "WWWWW WWWWWW", "OOOOOOOOOOOO", "W-W-W W-W-WW",
+  ]
+  [List.filled(count, "W".repeat(12)), List.filled(count, "W".repeat(8)), lopsided[..count], drawn]
+}
+
+fn check_at_each_width(tab: BrowserTab) {
+  for width in [375, 639, 1280] {
+    tab.resize(width, 800)
+    check_captions(tab)
+  }
+}
+
+test "every caption is whole and clear, with any number of chambers, in a run and in a trial" {
+  set_time_limit(120s)
+  count = each(1..=max_chambers)
+  tab = open_tab("/")
+  for names in awkward_names(count) {
+    open_chambers(tab, names)
+    expect tab.texts(css(".station .name"))[2..] == names
+    check_at_each_width(tab)
+    tab.click("See W{count}’s trial")
+    expect tab.texts(css(".activity")).has("needs {names[0]}")
+    check_at_each_width(tab)
+    tab.click("Close trial")
+    if count == 1 { continue }
+
+    tab.click("Force W{count}")
+    tab.type("Moves made", tab.attribute("Moves made", "max") else panic("the slider has no end"))
+    expect tab.texts(css(".activity"))[2..].all(caption => caption == "blocked for good")
+    check_at_each_width(tab)
   }
 }
