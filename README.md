@@ -33,6 +33,9 @@ The page opens at the first move that the robot refuses.
   before a changed form is lost, though a phone's browser may not ask at a reload.
 - **Download CSV** gives the move list, and each chamber's working and blocked time.
 
+In the picture, a name of up to 12 Latin letters, digits, hyphens and spaces is whole and clear of
+its neighbors, in a window 375 pixels wide or more. A long caption is drawn smaller or on two lines.
+
 If a saved tool is damaged, the others are still listed, and the page says as it opens how many
 couldn't be read. The tool that was open last opens if it's readable, and otherwise Two products.
 That's kept as a copy, so damage to it alone isn't counted. The next change to what's saved puts the
@@ -107,6 +110,8 @@ edited, and that undoing a deletion drops none.
   random while another tab saves, and checks what's stored after each step.
 - **That a damaged tool hides or loses no other, and that its text is kept.** A page test mixes nine
   kinds of damage with good tools, and then opens, saves and deletes at random.
+- **That captions fit the picture.** They're measured in Chromium, with one to six chambers and the
+  widest names. Their room is worked out for DejaVu Sans Bold, so a still wider font could overflow.
 - **All else that the page shows and does,** including the names and wording, the order in which
   wafers are said to leave, each wafer's time in the tool, the counts, the editor and the CSV.
 - **That the largest tools can be planned in a browser.** A page test opens the hardest one known,
@@ -121,7 +126,7 @@ with up to six wafers inside and eight steps each, and the times with a second-b
 |-|-|
 | rules/ | Tools, layouts, the look-ahead, the run and its times |
 | rules/proofs/ | Lemmas that the rules' proofs use |
-| picture/ | The geometry and motion of the picture, as plain functions |
+| picture/ | The geometry, motion and captions of the picture, as plain functions |
 | draft, saved_tools | The editor's checks, and how a tool joins those that are saved |
 | examples, narration, report, words | The sample tools and the page's wording |
 | session, shelf, commands | The run that's open, the browser's storage and the keys |

@@ -3,6 +3,7 @@
 import ../rules/layout { Layout }
 import ../rules/tool { Place, Tool }
 
+pub const half_width = 400.0
 pub const hub_radius = 132.0
 pub const station_distance = 208.0
 pub const station_radius = 52.0

@@ -8,8 +8,10 @@
 .blocked .activity { fill: var(--blocked) }
 .in-circle .housing { fill: #34131c; stroke: var(--refused) }
 
-.name { fill: #eef3fb; font-size: 20px; font-weight: 650 }
-.activity { fill: #93a3bd; font-size: 16px; font-variant-numeric: tabular-nums }
+/* Glyphs aren't rounded to whole pixels, which would widen small text beyond what was allowed for. */
+.station text { font-size: min(var(--size), var(--max-size)); text-rendering: geometricPrecision }
+.name { fill: #eef3fb; --size: 20px; font-weight: 650 }
+.activity { fill: #93a3bd; --size: 16px; font-variant-numeric: tabular-nums }
 
 .wafer circle { fill: var(--recipe); stroke: #fffa; stroke-width: 1.5 }
 .wafer .dies { stroke: #fff5; stroke-width: 1.2 }
@@ -38,6 +40,6 @@
 }
 
 @media (width < 40rem) {
-  .short-names .name { font-size: 26px }
-  .short-names .activity { font-size: 20px }
+  .short-names .name { --size: 26px }
+  .short-names .activity { --size: 20px }
 }

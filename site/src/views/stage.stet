@@ -1,11 +1,14 @@
 // The tool, seen from above.
 import ../picture/arrows { Arrow }
-import ../picture/geometry { Spot, station_radius, wafer_radius }
+import ../picture/geometry { Spot, half_width, station_radius, wafer_radius }
+import ../picture/labels { Label, label_for }
 import ../picture/scene { Activity, real_scene, trial_scene }
 import ../rules/tool { Place }
 import ../session
 import ../words { place_name, seconds, wafer_name }
 import ./arm { Arm }
+
+const line_height = 1.1
 
 pub view Stage() {
   live shown = if session.open_trial is some(open) {
@@ -20,7 +23,7 @@ pub view Stage() {
     class="stage"
     class.short-names={session.tool.chambers.all(name => name.char_count() <= 8)}
     class.imagined={session.open_trial is not none}
-    viewBox="-400 -320 800 622"
+    viewBox="{-half_width} -320 {2.0 * half_width} 622"
     role="img"
     aria-label="The tool, seen from above"
   >
@@ -109,7 +112,8 @@ fn describe(activity: Activity, is_in_circle: Bool) -> Text {
 }
 
 view Station(place: Place, status: Str, children: view(), ...g) {
-  (caption, anchor) = geometry.caption_of(session.tool, place)
+  (caption, _) = geometry.caption_of(session.tool, place)
+  name = label_for(session.tool, place, :title, place_name(session.tool, place))
 
   <g class="station" transform="translate({geometry.center_of(session.tool, place).text()})" ...>
     <rect
@@ -121,11 +125,20 @@ view Station(place: Place, status: Str, children: view(), ...g) {
       height="64"
     />
     children()
-    <g transform="translate({caption.text()})" text-anchor={anchor.name}>
-      <text class="name">{place_name(session.tool, place)}</text>
-      <text class="activity" dy="1.3em">{status}</text>
+    <g transform="translate({caption.text()})">
+      <Lines class="name" label={name} top={-line_height * F64(name.lines.size - 1)}/>
+      <Lines class="activity" label={label_for(session.tool, place, :status, status)} top={1.3}/>
     </g>
   </g>
+}
+
+// `top` is the first line's baseline, in ems.
+view Lines(label: Label, top: F64, ...text) {
+  <text text-anchor={label.anchor.name} style.--max-size="{label.max_size}px" ...>
+    for at, line in label.lines key at {
+      <tspan x={label.x} y="{top + line_height * F64(at)}em">{line}</tspan>
+    }
+  </text>
 }
 
 view Wafer(wafer: Size, spot: Spot) {

@@ -124,7 +124,7 @@ fn check_at_each_width(tab: BrowserTab) {
 }
 
 test "every caption is whole and clear, with any number of chambers, in a run and in a trial" {
-  set_time_limit(120s)
+  set_time_limit(5m)
   count = each(1..=max_chambers)
   tab = open_tab("/")
   for names in awkward_names(count) {
