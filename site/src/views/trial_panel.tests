@@ -1,4 +1,6 @@
-import test_tabs { css, open_tab, wait }
+import json
+import test_tabs { BrowserTab, css, open_tab, wait }
+import ../rules/tool { Recipe, Step, Tool }
 
 with test_tabs
 
@@ -52,4 +54,35 @@ test "opening a trial stops the arm" {
   wait(10s)
   tab.click("Close trial")
   expect tab.texts(css(".readout")) == ["4 of 33 moves made · 35 s"]
+}
+
+const explained = "Put W1 back in Coat. That step changed nothing for the others, so no other guess here can do better."
+
+// W1 begins with this many steps in Coat, and W2 goes the other way.
+fn open_head_on_trial(coats: Int) -> BrowserTab {
+  routes: List<List<Size>> = [List.filled(coats, Size(0)) + [1, 2], [2, 1, 0]]
+  tool = Tool {
+    name: "Many coats",
+    chambers: ["Coat", "Bake", "Cool"],
+    recipes: routes.map(route => Recipe {
+      name: "From {route[0]}",
+      steps: route.map(chamber => Step { chamber, seconds: 20 }),
+    }),
+    lot: [0, 1],
+    transfer_seconds: 5,
+  }
+
+  tab = open_tab("/")
+  tab.store(:local, "wafer-tools", "\{\"last_opened\": {json.encode(tool)}}")
+  tab.reload()
+  expect tab.is_visible("Choosing move 2")
+  tab.click("See W2’s trial")
+  tab
+}
+
+test "a trial says why it tries nothing else after a step within one chamber" {
+  set_time_limit(120s)
+  steps = open_head_on_trial(2).texts(css(".trial-step"))
+  expect steps.size == 10 and steps[4] == "Put W1 back in Coat."
+  expect steps[8..] == [explained, "No order finishes every wafer, so the move is refused."]
 }
