@@ -1,4 +1,7 @@
+import random
+import ./rules/layout { Layout }
 import ./rules/samples { layout_of, tool_of }
+import ./rules/tool { Place }
 import ./rules/trial { look_ahead }
 
 // The trial of loading the second wafer, once the first is in.
@@ -21,4 +24,41 @@ test "a refused move's story calls a repeated position a dead end" {
   story = sentences(["ABCDE", "EDCBA"])
   expect story.has("Dead end: this position has been tried already.")
   expect story.last() == "No order finishes every wafer, so the move is refused."
+}
+
+fn places_in(layout: Layout) -> List<Place> {
+  List.filled_by(layout.wafer_count(), wafer => layout.place(wafer))
+}
+
+test "a trial never leaves a guess untried without saying why, and the reason is true" {
+  set_time_limit(120s)
+  var rng = random.new(1), skips = 0
+  for _ in 0..300 {
+    var routes: List<Text> = ["A", "B", "C"]
+    for edit route in routes {
+      for _ in 0..4 { route.push('A' + u8(rng.below(4))) }
+    }
+
+    tool = tool_of(routes.map(route => route[..]))
+    trial = look_ahead(Layout(tool).after(0).after(1), 2)
+    for at, step in trial.steps {
+      is_explained = narrate(tool, trial, at).ends_with(
+        ". That step changed nothing for the others, so no other guess here can do better."
+      )
+      :take_back(wafer) = step.event else {
+        expect not is_explained
+        continue
+      }
+
+      expect is_explained == (places_in(step.layout.after(wafer)) == places_in(step.layout))
+
+      // Guesses go in the wafers' order.
+      has_more = step.layout.wafers_inside().any(it => it > wafer and step.layout.can_move(it))
+      tries_more = trial.steps[at + 1].event is :advance(_)
+      expect tries_more == (has_more and not is_explained)
+      if has_more and is_explained { skips += 1 }
+    }
+  }
+
+  expect skips > 20
 }
