@@ -16,14 +16,13 @@ It runs in the browser, with no server. It's written in Stet, whose pages are ex
 - **Should moves by hand be kept?** They're dropped without a question by a reload, by opening or
   saving a tool (even the one that's open), and by changing an earlier move. They could be saved
   with the tool, or have an Undo.
-- **Should a trial say why it skips some guesses?** When a step within one chamber fails, no other
-  guess there can do better, so none is tried. The verdict is right, but a reader isn't told why.
 
 ## Using it
 
 The page opens at the first move that the robot refuses.
 
 - **See a trial** to step through the search on a blueprint: each guess, dead end and way out.
+  After a failed step within one chamber no other guess there can do better, and the trial says so.
 - **Force** a refused move, keep forcing until the circle closes, and take it back. Or choose
   another allowed move, and try to beat the robot's time.
 - **Play, step or rewind** by the buttons, the arrow keys, the timeline or the move list.
@@ -103,6 +102,7 @@ edited, and that undoing a deletion drops none.
 
 - **A trial's steps.** Its answer is proved, but not the story of how it got there. Generated trials
   are replayed, to see that each step follows from the last and that they add up to the answer.
+  None skips a guess without saying why.
 - **Showing a deadlock's circle.** Page tests read it back from the list, the picture and the report.
 - **Showing what's cut short.** A page test forces moves at random, and reads back each "or more",
   "blocked for good" and "Stopped at", and that sentence.

@@ -16,7 +16,11 @@ pub fn narrate(tool: Tool, trial: Trial, at: Size) -> Text {
       "No road is clear. Try {wafer_name(wafer)} in {place_name(tool, layout.place(wafer))}."
     :dead_end(circle) => "Dead end: {words.chain(circle)}."
     :tried_before => "Dead end: this position has been tried already."
-    :take_back(wafer) => "Put {wafer_name(wafer)} back in {place_name(tool, layout.place(wafer))}."
+    :take_back(wafer) => {
+      put_back = "Put {wafer_name(wafer)} back in {place_name(tool, layout.place(wafer))}."
+      if layout.next_place(wafer) != layout.place(wafer) { return put_back }
+      "{put_back} That step changed nothing for the others, so no other guess here can do better."
+    }
     :found => "No wafer is left inside, so the move is allowed."
     :exhausted => "No order finishes every wafer, so the move is refused."
   }

@@ -86,3 +86,23 @@ test "a trial says why it tries nothing else after a step within one chamber" {
   expect steps.size == 10 and steps[4] == "Put W1 back in Coat."
   expect steps[8..] == [explained, "No order finishes every wafer, so the move is refused."]
 }
+
+test "on a phone, all of that reason shows under the picture and in the list, however deep it is" {
+  set_time_limit(120s)
+  (coats, at) = each((2, 8), (6, 12))
+  tab = open_head_on_trial(coats)
+  tab.resize(375, 800)
+  tab.type("Trial step", "{at}")
+  wait(1s)
+  for (part, frame) in [
+    (".caption", "#tool"),
+    (".trial-step [aria-current=step]", "#trial-steps"),
+  ] {
+    expect tab.texts(css(part)) == [explained] and not tab.overflows_horizontally(css(frame))
+    (inner, outer) = (tab.bounding_box(css(part)), tab.bounding_box(css(frame)))
+    expect outer.y <= inner.y and inner.y + inner.height <= outer.y + outer.height
+
+    // It takes three lines, each of which is more than 16 pixels high.
+    expect inner.height > 48.0
+  }
+}
