@@ -11,12 +11,6 @@ It runs in the browser, with no server. It's written in Stet, whose pages are ex
     stet prove
     stet release        # writes the site to site/dist
 
-## Questions for the owner
-
-- **Should moves by hand be kept?** They're dropped without a question by a reload, by opening or
-  saving a tool (even the one that's open), and by changing an earlier move. They could be saved
-  with the tool, or have an Undo.
-
 ## Using it
 
 The page opens at the first move that the robot refuses.
@@ -25,11 +19,14 @@ The page opens at the first move that the robot refuses.
   After a failed step within one chamber no other guess there can do better, and the trial says so.
 - **Force** a refused move, keep forcing until the circle closes, and take it back. Or choose
   another allowed move, and try to beat the robot's time.
+- **Moves by hand aren't saved,** and are dropped without a question. All of them go when you reload
+  or leave the page, open or save a tool (even the one that's open), delete one or undo that, or
+  restore the robot's plan. Changing or taking back a move drops those that came after it.
 - **Play, step or rewind** by the buttons, the arrow keys, the timeline or the move list.
 - **Edit the tool** to describe your own, with up to 6 chambers, 4 recipes of 8 steps, and 25
-  wafers. Tools are saved in the browser. Moves that you make by hand aren't. A new name saves a new
-  tool, but a change of capitals isn't a new name. A chamber can't have a port's name. You're asked
-  before a changed form is lost, though a phone's browser may not ask at a reload.
+  wafers. Tools are saved in the browser. A new name saves a new tool, but a change of capitals
+  isn't a new name. A chamber can't have a port's name. You're asked before a changed form is lost,
+  though a phone's browser may not ask at a reload.
 - **Download CSV** gives the move list, and each chamber's working and blocked time.
 
 In the picture, a name of up to 12 Latin letters, digits, hyphens and spaces is whole and clear of
@@ -115,7 +112,7 @@ edited, and that undoing a deletion drops none.
 - **All else that the page shows and does,** including the names and wording, the order in which
   wafers are said to leave, each wafer's time in the tool, the counts, the editor and the CSV.
 - **That the largest tools can be planned in a browser.** A page test opens the hardest one known,
-  which takes two or three seconds.
+  which takes two or three seconds. The owner accepts that, so the limits stay.
 
 In case a claim shares a mistake with the code, the verdicts are also compared with a separate model,
 with up to six wafers inside and eight steps each, and the times with a second-by-second stopwatch.
