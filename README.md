@@ -16,7 +16,8 @@ It runs in the browser, with no server. It's written in Stet, whose pages are ex
 The page opens at the first move that the robot refuses.
 
 - **See a trial** to step through the search on a blueprint: each guess, dead end and way out.
-  After a failed step within one chamber no other guess there can do better, and the trial says so.
+  After a failed step that lists only the wafer's own chamber, no other guess there can do better,
+  and the trial says so. If the step lists another chamber too, the other guesses are all tried.
 - **Force** a refused move, keep forcing until the circle closes, and take it back. Or choose
   another allowed move, and try to beat the robot's time.
 - **Moves by hand aren't saved,** and are dropped without a question. All of them go when you reload
@@ -26,7 +27,8 @@ The page opens at the first move that the robot refuses.
 - **Edit the tool** to describe your own, with up to 6 chambers, 4 recipes of 8 steps, and 25
   wafers. Tools are saved in the browser. A new name saves a new tool, but a change of capitals
   isn't a new name. A chamber can't have a port's name. You're asked before a changed form is lost,
-  though a phone's browser may not ask at a reload.
+  though a phone's browser may not ask at a reload. Removing a chamber takes it off every step's
+  list, and a step goes only when its list is empty.
 - **Download CSV** gives the move list, and each chamber's working and blocked time.
 
 In the picture, a name of up to 12 Latin letters, digits, hyphens and spaces is whole and clear of
@@ -45,9 +47,17 @@ The brief leaves these open, so they were decided here.
 
 - The arm has one blade and nowhere to park a wafer. Every transfer takes the same time.
 - Wafers enter in the lot's order, which not even a forced move can change.
-- The robot takes the allowed move that can start soonest, and a tie goes to the earlier wafer.
-  That's safe, but not always fastest.
-- If a recipe has a chamber twice running, the arm lifts the wafer out and puts it back.
+- A step lists one, two or three different chambers, in order of preference, and has one time for
+  them all. Each chamber of a wafer's next step is a separate move: allowed, refused or full.
+- The robot takes the allowed move that can start soonest. A tie goes to the earlier wafer, and then
+  to the chamber that the step lists first. It never waits for a preferred chamber. That's safe, but
+  not always fastest. "Keep forcing" breaks ties in the same way.
+- A wafer's own chamber isn't full to it: the arm lifts it out and puts it back.
+- The look-ahead may use any listed chamber at every later step. The robot needn't make the same
+  choices when it gets there.
+- A *circle* is a group of wafers in which every chamber that any of them could use next holds
+  another of the group, and which contains no smaller such group. Wafers that only queue behind one
+  are left out.
 - A chamber is *working* for its step's time, and then *blocked* until the arm sets out to fetch the
   wafer. The rest, including transfers, is *empty* time.
 - A finishing order is a list of moves. The page shows it as the order in which the wafers leave.
