@@ -5,6 +5,7 @@ import json { Json }
 pub const max_chambers = 6
 pub const max_recipes = 4
 pub const max_steps = 8
+pub const max_choices = 3
 
 // A standard carrier has 25 slots.
 pub const max_wafers = 25
@@ -13,7 +14,12 @@ pub const max_seconds = 3600
 pub type Seconds = Int where 1 <= it <= max_seconds
 pub type Place = load_port | chamber(Size) | unload_port
 
-pub data Step { chamber: Size, seconds: Seconds }
+// `chamber` is the one that's preferred, and `alternatives` are the others that would do, in order.
+pub data Step { chamber: Size, alternatives: List<Size> = [], seconds: Seconds }
+  where alternatives.size < max_choices
+    and not alternatives.has(chamber)
+    and alternatives.all(one => alternatives.count(other => other == one) == 1)
+
 pub data Recipe { name: Text, steps: List<Step> } where 1 <= steps.size <= max_steps
 
 // Chambers, recipes and wafers are all known by their positions. `lot` has each wafer's recipe, in
@@ -30,8 +36,18 @@ pub data Tool {
     and 1 <= lot.size <= max_wafers
     and lot.all(recipe => recipe < recipes.size)
     and recipes.all(recipe => recipe.steps.all(step => step.chamber < chambers.size))
+    and recipes.all(recipe => {
+      recipe.steps.all(step => step.alternatives.all(it => it < chambers.size))
+    })
 
 pub Tool is Json
+
+pub fn Step.new(chambers: [Size], seconds: Seconds) -> Step {
+  Step { chamber: chambers[0], alternatives: chambers[1..], seconds }
+}
+
+// Every chamber that the step lists, in order of preference.
+pub fn Step.chambers(self) -> List<Size> { [@chamber] + @alternatives }
 
 pub fn Tool.recipe_of(self, wafer: Size) -> read Recipe { @recipes[@lot[wafer]] }
 
