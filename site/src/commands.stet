@@ -24,7 +24,7 @@ pub fn perform(command: Command) {
     :next_refusal => session.go_to_next_refusal()
     :trial => {
       soonest = session.candidates.first_where(it => it.verdict is not :occupied(_)) else return
-      session.show_trial(soonest.wafer)
+      session.show_trial(soonest.hop)
     }
     :close_trial => session.close_trial()
   }

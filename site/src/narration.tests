@@ -1,12 +1,13 @@
 import random
 import ./rules/layout { Layout }
-import ./rules/samples { layout_of, tool_of }
+import ./rules/samples { first_hop, hop_to, layout_of, possible_hops, tool_of }
 import ./rules/tool { Place }
 import ./rules/trial { look_ahead }
 
 // The trial of loading the second wafer, once the first is in.
 fn sentences(routes: [Str]) -> List<Text> {
-  trial = look_ahead(layout_of(routes, [0]), 1)
+  layout = layout_of(routes, [0])
+  trial = look_ahead(layout, first_hop(layout, 1))
   List.filled_by(trial.steps.size, at => narrate(tool_of(routes), trial, at))
 }
 
@@ -40,7 +41,7 @@ test "a trial never leaves a guess untried without saying why, and the reason is
     }
 
     tool = tool_of(routes.map(route => route[..]))
-    trial = look_ahead(Layout(tool).after(0).after(1), 2)
+    trial = look_ahead(Layout(tool).after(hop_to(0, 'A')).after(hop_to(1, 'B')), hop_to(2, 'C'))
     for at, step in trial.steps {
       is_explained = narrate(tool, trial, at).ends_with(
         ". That step changed nothing for the others, so no other guess here can do better."
@@ -50,10 +51,11 @@ test "a trial never leaves a guess untried without saying why, and the reason is
         continue
       }
 
-      expect is_explained == (places_in(step.layout.after(wafer)) == places_in(step.layout))
+      expect is_explained
+        == (places_in(step.layout.after(first_hop(step.layout, wafer))) == places_in(step.layout))
 
       // Guesses go in the wafers' order.
-      has_more = step.layout.wafers_inside().any(it => it > wafer and step.layout.can_move(it))
+      has_more = possible_hops(step.layout).any(it => it.wafer > wafer)
       tries_more = trial.steps[at + 1].event is :advance(_)
       expect tries_more == (has_more and not is_explained)
       if has_more and is_explained { skips += 1 }

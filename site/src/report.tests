@@ -1,5 +1,5 @@
 import ./rules/planner { overrule, plan }
-import ./rules/samples { tool_of }
+import ./rules/samples { hop_to, tool_of }
 import ./rules/tool { Tool }
 
 test "the spreadsheet has every move, and every chamber's totals" {
@@ -24,13 +24,13 @@ test "the spreadsheet has every move, and every chamber's totals" {
 
 test "a report of a deadlock names its circle" {
   var run = plan(tool_of(["AB", "BA"]))
-  overrule(edit run, 1, 1)
+  overrule(edit run, 1, hop_to(1, 'B'))
   expect ending(run) == "The run ends in deadlock: W1 waits for W2, which waits for W1."
   expect move_rows(run)[1].basis == "None: forced"
 }
 
 test "a report of a doomed run announces neither a finish nor a deadlock" {
   var run = plan(tool_of(["ABC", "CBA"]))
-  overrule(edit run, 1, 1)
+  overrule(edit run, 1, hop_to(1, 'C'))
   expect ending(run) == "The run stops after a forced move, with no way to finish."
 }

@@ -1,5 +1,6 @@
 // The run that's on the page, and the turn that it's being looked at from.
 import ./picture/motion { Phase }
+import ./rules/layout { Hop }
 import ./rules/outlook { outlook_at }
 import ./rules/planner
 import ./rules/run { Run }
@@ -8,8 +9,8 @@ import ./rules/trial { Trial, look_ahead }
 import ./rules/usage
 import ./shelf
 
-// The trial of a wafer's move at the current turn, and the step of it that's shown.
-pub data OpenTrial { wafer: Size, trial: Trial, at: Size = 0 }
+// The trial of a move at the current turn, and the step of it that's shown.
+pub data OpenTrial { hop: Hop, trial: Trial, at: Size = 0 }
 
 pub table Speed | label: Str | factor: F64 {
   ordinary      | "1×"       | 1.0
@@ -42,7 +43,7 @@ pub live first_forced = @run.moves.find_where(move => move.permit == :forced)
 pub live first_by_hand = @run.moves.find_where(move => move.is_by_hand)
 pub live candidates = planner.candidates(@run, @turn)
 
-// The wafers that are refused a move, at each turn.
+// The moves that are refused, at each turn.
 pub live refusals = List.filled_by(@run.layouts.size, at => planner.refused_at(@run, at))
 
 pub live next_refusal =
@@ -89,10 +90,10 @@ pub fn set_speed(chosen: Speed) { @speed = chosen }
 
 pub fn go_to_next_refusal() { go_to(@next_refusal else return) }
 
-// Plays this wafer's move in place of the robot's, by force if the look-ahead refuses it.
-pub fn overrule(wafer: Size) {
+// Plays this move in place of the robot's, by force if the look-ahead refuses it.
+pub fn overrule(hop: Hop) {
   go_to(@turn)
-  planner.overrule(edit @run, @turn, wafer)
+  planner.overrule(edit @run, @turn, hop)
   step()
 }
 
@@ -110,9 +111,9 @@ fn replan_from(earlier: Size) {
   planner.replan_from(edit @run, earlier)
 }
 
-pub fn show_trial(wafer: Size) {
+pub fn show_trial(hop: Hop) {
   go_to(@turn)
-  @open_trial = OpenTrial { wafer, trial: look_ahead(@layout, wafer) }
+  @open_trial = OpenTrial { hop, trial: look_ahead(@layout, hop) }
 }
 
 pub fn go_to_trial_step(wanted: Int) {

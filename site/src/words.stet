@@ -1,6 +1,6 @@
 // How the page names things. People count wafers and moves from 1.
 import ./rules/circle { Circle }
-import ./rules/layout { Layout }
+import ./rules/layout { Hop, Layout }
 import ./rules/tool { Place, Tool }
 
 pub const load_port_name = "Load port"
@@ -38,18 +38,21 @@ pub fn chain(circle: Circle) -> Text {
   "{wafer_name(circle.wafers[0])} waits for {holders.join(", which waits for ")}"
 }
 
-// The wafers in the order that they'd leave, which each does at its last move.
-pub fn leavers(order: [Size]) -> Text {
+// The wafers in the order that they'd leave.
+pub fn leavers(order: [Hop]) -> Text {
   var names = List<Text>()
-  for turn, wafer in order {
-    if not order[turn + 1..].has(wafer) { names.push(wafer_name(wafer)) }
+  for hop in order {
+    if hop.to == :unload_port { names.push(wafer_name(hop.wafer)) }
   }
 
   names.join(", ")
 }
 
-pub fn finishing_order(order: [Size]) -> Text {
+pub fn finishing_order(order: [Hop]) -> Text {
   if order.is_empty() { "No wafer is left inside." } else { "Finishing order: {leavers(order)}." }
 }
 
-expect finishing_order([0, 2, 2, 0, 1]) == "Finishing order: W3, W1, W2."
+expect finishing_order([
+  Hop(0, :chamber(0)), Hop(2, :chamber(1)), Hop(2, :unload_port), Hop(0, :unload_port),
+  Hop(1, :unload_port),
+]) == "Finishing order: W3, W1, W2."

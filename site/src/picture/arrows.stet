@@ -1,5 +1,5 @@
-// The arrows across the hub, each from a wafer to the place that it wants next.
-import ../rules/layout { Layout }
+// The arrows across the hub, each from a wafer to a place that it wants next.
+import ../rules/layout { Hop, Layout }
 import ../rules/tool { Place, Tool }
 import ./geometry { Point, polar }
 
@@ -10,9 +10,8 @@ pub data Arrow { wafer: Size, from: Place, to: Place, meaning: Meaning }
 // `path` is for an SVG path, and the head points along `heading`.
 pub data Curve { path: Text, middle: Point, tip: Point, heading: F64 }
 
-pub fn arrow_for(layout: Layout, wafer: Size, meaning: Meaning) -> Arrow {
-  to = layout.next_place(wafer) else panic("a finished wafer has no arrow")
-  Arrow { wafer, from: layout.place(wafer), to, meaning }
+pub fn arrow_for(layout: Layout, hop: Hop, meaning: Meaning) -> Arrow {
+  Arrow { wafer: hop.wafer, from: layout.place(hop.wafer), to: hop.to, meaning }
 }
 
 // An arrow leaves by one side of a gate and enters by the other, and a longer one bends further in.

@@ -1,6 +1,6 @@
 // Everything that the picture of the tool shows at one instant.
 import ../rules/circle { Circle }
-import ../rules/layout { Layout }
+import ../rules/layout { Hop, Layout }
 import ../rules/outlook { outlook_at }
 import ../rules/run { Run }
 import ../rules/tool { Place, Tool }
@@ -26,7 +26,7 @@ pub data Scene {
   pose: Pose?,
 }
 
-pub fn real_scene(run: Run, turn: Size, phase: Phase, refused: [Size]) -> Scene {
+pub fn real_scene(run: Run, turn: Size, phase: Phase, refused: [Hop]) -> Scene {
   layout = run.layouts[turn]
   clock = motion.clock_at(run, turn, phase)
   var scene = Scene {
@@ -64,7 +64,7 @@ pub fn trial_scene(tool: Tool, real: Layout, trial: Trial, at: Size) -> Scene {
       chamber => bound_for(layout, chamber) else :empty,
     ),
     arrows: match trial.steps[at].event {
-      :suppose(wafer) | :advance(wafer) => [arrow_for(before, wafer, :supposed)]
+      :suppose(hop) | :advance(hop) => [arrow_for(before, hop, :supposed)]
       :run_out(wafer, road) => road_arrows(wafer, [before.place(wafer)] + road)
       :dead_end(circle) => circle_arrows(circle)
       else => []
@@ -98,15 +98,15 @@ fn activity(run: Run, turn: Size, chamber: Size, clock: F64) -> Activity {
   :working(move.done - now, (clock - F64(move.arrival)) / F64(move.done - move.arrival))
 }
 
-fn real_arrows(run: Run, turn: Size, refused: [Size]) -> List<Arrow> {
+fn real_arrows(run: Run, turn: Size, refused: [Hop]) -> List<Arrow> {
   layout = run.layouts[turn]
   if outlook_at(run, turn) is :deadlock(circles) { return circles.flat_map(circle_arrows) }
 
-  var shown = refused.map(wafer => arrow_for(layout, wafer, :refused))
+  var shown = refused.map(hop => arrow_for(layout, hop, :refused))
   if run.moves.get(turn) is some(move) {
-    shown.retain(arrow => arrow.wafer != move.wafer)
+    shown.retain(arrow => Hop(arrow.wafer, arrow.to) != move.hop())
     shown.push(
-      arrow_for(layout, move.wafer, if move.permit == :forced { :forced } else { :allowed })
+      arrow_for(layout, move.hop(), if move.permit == :forced { :forced } else { :allowed })
     )
   }
 
@@ -114,7 +114,9 @@ fn real_arrows(run: Run, turn: Size, refused: [Size]) -> List<Arrow> {
 }
 
 fn circle_arrows(circle: Circle) -> List<Arrow> {
-  circle.wafers.map(wafer => arrow_for(circle.layout, wafer, :waiting))
+  circle.links().map(
+    ((wafer, holder)) => arrow_for(circle.layout, Hop(wafer, circle.layout.place(holder)), :waiting)
+  )
 }
 
 pub fn Scene.is_in_circle(self, place: Place) -> Bool {

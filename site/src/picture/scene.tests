@@ -1,5 +1,5 @@
 import ../rules/planner { keep_forcing, overrule, plan, refused_at }
-import ../rules/samples { tool_of }
+import ../rules/samples { hop_to, tool_of }
 
 fn scene_at(run: Run, turn: Size) -> Scene {
   real_scene(run, turn, :resting, refused_at(run, turn))
@@ -13,7 +13,7 @@ test "a refused move's arrow becomes a forced one, and only a closed circle is d
   var run = plan(tool_of(["ABC", "CBA"]))
   expect arrows_in(scene_at(run, 1))
     == [(1, :load_port, :chamber(2), "refused"), (0, :chamber(0), :chamber(1), "allowed")]
-  overrule(edit run, 1, 1)
+  overrule(edit run, 1, hop_to(1, 'C'))
   expect arrows_in(scene_at(run, 1)) == [(1, :load_port, :chamber(2), "forced")]
   expect arrows_in(scene_at(run, 2))
     == [(0, :chamber(0), :chamber(1), "refused"), (1, :chamber(2), :chamber(1), "refused")]
@@ -24,8 +24,8 @@ test "a refused move's arrow becomes a forced one, and only a closed circle is d
 
 test "the circle stays drawn while another wafer is carried" {
   var run = plan(tool_of(["AB", "BA", "C"]))
-  for wafer in [1, 2] { overrule(edit run, wafer, wafer) }
-  expect arrows_in(real_scene(run, 2, :transferring(0.5), [2]))
+  for hop in [hop_to(1, 'B'), hop_to(2, 'C')] { overrule(edit run, hop.wafer, hop) }
+  expect arrows_in(real_scene(run, 2, :transferring(0.5), [hop_to(2, 'C')]))
     == [(0, :chamber(0), :chamber(1), "waiting"), (1, :chamber(1), :chamber(0), "waiting")]
 }
 

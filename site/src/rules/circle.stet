@@ -1,6 +1,6 @@
 // A deadlock is a circle of wafers, each of which needs the chamber that the next one is in.
 import ./finishing { can_finish, finishes }
-import ./layout { Layout }
+import ./layout { Hop, Layout }
 
 part proofs/circle
 
@@ -87,7 +87,7 @@ fn circle_from(layout: Layout, first: Size) -> Circle? {
 
     decreases layout.wafer_count() - chain.size
 
-    blocker = try layout.blocker(chain[chain.size - 1])
+    blocker = try blocker_of(layout, chain[chain.size - 1])
     if blocker == first {
       prove every wafers: List<Size> {
         if is_circle(layout, wafers) and wafers.has(first) {
@@ -116,15 +116,19 @@ fn circle_from(layout: Layout, first: Size) -> Circle? {
   }
 }
 
+fn blocker_of(layout: Layout, wafer: Size) -> Size? {
+  layout.blocker(Hop(wafer, try layout.next_place(wafer)))
+}
+
 // A deadlock is for good: no wafer in the circle can move, and moving another doesn't help.
-pub proof fn circle_never_breaks(layout: Layout, wafers: [Size], moved: Size) {
+pub proof fn circle_never_breaks(layout: Layout, wafers: [Size], moved: Hop) {
   require is_circle(layout, wafers) and layout.can_move(moved)
-  claim not wafers.has(moved)
+  claim not wafers.has(moved.wafer)
   claim is_circle(layout.after(moved), wafers)
 }
 
 // This is why the look-ahead works.
-pub proof fn finishing_order_rules_out_circle(layout: Layout, wafers: [Size], order: [Size]) {
+pub proof fn finishing_order_rules_out_circle(layout: Layout, wafers: [Size], order: [Hop]) {
   require finishes(layout, order)
   claim not is_circle(layout, wafers)
 
@@ -140,7 +144,7 @@ pub proof fn circle_rules_out_finishing(layout: Layout, wafers: [Size]) {
   claim not can_finish(layout)
   decreases layout.moves_left()
 
-  prove every moved in 0..layout.wafer_count() {
+  prove every moved: Hop {
     if layout.can_move(moved) { not can_finish(layout.after(moved)) }
   } by {
     // The circle outlasts any move, and so its wafers are always inside.
@@ -152,7 +156,7 @@ pub proof fn circle_rules_out_finishing(layout: Layout, wafers: [Size]) {
 // If no wafer inside can move, following who waits for whom has to come round again.
 pub proof fn standstill_has_circle(layout: Layout) {
   require not layout.is_empty()
-  require every wafer in 0..layout.wafer_count() { not layout.can_move(wafer) }
+  require every hop: Hop { not layout.can_move(hop) }
   claim has_circle(layout)
 
   prove every first in 0..layout.wafer_count() {

@@ -1,44 +1,43 @@
 // What counts as a finishing order, and what it means for there to be none.
-import ./layout { Layout }
+import ./layout { Hop, Layout }
 
 part proofs/finishing
 
-// An order names the wafer to move at each turn. It finishes if each of those is inside the tool
-// and has somewhere to go when its turn comes, and no wafer is left inside at the end.
-pub spec fn finishes(layout: Layout, order: [Size]) -> Bool {
-  wafer = order.first()
+// An order is a list of moves. It finishes if each is of a wafer that's inside the tool, and can be
+// made when its turn comes, and no wafer is left inside at the end.
+pub spec fn finishes(layout: Layout, order: [Hop]) -> Bool {
+  hop = order.first()
     else return every other in 0..layout.wafer_count() { not layout.is_inside(other) }
 
-  layout.is_inside(wafer) and layout.can_move(wafer) and finishes(layout.after(wafer), order[1..])
+  layout.is_inside(hop.wafer) and layout.can_move(hop) and finishes(layout.after(hop), order[1..])
 }
 
-pub fn is_finishing_order(start: Layout, order: [Size]) -> Bool {
+pub fn is_finishing_order(start: Layout, order: [Hop]) -> Bool {
   claim result == finishes(start, order)
 
   var layout = start
-  for turn, wafer in order {
+  for turn, hop in order {
     invariant finishes(start, order) == finishes(layout, order[turn..])
 
-    if not layout.is_inside(wafer) or not layout.can_move(wafer) { return false }
-    layout = layout.after(wafer)
+    if not layout.is_inside(hop.wafer) or not layout.can_move(hop) { return false }
+    layout = layout.after(hop)
   }
 
   layout.is_empty()
 }
 
-// Whether there's any finishing order. It tries every move at every turn, with none of the search's
-// shortcuts.
+// Whether there's any finishing order. It tries every move to every listed chamber at every turn,
+// with none of the search's shortcuts.
 pub spec fn can_finish(layout: Layout) -> Bool {
   decreases layout.moves_left()
 
-  (every wafer in 0..layout.wafer_count() { not layout.is_inside(wafer) })
-    or any wafer in 0..layout.wafer_count() {
-      layout.is_inside(wafer) and layout.can_move(wafer) and can_finish(layout.after(wafer))
-    }
+  (every wafer in 0..layout.wafer_count() { not layout.is_inside(wafer) }) or any hop: Hop {
+    layout.is_inside(hop.wafer) and layout.can_move(hop) and can_finish(layout.after(hop))
+  }
 }
 
 // So where `can_finish` is false, no order at all finishes.
-pub proof fn order_shows_can_finish(layout: Layout, order: [Size]) {
+pub proof fn order_shows_can_finish(layout: Layout, order: [Hop]) {
   require finishes(layout, order)
   claim can_finish(layout)
 

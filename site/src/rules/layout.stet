@@ -2,11 +2,25 @@
 // made of layouts, so neither can put two wafers in a chamber.
 import ./tool { Place, Tool }
 
-// `stages` counts the moves that each wafer has made along its route.
-pub type Layout { pub readonly routes: Frozen<List<List<Place>>>, pub readonly stages: List<Size> }
-  claim @stages.size == @routes.size
+// A move, without its times.
+pub data Hop { wafer: Size, to: Place }
+
+pub fn Hop.new(wafer: Size, to: Place) -> Hop { Hop { wafer, to } }
+
+// `stages` counts the moves that each wafer has made along its route, and `places` says where the
+// last of them left it.
+pub type Layout {
+  pub readonly routes: Frozen<List<List<List<Place>>>>,
+  pub readonly stages: List<Size>,
+  pub readonly places: List<Place>,
+}
+  claim @stages.size == @routes.size and @places.size == @routes.size
   claim every wafer in 0..@stages.size { @stages[wafer] <= @routes[wafer].size }
   claim every wafer in 0..@stages.size { is_route(@routes[wafer]) }
+  // A wafer is only ever in a place that its step lists.
+  claim every wafer in 0..@stages.size {
+    is_on_route(@routes[wafer], @stages[wafer], @places[wafer])
+  }
   // Wafers enter in the lot's order.
   claim every later in 0..@stages.size {
     every earlier in 0..later { @stages[later] == 0 or @stages[earlier] > 0 }
@@ -14,21 +28,19 @@ pub type Layout { pub readonly routes: Frozen<List<List<Place>>>, pub readonly s
   // A chamber never holds two wafers.
   claim every a in 0..@stages.size {
     every b in 0..@stages.size {
-      if a != b and place_at(@routes[a], @stages[a]) is :chamber(_) {
-        place_at(@routes[a], @stages[a]) != place_at(@routes[b], @stages[b])
-      }
+      if a != b and @places[a] is :chamber(_) { @places[a] != @places[b] }
     }
   }
 
-// A route goes through one chamber or more, and then to the unload port.
-spec fn is_route(route: [Place]) -> Bool {
-  route.size > 1
-    and route[route.size - 1] == :unload_port
-    and every at in 0..route.size - 1 { route[at] is :chamber(_) }
+// A route goes through one step or more, each in a chamber, and then to the unload port.
+spec fn is_route(route: [List<Place>]) -> Bool {
+  route.size > 1 and route[route.size - 1] == [:unload_port] and every at in 0..route.size - 1 {
+    route[at].size > 0 and every place in route[at] { place is :chamber(_) }
+  }
 }
 
-fn place_at(route: [Place], stage: Size) -> Place {
-  if stage == 0 { :load_port } else { route[stage - 1] }
+spec fn is_on_route(route: [List<Place>], stage: Size, place: Place) -> Bool {
+  if stage == 0 { place == :load_port } else { route[stage - 1].has(place) }
 }
 
 // Every wafer starts in the load port.
@@ -39,17 +51,31 @@ pub fn Layout.new(tool: Tool) -> Layout {
   }
 
   routes = tool.lot.map(recipe => tool.recipes[recipe].route())
-  Layout { routes: Frozen.of(routes), stages: List.filled(tool.lot.size, Size(0)) }
+  Layout {
+    routes: Frozen.of(routes),
+    stages: List.filled(tool.lot.size, Size(0)),
+    places: List.filled(tool.lot.size, Place.load_port),
+  }
 }
 
 pub fn Layout.wafer_count(self) -> Size { @stages.size }
 
-pub fn Layout.place(self, wafer: Size) -> Place { place_at(@routes[wafer], @stages[wafer]) }
+pub fn Layout.place(self, wafer: Size) -> Place { @places[wafer] }
 
-// This is none once the wafer has finished.
-pub fn Layout.next_place(self, wafer: Size) -> Place? { @routes[wafer].get(@stages[wafer]) }
+// These are in order of preference, and there are none once the wafer has finished.
+pub fn Layout.next_places(self, wafer: Size) -> [Place] {
+  if @stages[wafer] < @routes[wafer].size { @routes[wafer][@stages[wafer]] } else { [] }
+}
 
-pub fn Layout.road_ahead(self, wafer: Size) -> [Place] { @routes[wafer][@stages[wafer]..] }
+// The first of those, for the callers that don't yet offer a choice.
+pub fn Layout.next_place(self, wafer: Size) -> Place? { @next_places(wafer).first() }
+
+// Whether a wafer's next step lists only the chamber that it's in.
+pub fn Layout.must_stay(self, wafer: Size) -> Bool {
+  @next_places(wafer).all(place => place == @place(wafer))
+}
+
+pub fn Layout.road_ahead(self, wafer: Size) -> [List<Place>] { @routes[wafer][@stages[wafer]..] }
 
 pub fn Layout.is_inside(self, wafer: Size) -> Bool {
   claim result == (wafer < @stages.size and 0 < @stages[wafer] < @routes[wafer].size)
@@ -103,30 +129,46 @@ pub fn Layout.occupant(self, place: Place) -> Size? {
   none
 }
 
-// The other wafer that's in the chamber which this one needs next. If a recipe has the same chamber
-// twice running, the arm lifts the wafer out and puts it back, so nothing is in its way.
-pub fn Layout.blocker(self, wafer: Size) -> Size? {
-  occupant = try @occupant(try @next_place(wafer))
-  if occupant == wafer { none } else { occupant }
+// The other wafer that's in a move's way. A wafer's own chamber isn't full to it, since the arm
+// lifts it out and puts it back.
+pub fn Layout.blocker(self, hop: Hop) -> Size? {
+  occupant = try @occupant(hop.to)
+  if occupant == hop.wafer { none } else { occupant }
 }
 
 // A wafer can't leave the load port before the one that's ahead of it in the lot.
-pub fn Layout.can_move(self, wafer: Size) -> Bool {
+pub fn Layout.can_move(self, hop: Hop) -> Bool {
   // The other claims all rest on this function, so here it's checked against the routes themselves.
   claim result
-    == (wafer < @stages.size
-      and @stages[wafer] < @routes[wafer].size
-      and (every earlier in 0..wafer { @stages[earlier] > 0 })
+    == (hop.wafer < @stages.size
+      and @stages[hop.wafer] < @routes[hop.wafer].size
+      and @routes[hop.wafer][@stages[hop.wafer]].has(hop.to)
+      and (every earlier in 0..hop.wafer { @stages[earlier] > 0 })
       and every other in 0..@stages.size {
-        if other != wafer and 0 < @stages[other] < @routes[other].size {
-          @routes[other][@stages[other] - 1] != @routes[wafer][@stages[wafer]]
+        if other != hop.wafer and 0 < @stages[other] < @routes[other].size {
+          @places[other] != hop.to
         }
       })
 
-  wafer < @wafer_count()
-    and (wafer == 0 or @stages[wafer - 1] > 0)
-    and @next_place(wafer) is not none
-    and @blocker(wafer) is none
+  hop.wafer < @wafer_count()
+    and (hop.wafer == 0 or @stages[hop.wafer - 1] > 0)
+    and @next_places(hop.wafer).has(hop.to)
+    and @blocker(hop) is none
+}
+
+// The wafer's move to the first of its next places that it can go to.
+pub fn Layout.first_move(self, wafer: Size) -> Hop? {
+  require wafer < @wafer_count()
+  claim if result is some(hop) { hop.wafer == wafer and @can_move(hop) }
+  claim every hop: Hop {
+    if hop.wafer == wafer and @can_move(hop) { result is not none }
+  }
+
+  for to in @next_places(wafer) {
+    if @can_move(Hop(wafer, to)) { return Hop(wafer, to) }
+  }
+
+  none
 }
 
 // Each move takes one from this, so no run or trial can go on for ever.
@@ -136,15 +178,20 @@ pub spec fn Layout.moves_left(self) -> Int {
   @routes.sum(route => route.size) - @stages.sum()
 }
 
-// The layout once a wafer has been carried to the next place on its route.
-pub fn Layout.after(self, wafer: Size) -> Layout {
-  require @can_move(wafer)
+// The layout once a wafer has been carried to one of its next places.
+pub fn Layout.after(self, hop: Hop) -> Layout {
+  require @can_move(hop)
   claim result.routes == @routes and result.moves_left() == @moves_left() - 1
   claim every other in 0..@wafer_count() {
-    result.stages[other] == @stages[other] + if other == wafer { 1 } else { 0 }
+    result.stages[other] == @stages[other] + if other == hop.wafer { 1 } else { 0 }
   }
 
-  var stages = copy @stages
-  stages[wafer] += 1
-  Layout { routes: @routes, stages }
+  claim every other in 0..@wafer_count() {
+    result.places[other] == if other == hop.wafer { hop.to } else { @places[other] }
+  }
+
+  var stages = copy @stages, places = copy @places
+  stages[hop.wafer] += 1
+  places[hop.wafer] = hop.to
+  Layout { routes: @routes, stages, places }
 }

@@ -1,35 +1,34 @@
 // Decides the arm's next move: the soonest one that the look-ahead allows.
 import ./circle { find_circles, has_circle, standstill_has_circle }
 import ./finishing { can_finish, finishes, lone_wafer_can_finish, no_move_rescues }
-import ./layout { Layout }
+import ./layout { Hop, Layout }
 import ./run { Move, Run, is_free_by, only_forcing_dooms }
 import ./tool { Place, Tool }
 import ./trial { look_ahead }
 
 part proofs/planner
 
-pub type Verdict = allowed(order: List<Size>) | refused | occupied(occupant: Size)
+pub type Verdict = allowed(order: List<Hop>) | refused | occupied(occupant: Size)
 
 // A move that some wafer wants at a turn. `start` is the soonest that it could begin.
-pub data Candidate { key wafer: Size, from: Place, to: Place, start: Int, verdict: Verdict }
+pub data Candidate { key hop: Hop, from: Place, start: Int, verdict: Verdict }
 
 // Only one of these can be true of a move.
-spec fn is_right_verdict(layout: Layout, wafer: Size, verdict: Verdict) -> Bool {
+spec fn is_right_verdict(layout: Layout, hop: Hop, verdict: Verdict) -> Bool {
   match verdict {
-    :allowed(order) => layout.can_move(wafer) and finishes(layout.after(wafer), order)
-    :refused => is_refused(layout, wafer)
-    :occupied(other) => other != wafer
-      and layout.is_inside(other)
-      and layout.next_place(wafer) == some(layout.place(other))
+    :allowed(order) => layout.can_move(hop) and finishes(layout.after(hop), order)
+    :refused => is_refused(layout, hop)
+    :occupied(other) =>
+      other != hop.wafer and layout.is_inside(other) and layout.place(other) == hop.to
   }
 }
 
-spec fn is_allowed(layout: Layout, wafer: Size) -> Bool {
-  layout.can_move(wafer) and can_finish(layout.after(wafer))
+spec fn is_allowed(layout: Layout, hop: Hop) -> Bool {
+  layout.can_move(hop) and can_finish(layout.after(hop))
 }
 
-spec fn is_refused(layout: Layout, wafer: Size) -> Bool {
-  layout.can_move(wafer) and not can_finish(layout.after(wafer))
+spec fn is_refused(layout: Layout, hop: Hop) -> Bool {
+  layout.can_move(hop) and not can_finish(layout.after(hop))
 }
 
 // A wafer wants to move if it's inside, or is the first of those in the load port.
@@ -40,63 +39,67 @@ spec fn wants_move(layout: Layout, wafer: Size) -> Bool {
       and every earlier in 0..wafer { layout.stages[earlier] > 0 })
 }
 
+// Each chamber of its next step is a separate move.
+spec fn is_wanted(layout: Layout, hop: Hop) -> Bool {
+  wants_move(layout, hop.wafer) and layout.next_places(hop.wafer).has(hop.to)
+}
+
 // Every move that's wanted at this turn, in the order that the robot considers them.
 pub fn candidates(run: Run, turn: Size) -> List<Candidate> {
   spec now = run.layouts[turn]
-  claim every wafer: Size {
-    wants_move(now, wafer) == any it in result { it.wafer == wafer }
+  claim every hop: Hop {
+    is_wanted(now, hop) == any it in result { it.hop == hop }
   }
 
-  claim every it in result { is_right_verdict(now, it.wafer, it.verdict) }
+  claim every it in result { is_right_verdict(now, it.hop, it.verdict) }
   claim every it in result {
-    it.from == now.place(it.wafer)
-      and some(it.to) == now.next_place(it.wafer)
-      and it.start == run.earliest_start(turn, it.wafer)
+    it.from == now.place(it.hop.wafer) and it.start == run.earliest_start(turn, it.hop.wafer)
   }
 
   layout = run.layouts[turn]
-  queue(run, turn).map(wafer => Candidate {
-    wafer,
-    from: layout.place(wafer),
-    to: layout.next_place(wafer) else panic("a finished wafer was queued"),
-    start: run.earliest_start(turn, wafer),
-    verdict: judge(layout, wafer),
+  queue(run, turn).map(hop => Candidate {
+    hop,
+    from: layout.place(hop.wafer),
+    start: run.earliest_start(turn, hop.wafer),
+    verdict: judge(layout, hop),
   })
 }
 
-pub fn refused_at(run: Run, turn: Size) -> List<Size> {
-  claim every wafer: Size { result.has(wafer) == is_refused(run.layouts[turn], wafer) }
+pub fn refused_at(run: Run, turn: Size) -> List<Hop> {
+  claim every hop: Hop { result.has(hop) == is_refused(run.layouts[turn], hop) }
 
-  queue(run, turn).filter(wafer => judge(run.layouts[turn], wafer) == :refused)
+  queue(run, turn).filter(hop => judge(run.layouts[turn], hop) == :refused)
 }
 
 // The wafers inside, and the next one in the load port. A tie goes to the one that's earlier in the
 // lot, so that the tool is drained before it's fed.
-fn queue(run: Run, turn: Size) -> List<Size> {
+fn queue(run: Run, turn: Size) -> List<Hop> {
   require turn <= run.moves.size
-  claim every wafer: Size { result.has(wafer) == wants_move(run.layouts[turn], wafer) }
+  claim every hop: Hop { result.has(hop) == is_wanted(run.layouts[turn], hop) }
   claim is_in_order(run, turn, result)
 
   layout = run.layouts[turn]
   var wafers = layout.wafers_inside()
   if layout.stages.find(0) is some(next_to_load) { wafers.push(next_to_load) }
-  wafers.sorted_by(wafer => (run.earliest_start(turn, wafer), wafer))
+  wafers
+    .sorted_by(wafer => (run.earliest_start(turn, wafer), wafer))
+    .filter_map(wafer => Hop(wafer, try layout.next_place(wafer)))
 }
 
-spec fn is_in_order(run: Run, turn: Size, wafers: [Size]) -> Bool {
-  every later in 0..wafers.size {
+spec fn is_in_order(run: Run, turn: Size, hops: [Hop]) -> Bool {
+  every later in 0..hops.size {
     every earlier in 0..later {
-      (run.earliest_start(turn, wafers[earlier]), wafers[earlier])
-        <= (run.earliest_start(turn, wafers[later]), wafers[later])
+      (run.earliest_start(turn, hops[earlier].wafer), hops[earlier].wafer)
+        <= (run.earliest_start(turn, hops[later].wafer), hops[later].wafer)
     }
   }
 }
 
-fn judge(layout: Layout, wafer: Size) -> Verdict {
-  claim is_right_verdict(layout, wafer, result)
+fn judge(layout: Layout, hop: Hop) -> Verdict {
+  claim is_right_verdict(layout, hop, result)
 
-  if layout.blocker(wafer) is some(occupant) { return :occupied(occupant) }
-  if look_ahead(layout, wafer).order is some(order) { :allowed(order) } else { :refused }
+  if layout.blocker(hop) is some(occupant) { return :occupied(occupant) }
+  if look_ahead(layout, hop).order is some(order) { :allowed(order) } else { :refused }
 }
 
 // The run that the robot makes when it's left alone.
@@ -113,11 +116,11 @@ pub fn plan(tool: Tool) -> Run {
 
 // Puts an engineer's move in place of the one at this turn, and plans the rest afresh. The move is
 // forced if the look-ahead refuses it.
-pub fn overrule(edit run: Run, turn: Size, wafer: Size) {
-  require turn <= run.moves.size and run.layouts[turn].can_move(wafer)
+pub fn overrule(edit run: Run, turn: Size, hop: Hop) {
+  require turn <= run.moves.size and run.layouts[turn].can_move(hop)
   claim keeps_the_past(old run, run, turn)
-  claim turn < run.moves.size and run.moves[turn].wafer == wafer and run.moves[turn].is_by_hand
-  claim (run.moves[turn].permit == :forced) == is_refused((old run).layouts[turn], wafer)
+  claim turn < run.moves.size and run.moves[turn].hop() == hop and run.moves[turn].is_by_hand
+  claim (run.moves[turn].permit == :forced) == is_refused((old run).layouts[turn], hop)
   claim is_robots_from(run, turn + 1)
   claim if run.moves[turn].permit == :forced {
     run.moves.size == turn + 1
@@ -129,9 +132,9 @@ pub fn overrule(edit run: Run, turn: Size, wafer: Size) {
   claim never panics except ["deep recursion"]
 
   run.rewind(turn)
-  if not add_if_allowed(edit run, wafer, is_by_hand: true) {
+  if not add_if_allowed(edit run, hop, is_by_hand: true) {
     // allow(slow-guard): Not even a forced move may enter a full chamber, and a lot is small.
-    run.add_move(wafer, :forced, is_by_hand: true)
+    run.add_move(hop, :forced, is_by_hand: true)
   }
 
   carry_on(edit run)
@@ -159,13 +162,13 @@ pub fn keep_forcing(edit run: Run) {
     invariant run.follows_forcing(run.moves.size) == not can_finish((old run).last_layout())
     decreases run.last_layout().moves_left()
 
-    proof if every it in 0..run.last_layout().wafer_count() { not run.last_layout().can_move(it) } {
+    proof if every it: Hop { not run.last_layout().can_move(it) } {
       standstill_has_circle(run.last_layout())
     }
 
-    wafer = queue(run, run.moves.size).first_where(it => run.last_layout().can_move(it)) else return
-    proof no_move_rescues(run.last_layout(), wafer)
-    run.add_move(wafer, :forced, is_by_hand: true)
+    hop = queue(run, run.moves.size).first_where(it => run.last_layout().can_move(it)) else return
+    proof no_move_rescues(run.last_layout(), hop)
+    run.add_move(hop, :forced, is_by_hand: true)
   }
 }
 
@@ -207,33 +210,33 @@ fn add_soonest_allowed(edit run: Run) -> Bool {
 
   spec layout = run.last_layout()
   proof some_move_is_allowed(layout)
-  wafers = queue(run, run.moves.size)
-  for at, wafer in wafers {
+  hops = queue(run, run.moves.size)
+  for at, hop in hops {
     invariant run == old run
-    invariant every passed in wafers[..at] { not is_allowed(layout, passed) }
+    invariant every passed in hops[..at] { not is_allowed(layout, passed) }
 
-    proof first_is_soonest(run, wafers[at..])
-    if add_if_allowed(edit run, wafer) { return true }
+    proof first_is_soonest(run, hops[at..])
+    if add_if_allowed(edit run, hop) { return true }
   }
 
   false
 }
 
-fn add_if_allowed(edit run: Run, wafer: Size, is_by_hand: Bool = false) -> Bool {
+fn add_if_allowed(edit run: Run, hop: Hop, is_by_hand: Bool = false) -> Bool {
   spec turn = (old run).moves.size
-  claim result == is_allowed((old run).last_layout(), wafer)
+  claim result == is_allowed((old run).last_layout(), hop)
   claim keeps_the_past(old run, run, turn) and run.moves.size == turn + Int(result)
   claim result or identical(run, old run)
   claim if result {
-    run.moves[turn].wafer == wafer
+    run.moves[turn].hop() == hop
       and run.moves[turn].is_by_hand == is_by_hand
       and run.moves[turn].permit != :forced
-      and run.moves[turn].start == (old run).earliest_start(turn, wafer)
+      and run.moves[turn].start == (old run).earliest_start(turn, hop.wafer)
   }
 
-  if not run.last_layout().can_move(wafer) { return false }
-  order = look_ahead(run.last_layout(), wafer).order else return false
-  run.add_move(wafer, :cleared(order), is_by_hand)
+  if not run.last_layout().can_move(hop) { return false }
+  order = look_ahead(run.last_layout(), hop).order else return false
+  run.add_move(hop, :cleared(order), is_by_hand)
   true
 }
 
@@ -257,17 +260,17 @@ spec fn is_robots_from(run: Run, first: Size) -> Bool {
       and is_soonest(
         run.moves[..turn],
         run.layouts[turn],
-        run.moves[turn].wafer,
+        run.moves[turn].hop(),
         run.moves[turn].start,
       )
   }
 }
 
 // No allowed move could start sooner, and none of an earlier wafer could start at the same time.
-spec fn is_soonest(earlier: [Move], layout: Layout, wafer: Size, start: Int) -> Bool {
-  every other in 0..layout.wafer_count() {
+spec fn is_soonest(earlier: [Move], layout: Layout, hop: Hop, start: Int) -> Bool {
+  every other: Hop {
     if is_allowed(layout, other) {
-      not is_free_by(earlier, other, if other < wafer { start } else { start - 1 })
+      not is_free_by(earlier, other.wafer, if other.wafer < hop.wafer { start } else { start - 1 })
     }
   }
 }

@@ -2,13 +2,13 @@
 // so they hold whatever makes the moves.
 import ./circle { finishing_order_rules_out_circle, is_circle }
 import ./finishing { can_finish, finishes, order_shows_can_finish }
-import ./layout { Layout }
+import ./layout { Hop, Layout }
 import ./tool { Place, Tool, max_seconds }
 
 part proofs/run
 
 // `cleared` holds the finishing order that the look-ahead found.
-pub type Permit = cleared(order: List<Size>) | forced
+pub type Permit = cleared(order: List<Hop>) | forced
 
 // The times are seconds from the start of the run. The arm begins at `start` and sets the wafer
 // down at `arrival`, and the chamber has finished with it at `done`.
@@ -22,6 +22,8 @@ pub data Move {
   permit: Permit,
   is_by_hand: Bool,
 }
+
+pub fn Move.hop(self) -> Hop { Hop(@wafer, @to) }
 
 // A turn is a position in the run: `layouts[turn]` is how things stand before `moves[turn]`.
 pub type Run {
@@ -54,10 +56,9 @@ pub type Run {
   claim every turn in 0..@moves.size { @moves[turn].done <= 2 * max_seconds * (turn + 1) }
 
 spec fn leads_to(before: Layout, move: Move, after: Layout) -> Bool {
-  before.can_move(move.wafer)
+  before.can_move(move.hop())
     and move.from == before.place(move.wafer)
-    and some(move.to) == before.next_place(move.wafer)
-    and after == before.after(move.wafer)
+    and after == before.after(move.hop())
 }
 
 // A move takes the tool's transfer time, and its chamber then works for the time of that step.
@@ -126,14 +127,14 @@ pub fn Run.earliest_start(self, turn: Size, wafer: Size) -> Int {
   start
 }
 
-pub fn Run.add_move(edit self, wafer: Size, take permit: Permit, is_by_hand: Bool = false) {
-  require @last_layout().can_move(wafer)
-  proved require if permit is :cleared(order) { finishes(@last_layout().after(wafer), order) }
-  proved require if permit == :forced { not can_finish(@last_layout().after(wafer)) }
+pub fn Run.add_move(edit self, hop: Hop, take permit: Permit, is_by_hand: Bool = false) {
+  require @last_layout().can_move(hop)
+  proved require if permit is :cleared(order) { finishes(@last_layout().after(hop), order) }
+  proved require if permit == :forced { not can_finish(@last_layout().after(hop)) }
 
   layout = @last_layout()
-  (from, next) = (layout.place(wafer), layout.after(wafer))
-  to = layout.next_place(wafer) else panic("a wafer that can move has somewhere to go")
+  Hop { wafer, to } = hop
+  (from, next) = (layout.place(wafer), layout.after(hop))
   start = @earliest_start(@moves.size, wafer)
   arrival = start + @tool.transfer_seconds
 
@@ -151,7 +152,8 @@ pub fn Run.rewind(edit self, turn: Size) {
   @layouts.truncate(turn + 1)
 }
 
-// At every turn, the places that a wafer has been carried to are the start of its recipe's route.
+// At every turn, a wafer has been carried through the first steps of its recipe's route, each once
+// and to a place that the step lists.
 pub proof fn recipe_is_followed(run: Run, wafer: Size, turn: Size) {
   require wafer < run.tool.lot.size and turn <= run.moves.size
 
@@ -159,7 +161,8 @@ pub proof fn recipe_is_followed(run: Run, wafer: Size, turn: Size) {
   spec layout = run.layouts[turn]
   spec visited = run.moves[..turn].filter(move => move.wafer == wafer).map(move => move.to)
   claim layout.wafer_count() == run.tool.lot.size and layout.routes[wafer] == route
-  claim visited == route[..layout.stages[wafer]]
+  claim visited.size == layout.stages[wafer]
+  claim every at, place in visited { route[at].has(place) }
 
   if turn > 0 { recipe_is_followed(run, wafer, turn - 1) }
 }

@@ -1,11 +1,12 @@
-import ./samples { tool_of }
+import ./samples { first_hop, tool_of }
 import ./trial { look_ahead }
 
 fn run_of(routes: [Str], moved: [Size]) -> Run {
   var run = Run(tool_of(routes))
   for wafer in moved {
-    order = look_ahead(run.last_layout(), wafer).order else panic("the move is refused")
-    run.add_move(wafer, :cleared(order))
+    hop = first_hop(run.last_layout(), wafer)
+    order = look_ahead(run.last_layout(), hop).order else panic("the move is refused")
+    run.add_move(hop, :cleared(order))
   }
 
   run

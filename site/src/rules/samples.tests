@@ -1,25 +1,51 @@
 // Small tools and layouts for the tests of the rules.
-import ./layout { Layout }
+import ./layout { Hop, Layout }
 import ./tool { Recipe, Step, Tool }
 
-// A tool with a wafer for each route, where "ABA" visits chambers A, B and A again. Every step
-// takes 10 seconds, and every transfer 2.
+// A tool with a wafer for each route, where "ABA" visits chambers A, B and A again, and "[AB]C"
+// visits A or B, and then C. Every step takes 10 seconds, and every transfer 2.
 pub fn tool_of(routes: [Str]) -> Tool {
   Tool {
     name: "Sample",
     chambers: ["A", "B", "C", "D", "E", "F"],
-    recipes: routes.map(route => Recipe {
-      name: route,
-      steps: route.bytes.map(letter => Step { chamber: letter - 'A', seconds: 10 }),
-    }),
+    recipes: routes.map(route => Recipe { name: route, steps: steps_of(route) }),
     lot: List.filled_by(routes.size, wafer => wafer),
     transfer_seconds: 2,
   }
 }
 
+fn steps_of(route: Str) -> List<Step> {
+  var steps = List<Step>(), chambers = List<Size>(), is_in_brackets = false
+  for letter in route.bytes {
+    if letter is '[' | ']' { is_in_brackets = letter == '[' } else { chambers.push(letter - 'A') }
+    if not is_in_brackets { steps.push(Step(replace(edit chambers, []), 10)) }
+  }
+
+  steps
+}
+
+pub fn hop_to(wafer: Size, letter: u8) -> Hop { Hop(wafer, :chamber(letter - 'A')) }
+
+pub fn hop_out(wafer: Size) -> Hop { Hop(wafer, :unload_port) }
+
+// Every move that there's room for, by wafer and then in the step's order.
+pub fn possible_hops(layout: Layout) -> List<Hop> {
+  var hops = List<Hop>()
+  for wafer in 0..layout.wafer_count() {
+    for to in layout.next_places(wafer) { hops.push(Hop(wafer, to)) }
+  }
+
+  hops.filter(hop => layout.can_move(hop))
+}
+
+pub fn first_hop(layout: Layout, wafer: Size) -> Hop {
+  layout.first_move(wafer) else panic("the wafer can't move")
+}
+
+// Each wafer that's moved goes to the first of its next places that has room.
 pub fn layout_of(routes: [Str], moved: [Size]) -> Layout {
   var layout = Layout(tool_of(routes))
-  for wafer in moved { layout = layout.after(wafer) }
+  for wafer in moved { layout = layout.after(first_hop(layout, wafer)) }
   layout
 }
 

@@ -51,12 +51,19 @@ pub fn Step.chambers(self) -> List<Size> { [@chamber] + @alternatives }
 
 pub fn Tool.recipe_of(self, wafer: Size) -> read Recipe { @recipes[@lot[wafer]] }
 
-// The places that a wafer has to be carried to: each step's chamber, and then the unload port.
-pub fn Recipe.route(self) -> List<Place> {
-  claim result.size == @steps.size + 1 and result[@steps.size] == :unload_port
-  claim every at in 0..@steps.size { result[at] == :chamber(@steps[at].chamber) }
+// For each of a wafer's moves, the places that it may be carried to: a step's chambers, and at last
+// the unload port.
+pub fn Recipe.route(self) -> List<List<Place>> {
+  claim result.size == @steps.size + 1 and result[@steps.size] == [:unload_port]
+  claim every at in 0..@steps.size { lists_step(result[at], @steps[at]) }
 
-  var route = @steps.map(step => Place.chamber(step.chamber))
-  route.push(:unload_port)
+  var route = @steps.map(step => step.chambers().map(chamber => Place.chamber(chamber)))
+  route.push([:unload_port])
   route
+}
+
+spec fn lists_step(places: [Place], step: Step) -> Bool {
+  places.size == step.alternatives.size + 1
+    and places[0] == :chamber(step.chamber)
+    and every at in 1..places.size { places[at] == :chamber(step.alternatives[at - 1]) }
 }

@@ -1,13 +1,15 @@
 import random
-import ./samples { Routes, generated_tool, layout_of, tool_of }
+import ./samples {
+  Routes, first_hop, generated_tool, hop_out, hop_to, layout_of, possible_hops, tool_of,
+}
 import ./tool { Tool, max_chambers, max_steps }
 
 fn story(trial: Trial) -> Text {
   trial.steps
     .map(step => match step.event {
-      :suppose(wafer) => "suppose {wafer}"
+      :suppose(hop) => "suppose {hop.wafer}"
       :run_out(wafer, _) => "out {wafer}"
-      :advance(wafer) => "try {wafer}"
+      :advance(hop) => "try {hop.wafer}"
       :dead_end(circle) => "circle of {circle.wafers.size}"
       :tried_before => "again"
       :take_back(wafer) => "back {wafer}"
@@ -18,34 +20,35 @@ fn story(trial: Trial) -> Text {
 }
 
 test "wafers with clear roads leave one after another" {
-  trial = look_ahead(layout_of(["ABA", "BC"], [0]), 1)
+  trial = look_ahead(layout_of(["ABA", "BC"], [0]), hop_to(1, 'B'))
   expect story(trial) == "suppose 1, out 1, out 0, found"
-  expect trial.order == some([1, 1, 0, 0, 0])
+  expect trial.order
+    == some([hop_to(1, 'C'), hop_out(1), hop_to(0, 'B'), hop_to(0, 'A'), hop_out(0)])
 }
 
 test "a move that closes a circle has no finishing order" {
-  trial = look_ahead(layout_of(["ABA", "ABA"], [0, 0]), 1)
+  trial = look_ahead(layout_of(["ABA", "ABA"], [0, 0]), hop_to(1, 'A'))
   expect story(trial) == "suppose 1, circle of 2, exhausted" and trial.order is none
 }
 
 test "a circle is seen before it closes" {
-  trial = look_ahead(layout_of(["ABC", "CBA"], [0]), 1)
+  trial = look_ahead(layout_of(["ABC", "CBA"], [0]), hop_to(1, 'C'))
   expect story(trial)
     == "suppose 1, try 0, circle of 2, back 0, try 1, circle of 2, back 1, exhausted"
 }
 
 test "a wafer can step aside to let another pass" {
-  trial = look_ahead(layout_of(["ABC", "CA"], [0]), 1)
+  trial = look_ahead(layout_of(["ABC", "CA"], [0]), hop_to(1, 'C'))
   expect story(trial) == "suppose 1, try 0, out 1, out 0, found"
 }
 
 test "a wafer doesn't wait for itself when a chamber comes twice running" {
-  expect story(look_ahead(layout_of(["BAA"], [0]), 0)) == "suppose 0, out 0, found"
+  expect story(look_ahead(layout_of(["BAA"], [0]), hop_to(0, 'A'))) == "suppose 0, out 0, found"
 }
 
 test "steps within one chamber aren't tried in every order" {
   layout = layout_of(["AAAAAAAB", "BBBBBBBC", "CCCCCCCD", "DDDDDDDA"], [0, 1, 2])
-  trial = look_ahead(layout, 3)
+  trial = look_ahead(layout, hop_to(3, 'D'))
 
   // Each wafer has six such steps, to try and to take back.
   expect trial.order is none and trial.steps.size == 4 * 6 * 2 + 3
@@ -53,18 +56,17 @@ test "steps within one chamber aren't tried in every order" {
 
 // The slow way tries every move at every turn, and knows nothing of circles or clear roads.
 fn finishes_slowly(layout: Layout) -> Bool {
-  inside = layout.wafers_inside()
-  inside.is_empty()
-    or inside.any(wafer => layout.can_move(wafer) and finishes_slowly(layout.after(wafer)))
+  layout.is_empty()
+    or possible_hops(layout)
+      .any(hop => layout.is_inside(hop.wafer) and finishes_slowly(layout.after(hop)))
 }
 
 test "a move is refused only if no order at all would finish" (routes: Routes, picks: [u8; 24]) {
   var layout = Layout(generated_tool(routes))
   for pick in picks {
-    wafer = Size(pick % 4)
-    if not layout.can_move(wafer) { continue }
-    expect (look_ahead(layout, wafer).order is not none) == finishes_slowly(layout.after(wafer))
-    layout = layout.after(wafer)
+    hop = layout.first_move(pick % 4) else continue
+    expect (look_ahead(layout, hop).order is not none) == finishes_slowly(layout.after(hop))
+    layout = layout.after(hop)
   }
 }
 
@@ -81,8 +83,8 @@ test "an order isn't missed when it lies beyond several dead ends" {
     }
 
     layout = layout_of(routes.map(route => route[..]), [0, 1, 2])
-    trial = look_ahead(layout, 3)
-    expect (trial.order is not none) == finishes_slowly(layout.after(3))
+    trial = look_ahead(layout, hop_to(3, 'D'))
+    expect (trial.order is not none) == finishes_slowly(layout.after(hop_to(3, 'D')))
     if trial.order is not none and trial.steps.count(step => step.event is :take_back(_)) > 1 {
       found_late += 1
     }
@@ -112,7 +114,7 @@ fn can_clear(roads: List<List<Place>>, edit seen: Set<List<Int>>) -> Bool {
 fn roads_in(layout: Layout) -> List<List<Place>> {
   layout.wafers_inside().map(wafer => {
     route = layout.routes[wafer]
-    route[layout.stages[wafer] - 1..route.size - 1].map(place => place)
+    route[layout.stages[wafer] - 1..route.size - 1].map(places => places[0])
   })
 }
 
@@ -138,15 +140,14 @@ test "the verdicts match a model's with every chamber full, and with the longest
     lot = List.filled_by(12, _ => Size(rng.below(4)))
     var layout = Layout(Tool { ..tool_of(routes.map(route => route[..])), lot })
     loop {
-      var safe = List<Size>()
-      for wafer in 0..lot.size {
-        if not layout.can_move(wafer) { continue }
-        roads = roads_in(layout.after(wafer))
+      var safe = List<Hop>()
+      for hop in possible_hops(layout) {
+        roads = roads_in(layout.after(hop))
         var seen = Set<List<Int>>()
-        is_allowed = look_ahead(layout, wafer).order is not none
+        is_allowed = look_ahead(layout, hop).order is not none
         expect is_allowed == can_clear(roads, edit seen)
         if is_allowed { allowed[roads.size] += 1 } else { refused[roads.size] += 1 }
-        if is_allowed { safe.push(wafer) }
+        if is_allowed { safe.push(hop) }
       }
 
       // Moving the latest wafer that's allowed keeps the tool crowded.
@@ -158,50 +159,50 @@ test "the verdicts match a model's with every chamber full, and with the longest
 }
 
 test "a position that's reached in two ways is searched once" {
-  trial = look_ahead(layout_of(["ABCDE", "EDCBA"], [0]), 1)
+  trial = look_ahead(layout_of(["ABCDE", "EDCBA"], [0]), hop_to(1, 'E'))
   expect story(trial).contains("try 1, try 0, again, back 0")
 }
 
 // Replays a trial as a reader would, from its events alone, to see that each step shows the layout
 // that its sentence describes.
-fn check_story(real: Layout, moved: Size) {
+fn check_story(real: Layout, moved: Hop) {
   trial = look_ahead(real, moved)
   expect trial.steps[0].event == :suppose(moved)
-  var shown = copy real, guesses = List<(Size, Layout)>(), order = List<Size>()
+  var shown = copy real, guesses = List<(Hop, Layout)>(), order = List<Hop>()
   var given_up = List<Layout>(), order_sizes = List<Size>()
   for at, step in trial.steps {
     expect (step.event is :found | :exhausted) == (at == trial.steps.size - 1)
     match step.event {
-      :suppose(wafer) => shown = shown.after(wafer)
+      :suppose(hop) => shown = shown.after(hop)
       :run_out(wafer, road) => {
         for place in road {
-          shown = shown.after(wafer)
-          order.push(wafer)
+          shown = shown.after(Hop(wafer, place))
+          order.push(Hop(wafer, place))
           expect shown.place(wafer) == place
         }
 
         expect shown.place(wafer) == :unload_port
       }
-      :advance(wafer) => {
+      :advance(hop) => {
         // The page says "No road is clear."
         for inside in shown.wafers_inside() {
           var alone = copy shown
-          while alone.can_move(inside) { alone = alone.after(inside) }
+          while alone.first_move(inside) is some(next) { alone = alone.after(next) }
           expect alone.is_inside(inside)
         }
 
-        guesses.push((wafer, copy shown))
+        guesses.push((hop, copy shown))
         order_sizes.push(order.size)
-        shown = shown.after(wafer)
-        order.push(wafer)
+        shown = shown.after(hop)
+        order.push(hop)
       }
       :dead_end(circle) => expect circle.layout == shown
       :tried_before => expect given_up.has(shown)
       :take_back(wafer) => {
         expect step.depth == guesses.size
         (guessed, before) = guesses.pop() else panic("nothing was guessed")
-        expect guessed == wafer
-        given_up.push(before.after(wafer))
+        expect guessed.wafer == wafer
+        given_up.push(before.after(guessed))
         order.truncate(order_sizes.pop() else panic("nothing was guessed"))
         shown = before
       }
@@ -225,6 +226,6 @@ test "each step of a trial follows from the one before, and they add up to its o
       for _ in 0..=rng.below(4) { route.push('A' + u8(rng.below(max_chambers))) }
     }
 
-    check_story(layout_of(routes.map(route => route[..]), [0, 1, 2]), 3)
+    check_story(layout_of(routes.map(route => route[..]), [0, 1, 2]), hop_to(3, 'D'))
   }
 }

@@ -1,4 +1,5 @@
 // How each chamber spends a run: working on a wafer, blocked by a finished one, or empty.
+import ./layout { Hop }
 import ./run { Run, chamber_is_emptied_first, recipe_seconds, stays_until, step_takes_time }
 
 // One wafer's time in a chamber, which began with the move at `turn`. The chamber works from
@@ -33,9 +34,7 @@ pub fn end_time(run: Run) -> Int {
 
 // The clock at a turn. Once nothing can move, it runs on to the end.
 pub fn time_at(run: Run, turn: Size) -> Int {
-  spec is_stuck = every wafer in 0..run.layouts[turn].wafer_count() {
-    not run.layouts[turn].can_move(wafer)
-  }
+  spec is_stuck = every hop: Hop { not run.layouts[turn].can_move(hop) }
 
   claim result
     == if is_stuck { end_time(run) } else if turn == 0 { 0 } else { run.moves[turn - 1].arrival }
@@ -46,7 +45,7 @@ pub fn time_at(run: Run, turn: Size) -> Int {
 
   layout = run.layouts[turn]
   for wafer in 0..layout.wafer_count() {
-    if layout.can_move(wafer) { return run.moves[..turn].last()?.arrival else 0 }
+    if layout.first_move(wafer) is not none { return run.moves[..turn].last()?.arrival else 0 }
   }
 
   end_time(run)

@@ -1,5 +1,5 @@
 import ./planner { keep_forcing, overrule, plan }
-import ./samples { Routes, generated_tool, tool_of }
+import ./samples { Routes, generated_tool, hop_to, tool_of }
 import ./tool { Tool }
 
 test "a chamber is blocked while its finished wafer waits for the next one" {
@@ -12,14 +12,14 @@ test "a chamber is blocked while its finished wafer waits for the next one" {
 
 test "in a deadlock the clock stops when the last chamber does" {
   var run = plan(tool_of(["AB", "BA"]))
-  overrule(edit run, 1, 1)
+  overrule(edit run, 1, hop_to(1, 'B'))
   expect [time_at(run, 0), time_at(run, 1), time_at(run, 2)] == [0, 2, 14]
   expect usage_of(run, 0) == Usage { visits: 1, working: 10, blocked: 2, empty: 2 }
 }
 
 test "a wafer that isn't next to load doesn't hold the clock back" {
   var run = plan(tool_of(each(["AB", "BA", "A"][..], ["AB", "BA", "A", "C"][..])))
-  overrule(edit run, 1, 1)
+  overrule(edit run, 1, hop_to(1, 'B'))
   expect time_at(run, 2) == 14
 }
 
@@ -55,6 +55,6 @@ test "the totals agree with a stopwatch" (routes: Routes, times: [u8; 5], pick: 
 
   var run = plan(Tool { ..generated_tool(routes), recipes })
   (turn, wafer) = (Size(pick / 4) % run.moves.size, Size(pick % 4))
-  if run.layouts[turn].can_move(wafer) { overrule(edit run, turn, wafer) }
+  if run.layouts[turn].first_move(wafer) is some(hop) { overrule(edit run, turn, hop) }
   for chamber in 0..4 { expect usage_of(run, chamber) == stopwatch(run, chamber) }
 }

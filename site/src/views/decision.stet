@@ -68,13 +68,13 @@ view TakeBack() {
 }
 
 view CandidateCard(candidate: Candidate) {
-  is_next = session.next_move?.wafer == candidate.wafer
+  is_next = session.next_move.map(move => move.hop()) == candidate.hop
   can_move = candidate.verdict is not :occupied(_)
 
   <li class="candidate" class.next={is_next} class.refused={candidate.verdict == :refused}>
-    <WaferChip wafer={candidate.wafer}/>
+    <WaferChip wafer={candidate.hop.wafer}/>
     <div class="row">
-      <h3>{words.transfer(session.tool, candidate.from, candidate.to)}</h3>
+      <h3>{words.transfer(session.tool, candidate.from, candidate.hop.to)}</h3>
       if can_move { <small class="muted">"at {seconds(candidate.start)}"</small> }
       match candidate.verdict {
         :allowed(_) => <span class="badge success end">
@@ -86,18 +86,18 @@ view CandidateCard(candidate: Candidate) {
         :occupied(_) => <span class="badge end">"Chamber full"</span>
       }
     </div>
-    <Route layout={session.layout} wafer={candidate.wafer}/>
+    <Route layout={session.layout} wafer={candidate.hop.wafer}/>
     <p class="reason">{reason(candidate)}</p>
     if can_move {
       <div class="row">
         <button
           class="small"
           on.click={
-            session.show_trial(candidate.wafer)
+            session.show_trial(candidate.hop)
             reveal_tool()
           }
         >
-          <Icon name={icons.route}/>"See {wafer_name(candidate.wafer)}’s trial"
+          <Icon name={icons.route}/>"See {wafer_name(candidate.hop.wafer)}’s trial"
         </button>
         if not is_next { <Overrule candidate={candidate}/> }
       </div>
@@ -112,14 +112,14 @@ view Overrule(candidate: Candidate) {
     class="small"
     class.danger={is_refused}
     on.click={
-      session.overrule(candidate.wafer)
+      session.overrule(candidate.hop)
       reveal_tool()
     }
   >
     if is_refused {
-      <Icon name={icons.zap}/>"Force {wafer_name(candidate.wafer)}"
+      <Icon name={icons.zap}/>"Force {wafer_name(candidate.hop.wafer)}"
     } else {
-      "Move {wafer_name(candidate.wafer)} instead"
+      "Move {wafer_name(candidate.hop.wafer)} instead"
     }
   </button>
 }
@@ -129,6 +129,6 @@ fn reason(candidate: Candidate) -> Text {
     :allowed(order) => words.finishing_order(order)
     :refused => "There’s room, but then no order finishes every wafer."
     :occupied(occupant) =>
-      "{place_name(session.tool, candidate.to)} is holding {wafer_name(occupant)}."
+      "{place_name(session.tool, candidate.hop.to)} is holding {wafer_name(occupant)}."
   }
 }

@@ -71,7 +71,7 @@ view Lanes() {
 view RefusalMarks() {
   for turn, refused in session.refusals key turn {
     if refused.is_empty() { continue }
-    label = "{refused.map(wafer_name).join(", ")} refused at move {turn + 1}"
+    label = "{refused.map(hop => wafer_name(hop.wafer)).join(", ")} refused at move {turn + 1}"
     <button
       class="plain refusal"
       aria-label={label}

@@ -14,11 +14,10 @@ pub view TrialPanel(open: OpenTrial) {
   }
 
   supposed = open.trial.steps[0].layout
-  transfer =
-    words.transfer(session.tool, session.layout.place(open.wafer), supposed.place(open.wafer))
+  transfer = words.transfer(session.tool, session.layout.place(open.hop.wafer), open.hop.to)
 
   <header class="row">
-    <h2>"Trial of {words.wafer_name(open.wafer)}: {transfer}"</h2>
+    <h2>"Trial of {words.wafer_name(open.hop.wafer)}: {transfer}"</h2>
     <button class="small end" on.click={session.close_trial()}>
       <Icon name={icons.x}/>"Close trial"
     </button>

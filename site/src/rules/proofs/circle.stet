@@ -12,7 +12,7 @@ spec fn is_chain(layout: Layout, chain: [Size]) -> Bool {
 // Each wafer in the group waits for another in the group.
 spec fn is_closed(layout: Layout, group: [Size]) -> Bool {
   every wafer in group {
-    layout.is_inside(wafer) and layout.blocker(wafer) is some(other) and group.has(other)
+    layout.is_inside(wafer) and blocker_of(layout, wafer) is some(other) and group.has(other)
   }
 }
 
@@ -43,12 +43,12 @@ proof fn group_goes_round(layout: Layout, wafers: [Size], group: [Size], from: I
 
 proof fn chain_comes_round(layout: Layout, chain: [Size]) {
   require is_chain(layout, chain)
-  require every wafer in 0..layout.wafer_count() { not layout.can_move(wafer) }
+  require every hop: Hop { not layout.can_move(hop) }
   claim has_circle(layout)
   decreases layout.wafer_count() - chain.size
 
   pigeonhole_in_range(chain, wafer => Int(wafer), 0, layout.wafer_count())
-  if layout.blocker(chain[chain.size - 1]) is some(blocker) {
+  if blocker_of(layout, chain[chain.size - 1]) is some(blocker) {
     if chain.find(blocker) is some(at) {
       prove is_circle(layout, chain[at..])
     } else {
