@@ -1,6 +1,6 @@
 // How the page names things. People count wafers and moves from 1.
 import ./rules/circle { Circle }
-import ./rules/layout { Hop, Layout }
+import ./rules/layout { Hop }
 import ./rules/tool { Place, Tool }
 
 pub const load_port_name = "Load port"
@@ -27,15 +27,33 @@ pub fn transfer(tool: Tool, from: Place, to: Place) -> Text {
   "{place_name(tool, from)} → {place_name(tool, to)}"
 }
 
+// A circle goes in the order that its wafers wait. With a choice there's no one such order, so it
+// goes by their numbers.
+pub fn in_order(circle: Circle) -> List<Size> {
+  if circle.has_choice() { circle.wafers.sorted() } else { copy circle.wafers }
+}
+
 // This follows the name of the wafer that's waiting.
-pub fn wait(tool: Tool, layout: Layout, wafer: Size, holder: Size) -> Text {
-  (here, wanted) = (place_name(tool, layout.place(wafer)), place_name(tool, layout.place(holder)))
-  "is in {here} and needs {wanted}, which holds {wafer_name(holder)}."
+pub fn wait(tool: Tool, circle: Circle, wafer: Size) -> Text {
+  needs = circle.holders(wafer).map(holder => {
+    "{place_name(tool, circle.layout.place(holder))}, which holds {wafer_name(holder)}"
+  })
+
+  "is in {place_name(tool, circle.layout.place(wafer))} and needs {needs.join(", or ")}."
 }
 
 pub fn chain(circle: Circle) -> Text {
-  holders = circle.links().map(link => wafer_name(link.1))
+  if circle.has_choice() {
+    waits = in_order(circle).map(it => "{wafer_name(it)} waits for {holder_names(circle, it)}")
+    return waits.join(", ")
+  }
+
+  holders = circle.wafers.map(wafer => holder_names(circle, wafer))
   "{wafer_name(circle.wafers[0])} waits for {holders.join(", which waits for ")}"
+}
+
+fn holder_names(circle: Circle, wafer: Size) -> Text {
+  circle.holders(wafer).map(wafer_name).join(" or ")
 }
 
 // The wafers in the order that they'd leave.

@@ -114,9 +114,9 @@ fn real_arrows(run: Run, turn: Size, refused: [Hop]) -> List<Arrow> {
 }
 
 fn circle_arrows(circle: Circle) -> List<Arrow> {
-  circle.links().map(
-    ((wafer, holder)) => arrow_for(circle.layout, Hop(wafer, circle.layout.place(holder)), :waiting)
-  )
+  circle.wafers.flat_map(wafer => {
+    circle.layout.next_places(wafer).map(to => arrow_for(circle.layout, Hop(wafer, to), :waiting))
+  })
 }
 
 pub fn Scene.is_in_circle(self, place: Place) -> Bool {

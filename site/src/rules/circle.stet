@@ -1,32 +1,63 @@
-// A deadlock is a circle of wafers, each of which needs the chamber that the next one is in.
+// A deadlock is a circle: a group of wafers in which every chamber that any of them could use next
+// holds another of the group, and which contains no smaller such group.
 import ./finishing { can_finish, finishes }
 import ./layout { Hop, Layout }
+import ./tool { Place }
 
 part proofs/circle
 
 pub spec fn is_circle(layout: Layout, wafers: [Size]) -> Bool {
-  wafers.size > 0 and every at in 0..wafers.size {
-    waits_for(layout, wafers[at], wafers[if at + 1 == wafers.size { 0 } else { at + 1 }])
+  is_closed(layout, wafers) and every group: List<Size> {
+    if is_closed(layout, group) and is_within(group, wafers) { is_within(wafers, group) }
   }
 }
 
-spec fn waits_for(layout: Layout, wafer: Size, other: Size) -> Bool {
-  wafer != other
-    and layout.is_inside(wafer)
-    and layout.is_inside(other)
-    and layout.next_place(wafer) == some(layout.place(other))
+spec fn is_closed(layout: Layout, group: [Size]) -> Bool {
+  group.size > 0 and every wafer in group { is_held_by(layout, wafer, group) }
+}
+
+spec fn is_held_by(layout: Layout, wafer: Size, group: [Size]) -> Bool {
+  layout.is_inside(wafer) and every to in layout.next_places(wafer) {
+    any other in group { is_in_way(layout, other, wafer, to) }
+  }
+}
+
+spec fn is_in_way(layout: Layout, other: Size, wafer: Size, to: Place) -> Bool {
+  other != wafer and layout.is_inside(other) and layout.place(other) == to
+}
+
+spec fn is_within(part: [Size], whole: [Size]) -> Bool {
+  every wafer in part { whole.has(wafer) }
 }
 
 // Only this file can make a Circle, and the page needs one to announce a deadlock.
 pub type Circle { pub readonly layout: Layout, pub readonly wafers: List<Size> }
   claim is_circle(@layout, @wafers) and @wafers.all_distinct(wafer => Int(wafer))
+  // Where none has a choice, each wafer waits for the next, and the last for the first.
+  claim has_choice(@layout, @wafers) or is_chain(@layout, @wafers + [@wafers[0]])
 
-// Each wafer, with the one that it waits for.
-pub fn Circle.links(self) -> List<(Size, Size)> {
-  claim result.size == @wafers.size
-  claim every at, link in result { link.0 == @wafers[at] and waits_for(@layout, link.0, link.1) }
+fn has_choice(layout: Layout, wafers: [Size]) -> Bool {
+  wafers.any(wafer => layout.next_places(wafer).size > 1)
+}
 
-  List.filled_by(@wafers.size, at => (@wafers[at], @wafers[(at + 1) % @wafers.size]))
+// Each wafer but the last prefers the next one's chamber.
+spec fn is_chain(layout: Layout, chain: [Size]) -> Bool {
+  every at in 0..chain.size - 1 {
+    layout.next_places(chain[at])[0] == layout.place(chain[at + 1])
+  }
+}
+
+pub fn Circle.has_choice(self) -> Bool { has_choice(@layout, @wafers) }
+
+// The wafers that one of the circle waits for, in the order that its step lists their chambers.
+pub fn Circle.holders(self, wafer: Size) -> List<Size> {
+  require @wafers.has(wafer)
+  claim result.size == @layout.next_places(wafer).size
+  claim every at, holder in result {
+    @wafers.has(holder) and is_in_way(@layout, holder, wafer, @layout.next_places(wafer)[at])
+  }
+
+  @layout.next_places(wafer).map(to => @layout.occupant(to) else panic("a circle has a way out"))
 }
 
 pub spec fn has_circle(layout: Layout) -> Bool {
@@ -38,7 +69,7 @@ pub spec fn is_listed(wafers: [Size], circles: [Circle]) -> Bool {
 }
 
 spec fn has_same_wafers(one: [Size], other: [Size]) -> Bool {
-  (every wafer in one { other.has(wafer) }) and every wafer in other { one.has(wafer) }
+  is_within(one, other) and is_within(other, one)
 }
 
 // Every circle in the layout, each starting from its lowest wafer.
@@ -66,7 +97,7 @@ pub fn find_circles(layout: Layout) -> List<Circle> {
   circles
 }
 
-// Follows who waits for whom, to see whether that leads back to the first wafer.
+// A wafer only queues behind a circle if one that it waits for doesn't wait for it in turn.
 fn circle_from(layout: Layout, first: Size) -> Circle? {
   require layout.is_inside(first)
   claim if result is some(circle) { circle.layout == layout }
@@ -76,48 +107,40 @@ fn circle_from(layout: Layout, first: Size) -> Circle? {
     }
   }
 
-  var chain: List<Size> = [first]
-  loop {
-    invariant is_chain(layout, chain) and chain[0] == first
-    invariant every wafers: List<Size> {
-      if is_circle(layout, wafers) and wafers.has(first) {
-        every wafer in chain { wafers.has(wafer) }
-      }
-    }
-
-    decreases layout.wafer_count() - chain.size
-
-    blocker = try blocker_of(layout, chain[chain.size - 1])
-    if blocker == first {
-      prove every wafers: List<Size> {
-        if is_circle(layout, wafers) and wafers.has(first) {
-          every wafer in wafers { chain.has(wafer) }
-        }
-      } by {
-        circle_is_all_in(layout, wafers, chain, first)
-      }
-
-      return Circle { layout, wafers: chain }
-    }
-
-    if chain.has(blocker) {
-      // The chain has run into a circle that leaves the first wafer out.
-      prove every wafers: List<Size> {
-        if is_circle(layout, wafers) and wafers.has(first) { chain[1..].has(first) }
-      } by {
-        circle_is_all_in(layout, wafers, chain[1..], blocker)
-      }
-
-      return none
-    }
-
-    chain.push(blocker)
-    proof pigeonhole_in_range(chain, wafer => Int(wafer), 0, layout.wafer_count())
+  group = try stuck_with(layout, first)
+  for wafer in group[1..] {
+    if not (try stuck_with(layout, wafer)).has(first) { return none }
   }
+
+  Circle { layout, wafers: group }
 }
 
-fn blocker_of(layout: Layout, wafer: Size) -> Size? {
-  layout.blocker(Hop(wafer, try layout.next_place(wafer)))
+// Follows who waits for whom, from the first wafer. It's none if any of them has a way out.
+fn stuck_with(layout: Layout, first: Size) -> List<Size>? {
+  require layout.is_inside(first)
+  claim if result is some(group) {
+    is_closed(layout, group) and group[0] == first and group.all_distinct(wafer => Int(wafer))
+  }
+
+  claim every closed: List<Size> {
+    if is_closed(layout, closed) and closed.has(first) {
+      result is some(group) and is_within(group, closed)
+    }
+  }
+
+  var group: List<Size> = [first], followed = 0
+  while group.get(followed) is some(wafer) {
+    decreases layout.wafer_count() - followed
+
+    for to in layout.next_places(wafer) {
+      holder = try layout.blocker(Hop(wafer, to))
+      if not group.has(holder) { group.push(holder) }
+    }
+
+    followed += 1
+  }
+
+  group
 }
 
 // A deadlock is for good: no wafer in the circle can move, and moving another doesn't help.
@@ -153,15 +176,11 @@ pub proof fn circle_rules_out_finishing(layout: Layout, wafers: [Size]) {
   }
 }
 
-// If no wafer inside can move, following who waits for whom has to come round again.
+// If no wafer inside can move, then those inside are a closed group, which has a circle in it.
 pub proof fn standstill_has_circle(layout: Layout) {
   require not layout.is_empty()
   require every hop: Hop { not layout.can_move(hop) }
   claim has_circle(layout)
 
-  prove every first in 0..layout.wafer_count() {
-    if layout.is_inside(first) { has_circle(layout) }
-  } by {
-    chain_comes_round(layout, [first])
-  }
+  closed_group_has_circle(layout, layout.wafers_inside())
 }

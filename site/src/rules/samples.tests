@@ -1,4 +1,5 @@
 // Small tools and layouts for the tests of the rules.
+import random
 import ./layout { Hop, Layout }
 import ./tool { Recipe, Step, Tool }
 
@@ -57,4 +58,11 @@ pub type Routes = [Route; 4]
 pub fn generated_tool(routes: Routes) -> Tool {
   names = routes.map(route => route.map(letter => "{Char(letter)}").join(""))
   tool_of(names.map(name => name[..]))
+}
+
+// A step of a route, among the first few chambers. Half of them have a choice.
+pub fn random_step(edit rng: random.Rng, chamber_count: Size) -> Text {
+  var letters = List.filled_by(chamber_count, at => "{Char('A' + u8(at))}")
+  rng.shuffle(edit letters)
+  "[{letters[..[1, 1, 2, 3][rng.below(4)]].join("")}]"
 }

@@ -51,7 +51,13 @@ view Situation() {
       }
       :deadlock(circles) => {
         <h2>"Deadlock"</h2>
-        <p>"Each of these wafers waits for the next, so none will ever move."</p>
+        if circles.any(circle => circle.has_choice()) {
+          <p>
+            "Each of these wafers needs a chamber that another of them holds, whichever it chooses. None will ever move."
+          </p>
+        } else {
+          <p>"Each of these wafers waits for the next, so none will ever move."</p>
+        }
         for circle in circles key circle.wafers[0] { <WaitingCircle circle={circle}/> }
         <div class="row"><TakeBack/></div>
       }

@@ -12,7 +12,7 @@
 }
 
 /* An arrowhead points at each wafer from the one that waits for it. */
-.circle li::before {
+.ring li::before {
   content: "";
   position: absolute;
   top: -0.75rem;
@@ -23,4 +23,4 @@
   clip-path: polygon(0 0, 100% 0, 50% 100%);
 }
 
-.circle li:first-child::before { top: 0.74rem; left: -0.55rem; rotate: -90deg }
+.ring li:first-child::before { top: 0.74rem; left: -0.55rem; rotate: -90deg }
