@@ -7,6 +7,7 @@ pub table Example | title: Str      | lesson: Str {
   head_on         | "Head-on"       | "Opposite routes, where all is lost before any circle has closed."
   roundabout      | "Roundabout"    | "Any two wafers get along, but a third would close the circle."
   passing_place   | "Passing place" | "An order is found only because one wafer can step aside."
+  twin_etch       | "Twin etch"     | "A step can use either of two chambers, but both can be taken."
 }
 
 pub fn Example.tool(self) -> Tool {
@@ -57,6 +58,15 @@ pub fn Example.tool(self) -> Tool {
         recipe("Cap", [(3, 25), (2, 15), (1, 30), (0, 15)]),
       ],
       lot: [0, 1, 1, 0, 0, 1],
+      transfer_seconds: 5,
+    }
+    :twin_etch => Tool {
+      name: @title,
+      chambers: ["Etch A", "Etch B", "Rinse"],
+      recipes: [
+        Recipe { name: "Double etch", steps: [Step([0, 1], 30), Step([2], 20), Step([0, 1], 10)] },
+      ],
+      lot: [0, 0, 0],
       transfer_seconds: 5,
     }
   }

@@ -70,6 +70,20 @@ pub fn Layout.next_places(self, wafer: Size) -> [Place] {
 // The first of those, for the callers that don't yet offer a choice.
 pub fn Layout.next_place(self, wafer: Size) -> Place? { @next_places(wafer).first() }
 
+// Each move that these wafers could want next, whether or not there's room.
+pub fn Layout.hops_of(self, wafers: [Size]) -> List<Hop> {
+  claim every hop: Hop {
+    result.has(hop) == (wafers.has(hop.wafer) and @next_places(hop.wafer).has(hop.to))
+  }
+
+  var hops = List<Hop>()
+  for wafer in wafers {
+    for to in @next_places(wafer) { hops.push(Hop(wafer, to)) }
+  }
+
+  hops
+}
+
 // Whether a wafer's next step lists only the chamber that it's in.
 pub fn Layout.must_stay(self, wafer: Size) -> Bool {
   @next_places(wafer).all(place => place == @place(wafer))

@@ -71,8 +71,7 @@ pub fn refused_at(run: Run, turn: Size) -> List<Hop> {
   queue(run, turn).filter(hop => judge(run.layouts[turn], hop) == :refused)
 }
 
-// The wafers inside, and the next one in the load port. A tie goes to the one that's earlier in the
-// lot, so that the tool is drained before it's fed.
+// The moves of the wafers inside, and of the next one in the load port.
 fn queue(run: Run, turn: Size) -> List<Hop> {
   require turn <= run.moves.size
   claim every hop: Hop { result.has(hop) == is_wanted(run.layouts[turn], hop) }
@@ -81,16 +80,20 @@ fn queue(run: Run, turn: Size) -> List<Hop> {
   layout = run.layouts[turn]
   var wafers = layout.wafers_inside()
   if layout.stages.find(0) is some(next_to_load) { wafers.push(next_to_load) }
-  wafers
-    .sorted_by(wafer => (run.earliest_start(turn, wafer), wafer))
-    .filter_map(wafer => Hop(wafer, try layout.next_place(wafer)))
+  layout.hops_of(wafers).sorted_by(hop => rank(run, turn, hop))
+}
+
+// A tie goes to the wafer that's earlier in the lot, so that the tool is drained before it's fed,
+// and then to the chamber that its step lists first.
+fn rank(run: Run, turn: Size, hop: Hop) -> (Int, Size, Size) {
+  preference = run.layouts[turn].next_places(hop.wafer).find(hop.to) else panic("it isn't listed")
+  (run.earliest_start(turn, hop.wafer), hop.wafer, preference)
 }
 
 spec fn is_in_order(run: Run, turn: Size, hops: [Hop]) -> Bool {
   every later in 0..hops.size {
     every earlier in 0..later {
-      (run.earliest_start(turn, hops[earlier].wafer), hops[earlier].wafer)
-        <= (run.earliest_start(turn, hops[later].wafer), hops[later].wafer)
+      rank(run, turn, hops[earlier]) <= rank(run, turn, hops[later])
     }
   }
 }
@@ -266,11 +269,22 @@ spec fn is_robots_from(run: Run, first: Size) -> Bool {
   }
 }
 
-// No allowed move could start sooner, and none of an earlier wafer could start at the same time.
+// No allowed move could start sooner, and none that wins a tie could start at the same time.
 spec fn is_soonest(earlier: [Move], layout: Layout, hop: Hop, start: Int) -> Bool {
   every other: Hop {
     if is_allowed(layout, other) {
-      not is_free_by(earlier, other.wafer, if other.wafer < hop.wafer { start } else { start - 1 })
+      not is_free_by(
+        earlier,
+        other.wafer,
+        if wins_tie(layout, other, hop) { start } else { start - 1 },
+      )
     }
   }
+}
+
+spec fn wins_tie(layout: Layout, one: Hop, other: Hop) -> Bool {
+  listed = layout.next_places(one.wafer)
+  one.wafer < other.wafer
+    or (one.wafer == other.wafer
+      and any at in 0..listed.size { listed[at] == one.to and not listed[..=at].has(other.to) })
 }

@@ -1,4 +1,5 @@
-import ./samples { Routes, generated_tool, hop_out, hop_to, tool_of }
+import random
+import ./samples { Routes, generated_tool, hop_out, hop_to, possible_hops, random_step, tool_of }
 
 test "a wafer is held back until the one ahead has made its return visit" {
   run = plan(tool_of(["ABA", "ABA"]))
@@ -77,4 +78,55 @@ test "nothing is forced in a run that can still finish" {
   before = copy run
   keep_forcing(edit run)
   expect run == before
+}
+
+test "each listed chamber is a separate move, and the robot doesn't wait for the preferred one" {
+  run = plan(tool_of(["B", "[BCA]"]))
+  expect candidates(run, 1).map(it => (it.hop, it.start, it.verdict is :allowed(_))) == [
+    (hop_to(1, 'B'), 2, false),
+    (hop_to(1, 'C'), 2, true),
+    (hop_to(1, 'A'), 2, true),
+    (hop_out(0), 12, true),
+  ]
+  expect run.moves[1].hop() == hop_to(1, 'C')
+}
+
+// The first of these moves that can start soonest, worked out from the move list.
+fn soonest(earlier: [Move], hops: [Hop]) -> Hop? {
+  arm_is_free = earlier.last()?.arrival else 0
+  hops.min_by(hop => max(arm_is_free, earlier.last_where(it => it.wafer == hop.wafer)?.done else 0))
+}
+
+test "with choices, the robot and forcing on both take the soonest move, and the first on a tie" {
+  set_time_limit(120s)
+  var rng = random.new(1), forced_choices = 0
+  for _ in 0..150 {
+    // The first two wafers meet head-on, so that they can be doomed while the others have room.
+    var routes: List<Text> = ["ABC", "CBA", "", ""]
+    for edit route in routes {
+      for _ in 0..2 { route.add(random_step(edit rng, 6)) }
+    }
+
+    planned = plan(Tool { ..tool_of(routes.map(route => route[..])), transfer_seconds: 5 })
+    check_moves(planned)
+    for turn, move in planned.moves {
+      refused = refused_at(planned, turn)
+      allowed = possible_hops(planned.layouts[turn]).filter(hop => not refused.has(hop))
+      expect soonest(planned.moves[..turn], allowed) == move.hop()
+      for hop in refused {
+        var run = copy planned
+        overrule(edit run, turn, hop)
+        keep_forcing(edit run)
+        check_moves(run)
+        expect not find_circles(run.last_layout()).is_empty()
+        for later in turn + 1..run.moves.size {
+          possible = possible_hops(run.layouts[later])
+          expect soonest(run.moves[..later], possible) == run.moves[later].hop()
+          if possible.count(it => it.wafer == run.moves[later].wafer) > 1 { forced_choices += 1 }
+        }
+      }
+    }
+  }
+
+  expect forced_choices > 10
 }

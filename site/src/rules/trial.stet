@@ -174,7 +174,7 @@ fn Search.guess(edit self, layout: Layout, depth: Size) -> List<Hop>? {
   claim @steps.size >= old @steps.size
   decreases (layout.moves_left(), 0)
 
-  hops = layout.wafers_inside().filter_map(wafer => layout.first_move(wafer))
+  hops = layout.hops_of(layout.wafers_inside())
   for at, hop in hops {
     invariant are_hopeless(@hopeless, layout)
     invariant every tried in hops[..at] {
@@ -188,6 +188,7 @@ fn Search.guess(edit self, layout: Layout, depth: Size) -> List<Hop>? {
     @note(:take_back(hop.wafer), layout, depth + 1)
 
     // A step within one chamber changes nothing for the others, so no other guess can do better.
+    // That's not so if it lists another chamber, by which the wafer could have made way later.
     if layout.must_stay(hop.wafer) {
       proof if can_finish(layout) { easier_can_finish(next, layout) }
       return none

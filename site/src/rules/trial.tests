@@ -1,6 +1,7 @@
 import random
 import ./samples {
-  Routes, first_hop, generated_tool, hop_out, hop_to, layout_of, possible_hops, tool_of,
+  Routes, first_hop, generated_tool, hop_out, hop_to, layout_of, possible_hops, random_step,
+  tool_of,
 }
 import ./tool { Tool, max_chambers, max_steps }
 
@@ -93,36 +94,50 @@ test "an order isn't missed when it lies beyond several dead ends" {
   expect found_late > 50
 }
 
-// A model that shares no code with Layout. Each road starts with the chamber that its wafer is in,
-// and is empty once the wafer has left.
-fn can_clear(roads: List<List<Place>>, edit seen: Set<List<Int>>) -> Bool {
-  if roads.all(road => road.is_empty()) { return true }
-  position: List<Int> = roads.map(road => Int(road.size))
-  if seen.has(position) { return false }
-  seen.add(position)
-  for wafer, road in roads {
-    if road.is_empty() { continue }
-    var moved = copy roads
-    moved[wafer].remove(0)
-    is_shared = road.size > 1 and moved.count(other => other.size > 0 and other[0] == road[1]) > 1
-    if not is_shared and can_clear(moved, edit seen) { return true }
+// A wafer in a model that shares no code with Layout. `ahead` has each later step's chambers.
+type Traveler { chamber: Size, ahead: List<List<Size>> }
+
+fn can_clear(inside: List<Traveler>, edit seen: Set<List<Traveler>>) -> Bool {
+  if inside.is_empty() { return true }
+  if seen.has(inside) { return false }
+  seen.add(inside)
+  for at, traveler in inside {
+    var others = copy inside
+    others.remove(at)
+    if traveler.ahead.is_empty() and can_clear(others, edit seen) { return true }
+    for chamber in (traveler.ahead.first() else continue) {
+      if others.any(other => other.chamber == chamber) { continue }
+      var moved = copy inside
+      moved[at] = Traveler { chamber, ahead: traveler.ahead[1..] }
+      if can_clear(moved, edit seen) { return true }
+    }
   }
 
   false
 }
 
-fn roads_in(layout: Layout) -> List<List<Place>> {
+fn travelers_in(tool: Tool, layout: Layout) -> List<Traveler> {
   layout.wafers_inside().map(wafer => {
-    route = layout.routes[wafer]
-    route[layout.stages[wafer] - 1..route.size - 1].map(places => places[0])
+    :chamber(chamber) = layout.place(wafer) else panic("it isn't inside")
+    steps = tool.recipe_of(wafer).steps[layout.stages[wafer]..]
+    Traveler { chamber, ahead: steps.map(step => [step.chamber] + step.alternatives) }
   })
 }
 
-// Wafers mostly go forward, or hardly any layout with six inside could finish.
-fn longest_route(edit rng: random.Rng) -> Text {
+// Wafers mostly go forward, or hardly any layout with six inside could finish. So many steps in ten
+// also list another chamber or two.
+fn longest_route(edit rng: random.Rng, choices_in_ten: Int) -> Text {
   var route = "", chamber = rng.below(2)
   for _ in 0..max_steps {
-    route.push('A' + u8(chamber))
+    var listed = "{Char('A' + u8(chamber))}"
+    if choices_in_ten > 0 and rng.below(10) < choices_in_ten {
+      for _ in 0..=rng.below(2) {
+        letter = 'A' + u8(rng.below(max_chambers))
+        if not listed.has(letter) { listed.push(letter) }
+      }
+    }
+
+    route.add("[{listed}]")
     chamber = (chamber + [0, 1, 1, 1, 1, 1, 2, 5][rng.below(8)]) % max_chambers
   }
 
@@ -131,22 +146,24 @@ fn longest_route(edit rng: random.Rng) -> Text {
 
 test "the verdicts match a model's with every chamber full, and with the longest recipes" {
   set_time_limit(120s)
+  (choices_in_ten, tool_count) = each((0, 60), (3, 30))
   var rng = random.new(1)
 
   // These count the verdicts by the number of wafers inside.
   var allowed = [0; 7], refused = [0; 7]
-  for _ in 0..60 {
-    routes = List.filled_by(4, _ => longest_route(edit rng))
+  for _ in 0..tool_count {
+    routes = List.filled_by(4, _ => longest_route(edit rng, choices_in_ten))
     lot = List.filled_by(12, _ => Size(rng.below(4)))
-    var layout = Layout(Tool { ..tool_of(routes.map(route => route[..])), lot })
+    tool = Tool { ..tool_of(routes.map(route => route[..])), lot }
+    var layout = Layout(tool)
     loop {
       var safe = List<Hop>()
       for hop in possible_hops(layout) {
-        roads = roads_in(layout.after(hop))
-        var seen = Set<List<Int>>()
+        inside = travelers_in(tool, layout.after(hop))
+        var seen = Set<List<Traveler>>()
         is_allowed = look_ahead(layout, hop).order is not none
-        expect is_allowed == can_clear(roads, edit seen)
-        if is_allowed { allowed[roads.size] += 1 } else { refused[roads.size] += 1 }
+        expect is_allowed == can_clear(inside, edit seen)
+        if is_allowed { allowed[inside.size] += 1 } else { refused[inside.size] += 1 }
         if is_allowed { safe.push(hop) }
       }
 
@@ -155,7 +172,25 @@ test "the verdicts match a model's with every chamber full, and with the longest
     }
   }
 
-  for inside in 2..=max_chambers { expect allowed[inside] > 20 and refused[inside] > 20 }
+  // With choices, two wafers hardly ever trap each other.
+  for inside in 2..=max_chambers {
+    expect allowed[inside] > 20 and (refused[inside] > 20 or (inside == 2 and choices_in_ten > 0))
+  }
+}
+
+test "a road is clear if each step has a chamber that's free, and takes the first of them" {
+  trial = look_ahead(layout_of(["A[BDC][BA]", "BA"], [0]), hop_to(1, 'B'))
+  expect trial.steps[1].event == :run_out(0, [:chamber(3), :chamber(0), :unload_port])
+}
+
+test "a wafer that fails by staying where it is may still make way by the step's other chamber" {
+  trial = look_ahead(layout_of(["A[AC]B", "BA"], [0]), hop_to(1, 'B'))
+  expect story(trial) == "suppose 1, try 0, circle of 2, back 0, try 0, out 1, out 0, found"
+}
+
+test "a position is told from another in which a wafer took the same step in another chamber" {
+  trial = look_ahead(layout_of(["A[CD]CB", "BCA"], [0]), hop_to(1, 'B'))
+  expect trial.order is some(order) and order[0] == hop_to(0, 'D')
 }
 
 test "a position that's reached in two ways is searched once" {
@@ -227,5 +262,22 @@ test "each step of a trial follows from the one before, and they add up to its o
     }
 
     check_story(layout_of(routes.map(route => route[..]), [0, 1, 2]), hop_to(3, 'D'))
+  }
+}
+
+test "that holds with choices too, and the answer is the model's" (seed: u32) {
+  var rng = random.new(seed)
+  for _ in 0..5 {
+    var routes: List<Text> = ["A", "B", "C", "D"]
+    for edit route in routes {
+      for _ in 0..=rng.below(3) { route.add(random_step(edit rng, 5)) }
+    }
+
+    tool = tool_of(routes.map(route => route[..]))
+    (layout, hop) = (layout_of(routes.map(route => route[..]), [0, 1, 2]), hop_to(3, 'D'))
+    check_story(layout, hop)
+    var seen = Set<List<Traveler>>()
+    expect (look_ahead(layout, hop).order is not none)
+      == can_clear(travelers_in(tool, layout.after(hop)), edit seen)
   }
 }

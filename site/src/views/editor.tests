@@ -66,10 +66,10 @@ test "a saved tool is edited in place, and its deletion can be undone" {
   }
 
   tab.click("Open a tool")
-  expect tab.count(css("[role=menuitemradio]")) == 6
+  expect tab.count(css("[role=menuitemradio]")) == 7
   tab.click("Delete My tool 1")
   tab.click("Open a tool")
-  expect tab.count(css("[role=menuitemradio]")) == 5
+  expect tab.count(css("[role=menuitemradio]")) == 6
   tab.press("escape")
   tab.click("Undo")
   tab.click("Open a tool")
