@@ -23,7 +23,7 @@ pub fn perform(command: Command) {
     :play => if not is_in_trial { session.play_or_pause() }
     :next_refusal => session.go_to_next_refusal()
     :trial => {
-      soonest = session.candidates.first_where(it => it.verdict is not :occupied(_)) else return
+      soonest = session.candidates.first_where(it => it.has_room()) else return
       session.show_trial(soonest.hop)
     }
     :close_trial => session.close_trial()

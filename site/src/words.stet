@@ -1,6 +1,6 @@
 // How the page names things. People count wafers and moves from 1.
 import ./rules/circle { Circle }
-import ./rules/layout { Hop }
+import ./rules/layout { Hop, Layout }
 import ./rules/tool { Place, Tool }
 
 pub const load_port_name = "Load port"
@@ -14,6 +14,16 @@ pub fn place_name(tool: Tool, place: Place) -> Text {
     :chamber(chamber) => tool.chambers[chamber]
     :unload_port => unload_port_name
   }
+}
+
+pub fn any_of(tool: Tool, places: [Place]) -> Text {
+  places.map(place => place_name(tool, place)).join(" or ")
+}
+
+// A move goes by its wafer's name, and by its chamber's too where there's a choice.
+pub fn hop_name(tool: Tool, layout: Layout, hop: Hop) -> Text {
+  name = wafer_name(hop.wafer)
+  if layout.has_choice(hop.wafer) { "{name} to {place_name(tool, hop.to)}" } else { name }
 }
 
 pub fn seconds(count: Int) -> Text { "{count.with_commas()} s" }

@@ -37,7 +37,7 @@ pub type Circle { pub readonly layout: Layout, pub readonly wafers: List<Size> }
   claim has_choice(@layout, @wafers) or is_chain(@layout, @wafers + [@wafers[0]])
 
 fn has_choice(layout: Layout, wafers: [Size]) -> Bool {
-  wafers.any(wafer => layout.next_places(wafer).size > 1)
+  wafers.any(wafer => layout.has_choice(wafer))
 }
 
 // Each wafer but the last prefers the next one's chamber.

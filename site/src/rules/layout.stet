@@ -84,6 +84,8 @@ pub fn Layout.hops_of(self, wafers: [Size]) -> List<Hop> {
   hops
 }
 
+pub fn Layout.has_choice(self, wafer: Size) -> Bool { @next_places(wafer).size > 1 }
+
 // Whether a wafer's next step lists only the chamber that it's in.
 pub fn Layout.must_stay(self, wafer: Size) -> Bool {
   @next_places(wafer).all(place => place == @place(wafer))

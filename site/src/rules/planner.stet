@@ -13,6 +13,8 @@ pub type Verdict = allowed(order: List<Hop>) | refused | occupied(occupant: Size
 // A move that some wafer wants at a turn. `start` is the soonest that it could begin.
 pub data Candidate { key hop: Hop, from: Place, start: Int, verdict: Verdict }
 
+pub fn Candidate.has_room(self) -> Bool { @verdict is not :occupied(_) }
+
 // Only one of these can be true of a move.
 spec fn is_right_verdict(layout: Layout, hop: Hop, verdict: Verdict) -> Bool {
   match verdict {

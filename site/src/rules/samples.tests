@@ -1,7 +1,7 @@
 // Small tools and layouts for the tests of the rules.
 import random
 import ./layout { Hop, Layout }
-import ./tool { Recipe, Step, Tool }
+import ./tool { Recipe, Seconds, Step, Tool }
 
 // A tool with a wafer for each route, where "ABA" visits chambers A, B and A again, and "[AB]C"
 // visits A or B, and then C. Every step takes 10 seconds, and every transfer 2.
@@ -13,6 +13,16 @@ pub fn tool_of(routes: [Str]) -> Tool {
     lot: List.filled_by(routes.size, wafer => wafer),
     transfer_seconds: 2,
   }
+}
+
+// The same with names for the chambers, a time for each step, and transfers of 5 seconds.
+pub fn named_tool(chambers: List<Text>, routes: [Str], times: [List<Seconds>]) -> Tool {
+  var recipes = tool_of(routes).recipes
+  for at, edit recipe in recipes {
+    for number, edit step in recipe.steps { step.seconds = times[at][number] }
+  }
+
+  Tool { ..tool_of(routes), chambers, recipes, transfer_seconds: 5 }
 }
 
 fn steps_of(route: Str) -> List<Step> {

@@ -1,5 +1,6 @@
 // The moves that are wanted at this turn, and what the look-ahead says of each.
 import icons { Icon }
+import ../rules/layout { Hop }
 import ../rules/planner { Candidate }
 import ../session
 import ../words { place_name, seconds, wafer_name }
@@ -15,11 +16,20 @@ pub view Decision() {
 
 view Candidates() {
   <ul class="candidates">
-    // The moves that there's room for come first, since the choice is among those.
-    for candidate in session.candidates.sorted_by(it => it.verdict is :occupied(_)) {
-      <CandidateCard candidate={candidate}/>
+    for wafer in wafers_wanting() {
+      <WaferCard wafer={wafer} moves={session.candidates.filter(it => it.hop.wafer == wafer)}/>
     }
   </ul>
+}
+
+// Those that there's room for come first, since the choice is among their moves.
+fn wafers_wanting() -> List<Size> {
+  var wafers = List<Size>()
+  for candidate in session.candidates.sorted_by(it => not it.has_room()) {
+    if not wafers.has(candidate.hop.wafer) { wafers.push(candidate.hop.wafer) }
+  }
+
+  wafers
 }
 
 view Situation() {
@@ -73,46 +83,87 @@ view TakeBack() {
   </button>
 }
 
-view CandidateCard(candidate: Candidate) {
-  is_next = session.next_move.map(move => move.hop()) == candidate.hop
-  can_move = candidate.verdict is not :occupied(_)
+fn is_next(candidate: Candidate) -> Bool {
+  session.next_move.map(move => move.hop()) == candidate.hop
+}
 
-  <li class="candidate" class.next={is_next} class.refused={candidate.verdict == :refused}>
-    <WaferChip wafer={candidate.hop.wafer}/>
+// `moves` has one for each chamber that the wafer's next step lists.
+view WaferCard(wafer: Size, moves: [Candidate]) {
+  first = moves.first() else return
+  from = place_name(session.tool, first.from)
+  with_room = moves.filter(it => it.has_room())
+
+  // A card takes the color of its next move, and is otherwise red if it has only refusals to offer.
+  is_refused = if moves.first_where(it => is_next(it)) is some(next) {
+    next.verdict == :refused
+  } else {
+    with_room.size > 0 and with_room.all(it => it.verdict == :refused)
+  }
+
+  <li class="candidate" class.next={moves.any(it => is_next(it))} class.refused={is_refused}>
+    <WaferChip wafer={wafer}/>
     <div class="row">
-      <h3>{words.transfer(session.tool, candidate.from, candidate.hop.to)}</h3>
-      if can_move { <small class="muted">"at {seconds(candidate.start)}"</small> }
-      match candidate.verdict {
-        :allowed(_) => <span class="badge success end">
-          if is_next { "Next move" } else { "Allowed" }
-        </span>
-        :refused => <span class="badge danger end">
-          if is_next { "Forced" } else { "Refused" }
-        </span>
-        :occupied(_) => <span class="badge end">"Chamber full"</span>
-      }
+      <h3>"{from} → {words.any_of(session.tool, moves.map(it => it.hop.to))}"</h3>
+      if with_room.size > 0 { <small class="muted">"at {seconds(first.start)}"</small> }
+      if moves.size == 1 { <Badge candidate={first}/> }
     </div>
-    <Route layout={session.layout} wafer={candidate.hop.wafer}/>
-    <p class="reason">{reason(candidate)}</p>
-    if can_move {
-      <div class="row">
-        <button
-          class="small"
-          on.click={
-            session.show_trial(candidate.hop)
-            reveal_tool()
-          }
-        >
-          <Icon name={icons.route}/>"See {wafer_name(candidate.hop.wafer)}’s trial"
-        </button>
-        if not is_next { <Overrule candidate={candidate}/> }
-      </div>
+    <Route layout={session.layout} wafer={wafer}/>
+    if moves.size == 1 {
+      <Details candidate={first}/>
+    } else {
+      for candidate in moves {
+        <div class="choice">
+          <div class="row">
+            <h4>{place_name(session.tool, candidate.hop.to)}</h4>
+            <Badge candidate={candidate}/>
+          </div>
+          <Details candidate={candidate}/>
+        </div>
+      }
     }
   </li>
 }
 
+view Badge(candidate: Candidate) {
+  match candidate.verdict {
+    :allowed(_) => <span class="badge success end">
+      if is_next(candidate) { "Next move" } else { "Allowed" }
+    </span>
+    :refused => <span class="badge danger end">
+      if is_next(candidate) { "Forced" } else { "Refused" }
+    </span>
+    :occupied(_) => <span class="badge end">"Chamber full"</span>
+  }
+}
+
+view Details(candidate: Candidate) {
+  Hop { wafer, to } = candidate.hop
+  chamber = if session.layout.has_choice(wafer) {
+    " for {place_name(session.tool, to)}"
+  } else {
+    ""
+  }
+
+  <p class="reason">{reason(candidate)}</p>
+  if candidate.has_room() {
+    <div class="row">
+      <button
+        class="small"
+        on.click={
+          session.show_trial(candidate.hop)
+          reveal_tool()
+        }
+      >
+        <Icon name={icons.route}/>"See {wafer_name(wafer)}’s trial{chamber}"
+      </button>
+      if not is_next(candidate) { <Overrule candidate={candidate}/> }
+    </div>
+  }
+}
+
 view Overrule(candidate: Candidate) {
   is_refused = candidate.verdict == :refused
+  name = words.hop_name(session.tool, session.layout, candidate.hop)
 
   <button
     class="small"
@@ -122,11 +173,7 @@ view Overrule(candidate: Candidate) {
       reveal_tool()
     }
   >
-    if is_refused {
-      <Icon name={icons.zap}/>"Force {wafer_name(candidate.hop.wafer)}"
-    } else {
-      "Move {wafer_name(candidate.hop.wafer)} instead"
-    }
+    if is_refused { <Icon name={icons.zap}/>"Force {name}" } else { "Move {name} instead" }
   </button>
 }
 

@@ -1,7 +1,7 @@
 import json
 import test_tabs { BrowserTab, becomes_true, css, open_tab, wait }
-import ../rules/samples { tool_of }
-import ../rules/tool { Tool }
+import ../rules/samples { named_tool, tool_of }
+import ../rules/tool { Seconds, Tool }
 
 with test_tabs
 
@@ -177,4 +177,136 @@ test "the keyboard can reach the end of the panel, however the run stands" {
 
   expect tab.is_visible(heading)
   check_keys_reach(tab, css("#look-ahead > ul > li:last-child"))
+}
+
+fn open_twin_etch() -> BrowserTab {
+  tab = open_tab("/")
+  tab.set_frame_rate(10)
+  tab.click("Open a tool")
+  tab.click("Open Twin etch")
+  tab
+}
+
+fn press_and_wait(tab: BrowserTab, button: Str) {
+  tab.click(button)
+  wait(10s)
+}
+
+// The run's time, and its refusals.
+fn totals(tab: BrowserTab) -> List<Text> {
+  tab.texts(css(".figures > :is(:first-child, :last-child) > dd"))
+}
+
+// A move's start, wafer, and the places that it's from and to.
+fn move_row(tab: BrowserTab, number: Int) -> List<Text> {
+  tab.texts(css("[data-move='{number}'] td"))[1..5]
+}
+
+test "a wafer with a choice has one card, which gives each chamber's verdict" {
+  set_time_limit(120s)
+  tab = open_twin_etch()
+  expect tab.is_visible("Choosing move 4") and totals(tab) == ["155 s", "1"]
+  expect tab.texts(css(".candidate .wafer-chip")) == ["W3", "W1", "W2"]
+  expect tab.texts(css(".candidate h3"))
+    == ["Load port → Etch A or Etch B", "Rinse → Etch A or Etch B", "Etch B → Rinse"]
+  expect tab.texts(css(".choice h4")) == ["Etch A", "Etch B", "Etch A", "Etch B"]
+  expect tab.texts(css(".candidate .badge"))
+    == ["Refused", "Chamber full", "Next move", "Chamber full", "Chamber full"]
+  expect tab.texts(css(".choice .reason"))[1] == "Etch B is holding W2."
+  expect tab.texts(css(".candidate button"))
+    == ["See W3’s trial for Etch A", "Force W3 to Etch A", "See W1’s trial for Etch A"]
+  expect tab.texts(css(".candidate:last-child .route li"))
+    == ["Etch A or Etch B", "Rinse", "Etch A or Etch B"]
+  expect tab.texts(css(".route [aria-current=location]")) == ["Rinse", "Etch B"]
+  expect tab.is_visible("W3 to Etch A refused at move 4")
+  tab.click("See W3’s trial for Etch A")
+  expect tab.texts(css(".trial-step"))[..2] == [
+    "Suppose W3 moves to Etch A.",
+    "Dead end: W1 waits for W3 or W2, W2 waits for W1, W3 waits for W1.",
+  ]
+}
+
+test "a circle with a choice shows every wait, and another chamber can be chosen by hand" {
+  set_time_limit(120s)
+  tab = open_twin_etch()
+  press_and_wait(tab, "Force W3 to Etch A")
+  expect tab.texts(css(".ending"))
+    == ["The run ends in deadlock: W1 waits for W3 or W2, W2 waits for W1, W3 waits for W1."]
+  expect tab.texts(css(".circle li")) == [
+    "W1 is in Rinse and needs Etch A, which holds W3, or Etch B, which holds W2.",
+    "W2 is in Etch B and needs Rinse, which holds W1.",
+    "W3 is in Etch A and needs Rinse, which holds W1.",
+  ]
+  expect tab.count(css(".arrow")) == 4 and tab.count(css(".arrow.waiting")) == 4
+  expect tab.texts(css(".activity"))[2..] == List.filled(3, Text("blocked for good"))
+  expect tab.texts(css(".figures > :first-child > *")) == ["Stopped at", "75 s"]
+
+  for button in ["Take back move 4", "Rewind to the start"] { tab.click(button) }
+  tab.click("Move W1 to Etch B instead")
+  expect move_row(tab, 2) == ["5 s", "W2", "Load port", "Etch A"] and totals(tab)[0] == "155 s"
+  expect tab.texts(css(".chamber-times tbody td:nth-child(2)")) == ["70 s", "50 s", "60 s"]
+  expect tab.texts(css("[data-chamber='1'] .working"))[0] == "W1"
+}
+
+const twins: List<Text> = ["Etch A", "Etch B", "Rinse"]
+
+test "a wafer that's refused one chamber is taken to the other, and can be forced to the first" {
+  set_time_limit(120s)
+  tab = open_tool(named_tool(twins, ["CA", "[AB]C"], [[30, 20], [20, 10]]))
+  expect tab.is_visible("Choosing move 2") and totals(tab) == ["65 s", "1"]
+  expect tab.texts(css(".choice .badge")) == ["Refused", "Next move"]
+  expect tab.count(css(".arrow.refused")) == 1 and tab.count(css(".arrow.allowed")) == 1
+  expect move_row(tab, 2) == ["5 s", "W2", "Load port", "Etch B"]
+  press_and_wait(tab, "Force W2 to Etch A")
+  expect tab.is_visible("The run ends in deadlock: W1 waits for W2, which waits for W1.")
+  expect tab.texts(css(".activity"))[3] == "empty"
+}
+
+test "each of a wafer's refused moves is counted and marked" {
+  set_time_limit(120s)
+  tab = open_routes(["CDAB", "[AB]ADC"])
+  expect tab.texts(css(".choice .badge")) == ["Refused", "Refused"]
+  expect tab.count(css(".arrow.refused .cross")) == 2
+  expect tab.is_visible("W2 to A, W2 to B refused at move 2")
+
+  // Both are refused again once W1 is in D, and then B is while W1 is in A.
+  expect totals(tab)[1] == "5"
+}
+
+test "two wafers that want each other's chambers aren't deadlocked while one has a way out" {
+  set_time_limit(120s)
+  tab = open_tool(named_tool(twins, ["AC", "B", "C[AB]"], [[20, 20], [60], [20, 20]]))
+  expect move_row(tab, 3) == ["10 s", "W3", "Load port", "Rinse"]
+  expect tab.texts(css("[data-move='3'] td"))[7].starts_with("W2, ")
+  tab.type("Moves made", "3")
+  expect tab.is_visible("Choosing move 4") and tab.count(css(".arrow.waiting")) == 0
+  expect move_row(tab, 4) == ["70 s", "W2", "Etch B", "Unload port"]
+  expect move_row(tab, 5) == ["75 s", "W3", "Rinse", "Etch B"] and totals(tab) == ["110 s", "0"]
+}
+
+test "there's no circle while a wafer that it would need can still move within its chamber" {
+  set_time_limit(120s)
+  times: List<List<Seconds>> = [[20, 20], [20, 20], [20, 20, 20]]
+  tab = open_tool(named_tool(["Coat", "Bake", "Cool"], ["AB", "B[AC]", "CCA"], times))
+  expect tab.is_visible("Choosing move 3")
+  press_and_wait(tab, "Force W3")
+  expect tab.is_visible("No way to finish") and tab.count(css(".circle, .arrow.waiting")) == 0
+  press_and_wait(tab, "Keep forcing")
+  expect move_row(tab, 4) == ["35 s", "W3", "Cool", "Cool"] and totals(tab)[0] == "60 s"
+  expect tab.texts(css(".ending"))
+    == ["The run ends in deadlock: W1 waits for W2, W2 waits for W1 or W3, W3 waits for W1."]
+}
+
+test "wafers that want each other's chambers, but only queue behind a circle, are left out of it" {
+  set_time_limit(120s)
+  times = List.filled(4, List.filled(2, Seconds(20)))
+  tab = open_tool(named_tool(["Coat", "Bake", "Cool", "Scan"], ["A[BC]", "BA", "CD", "DC"], times))
+  expect totals(tab)[0] == "130 s"
+  tab.type("Moves made", "3")
+  press_and_wait(tab, "Force W4")
+  expect tab.is_visible("The run ends in deadlock: W3 waits for W4, which waits for W3.")
+  expect tab.texts(css(".activity"))[2..].map(it => it == "blocked for good")
+    == [false, false, true, true]
+  expect tab.texts(css(".ending + p"))[0]
+    .ends_with("Still holding a wafer: Coat, Bake, Cool, Scan.")
 }

@@ -71,7 +71,8 @@ view Lanes() {
 view RefusalMarks() {
   for turn, refused in session.refusals key turn {
     if refused.is_empty() { continue }
-    label = "{refused.map(hop => wafer_name(hop.wafer)).join(", ")} refused at move {turn + 1}"
+    names = refused.map(hop => words.hop_name(session.tool, session.run.layouts[turn], hop))
+    label = "{names.join(", ")} refused at move {turn + 1}"
     <button
       class="plain refusal"
       aria-label={label}
