@@ -1,7 +1,7 @@
 // A tool while it's being edited. It may be half filled in, so numbers are kept as they were typed,
 // and its parts refer to each other by ids, which survive a removal or a change of order.
 import unicode
-import ./rules/tool { Recipe, Seconds, Step, Tool, max_seconds, max_wafers }
+import ./rules/tool { Recipe, Seconds, Step, Tool, max_choices, max_seconds, max_wafers }
 import ./words { load_port_name, unload_port_name }
 
 // Anything longer wouldn't fit beside its chamber in the picture.
@@ -9,7 +9,7 @@ pub const max_chamber_name = 12
 pub const max_name = 30
 
 pub data DraftChamber { key id: Int, name: Text }
-pub data DraftStep { key id: Int, chamber_id: Int, seconds: Text }
+pub data DraftStep { key id: Int, chamber_ids: List<Int>, seconds: Text }
 pub data DraftRecipe { key id: Int, name: Text, steps: List<DraftStep> }
 pub data DraftWafer { key id: Int, recipe_id: Int }
 
@@ -39,7 +39,8 @@ pub fn Draft.new(tool: Tool) -> Draft {
 fn draft_recipe(id: Int, recipe: Recipe) -> DraftRecipe {
   var steps = List<DraftStep>()
   for at, step in recipe.steps {
-    steps.push(DraftStep { id: at, chamber_id: step.chamber, seconds: "{step.seconds}" })
+    chamber_ids = step.chambers().map(chamber => Int(chamber))
+    steps.push(DraftStep { id: at, chamber_ids, seconds: "{step.seconds}" })
   }
 
   DraftRecipe { id, name: recipe.name, steps }
@@ -70,10 +71,13 @@ pub fn Draft.add_chamber(edit self) {
   @chambers.push(DraftChamber { id: unused_id(@chambers.map(it => it.id)), name })
 }
 
-// The steps that use it go too.
+// It comes off every step's list, and a step that's left with none goes too.
 pub fn Draft.remove_chamber(edit self, id: Int) {
   @chambers.retain(chamber => chamber.id != id)
-  for edit recipe in @recipes { recipe.steps.retain(step => step.chamber_id != id) }
+  for edit recipe in @recipes {
+    for edit step in recipe.steps { step.chamber_ids.retain(it => it != id) }
+    recipe.steps.retain(step => not step.chamber_ids.is_empty())
+  }
 }
 
 // It starts with a step and a wafer, so that it takes part in the run.
@@ -91,13 +95,34 @@ pub fn Draft.remove_recipe(edit self, id: Int) {
   @lot.retain(wafer => wafer.recipe_id != id)
 }
 
-// A new step is in the chamber after the last step's.
+// A new step is in the chamber after the last one that the recipe lists.
 pub fn Draft.add_step(edit self, recipe: Size) {
-  following =
-    @recipes[recipe].steps.last().map(step => @chamber_position(step.chamber_id) + 1) else 0
+  listed = @recipes[recipe].steps.flat_map(step => step.chamber_ids)
+  following = listed.last().map(id => @chamber_position(id) + 1) else 0
   chamber_id = @chambers[following % @chambers.size].id
   edit steps = @recipes[recipe].steps
-  steps.push(DraftStep { id: unused_id(steps.map(it => it.id)), chamber_id, seconds: "30" })
+  steps.push(DraftStep {
+    id: unused_id(steps.map(it => it.id)),
+    chamber_ids: [chamber_id],
+    seconds: "30",
+  })
+}
+
+// The chamber that a step would be given next, which is the first unlisted one after its last. It's
+// none if the step can't have another.
+pub fn DraftStep.spare_chamber(self, chambers: [DraftChamber]) -> Int? {
+  if @chamber_ids.size == max_choices { return none }
+  last = try chambers.find_where(chamber => @chamber_ids.last() == chamber.id)
+  (chambers[last..] + chambers[..last]).first_where(it => not @chamber_ids.has(it.id))?.id
+}
+
+// If the step lists that chamber already, the two change places, so that none is listed twice.
+pub fn DraftStep.choose(edit self, at: Size, chamber_id: Int) {
+  if @chamber_ids.find(chamber_id) is some(other) {
+    @chamber_ids.swap(at, other)
+  } else {
+    @chamber_ids[at] = chamber_id
+  }
 }
 
 pub fn Draft.add_wafer(edit self, recipe_id: Int) {
@@ -143,7 +168,7 @@ fn Draft.read_recipe(self, recipe: DraftRecipe, taken: [Text]) -> Recipe {
   var steps = List<Step>()
   for at, step in recipe.steps {
     seconds = read_seconds(step.seconds, "Step {at + 1} of {name}")
-    steps.push(Step { chamber: @chamber_position(step.chamber_id), seconds })
+    steps.push(Step(step.chamber_ids.map(id => @chamber_position(id)), seconds))
   }
 
   Recipe { name, steps }

@@ -21,6 +21,47 @@ test "removing a chamber drops its steps, and the others keep their chambers" {
     == ["Clean", "Deposit", "Cool"]
 }
 
+fn listed_in(draft: Draft) -> List<Text> {
+  tool = draft.to_tool([])
+  tool.recipes[0].steps.map(step => step.chambers().map(it => tool.chambers[it]).join("/"))
+}
+
+test "a removed chamber comes off every list, and a step goes only when its list is empty" {
+  var draft = Draft(Example.twin_etch.tool())
+  draft.remove_chamber(0)
+  expect listed_in(draft) == ["Etch B", "Rinse", "Etch B"]
+  draft.remove_chamber(1)
+  expect listed_in(draft) == ["Rinse"]
+}
+
+type Change = add | choose(at: u8, chamber: u8) | remove_chamber(u8)
+
+// A Step can't be made with a chamber twice or with a fourth, so `to_tool` would panic.
+test "whatever is chosen, a step lists up to three different chambers" (changes: List<Change>) {
+  var draft = Draft(Example.two_products.tool())
+  for change in changes {
+    edit step = draft.recipes[0].steps[0]
+    match change {
+      :add => {
+        spare = step.spare_chamber(draft.chambers)
+        expect (spare is none) == (step.chamber_ids.size == min(3, draft.chambers.size))
+        if spare is some(id) { step.chamber_ids.push(id) }
+      }
+      :choose(number, chamber) => {
+        (at, id) =
+          (number % step.chamber_ids.size, draft.chambers[chamber % draft.chambers.size].id)
+        step.choose(at, id)
+        expect step.chamber_ids[at] == id
+      }
+
+      // Both recipes have a step in Cool, which is kept so that neither is left empty.
+      :remove_chamber(id) => draft.remove_chamber(id % 4)
+    }
+
+    expect draft.problem([]) is none
+  }
+}
+
 test "removing a recipe drops its wafers, and the others keep their recipes" {
   var draft = Draft(Example.two_products.tool())
   draft.remove_recipe(0)

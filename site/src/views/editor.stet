@@ -4,7 +4,7 @@ import router
 import extra/sortable { Sortable }
 import widgets/dialog
 import ../draft { Draft, unused_name }
-import ../rules/tool { Tool, max_chambers, max_recipes, max_wafers }
+import ../rules/tool { Tool, max_chambers, max_choices, max_recipes, max_wafers }
 import ../saved_tools
 import ../session
 import ../shelf
@@ -87,7 +87,10 @@ pub view Editor(on.close) {
 
 view Chambers(edit edited: Draft) {
   <section>
-    <h3>"Chambers " <small>"Up to {max_chambers}. Removing one removes its steps too."</small></h3>
+    <h3>
+      "Chambers "
+      <small>"Up to {max_chambers}. Removing one removes any step that lists no other."</small>
+    </h3>
     <div class="row">
       for at, chamber in @edited.chambers {
         <div class="input chamber">
@@ -114,7 +117,9 @@ view Recipes(edit edited: Draft) {
   <section>
     <h3>
       "Recipes "
-      <small>"Up to {max_recipes}. Drag steps to reorder them. A chamber may come up again."</small>
+      <small>
+        "Up to {max_recipes}. Drag steps to reorder them. A chamber may come up again, and a step may list up to {max_choices}, in order of preference."
+      </small>
     </h3>
     for at, recipe in @edited.recipes key recipe.id {
       <RecipeFields edited={edit @edited} at={at}/>

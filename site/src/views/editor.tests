@@ -219,3 +219,68 @@ test "each way out of the editor asks first, just when there are changes that it
   has_asked = tab.browser_messages() == ["Leave site?"] or tab.is_visible("Discard your changes?")
   expect has_asked == (is_changed and way_out != :save)
 }
+
+fn first_move_to(tab: BrowserTab) -> Text { tab.texts(css("[data-move='1'] td"))[4] }
+
+test "a step's chambers can be put in another order, and outlast the removal of one" {
+  set_time_limit(120s)
+  tab = open_tab("/")
+  for button in ["Open a tool", "Open Twin etch", "Edit the tool"] { tab.click(button) }
+
+  // Choosing a chamber that the step lists already makes the two change places.
+  tab.type("Chamber for step 1 of Double etch", "Etch B")
+  expect tab.value("Chamber for step 1 of Double etch") == "1"
+  expect tab.value("Second chamber for step 1 of Double etch") == "0"
+  tab.click("Save and plan")
+  tab.reload()
+  expect first_move_to(tab) == "Etch B"
+  expect tab.texts(css(".candidate:first-child .route li"))
+    == ["Etch B or Etch A", "Rinse", "Etch A or Etch B"]
+
+  for button in ["Edit the tool", "Remove chamber 2", "Save and plan"] { tab.click(button) }
+  expect tab.texts(css(".candidate:first-child .route li")) == ["Etch A", "Rinse", "Etch A"]
+  expect tab.texts(css(".figures dd"))[0] == "240 s"
+}
+
+test "a step can be given three chambers and no fourth, and any of them can be taken off" {
+  set_time_limit(120s)
+  tab = open_tab("/")
+  tab.click("Edit the tool")
+  expect not tab.is_visible("Remove chamber for step 1 of Gate")
+  for _ in 0..2 { tab.click("Add a chamber to step 1 of Gate") }
+  expect tab.is_disabled("Add a chamber to step 1 of Gate")
+  tab.type("Third chamber for step 1 of Gate", "Cool")
+  tab.click("Remove chamber for step 1 of Gate")
+  tab.click("Save and plan")
+  tab.click("Go to move 1")
+  expect tab.texts(css(".candidate h3")) == ["Load port → Etch or Cool"]
+}
+
+test "a wafer stays in its own chamber if the preferred one is full, and otherwise moves on" {
+  set_time_limit(120s)
+  tab = open_tab("/")
+  for button in ["Open a tool", "Open Return visit", "Edit the tool"] { tab.click(button) }
+  for button in ["Remove W3", "Remove W2", "Remove step 3 of Double etch", "Add a recipe"] {
+    tab.click(button)
+  }
+
+  tab.click("Add a chamber to step 2 of Double etch")
+  expect tab.is_disabled("Add a chamber to step 2 of Double etch")
+  for (field, text) in [
+    ("Name of chamber 1", "Bake A"),
+    ("Name of chamber 2", "Bake B"),
+    ("Seconds for step 1 of Double etch", "10"),
+    ("Seconds for step 2 of Double etch", "10"),
+    ("Chamber for step 1 of Recipe 1", "Bake B"),
+    ("Seconds for step 1 of Recipe 1", "60"),
+  ] {
+    tab.type(field, text)
+  }
+
+  tab.click("Save and plan")
+  expect tab.texts(css("[data-move='3'] td"))[1..5] == ["15 s", "W1", "Bake A", "Bake A"]
+  expect tab.texts(css(".figures dd"))[0] == "75 s"
+  for button in ["Edit the tool", "Remove W2", "Save and plan"] { tab.click(button) }
+  expect tab.texts(css("[data-move='2'] td"))[2..5] == ["W1", "Bake A", "Bake B"]
+  expect tab.texts(css(".figures dd"))[0] == "35 s"
+}
