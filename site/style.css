@@ -58,7 +58,7 @@ h2 { font-size: 1.1rem }
 
 /* A sortable list of small things, laid out in rows. */
 .tiles { gap: 0.4rem }
-.tiles > li { gap: 0.25rem; padding: 0.2rem }
+.tiles > li { max-width: 100%; gap: 0.25rem; padding: 0.2rem }
 
 /* Beside the picture, the look-ahead takes the picture's height and scrolls. */
 @media (width >= 64rem) {

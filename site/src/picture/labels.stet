@@ -10,8 +10,10 @@ pub table Part | size: F64 | spread: F64 {
 }
 
 // The lines join up into the whole text. `x` is measured from the caption's point, and `max_size`
-// is the largest font that fits.
-pub data Label { lines: List<Text>, anchor: Anchor, x: F64, max_size: F64 }
+// is the largest font that fits. `rise` is how far the whole caption has to move up.
+pub data Label { lines: List<Text>, anchor: Anchor, x: F64, max_size: F64, rise: F64 = 0.0 }
+
+pub const line_height = 1.1
 
 const margin = 5.0
 
@@ -22,29 +24,68 @@ const inset = 16.0
 const share_before_wrapping = 0.9
 const share_before_splitting = 0.7
 
-pub fn label_for(tool: Tool, place: Place, part: Part, text: Str) -> Label {
+// The height that's free for a caption of several phrases. Above the hub, it takes two lines of
+// this size at most, and the whole caption rises to make way.
+const height_beside = 100.0
+const stacked_size = 13.0
+
+// A caption has a phrase for each chamber that it names, and is broken between those first.
+pub fn label_for(tool: Tool, place: Place, part: Part, phrases: [Text]) -> Label {
   (point, anchor) = geometry.caption_of(tool, place)
   across = geometry.center_of(tool, place).x + point.x
   if anchor != :middle {
     room = half_width - margin - across.abs()
-    return fit(part, wrap(text, anchor, room / (part.size * part.spread)), anchor, 0.0, room)
+    lines =
+      spaced(phrases, anchor).flat_map(it => wrap(it, anchor, room / (part.size * part.spread)))
+    label = fit(part, lines, anchor, 0.0, room)
+    if phrases.size == 1 { return label }
+    return Label {
+      ..label,
+      max_size: min(label.max_size, height_beside / (line_height * F64(label.lines.size))),
+    }
   }
 
-  // Above or below the hub there's height for only one line. A station there is either on the
-  // center line, or faces another across it.
+  // Above or below the hub there's height for only one line of the full size.
+  var best = fit_over_hub(part, [phrases.join(" ")], across)
+  for count in 1..phrases.size {
+    two = fit_over_hub(part, [phrases[..count].join(" "), phrases[count..].join(" ")], across)
+    max_size = min(two.max_size, stacked_size)
+    if max_size > best.max_size {
+      best = Label {
+        ..two,
+        lines: spaced(two.lines, two.anchor),
+        max_size,
+        rise: line_height * max_size,
+      }
+    }
+  }
+
+  best
+}
+
+// A station there is either on the center line, or faces another across it.
+fn fit_over_hub(part: Part, lines: [Text], across: F64) -> Label {
   if across.abs() < 1.0 {
-    return fit(part, [text], :middle, 0.0, 2.0 * (half_width - margin))
+    return fit(part, lines, :middle, 0.0, 2.0 * (half_width - margin))
   }
 
-  centered = fit(part, [text], :middle, 0.0, 2.0 * (across.abs() - margin))
+  centered = fit(part, lines, :middle, 0.0, 2.0 * (across.abs() - margin))
   if centered.max_size >= part.size { return centered }
 
   (outward, start) = if across > 0.0 { (Anchor.start, inset) } else { (Anchor.end, -inset) }
-  fit(part, [text], outward, start - across, half_width - margin - inset)
+  fit(part, lines, outward, start - across, half_width - margin - inset)
 }
 
 fn fit(part: Part, take lines: List<Text>, anchor: Anchor, x: F64, room: F64) -> Label {
   Label { max_size: room / (part.spread * max(widest(lines), 1.0)), lines, anchor, x }
+}
+
+// Puts a space between each line and the next, at the ragged end, where it isn't seen.
+fn spaced(lines: [Text], anchor: Anchor) -> List<Text> {
+  List.filled_by(lines.size, at => {
+    if anchor == :end and at > 0 { return " {lines[at]}" }
+    if anchor != :end and at < lines.size - 1 { "{lines[at]} " } else { copy lines[at] }
+  })
 }
 
 // Gives one line or two. `room` is in ems.

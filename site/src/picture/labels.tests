@@ -2,7 +2,7 @@ import ../rules/samples { tool_of }
 
 // The first of six chambers is at the left, and the last at the right.
 fn lines_of(chamber: Size, name: Str) -> List<Text> {
-  label_for(tool_of(["A"]), :chamber(chamber), :title, name).lines
+  label_for(tool_of(["A"]), :chamber(chamber), :title, [name]).lines
 }
 
 test "a name is broken between words if it can be, and within one only if it would be tiny" {
@@ -17,4 +17,9 @@ test "a name is broken between words if it can be, and within one only if it wou
 // A name that's read from storage can be any text at all.
 test "a label loses no letter" (name: Text, chamber: u8) {
   expect lines_of(chamber % 6, name).join("") == name
+}
+
+test "nor does one of several phrases" (phrases: [Text; 3], chamber: u8) {
+  label = label_for(tool_of(["A"]), :chamber(chamber % 6), :status, phrases)
+  expect label.lines.join("") == phrases.join(" ")
 }

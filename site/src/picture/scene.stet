@@ -15,7 +15,7 @@ pub type Activity =
   | transfer
   | working(left: Int, share: F64)
   | blocked(seconds: Int)
-  | bound_for(Place)
+  | bound_for(List<Place>)
 
 // `spots` has an item for each wafer, and `activities` for each chamber. A trial has no arm.
 pub data Scene {
@@ -74,7 +74,7 @@ pub fn trial_scene(tool: Tool, real: Layout, trial: Trial, at: Size) -> Scene {
 }
 
 fn bound_for(layout: Layout, chamber: Size) -> Activity? {
-  :bound_for(try layout.next_place(try layout.occupant(:chamber(chamber))))
+  :bound_for(layout.next_places(try layout.occupant(:chamber(chamber))))
 }
 
 fn road_arrows(wafer: Size, places: [Place]) -> List<Arrow> {

@@ -67,9 +67,6 @@ pub fn Layout.next_places(self, wafer: Size) -> [Place] {
   if @stages[wafer] < @routes[wafer].size { @routes[wafer][@stages[wafer]] } else { [] }
 }
 
-// The first of those, for the callers that don't yet offer a choice.
-pub fn Layout.next_place(self, wafer: Size) -> Place? { @next_places(wafer).first() }
-
 // Each move that these wafers could want next, whether or not there's room.
 pub fn Layout.hops_of(self, wafers: [Size]) -> List<Hop> {
   claim every hop: Hop {

@@ -23,7 +23,7 @@
 
 .choice { display: grid; grid-template-columns: minmax(0, 1fr); gap: 0.3rem; padding-top: 0.4rem; border-top: 1px solid var(--border) }
 .choice h4 { margin: 0; font-size: 0.9rem }
-.choice button { height: auto; white-space: normal; text-align: start }
+.choice button { max-width: 100%; height: auto; white-space: normal; text-align: start }
 
 .next { --tone: var(--allowed) }
 .refused, .trouble { --tone: var(--refused) }

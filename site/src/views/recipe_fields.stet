@@ -52,14 +52,18 @@ view StepFields(edit recipe: DraftRecipe, id: Int, chambers: [DraftChamber]) {
   at = @recipe.steps.find_where(step => step.id == id) else return
   subject = "step {at + 1} of {@recipe.name}"
 
-  <Choices step={edit @recipe.steps[at]} subject={subject} chambers={chambers}/>
-  <input
-    class="seconds"
-    aria-label="Seconds for {subject}"
-    inputmode="numeric"
-    value={edit @recipe.steps[at].seconds}
-  />
-  <span class="muted">"s"</span>
+  <div class="fields">
+    <Choices step={edit @recipe.steps[at]} subject={subject} chambers={chambers}/>
+    <div class="time">
+      <input
+        class="seconds"
+        aria-label="Seconds for {subject}"
+        inputmode="numeric"
+        value={edit @recipe.steps[at].seconds}
+      />
+      <span class="muted">"s"</span>
+    </div>
+  </div>
   <RemoveButton subject={subject} on.click={@recipe.steps.retain(step => step.id != id)}/>
 }
 
@@ -68,38 +72,36 @@ const choice_names: [Str; max_choices] = ["Chamber", "Second chamber", "Third ch
 view Choices(edit step: DraftStep, subject: Str, chambers: [DraftChamber]) {
   spare = @step.spare_chamber(chambers)
 
-  <div class="choices">
-    for at, chosen in @step.chamber_ids key at {
-      label = "{choice_names[at]} for {subject}"
-      <div class="choice">
-        if at > 0 { <span class="muted">"or"</span> }
-        <select aria-label={label} value={chosen} on.change={@step.choose(at, value)}>
-          for chamber in chambers { <option value="{chamber.id}">{chamber.name}</option> }
-        </select>
-        if @step.chamber_ids.size > 1 {
-          <button
-            type="button"
-            class="icon ghost small"
-            aria-label="Remove {choice_names[at].lower_ascii()} for {subject}"
-            data-tip="Take this chamber off the step"
-            on.click={_ = @step.chamber_ids.remove(at)}
-          >
-            <Icon name={icons.minus}/>
-          </button>
-        }
-      </div>
-    }
-    <button
-      type="button"
-      class="ghost small"
-      aria-label="Add a chamber to {subject}"
-      data-tip="Let this step use another chamber"
-      disabled={spare is none}
-      on.click={@step.chamber_ids.push(spare else return)}
-    >
-      "or…"
-    </button>
-  </div>
+  for at, chosen in @step.chamber_ids key at {
+    label = "{choice_names[at]} for {subject}"
+    <div class="choice">
+      if at > 0 { <span class="muted">"or"</span> }
+      <select aria-label={label} value={chosen} on.change={@step.choose(at, value)}>
+        for chamber in chambers { <option value="{chamber.id}">{chamber.name}</option> }
+      </select>
+      if @step.chamber_ids.size > 1 {
+        <button
+          type="button"
+          class="icon ghost small"
+          aria-label="Remove {choice_names[at].lower_ascii()} for {subject}"
+          data-tip="Take this chamber off the step"
+          on.click={_ = @step.chamber_ids.remove(at)}
+        >
+          <Icon name={icons.minus}/>
+        </button>
+      }
+    </div>
+  }
+  <button
+    type="button"
+    class="ghost small"
+    aria-label="Add a chamber to {subject}"
+    data-tip="Let this step use another chamber"
+    disabled={spare is none}
+    on.click={@step.chamber_ids.push(spare else return)}
+  >
+    "or…"
+  </button>
 }
 
 pub view RemoveButton(subject: Str, ...button) {

@@ -1,14 +1,12 @@
 // The tool, seen from above.
 import ../picture/arrows { Arrow }
-import ../picture/geometry { Spot, half_width, station_radius, wafer_radius }
-import ../picture/labels { Label, label_for }
+import ../picture/geometry { Point, Spot, half_width, station_radius, wafer_radius }
+import ../picture/labels { Label, label_for, line_height }
 import ../picture/scene { Activity, real_scene, trial_scene }
 import ../rules/tool { Place }
 import ../session
 import ../words { place_name, seconds, wafer_name }
 import ./arm { Arm }
-
-const line_height = 1.1
 
 pub view Stage() {
   live shown = if session.open_trial is some(open) {
@@ -66,7 +64,7 @@ view ArrowMark(arrow: Arrow) {
 }
 
 view Port(place: Place, status: Str) {
-  <Station place={place} status={status}>
+  <Station place={place} status={[status]}>
     side = 2.0 * station_radius
     <rect
       class="housing"
@@ -99,21 +97,24 @@ view Chamber(chamber: Size, activity: Activity, is_in_circle: Bool) {
   </Station>
 }
 
-fn describe(activity: Activity, is_in_circle: Bool) -> Text {
+fn describe(activity: Activity, is_in_circle: Bool) -> List<Text> {
   match activity {
-    :empty => "empty"
-    :transfer => "transfer"
-    :bound_for(:unload_port) => "can leave"
-    :bound_for(place) => "needs {place_name(session.tool, place)}"
-    :working(left, _) => "{seconds(left)} left"
-    :blocked(_) if is_in_circle => "blocked for good"
-    :blocked(since) => "blocked {seconds(since)}"
+    :empty => ["empty"]
+    :transfer => ["transfer"]
+    :bound_for(places) if places.has(:unload_port) => ["can leave"]
+    :bound_for(places) => List.filled_by(places.size, at => {
+      "{if at == 0 { "needs" } else { "or" }} {place_name(session.tool, places[at])}"
+    })
+    :working(left, _) => ["{seconds(left)} left"]
+    :blocked(_) if is_in_circle => ["blocked for good"]
+    :blocked(since) => ["blocked {seconds(since)}"]
   }
 }
 
-view Station(place: Place, status: Str, children: view(), ...g) {
+view Station(place: Place, status: [Text], children: view(), ...g) {
   (caption, _) = geometry.caption_of(session.tool, place)
-  name = label_for(session.tool, place, :title, place_name(session.tool, place))
+  name = label_for(session.tool, place, :title, [place_name(session.tool, place)])
+  doing = label_for(session.tool, place, :status, status)
 
   <g class="station" transform="translate({geometry.center_of(session.tool, place).text()})" ...>
     <rect
@@ -125,9 +126,9 @@ view Station(place: Place, status: Str, children: view(), ...g) {
       height="64"
     />
     children()
-    <g transform="translate({caption.text()})">
+    <g transform="translate({Point { ..caption, y: caption.y - doing.rise }.text()})">
       <Lines class="name" label={name} top={-line_height * F64(name.lines.size - 1)}/>
-      <Lines class="activity" label={label_for(session.tool, place, :status, status)} top={1.3}/>
+      <Lines class="activity" label={doing} top={1.3}/>
     </g>
   </g>
 }

@@ -51,6 +51,10 @@ fn open_chambers(tab: BrowserTab, chambers: List<Text>) {
     transfer_seconds: 1,
   }
 
+  open_tool(tab, tool)
+}
+
+fn open_tool(tab: BrowserTab, tool: Tool) {
   tab.store(:local, "wafer-tools", "\{\"last_opened\": {json.encode(tool)}}")
   tab.reload()
 }
@@ -141,5 +145,55 @@ test "every caption is whole and clear, with any number of chambers, in a run an
     tab.type("Moves made", tab.attribute("Moves made", "max") else panic("the slider has no end"))
     expect tab.texts(css(".activity"))[2..].all(caption => caption == "blocked for good")
     check_at_each_width(tab)
+  }
+}
+
+// There's a wafer for each chamber, and each has two steps that list the same three.
+fn open_triplets(tab: BrowserTab, chambers: List<Text>) {
+  recipes = [0, 3].map(first => {
+    step = Step(List.filled_by(3, at => Size((first + at) % chambers.size)), 3600)
+    Recipe { name: "From {first}", steps: [step, step] }
+  })
+
+  lot = List.filled_by(chambers.size, wafer => Size(wafer / 3))
+  open_tool(tab, Tool { name: "Triplets", chambers, recipes, lot, transfer_seconds: 1 })
+}
+
+test "so is a trial's caption that names three chambers" {
+  set_time_limit(5m)
+  count = each(3..=max_chambers)
+  tab = open_tab("/")
+  for names in awkward_names(count) {
+    open_triplets(tab, names)
+
+    // Every chamber is full once the wafer that's tried has moved.
+    tab.type("Moves made", "{count - 1}")
+    tab.press("t")
+    captions = tab.texts(css(".activity"))[2..]
+    expect captions[0] == "needs {names[..3].join(" or ")}"
+    expect captions.all(it => it.split_text(" or ").list().size == 3)
+    check_at_each_width(tab)
+  }
+}
+
+fn fits_phone(tab: BrowserTab, frames: [Str]) -> Bool {
+  frames.all(frame => not tab.overflows_horizontally(css(frame)))
+}
+
+test "cards, trials and the editor fit a phone, with three long names in a step" {
+  set_time_limit(120s)
+  tab = open_tab("/")
+  open_triplets(tab, ["A", "B", "C"].map(letter => "WWWWWWWWWWW{letter}"))
+  tab.resize(375, 800)
+  tab.type("Moves made", "1")
+  expect tab.is_visible("Move W2 to WWWWWWWWWWWC instead")
+  expect fits_phone(tab, ["html", ".candidate:first-child", ".candidate:last-child"])
+  tab.press("t")
+  expect fits_phone(tab, ["html", "#tool", "#look-ahead"])
+  tab.click("Edit the tool")
+  expect fits_phone(tab, [".editor"])
+  editor = tab.bounding_box(css(".editor"))
+  for box in tab.bounding_boxes(css(".recipe :is(select, input, button)")) {
+    expect editor.x <= box.x and box.x + box.width <= editor.x + editor.width
   }
 }
