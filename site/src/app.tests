@@ -1,6 +1,6 @@
 import json
 import test_tabs { css, open_tab, wait }
-import ./rules/samples { tool_of }
+import ./rules/samples { named_tool, tool_of }
 import ./rules/tool { Recipe, Seconds, Step, Tool }
 
 with test_tabs
@@ -137,6 +137,13 @@ test "T passes over a move whose chamber is full" {
   expect tab.is_visible("Trial of W1: Etch → Rinse")
 }
 
+test "T passes over a wafer's full chamber, to its next choice" {
+  tab = open_tab("/")
+  for button in ["Open a tool", "Open Twin etch", "Go to move 2"] { tab.click(button) }
+  tab.press("t")
+  expect tab.is_visible("Trial of W2: Load port → Etch B")
+}
+
 test "an arrow key on the slider moves one turn, and not two" {
   tab = open_tab("/")
   tab.press_in("Moves made", "left")
@@ -146,6 +153,7 @@ test "an arrow key on the slider moves one turn, and not two" {
 test "keys do nothing to the run while the help is open" {
   tab = open_tab("/")
   tab.click("How it works")
+  expect tab.is_visible("A step may have a choice")
   tab.press("n")
   tab.click("Close")
   expect tab.is_visible("Choosing move 5")
@@ -194,6 +202,22 @@ test "the hardest tool known is planned, and its longest trial can be followed t
   expect tab.texts(css(".trial-step [aria-current=step]")) == tab.texts(css(".caption"))
 }
 
+test "a full lot goes through two banks of three chambers" {
+  set_time_limit(120s)
+  names: List<Text> = ["P1", "P2", "P3", "Q1", "Q2", "Q3"]
+  banks = named_tool(names, ["[ABC][DEF]".repeat(4)], [[90, 60, 90, 60, 90, 60, 90, 60]])
+  tool = Tool { ..banks, lot: List.filled(25, Size(0)) }
+  tab = open_tab("/")
+  tab.store(:local, "wafer-tools", "\{\"last_opened\": {json.encode(tool)}}")
+  tab.reload()
+  expect tab.texts(css(".figures dd")) == ["3,485 s", "25 of 25", "1,125 s", "52"]
+  expect tab.count(css(".move-list tbody tr")) == 225
+  working = tab.texts(css(".chamber-times tbody td:nth-child(2)"))
+  expect working[0] == "3,060 s" and working[5] == "1,800 s"
+  tab.click("Edit the tool")
+  expect tab.is_disabled("Add a chamber to step 1 of {tool.recipes[0].name}")
+}
+
 test "on a phone the page fits, and the timeline scrolls to the present" {
   tab = open_tab("/")
   tab.resize(390, 800)
@@ -207,5 +231,14 @@ test "no clicking about makes the page panic" {
   tab = open_tab("/")
   tab.set_frame_rate(10)
   tab.click(each("Play", "Force W2", "See W2’s trial", "Edit the tool"))
+  tab.run_random_steps(40)
+}
+
+test "nor does any in a tool with choices" {
+  set_time_limit(120s)
+  tab = open_tab("/")
+  tab.set_frame_rate(10)
+  for button in ["Open a tool", "Open Twin etch"] { tab.click(button) }
+  tab.click(each("Force W3 to Etch A", "Edit the tool"))
   tab.run_random_steps(40)
 }

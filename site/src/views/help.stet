@@ -11,7 +11,8 @@ pub view Help(on.close) {
       </header>
       <p>
         "The arm carries one wafer at a time, and a chamber holds only one. So if two wafers each "
-        "need the other’s chamber, neither can ever move. The same goes for a longer circle."
+        "need the other’s chamber and no other will do, neither can ever move. "
+        "The same goes for a longer circle."
       </p>
       <p>
         <strong>"The look-ahead"</strong>
@@ -28,7 +29,15 @@ pub view Help(on.close) {
         "schedule: the robot looks ahead afresh before each transfer."
       </p>
       <p>
-        <strong>"You can overrule it."</strong>
+        <strong>"A step may have a choice"</strong>
+        " of two or three chambers, as in Twin etch. Each is a separate move, with its own verdict. "
+        "The robot takes the first one listed that’s allowed, and never waits for a preferred one. "
+        "The look-ahead may use any of them at each later step, though the robot needn’t choose the "
+        "same when it gets there. Wafers are in a circle only if every chamber that any of them "
+        "could use next holds another of them."
+      </p>
+      <p>
+        <strong>"You can overrule the robot."</strong>
         " Force a refused move to see where it leads, or choose another allowed one. The robot is "
         "safe but greedy, so you may well beat its time."
       </p>
