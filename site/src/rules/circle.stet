@@ -34,20 +34,30 @@ spec fn is_within(part: [Size], whole: [Size]) -> Bool {
 pub type Circle { pub readonly layout: Layout, pub readonly wafers: List<Size> }
   claim is_circle(@layout, @wafers) and @wafers.all_distinct(wafer => Int(wafer))
   // Where none has a choice, each wafer waits for the next, and the last for the first.
-  claim has_choice(@layout, @wafers) or is_chain(@layout, @wafers + [@wafers[0]])
+  claim has_choice(@layout, @wafers) or is_ring(@layout, @wafers)
 
-fn has_choice(layout: Layout, wafers: [Size]) -> Bool {
-  wafers.any(wafer => layout.has_choice(wafer))
+spec fn has_choice(layout: Layout, wafers: [Size]) -> Bool {
+  any wafer in wafers { layout.has_choice(wafer) }
 }
 
-// Each wafer but the last prefers the next one's chamber.
-spec fn is_chain(layout: Layout, chain: [Size]) -> Bool {
-  every at in 0..chain.size - 1 {
-    layout.next_places(chain[at])[0] == layout.place(chain[at + 1])
-  }
+spec fn is_ring(layout: Layout, wafers: [Size]) -> Bool {
+  is_chain(layout, wafers) and prefers(layout, wafers[wafers.size - 1], wafers[0])
 }
 
-pub fn Circle.has_choice(self) -> Bool { has_choice(@layout, @wafers) }
+spec fn is_chain(layout: Layout, wafers: [Size]) -> Bool {
+  every at in 0..wafers.size - 1 { prefers(layout, wafers[at], wafers[at + 1]) }
+}
+
+// The first chamber of the wafer's next step is the one that the holder is in.
+spec fn prefers(layout: Layout, wafer: Size, holder: Size) -> Bool {
+  layout.next_places(wafer)[0] == layout.place(holder)
+}
+
+pub fn Circle.has_choice(self) -> Bool {
+  claim result == has_choice(@layout, @wafers)
+
+  @wafers.any(wafer => @layout.has_choice(wafer))
+}
 
 // The wafers that one of the circle waits for, in the order that its step lists their chambers.
 pub fn Circle.holders(self, wafer: Size) -> List<Size> {
@@ -108,10 +118,18 @@ fn circle_from(layout: Layout, first: Size) -> Circle? {
   }
 
   group = try stuck_with(layout, first)
-  for wafer in group[1..] {
-    if not (try stuck_with(layout, wafer)).has(first) { return none }
+  for at in 1..group.size {
+    invariant every closed: List<Size> {
+      if is_closed(layout, closed) and any done in 0..at { closed.has(group[done]) } {
+        closed.has(first)
+      }
+    }
+
+    if not (try stuck_with(layout, group[at])).has(first) { return none }
   }
 
+  prove is_circle(layout, group)
+  proof if not has_choice(layout, group) { chain_comes_round(layout, group) }
   Circle { layout, wafers: group }
 }
 
@@ -122,6 +140,7 @@ fn stuck_with(layout: Layout, first: Size) -> List<Size>? {
     is_closed(layout, group) and group[0] == first and group.all_distinct(wafer => Int(wafer))
   }
 
+  claim if result is some(group) { has_choice(layout, group) or is_chain(layout, group) }
   claim every closed: List<Size> {
     if is_closed(layout, closed) and closed.has(first) {
       result is some(group) and is_within(group, closed)
@@ -130,17 +149,58 @@ fn stuck_with(layout: Layout, first: Size) -> List<Size>? {
 
   var group: List<Size> = [first], followed = 0
   while group.get(followed) is some(wafer) {
-    decreases layout.wafer_count() - followed
-
-    for to in layout.next_places(wafer) {
-      holder = try layout.blocker(Hop(wafer, to))
-      if not group.has(holder) { group.push(holder) }
+    invariant 0 <= followed <= group.size and group[0] == first and are_inside(layout, group)
+    invariant every at in 0..followed { is_held_by(layout, group[at], group) }
+    invariant every closed: List<Size> {
+      if is_closed(layout, closed) and closed.has(first) { is_within(group, closed) }
     }
 
+    invariant (any at in 0..followed { layout.has_choice(group[at]) })
+      or (is_chain(layout, group) and group.size <= followed + 1)
+    decreases layout.wafer_count() - followed
+
+    proof pigeonhole_in_range(group, it => Int(it), 0, layout.wafer_count())
+    if not add_holders(layout, wafer, edit group) { return none }
     followed += 1
   }
 
   group
+}
+
+// Adds those that a wafer waits for to a group. Returns false if it has a way out.
+fn add_holders(layout: Layout, wafer: Size, edit group: List<Size>) -> Bool {
+  proved require layout.is_inside(wafer) and are_inside(layout, group)
+  spec wanted = layout.next_places(wafer)
+  claim are_inside(layout, group)
+    and (old group).size <= group.size <= (old group).size + wanted.size
+  claim every at in 0..(old group).size { group[at] == (old group)[at] }
+  claim every at in (old group).size..group.size {
+    group[at] != wafer and wanted.has(layout.place(group[at]))
+  }
+
+  claim if result {
+    is_held_by(layout, wafer, group)
+  } else {
+    any to in wanted { layout.blocker(Hop(wafer, to)) is none }
+  }
+
+  for count, to in layout.next_places(wafer) {
+    invariant are_inside(layout, group)
+      and (old group).size <= group.size <= (old group).size + count
+    invariant every at in 0..(old group).size { group[at] == (old group)[at] }
+    invariant every at in (old group).size..group.size {
+      group[at] != wafer and wanted.has(layout.place(group[at]))
+    }
+
+    invariant every done in wanted[..count] {
+      any other in group { is_in_way(layout, other, wafer, done) }
+    }
+
+    holder = layout.blocker(Hop(wafer, to)) else return false
+    if not group.has(holder) { group.push(holder) }
+  }
+
+  true
 }
 
 // A deadlock is for good: no wafer in the circle can move, and moving another doesn't help.
@@ -182,5 +242,17 @@ pub proof fn standstill_has_circle(layout: Layout) {
   require every hop: Hop { not layout.can_move(hop) }
   claim has_circle(layout)
 
-  closed_group_has_circle(layout, layout.wafers_inside())
+  spec inside = layout.wafers_inside()
+  prove every wafer in inside { is_held_by(layout, wafer, inside) } by {
+    prove every to in layout.next_places(wafer) {
+      any other in inside { is_in_way(layout, other, wafer, to) }
+    } by {
+      prove not layout.can_move(Hop(wafer, to))
+      prove layout.blocker(Hop(wafer, to)) is some(other)
+        and inside.has(other)
+        and is_in_way(layout, other, wafer, to)
+    }
+  }
+
+  closed_group_has_circle(layout, inside)
 }

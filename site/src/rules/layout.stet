@@ -69,6 +69,7 @@ pub fn Layout.next_places(self, wafer: Size) -> [Place] {
 
 // Each move that these wafers could want next, whether or not there's room.
 pub fn Layout.hops_of(self, wafers: [Size]) -> List<Hop> {
+  proved require every wafer in wafers { wafer < @wafer_count() }
   claim every hop: Hop {
     result.has(hop) == (wafers.has(hop.wafer) and @next_places(hop.wafer).has(hop.to))
   }
@@ -85,7 +86,7 @@ pub fn Layout.has_choice(self, wafer: Size) -> Bool { @next_places(wafer).size >
 
 // Whether a wafer's next step lists only the chamber that it's in.
 pub fn Layout.must_stay(self, wafer: Size) -> Bool {
-  @next_places(wafer).all(place => place == @place(wafer))
+  not @has_choice(wafer) and @next_places(wafer).first() == @place(wafer)
 }
 
 pub fn Layout.road_ahead(self, wafer: Size) -> [List<Place>] { @routes[wafer][@stages[wafer]..] }

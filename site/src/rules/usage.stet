@@ -45,6 +45,8 @@ pub fn time_at(run: Run, turn: Size) -> Int {
 
   layout = run.layouts[turn]
   for wafer in 0..layout.wafer_count() {
+    invariant every hop: Hop { hop.wafer >= wafer or not layout.can_move(hop) }
+
     if layout.first_move(wafer) is not none { return run.moves[..turn].last()?.arrival else 0 }
   }
 

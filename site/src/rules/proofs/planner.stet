@@ -20,6 +20,7 @@ proof fn some_move_is_allowed(layout: Layout) {
 // `rest` is the end of the queue, and has every allowed move.
 proof fn first_is_soonest(run: Run, rest: [Hop]) {
   require rest.size > 0 and is_in_order(run, run.moves.size, rest)
+  require every hop in rest { is_wanted(run.last_layout(), hop) }
   require every other: Hop {
     if is_allowed(run.last_layout(), other) { rest.has(other) }
   }
