@@ -103,7 +103,6 @@ pub fn find_circles(layout: Layout) -> List<Circle> {
     if circle.wafers.min() == wafer { circles.push(circle) }
   }
 
-  prove if circles.size > 0 { is_circle(layout, circles[0].wafers) }
   circles
 }
 
@@ -149,14 +148,16 @@ fn stuck_with(layout: Layout, first: Size) -> List<Size>? {
 
   var group: List<Size> = [first], followed = 0
   while group.get(followed) is some(wafer) {
-    invariant 0 <= followed <= group.size and group[0] == first and are_inside(layout, group)
+    // So the group is closed once all of it has been followed.
     invariant every at in 0..followed { is_held_by(layout, group[at], group) }
+
+    // Until there's a choice, each wafer adds at most the one that it waits for.
+    invariant (any at in 0..followed { layout.has_choice(group[at]) })
+      or (is_chain(layout, group) and group.size <= followed + 1)
     invariant every closed: List<Size> {
       if is_closed(layout, closed) and closed.has(first) { is_within(group, closed) }
     }
 
-    invariant (any at in 0..followed { layout.has_choice(group[at]) })
-      or (is_chain(layout, group) and group.size <= followed + 1)
     decreases layout.wafer_count() - followed
 
     proof pigeonhole_in_range(group, it => Int(it), 0, layout.wafer_count())
@@ -187,14 +188,6 @@ fn add_holders(layout: Layout, wafer: Size, edit group: List<Size>) -> Bool {
   for count, to in layout.next_places(wafer) {
     invariant are_inside(layout, group)
       and (old group).size <= group.size <= (old group).size + count
-    invariant every at in 0..(old group).size { group[at] == (old group)[at] }
-    invariant every at in (old group).size..group.size {
-      group[at] != wafer and wanted.has(layout.place(group[at]))
-    }
-
-    invariant every done in wanted[..count] {
-      any other in group { is_in_way(layout, other, wafer, done) }
-    }
 
     holder = layout.blocker(Hop(wafer, to)) else return false
     if not group.has(holder) { group.push(holder) }
@@ -248,9 +241,6 @@ pub proof fn standstill_has_circle(layout: Layout) {
       any other in inside { is_in_way(layout, other, wafer, to) }
     } by {
       prove not layout.can_move(Hop(wafer, to))
-      prove layout.blocker(Hop(wafer, to)) is some(other)
-        and inside.has(other)
-        and is_in_way(layout, other, wafer, to)
     }
   }
 

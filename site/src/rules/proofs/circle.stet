@@ -17,13 +17,8 @@ proof fn chain_comes_round(layout: Layout, wafers: List<Size>) {
   prove every from in 0..wafers.size {
     if is_in_way(layout, wafers[from], last, layout.next_places(last)[0]) { from == 0 }
   } by {
-    prove every at in from..wafers.size { is_held_by(layout, wafers[at], wafers[from..]) } by {
-      spec next = if at + 1 == wafers.size { from } else { at + 1 }
-      prove wafers[from..][next - from] == wafers[next]
-      prove is_in_way(layout, wafers[next], wafers[at], layout.next_places(wafers[at])[0])
-    }
+    prove every at in from..wafers.size { is_held_by(layout, wafers[at], wafers[from..]) }
 
-    prove is_closed(layout, wafers[from..]) and is_within(wafers[from..], wafers)
     prove is_within(wafers, wafers[from..])
   }
 }
@@ -39,27 +34,12 @@ proof fn closed_group_has_circle(layout: Layout, group: [Size]) {
       has_circle(layout)
     }
   } by {
-    part_has_fewer(smaller, group, layout.wafer_count())
     closed_group_has_circle(layout, smaller)
   }
-
-  prove has_circle(layout) or is_circle(layout, group)
 }
 
 spec fn members_below(group: [Size], limit: Size) -> Int {
   claim result >= 0
 
   if limit == 0 { 0 } else { members_below(group, limit - 1) + Int(group.has(limit - 1)) }
-}
-
-proof fn part_has_fewer(part: [Size], whole: [Size], limit: Size) {
-  require is_within(part, whole)
-  claim members_below(part, limit) <= members_below(whole, limit)
-  claim every wafer in whole {
-    if wafer < limit and not part.has(wafer) {
-      members_below(part, limit) < members_below(whole, limit)
-    }
-  }
-
-  if limit > 0 { part_has_fewer(part, whole, limit - 1) }
 }
