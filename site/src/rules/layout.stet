@@ -135,9 +135,9 @@ pub fn Layout.occupant(self, place: Place) -> Size? {
     if @is_inside(wafer) and @place(wafer) == place { result == some(wafer) }
   }
 
-  if place is not :chamber(_) { return none }
-  for wafer in 0..@wafer_count() {
-    if @place(wafer) == place { return wafer }
+  :chamber(wanted) = place else return none
+  for wafer, held in @places {
+    if held is :chamber(chamber) and chamber == wanted { return wafer }
   }
 
   none

@@ -45,16 +45,25 @@ pub fn look_ahead(layout: Layout, hop: Hop) -> Trial {
   Trial { steps: search.steps, order: found }
 }
 
-type Search { steps: List<TrialStep> = [], hopeless: Set<Position> = Set() }
+type Search { steps: List<TrialStep> = [], hopeless: Set<List<Occupant>> = Set() }
 
-// The search remembers a layout without its routes, since all of its layouts have the same ones.
-type Position { stages: List<Size>, places: List<Place> }
+// The search remembers a layout by its wafers inside, since the others make no difference to it and
+// all of its layouts have the same routes.
+type Occupant { wafer: Size, stage: Size, place: Place }
 
-fn position_of(layout: Layout) -> Position {
-  Position { stages: layout.stages, places: layout.places }
+fn position_of(layout: Layout) -> List<Occupant> {
+  claim every it: Occupant {
+    result.has(it)
+      == (layout.is_inside(it.wafer)
+        and it.stage == layout.stages[it.wafer]
+        and it.place == layout.place(it.wafer))
+  }
+
+  layout.wafers_inside()
+    .map(wafer => Occupant { wafer, stage: layout.stages[wafer], place: layout.place(wafer) })
 }
 
-spec fn are_hopeless(remembered: Set<Position>, like: Layout) -> Bool {
+spec fn are_hopeless(remembered: Set<List<Occupant>>, like: Layout) -> Bool {
   every layout: Layout {
     if layout.routes == like.routes and remembered.has(position_of(layout)) {
       not can_finish(layout)
