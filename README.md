@@ -27,12 +27,14 @@ The page opens at the first move that the robot refuses.
 - **Edit the tool** to describe your own, with up to 6 chambers, 4 recipes of 8 steps, and 25
   wafers. Tools are saved in the browser. A new name saves a new tool, but a change of capitals
   isn't a new name. A chamber can't have a port's name. You're asked before a changed form is lost,
-  though a phone's browser may not ask at a reload. Removing a chamber takes it off every step's
-  list, and a step goes only when its list is empty.
+  though a phone's browser may not ask at a reload.
+- **Give a step a choice** of chambers with "or…" in the editor. Picking one that the step lists
+  already swaps the two. Removing a chamber takes it off every step's list, and a step goes only
+  when its list is empty. Twin etch is an example.
 - **Download CSV** gives the move list, and each chamber's working and blocked time.
 
 In the picture, a name of up to 12 Latin letters, digits, hyphens and spaces is whole and clear of
-its neighbors, in a window 375 pixels wide or more. A long caption is drawn smaller or on two lines.
+its neighbors, in a window 375 pixels wide or more. A long caption is drawn smaller or on more lines.
 
 If a saved tool is damaged, the others are still listed, and the page says as it opens how many
 couldn't be read. The tool that was open last opens if it's readable, and otherwise Two products.
@@ -40,6 +42,21 @@ That's kept as a copy, so damage to it alone isn't counted. The next change to w
 damaged text aside, and the notice then stops. The text is in the browser's local storage, in the
 `unread` list under the key "wafer-tools". If it wasn't a JSON object at all, it's under
 "wafer-tools.unread", or ".unread.2" and so on.
+
+### How long it takes
+
+The search is never cut short, and the page doesn't respond while a tool is being planned.
+
+| A tool with 6 chambers and 25 wafers | Opens in Chromium in |
+|-|-|
+| Two banks of three chambers, each visited four times | about a second |
+| The hardest known with no choices | one to three seconds |
+| **The slowest known with choices** | **about two and a half minutes** |
+
+The last was bred by a search for slow tools, which was still finding worse ones, so it isn't a limit.
+Its longest trial has 464,670 steps, and slow/slowest_tool.sh times it. A thousand random tools of
+that size each needed under a thousandth of its work. The tool that was open last is planned again at
+each reload, and so is the rest of its run after a move by hand.
 
 ## The model
 
@@ -54,10 +71,11 @@ The brief leaves these open, so they were decided here.
   not always fastest. "Keep forcing" breaks ties in the same way.
 - A wafer's own chamber isn't full to it: the arm lifts it out and puts it back.
 - The look-ahead may use any listed chamber at every later step. The robot needn't make the same
-  choices when it gets there.
+  choices when it gets there. A road is clear if each of its steps has a chamber that's empty or the
+  wafer's own, and a trial takes the first such.
 - A *circle* is a group of wafers in which every chamber that any of them could use next holds
   another of the group, and which contains no smaller such group. Wafers that only queue behind one
-  are left out.
+  are left out. A circle with any choice is listed by its wafers' numbers.
 - A chamber is *working* for its step's time, and then *blocked* until the arm sets out to fetch the
   wafer. The rest, including transfers, is *empty* time.
 - A finishing order is a list of moves. The page shows it as the order in which the wafers leave.
@@ -77,14 +95,14 @@ every run, whether or not it has forced moves.
 |-|-|
 | A chamber never holds two wafers, in the run or in a trial. Nor do two stays in it overlap on the clock. | `Layout`, `stays` |
 | Wafers enter in the lot's order, even by force. Nothing else but a full chamber keeps an unfinished wafer from moving. | `Layout`, `can_move` |
-| Each wafer is carried to its recipe's chambers in exact order, and then to the unload port. | `recipe_is_followed` |
+| Each wafer does its steps in exact order, each once and in a chamber that the step lists, and then goes to the unload port. | `recipe_is_followed`, `route` |
 | Every unforced move comes with an order of possible moves that empties the tool, and never leaves a circle. | `Run`, `unforced_move_never_deadlocks` |
-| A move is refused, or marked as forced, only if no order at all would finish. | `look_ahead`, `Run`, `order_shows_can_finish` |
-| Every move that's wanted gets a verdict, and it's true: allowed, refused, or held up by the wafer that's named. | `candidates`, `refused_at` |
-| The robot never forces a move. It takes the allowed one that can start soonest, and a tie goes to the earlier wafer. | `plan`, `is_robots_from` |
+| A move that has room is refused, or marked as forced, just when no order would finish, with any choice of chambers. | `look_ahead`, `Run`, `order_shows_can_finish` |
+| Every move that's wanted, to each chamber that its step lists, gets a verdict, and it's true: allowed, refused, or held up by the wafer that's named. | `candidates`, `refused_at` |
+| The robot never forces a move. It takes the allowed one that can start soonest, and a tie goes to the earlier wafer, and then to the chamber that's listed first. | `plan`, `is_robots_from` |
 | The robot finishes its lot: left alone, after an allowed move by hand, and when the first forced move is taken back. | `plan`, `overrule`, `replan_from` |
 | A move by hand changes no earlier move, and is forced just when the look-ahead refuses it. Forcing on always closes a circle. | `overrule`, `keep_forcing` |
-| A turn is judged a deadlock just when there's a circle of wafers, each of which needs the next one's chamber. Every such circle is found, and none of its wafers can ever move. | `outlook_at`, `find_circles`, `circle_never_breaks` |
+| A turn is judged a deadlock just when there's a circle, as that's defined above. Every circle is found, with no wafer that only queues behind it, and none of its wafers can ever move. | `outlook_at`, `find_circles`, `Circle`, `circle_never_breaks` |
 | A turn is judged finished just when every wafer is unloaded, and doomed just when there's no way to finish and no circle yet. | `outlook_at` |
 | A transfer takes the tool's transfer time, and a step takes its recipe's. Each move begins as soon as the arm and its wafer are free, and no sooner. | `Run` |
 | A chamber works for the time of the steps that were begun in it, and is blocked from each one's end until the arm sets out for that wafer, or the run ends. With its empty time those add up to the run's, and none is negative. | `stays`, `usage_of`, and the rows in report.stet |
@@ -101,7 +119,8 @@ edited, and that undoing a deletion drops none.
   return, and nothing proves that there's no panic.
 - That the page asks only for a possible move, at a turn that exists, is checked on every call. So is
   each order that the search finds, though that check is proved to pass.
-- A saved tool's numbers are checked against the limits as it's read. Only the editor checks names.
+- A saved tool's numbers are checked against the limits as it's read, and so is that no step lists a
+  chamber twice. Only the editor checks names.
 - The proofs end at the values that the page is given. None is about a view, or about which run,
   turn or tool the page passes to the rules.
 
@@ -109,7 +128,8 @@ edited, and that undoing a deletion drops none.
 
 - **A trial's steps.** Its answer is proved, but not the story of how it got there. Generated trials
   are replayed, to see that each step follows from the last and that they add up to the answer.
-  None skips a guess without saying why.
+  None skips a guess without saying why, and each guess that's skipped would have failed.
+- **Which move "Keep forcing" takes.** Generated runs check that it's the soonest, and the ties.
 - **Showing a deadlock's circle.** Page tests read it back from the list, the picture and the report.
 - **Showing what's cut short.** A page test forces moves at random, and reads back each "or more",
   "blocked for good" and "Stopped at", and that sentence.
@@ -118,14 +138,16 @@ edited, and that undoing a deletion drops none.
 - **That a damaged tool hides or loses no other, and that its text is kept.** A page test mixes nine
   kinds of damage with good tools, and then opens, saves and deletes at random.
 - **That captions fit the picture.** They're measured in Chromium, with one to six chambers and the
-  widest names. Their room is worked out for DejaVu Sans Bold, so a still wider font could overflow.
+  widest names, up to three in a caption. Their room is worked out for DejaVu Sans Bold, so a still
+  wider font could overflow. Cards and the editor are measured on a phone's screen too.
 - **All else that the page shows and does,** including the names and wording, the order in which
   wafers are said to leave, each wafer's time in the tool, the counts, the editor and the CSV.
-- **That the largest tools can be planned in a browser.** A page test opens the hardest one known,
-  which takes two or three seconds. The owner accepts that, so the limits stay.
+- **That the largest tools can be planned in a browser.** Page tests open the hardest one known with
+  no choices, and the two banks of three. The slowest with choices is run only by its script.
 
 In case a claim shares a mistake with the code, the verdicts are also compared with a separate model,
-with up to six wafers inside and eight steps each, and the times with a second-by-second stopwatch.
+with up to six wafers inside and eight steps each, with and without choices. The circles are compared
+with a check of every group, and the times with a second-by-second stopwatch.
 
 ## The code
 
@@ -142,4 +164,5 @@ with up to six wafers inside and eight steps each, and the times with a second-b
 Of Stet's parts, the page uses the look, data_table, sortable, icons, dialog, menus, toasts, tooltips
 and shortcuts. It leaves out tree_view, because a trial is read in order and a folded branch would
 hide steps; zoomable and panes, because the picture always fits beside the look-ahead; tabs, because
-the panels are meant to be seen together; and combobox, because a plain select suits six chambers.
+the panels are meant to be seen together; and combobox, because a plain select suits six chambers,
+and one for each of a step's choices lets their order be changed, which MultiSelect's chips don't.
