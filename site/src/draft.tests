@@ -54,8 +54,13 @@ test "whatever is chosen, a step lists up to three different chambers" (changes:
         expect step.chamber_ids[at] == id
       }
 
-      // Both recipes have a step in Cool, which is kept so that neither is left empty.
+      // Cool is kept, as a tool always has a chamber, and so the other recipe always has a step.
       :remove_chamber(id) => draft.remove_chamber(id % 4)
+    }
+
+    if draft.recipes[0].steps.is_empty() {
+      expect draft.problem([]) == "Gate needs at least one step."
+      draft.add_step(0)
     }
 
     expect draft.problem([]) is none
