@@ -20,9 +20,11 @@ The page opens at the first move that the robot refuses.
   and the trial says so. If the step lists another chamber too, the other guesses are all tried.
 - **Force** a refused move, keep forcing until the circle closes, and take it back. Or choose
   another allowed move, and try to beat the robot's time.
-- **Moves by hand aren't saved,** and are dropped without a question. All of them go when you reload
-  or leave the page, open or save a tool (even the one that's open), delete one or undo that, or
-  restore the robot's plan. Changing or taking back a move drops those that came after it.
+- **Saving an edit keeps your moves by hand,** so you can see whether your order still wins. A
+  notice says how many moves were kept. The rules are under "What a save keeps".
+- **Moves by hand aren't stored,** and are dropped without a question. All of them go when you reload
+  or leave the page, open a tool (even the one that's open), delete one or undo that, or restore the
+  robot's plan. Changing or taking back a move drops those that came after it.
 - **Play, step or rewind** by the buttons, the arrow keys, the timeline or the move list.
 - **Edit the tool** to describe your own, with up to 6 chambers, 4 recipes of 8 steps, and 25
   wafers. Tools are saved in the browser. A new name saves a new tool, but a change of capitals
@@ -85,6 +87,35 @@ The brief leaves these open, so they were decided here.
 - A blocked time that includes a stay which the run never ends is marked "or more", in both tables
   and in the timeline's tips. In the CSV it's a plain number. The picture shows one instant, so it
   has no such mark, but a blocked chamber whose wafer is in a circle says "blocked for good".
+
+### What a save keeps
+
+"Save and plan" keeps the run up to and including the last move by hand, also under a new name or for
+an example's copy. Each kept move takes the same wafer to the same place, in the same order, and its
+times are worked out afresh. The robot plans the rest.
+
+- A wafer goes by its number. A chamber is still the same one if it's renamed or another is removed.
+- A move that can't be kept is dropped with all that follow it, and the edit is saved either way.
+  That's a move whose wafer or chamber is gone, or whose place is full or isn't next in its recipe.
+- A forced move is kept like any other. If the look-ahead now allows it, it's a plain move by hand.
+- A kept move is marked as by hand if it was before, or if the robot wouldn't now choose it.
+- In "Moves kept: 3 of 4.", the second number is that of the last move by hand. If there was none,
+  there's no notice.
+
+These must always hold:
+
+- Saving a tool with no edit changes no move and no time.
+- The kept moves are the old run's first moves, in order, with none skipped.
+- "Restore the robot's plan" gives the same run as opening the edited tool afresh.
+
+The ticket leaves these open, so they were decided here.
+
+- **A move that wasn't forced, and that the look-ahead now refuses, can't be kept.** An unforced move
+  needs a finishing order, and only you may force one. So a run that finished still does after a save.
+- Removing a wafer renumbers those behind it, and the moves stay with the numbers. So if W1 is removed,
+  its moves go to the new W1 for as long as they fit, and it's the last number that has no wafer.
+- A chamber that's added is a new one, even with the name and position of one that was removed.
+- Once a save has marked a move as by hand, later saves treat it as one of your own.
 
 ## The rules, and what's proved
 
