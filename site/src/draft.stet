@@ -8,7 +8,10 @@ import ./words { load_port_name, unload_port_name }
 pub const max_chamber_name = 12
 pub const max_name = 30
 
-pub data DraftChamber { key id: Int, name: Text }
+// `origin` is its position in the tool that's being edited, and is none for one that was added. The
+// id can't say that, since a new chamber may be given that of a removed one.
+pub data DraftChamber { key id: Int, name: Text, origin: Size? = none }
+
 pub data DraftStep { key id: Int, chamber_ids: List<Int>, seconds: Text }
 pub data DraftRecipe { key id: Int, name: Text, steps: List<DraftStep> }
 pub data DraftWafer { key id: Int, recipe_id: Int }
@@ -30,6 +33,7 @@ pub fn Draft.new(tool: Tool) -> Draft {
     chambers: List.filled_by(tool.chambers.size, id => DraftChamber {
       id,
       name: tool.chambers[id],
+      origin: id,
     }),
     recipes: List.filled_by(tool.recipes.size, id => draft_recipe(id, tool.recipes[id])),
     lot: List.filled_by(tool.lot.size, id => DraftWafer { id, recipe_id: tool.lot[id] }),
@@ -132,6 +136,8 @@ pub fn Draft.add_wafer(edit self, recipe_id: Int) {
 pub fn Draft.chamber_position(self, id: Int) -> Size {
   @chambers.find_where(chamber => chamber.id == id) else panic("a step outlived its chamber")
 }
+
+pub fn Draft.chamber_origins(self) -> List<Size?> { @chambers.map(chamber => chamber.origin) }
 
 pub fn Draft.recipe_position(self, id: Int) -> Size {
   @recipes.find_where(recipe => recipe.id == id) else panic("a wafer outlived its recipe")

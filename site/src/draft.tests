@@ -21,6 +21,19 @@ test "removing a chamber drops its steps, and the others keep their chambers" {
     == ["Clean", "Deposit", "Cool"]
 }
 
+test "a chamber keeps its origin through a renaming and a removal, and an added one has none" {
+  var draft = Draft(Example.two_products.tool())
+  draft.chambers[2].name = "Etch"
+  draft.remove_chamber(1)
+
+  // The new chamber has the id, the position and the name of the one that was just removed.
+  draft.remove_chamber(4)
+  draft.add_chamber()
+  draft.chambers[3].name = "Cool"
+  expect draft.chambers[3].id == 4
+  expect draft.chamber_origins() == [0, 2, 3, none]
+}
+
 fn listed_in(draft: Draft) -> List<Text> {
   tool = draft.to_tool([])
   tool.recipes[0].steps.map(step => step.chambers().map(it => tool.chambers[it]).join("/"))
