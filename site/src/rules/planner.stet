@@ -6,7 +6,7 @@ import ./run { Move, Run, is_free_by, only_forcing_dooms }
 import ./tool { Place, Tool }
 import ./trial { look_ahead }
 
-part proofs/planner
+part keeping, proofs/planner
 
 pub type Verdict = allowed(order: List<Hop>) | refused | occupied(occupant: Size)
 
