@@ -64,6 +64,16 @@ pub fn open_tool(opened: Tool) {
   go_to(opening_turn(@run))
 }
 
+// Opens what the open tool has been edited into, and keeps the moves by hand. `origins` has the
+// position that each of its chambers had before.
+pub fn open_edited(edited: Tool, origins: [Size?]) -> planner.Kept {
+  shelf.remember_opened(edited)
+  kept = planner.keep_moves(@run, edited, origins)
+  @run = kept.run
+  go_to(opening_turn(@run))
+  kept
+}
+
 pub fn go_to(wanted: Int) {
   @turn = wanted.clamp(0, @run.moves.size)
   @phase = :resting

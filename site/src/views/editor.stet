@@ -3,6 +3,7 @@ import icons { Icon }
 import router
 import extra/sortable { Sortable }
 import widgets/dialog
+import widgets/toasts
 import ../draft { Draft, unused_name }
 import ../rules/tool { Tool, max_chambers, max_choices, max_recipes, max_wafers }
 import ../saved_tools
@@ -36,7 +37,8 @@ pub view Editor(on.close) {
   fn save() {
     @has_tried = true
     saved = shelf.save(@edited, @original) catch _ { return }
-    session.open_tool(saved)
+    kept = session.open_edited(saved, @edited.chamber_origins())
+    if kept.wanted > 0 { toasts.show("Moves kept: {kept.count} of {kept.wanted}.") }
     on.close()
   }
 

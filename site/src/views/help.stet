@@ -39,7 +39,8 @@ pub view Help(on.close) {
       <p>
         <strong>"You can overrule the robot."</strong>
         " Force a refused move to see where it leads, or choose another allowed one. The robot is "
-        "safe but greedy, so you may well beat its time."
+        "safe but greedy, so you may well beat its time. Saving an edit keeps your moves for as "
+        "long as they fit the edited tool, but they’re gone when you reload or open a tool."
       </p>
       <shortcuts.Sheet commands={commands.all()}/>
     </div>

@@ -1,0 +1,199 @@
+// What becomes of the run when an edit is saved.
+import test_tabs { BrowserTab, css, open_tab, wait }
+
+with test_tabs
+
+fn click_all(tab: BrowserTab, buttons: [Str]) {
+  for button in buttons { tab.click(button) }
+}
+
+fn open_my_plan() -> BrowserTab {
+  tab = open_tab("/")
+  click_all(tab, ["Go to move 11", "Move W2 instead"])
+  tab
+}
+
+fn open_twin_etch(turn: Int, button: Str) -> BrowserTab {
+  tab = open_tab("/")
+  click_all(tab, ["Open a tool", "Open Twin etch", "Go to move {turn}", button])
+  tab
+}
+
+fn set_step(tab: BrowserTab, step: Str, seconds: Str) {
+  tab.click("Edit the tool")
+  tab.type("Seconds for {step}", seconds)
+}
+
+// Gives the notice, if there is one, and dismisses it.
+fn save(tab: BrowserTab) -> Text? {
+  tab.click("Save and plan")
+  expect not tab.is_visible("Describe the tool")
+  notice = try tab.screen().lines().first_where(line => line.contains("Moves kept"))
+  tab.click("Dismiss")
+  wait(1s)
+  notice.cut_text(" [Dismiss").0.trim()
+}
+
+fn rows(tab: BrowserTab) -> List<Text> { tab.texts(css(".move-list tbody tr")) }
+
+// The numbers of the moves whose rows say this.
+fn moves_marked(tab: BrowserTab, mark: Str) -> List<Int> {
+  var numbers = List<Int>()
+  for turn, row in rows(tab) {
+    if row.contains(mark) { numbers.push(turn + 1) }
+  }
+
+  numbers
+}
+
+fn by_hand(tab: BrowserTab) -> List<Int> { moves_marked(tab, "(by hand)") }
+
+fn move_at(tab: BrowserTab, number: Int) -> Text {
+  cells = tab.texts(css("[data-move='{number}'] td"))
+  "{cells[2]} to {cells[4]} at {cells[1]}"
+}
+
+fn run_time(tab: BrowserTab) -> Text { tab.texts(css(".figures dd"))[0] }
+
+test "saving with no edit changes no move, and a reload drops those by hand" {
+  set_time_limit(120s)
+  tab = open_my_plan()
+  before = rows(tab)
+  expect before.size == 33 and run_time(tab) == "515 s"
+  tab.click("Edit the tool")
+  expect save(tab) == "Moves kept: 11 of 11."
+  expect rows(tab) == before and by_hand(tab) == [11]
+  expect tab.is_visible("Choosing move 5")
+  tab.reload()
+  expect tab.texts(css("#tool h2")) == ["My tool 1"]
+  expect run_time(tab) == "540 s" and by_hand(tab) == []
+}
+
+test "kept moves are timed afresh for a longer etch, and then for one more wafer" {
+  set_time_limit(120s)
+  tab = open_my_plan()
+  set_step(tab, "step 4 of Gate", "60")
+  expect save(tab) == "Moves kept: 11 of 11."
+  expect move_at(tab, 11) == "W2 to Clean at 225 s" and by_hand(tab) == [11]
+  expect run_time(tab) == "575 s" and tab.is_visible("Left alone, the robot takes 600 s.")
+
+  set_step(tab, "step 4 of Gate", "40")
+  tab.click("Add a wafer for Gate")
+  expect save(tab) == "Moves kept: 11 of 11."
+  expect tab.texts(css("#tool h2")) == ["My tool 1"] and rows(tab).size == 39
+  expect run_time(tab) == "635 s" and tab.is_visible("Left alone, the robot takes 660 s.")
+}
+
+test "a kept move that the robot wouldn't now choose is by hand, so restoring its plan undoes it" {
+  set_time_limit(120s)
+  tab = open_my_plan()
+  set_step(tab, "step 1 of Gate", "30")
+  expect save(tab) == "Moves kept: 11 of 11."
+  expect run_time(tab) == "525 s" and by_hand(tab) == [4, 11]
+  expect move_at(tab, 4) == "W3 to Clean at 40 s" and move_at(tab, 11) == "W2 to Clean at 215 s"
+
+  tab.click("Restore the robot’s plan")
+  expect move_at(tab, 4).starts_with("W2 to Cool") and run_time(tab) == "535 s"
+  restored = rows(tab)
+  tab.reload()
+  expect rows(tab) == restored
+}
+
+test "a chamber is the same one after it's renamed and another is removed" {
+  set_time_limit(120s)
+  tab = open_twin_etch(1, "Move W1 to Etch B instead")
+  click_all(tab, ["Edit the tool", "Remove chamber 1"])
+  tab.type("Name of chamber 1", "Strip")
+  expect save(tab) == "Moves kept: 1 of 1."
+  expect move_at(tab, 1) == "W1 to Strip at 0 s" and by_hand(tab) == [1]
+  expect run_time(tab) == "240 s"
+}
+
+test "a move to a removed chamber is dropped with all that follow it" {
+  set_time_limit(120s)
+  tab = open_twin_etch(11, "Move W3 to Etch B instead")
+  click_all(tab, ["Edit the tool", "Remove chamber 2"])
+  expect save(tab) == "Moves kept: 1 of 11."
+  expect run_time(tab) == "240 s" and by_hand(tab) == []
+}
+
+test "a forced move is kept, until its wafer is removed" {
+  set_time_limit(120s)
+  tab = open_twin_etch(4, "Force W3 to Etch A")
+  ending = tab.texts(css(".ending"))
+  set_step(tab, "step 2 of Double etch", "50")
+  expect save(tab) == "Moves kept: 4 of 4."
+  expect moves_marked(tab, "None: forced") == [4] and rows(tab).size == 4
+  expect tab.texts(css(".ending")) == ending and ending[0].contains("eadlock")
+  expect tab.is_visible("Stopped at") and run_time(tab) == "90 s"
+
+  click_all(tab, ["Edit the tool", "Remove W3"])
+  expect save(tab) == "Moves kept: 3 of 4."
+  expect tab.texts(css(".figures dd"))[..2] == ["170 s", "2 of 2"]
+  expect rows(tab).size == 8 and by_hand(tab) == []
+}
+
+test "with no move by hand, a save plans afresh and has no notice" {
+  set_time_limit(120s)
+  tab = open_tab("/")
+  set_step(tab, "step 1 of Gate", "30")
+  expect save(tab) is none
+  expect run_time(tab) == "535 s" and by_hand(tab) == []
+}
+
+test "a chamber that's added in place of a removed one isn't the same one" {
+  set_time_limit(120s)
+  tab = open_twin_etch(11, "Move W3 to Etch B instead")
+  click_all(tab, ["Edit the tool", "Remove chamber 3", "Add a chamber"])
+  tab.type("Name of chamber 3", "Rinse")
+
+  // The second step is in a Rinse again, so move 3 is dropped only because that chamber is new.
+  tab.click("Add a step to Double etch")
+  tab.type("Chamber for step 2 of Double etch", "Rinse")
+  tab.click("Remove second chamber for step 2 of Double etch")
+  expect move_at(tab, 3).starts_with("W1 to Rinse")
+  expect save(tab) == "Moves kept: 2 of 11."
+  expect move_at(tab, 3).starts_with("W1 to Rinse")
+}
+
+test "a wafer goes by its number, even if an earlier one is removed" {
+  set_time_limit(120s)
+  tab = open_twin_etch(1, "Move W1 to Etch B instead")
+  click_all(tab, ["Edit the tool", "Remove W1"])
+  expect save(tab) == "Moves kept: 1 of 1."
+  expect move_at(tab, 1) == "W1 to Etch B at 0 s"
+}
+
+test "there's a notice even if no move could be kept, and the edit is saved" {
+  set_time_limit(120s)
+  tab = open_twin_etch(1, "Move W1 to Etch B instead")
+  click_all(tab, ["Edit the tool", "Remove chamber 2"])
+  expect save(tab) == "Moves kept: 0 of 1."
+  tab.reload()
+  expect tab.texts(css(".chamber-times tbody td:nth-child(1)")) == ["Etch A", "Rinse"]
+}
+
+test "a saved tool's moves are kept under a new name, and dropped when it's opened or deleted" {
+  set_time_limit(120s)
+  tab = open_my_plan()
+  for name in ["First", "Second"] {
+    tab.click("Edit the tool")
+    tab.type("Tool name", name)
+    expect save(tab) == "Moves kept: 11 of 11."
+  }
+
+  click_all(tab, ["Open a tool", each("Open Second", "Delete Second")])
+  expect run_time(tab) == "540 s" and by_hand(tab) == []
+}
+
+test "if Undo opens another tool behind the editor, no moves are left for the save to keep" {
+  set_time_limit(120s)
+  tab = open_twin_etch(1, "Move W1 to Etch B instead")
+  tab.click("Edit the tool")
+  _ = save(tab)
+  click_all(tab, ["Open a tool", "Delete My tool 1", "Go to move 11", "Move W2 instead"])
+  click_all(tab, ["Edit the tool", "Undo"])
+  tab.type("Tool name", "Bench")
+  expect save(tab) is none
+  expect run_time(tab) == "540 s"
+}
