@@ -71,3 +71,6 @@ h2 { font-size: 1.1rem }
   .masthead .end { margin: 0 }
   .bench { grid-template-columns: minmax(0, 1fr) }
 }
+
+/* In its usual corner, the last save's notice would cover the editor's button for the next. */
+body:has(.editor) .toasts { --toasts-inset: 1rem 1rem auto auto }

@@ -197,3 +197,12 @@ test "if Undo opens another tool behind the editor, no moves are left for the sa
   expect save(tab) is none
   expect run_time(tab) == "540 s"
 }
+
+test "a notice is clear of the editor's buttons, so the next edit can be saved at once" {
+  set_time_limit(120s)
+  tab = open_my_plan()
+  tab.resize(each(390, 1280), 800)
+  click_all(tab, ["Edit the tool", "Save and plan", "Edit the tool"])
+  notice = tab.bounding_box(css(".toast"))
+  expect notice.y >= 0.0 and notice.y + notice.height < tab.bounding_box(css(".editor footer")).y
+}
