@@ -2,11 +2,11 @@
 import ./circle { find_circles, has_circle, standstill_has_circle }
 import ./finishing { can_finish, finishes, lone_wafer_can_finish, no_move_rescues }
 import ./layout { Hop, Layout }
-import ./run { Move, Run, is_free_by, only_forcing_dooms }
+import ./run { Move, Run, is_free_by, only_forcing_dooms, recipe_is_followed }
 import ./tool { Place, Tool }
 import ./trial { look_ahead }
 
-part keeping, proofs/planner
+part keeping, proofs/planner, proofs/keeping
 
 pub type Verdict = allowed(order: List<Hop>) | refused | occupied(occupant: Size)
 
@@ -110,7 +110,7 @@ fn judge(layout: Layout, hop: Hop) -> Verdict {
 // The run that the robot makes when it's left alone.
 pub fn plan(tool: Tool) -> Run {
   claim result.tool == tool and result.last_layout().is_finished()
-  claim is_robots_from(result, 0)
+  claim is_robots_from(result, 0) and is_planned(result)
   claim terminates
   claim never panics except ["deep recursion"]
 
@@ -127,6 +127,7 @@ pub fn overrule(edit run: Run, turn: Size, hop: Hop) {
   claim turn < run.moves.size and run.moves[turn].hop() == hop and run.moves[turn].is_by_hand
   claim (run.moves[turn].permit == :forced) == is_refused((old run).layouts[turn], hop)
   claim is_robots_from(run, turn + 1)
+  claim if is_planned(old run) { is_planned(run) }
   claim if run.moves[turn].permit == :forced {
     run.moves.size == turn + 1
   } else {
@@ -159,6 +160,7 @@ pub fn keep_forcing(edit run: Run) {
     has_circle(run.last_layout())
   }
 
+  claim if is_planned(old run) { is_planned(run) }
   claim terminates
   claim never panics
 
@@ -182,6 +184,7 @@ pub fn replan_from(edit run: Run, turn: Size) {
   require turn <= run.moves.size
   claim keeps_the_past(old run, run, turn) and is_robots_from(run, turn)
   claim if can_finish((old run).layouts[turn]) { run.last_layout().is_finished() }
+  claim if is_planned(old run) { is_planned(run) }
   claim terminates
   claim never panics except ["deep recursion"]
 
@@ -260,15 +263,26 @@ spec fn keeps_the_past(before: Run, after: Run, until: Int) -> Bool {
 // From this turn on, every move is the one that the robot should choose.
 spec fn is_robots_from(run: Run, first: Size) -> Bool {
   every turn in first..run.moves.size {
-    run.moves[turn].permit != :forced
-      and not run.moves[turn].is_by_hand
-      and is_soonest(
-        run.moves[..turn],
-        run.layouts[turn],
-        run.moves[turn].hop(),
-        run.moves[turn].start,
-      )
+    not run.moves[turn].is_by_hand and is_robots_choice(run, turn)
   }
+}
+
+spec fn is_robots_choice(run: Run, turn: Size) -> Bool {
+  move = run.moves[turn]
+  move.permit != :forced
+    and is_soonest(run.moves[..turn], run.layouts[turn], move.hop(), move.start)
+}
+
+// Every run that the page shows is like this: each move is by hand or is the robot's choice, and
+// the robot has gone on for as long as it could.
+spec fn is_planned(run: Run) -> Bool {
+  has_ended(run) and every turn in 0..run.moves.size {
+    run.moves[turn].is_by_hand or is_robots_choice(run, turn)
+  }
+}
+
+spec fn has_ended(run: Run) -> Bool {
+  run.last_layout().is_finished() or not can_finish(run.last_layout())
 }
 
 // No allowed move could start sooner, and none that wins a tie could start at the same time.
