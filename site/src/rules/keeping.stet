@@ -68,7 +68,8 @@ fn add_again(edit run: Run, hop: Hop, was: Move) -> Bool {
   spec start = run.earliest_start(turn, hop.wafer)
   spec earlier = run.moves[..turn]
   spec layout = run.last_layout()
-  proof some_move_is_allowed(layout)
+
+  // A move that was the robot's still is, if the robot makes it again by itself.
   if not was.is_by_hand and add_soonest_allowed(edit run) {
     if run.moves[turn].hop() == hop { return true }
     proof if is_allowed(layout, hop) { no_other_is_soonest(run, turn, hop, start) }
@@ -76,7 +77,6 @@ fn add_again(edit run: Run, hop: Hop, was: Move) -> Bool {
     run.rewind(turn)
   }
 
-  prove was.is_by_hand or not is_allowed(layout, hop) or not is_soonest(earlier, layout, hop, start)
   prove run.moves[..turn] == earlier and run.earliest_start(turn, hop.wafer) == start
   if add_if_allowed(edit run, hop, is_by_hand: true) { return true }
   if was.permit != :forced or not run.last_layout().can_move(hop) { return false }

@@ -22,8 +22,6 @@ pub proof fn restoring_gives_the_plan(run: Run, first: Size, restored: Run) {
   require is_planned(restored) and is_robots_from(restored, first)
   claim have_same_moves(restored, plan(run.tool))
 
-  prove is_robots_from(restored, 0)
-
   robot_goes_on_alike(restored, plan(run.tool), 0)
 }
 
@@ -60,8 +58,6 @@ proof fn robot_has_one_choice(one: Run, other: Run, turn: Size) {
   spec move = other.moves[turn]
   only_forcing_dooms(other, turn + 1)
   are_free_alike(one, other, turn)
-  prove is_free_by(other.moves[..turn], move.wafer, move.start)
-  prove is_soonest(one.moves[..turn], one.layouts[turn], move.hop(), move.start)
   if one.moves[turn].hop() != move.hop() { no_other_is_soonest(one, turn, move.hop(), move.start) }
 }
 
@@ -80,12 +76,6 @@ proof fn no_other_is_soonest(run: Run, turn: Size, hop: Hop, start: Int) {
 proof fn tie_has_a_winner(layout: Layout, one: Hop, other: Hop) {
   require one != other and layout.can_move(one) and layout.can_move(other)
   claim wins_tie(layout, one, other) or wins_tie(layout, other, one)
-
-  spec listed = layout.next_places(one.wafer)
-  if listed.find(one.to) is some(first) and listed.find(other.to) is some(second) {
-    prove first >= second or not listed[..=first].has(other.to)
-    prove second >= first or not listed[..=second].has(one.to)
-  }
 }
 
 proof fn are_free_alike(one: Run, other: Run, turn: Size) {
@@ -125,6 +115,8 @@ proof fn robot_goes_on_alike(one: Run, other: Run, turn: Size) {
 
   some_move_is_allowed(one.layouts[turn])
   if turn < one.moves.size { only_forcing_dooms(one, turn + 1) }
+
+  // If either run has another move, then one is allowed, so neither has ended.
   if turn < other.moves.size { only_forcing_dooms(other, turn + 1) }
   if turn < one.moves.size {
     robot_has_one_choice(one, other, turn)
