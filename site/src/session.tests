@@ -1,5 +1,7 @@
 // What becomes of the run when an edit is saved.
+import json
 import test_tabs { BrowserTab, css, open_tab, wait }
+import ./rules/samples { named_tool }
 
 with test_tabs
 
@@ -205,4 +207,19 @@ test "a notice is clear of the editor's buttons, so the next edit can be saved a
   click_all(tab, ["Edit the tool", "Save and plan", "Edit the tool"])
   notice = tab.bounding_box(css(".toast"))
   expect notice.y >= 0.0 and notice.y + notice.height < tab.bounding_box(css(".editor footer")).y
+}
+
+test "the longest run is kept up to its last choice" {
+  set_time_limit(120s)
+  names: List<Text> = ["P1", "P2", "P3", "Q1", "Q2", "Q3"]
+  banks = named_tool(names, ["[ABC][DEF]".repeat(4)], [[90, 60, 90, 60, 90, 60, 90, 60]])
+  full = Tool { ..banks, lot: List.filled(25, Size(0)) }
+  tab = open_tab("/")
+  tab.store(:local, "wafer-tools", "\{\"last_opened\": {json.encode(full)}}")
+  tab.reload()
+  click_all(tab, ["Go to move 224", "Move W25 instead", "Edit the tool"])
+  tab.type("Name of recipe 1", "Banks")
+  tab.type("Seconds for step 1 of Banks", "10")
+  expect save(tab) == "Moves kept: 224 of 224."
+  expect tab.texts(css(".figures dd"))[1] == "25 of 25" and by_hand(tab).last() == 224
 }
