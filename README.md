@@ -58,7 +58,8 @@ The search is never cut short, and the page doesn't respond while a tool is bein
 The last was bred by a search for slow tools, which was still finding worse ones, so it isn't a limit.
 Its longest trial has 464,670 steps, and slow/slowest_tool.sh times it. A thousand random tools of
 that size each needed under a thousandth of its work. The tool that was open last is planned again at
-each reload, and so is the rest of its run after a move by hand.
+each reload, and so is the rest of its run after a move by hand. A save that leaves a move by hand
+plans the tool twice: once with the kept moves, and once for the time that the robot takes alone.
 
 ## The model
 
@@ -96,7 +97,8 @@ times are worked out afresh. The robot plans the rest.
 
 - A wafer goes by its number. A chamber is still the same one if it's renamed or another is removed.
 - A move that can't be kept is dropped with all that follow it, and the edit is saved either way.
-  That's a move whose wafer or chamber is gone, or whose place is full or isn't next in its recipe.
+  That's a move whose wafer or chamber is gone, or whose place isn't next in its wafer's recipe, or,
+  as below, an unforced one that's now refused.
 - A forced move is kept like any other. If the look-ahead now allows it, it's a plain move by hand.
 - A kept move is marked as by hand if it was before, or if the robot wouldn't now choose it.
 - In "Moves kept: 3 of 4.", the second number is that of the last move by hand. If there was none,
@@ -112,6 +114,7 @@ The ticket leaves these open, so they were decided here.
 
 - **A move that wasn't forced, and that the look-ahead now refuses, can't be kept.** An unforced move
   needs a finishing order, and only you may force one. So a run that finished still does after a save.
+  The other reading is to keep it as a forced move, which would show a deadlock that you never chose.
 - Removing a wafer renumbers those behind it, and the moves stay with the numbers. So if W1 is removed,
   its moves go to the new W1 for as long as they fit, and it's the last number that has no wafer.
 - A chamber that's added is a new one, even with the name and position of one that was removed.
@@ -133,6 +136,10 @@ every run, whether or not it has forced moves.
 | The robot never forces a move. It takes the allowed one that can start soonest, and a tie goes to the earlier wafer, and then to the chamber that's listed first. | `plan`, `is_robots_from` |
 | The robot finishes its lot: left alone, after an allowed move by hand, and when the first forced move is taken back. | `plan`, `overrule`, `replan_from` |
 | A move by hand changes no earlier move, and is forced just when the look-ahead refuses it. Forcing on always closes a circle. | `overrule`, `keep_forcing` |
+| A save keeps the old run's first moves, in order, up to the last by hand or the first that can't be kept, and the robot plans the rest. A kept move is by hand just when it was before or isn't now the robot's choice. | `keep_moves` |
+| A save forces no move that wasn't forced, so a run with no forced move still finishes after any edit. | `keep_moves` |
+| A save with no edit, under any name, keeps every move, time and mark. | `unedited_save_changes_nothing`, `is_planned` |
+| Planning again from the first move by hand gives the moves and times of the tool opened afresh. | `restoring_gives_the_plan`, `replan_from` |
 | A turn is judged a deadlock just when there's a circle, as that's defined above. Every circle is found, with no wafer that only queues behind it, and none of its wafers can ever move. | `outlook_at`, `find_circles`, `Circle`, `circle_never_breaks` |
 | A turn is judged finished just when every wafer is unloaded, and doomed just when there's no way to finish and no circle yet. | `outlook_at` |
 | A transfer takes the tool's transfer time, and a step takes its recipe's. Each move begins as soon as the arm and its wafer are free, and no sooner. | `Run` |
@@ -145,9 +152,9 @@ edited, and that undoing a deletion drops none.
 
 ### Where the proofs stop
 
-- The look-ahead, planning, overruling and forcing are proved to end without a panic, unless they run
-  out of memory or stack. That doesn't say how soon. For the rest, a claim covers the calls that
-  return, and nothing proves that there's no panic.
+- The look-ahead, planning, overruling, forcing and keeping moves are proved to end without a panic,
+  unless they run out of memory or stack. That doesn't say how soon. For the rest, a claim covers the
+  calls that return, and nothing proves that there's no panic.
 - That the page asks only for a possible move, at a turn that exists, is checked on every call. So is
   each order that the search finds, though that check is proved to pass.
 - A saved tool's numbers are checked against the limits as it's read, and so is that no step lists a
@@ -161,6 +168,10 @@ edited, and that undoing a deletion drops none.
   are replayed, to see that each step follows from the last and that they add up to the answer.
   None skips a guess without saying why, and each guess that's skipped would have failed.
 - **Which move "Keep forcing" takes.** Generated runs check that it's the soonest, and the ties.
+- **What the editor hands to a save.** That an untouched form gives back its tool, and which chamber
+  is which after an edit, are tested on the draft and on the page, as is the notice.
+- **That an unedited save and a restored plan show the same finishing orders.** Generated runs are
+  changed by hand, edited and compared whole, and each save is compared with redoing its moves by hand.
 - **Showing a deadlock's circle.** Page tests read it back from the list, the picture and the report.
 - **Showing what's cut short.** A page test forces moves at random, and reads back each "or more",
   "blocked for good" and "Stopped at", and that sentence.
@@ -184,7 +195,7 @@ with a check of every group, and the times with a second-by-second stopwatch.
 
 | In site/src | What it has |
 |-|-|
-| rules/ | Tools, layouts, the look-ahead, the run and its times |
+| rules/ | Tools, layouts, the look-ahead, the run and its times, and what a save keeps |
 | rules/proofs/ | Lemmas that the rules' proofs use |
 | picture/ | The geometry, motion and captions of the picture, as plain functions |
 | draft, saved_tools | The editor's checks, and how a tool joins those that are saved |
