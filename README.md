@@ -157,6 +157,8 @@ edited, and that undoing a deletion drops none.
   calls that return, and nothing proves that there's no panic.
 - That the page asks only for a possible move, at a turn that exists, is checked on every call. So is
   each order that the search finds, though that check is proved to pass.
+- The rules on an unedited save and a restored plan are about runs that `plan`, `overrule`,
+  `keep_forcing`, `replan_from` and `keep_moves` have made. The page makes no others.
 - A saved tool's numbers are checked against the limits as it's read, and so is that no step lists a
   chamber twice. Only the editor checks names.
 - The proofs end at the values that the page is given. None is about a view, or about which run,
