@@ -51,9 +51,10 @@ The search is never cut short, and the page doesn't respond while a tool is bein
 
 | A tool with 6 chambers and 25 wafers | Opens in Chromium in |
 |-|-|
-| Two banks of three chambers, each visited four times | about a second |
+| One recipe that goes back and forth between two banks of three chambers | about a second |
 | The hardest known with no choices | one to three seconds |
-| **The slowest known with choices** | **about two and a half minutes** |
+| **Two recipes, each with seven steps in its own bank and then one in the other's** | **about a minute and a half** |
+| **The slowest known with choices** | **two and a half to three and a half minutes** |
 
 The last was bred by a search for slow tools, which was still finding worse ones, so it isn't a limit.
 Its longest trial has 464,670 steps, and slow/slowest_tool.sh times it. A thousand random tools of
@@ -122,53 +123,54 @@ The ticket leaves these open, so they were decided here.
 
 ## The rules, and what's proved
 
-The rules are in site/src/rules, which has no state or views. These are proved for every tool and
-every run, whether or not it has forced moves.
+These rules are proved for every tool, and for every run that the page can make, with or without
+forced moves. The proofs are about the moves and times that are worked out. How the page shows them is
+only tested.
 
-| Rule | Where |
+| Rule | Where, in site/src |
 |-|-|
-| A chamber never holds two wafers, in the run or in a trial. Nor do two stays in it overlap on the clock. | `Layout`, `stays` |
+| A chamber never holds two wafers, in the run or in a trial. Nor do two wafers' times in it overlap. | `Layout`, `stays` |
 | Wafers enter in the lot's order, even by force. Nothing else but a full chamber keeps an unfinished wafer from moving. | `Layout`, `can_move` |
 | Each wafer does its steps in exact order, each once and in a chamber that the step lists, and then goes to the unload port. | `recipe_is_followed`, `route` |
-| Every unforced move comes with an order of possible moves that empties the tool, and never leaves a circle. | `Run`, `unforced_move_never_deadlocks` |
+| Every unforced move comes with a finishing order that works, and never leaves a circle. | `Run`, `unforced_move_never_deadlocks` |
 | A move that has room is refused, or marked as forced, just when no order would finish, with any choice of chambers. | `look_ahead`, `Run`, `order_shows_can_finish` |
-| Every move that's wanted, to each chamber that its step lists, gets a verdict, and it's true: allowed, refused, or held up by the wafer that's named. | `candidates`, `refused_at` |
+| Each move that a wafer is waiting to make gets a true verdict: allowed, refused, or held up by the wafer that's named. | `candidates`, `refused_at` |
 | The robot never forces a move. It takes the allowed one that can start soonest, and a tie goes to the earlier wafer, and then to the chamber that's listed first. | `plan`, `is_robots_from` |
 | The robot finishes its lot: left alone, after an allowed move by hand, and when the first forced move is taken back. | `plan`, `overrule`, `replan_from` |
-| A move by hand changes no earlier move, and is forced just when the look-ahead refuses it. Forcing on always closes a circle. | `overrule`, `keep_forcing` |
-| A save keeps the old run's first moves, in order, up to the last by hand or the first that can't be kept, and the robot plans the rest. A kept move is by hand just when it was before or isn't now the robot's choice. | `keep_moves` |
+| A move by hand changes no earlier move, and is forced just when the look-ahead refuses it. "Keep forcing" always closes a circle. | `overrule`, `keep_forcing` |
+| A save keeps the old run's first moves, in order, through the last by hand. It stops sooner only at a move that can't be kept. The robot plans the rest. | `keep_moves` |
+| A kept move is marked as by hand just when it was before, or the robot wouldn't now choose it. | `keep_moves` |
 | A save forces no move that wasn't forced, so a run with no forced move still finishes after any edit. | `keep_moves` |
 | A save with no edit, under any name, keeps every move, time and mark. | `unedited_save_changes_nothing`, `is_planned` |
-| Planning again from the first move by hand gives the moves and times of the tool opened afresh. | `restoring_gives_the_plan`, `replan_from` |
-| A turn is judged a deadlock just when there's a circle, as that's defined above. Every circle is found, with no wafer that only queues behind it, and none of its wafers can ever move. | `outlook_at`, `find_circles`, `Circle`, `circle_never_breaks` |
-| A turn is judged finished just when every wafer is unloaded, and doomed just when there's no way to finish and no circle yet. | `outlook_at` |
+| Restoring the robot's plan gives the same moves and times as opening the tool afresh. | `restoring_gives_the_plan`, `replan_from` |
+| The verdict is "Deadlock" just when there's a circle. Every circle is found, without the wafers that only queue behind it. No wafer in a circle can ever move. | `outlook_at`, `find_circles`, `Circle`, `circle_never_breaks` |
+| It's "The lot is finished" just when every wafer is unloaded, and "No way to finish" just when there's no finishing order and no circle yet. | `outlook_at` |
 | A transfer takes the tool's transfer time, and a step takes its recipe's. Each move begins as soon as the arm and its wafer are free, and no sooner. | `Run` |
-| A chamber works for the time of the steps that were begun in it, and is blocked from each one's end until the arm sets out for that wafer, or the run ends. With its empty time those add up to the run's, and none is negative. | `stays`, `usage_of`, and the rows in report.stet |
-| A move's or a chamber's row is flagged as cut short just when it has a stay that no later move ends. There's a sentence on where the times stop just when the run doesn't finish. | `move_rows`, `chamber_rows`, `cut_off` |
-| The clock at a turn is when the last move ended, or the run's end once nothing can move. | `time_at` |
-
-Of the saved tools, it's proved in saved_tools.stet that saving drops none but the one that's being
-edited, and that undoing a deletion drops none.
+| A chamber works for each step's time, and is then blocked until the arm sets out for the wafer, or the run ends. Its working, blocked and empty times add up to the run time, and none is negative. | `stays`, `usage_of`, and the rows in report.stet |
+| A blocked time counts as "or more" just when it includes a wafer that's never fetched. The report says that its times stop early just when the run doesn't finish. | `move_rows`, `chamber_rows`, `cut_off` |
+| Between moves, the clock is at the end of the last move, or at the run's end once nothing can move. | `time_at` |
+| Saving takes no tool off your list but the one that's being edited. Undoing a deletion takes none off. | saved_tools.stet |
 
 ### Where the proofs stop
 
-- The look-ahead, planning, overruling, forcing and keeping moves are proved to end without a panic,
-  unless they run out of memory or stack. That doesn't say how soon. For the rest, a claim covers the
-  calls that return, and nothing proves that there's no panic.
-- That the page asks only for a possible move, at a turn that exists, is checked on every call. So is
-  each order that the search finds, though that check is proved to pass.
-- The rules on an unedited save and a restored plan are about runs that `plan`, `overrule`,
-  `keep_forcing`, `replan_from` and `keep_moves` have made. The page makes no others.
-- A saved tool's numbers are checked against the limits as it's read, and so is that no step lists a
-  chamber twice. Only the editor checks names.
-- The proofs end at the values that the page is given. None is about a view, or about which run,
-  turn or tool the page passes to the rules.
+- **Nothing proves how long planning takes,** and it can be minutes: see "How long it takes". The
+  look-ahead, planning, moves by hand and keeping them at a save are proved to end without a crash,
+  unless they run out of memory or stack. The other figures and verdicts are proved right whenever
+  they're given, but nothing rules out a crash while they're worked out.
+- **Nothing proves that a tool reaches the browser's storage.** If that's full, the editor still closes
+  and the tool opens. A notice says that it couldn't be saved, and it's gone at the next reload.
+- Nothing proves that a button hands the right run, move or tool to the rules. That a move by hand is a
+  possible one is checked on every call.
+- A saved tool is checked as it's read: its numbers are within the limits, and no step lists a chamber
+  twice. Only the editor checks names.
 
 ### What's only tested
 
 - **A trial's steps.** Its answer is proved, but not the story of how it got there. Generated trials
   are replayed, to see that each step follows from the last and that they add up to the answer.
   None skips a guess without saying why, and each guess that's skipped would have failed.
+- **The move list's From, To and Finishing order columns,** with their marks "by hand" and "forced".
+  Its wafers and times are proved.
 - **Which move "Keep forcing" takes.** Generated runs check that it's the soonest, and the ties.
 - **What the editor hands to a save.** That an untouched form gives back its tool, and which chamber
   is which after an edit, are tested on the draft and on the page, as is the notice.
@@ -176,7 +178,7 @@ edited, and that undoing a deletion drops none.
   changed by hand, edited and compared whole, and each save is compared with redoing its moves by hand.
 - **Showing a deadlock's circle.** Page tests read it back from the list, the picture and the report.
 - **Showing what's cut short.** A page test forces moves at random, and reads back each "or more",
-  "blocked for good" and "Stopped at", and that sentence.
+  "blocked for good" and "Stopped at", and the sentence on where the times stop.
 - **Which tool a save replaces, and when it's refused.** A page test edits, deletes and undoes at
   random while another tab saves, and checks what's stored after each step.
 - **That a damaged tool hides or loses no other, and that its text is kept.** A page test mixes nine
@@ -186,8 +188,8 @@ edited, and that undoing a deletion drops none.
   wider font could overflow. Cards and the editor are measured on a phone's screen too.
 - **All else that the page shows and does,** including the names and wording, the order in which
   wafers are said to leave, each wafer's time in the tool, the counts, the editor and the CSV.
-- **That the largest tools can be planned in a browser.** Page tests open the hardest one known with
-  no choices, and the two banks of three. The slowest with choices is run only by its script.
+- **That the largest tools can be planned in a browser.** Page tests open the two quick tools under
+  "How long it takes". The slowest is run only by its script, and the other slow one by no test.
 
 In case a claim shares a mistake with the code, the verdicts are also compared with a separate model,
 with up to six wafers inside and eight steps each, with and without choices. The circles are compared
