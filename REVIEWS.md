@@ -58,3 +58,67 @@ README.md names each of these gaps, and each could hurt a user.
 - **Should a save warn before it drops moves, or have an Undo?** In Two products, move W2 by hand as
   move 11, remove W1 and save. "Moves kept: 0 of 11." comes only once the moves are gone. That's as the
   ticket asks.
+
+## 2027-01-08, a second review, of commit d52a11c
+
+One small bug was found, in how moves are written. No wrong verdict or time, and no lost tool, was
+found. The first review's bug is still there: its tool took 68 s to open.
+
+### What was tried
+
+All of it was on the built page, in Chromium, and it was chosen to be what the first review left out.
+
+- The picture, the trials and the timeline, in 139 random tools of up to 25 wafers, at a desktop's
+  width and a phone's. At 1,946 turns, 39 of them in deadlock, each wafer's place, each chamber's
+  caption and the arrows agreed with a separate model. So did 1,455 trials, replayed from their
+  captions for up to 60 steps each, 587 clicks on the timeline, and each wafer's time in the tool.
+- About 4,300 random clicks, keys and pauses, with the arm left playing. Nothing panicked.
+- The editor's fields by keyboard, removing a chamber in the middle of Japanese input, and odd numbers.
+  Names that are invisible, differ only in spaces or accents, or are written right to left.
+- Forty saved tools, six deletions undone in a row, and closing the tab during a slow save.
+- The longest times that the limits allow, dark mode, and the move list's print style.
+- Stepping to the end of the trial with 1,697,511 steps. Two short searches found no longer one.
+
+### Bugs
+
+**1. With chambers named in Hebrew or Arabic, a move is shown going the wrong way.**
+
+*Input.* Open Head-on, and in the editor rename its chambers as below. Choose "Save and plan".
+
+| Chamber | New name |
+|-|-|
+| Coat | ציפוי |
+| Bake | אפייה |
+| Cool | קירור |
+
+*The right answer* is that each arrow points from where the wafer is to where it goes, as it does
+before the renaming. The editor accepts these names, and each wafer follows its recipe in exact order.
+
+*What the page did.* The names on either side of an arrow changed places, and the arrow still pointed
+right. This is what's on the screen from left to right, with the English names put back:
+
+| Where | Should show | Showed |
+|-|-|-|
+| W1's card, at move 2 | Coat → Bake | Bake → Coat |
+| The heading of that move's trial | Trial of W1: Coat → Bake | Trial of W1: Bake → Coat |
+| Step 2 of W1's trial, at move 1 | Bake → Cool → Unload port | Cool → Bake → Unload port |
+
+The last is wrong whichever way it's read, since W1 leaves from Cool. Arabic names turned the card
+round too. The picture and the move list were right. The page's text is in the right order, so the
+fault shows only in a screenshot, or in where the words are drawn.
+
+### For the owner to decide
+
+- **Should the page start without the last tool, if that one didn't finish opening?** README.md says
+  that planning may run out of memory. With Chromium's heap cut to 369 MB, to stand for a small device,
+  saving the first review's tool with 6 wafers crashed the tab. So did both later visits, within 3 s,
+  so the other saved tool couldn't be reached. With the usual 4.4 GB nothing crashed, and the longest
+  trial held about 500 MB. No real phone was tried.
+
+### Noticed, and not counted as bugs
+
+- With Gate's second step at 3,600 s in Two products, four of the timeline's refusal marks lie under
+  others, so a click on one goes to a later refusal.
+- "Etch A" and the same name with two spaces are accepted as two chambers, and so is a name that's only
+  a zero-width space.
+- With steps and transfers of 3,600 s, the totals run 24 pixels past a screen that's 375 wide.
