@@ -1,6 +1,6 @@
 import json
-import test_tabs { css, open_tab, wait }
-import ./rules/samples { named_tool, tool_of }
+import test_tabs { BrowserTab, css, open_tab, wait }
+import ./rules/samples { named_tool, tool_of, two_banks, wanderers }
 import ./rules/tool { Recipe, Seconds, Step, Tool }
 
 with test_tabs
@@ -216,6 +216,67 @@ test "a full lot goes through two banks of three chambers" {
   expect working[0] == "3,060 s" and working[5] == "1,800 s"
   tab.click("Edit the tool")
   expect tab.is_disabled("Add a chamber to step 1 of {tool.recipes[0].name}")
+}
+
+fn open_from_menu(tool: Tool) -> BrowserTab {
+  tab = open_tab("/")
+  tab.store(:local, "wafer-tools", "\{\"tools\": [{json.encode(tool)}]}")
+  tab.click("Open a tool")
+  tab.click("Open {tool.name}")
+  tab
+}
+
+fn figures(tab: BrowserTab) -> List<Text> { tab.texts(css(".figures dd")) }
+
+fn last_step_of(tab: BrowserTab, trial: Str) -> Text {
+  tab.click(trial)
+  tab.press_in("Trial step", "end")
+  tab.texts(css(".caption"))[0]
+}
+
+const two_banks_figures: List<Text> = ["1,125 s", "25 of 25", "1,125 s", "124"]
+
+test "Two banks is saved and reloaded, and its first refusal's trial is followed to the end" {
+  set_time_limit(120s)
+  tab = open_from_menu(two_banks())
+  for button in ["Edit the tool", "Save and plan"] { tab.click(button) }
+  expect figures(tab) == two_banks_figures and tab.count(css(".move-list tbody tr")) == 225
+  expect tab.is_visible("Choosing move 6") and tab.is_visible("Force W6 to F")
+  expect last_step_of(tab, "See W6’s trial for F")
+    == "No order finishes every wafer, so the move is refused."
+  tab.reload()
+  expect tab.texts(css("#tool h2")) == ["Two banks"] and figures(tab) == two_banks_figures
+  expect tab.count(css(".toast")) == 0
+}
+
+test "in Two banks, a move by hand is kept and undone, and forcing ends in deadlock" {
+  set_time_limit(120s)
+  tab = open_from_menu(two_banks())
+  for button in ["Rewind to the start", "Move W1 to B instead"] { tab.click(button) }
+  expect figures(tab) == two_banks_figures
+  for button in ["Edit the tool", "Save and plan"] { tab.click(button) }
+  expect tab.is_visible("Moves kept: 1 of 1.")
+  tab.click("Restore the robot’s plan")
+  expect tab.texts(css("[data-move='1'] td"))[2..5] == ["W1", "Load port", "A"]
+
+  tab.type("Moves made", "5")
+  tab.click("Force W6 to F")
+  tab.type("Moves made", "6")
+  tab.click("Keep forcing")
+  tab.type("Moves made", "42")
+  expect tab.is_visible("Deadlock") and tab.count(css(".move-list tbody tr")) == 42
+  expect tab.texts(css(".circle .wafer-chip")) == ["W1", "W2", "W3", "W4", "W5", "W6"]
+  expect tab.is_visible("Stopped at") and figures(tab)[0] == "330 s"
+}
+
+test "a tool whose wafers wander far before they're stuck is planned, and a late order is found" {
+  set_time_limit(120s)
+  tab = open_from_menu(wanderers())
+  expect figures(tab) == ["42,812 s", "25 of 25", "450 s", "129"]
+  expect tab.count(css(".move-list tbody tr")) == 225
+  tab.type("Moves made", "40")
+  expect last_step_of(tab, "See W9’s trial for E")
+    == "No wafer is left inside, so the move is allowed."
 }
 
 test "on a phone the page fits, and the timeline scrolls to the present" {

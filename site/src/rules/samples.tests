@@ -76,3 +76,43 @@ pub fn random_step(edit rng: random.Rng, chamber_count: Size) -> Text {
   rng.shuffle(edit letters)
   "[{letters[..[1, 1, 2, 3][rng.below(4)]].join("")}]"
 }
+
+// The lot has a digit for each wafer's recipe.
+pub fn with_lot(tool: Tool, digits: Str) -> Tool {
+  Tool { ..tool, lot: digits.bytes.map(digit => Size(digit - '0')) }
+}
+
+pub fn six_chambers() -> List<Text> { ["A", "B", "C", "D", "E", "F"] }
+
+// Each recipe has seven steps in its own bank of chambers, and then one in the other's.
+pub fn two_banks() -> Tool {
+  routes = ["[ABC]".repeat(7) + "[DEF]", "[DEF]".repeat(7) + "[ABC]"]
+  times: List<Seconds> = List.filled(8, Seconds(20))
+  tool = named_tool(six_chambers(), routes.map(route => route[..]), [times, times])
+  recipes: List<Recipe> = [
+    Recipe { ..tool.recipes[0], name: "P" },
+    Recipe { ..tool.recipes[1], name: "Q" },
+  ]
+  with_lot(Tool { ..tool, name: "Two banks", recipes }, "01".repeat(12) + "0")
+}
+
+// Wafers wander among A to D, while two others have trapped each other in E and F.
+pub fn wanderers() -> Tool {
+  routed = named_tool(
+    six_chambers(),
+    [
+      "[BCD][ABC][CDA][DAB][ABC][ABC][CDB][FE]",
+      "[FE]E[FE]EEEEF",
+      "F[FE][FCB]F[FAB][FEA][FE]E",
+      "[FE][DAB]A[AD][AFD]E[BF][CBE]",
+    ],
+    [
+      [48, 157, 104, 2453, 183, 1578, 114, 137],
+      [47, 117, 58, 49, 93, 170, 154, 3148],
+      [10, 10, 25, 10, 155, 180, 185, 87],
+      [155, 41, 126, 150, 195, 6, 150, 75],
+    ],
+  )
+
+  with_lot(Tool { ..routed, transfer_seconds: 2 }, "1311200012000120001200010")
+}

@@ -1,7 +1,7 @@
 import random
 import ./samples {
   Routes, first_hop, generated_tool, hop_out, hop_to, layout_of, possible_hops, random_step,
-  tool_of,
+  tool_of, two_banks,
 }
 import ./tool { Tool, max_chambers, max_steps }
 
@@ -53,6 +53,15 @@ test "steps within one chamber aren't tried in every order" {
 
   // Each wafer has six such steps, to try and to take back.
   expect trial.order is none and trial.steps.size == 4 * 6 * 2 + 3
+}
+
+test "two full banks are refused without trying their steps in every order" {
+  set_time_limit(120s)
+  var layout = Layout(two_banks())
+  for wafer in 0..5 { layout = layout.after(first_hop(layout, wafer)) }
+  trial = look_ahead(layout, hop_to(5, 'F'))
+  expect trial.order is none
+  expect trial.steps.size < 100
 }
 
 // The slow way tries every move at every turn, and knows nothing of circles or clear roads.
