@@ -1,5 +1,7 @@
 import random
-import ./samples { Routes, generated_tool, hop_out, hop_to, possible_hops, random_step, tool_of }
+import ./samples {
+  Routes, generated_tool, hop_out, hop_to, possible_hops, random_banks, random_step, tool_of,
+}
 
 test "a wafer is held back until the one ahead has made its return visit" {
   run = plan(tool_of(["ABA", "ABA"]))
@@ -129,4 +131,24 @@ test "with choices, the robot and forcing on both take the soonest move, and the
   }
 
   expect forced_choices > 10
+}
+
+// Chromium searches about this many steps in a second, and opening a tool searches each twice.
+const quick_steps = 150_000
+
+// The steps of every trial in the robot's run.
+fn search_steps(tool: Tool) -> Int {
+  run = plan(tool)
+  var total = 0
+  for layout in run.layouts {
+    for hop in possible_hops(layout) { total += look_ahead(layout, hop).steps.size }
+  }
+
+  total
+}
+
+test "any tool that's made of banks of chambers is planned quickly" (seed: u32) {
+  set_time_limit(120s)
+  var rng = random.new(seed)
+  for _ in 0..3 { expect search_steps(random_banks(edit rng)) < quick_steps }
 }

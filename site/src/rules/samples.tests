@@ -1,7 +1,7 @@
 // Small tools and layouts for the tests of the rules.
 import random
 import ./layout { Hop, Layout }
-import ./tool { Recipe, Seconds, Step, Tool }
+import ./tool { Recipe, Seconds, Step, Tool, max_steps, max_wafers }
 
 // A tool with a wafer for each route, where "ABA" visits chambers A, B and A again, and "[AB]C"
 // visits A or B, and then C. Every step takes 10 seconds, and every transfer 2.
@@ -115,4 +115,27 @@ pub fn wanderers() -> Tool {
   )
 
   with_lot(Tool { ..routed, transfer_seconds: 2 }, "1311200012000120001200010")
+}
+
+// Six chambers are divided into banks, and each recipe does several steps in one bank before it
+// goes on to another. One step in ten is odd, and lists any chambers.
+pub fn random_banks(edit rng: random.Rng) -> Tool {
+  divisions: List<Text> = ["ABC DEF", "ABC DEF", "AB CD EF", "ABC DE F", "ABC D E F", "ABC CDE EFA"]
+  banks = divisions[rng.below(divisions.size)].words().list()
+  var routes = List<Text>()
+  for recipe in 0..2 + rng.below(3) {
+    var route = "", bank = recipe % banks.size
+    for at in 0..max_steps {
+      if rng.below(if at == max_steps - 1 { 1 } else { 6 }) == 0 {
+        bank = (bank + 1 + rng.below(banks.size - 1)) % banks.size
+      }
+
+      route.add(if rng.below(10) == 0 { random_step(edit rng, 6) } else { "[{banks[bank]}]" })
+    }
+
+    routes.push(route)
+  }
+
+  lot = List.filled_by(max_wafers, wafer => Size(wafer % routes.size))
+  Tool { ..tool_of(routes.map(route => route[..])), lot }
 }
