@@ -171,8 +171,8 @@ test "the largest and most tangled tool finishes its lot" {
   expect tab.count(css(".move-list tbody tr")) == 225
 }
 
-// A search that kept changing the routes, times and lot found this to give it the most work yet.
-test "the hardest tool known is planned, and its longest trial can be followed to the end" {
+// This was bred to be slow, by a search that kept changing the routes, times and lot.
+test "a hard tool with no choices is planned, and a long trial of it can be followed to the end" {
   set_time_limit(120s)
   routed = tool_of(["DDDDDDBF", "EBCCBCAE", "AFBFACEE", "CAECAFDB"])
   times: [[Seconds; 8]; 4] = [
@@ -198,7 +198,7 @@ test "the hardest tool known is planned, and its longest trial can be followed t
   tab.type("Moves made", "76")
   tab.click("See W7’s trial")
   tab.press_in("Trial step", "end")
-  expect tab.texts(css(".readout")) == ["Only imagined · step 2698 of 2698"]
+  expect tab.texts(css(".readout")) == ["Only imagined · step 176 of 176"]
   expect tab.texts(css(".trial-step [aria-current=step]")) == tab.texts(css(".caption"))
 }
 

@@ -1,4 +1,5 @@
 // Tells the story of a trial, with a sentence for each of its steps.
+import ./rules/layout { Hop, Layout }
 import ./rules/tool { Tool }
 import ./rules/trial { Trial }
 import ./words { place_name, wafer_name }
@@ -11,15 +12,30 @@ pub fn narrate(tool: Tool, trial: Trial, at: Size) -> Text {
       places = road.map(place => place_name(tool, place)).join(" → ")
       "{wafer_name(wafer)} has a clear road: {places}."
     }
-    :advance(hop) => "No road is clear. Try {wafer_name(hop.wafer)} in {place_name(tool, hop.to)}."
+    :advance(hop, stays) => guess(tool, trial.steps[at - 1].layout, hop, stays)
     :dead_end(circle) => "Dead end: {words.chain(circle)}."
-    :tried_before => "Dead end: this position has been tried already."
-    :take_back(wafer) => {
-      put_back = "Put {wafer_name(wafer)} back in {place_name(tool, layout.place(wafer))}."
-      if not layout.must_stay(wafer) { return put_back }
-      "{put_back} That step changed nothing for the others, so no other guess here can do better."
-    }
+    :boxed_in(wafers) => "Dead end: however long {words.all_of(wafers)} stay in their chambers, each way out is held by another of them."
+    :tried_before(wafers) if wafers.size == layout.wafers_inside().size =>
+      "Dead end: this position has been tried already."
+    :tried_before(wafers) => "Dead end: the position of {words.all_of(wafers)} has been tried already, and the others can’t help."
+    :take_back(wafer) => "Put {wafer_name(wafer)} back in {place_name(tool, layout.place(wafer))}."
+    :skip_rest(wafers) => "{words.all_of(wafers)} can’t finish, wherever the others go, so no other guess here can do better."
     :found => "No wafer is left inside, so the move is allowed."
     :exhausted => "No order finishes every wafer, so the move is refused."
   }
+}
+
+// A step within one chamber is never a guess by itself, so this says why wherever one could be
+// made.
+fn guess(tool: Tool, before: Layout, hop: Hop, stays: Size) -> Text {
+  can_stay = before.wafers_inside().any(wafer => before.next_places(wafer).has(before.place(wafer)))
+  reason = if can_stay { ", and a step within one chamber makes no room" } else { "" }
+  here = place_name(tool, before.place(hop.wafer))
+  delay = if stays > 0 {
+    ", after {stays.with_noun("more step", "more steps")} in {here}"
+  } else {
+    ""
+  }
+
+  "No road is clear{reason}. Try {wafer_name(hop.wafer)} in {place_name(tool, hop.to)}{delay}."
 }

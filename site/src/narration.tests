@@ -26,20 +26,40 @@ test "a refused move's story calls a repeated position a dead end" {
   expect story.last() == "No order finishes every wafer, so the move is refused."
 }
 
-test "a story names each chamber that's tried, and gives no reason to stop where there's a choice" {
-  expect sentences(["A[AC]B", "BA"])[1..5] == [
-    "No road is clear. Try W1 in A.",
-    "Dead end: W1 waits for W2, which waits for W1.",
-    "Put W1 back in A.",
-    "No road is clear. Try W1 in C.",
-  ]
+test "a story says why it doesn't try a step within one chamber, and counts those on the way out" {
+  expect sentences(["A[AC]B", "BA"])[1]
+    == "No road is clear, and a step within one chamber makes no room. Try W1 in C."
+  expect sentences(["AAACB", "BA"])[1]
+    == "No road is clear, and a step within one chamber makes no room. Try W1 in C, after 2 more steps in A."
+  expect sentences(["AAB", "BBA"])[1]
+    == "Dead end: however long W1 and W2 stay in their chambers, each way out is held by another of them."
+}
+
+// Each free chamber that a wafer could leave for, with the steps that it would first do in its own.
+fn possible_guesses(layout: Layout) -> List<(Hop, Size)> {
+  var guesses = List<(Hop, Size)>()
+  for wafer in layout.wafers_inside() {
+    var stayed = copy layout, stays: Size = 0
+    stay = Hop(wafer, layout.place(wafer))
+    loop {
+      for hop in possible_hops(stayed) {
+        if hop.wafer == wafer and hop != stay { guesses.push((hop, stays)) }
+      }
+
+      if not stayed.can_move(stay) { break }
+      stayed = stayed.after(stay)
+      stays += 1
+    }
+  }
+
+  guesses
 }
 
 test "a trial never leaves a guess untried without saying why, and the reason is true" {
   set_time_limit(120s)
   has_choices = each(false, true)
-  var rng = random.new(1), skips = 0, stays_by_choice = 0
-  for _ in 0..if has_choices { 600 } else { 300 } {
+  var rng = random.new(1), skips = 0, stays_put_off = 0
+  for _ in 0..3000 {
     var routes: List<Text> = ["A", "B", "C"]
     for edit route in routes {
       for _ in 0..4 {
@@ -53,40 +73,35 @@ test "a trial never leaves a guess untried without saying why, and the reason is
 
     tool = tool_of(routes.map(route => route[..]))
     trial = look_ahead(Layout(tool).after(hop_to(0, 'A')).after(hop_to(1, 'B')), hop_to(2, 'C'))
-    var guesses = List<Hop>()
+    var guesses = List<(Hop, Size)>()
     for at, step in trial.steps {
-      is_explained = narrate(tool, trial, at).ends_with(
-        ". That step changed nothing for the others, so no other guess here can do better."
-      )
-      if step.event is :advance(hop) {
-        // Guesses go in the wafers' order, and then in the step's.
+      if step.event is :advance(hop, stays) {
+        before = trial.steps[at - 1].layout
         is_first = trial.steps[at - 1].event is not :take_back(_)
-        expect not is_first or hop == possible_hops(trial.steps[at - 1].layout)[0]
-        guesses.push(hop)
+        expect not is_first or (hop, stays) == possible_guesses(before)[0]
+        guesses.push((hop, stays))
+
+        could_stay = possible_hops(before).any(it => it.to == before.place(it.wafer))
+        expect narrate(tool, trial, at).contains("within one chamber makes no room") == could_stay
+        if could_stay { stays_put_off += 1 }
       }
 
-      :take_back(wafer) = step.event else {
-        expect not is_explained
+      if step.event is not :take_back(_) { continue }
+      guess = guesses.pop() else panic("nothing was guessed")
+      possible = possible_guesses(step.layout)
+      untried = possible[(possible.find(guess) else panic("it wasn't possible")) + 1..]
+      if trial.steps[at + 1].event is :advance(hop, stays) {
+        expect untried.first() == (hop, stays)
         continue
       }
 
-      guess = guesses.pop() else panic("nothing was guessed")
-      stayed = guess.to == step.layout.place(wafer)
-      had_choice = tool.recipe_of(wafer).steps[step.layout.stages[wafer]].alternatives.size > 0
-      expect is_explained == (stayed and not had_choice)
-      if stayed and had_choice { stays_by_choice += 1 }
-
-      possible = possible_hops(step.layout)
-      untried = possible[(possible.find(guess) else panic("it wasn't possible")) + 1..]
-      if untried.first() is some(next) and not is_explained {
-        expect trial.steps[at + 1].event == :advance(next)
-      } else {
-        expect trial.steps[at + 1].event is not :advance(_)
-        expect untried.all(hop => look_ahead(step.layout, hop).order is none)
-        if not untried.is_empty() { skips += 1 }
-      }
+      is_explained = narrate(tool, trial, at + 1)
+        .ends_with(" can’t finish, wherever the others go, so no other guess here can do better.")
+      expect is_explained == not untried.is_empty()
+      expect possible_hops(step.layout).all(hop => look_ahead(step.layout, hop).order is none)
+      if is_explained { skips += 1 }
     }
   }
 
-  expect skips > 20 and (stays_by_choice > 20) == has_choices
+  expect skips > 20 and stays_put_off > 20
 }

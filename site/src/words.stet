@@ -8,6 +8,12 @@ pub const unload_port_name = "Unload port"
 
 pub fn wafer_name(wafer: Size) -> Text { "W{wafer + 1}" }
 
+// Two wafers or more, by their numbers.
+pub fn all_of(wafers: [Size]) -> Text {
+  names = wafers.sorted().map(wafer_name)
+  "{names[..names.size - 1].join(", ")} and {names[names.size - 1]}"
+}
+
 pub fn place_name(tool: Tool, place: Place) -> Text {
   match place {
     :load_port => load_port_name

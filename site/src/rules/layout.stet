@@ -84,11 +84,6 @@ pub fn Layout.hops_of(self, wafers: [Size]) -> List<Hop> {
 
 pub fn Layout.has_choice(self, wafer: Size) -> Bool { @next_places(wafer).size > 1 }
 
-// Whether a wafer's next step lists only the chamber that it's in.
-pub fn Layout.must_stay(self, wafer: Size) -> Bool {
-  not @has_choice(wafer) and @next_places(wafer).first() == @place(wafer)
-}
-
 pub fn Layout.road_ahead(self, wafer: Size) -> [List<Place>] { @routes[wafer][@stages[wafer]..] }
 
 pub fn Layout.is_inside(self, wafer: Size) -> Bool {

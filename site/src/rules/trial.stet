@@ -1,20 +1,29 @@
 // The look-ahead. It supposes that a move has been made, searches for an order in which every wafer
 // inside could then finish, and keeps each step of that search so that it can be shown.
-import ./circle { Circle, circle_rules_out_finishing, find_circles }
+import ./circle { Circle, find_circles }
 import ./finishing {
-  can_finish, easier_can_finish, finishes, is_finishing_order, is_no_harder, order_shows_can_finish,
-  orders_join, reaches, reaches_further,
+  can_finish, finishes, is_finishing_order, is_no_harder, order_shows_can_finish, orders_join,
+  reaches, reaches_further,
 }
 import ./layout { Hop, Layout }
+import ./memory { Memory }
 import ./tool { Place }
+import ./trap {
+  Exit, are_all_exits, circle_is_trap, exits_from, follows_exit, is_exit, is_trap,
+  like_wafers_are_trap, shut_group_is_trap, trap_around, trap_rules_out_finishing, trap_shuts_exit,
+}
 
+// A guess is an `advance`, whose wafer first does `stays` more steps where it is. The events that
+// have `wafers` name a trap.
 pub type Event =
   | suppose(Hop)
   | run_out(wafer: Size, road: List<Place>)
-  | advance(Hop)
+  | advance(hop: Hop, stays: Size)
   | dead_end(Circle)
-  | tried_before
+  | boxed_in(wafers: List<Size>)
+  | tried_before(wafers: List<Size>)
   | take_back(wafer: Size)
+  | skip_rest(wafers: List<Size>)
   | found
   | exhausted
 
@@ -32,42 +41,30 @@ pub fn look_ahead(layout: Layout, hop: Hop) -> Trial {
   claim never panics except ["deep recursion"]
 
   supposed = layout.after(hop)
-  var search = Search {}
+  var search = Search { memory: Memory(layout) }
   search.note(:suppose(hop), supposed, 0)
-  found = search.explore(supposed, 0)
-  if found is some(order) {
-    if not is_finishing_order(supposed, order) { panic("the search's order doesn't finish") }
-    proof order_shows_can_finish(supposed, order)
-  } else {
-    search.note(:exhausted, supposed, 0)
-  }
-
-  Trial { steps: search.steps, order: found }
-}
-
-type Search { steps: List<TrialStep> = [], hopeless: Set<List<Occupant>> = Set() }
-
-// The search remembers a layout by its wafers inside, since the others make no difference to it and
-// all of its layouts have the same routes.
-type Occupant { wafer: Size, stage: Size, place: Place }
-
-fn position_of(layout: Layout) -> List<Occupant> {
-  claim every it: Occupant {
-    result.has(it)
-      == (layout.is_inside(it.wafer)
-        and it.stage == layout.stages[it.wafer]
-        and it.place == layout.place(it.wafer))
-  }
-
-  layout.wafers_inside()
-    .map(wafer => Occupant { wafer, stage: layout.stages[wafer], place: layout.place(wafer) })
-}
-
-spec fn are_hopeless(remembered: Set<List<Occupant>>, like: Layout) -> Bool {
-  every layout: Layout {
-    if layout.routes == like.routes and remembered.has(position_of(layout)) {
-      not can_finish(layout)
+  match search.explore(supposed, 0) {
+    :finished(order) => {
+      if not is_finishing_order(supposed, order) { panic("the search's order doesn't finish") }
+      proof order_shows_can_finish(supposed, order)
+      Trial { steps: search.steps, order }
     }
+    :trapped(wafers) => {
+      proof trap_rules_out_finishing(supposed, wafers)
+      search.note(:exhausted, supposed, 0)
+      Trial { steps: search.steps, order: none }
+    }
+  }
+}
+
+type Search { steps: List<TrialStep> = [], memory: Memory }
+
+type Outcome = finished(order: List<Hop>) | trapped(wafers: List<Size>)
+
+spec fn is_right(layout: Layout, outcome: Outcome) -> Bool {
+  match outcome {
+    :finished(order) => finishes(layout, order)
+    :trapped(wafers) => is_trap(layout, wafers)
   }
 }
 
@@ -75,24 +72,22 @@ fn Search.note(edit self, take event: Event, layout: Layout, depth: Size) {
   @steps.push(TrialStep { event, layout, depth })
 }
 
-fn Search.explore(edit self, start: Layout, depth: Size) -> List<Hop>? {
+fn Search.explore(edit self, start: Layout, depth: Size) -> Outcome {
   // Each guess has been noted, which is why `depth` can't overflow.
-  proved require are_hopeless(@hopeless, start) and depth < @steps.size
-  claim are_hopeless(@hopeless, start)
-  claim if result is some(order) { finishes(start, order) } else { not can_finish(start) }
+  proved require @memory.is_for(start) and depth < @steps.size
+  claim @memory.is_for(start) and is_right(start, result)
   claim @steps.size >= old @steps.size
   decreases (start.moves_left(), 1)
 
-  position = position_of(start)
-  if @hopeless.has(position) {
-    @note(:tried_before, start, depth)
-    return none
+  if @memory.trap_in(start) is some(wafers) {
+    @note(:tried_before(wafers), start, depth)
+    return :trapped(wafers)
   }
 
   if find_circles(start).first() is some(circle) {
-    proof circle_rules_out_finishing(start, circle.wafers)
+    proof circle_is_trap(start, circle.wafers)
     @note(:dead_end(circle), start, depth)
-    return none
+    return :trapped(circle.wafers)
   }
 
   var layout = copy start
@@ -100,29 +95,26 @@ fn Search.explore(edit self, start: Layout, depth: Size) -> List<Hop>? {
   if layout.is_empty() {
     @note(:found, layout, depth)
     proof orders_join(start, certain, layout, [])
-    return certain
+    return :finished(certain)
   }
 
-  if @guess(layout, depth) is some(rest) {
-    // The certain moves lead to the layout that the rest finishes from.
-    proof orders_join(start, certain, layout, rest)
-    return certain + rest
+  match @guess(layout, depth) {
+    :finished(rest) => {
+      // The certain moves lead to the layout that the rest finishes from.
+      proof orders_join(start, certain, layout, rest)
+      :finished(certain + rest)
+    }
+    :trapped(wafers) => {
+      proof like_wafers_are_trap(layout, wafers, start, wafers)
+      @memory.add(start, wafers)
+      :trapped(wafers)
+    }
   }
-
-  // `layout` was no harder than `start`, and the memory will stand for any in `start`'s position.
-  prove every same: Layout {
-    if same.routes == start.routes and position_of(same) == position { not can_finish(same) }
-  } by {
-    if can_finish(same) { easier_can_finish(layout, same) }
-  }
-
-  @hopeless.add(position)
-  none
 }
 
 // A wafer that leaves only makes room for the others, so this never needs to be taken back.
 fn Search.run_out_clear_roads(edit self, edit layout: Layout, depth: Size) -> List<Hop> {
-  claim is_no_harder(layout, old layout) and identical(@hopeless, old @hopeless)
+  claim is_no_harder(layout, old layout) and identical(@memory, old @memory)
   claim reaches(old layout, result, layout) and layout.moves_left() <= (old layout).moves_left()
   claim @steps.size >= old @steps.size
 
@@ -175,34 +167,78 @@ fn open_place(layout: Layout, wafer: Size, places: [Place]) -> Place? {
   places.first_where(to => layout.blocker(Hop(wafer, to)) is none)
 }
 
-// When no wafer can run straight out, one may still make way for another by moving a single step.
-fn Search.guess(edit self, layout: Layout, depth: Size) -> List<Hop>? {
-  proved require are_hopeless(@hopeless, layout) and not layout.is_empty() and depth < @steps.size
-  claim are_hopeless(@hopeless, layout)
-  claim if result is some(order) { finishes(layout, order) } else { not can_finish(layout) }
+// When no wafer can run straight out, one may still make way for another by leaving its chamber.
+fn Search.guess(edit self, layout: Layout, depth: Size) -> Outcome {
+  proved require @memory.is_for(layout) and not layout.is_empty() and depth < @steps.size
+  claim @memory.is_for(layout) and is_right(layout, result)
   claim @steps.size >= old @steps.size
   decreases (layout.moves_left(), 0)
 
-  hops = layout.hops_of(layout.wafers_inside())
-  for at, hop in hops {
-    invariant are_hopeless(@hopeless, layout)
-    invariant every tried in hops[..at] {
-      if layout.can_move(tried) { not can_finish(layout.after(tried)) }
-    }
-
-    if not layout.can_move(hop) { continue }
-    next = layout.after(hop)
-    @note(:advance(hop), next, depth + 1)
-    if @explore(next, depth + 1) is some(rest) { return [hop] + rest }
-    @note(:take_back(hop.wafer), layout, depth + 1)
-
-    // A step within one chamber changes nothing for the others, so no other guess can do better.
-    // That's not so if it lists another chamber, by which the wafer could have made way later.
-    if layout.must_stay(hop.wafer) {
-      proof if can_finish(layout) { easier_can_finish(next, layout) }
-      return none
-    }
+  inside = layout.wafers_inside()
+  var exits = exits_from(layout)
+  for wafer in inside {
+    wafers = trap_around(layout, wafer, exits) else continue
+    @note(:boxed_in(wafers), layout, depth)
+    return :trapped(wafers)
   }
 
-  none
+  for at in 0..exits.size {
+    invariant @memory.is_for(layout) and are_all_exits(layout, exits)
+    invariant every earlier in 0..at { exits[earlier].shut_by is not none }
+
+    exit = copy exits[at]
+    if exit.shut_by is not none { continue }
+    (hops, next) = take_exit(layout, exit)
+    @note(:advance(exit.hop, exit.stays), next, depth + 1)
+    blamed = match @explore(next, depth + 1) {
+      :finished(rest) => {
+        proof orders_join(layout, hops, next, rest)
+        return :finished(hops + rest)
+      }
+      :trapped(wafers) => wafers
+    }
+
+    @note(:take_back(exit.hop.wafer), layout, depth + 1)
+    proof trap_shuts_exit(layout, exit, next, blamed)
+    exits[at].shut_by = blamed
+
+    // If the wafer that moved isn't to blame, the trap was there before the guess.
+    proof if not blamed.has(exit.hop.wafer) { like_wafers_are_trap(next, blamed, layout, blamed) }
+    trap = if blamed.has(exit.hop.wafer) {
+      trap_around(layout, exit.hop.wafer, exits) else continue
+    } else {
+      blamed
+    }
+
+    if exits.any(it => it.shut_by is none) { @note(:skip_rest(trap), layout, depth) }
+    return :trapped(trap)
+  }
+
+  proof shut_group_is_trap(layout, inside, exits)
+  :trapped(inside)
+}
+
+// The moves that an exit takes, and the layout after them.
+fn take_exit(layout: Layout, exit: Exit) -> (List<Hop>, Layout) {
+  proved require is_exit(layout, exit) and exit.shut_by is none
+  claim reaches(layout, result.0, result.1) and follows_exit(layout, exit, result.1)
+  claim result.1.moves_left() < layout.moves_left()
+
+  wafer = exit.hop.wafer
+  var hops = List<Hop>(), next = copy layout
+  for stays in 0..exit.stays {
+    invariant reaches(layout, hops, next) and next.moves_left() <= layout.moves_left()
+    invariant next.routes == layout.routes and every other in 0..layout.wafer_count() {
+      next.places[other] == layout.places[other]
+        and next.stages[other] == layout.stages[other] + if other == wafer { stays } else { 0 }
+    }
+
+    stay = Hop(wafer, layout.place(wafer))
+    proof reaches_further(layout, hops, next, stay)
+    next = next.after(stay)
+    hops.push(stay)
+  }
+
+  proof reaches_further(layout, hops, next, exit.hop)
+  (hops + [exit.hop], next.after(exit.hop))
 }

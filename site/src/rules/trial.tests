@@ -1,7 +1,7 @@
 import random
 import ./samples {
-  Routes, first_hop, generated_tool, hop_out, hop_to, layout_of, possible_hops, random_step,
-  tool_of, two_banks,
+  Routes, first_hop, generated_tool, hop_out, hop_to, layout_of, possible_hops, random_banks,
+  random_step, tool_of, two_banks,
 }
 import ./tool { Tool, max_chambers, max_steps }
 
@@ -10,9 +10,11 @@ fn story(trial: Trial) -> Text {
     .map(step => match step.event {
       :suppose(hop) => "suppose {hop.wafer}"
       :run_out(wafer, _) => "out {wafer}"
-      :advance(hop) => "try {hop.wafer}"
+      :advance(hop, stays) => "{"stay, ".repeat(stays)}try {hop.wafer}"
       :dead_end(circle) => "circle of {circle.wafers.size}"
-      :tried_before => "again"
+      :boxed_in(wafers) => "{wafers.size} boxed in"
+      :tried_before(_) => "again"
+      :skip_rest(wafers) => "trap of {wafers.size}"
       :take_back(wafer) => "back {wafer}"
       :found => "found"
       :exhausted => "exhausted"
@@ -50,18 +52,21 @@ test "a wafer doesn't wait for itself when a chamber comes twice running" {
 test "steps within one chamber aren't tried in every order" {
   layout = layout_of(["AAAAAAAB", "BBBBBBBC", "CCCCCCCD", "DDDDDDDA"], [0, 1, 2])
   trial = look_ahead(layout, hop_to(3, 'D'))
-
-  // Each wafer has six such steps, to try and to take back.
-  expect trial.order is none and trial.steps.size == 4 * 6 * 2 + 3
+  expect trial.order is none and story(trial) == "suppose 3, 4 boxed in, exhausted"
 }
 
 test "two full banks are refused without trying their steps in every order" {
-  set_time_limit(120s)
   var layout = Layout(two_banks())
   for wafer in 0..5 { layout = layout.after(first_hop(layout, wafer)) }
   trial = look_ahead(layout, hop_to(5, 'F'))
-  expect trial.order is none
-  expect trial.steps.size < 100
+  expect trial.order is none and story(trial) == "suppose 5, 6 boxed in, exhausted"
+}
+
+test "a wafer that has no part in a trap isn't moved about" {
+  // W1 could wander between E and F, but W2 and W3 meet head-on.
+  trial = look_ahead(layout_of(["EFEFEFA", "ABC", "CBA"], [0, 1]), hop_to(2, 'C'))
+  expect story(trial).starts_with("suppose 2" + ", try 0".repeat(5))
+  expect story(trial).ends_with("back 2" + ", back 0, trap of 2".repeat(5) + ", exhausted")
 }
 
 // The slow way tries every move at every turn, and knows nothing of circles or clear roads.
@@ -84,7 +89,7 @@ test "a move is refused only if no order at all would finish" (routes: Routes, p
 test "an order isn't missed when it lies beyond several dead ends" {
   set_time_limit(120s)
   var rng = random.new(1), found_late = 0
-  for _ in 0..3000 {
+  for _ in 0..5000 {
     var routes: List<Text> = ["A", "B", "C", "D"]
     for edit route in routes {
       for _ in 0..3 {
@@ -192,9 +197,14 @@ test "a road is clear if each step has a chamber that's free, and takes the firs
   expect trial.steps[1].event == :run_out(0, [:chamber(3), :chamber(0), :unload_port])
 }
 
-test "a wafer that fails by staying where it is may still make way by the step's other chamber" {
+test "a wafer that could stay where it is makes way by the step's other chamber" {
   trial = look_ahead(layout_of(["A[AC]B", "BA"], [0]), hop_to(1, 'B'))
-  expect story(trial) == "suppose 1, try 0, circle of 2, back 0, try 0, out 1, out 0, found"
+  expect story(trial) == "suppose 1, try 0, out 1, out 0, found"
+}
+
+test "a wafer makes way after as many steps in its own chamber as it takes" {
+  trial = look_ahead(layout_of(["A[AB]ACB", "BA"], [0]), hop_to(1, 'B'))
+  expect story(trial) == "suppose 1, stay, stay, try 0, out 1, out 0, found"
 }
 
 test "a position is told from another in which a wafer took the same step in another chamber" {
@@ -207,12 +217,26 @@ test "a position that's reached in two ways is searched once" {
   expect story(trial).contains("try 1, try 0, again, back 0")
 }
 
+// Whether the model finds that these wafers couldn't finish even with the tool to themselves.
+fn are_trapped(tool: Tool, layout: Layout, wafers: [Size]) -> Bool {
+  places = wafers.map(wafer => layout.place(wafer))
+  alone = travelers_in(tool, layout).filter(it => places.has(:chamber(it.chamber)))
+  var seen = Set<List<Traveler>>()
+  alone.size == wafers.size and not can_clear(alone, edit seen)
+}
+
+// Whether a wafer's chamber held one with the same road ahead in the earlier layout.
+fn stood_there(earlier: Layout, layout: Layout, wafer: Size) -> Bool {
+  twin = earlier.occupant(layout.place(wafer)) else return false
+  earlier.road_ahead(twin) == layout.road_ahead(wafer)
+}
+
 // Replays a trial as a reader would, from its events alone, to see that each step shows the layout
 // that its sentence describes.
-fn check_story(real: Layout, moved: Hop) {
+fn check_story(tool: Tool, real: Layout, moved: Hop) {
   trial = look_ahead(real, moved)
   expect trial.steps[0].event == :suppose(moved)
-  var shown = copy real, guesses = List<(Hop, Layout)>(), order = List<Hop>()
+  var shown = copy real, guesses = List<(Hop, Layout, Layout)>(), order = List<Hop>()
   var given_up = List<Layout>(), order_sizes = List<Size>()
   for at, step in trial.steps {
     expect (step.event is :found | :exhausted) == (at == trial.steps.size - 1)
@@ -227,7 +251,7 @@ fn check_story(real: Layout, moved: Hop) {
 
         expect shown.place(wafer) == :unload_port
       }
-      :advance(hop) => {
+      :advance(hop, stays) => {
         // The page says "No road is clear."
         for inside in shown.wafers_inside() {
           var alone = copy shown
@@ -235,18 +259,38 @@ fn check_story(real: Layout, moved: Hop) {
           expect alone.is_inside(inside)
         }
 
-        guesses.push((hop, copy shown))
+        before = copy shown
         order_sizes.push(order.size)
-        shown = shown.after(hop)
-        order.push(hop)
+        for made in List.filled(stays, Hop(hop.wafer, shown.place(hop.wafer))) + [hop] {
+          shown = shown.after(made)
+          order.push(made)
+        }
+
+        guesses.push((hop, before, copy shown))
       }
       :dead_end(circle) => expect circle.layout == shown
-      :tried_before => expect given_up.has(shown)
+      :boxed_in(wafers) => for wafer in wafers {
+        var alone = copy shown
+        here = Hop(wafer, shown.place(wafer))
+        loop {
+          for to in alone.next_places(wafer) {
+            expect alone.occupant(to) is some(holder) and wafers.has(holder)
+          }
+
+          if not alone.can_move(here) { break }
+          alone = alone.after(here)
+        }
+      }
+      :tried_before(wafers) => {
+        expect given_up.any(earlier => wafers.all(wafer => stood_there(earlier, shown, wafer)))
+        expect are_trapped(tool, shown, wafers)
+      }
+      :skip_rest(wafers) => expect are_trapped(tool, shown, wafers)
       :take_back(wafer) => {
         expect step.depth == guesses.size
-        (guessed, before) = guesses.pop() else panic("nothing was guessed")
+        (guessed, before, after) = guesses.pop() else panic("nothing was guessed")
         expect guessed.wafer == wafer
-        given_up.push(before.after(guessed))
+        given_up.push(after)
         order.truncate(order_sizes.pop() else panic("nothing was guessed"))
         shown = before
       }
@@ -270,7 +314,8 @@ test "each step of a trial follows from the one before, and they add up to its o
       for _ in 0..=rng.below(4) { route.push('A' + u8(rng.below(max_chambers))) }
     }
 
-    check_story(layout_of(routes.map(route => route[..]), [0, 1, 2]), hop_to(3, 'D'))
+    tool = tool_of(routes.map(route => route[..]))
+    check_story(tool, layout_of(routes.map(route => route[..]), [0, 1, 2]), hop_to(3, 'D'))
   }
 }
 
@@ -284,9 +329,29 @@ test "that holds with choices too, and the answer is the model's" (seed: u32) {
 
     tool = tool_of(routes.map(route => route[..]))
     (layout, hop) = (layout_of(routes.map(route => route[..]), [0, 1, 2]), hop_to(3, 'D'))
-    check_story(layout, hop)
+    check_story(tool, layout, hop)
     var seen = Set<List<Traveler>>()
     expect (look_ahead(layout, hop).order is not none)
       == can_clear(travelers_in(tool, layout.after(hop)), edit seen)
+  }
+}
+
+// The model is slow with banks, so each recipe keeps just its last four steps.
+test "and in banks of chambers, where several wafers have each recipe" (seed: u32) {
+  set_time_limit(120s)
+  var rng = random.new(seed), tool = random_banks(edit rng)
+  for edit recipe in tool.recipes { recipe.steps = recipe.steps[4..] }
+  var layout = Layout(tool)
+  for _ in 0..30 {
+    var safe = List<Hop>()
+    for hop in possible_hops(layout) {
+      check_story(tool, layout, hop)
+      var seen = Set<List<Traveler>>()
+      is_allowed = look_ahead(layout, hop).order is not none
+      expect is_allowed == can_clear(travelers_in(tool, layout.after(hop)), edit seen)
+      if is_allowed { safe.push(hop) }
+    }
+
+    layout = layout.after(safe.last() else break)
   }
 }

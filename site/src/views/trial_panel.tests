@@ -56,41 +56,62 @@ test "opening a trial stops the arm" {
   expect tab.texts(css(".readout")) == ["4 of 33 moves made · 35 s"]
 }
 
-const explained = "Put W1 back in Coat. That step changed nothing for the others, so no other guess here can do better."
+const delayed = "No road is clear, and a step within one chamber makes no room. Try W1 in Bake, after 1 more step in Coat."
 
-// W1 begins with this many steps in Coat, and W2 goes the other way.
-fn open_head_on_trial(coats: Int) -> BrowserTab {
-  routes: List<List<Size>> = [List.filled(coats, Size(0)) + [1, 2], [2, 1, 0]]
+const explained =
+  "W2 and W3 can’t finish, wherever the others go, so no other guess here can do better."
+
+// There's a wafer for each route, and the last of them is refused as it enters.
+fn open_trial(routes: [List<Size>]) -> BrowserTab {
   tool = Tool {
-    name: "Many coats",
-    chambers: ["Coat", "Bake", "Cool"],
+    name: "Coats",
+    chambers: ["Coat", "Bake", "Cool", "Rinse", "Dry"],
     recipes: routes.map(route => Recipe {
       name: "From {route[0]}",
       steps: route.map(chamber => Step { chamber, seconds: 20 }),
     }),
-    lot: [0, 1],
+    lot: List.filled_by(routes.size, wafer => wafer),
     transfer_seconds: 5,
   }
 
   tab = open_tab("/")
   tab.store(:local, "wafer-tools", "\{\"last_opened\": {json.encode(tool)}}")
   tab.reload()
-  expect tab.is_visible("Choosing move 2")
-  tab.click("See W2’s trial")
+  expect tab.is_visible("Choosing move {routes.size}")
+  tab.click("See W{routes.size}’s trial")
   tab
 }
 
-test "a trial says why it tries nothing else after a step within one chamber" {
+// W1 begins with two steps in Coat, and W2 goes the other way.
+fn open_two_coats() -> BrowserTab { open_trial([[0, 0, 1, 2], [2, 1, 0]]) }
+
+// W1 wanders between Rinse and Dry, while W2 and W3 meet head-on.
+fn open_bystander() -> BrowserTab { open_trial([[3, 4, 3, 4, 3, 4, 3, 0], [0, 1, 2], [2, 1, 0]]) }
+
+test "a trial says why it tries a step within one chamber only on the way to another" {
   set_time_limit(120s)
-  steps = open_head_on_trial(2).texts(css(".trial-step"))
-  expect steps.size == 10 and steps[4] == "Put W1 back in Coat."
-  expect steps[8..] == [explained, "No order finishes every wafer, so the move is refused."]
+  tab = open_two_coats()
+  steps = tab.texts(css(".trial-step"))
+  expect steps.size == 8 and steps[1] == delayed and steps[3] == "Put W1 back in Coat."
+  expect steps[5]
+    == "Dead end: however long W1 and W2 stay in their chambers, each way out is held by another of them."
+  tab.click("Step")
+  expect tab.texts(css("#look-ahead .route [aria-current=location]")) == ["Bake", "Cool"]
 }
 
-test "on a phone, all of that reason shows under the picture and in the list, however deep it is" {
+test "a trial says why it tries nothing else once it has found which wafers are trapped" {
   set_time_limit(120s)
-  (coats, at) = each((2, 8), (6, 12))
-  tab = open_head_on_trial(coats)
+  tab = open_bystander()
+  tab.press_in("Trial step", "end")
+  expect tab.texts(css(".readout")) == ["Only imagined · step 26 of 26"]
+  tab.click("Back")
+  expect tab.texts(css(".caption")) == [explained]
+}
+
+test "on a phone, all of each reason shows under the picture and in the list, however deep it is" {
+  set_time_limit(120s)
+  (reason, at, lines) = each((delayed, 1, 3.0), (explained, 14, 2.0))
+  tab = if reason == delayed { open_two_coats() } else { open_bystander() }
   tab.resize(375, 800)
   tab.type("Trial step", "{at}")
   wait(1s)
@@ -98,11 +119,11 @@ test "on a phone, all of that reason shows under the picture and in the list, ho
     (".caption", "#tool"),
     (".trial-step [aria-current=step]", "#trial-steps"),
   ] {
-    expect tab.texts(css(part)) == [explained] and not tab.overflows_horizontally(css(frame))
+    expect tab.texts(css(part)) == [reason] and not tab.overflows_horizontally(css(frame))
     (inner, outer) = (tab.bounding_box(css(part)), tab.bounding_box(css(frame)))
     expect outer.y <= inner.y and inner.y + inner.height <= outer.y + outer.height
 
-    // It takes three lines, each of which is more than 16 pixels high.
-    expect inner.height > 48.0
+    // Each of its lines is more than 16 pixels high.
+    expect inner.height > 16.0 * lines
   }
 }

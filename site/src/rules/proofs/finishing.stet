@@ -1,21 +1,18 @@
 // Lemmas about finishing orders, for the proofs of the search and the planner.
 part of finishing
 
-// Each wafer that's inside `easier` is in the same chamber in `harder`, at the same step, or at the
-// one before if that leaves it no choice. So `easier` may have fewer wafers inside.
+// Each wafer that's inside `easier` is in the same chamber in `harder`, at the same step. So
+// `easier` may have fewer wafers inside.
 pub spec fn is_no_harder(easier: Layout, harder: Layout) -> Bool {
   easier.routes == harder.routes and every wafer in 0..easier.wafer_count() {
     if easier.is_inside(wafer) {
-      easier.place(wafer) == harder.place(wafer)
-        and (easier.stages[wafer] == harder.stages[wafer]
-          or (easier.stages[wafer] == harder.stages[wafer] + 1 and harder.must_stay(wafer)))
+      easier.place(wafer) == harder.place(wafer) and easier.stages[wafer] == harder.stages[wafer]
     }
   }
 }
 
-// This is why the search's shortcuts lose nothing. The easier layout copies the harder one's moves,
-// and skips those that it doesn't need.
-pub proof fn easier_can_finish(easier: Layout, harder: Layout) {
+// The easier layout copies the harder one's moves, and skips those that it doesn't need.
+proof fn easier_can_finish(easier: Layout, harder: Layout) {
   require is_no_harder(easier, harder) and can_finish(harder)
   claim can_finish(easier)
   decreases harder.moves_left()
@@ -25,7 +22,7 @@ pub proof fn easier_can_finish(easier: Layout, harder: Layout) {
       can_finish(easier)
     }
   } by {
-    if easier.is_inside(hop.wafer) and easier.stages[hop.wafer] == harder.stages[hop.wafer] {
+    if easier.is_inside(hop.wafer) {
       easier_can_finish(easier.after(hop), harder.after(hop))
     } else {
       easier_can_finish(easier, harder.after(hop))

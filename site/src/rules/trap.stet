@@ -1,0 +1,179 @@
+// A trap is a group of wafers that can't all finish, wherever the others are. The look-ahead blames
+// each failure on one, and so needn't try the others in every arrangement.
+import ./circle { is_circle }
+import ./finishing { can_finish }
+import ./layout { Hop, Layout }
+import ./tool { Place }
+
+part proofs/trap
+
+// It's still a trap after more steps in the same chambers, or with other wafers of the same routes.
+pub spec fn is_trap(layout: Layout, wafers: [Size]) -> Bool {
+  are_inside(layout, wafers) and every later: Layout {
+    if have_stayed(layout, wafers, later) { not can_finish(later) }
+  }
+}
+
+pub spec fn are_inside(layout: Layout, wafers: [Size]) -> Bool {
+  every wafer in wafers { layout.is_inside(wafer) }
+}
+
+spec fn have_stayed(layout: Layout, wafers: [Size], later: Layout) -> Bool {
+  every wafer in wafers {
+    any twin: Size { has_stayed(layout, wafer, later, twin) }
+  }
+}
+
+// `twin` has the wafer's route and chamber, and any further steps that it has done list that
+// chamber.
+spec fn has_stayed(layout: Layout, wafer: Size, later: Layout, twin: Size) -> Bool {
+  layout.is_inside(wafer)
+    and later.is_inside(twin)
+    and later.routes[twin] == layout.routes[wafer]
+    and later.places[twin] == layout.places[wafer]
+    and can_stay_until(layout, wafer, later.stages[twin])
+}
+
+spec fn can_stay_until(layout: Layout, wafer: Size, stage: Int) -> Bool {
+  layout.stages[wafer] <= stage < layout.routes[wafer].size
+    and every at in layout.stages[wafer]..stage {
+      layout.routes[wafer][at].has(layout.places[wafer])
+    }
+}
+
+// A way for a wafer to leave its chamber, after `stays` more steps in it. Those make no room for
+// another wafer, and can always be made, so nothing is lost by putting them off until it leaves.
+// `shut_by` has the wafers that are to blame, once it's known that this way is no use.
+pub data Exit { hop: Hop, stays: Size, shut_by: List<Size>? }
+
+spec fn is_way_out(layout: Layout, hop: Hop, stays: Int) -> Bool {
+  if not layout.is_inside(hop.wafer) { return false }
+  stage = layout.stages[hop.wafer] + stays
+  can_stay_until(layout, hop.wafer, stage)
+    and layout.routes[hop.wafer][stage].has(hop.to)
+    and hop.to != layout.places[hop.wafer]
+}
+
+spec fn is_shut(layout: Layout, hop: Hop, stays: Int, by: [Size]) -> Bool {
+  are_inside(layout, by) and every later: Layout {
+    every twin: Size {
+      if have_stayed(layout, by, later)
+          and has_stayed(layout, hop.wafer, later, twin)
+          and later.stages[twin] == layout.stages[hop.wafer] + stays
+          and later.can_move(Hop(twin, hop.to)) {
+        not can_finish(later.after(Hop(twin, hop.to)))
+      }
+    }
+  }
+}
+
+pub spec fn is_exit(layout: Layout, exit: Exit) -> Bool {
+  is_way_out(layout, exit.hop, exit.stays) and match exit.shut_by {
+    some(by) => is_shut(layout, exit.hop, exit.stays, by)
+    none => layout.blocker(exit.hop) is none
+  }
+}
+
+pub spec fn are_all_exits(layout: Layout, exits: [Exit]) -> Bool {
+  (every exit in exits { is_exit(layout, exit) }) and every hop: Hop {
+    every stays: Size {
+      if is_way_out(layout, hop, stays) { is_listed(exits, hop, stays) }
+    }
+  }
+}
+
+spec fn is_listed(exits: [Exit], hop: Hop, stays: Size) -> Bool {
+  any exit in exits { exit.hop == hop and exit.stays == stays }
+}
+
+// They go by wafer, then by the fewest stays, and then in the step's order.
+pub fn exits_from(layout: Layout) -> List<Exit> {
+  claim are_all_exits(layout, result)
+
+  layout.wafers_inside().flat_map(wafer => exits_of(layout, wafer))
+}
+
+fn exits_of(layout: Layout, wafer: Size) -> List<Exit> {
+  require layout.is_inside(wafer)
+  claim every exit in result { is_exit(layout, exit) }
+  claim every to: Place {
+    every stays: Size {
+      if is_way_out(layout, Hop(wafer, to), stays) { is_listed(result, Hop(wafer, to), stays) }
+    }
+  }
+
+  var exits = List<Exit>()
+  here = layout.place(wafer)
+  for stays, places in layout.road_ahead(wafer) {
+    invariant can_stay_until(layout, wafer, layout.stages[wafer] + stays)
+    invariant every exit in exits { is_exit(layout, exit) }
+    invariant every to: Place {
+      every fewer in 0..stays {
+        if is_way_out(layout, Hop(wafer, to), fewer) { is_listed(exits, Hop(wafer, to), fewer) }
+      }
+    }
+
+    exits += places.filter(to => to != here).map(to => Exit(layout, Hop(wafer, to), stays))
+    prove every to in places { to == here or is_listed(exits, Hop(wafer, to), stays) }
+    if not places.has(here) { break }
+  }
+
+  exits
+}
+
+fn Exit.new(layout: Layout, hop: Hop, stays: Size) -> Exit {
+  proved require is_way_out(layout, hop, stays)
+  claim result.hop == hop and result.stays == stays and is_exit(layout, result)
+
+  Exit { hop, stays, shut_by: layout.blocker(hop).map(holder => [holder]) }
+}
+
+// Follows who is to blame for whose exits, from the first wafer. It's none if any of those wafers
+// has an exit that may still be of use.
+pub fn trap_around(layout: Layout, first: Size, exits: [Exit]) -> List<Size>? {
+  proved require layout.is_inside(first) and are_all_exits(layout, exits)
+  claim if result is some(wafers) { is_trap(layout, wafers) }
+
+  var group: List<Size> = [first], followed = 0
+  while group.get(followed) is some(wafer) {
+    invariant are_inside(layout, group) and group.all_distinct(it => Int(it)) and group.has(first)
+    invariant every at in 0..followed { is_shut_in(group[at], group, exits) }
+    decreases layout.wafer_count() - followed
+
+    proof pigeonhole_in_range(group, it => Int(it), 0, layout.wafer_count())
+    if not add_blamed(layout, wafer, exits, edit group) { return none }
+    followed += 1
+  }
+
+  proof shut_group_is_trap(layout, group, exits)
+  group
+}
+
+// Adds those that shut a wafer's exits to a group. Returns false if it has one that isn't shut.
+fn add_blamed(layout: Layout, wafer: Size, exits: [Exit], edit group: List<Size>) -> Bool {
+  proved require are_all_exits(layout, exits)
+  proved require are_inside(layout, group) and group.all_distinct(it => Int(it))
+  claim are_inside(layout, group)
+    and group.all_distinct(it => Int(it))
+    and group.starts_with(old group)
+  claim if result { is_shut_in(wafer, group, exits) }
+
+  for at, exit in exits {
+    invariant is_shut_in(wafer, group, exits[..at])
+
+    if exit.hop.wafer != wafer { continue }
+    for other in (exit.shut_by else return false) {
+      if not group.has(other) { group.push(other) }
+    }
+  }
+
+  true
+}
+
+spec fn is_shut_in(wafer: Size, group: [Size], exits: [Exit]) -> Bool {
+  every exit in exits {
+    if exit.hop.wafer == wafer {
+      exit.shut_by is some(by) and every other in by { group.has(other) }
+    }
+  }
+}
