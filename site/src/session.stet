@@ -19,7 +19,8 @@ pub table Speed | label: Str | factor: F64 {
 }
 
 pub var run = planner.plan(shelf.last_opened)
-pub var turn: Size = opening_turn(@run)
+pub live refusals = planner.refusals(@run)
+pub var turn: Size = opening_turn(@refusals)
 pub var phase = Phase.resting
 pub var open_trial: OpenTrial? = none
 pub var speed = Speed.ordinary
@@ -43,25 +44,16 @@ pub live first_forced = @run.moves.find_where(move => move.permit == :forced)
 pub live first_by_hand = @run.moves.find_where(move => move.is_by_hand)
 pub live candidates = planner.candidates(@run, @turn)
 
-// The moves that are refused, at each turn.
-pub live refusals = List.filled_by(@run.layouts.size, at => planner.refused_at(@run, at))
-
 pub live next_refusal =
   @refusals[@turn + 1..].find_where(it => not it.is_empty()).map(gap => @turn + 1 + gap)
 
 // A run opens at its first refusal, since that's what there is to see.
-fn opening_turn(opened: Run) -> Size {
-  for at in 0..opened.moves.size {
-    if not planner.refused_at(opened, at).is_empty() { return at }
-  }
-
-  0
-}
+fn opening_turn(refused: [List<Hop>]) -> Size { refused.find_where(it => not it.is_empty()) else 0 }
 
 pub fn open_tool(opened: Tool) {
   shelf.remember_opened(opened)
   @run = planner.plan(opened)
-  go_to(opening_turn(@run))
+  go_to(opening_turn(@refusals))
 }
 
 // Opens what the open tool has been edited into, and keeps the moves by hand. `origins` has the
@@ -70,7 +62,7 @@ pub fn open_edited(edited: Tool, origins: [Size?]) -> planner.Kept {
   shelf.remember_opened(edited)
   kept = planner.keep_moves(@run, edited, origins)
   @run = kept.run
-  go_to(opening_turn(@run))
+  go_to(opening_turn(@refusals))
   kept
 }
 

@@ -1,9 +1,7 @@
-import ../rules/planner { keep_forcing, overrule, plan, refused_at }
+import ../rules/planner { keep_forcing, overrule, plan, refusals }
 import ../rules/samples { hop_to, tool_of }
 
-fn scene_at(run: Run, turn: Size) -> Scene {
-  real_scene(run, turn, :resting, refused_at(run, turn))
-}
+fn scene_at(run: Run, turn: Size) -> Scene { real_scene(run, turn, :resting, refusals(run)[turn]) }
 
 fn arrows_in(scene: Scene) -> List<(Size, Place, Place, Text)> {
   scene.arrows.map(arrow => (arrow.wafer, arrow.from, arrow.to, "{arrow.meaning.name}"))

@@ -28,18 +28,18 @@ pub fn keep_moves(before: Run, tool: Tool, origins: [Size?]) -> Kept {
   claim never panics except ["deep recursion"]
 
   wanted = before.moves.find_last_where(move => move.is_by_hand).map(turn => turn + 1) else 0
-  var run = Run(tool)
+  var run = Run(tool), memory = Memory()
   for at, move in before.moves[..wanted] {
     invariant run.tool == tool and run.moves.size == at
     invariant every turn in 0..at { is_kept(before.moves[turn], run, turn, origins) }
 
     to = place_now(move.to, origins) else break
-    if not add_again(edit run, Hop(move.wafer, to), move) { break }
+    if not add_again(edit run, Hop(move.wafer, to), move, edit memory) { break }
   }
 
   count = run.moves.size
   proof only_forcing_dooms(run, count)
-  carry_on(edit run)
+  carry_on(edit run, edit memory)
   Kept { run, count, wanted }
 }
 
@@ -56,7 +56,7 @@ fn place_now(place: Place, origins: [Size?]) -> Place? {
 
 // `hop` is the move `was`, in the edited tool. Only an engineer may force a move, so one that's now
 // refused is added only if it was forced before.
-fn add_again(edit run: Run, hop: Hop, was: Move) -> Bool {
+fn add_again(edit run: Run, hop: Hop, was: Move, edit memory: Memory) -> Bool {
   spec at = (old run).moves.size
   claim result == may_repeat(was, (old run).last_layout(), hop)
   claim keeps_the_past(old run, run, at) and run.moves.size == at + Int(result)
@@ -70,7 +70,7 @@ fn add_again(edit run: Run, hop: Hop, was: Move) -> Bool {
   spec layout = run.last_layout()
 
   // A move that was the robot's still is, if the robot makes it again by itself.
-  if not was.is_by_hand and add_soonest_allowed(edit run) {
+  if not was.is_by_hand and add_soonest_allowed(edit run, edit memory) {
     if run.moves[turn].hop() == hop { return true }
     proof if is_allowed(layout, hop) { no_other_is_soonest(run, turn, hop, start) }
     prove run.moves[..turn] == earlier
@@ -78,7 +78,7 @@ fn add_again(edit run: Run, hop: Hop, was: Move) -> Bool {
   }
 
   prove run.moves[..turn] == earlier and run.earliest_start(turn, hop.wafer) == start
-  if add_if_allowed(edit run, hop, is_by_hand: true) { return true }
+  if add_if_allowed(edit run, hop, edit memory, is_by_hand: true) { return true }
   if was.permit != :forced or not run.last_layout().can_move(hop) { return false }
   run.add_move(hop, :forced, is_by_hand: true)
   true

@@ -45,7 +45,7 @@ fn random_tool(edit rng: random.Rng) -> Tool {
 
 fn force_first_refusal(edit run: Run) {
   for turn in 0..run.layouts.size {
-    hop = refused_at(run, turn).first() else continue
+    hop = refusals(run)[turn].first() else continue
     overrule(edit run, turn, hop)
     return
   }

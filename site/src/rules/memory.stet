@@ -26,12 +26,16 @@ pub type Memory {
     }
   }
 
-pub fn Memory.new(layout: Layout) -> Memory {
-  claim result.is_for(layout)
+pub fn Memory.new() -> Memory { Memory { routes: Frozen.of([]), kinds: [] } }
 
+// It starts afresh unless it's about this layout's lot.
+pub fn Memory.prepare_for(edit self, layout: Layout) {
+  claim @is_for(layout)
+
+  if @routes == layout.routes { return }
   kinds: List<Size> =
     layout.routes.map(route => layout.routes.find(route) else panic("it's in the list"))
-  Memory { routes: layout.routes, kinds }
+  self = Memory { routes: layout.routes, kinds }
 }
 
 pub spec fn Memory.is_for(self, layout: Layout) -> Bool { @routes == layout.routes }

@@ -2,9 +2,10 @@
 import ./circle { find_circles, has_circle, standstill_has_circle }
 import ./finishing { can_finish, finishes, lone_wafer_can_finish, no_move_rescues }
 import ./layout { Hop, Layout }
+import ./memory { Memory }
 import ./run { Move, Run, is_free_by, only_forcing_dooms, recipe_is_followed }
 import ./tool { Place, Tool }
-import ./trial { look_ahead }
+import ./trial { look_ahead_with }
 
 part keeping, proofs/planner, proofs/keeping
 
@@ -59,18 +60,48 @@ pub fn candidates(run: Run, turn: Size) -> List<Candidate> {
   }
 
   layout = run.layouts[turn]
-  queue(run, turn).map(hop => Candidate {
-    hop,
-    from: layout.place(hop.wafer),
-    start: run.earliest_start(turn, hop.wafer),
-    verdict: judge(layout, hop),
-  })
+  hops = queue(run, turn)
+  var judged = List<Candidate>(), memory = Memory()
+  for at, hop in hops {
+    invariant judged.map(it => it.hop) == hops[..at]
+
+    judged.push(Candidate {
+      hop,
+      from: layout.place(hop.wafer),
+      start: run.earliest_start(turn, hop.wafer),
+      verdict: judge(layout, hop, edit memory),
+    })
+  }
+
+  judged
 }
 
-pub fn refused_at(run: Run, turn: Size) -> List<Hop> {
+// The moves that are refused, at each turn.
+pub fn refusals(run: Run) -> List<List<Hop>> {
+  claim result.size == run.layouts.size
+  claim every turn, refused in result {
+    every hop: Hop { refused.has(hop) == is_refused(run.layouts[turn], hop) }
+  }
+
+  var memory = Memory()
+  List.filled_by(run.layouts.size, turn => refused_at(run, turn, edit memory))
+}
+
+fn refused_at(run: Run, turn: Size, edit memory: Memory) -> List<Hop> {
   claim every hop: Hop { result.has(hop) == is_refused(run.layouts[turn], hop) }
 
-  queue(run, turn).filter(hop => judge(run.layouts[turn], hop) == :refused)
+  layout = run.layouts[turn]
+  hops = queue(run, turn)
+  var refused = List<Hop>()
+  for at, hop in hops {
+    invariant every it: Hop {
+      refused.has(it) == (hops[..at].has(it) and is_refused(layout, it))
+    }
+
+    if judge(layout, hop, edit memory) == :refused { refused.push(hop) }
+  }
+
+  refused
 }
 
 // The moves of the wafers inside, and of the next one in the load port.
@@ -100,11 +131,15 @@ spec fn is_in_order(run: Run, turn: Size, hops: [Hop]) -> Bool {
   }
 }
 
-fn judge(layout: Layout, hop: Hop) -> Verdict {
+fn judge(layout: Layout, hop: Hop, edit memory: Memory) -> Verdict {
   claim is_right_verdict(layout, hop, result)
 
   if layout.blocker(hop) is some(occupant) { return :occupied(occupant) }
-  if look_ahead(layout, hop).order is some(order) { :allowed(order) } else { :refused }
+  if look_ahead_with(layout, hop, edit memory).order is some(order) {
+    :allowed(order)
+  } else {
+    :refused
+  }
 }
 
 // The run that the robot makes when it's left alone.
@@ -114,8 +149,8 @@ pub fn plan(tool: Tool) -> Run {
   claim terminates
   claim never panics except ["deep recursion"]
 
-  var run = Run(tool)
-  carry_on(edit run)
+  var run = Run(tool), memory = Memory()
+  carry_on(edit run, edit memory)
   run
 }
 
@@ -137,13 +172,14 @@ pub fn overrule(edit run: Run, turn: Size, hop: Hop) {
   claim terminates
   claim never panics except ["deep recursion"]
 
+  var memory = Memory()
   run.rewind(turn)
-  if not add_if_allowed(edit run, hop, is_by_hand: true) {
+  if not add_if_allowed(edit run, hop, edit memory, is_by_hand: true) {
     // allow(slow-guard): Not even a forced move may enter a full chamber, and a lot is small.
     run.add_move(hop, :forced, is_by_hand: true)
   }
 
-  carry_on(edit run)
+  carry_on(edit run, edit memory)
 }
 
 // After a forced move every move is refused, so this forces the soonest one at each turn until a
@@ -188,12 +224,13 @@ pub fn replan_from(edit run: Run, turn: Size) {
   claim terminates
   claim never panics except ["deep recursion"]
 
+  var memory = Memory()
   run.rewind(turn)
-  carry_on(edit run)
+  carry_on(edit run, edit memory)
 }
 
 // Adds moves until the lot has finished or none is allowed.
-fn carry_on(edit run: Run) {
+fn carry_on(edit run: Run, edit memory: Memory) {
   claim adds_only_cleared(old run, run)
   claim if can_finish((old run).last_layout()) {
     run.last_layout().is_finished()
@@ -201,7 +238,7 @@ fn carry_on(edit run: Run) {
     run.moves.size == (old run).moves.size
   }
 
-  while add_soonest_allowed(edit run) {
+  while add_soonest_allowed(edit run, edit memory) {
     invariant adds_only_cleared(old run, run)
     invariant can_finish(run.last_layout()) == can_finish((old run).last_layout())
     invariant can_finish(run.last_layout()) or run.moves.size == (old run).moves.size
@@ -209,7 +246,7 @@ fn carry_on(edit run: Run) {
   }
 }
 
-fn add_soonest_allowed(edit run: Run) -> Bool {
+fn add_soonest_allowed(edit run: Run, edit memory: Memory) -> Bool {
   claim adds_only_cleared(old run, run)
   claim result
     == (can_finish((old run).last_layout()) and not (old run).last_layout().is_finished())
@@ -224,13 +261,13 @@ fn add_soonest_allowed(edit run: Run) -> Bool {
     invariant every passed in hops[..at] { not is_allowed(layout, passed) }
 
     proof first_is_soonest(run, hops[at..])
-    if add_if_allowed(edit run, hop) { return true }
+    if add_if_allowed(edit run, hop, edit memory) { return true }
   }
 
   false
 }
 
-fn add_if_allowed(edit run: Run, hop: Hop, is_by_hand: Bool = false) -> Bool {
+fn add_if_allowed(edit run: Run, hop: Hop, edit memory: Memory, is_by_hand: Bool = false) -> Bool {
   spec turn = (old run).moves.size
   claim result == is_allowed((old run).last_layout(), hop)
   claim keeps_the_past(old run, run, turn) and run.moves.size == turn + Int(result)
@@ -243,7 +280,7 @@ fn add_if_allowed(edit run: Run, hop: Hop, is_by_hand: Bool = false) -> Bool {
   }
 
   if not run.last_layout().can_move(hop) { return false }
-  order = look_ahead(run.last_layout(), hop).order else return false
+  order = look_ahead_with(run.last_layout(), hop, edit memory).order else return false
   run.add_move(hop, :cleared(order), is_by_hand)
   true
 }

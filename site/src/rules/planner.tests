@@ -1,6 +1,8 @@
 import random
+import ./trial { look_ahead }
 import ./samples {
-  Routes, generated_tool, hop_out, hop_to, possible_hops, random_banks, random_step, tool_of,
+  Routes, generated_tool, bottleneck, hop_out, hop_to, possible_hops, random_banks, random_step,
+  tool_of,
 }
 
 test "a wafer is held back until the one ahead has made its return visit" {
@@ -111,8 +113,9 @@ test "with choices, the robot and forcing on both take the soonest move, and the
 
     planned = plan(Tool { ..tool_of(routes.map(route => route[..])), transfer_seconds: 5 })
     check_moves(planned)
+    all_refused = refusals(planned)
     for turn, move in planned.moves {
-      refused = refused_at(planned, turn)
+      refused = all_refused[turn]
       allowed = possible_hops(planned.layouts[turn]).filter(hop => not refused.has(hop))
       expect soonest(planned.moves[..turn], allowed) == move.hop()
       for hop in refused {
@@ -136,12 +139,14 @@ test "with choices, the robot and forcing on both take the soonest move, and the
 // Chromium searches about this many steps in a second, and opening a tool searches each twice.
 const quick_steps = 150_000
 
-// The steps of every trial in the robot's run.
+// The steps of every look-ahead in the robot's run.
 fn search_steps(tool: Tool) -> Int {
   run = plan(tool)
-  var total = 0
+  var total = 0, memory = Memory()
   for layout in run.layouts {
-    for hop in possible_hops(layout) { total += look_ahead(layout, hop).steps.size }
+    for hop in possible_hops(layout) {
+      total += look_ahead_with(layout, hop, edit memory).steps.size
+    }
   }
 
   total
@@ -151,4 +156,21 @@ test "any tool that's made of banks of chambers is planned quickly" (seed: u32) 
   set_time_limit(120s)
   var rng = random.new(seed)
   for _ in 0..3 { expect search_steps(random_banks(edit rng)) < quick_steps }
+}
+
+test "a trap that the lot meets again and again is searched once" {
+  set_time_limit(120s)
+  expect search_steps(bottleneck()) < quick_steps
+}
+
+test "what's remembered, of this lot or another, changes no verdict and no order" (seed: u32) {
+  set_time_limit(120s)
+  var rng = random.new(seed), memory = Memory()
+  for _ in 0..2 {
+    for layout in plan(random_banks(edit rng)).layouts[..60] {
+      for hop in possible_hops(layout) {
+        expect look_ahead_with(layout, hop, edit memory).order == look_ahead(layout, hop).order
+      }
+    }
+  }
 }

@@ -117,6 +117,17 @@ pub fn wanderers() -> Tool {
   with_lot(Tool { ..routed, transfer_seconds: 2 }, "1311200012000120001200010")
 }
 
+// Two banks have one chamber between them, which both recipes use several times.
+pub fn bottleneck() -> Tool {
+  routed = named_tool(
+    six_chambers(),
+    ["[DE]F[DE]F[DE]F[ABC][DE]", "[ABC][ABC]F[ABC][ABC][ABC]F[DE]"],
+    [[32, 1147, 98, 111, 99, 111, 77, 144], [2778, 76, 29, 85, 6, 19, 623, 114]],
+  )
+
+  with_lot(routed, "1101011010110101101011010")
+}
+
 // Six chambers are divided into banks, and each recipe does several steps in one bank before it
 // goes on to another. One step in ten is odd, and lists any chambers.
 pub fn random_banks(edit rng: random.Rng) -> Tool {

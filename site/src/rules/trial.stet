@@ -33,6 +33,7 @@ pub data TrialStep { event: Event, layout: Layout, depth: Size }
 // `order` is none if the search found no way to finish.
 pub data Trial { steps: List<TrialStep>, order: List<Hop>? }
 
+// A trial to be shown, which takes nothing as known from any other.
 pub fn look_ahead(layout: Layout, hop: Hop) -> Trial {
   require layout.can_move(hop)
   claim if result.order is some(order) { finishes(layout.after(hop), order) }
@@ -40,10 +41,22 @@ pub fn look_ahead(layout: Layout, hop: Hop) -> Trial {
   claim terminates
   claim never panics except ["deep recursion"]
 
+  var memory = Memory()
+  look_ahead_with(layout, hop, edit memory)
+}
+
+// A lot meets the same traps again and again, so the look-aheads of a run share a memory. That
+// changes no order, since it only cuts off guesses that would fail.
+pub fn look_ahead_with(layout: Layout, hop: Hop, edit memory: Memory) -> Trial {
+  require layout.can_move(hop)
+  claim if result.order is some(order) { finishes(layout.after(hop), order) }
+  claim (result.order is none) == not can_finish(layout.after(hop))
+
   supposed = layout.after(hop)
-  var search = Search { memory: Memory(layout) }
+  memory.prepare_for(layout)
+  var search = Search {}
   search.note(:suppose(hop), supposed, 0)
-  match search.explore(supposed, 0) {
+  match search.explore(supposed, 0, edit memory) {
     :finished(order) => {
       if not is_finishing_order(supposed, order) { panic("the search's order doesn't finish") }
       proof order_shows_can_finish(supposed, order)
@@ -57,7 +70,7 @@ pub fn look_ahead(layout: Layout, hop: Hop) -> Trial {
   }
 }
 
-type Search { steps: List<TrialStep> = [], memory: Memory }
+type Search { steps: List<TrialStep> = [] }
 
 type Outcome = finished(order: List<Hop>) | trapped(wafers: List<Size>)
 
@@ -72,14 +85,14 @@ fn Search.note(edit self, take event: Event, layout: Layout, depth: Size) {
   @steps.push(TrialStep { event, layout, depth })
 }
 
-fn Search.explore(edit self, start: Layout, depth: Size) -> Outcome {
+fn Search.explore(edit self, start: Layout, depth: Size, edit memory: Memory) -> Outcome {
   // Each guess has been noted, which is why `depth` can't overflow.
-  proved require @memory.is_for(start) and depth < @steps.size
-  claim @memory.is_for(start) and is_right(start, result)
+  proved require memory.is_for(start) and depth < @steps.size
+  claim memory.is_for(start) and is_right(start, result)
   claim @steps.size >= old @steps.size
   decreases (start.moves_left(), 1)
 
-  if @memory.trap_in(start) is some(wafers) {
+  if memory.trap_in(start) is some(wafers) {
     @note(:tried_before(wafers), start, depth)
     return :trapped(wafers)
   }
@@ -98,7 +111,7 @@ fn Search.explore(edit self, start: Layout, depth: Size) -> Outcome {
     return :finished(certain)
   }
 
-  match @guess(layout, depth) {
+  match @guess(layout, depth, edit memory) {
     :finished(rest) => {
       // The certain moves lead to the layout that the rest finishes from.
       proof orders_join(start, certain, layout, rest)
@@ -106,7 +119,7 @@ fn Search.explore(edit self, start: Layout, depth: Size) -> Outcome {
     }
     :trapped(wafers) => {
       proof like_wafers_are_trap(layout, wafers, start, wafers)
-      @memory.add(start, wafers)
+      memory.add(start, wafers)
       :trapped(wafers)
     }
   }
@@ -114,7 +127,7 @@ fn Search.explore(edit self, start: Layout, depth: Size) -> Outcome {
 
 // A wafer that leaves only makes room for the others, so this never needs to be taken back.
 fn Search.run_out_clear_roads(edit self, edit layout: Layout, depth: Size) -> List<Hop> {
-  claim is_no_harder(layout, old layout) and identical(@memory, old @memory)
+  claim is_no_harder(layout, old layout)
   claim reaches(old layout, result, layout) and layout.moves_left() <= (old layout).moves_left()
   claim @steps.size >= old @steps.size
 
@@ -168,9 +181,9 @@ fn open_place(layout: Layout, wafer: Size, places: [Place]) -> Place? {
 }
 
 // When no wafer can run straight out, one may still make way for another by leaving its chamber.
-fn Search.guess(edit self, layout: Layout, depth: Size) -> Outcome {
-  proved require @memory.is_for(layout) and not layout.is_empty() and depth < @steps.size
-  claim @memory.is_for(layout) and is_right(layout, result)
+fn Search.guess(edit self, layout: Layout, depth: Size, edit memory: Memory) -> Outcome {
+  proved require memory.is_for(layout) and not layout.is_empty() and depth < @steps.size
+  claim memory.is_for(layout) and is_right(layout, result)
   claim @steps.size >= old @steps.size
   decreases (layout.moves_left(), 0)
 
@@ -183,14 +196,14 @@ fn Search.guess(edit self, layout: Layout, depth: Size) -> Outcome {
   }
 
   for at in 0..exits.size {
-    invariant @memory.is_for(layout) and are_all_exits(layout, exits)
+    invariant memory.is_for(layout) and are_all_exits(layout, exits)
     invariant every earlier in 0..at { exits[earlier].shut_by is not none }
 
     exit = copy exits[at]
     if exit.shut_by is not none { continue }
     (hops, next) = take_exit(layout, exit)
     @note(:advance(exit.hop, exit.stays), next, depth + 1)
-    blamed = match @explore(next, depth + 1) {
+    blamed = match @explore(next, depth + 1, edit memory) {
       :finished(rest) => {
         proof orders_join(layout, hops, next, rest)
         return :finished(hops + rest)

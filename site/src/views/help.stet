@@ -23,7 +23,9 @@ pub view Help(on.close) {
         <li>"A wafer whose road is clear runs all the way out."</li>
         <li>"If none can, one wafer is tried in another chamber, after any steps in its own."</li>
         <li>"If that leads to a dead end, it’s put back and another is tried."</li>
-        <li>"If some wafers turn out to be trapped wherever the others go, the rest is skipped."</li>
+        <li>
+          "If some wafers turn out to be trapped wherever the others go, the rest is skipped."
+        </li>
       </ol>
       <p>
         "A move is refused when no try can succeed. The order that’s found is a way out, and not a "
