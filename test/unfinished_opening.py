@@ -27,13 +27,56 @@ def close_once_stopped(tab):
     tab.close()
 
 
-def from_the_menu(tab):
-    tab.store({"tools": [TWO_BANKS, BENCH], "last_opened": BENCH})
+def start_on(tab, opened):
+    tab.store({"tools": [TWO_BANKS, BENCH], "last_opened": opened})
     tab.visit()
-    tab.press("Open a tool")
+
+
+def stop_after(tab, button):
     tab.call("Debugger.enable")
     tab.run(STOP_AT_TWO_BANKS)
-    tab.click("Open Two banks")
+    tab.click(button)
+
+
+def from_the_menu(tab):
+    start_on(tab, BENCH)
+    tab.press("Open a tool")
+    stop_after(tab, "Open Two banks")
+
+
+def by_a_save(tab):
+    shorter = {**TWO_BANKS, "lot": TWO_BANKS["lot"][:24]}
+    tab.store({"tools": [shorter, BENCH], "last_opened": shorter})
+    tab.visit()
+    tab.press("Edit the tool", "Add a wafer for P")
+    stop_after(tab, "Save and plan")
+
+
+def by_undo(tab):
+    start_on(tab, TWO_BANKS)
+    tab.press("Open a tool", "Delete Two banks")
+    stop_after(tab, "Undo")
+
+
+def at_a_visit(tab):
+    start_on(tab, TWO_BANKS)
+    visit_and_stop(tab)
+
+
+def visit_and_stop(tab):
+    tab.call("Debugger.enable")
+    tab.call("Page.addScriptToEvaluateOnNewDocument", source=STOP_AT_TWO_BANKS)
+    tab.go("/")
+
+
+def with_storage_full(tab):
+    start_on(tab, TWO_BANKS)
+    tab.run("""
+        let filler = ''
+        for (let size = 1 << 23; size >= 1; size >>= 1) {
+          try { localStorage.filler = filler + 'x'.repeat(size); filler = localStorage.filler } catch {}
+        }""")
+    visit_and_stop(tab)
 
 
 def shown(tab):
@@ -58,4 +101,6 @@ def check(chromium, begin_opening):
 
 
 with browser() as chromium:
-    check(chromium, from_the_menu)
+    for way in [from_the_menu, by_a_save, by_undo, at_a_visit, with_storage_full]:
+        print(way.__name__)
+        check(chromium, way)
