@@ -82,7 +82,7 @@ def with_storage_full(tab):
 def shown(tab):
     tab.visit()
     tab.settle()
-    return tab.texts("#tool h2") + tab.texts(".toast")
+    return tab.texts("#tool h2") + [it.removesuffix("×") for it in tab.texts(".toast")]
 
 
 def check(chromium, begin_opening):

@@ -1,4 +1,5 @@
 // The run that's on the page, and the turn that it's being looked at from.
+import ./opening
 import ./picture/motion { Phase }
 import ./rules/layout { Hop }
 import ./rules/outlook { outlook_at }
@@ -18,7 +19,7 @@ pub table Speed | label: Str | factor: F64 {
   rushed        | "6×"       | 6.0
 }
 
-pub var run = planner.plan(shelf.last_opened)
+pub var run = planner.plan(opening.begin_visit())
 pub live refusals = planner.refusals(@run)
 pub var turn: Size = opening_turn(@refusals)
 pub var phase = Phase.resting
@@ -27,6 +28,8 @@ pub var speed = Speed.ordinary
 
 // While the arm is being played, this is the turn at which it will stop.
 var stop_at: Size? = none
+
+var is_opening = true
 
 pub live is_playing = @stop_at is not none
 pub live tool = @run.tool
@@ -51,19 +54,33 @@ pub live next_refusal =
 fn opening_turn(refused: [List<Hop>]) -> Size { refused.find_where(it => not it.is_empty()) else 0 }
 
 pub fn open_tool(opened: Tool) {
-  shelf.remember_opened(opened)
+  opening.begin(opened)
   @run = planner.plan(opened)
-  go_to(opening_turn(@refusals))
+  show_opened()
 }
 
 // Opens what the open tool has been edited into, and keeps the moves by hand. `origins` has the
 // position that each of its chambers had before.
 pub fn open_edited(edited: Tool, origins: [Size?]) -> planner.Kept {
-  shelf.remember_opened(edited)
+  opening.begin(edited)
   kept = planner.keep_moves(@run, edited, origins)
   @run = kept.run
-  go_to(opening_turn(@refusals))
+  show_opened()
   kept
+}
+
+fn show_opened() {
+  go_to(opening_turn(@refusals))
+  @is_opening = true
+}
+
+task finish_opening {
+  run while @is_opening
+
+  // This lets the page be drawn first. It can't wait for a frame, since a hidden tab has none.
+  await sleep(0s)
+  opening.finish(@tool.name)
+  @is_opening = false
 }
 
 pub fn go_to(wanted: Int) {

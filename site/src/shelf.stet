@@ -74,6 +74,8 @@ pub live damage: Damage? = if @store.is_unreadable { :list } else { @store.value
 
 pub fn remember_opened(opened: Tool) { @store.change(shelf => shelf.last_opened = copy opened) }
 
+pub fn forget_opened() { @store.change(shelf => shelf.last_opened = none) }
+
 // Fails with the draft's Problem. `original` is the saved tool that the editor was opened on.
 pub fn save(draft: Draft, original: Tool?) -> Tool {
   @store.change(shelf => saved_tools.save(edit shelf.tools, draft, original))
