@@ -1,8 +1,10 @@
 #!/usr/bin/env -S python3 -B
 """Reads names off the screen from left to right, by where each letter is drawn."""
 import json
+import random
+import re
 
-from chromium import Tab, browser, expect
+from chromium import Tab, browser, expect, tool
 
 # Gives the letters of some text nodes as they stand on the screen, without spaces.
 READ = r"""
@@ -28,8 +30,37 @@ window.read = nodes => {
   letters.sort((a, b) => isSameLine(a, b) ? a.x - b.x : a.box.y - b.box.y)
   return letters.map(it => it.letter).join('')
 }
+window.readAlone = (text, dir) => {
+  const line = Object.assign(document.createElement('div'), { dir, textContent: text })
+  document.body.append(line)
+  const letters = read(textNodes(line))
+  line.remove()
+  return letters
+}
+// Each block of text on the page, and each tip and option as it would be drawn.
+window.readAll = () => {
+  const blocks = new Map()
+  for (const node of textNodes(document.body)) {
+    let block = node.parentElement
+    while (block.tagName != 'text' && /^(inline|contents)$/.test(getComputedStyle(block).display)) {
+      block = block.parentElement
+    }
+    blocks.set(block, [...blocks.get(block) ?? [], node])
+  }
+  const hidden = [...document.querySelectorAll('[data-tip], svg title, option')]
+  return [...blocks.values()].map(read)
+    .concat(hidden.map(it => readAlone(it.dataset.tip ?? it.textContent, 'ltr')))
+}
 undefined
 """
+
+# Names that begin or end with a digit, a mark or a Latin letter, and some with hidden controls.
+AWKWARD = [
+    "ציפוי", "حفر", "תא 2", "3 نقش", "תא A", "B شطف", "(קר)", "حار!", "١٢", "۳ ۴", "ދިވެހި", "𞤀𞤣",
+    "7", "\u200f5 6", "\u2069אב", "גד\u2067", "\u202eEt", "Co\u202b", "ה\u2029ו",
+]
+PLAIN = ["Qa", "Qb", "Qc", "Qd", "Qp", "Qq", "Qt"]
+CONTROLS = "[\u202a-\u202e\u2066-\u2069]"
 
 
 def save_renamed(tab, example, names):
@@ -73,7 +104,64 @@ def twin_etch_in_arabic(tab):
     check_read(tab, ".ending + p", holding, names)
 
 
+def tour(tab, names):
+    """Reads the whole page in a run, a trial, a deadlock, the menu, the editor and two notices."""
+    *chambers, first, second, title = names
+    recipes = {first: [[0], [0], [1, 3], [2], [0, 1, 3]], second: [[2], [1], [3], [2, 0], [0]]}
+    named = tool(title, chambers, recipes, [0, 1, 0, 1])
+    tab.store({"tools": [named], "last_opened": named})
+    tab.visit()
+    tab.run(READ)
+    seen = []
+
+    def click_and_read(selector):
+        tab.run(f"document.querySelector({json.dumps(selector)}).click()")
+        tab.settle()
+        seen.append(tab.run("readAll()"))
+
+    click_and_read(".candidate:not(.refused) button")
+    for step in range(1, 4):
+        tab.type("Trial step", str(step))
+        seen.append(tab.run("readAll()"))
+    click_and_read("#look-ahead header button")
+    tab.run("document.querySelector('.candidate button.danger').click()")
+    tab.type("Moves made", "99")
+    if "Keep forcing" in tab.texts(".situation button"):
+        tab.press("Keep forcing")
+        tab.type("Moves made", "99")
+    expect(tab.texts(".situation h2"), ["Deadlock"])
+    seen.append(tab.run("readAll()"))
+
+    tab.press("Edit the tool")
+    tab.run("document.querySelector('input.seconds').ariaLabel = 'First step'")
+    tab.type("First step", "0")
+    click_and_read(".editor button.primary")
+    tab.type("Name of chamber 2", names[0])
+    seen.append(tab.run("readAll()"))
+    tab.press("Cancel", "Discard")
+    click_and_read("[aria-haspopup=menu]")
+    click_and_read("[role=menuitem]")
+    return [line for screen in seen for line in screen if line]
+
+
+def any_names_stand_as_english_ones_do(tab):
+    plain = tour(tab, PLAIN)
+    pool = AWKWARD * 2
+    random.Random(1).shuffle(pool)
+    while len(distinct := list(dict.fromkeys(pool))) >= len(PLAIN):
+        names = distinct[: len(PLAIN)]
+        for name in names:
+            pool.remove(name)
+        found = tour(tab, names)
+        bare = [re.sub(CONTROLS, "", name).replace("\u2029", " ") for name in names]
+        alone = dict(zip(PLAIN, (tab.run(f"readAlone({json.dumps(it)}, 'auto')") for it in bare)))
+        wanted = [re.sub("Q[a-z]", lambda it: alone[it[0]], line) for line in plain]
+        expect(len(found), len(wanted))
+        wrong = [pair for pair in zip(found, wanted) if pair[0] != pair[1]]
+        assert not wrong, f"{len(wrong)} lines differ with {names!r}, such as {wrong[:3]!r}"
+
+
 with browser() as chromium:
-    for case in [head_on_in_hebrew, twin_etch_in_arabic]:
+    for case in [head_on_in_hebrew, twin_etch_in_arabic, any_names_stand_as_english_ones_do]:
         print(case.__name__)
         case(Tab(chromium))
