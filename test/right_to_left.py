@@ -30,11 +30,11 @@ window.read = nodes => {
   letters.sort((a, b) => isSameLine(a, b) ? a.x - b.x : a.box.y - b.box.y)
   return letters.map(it => it.letter).join('')
 }
-window.readAlone = (text, dir) => {
-  const line = Object.assign(document.createElement('div'), { dir, textContent: text })
-  document.body.append(line)
-  const letters = read(textNodes(line))
-  line.remove()
+window.readAlone = (texts, dir) => {
+  const lines = texts.map(it => Object.assign(document.createElement('div'), { dir, textContent: it }))
+  document.body.append(...lines)
+  const letters = lines.map(it => read(textNodes(it)))
+  lines.forEach(it => it.remove())
   return letters
 }
 // Each block of text on the page, and each tip and option as it would be drawn.
@@ -49,7 +49,7 @@ window.readAll = () => {
   }
   const hidden = [...document.querySelectorAll('[data-tip], svg title, option')]
   return [...blocks.values()].map(read)
-    .concat(hidden.map(it => readAlone(it.dataset.tip ?? it.textContent, 'ltr')))
+    .concat(readAlone(hidden.map(it => it.dataset.tip ?? it.textContent), 'ltr'))
 }
 undefined
 """
@@ -75,7 +75,8 @@ def save_renamed(tab, example, names):
 
 def check_read(tab, selector, english, names):
     """One of the elements reads as the English would, with each name spelled from the right."""
-    found = tab.run(f"[...document.querySelectorAll({json.dumps(selector)})].map(it => read(textNodes(it)))")
+    elements = f"[...document.querySelectorAll({json.dumps(selector)})]"
+    found = tab.run(f"{elements}.map(it => read(textNodes(it)))")
     for old, new in names.items():
         found = [it.replace(new[::-1], old.replace(" ", "")) for it in found]
     assert english.replace(" ", "") in found, f"{english!r} isn't among {found!r}"
@@ -105,7 +106,7 @@ def twin_etch_in_arabic(tab):
 
 
 def tour(tab, names):
-    """Reads the whole page in a run, a trial, a deadlock, the menu, the editor and two notices."""
+    """Reads the whole page in a run, a trial, a deadlock, the menu, the editor and a notice."""
     *chambers, first, second, title = names
     recipes = {first: [[0], [0], [1, 3], [2], [0, 1, 3]], second: [[2], [1], [3], [2, 0], [0]]}
     named = tool(title, chambers, recipes, [0, 1, 0, 1])
@@ -146,15 +147,14 @@ def tour(tab, names):
 
 def any_names_stand_as_english_ones_do(tab):
     plain = tour(tab, PLAIN)
-    pool = AWKWARD * 2
-    random.Random(1).shuffle(pool)
-    while len(distinct := list(dict.fromkeys(pool))) >= len(PLAIN):
-        names = distinct[: len(PLAIN)]
-        for name in names:
-            pool.remove(name)
+    pool = random.Random(1).sample(AWKWARD, len(AWKWARD))
+
+    # Each name is a chamber's once, since those are the ones that stand in rows.
+    for first in range(0, len(pool), 4):
+        names = (pool * 2)[first : first + len(PLAIN)]
         found = tour(tab, names)
         bare = [re.sub(CONTROLS, "", name).replace("\u2029", " ") for name in names]
-        alone = dict(zip(PLAIN, (tab.run(f"readAlone({json.dumps(it)}, 'auto')") for it in bare)))
+        alone = dict(zip(PLAIN, tab.run(f"readAlone({json.dumps(bare)}, 'auto')")))
         wanted = [re.sub("Q[a-z]", lambda it: alone[it[0]], line) for line in plain]
         expect(len(found), len(wanted))
         wrong = [pair for pair in zip(found, wanted) if pair[0] != pair[1]]

@@ -4,6 +4,7 @@ import widgets/shortcuts
 import widgets/toasts
 import widgets/tooltips
 import ./commands
+import ./direction { drawn }
 import ./opening
 import ./session
 import ./shelf
@@ -23,7 +24,7 @@ view Page() {
   task report_troubles {
     report_damage()
     name = opening.unfinished else return
-    warn("“{name}” didn’t finish opening last time.")
+    warn("“{drawn(name)}” didn’t finish opening last time.")
     opening.give_up(name)
   }
 

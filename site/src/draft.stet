@@ -1,6 +1,7 @@
 // A tool while it's being edited. It may be half filled in, so numbers are kept as they were typed,
 // and its parts refer to each other by ids, which survive a removal or a change of order.
 import unicode
+import ./direction { drawn }
 import ./rules/tool { Recipe, Seconds, Step, Tool, max_choices, max_seconds, max_wafers }
 import ./words { load_port_name, unload_port_name }
 
@@ -169,11 +170,13 @@ pub fn Draft.problem(self, other_tools: [Text]) -> Text? {
 
 fn Draft.read_recipe(self, recipe: DraftRecipe, taken: [Text]) -> Recipe {
   name = read_name(recipe.name, "recipe", max_name, taken)
-  if recipe.steps.is_empty() { fail Problem { message: "{name} needs at least one step." } }
+  if recipe.steps.is_empty() {
+    fail Problem { message: "{drawn(name)} needs at least one step." }
+  }
 
   var steps = List<Step>()
   for at, step in recipe.steps {
-    seconds = read_seconds(step.seconds, "Step {at + 1} of {name}")
+    seconds = read_seconds(step.seconds, "Step {at + 1} of {drawn(name)}")
     steps.push(Step(step.chamber_ids.map(id => @chamber_position(id)), seconds))
   }
 
@@ -185,7 +188,7 @@ fn read_chamber_name(typed: Str, taken: [Text]) -> Text {
   name = read_name(typed, "chamber", max_chamber_name, taken)
   if is_same_name(name, load_port_name) or is_same_name(name, unload_port_name) {
     fail Problem {
-      message: "Every tool has a port called “{name}”, so a chamber needs another name.",
+      message: "Every tool has a port called “{drawn(name)}”, so a chamber needs another name.",
     }
   }
 
@@ -196,11 +199,13 @@ fn read_name(typed: Str, kind: Str, limit: Int, taken: [Text]) -> Text {
   name = unicode.trim(typed)
   if name.is_empty() { fail Problem { message: "Every {kind} needs a name." } }
   if name.char_count() > limit {
-    fail Problem { message: "“{name}” is too long. A {kind}’s name can have {limit} characters." }
+    fail Problem {
+      message: "“{drawn(name)}” is too long. A {kind}’s name can have {limit} characters.",
+    }
   }
 
   if has_name(taken, name) {
-    fail Problem { message: "There’s already a {kind} called “{name}”." }
+    fail Problem { message: "There’s already a {kind} called “{drawn(name)}”." }
   }
 
   name

@@ -4,7 +4,7 @@ import fields
 import ./rules/outlook { outlook_at }
 import ./rules/run { Move, Run, full_means_stayed, recipe_seconds, stays_until }
 import ./rules/usage
-import ./words { place_name, wafer_name }
+import ./words { typed_name, wafer_name }
 
 // `working` and `blocked` are the times of the stay that this move begins. There's no stay at the
 // unload port. A row is cut short if its blocked time includes a stay that the run never ends.
@@ -66,8 +66,8 @@ pub fn move_rows(run: Run) -> List<MoveRow> {
       number: turn + 1,
       start: move.start,
       wafer: move.wafer,
-      from: place_name(run.tool, move.from),
-      to: place_name(run.tool, move.to),
+      from: typed_name(run.tool, move.from),
+      to: typed_name(run.tool, move.to),
       working: stay.map(it => it.working()),
       blocked: stay.map(it => it.blocked()),
       is_cut_short: stay?.is_cut_short else false,
@@ -129,12 +129,12 @@ pub fn ending(run: Run) -> Text {
   }
 }
 
-// The sentence that follows the ending of a run that doesn't finish.
-pub fn cut_off(run: Run) -> Text? {
+// The sentence that follows the ending of a run that doesn't finish. `write` is given each name.
+pub fn cut_off(run: Run, write: fn(Str) -> Text) -> Text? {
   claim (result is none) == run.last_layout().is_finished()
 
   if outlook_at(run, run.moves.size) == :finished { return none }
-  holding = chamber_rows(run).filter(row => row.is_cut_short).map(row => row.name).join(", ")
+  holding = chamber_rows(run).filter(row => row.is_cut_short).map(row => write(row.name)).join(", ")
   "Times stop at {words.seconds(usage.end_time(run))}. Still holding a wafer: {holding}."
 }
 
@@ -171,7 +171,7 @@ pub fn spreadsheet(run: Run) -> Text {
 
   out.write_row(["", ""])
   out.write_row([ending(run)])
-  if cut_off(run) is some(sentence) { out.write_row([sentence]) }
+  if cut_off(run, name => Text(name)) is some(sentence) { out.write_row([sentence]) }
 
   // Without this byte-order mark, Excel garbles any name that isn't ASCII.
   "\u{feff}{out.take_text()}"

@@ -1,4 +1,5 @@
 // How the page names things. People count wafers and moves from 1.
+import ./direction { drawn }
 import ./rules/circle { Circle }
 import ./rules/layout { Hop, Layout }
 import ./rules/tool { Place, Tool }
@@ -14,7 +15,9 @@ pub fn all_of(wafers: [Size]) -> Text {
   "{names[..names.size - 1].join(", ")} and {names[names.size - 1]}"
 }
 
-pub fn place_name(tool: Tool, place: Place) -> Text {
+pub fn place_name(tool: Tool, place: Place) -> Text { drawn(typed_name(tool, place)) }
+
+pub fn typed_name(tool: Tool, place: Place) -> Text {
   match place {
     :load_port => load_port_name
     :chamber(chamber) => tool.chambers[chamber]

@@ -1,4 +1,5 @@
 // Small pieces that name a wafer in the same way all over the page.
+import ../direction { drawn }
 import ../rules/layout { Layout }
 import ../session
 import ../words
@@ -22,7 +23,7 @@ pub view Route(layout: Layout, wafer: Size) {
           is_here = is_current and layout.place(wafer) == :chamber(chamber)
           if choice > 0 { " or " }
           <span aria-current={if is_here { "location" } else { none }}>
-            {session.tool.chambers[chamber]}
+            {drawn(session.tool.chambers[chamber])}
           </span>
         }
       </li>

@@ -4,6 +4,7 @@ import router
 import extra/sortable { Sortable }
 import widgets/dialog
 import widgets/toasts
+import ../direction { drawn }
 import ../draft { Draft, unused_name }
 import ../rules/tool { Tool, max_chambers, max_choices, max_recipes, max_wafers }
 import ../saved_tools
@@ -62,7 +63,7 @@ pub view Editor(on.close) {
       <div class="columns">
         <label>
           "Tool name"
-          <input aria-label="Tool name" value={edit @edited.name}/>
+          <input aria-label="Tool name" dir="auto" value={edit @edited.name}/>
           <small>"A new name saves a new tool."</small>
         </label>
         <label>
@@ -96,7 +97,11 @@ view Chambers(edit edited: Draft) {
     <div class="row">
       for at, chamber in @edited.chambers {
         <div class="input chamber">
-          <input aria-label="Name of chamber {at + 1}" value={edit @edited.chambers[at].name}/>
+          <input
+            aria-label="Name of chamber {at + 1}"
+            dir="auto"
+            value={edit @edited.chambers[at].name}
+          />
           <RemoveButton
             subject="chamber {at + 1}"
             disabled={@edited.chambers.size == 1}
@@ -160,7 +165,7 @@ view Lot(edit edited: Draft) {
       view row(wafer) {
         recipe = @edited.recipe_position(wafer.recipe_id)
         <span class="wafer-chip recipe-{recipe}">{name_of(wafer.id)}</span>
-        <small>{@edited.recipes[recipe].name}</small>
+        <small>{drawn(@edited.recipes[recipe].name)}</small>
         <RemoveButton
           subject={name_of(wafer.id)}
           on.click={@edited.lot.retain(it => it.id != wafer.id)}
@@ -174,7 +179,7 @@ view Lot(edit edited: Draft) {
           disabled={@edited.lot.size == max_wafers}
           on.click={@edited.add_wafer(recipe.id)}
         >
-          <span class="key recipe-{at}"></span>"Add a wafer for {recipe.name}"
+          <span class="key recipe-{at}"></span>"Add a wafer for {drawn(recipe.name)}"
         </button>
       }
     </div>

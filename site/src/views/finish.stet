@@ -1,4 +1,5 @@
 // What each wafer went through, once the whole lot is out.
+import ../direction { drawn }
 import ../report
 import ../session
 import ../words { seconds }
@@ -12,7 +13,7 @@ pub view Finish() {
         <WaferChip wafer={wafer}/>
         <div>
           "In at {seconds(journey.entered)}, out at {seconds(journey.left)}"
-          <small>{session.tool.recipe_of(wafer).name}</small>
+          <small>{drawn(session.tool.recipe_of(wafer).name)}</small>
         </div>
         if journey.waited > 0 {
           <span class="badge warning">"Waited {seconds(journey.waited)}"</span>

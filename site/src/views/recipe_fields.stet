@@ -1,6 +1,7 @@
 // One recipe's part of the editor.
 import icons { Icon }
 import extra/sortable { Sortable }
+import ../direction { drawn }
 import ../draft { Draft, DraftChamber, DraftRecipe, DraftStep }
 import ../rules/tool { max_choices, max_steps }
 
@@ -12,6 +13,7 @@ pub view RecipeFields(edit edited: Draft, at: Size) {
       <input
         class="recipe-name"
         aria-label="Name of recipe {at + 1}"
+        dir="auto"
         value={edit @edited.recipes[at].name}
       />
       <button
@@ -77,7 +79,9 @@ view Choices(edit step: DraftStep, subject: Str, chambers: [DraftChamber]) {
     <div class="choice">
       if at > 0 { <span class="muted">"or"</span> }
       <select aria-label={label} value={chosen} on.change={@step.choose(at, value)}>
-        for chamber in chambers { <option value="{chamber.id}">{chamber.name}</option> }
+        for chamber in chambers {
+          <option value="{chamber.id}">{drawn(chamber.name)}</option>
+        }
       </select>
       if @step.chamber_ids.size > 1 {
         <button

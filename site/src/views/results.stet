@@ -2,6 +2,7 @@
 import browser
 import icons { Icon }
 import extra/data_table { column }
+import ../direction { drawn }
 import ../report { ChamberRow, MoveRow }
 import ../rules/tool { max_steps, max_wafers }
 import ../session
@@ -37,7 +38,7 @@ pub view Results() {
 
 view Summary() {
   finished = session.run.last_layout().count_at(:unload_port)
-  cut_off = report.cut_off(session.run)
+  cut_off = report.cut_off(session.run, drawn)
 
   <p class="ending" class.danger={session.first_forced is not none}>{report.ending(session.run)}</p>
   if cut_off is some(sentence) { <p>{sentence}</p> }
@@ -78,7 +79,7 @@ view ChamberTable() {
   <data_table.Table table={@table} label="Chambers" class="chamber-times" cards={false}>
     view cell(row, field) {
       match field {
-        "name" => "{row.name}"
+        "name" => "{drawn(row.name)}"
         "working" => "{seconds(row.working)}"
         "blocked" => <span class.cut-short={row.is_cut_short}>
           {seconds_or_more(row.blocked, row.is_cut_short)}
@@ -146,8 +147,8 @@ view MoveCell(row: MoveRow, field: Text) {
     </button>
     "start" => "{seconds(row.start)}"
     "wafer" => <WaferChip wafer={row.wafer}/>
-    "from" => "{row.from}"
-    "to" => "{row.to}"
+    "from" => "{drawn(row.from)}"
+    "to" => "{drawn(row.to)}"
     "working" => "{row.working.map(seconds) else "–"}"
     "blocked" => <span class.held={(row.blocked else 0) > 0}>
       {row.blocked.map(time => seconds_or_more(time, row.is_cut_short)) else "–"}

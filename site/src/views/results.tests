@@ -79,6 +79,19 @@ test "the download is marked as UTF-8, so that a spreadsheet shows a chamber's n
   expect file.starts_with("\u{feff}Move,") and file.contains("Load port,Kühlen 25°C,")
 }
 
+test "the download and the saved tool have right-to-left names with nothing added" {
+  set_time_limit(120s)
+  tab = open_tab("/")
+  for button in ["Open a tool", "Open Head-on", "Edit the tool"] { tab.click(button) }
+  for at, name in ["ציפוי", "אפייה", "קירור"] { tab.type("Name of chamber {at + 1}", name) }
+  for button in ["Save and plan", "Force W2", "Download CSV"] { tab.click(button) }
+  sheet = tab.downloads()[0].text()
+  expect sheet.contains("1,0,W1,Load port,ציפוי,20,") and sheet.contains("\nאפייה,0,0,0,")
+  expect sheet.contains("Still holding a wafer: ציפוי, קירור.")
+  saved = tab.stored(:local, "wafer-tools") else panic("nothing is stored")
+  expect saved.contains(`["ציפוי","אפייה","קירור"]`)
+}
+
 fn open_and_force(example: Str, wafer: Str) -> BrowserTab {
   tab = open_tab("/")
   tab.set_frame_rate(10)

@@ -1,4 +1,5 @@
 // The tool, seen from above.
+import ../direction
 import ../picture/arrows { Arrow }
 import ../picture/geometry { Point, Spot, half_width, station_radius, wafer_radius }
 import ../picture/labels { Label, label_for, line_height }
@@ -137,7 +138,7 @@ view Station(place: Place, status: [Text], children: view(), ...g) {
 view Lines(label: Label, top: F64, ...text) {
   <text text-anchor={label.anchor.name} style.--max-size="{label.max_size}px" ...>
     for at, line in label.lines key at {
-      <tspan x={label.x} y="{top + line_height * F64(at)}em">{line}</tspan>
+      <tspan x={label.x} y="{top + line_height * F64(at)}em">{direction.mended(line)}</tspan>
     }
   </text>
 }

@@ -1,6 +1,7 @@
 import icons { Icon }
 import widgets/menus
 import widgets/toasts
+import ../direction { drawn }
 import ../examples { Example }
 import ../rules/tool { Tool }
 import ../session
@@ -21,7 +22,7 @@ pub view ToolMenu() {
     if session.saved_tool is not none {
       <hr/>
       <menus.MenuItem on.click={delete(session.tool)}>
-        <Icon name={icons.trash_2}/>"Delete {session.tool.name}"
+        <Icon name={icons.trash_2}/>"Delete {drawn(session.tool.name)}"
       </menus.MenuItem>
     }
   </menus.Menu>
@@ -32,7 +33,7 @@ action delete(deleted: Tool) {
 
   shelf.remove(deleted)
   session.open_tool(Example.two_products.tool())
-  if await toasts.show_with_button("Deleted {deleted.name}.", "Undo") {
+  if await toasts.show_with_button("Deleted {drawn(deleted.name)}.", "Undo") {
     session.open_tool(shelf.restore(deleted))
   }
 }
@@ -43,6 +44,6 @@ view ToolItem(tool: Tool, detail: Str) {
     checked={tool == session.tool}
     on.click={session.open_tool(tool)}
   >
-    <span class="lines">{tool.name}<small class="muted">{detail}</small></span>
+    <span class="lines">{drawn(tool.name)}<small class="muted">{detail}</small></span>
   </menus.RadioItem>
 }

@@ -1,4 +1,5 @@
 // The picture of the tool with its controls. It turns into a blueprint while a trial is open.
+import ../direction { drawn }
 import ../session
 import ../words
 import ./stage { Stage }
@@ -15,9 +16,9 @@ pub view ToolPanel() {
     aria-label="The tool"
   >
     <header class="row">
-      <h2>{session.tool.name}</h2>
+      <h2>{drawn(session.tool.name)}</h2>
       for at, recipe in session.tool.recipes key at {
-        <span class="key recipe-{at}">{recipe.name}</span>
+        <span class="key recipe-{at}">{drawn(recipe.name)}</span>
       }
       <p class="readout end">
         if session.open_trial is some(open) {
