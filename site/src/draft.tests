@@ -131,3 +131,20 @@ test "no two places that a wafer can be in share a name" {
   is_accepted = problem_after(draft => draft.chambers[renamed].name = copy typed) == ""
   expect is_accepted == (namesake == chambers[renamed])
 }
+
+test "repeated spaces and invisible characters don't make a name, nor tell two apart" {
+  (typed, message) = each(
+    ("Etch\u{200b}", "There’s already a chamber called “Etch”."),
+    ("Load  port", "Every tool has a port called “Load  port”, so a chamber needs another name."),
+    ("\u{200b}", "Every chamber needs a name."),
+  )
+  expect problem_after(draft => draft.chambers[0].name = typed) == message
+}
+
+test "one space tells two names apart, and a second doesn't" {
+  (typed, message) = each(("EtchA", ""), ("Etch  A", "There’s already a chamber called “Etch  A”."))
+  expect problem_after(draft => {
+    draft.chambers[0].name = "Etch A"
+    draft.chambers[1].name = typed
+  }) == message
+}
