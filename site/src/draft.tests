@@ -1,3 +1,4 @@
+import random
 import ./examples { Example }
 import ./rules/tool { Place }
 import ./words { place_name }
@@ -147,4 +148,66 @@ test "one space tells two names apart, and a second doesn't" {
     draft.chambers[0].name = "Etch A"
     draft.chambers[1].name = typed
   }) == message
+}
+
+const spaces: List<Text> = [" ", "\t", "\u{a0}", "\u{2003}", "\u{2800}", "\u{3000}"]
+
+const invisibles: List<Text> = [
+  "\u{1}",
+  "\u{7f}",
+  "\u{ad}",
+  "\u{34f}",
+  "\u{200b}",
+  "\u{200d}",
+  "\u{200f}",
+  "\u{202e}",
+  "\u{2060}",
+  "\u{3164}",
+  "\u{fe0f}",
+  "\u{feff}",
+  "\u{fff9}",
+  "\u{fffc}",
+  "\u{e0041}",
+]
+
+// The last is a Cyrillic letter.
+const looks: List<Text> = ["", "a", "é", "a b", "ab", "b a", "\u{430}"]
+
+// Another way to type a name, which looks the same but for its capitals.
+fn disguise(name: Str, edit rng: random.Rng) -> Text {
+  var typed = ""
+  for letter in " {unicode.nfd(name)} ".chars {
+    if letter != ' ' {
+      typed.add(if rng.below(2) == 0 { "{letter}" } else { unicode.upper("{letter}") })
+    } else {
+      for _ in 0..=rng.below(2) { typed.add(spaces[rng.below(spaces.size)]) }
+    }
+
+    if rng.below(3) == 0 { typed.add(invisibles[rng.below(invisibles.size)]) }
+  }
+
+  if typed.char_count() <= max_chamber_name { typed } else { disguise(name, edit rng) }
+}
+
+test "a name is accepted just when it can be seen, and looks unlike the others" (seed: u32) {
+  var rng = random.new(seed)
+  for kind in ["chamber", "recipe", "tool"] {
+    (old_look, new_look) = (looks[1 + rng.below(looks.size - 1)], looks[rng.below(looks.size)])
+    (taken, typed) = (disguise(old_look, edit rng), disguise(new_look, edit rng))
+    var draft = Draft(Example.two_products.tool())
+    match kind {
+      "chamber" => (draft.chambers[0].name, draft.chambers[1].name) = (copy taken, copy typed)
+      "recipe" => (draft.recipes[0].name, draft.recipes[1].name) = (copy taken, copy typed)
+      else => draft.name = typed
+    }
+
+    problem = draft.problem([taken])
+    if new_look == "" {
+      expect problem == "Every {kind} needs a name."
+    } else if new_look == old_look {
+      expect problem is some(message) and message.starts_with("There’s already a {kind} called “")
+    } else {
+      expect problem is none
+    }
+  }
 }
