@@ -64,9 +64,30 @@ pub fn unused_name(stem: Str, taken: [Text]) -> Text {
   }
 }
 
-// Capitals don't tell two names apart.
+// Capitals, repeated spaces and invisible characters don't tell two names apart.
 pub fn is_same_name(one: Str, other: Str) -> Bool {
-  unicode.name_key(one) == unicode.name_key(other)
+  unicode.name_key(visible(one)) == unicode.name_key(visible(other))
+}
+
+// What can be seen of a name, with one space between its words.
+fn visible(name: Str) -> Text {
+  var seen = ""
+  for letter in name.chars {
+    // A Braille cell with no dots looks like a space.
+    if letter.is_space() or letter == '\u{2800}' {
+      seen.push(' ')
+    } else if not is_invisible(letter) {
+      seen.push_char(letter)
+    }
+  }
+
+  seen.words().list().join(" ")
+}
+
+// Unicode's own list leaves out the control characters, and the marks for notes and objects.
+fn is_invisible(letter: Char) -> Bool {
+  unicode.is_default_ignorable(letter)
+    or letter is '\u{0}'..='\u{1f}' | '\u{7f}'..='\u{9f}' | '\u{fff9}'..='\u{fffc}'
 }
 
 pub fn has_name(names: [Text], name: Str) -> Bool { names.any(other => is_same_name(other, name)) }
@@ -197,7 +218,7 @@ fn read_chamber_name(typed: Str, taken: [Text]) -> Text {
 
 fn read_name(typed: Str, kind: Str, limit: Int, taken: [Text]) -> Text {
   name = unicode.trim(typed)
-  if name.is_empty() { fail Problem { message: "Every {kind} needs a name." } }
+  if visible(name).is_empty() { fail Problem { message: "Every {kind} needs a name." } }
   if name.char_count() > limit {
     fail Problem {
       message: "“{drawn(name)}” is too long. A {kind}’s name can have {limit} characters.",

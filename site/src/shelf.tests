@@ -202,6 +202,29 @@ test "text that can't be divided into tools is reported" {
   expect tab.is_visible("Your saved tools couldn’t be read.")
 }
 
+test "tools that were saved with names that can't be told apart still open, and none is lost" {
+  set_time_limit(120s)
+  twins = Tool { ..tool_of(["AB"]), chambers: ["Etch A", "Etch  A"] }
+  titles: List<Text> = ["Old rig", "Old  rig", "\u{200b}"]
+  saved = titles.map(name => Tool { ..twins, name })
+  tab = open_stored(shelf_text(saved.map(tool => json.encode(tool)), "null"))
+  for at, tool in saved {
+    tab.click("Open a tool")
+    tab.click(css("[aria-label='Open {tool.name}']"))
+    expect stored(tab).last_opened == tool and tab.texts(css(".figures dd"))[0] == "26 s"
+    if at > 0 { continue }
+
+    // Mending its chambers isn't enough, while its name is another tool's too.
+    tab.click("Edit the tool")
+    tab.type("Name of chamber 2", "Etch B")
+    tab.click("Save and plan")
+    expect tab.is_visible("There’s already a tool called “Old rig”.")
+    for button in ["Cancel", "Discard"] { tab.click(button) }
+  }
+
+  expect holds_just(tab, saved) and listed(tab).size == 3
+}
+
 // Each of these is a way for a tool to be damaged. json.parse couldn't read the last two at all.
 fn damaged_texts(name: Str) -> List<Text> {
   whole = tool_text(name, 30)
