@@ -1,5 +1,7 @@
 #!/usr/bin/env -S python3 -B
 """Looks at the timeline's pixels, and clicks its marks with the mouse."""
+import random
+
 from chromium import Tab, browser, expect
 
 # Gives the numbers of the moves that have no pixel of their color where they start, nor of an
@@ -84,7 +86,29 @@ def one_long_step_leaves_each_refusal_in_reach(tab):
         expect(current_move(tab), move)
 
 
+def any_times_leave_both(tab):
+    draw = random.Random(1)
+    steps = [f"step {at + 1} of {recipe}" for recipe in ["Gate", "Contact"] for at in range(4)]
+    for _ in range(5):
+        times = {step: draw.choice([1, 200, 900, 3600]) for step in draw.sample(steps, 3)}
+        save_two_products(tab, {**times, "a transfer": draw.choice([1, 5, 30])})
+        for move, (x, y) in marks(tab).items():
+            # A mark reaches about 8.5 pixels from its middle, so one that's nearly that far is moot.
+            gaps = {other: abs(x - at[0]) for other, at in marks(tab).items() if other <= move}
+            if not any(7 < gap < 10 for gap in gaps.values()):
+                expect(click_at(tab, x, y), min(other for other, gap in gaps.items() if gap <= 7))
+
+        # The line that marks the present mustn't hide a transfer either.
+        for turn in [0, draw.randrange(33), 33]:
+            tab.type("Moves made", str(turn))
+            expect(blank_transfers(tab), [])
+
+
 with browser() as chromium:
-    for case in [one_long_step_leaves_the_arm_in_sight, one_long_step_leaves_each_refusal_in_reach]:
+    for case in [
+        one_long_step_leaves_the_arm_in_sight,
+        one_long_step_leaves_each_refusal_in_reach,
+        any_times_leave_both,
+    ]:
         print(case.__name__)
         case(Tab(chromium))
