@@ -69,6 +69,7 @@ view Lanes() {
   </div>
 }
 
+// Where marks overlap, the earliest is on top, and "Next refusal" goes on from it to the rest.
 view RefusalMarks() {
   for turn, refused in session.refusals key turn {
     if refused.is_empty() { continue }
@@ -79,6 +80,7 @@ view RefusalMarks() {
       aria-label={label}
       data-tip={label}
       style.left="{percent(usage.time_at(session.run, turn))}%"
+      style.z-index={session.refusals.size - turn}
       on.click={
         event.stop_propagation()
         pick(turn)
