@@ -7,7 +7,7 @@ wafers inside could still finish. This page shows that look-ahead, and lets you 
 It runs in the browser, with no server. It's written in Stet, whose pages are experimental.
 
     stet run --watch    # serves the page, and needs Node 22.15 or later
-    stet test           # some of the tests need Chromium
+    stet test           # some of the tests need Chromium, and --scripts needs Python too
     stet prove
     stet release        # writes the site to site/dist
 
@@ -16,8 +16,7 @@ It runs in the browser, with no server. It's written in Stet, whose pages are ex
 The page opens at the first move that the robot refuses.
 
 - **See a trial** to step through the search on a blueprint: each guess, dead end and way out.
-  After a failed step that lists only the wafer's own chamber, no other guess there can do better,
-  and the trial says so. If the step lists another chamber too, the other guesses are all tried.
+  It says why wherever it skips a guess: see "What a trial skips".
 - **Force** a refused move, keep forcing until the circle closes, and take it back. Or choose
   another allowed move, and try to beat the robot's time.
 - **Saving an edit keeps your moves by hand,** so you can see whether your order still wins. A
@@ -25,18 +24,39 @@ The page opens at the first move that the robot refuses.
 - **Moves by hand aren't stored,** and are dropped without a question. All of them go when you reload
   or leave the page, open a tool (even the one that's open), delete one or undo that, or restore the
   robot's plan. Changing or taking back a move drops those that came after it.
-- **Play, step or rewind** by the buttons, the arrow keys, the timeline or the move list.
+- **Play, step or rewind** by the buttons, the arrow keys, the timeline or the move list. On the
+  timeline each transfer has at least a pixel, though neighbors may overlap. Where refusals' marks
+  overlap, a click goes to the earliest under the pointer, and "Next refusal" reaches the rest.
 - **Edit the tool** to describe your own, with up to 6 chambers, 4 recipes of 8 steps, and 25
-  wafers. Tools are saved in the browser. A new name saves a new tool, but a change of capitals
-  isn't a new name. A chamber can't have a port's name. You're asked before a changed form is lost,
-  though a phone's browser may not ask at a reload.
+  wafers. Tools are saved in the browser. A new name saves a new tool. You're asked before a changed
+  form is lost, though a phone's browser may not ask at a reload.
 - **Give a step a choice** of chambers with "or…" in the editor. Picking one that the step lists
   already swaps the two. Removing a chamber takes it off every step's list, and a step goes only
   when its list is empty. Twin etch is an example.
 - **Download CSV** gives the move list, and each chamber's working and blocked time.
 
+### Names
+
+Capitals, repeated spaces and invisible characters don't tell two names apart, whether of chambers,
+recipes or tools, and a name of nothing else is no name. Look-alike letters of different alphabets do
+differ, so a Latin "A" and a Cyrillic "А" are two names. A chamber can't have a port's name.
+
+A tool that was saved with names which are now refused still opens, but they have to be changed before
+an edit is saved. If it shares its name with another tool, undoing its deletion adds a number.
+
+Names in a row stand from left to right, whatever their alphabets, and each is spelled in its own
+direction. A character that would force a direction has no effect on the page. The CSV and the saved
+tools have names just as they were typed, less any spaces at the ends.
+
 In the picture, a name of up to 12 Latin letters, digits, hyphens and spaces is whole and clear of
 its neighbors, in a window 375 pixels wide or more. A long caption is drawn smaller or on more lines.
+
+### When a tool doesn't open
+
+If the page is closed or crashes partway through opening a tool, the next visit opens Two products and
+says once that the tool didn't finish opening. It stays on your list. A second tab that's opened while
+the first is still at work says the same. The page marks an opening under the key "wafer-opening", and
+keeps room there in case storage fills up. If storage was full before it could, no opening is marked.
 
 If a saved tool is damaged, the others are still listed, and the page says as it opens how many
 couldn't be read. The tool that was open last opens if it's readable, and otherwise Two products.
@@ -51,16 +71,22 @@ The search is never cut short, and the page doesn't respond while a tool is bein
 
 | A tool with 6 chambers and 25 wafers | Opens in Chromium in |
 |-|-|
-| One recipe that goes back and forth between two banks of three chambers | about a second |
-| The hardest known with no choices | one to three seconds |
-| **Two recipes, each with seven steps in its own bank and then one in the other's** | **about a minute and a half** |
-| **The slowest known with choices** | **two and a half to three and a half minutes** |
+| Two banks: two recipes, each with seven steps in its own bank and then one in the other's | half a second |
+| One whose wafers wander among four chambers, while others are trapped in the last two | half a second |
+| The slowest known that's made only of banks of identical chambers | two to three seconds |
+| **The slowest known** | **five to eight seconds** |
 
-The last was bred by a search for slow tools, which was still finding worse ones, so it isn't a limit.
-Its longest trial has 464,670 steps, and slow/slowest_tool.sh times it. A thousand random tools of
-that size each needed under a thousandth of its work. The tool that was open last is planned again at
-each reload, and so is the rest of its run after a move by hand. A save that leaves a move by hand
-plans the tool twice: once with the kept moves, and once for the time that the robot takes alone.
+Saving, reloading, moving by hand and restoring the robot's plan each take about as long as opening,
+and opening a trial takes less. Now and then a reload of the last two took nearly three times as long.
+
+Those two were bred by a search for tools that this look-ahead finds hard. It was still finding worse
+ones, so they aren't a limit. The slowest has these recipes, where [BA] is "B or A":
+
+    [EFD][CDE][EFD][CDE][CDE]F[BA][CF]      [BA][ABF][AFB][BAF][BFA][AB]F[CDE]
+    [EDF][CED][ECF][CEF][EDC]F[BA]D         E[BA][FBD][CDE]E[EDC][CDE][CFA]
+
+Its longest trial has 290,612 steps. slow/slowest_tool.sh has its times and its lot, and times it. Of
+over 40,000 random tools made of banks, none needed a fortieth of its work.
 
 ## The model
 
@@ -89,6 +115,18 @@ The brief leaves these open, so they were decided here.
 - A blocked time that includes a stay which the run never ends is marked "or more", in both tables
   and in the timeline's tips. In the CSV it's a plain number. The picture shows one instant, so it
   has no such mark, but a blocked chamber whose wafer is in a circle says "blocked for good".
+
+### What a trial skips
+
+No shortcut changes a verdict, and the trial gives its reason at each.
+
+- **A step within one chamber makes no room,** so it's never a guess by itself. A guess takes a wafer to
+  another chamber, after any steps that it first does in its own. It's a dead end if every way out for
+  some wafers is held by another of them, however long they stay.
+- **Each failure is blamed on a *trap*:** some wafers that can't all finish, wherever the others go.
+  Once the trap is known to have been there before a guess, the other guesses there are skipped.
+- **A trap that has been found isn't searched again,** however the others stand. Wafers with the same
+  route count as alike, so a position may be "tried already" with two of them exchanged.
 
 ### What a save keeps
 
@@ -134,7 +172,7 @@ only tested.
 | Each wafer does its steps in exact order, each once and in a chamber that the step lists, and then goes to the unload port. | `recipe_is_followed`, `route` |
 | Every unforced move comes with a finishing order that works, and never leaves a circle. | `Run`, `unforced_move_never_deadlocks` |
 | A move that has room is refused, or marked as forced, just when no order would finish, with any choice of chambers. | `look_ahead`, `Run`, `order_shows_can_finish` |
-| Each move that a wafer is waiting to make gets a true verdict: allowed, refused, or held up by the wafer that's named. | `candidates`, `refused_at` |
+| Each move that a wafer is waiting to make gets a true verdict: allowed, refused, or held up by the wafer that's named. | `candidates`, `refusals` |
 | The robot never forces a move. It takes the allowed one that can start soonest, and a tie goes to the earlier wafer, and then to the chamber that's listed first. | `plan`, `is_robots_from` |
 | The robot finishes its lot: left alone, after an allowed move by hand, and when the first forced move is taken back. | `plan`, `overrule`, `replan_from` |
 | A move by hand changes no earlier move, and is forced just when the look-ahead refuses it. "Keep forcing" always closes a circle. | `overrule`, `keep_forcing` |
@@ -153,7 +191,7 @@ only tested.
 
 ### Where the proofs stop
 
-- **Nothing proves how long planning takes,** and it can be minutes: see "How long it takes". The
+- **Nothing proves how long planning takes,** and it can be seconds: see "How long it takes". The
   look-ahead, planning, moves by hand and keeping them at a save are proved to end without a crash,
   unless they run out of memory or stack. The other figures and verdicts are proved right whenever
   they're given, but nothing rules out a crash while they're worked out.
@@ -168,7 +206,10 @@ only tested.
 
 - **A trial's steps.** Its answer is proved, but not the story of how it got there. Generated trials
   are replayed, to see that each step follows from the last and that they add up to the answer.
-  None skips a guess without saying why, and each guess that's skipped would have failed.
+  None skips a guess without saying why, each guess that's skipped would have failed, and the wafers
+  that it calls trapped couldn't finish in a separate model.
+- **That a trial ends in the order that its move's card gives.** The planner remembers traps from one
+  look-ahead to the next, and a trial starts afresh. Their orders are compared on generated tools.
 - **The move list's From, To and Finishing order columns,** with their marks "by hand" and "forced".
   Its wafers and times are proved.
 - **Which move "Keep forcing" takes.** Generated runs check that it's the soonest, and the ties.
@@ -186,10 +227,18 @@ only tested.
 - **That captions fit the picture.** They're measured in Chromium, with one to six chambers and the
   widest names, up to three in a caption. Their room is worked out for DejaVu Sans Bold, so a still
   wider font could overflow. Cards and the editor are measured on a phone's screen too.
+- **That a tool which doesn't open keeps you from no other.** A script stops the page in Chromium as it
+  opens one from the menu, by a save, by Undo and at a visit, and then visits again.
+- **That arrows and rows of names run from left to right.** A script measures where each letter is
+  drawn, with Hebrew, Arabic and other awkward names, and compares the page with an English one.
+- **Which names are refused.** Generated names are disguised with spaces and invisible characters.
+- **That the timeline shows each transfer, and which mark a click takes.** A script reads its pixels
+  and clicks its marks, in runs with very unlike times.
 - **All else that the page shows and does,** including the names and wording, the order in which
   wafers are said to leave, each wafer's time in the tool, the counts, the editor and the CSV.
-- **That the largest tools can be planned in a browser.** Page tests open the two quick tools under
-  "How long it takes". The slowest is run only by its script, and the other slow one by no test.
+- **That the largest tools can be planned in a browser.** Page tests use the first two tools under "How
+  long it takes", and the search's steps are counted for generated tools of banks. No test holds the
+  page to a number of seconds. The slowest tool is run only by its script.
 
 In case a claim shares a mistake with the code, the verdicts are also compared with a separate model,
 with up to six wafers inside and eight steps each, with and without choices. The circles are compared
@@ -199,13 +248,15 @@ with a check of every group, and the times with a second-by-second stopwatch.
 
 | In site/src | What it has |
 |-|-|
-| rules/ | Tools, layouts, the look-ahead, the run and its times, and what a save keeps |
+| rules/ | Tools, layouts, the look-ahead and its traps, the run and its times, and what a save keeps |
 | rules/proofs/ | Lemmas that the rules' proofs use |
 | picture/ | The geometry, motion and captions of the picture, as plain functions |
 | draft, saved_tools | The editor's checks, and how a tool joins those that are saved |
-| examples, narration, report, words | The sample tools and the page's wording |
-| session, shelf, commands | The run that's open, the browser's storage and the keys |
+| examples, narration, report, words, direction | The sample tools, the page's wording, and how a name is drawn |
+| session, shelf, opening, commands | The run that's open, the browser's storage, the mark of an opening, and the keys |
 | views/ | The markup, with its styles and page tests |
+
+The scripts in test/ drive the built site in Chromium, for what a page test can't do or see.
 
 Of Stet's parts, the page uses the look, data_table, sortable, icons, dialog, menus, toasts, tooltips
 and shortcuts. It leaves out tree_view, because a trial is read in order and a folded branch would

@@ -1,6 +1,7 @@
 #!/bin/sh
-# Opens the slowest tool known in Chromium, and prints how long each step takes. That's minutes, so
-# the test is added to a copy of the project, where the gate doesn't see it.
+# Uses the slowest tool known in Chromium, and prints how long each step takes, as it does for the
+# two that the page tests open. The test is added to a copy of the project, where the gate doesn't
+# see it.
 set -e
 project=$(cd "$(dirname "$0")/.." && pwd)
 scratch=$(mktemp -d)
@@ -16,32 +17,30 @@ test "the slowest tool known" {
   routed = named_tool(
     ["A", "B", "C", "D", "E", "F"],
     [
-      "[BCD][ABC][CDA][DAB][ABC][ABC][CDB][FE]",
-      "[FE]E[FE]EEEEF",
-      "F[FE][FCB]F[FAB][FEA][FE]E",
-      "[FE][DAB]A[AD][AFD]E[BF][CBE]",
+      "[EFD][CDE][EFD][CDE][CDE]F[BA][CF]",
+      "[BA][ABF][AFB][BAF][BFA][AB]F[CDE]",
+      "[EDF][CED][ECF][CEF][EDC]F[BA]D",
+      "E[BA][FBD][CDE]E[EDC][CDE][CFA]",
     ],
     [
-      [48, 157, 104, 2453, 183, 1578, 114, 137],
-      [47, 117, 58, 49, 93, 170, 154, 3148],
-      [10, 10, 25, 10, 155, 180, 185, 87],
-      [155, 41, 126, 150, 195, 6, 150, 75],
+      [182, 192, 127, 72, 313, 13, 10, 5],
+      [1361, 151, 145, 64, 176, 191, 1, 60],
+      [102, 1192, 449, 91, 37, 43, 58, 3],
+      [149, 104, 115, 143, 260, 108, 31, 129],
     ],
   )
 
-  lot = "1311200012000120001200010".bytes.map(digit => Size(digit - '0'))
-  slowest = Tool { ..routed, lot, transfer_seconds: 2 }
-  tab = open_tab("/")
-  tab.store(:local, "wafer-tools", "\{\"tools\": [{json.encode(slowest)}]}")
-  tab.click("Open a tool")
-  tab.click("Open Sample")
-  expect tab.texts(css(".figures dd")) == ["42,812 s", "25 of 25", "450 s", "129"]
-  tab.type("Moves made", "40")
-  tab.click("See W9’s trial for E")
-  tab.press_in("Trial step", "end")
-  expect tab.texts(css(".readout")) == ["Only imagined · step 464670 of 464670"]
-  expect tab.texts(css(".trial-step [aria-current=step]")) == tab.texts(css(".caption"))
+  lot = "1001212012100101001112210".bytes.map(digit => Size(digit - '0'))
+  tab = open_from_menu(Tool { ..routed, lot })
+  expect figures(tab) == ["13,302 s", "25 of 25", "1,125 s", "232"]
+  tab.reload()
+  tab.type("Moves made", "39")
+  expect last_step_of(tab, "See W9’s trial for A")
+    == "No order finishes every wafer, so the move is refused."
+  expect tab.texts(css(".readout")) == ["Only imagined · step 290612 of 290612"]
 }
 END
 
-stet profile site/src/app.tests --only "the slowest tool known"
+for title in "Two banks" "wander far" "the slowest tool known"; do
+  stet profile site/src/app.tests --only "$title"
+done
