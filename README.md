@@ -71,8 +71,8 @@ The search is never cut short, and the page doesn't respond while a tool is bein
 
 | A tool with 6 chambers and 25 wafers | Opens in Chromium in |
 |-|-|
-| Two banks: two recipes, each with seven steps in its own bank and then one in the other's | half a second |
-| One whose wafers wander among four chambers, while others are trapped in the last two | half a second |
+| Two banks: two recipes, each with seven steps in its own bank and then one in the other's | under a second |
+| One whose wafers wander among four chambers, while others are trapped in the last two | under a second |
 | The slowest known that's made only of banks of identical chambers | two to three seconds |
 | **The slowest known** | **five to eight seconds** |
 
@@ -85,8 +85,8 @@ ones, so they aren't a limit. The slowest has these recipes, where [BA] is "B or
     [EFD][CDE][EFD][CDE][CDE]F[BA][CF]      [BA][ABF][AFB][BAF][BFA][AB]F[CDE]
     [EDF][CED][ECF][CEF][EDC]F[BA]D         E[BA][FBD][CDE]E[EDC][CDE][CFA]
 
-Its longest trial has 290,612 steps. slow/slowest_tool.sh has its times and its lot, and times it. Of
-over 40,000 random tools made of banks, none needed a fortieth of its work.
+Its longest trial has 290,612 steps. slow/slowest_tool.sh has its times and its lot, and times it. In
+the model that bred it, none of 40,000 random tools made of banks needed a fortieth of its work.
 
 ## The model
 

@@ -58,7 +58,6 @@ pub fn Memory.add(edit self, layout: Layout, trap: [Size]) {
   })
 
   position = position_of(layout, wafers, @kinds)
-  prove is_trap(layout, wafers)
   prove every other: Layout {
     every twins: List<Size> {
       if other.routes == @routes

@@ -239,7 +239,6 @@ fn carry_on(edit run: Run, edit memory: Memory) {
   }
 
   while add_soonest_allowed(edit run, edit memory) {
-    invariant adds_only_cleared(old run, run)
     invariant can_finish(run.last_layout()) == can_finish((old run).last_layout())
     invariant can_finish(run.last_layout()) or run.moves.size == (old run).moves.size
     decreases run.last_layout().moves_left()

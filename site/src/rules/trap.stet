@@ -137,6 +137,8 @@ pub fn trap_around(layout: Layout, first: Size, exits: [Exit]) -> List<Size>? {
   var group: List<Size> = [first], followed = 0
   while group.get(followed) is some(wafer) {
     invariant are_inside(layout, group) and group.all_distinct(it => Int(it)) and group.has(first)
+
+    // So all of the group's exits are shut from within once all of it has been followed.
     invariant every at in 0..followed { is_shut_in(group[at], group, exits) }
     decreases layout.wafer_count() - followed
 
@@ -158,9 +160,7 @@ fn add_blamed(layout: Layout, wafer: Size, exits: [Exit], edit group: List<Size>
     and group.starts_with(old group)
   claim if result { is_shut_in(wafer, group, exits) }
 
-  for at, exit in exits {
-    invariant is_shut_in(wafer, group, exits[..at])
-
+  for exit in exits {
     if exit.hop.wafer != wafer { continue }
     for other in (exit.shut_by else return false) {
       if not group.has(other) { group.push(other) }

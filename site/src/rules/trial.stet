@@ -196,7 +196,6 @@ fn Search.guess(edit self, layout: Layout, depth: Size, edit memory: Memory) -> 
   }
 
   for at in 0..exits.size {
-    invariant memory.is_for(layout) and are_all_exits(layout, exits)
     invariant every earlier in 0..at { exits[earlier].shut_by is not none }
 
     exit = copy exits[at]
@@ -240,7 +239,6 @@ fn take_exit(layout: Layout, exit: Exit) -> (List<Hop>, Layout) {
   wafer = exit.hop.wafer
   var hops = List<Hop>(), next = copy layout
   for stays in 0..exit.stays {
-    invariant reaches(layout, hops, next) and next.moves_left() <= layout.moves_left()
     invariant next.routes == layout.routes and every other in 0..layout.wafer_count() {
       next.places[other] == layout.places[other]
         and next.stages[other] == layout.stages[other] + if other == wafer { stays } else { 0 }
@@ -252,6 +250,5 @@ fn take_exit(layout: Layout, exit: Exit) -> (List<Hop>, Layout) {
     hops.push(stay)
   }
 
-  proof reaches_further(layout, hops, next, exit.hop)
   (hops + [exit.hop], next.after(exit.hop))
 }

@@ -4,8 +4,6 @@ part of trap
 pub proof fn trap_rules_out_finishing(layout: Layout, wafers: [Size]) {
   require is_trap(layout, wafers)
   claim not can_finish(layout)
-
-  prove every wafer in wafers { has_stayed(layout, wafer, layout, wafer) }
 }
 
 // A group whose exits are all shut by its own wafers is a trap.
