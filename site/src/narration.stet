@@ -19,7 +19,10 @@ pub fn narrate(tool: Tool, trial: Trial, at: Size) -> Text {
       "Dead end: this position has been tried already."
     :tried_before(wafers) => "Dead end: the position of {words.all_of(wafers)} has been tried already, and the others can’t help."
     :take_back(wafer) => "Put {wafer_name(wafer)} back in {place_name(tool, layout.place(wafer))}."
-    :skip_rest(wafers) => "{words.all_of(wafers)} can’t finish, wherever the others go, so no other guess here can do better."
+    :skip_rest(wafers) => {
+      all = if wafers.size == 2 { "both" } else { "all" }
+      "{words.all_of(wafers)} can’t {all} finish, wherever the others go, so no other guess here can do better."
+    }
     :found => "No wafer is left inside, so the move is allowed."
     :exhausted => "No order finishes every wafer, so the move is refused."
   }

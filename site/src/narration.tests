@@ -35,6 +35,18 @@ test "a story says why it doesn't try a step within one chamber, and counts thos
     == "Dead end: however long W1 and W2 stay in their chambers, each way out is held by another of them."
 }
 
+test "a story names the wafers of a trap that it meets again, or that makes it give up" {
+  routes: [Str; 3] = ["FABCDE", "ABCDE", "EDCBA"]
+  trial = look_ahead(layout_of(routes, [0, 1]), hop_to(2, 'E'))
+  story = List.filled_by(trial.steps.size, at => narrate(tool_of(routes), trial, at))
+  expect story.has(
+    "Dead end: the position of W2 and W3 has been tried already, and the others can’t help."
+  )
+  expect story.has(
+    "W2 and W3 can’t both finish, wherever the others go, so no other guess here can do better."
+  )
+}
+
 // Each free chamber that a wafer could leave for, with the steps that it would first do in its own.
 fn possible_guesses(layout: Layout) -> List<(Hop, Size)> {
   var guesses = List<(Hop, Size)>()
@@ -96,7 +108,7 @@ test "a trial never leaves a guess untried without saying why, and the reason is
       }
 
       is_explained = narrate(tool, trial, at + 1)
-        .ends_with(" can’t finish, wherever the others go, so no other guess here can do better.")
+        .ends_with(" finish, wherever the others go, so no other guess here can do better.")
       expect is_explained == not untried.is_empty()
       expect possible_hops(step.layout).all(hop => look_ahead(step.layout, hop).order is none)
       if is_explained { skips += 1 }

@@ -226,6 +226,7 @@ fn Search.guess(edit self, layout: Layout, depth: Size, edit memory: Memory) -> 
     return :trapped(trap)
   }
 
+  // The last guess to fail always closes a trap, but this answer saves having to prove that.
   proof shut_group_is_trap(layout, inside, exits)
   :trapped(inside)
 }

@@ -59,7 +59,7 @@ test "opening a trial stops the arm" {
 const delayed = "No road is clear, and a step within one chamber makes no room. Try W1 in Bake, after 1 more step in Coat."
 
 const explained =
-  "W2 and W3 can’t finish, wherever the others go, so no other guess here can do better."
+  "W2 and W3 can’t both finish, wherever the others go, so no other guess here can do better."
 
 // There's a wafer for each route, and the last of them is refused as it enters.
 fn open_trial(routes: [List<Size>]) -> BrowserTab {
