@@ -31,7 +31,7 @@ test "the slowest tool known" {
   )
 
   lot = "1001212012100101001112210".bytes.map(digit => Size(digit - '0'))
-  tab = open_from_menu(Tool { ..routed, lot })
+  tab = open_from_menu("Sample", saved: [Tool { ..routed, lot }])
   expect figures(tab) == ["13,302 s", "25 of 25", "1,125 s", "232"]
   tab.reload()
   tab.type("Moves made", "39")

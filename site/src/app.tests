@@ -1,5 +1,5 @@
-import json
 import test_tabs { BrowserTab, css, open_tab, wait }
+import ./page_steps { click_all, open_from_menu, open_on }
 import ./rules/samples { named_tool, tool_of, two_banks, wanderers }
 import ./rules/tool { Recipe, Seconds, Step, Tool }
 
@@ -127,9 +127,7 @@ test "P plays and pauses" {
 }
 
 test "T passes over a move whose chamber is full" {
-  tab = open_tab("/")
-  tab.click("Open a tool")
-  tab.click("Open Return visit")
+  tab = open_from_menu("Return visit")
   tab.click("Back")
 
   // W2 could start sooner, but Etch is holding W1.
@@ -138,8 +136,8 @@ test "T passes over a move whose chamber is full" {
 }
 
 test "T passes over a wafer's full chamber, to its next choice" {
-  tab = open_tab("/")
-  for button in ["Open a tool", "Open Twin etch", "Go to move 2"] { tab.click(button) }
+  tab = open_from_menu("Twin etch")
+  tab.click("Go to move 2")
   tab.press("t")
   expect tab.is_visible("Trial of W2: Load port → Etch B")
 }
@@ -164,9 +162,7 @@ test "the largest and most tangled tool finishes its lot" {
   set_time_limit(120s)
   tangled = tool_of(["EEBDADDF", "CBDEBEEF", "AACCCECD", "FFDAFAEB"])
   largest = Tool { ..tangled, lot: List.filled_by(25, wafer => Size(wafer % 4)) }
-  tab = open_tab("/")
-  tab.store(:local, "wafer-tools", "\{\"last_opened\": {json.encode(largest)}}")
-  tab.reload()
+  tab = open_on(largest)
   expect tab.texts(css(".figures dd"))[1..3] == ["25 of 25", "450 s"]
   expect tab.count(css(".move-list tbody tr")) == 225
 }
@@ -191,9 +187,7 @@ test "a hard tool with no choices is planned, and a long trial of it can be foll
 
   lot = "2323012301000000002301000".bytes.map(digit => Size(digit - '0'))
   hardest = Tool { ..routed, recipes, lot }
-  tab = open_tab("/")
-  tab.store(:local, "wafer-tools", "\{\"last_opened\": {json.encode(hardest)}}")
-  tab.reload()
+  tab = open_on(hardest)
   expect tab.texts(css(".figures dd"))[1] == "25 of 25"
   tab.type("Moves made", "76")
   tab.click("See W7’s trial")
@@ -207,23 +201,13 @@ test "a full lot goes through two banks of three chambers" {
   names: List<Text> = ["P1", "P2", "P3", "Q1", "Q2", "Q3"]
   banks = named_tool(names, ["[ABC][DEF]".repeat(4)], [[90, 60, 90, 60, 90, 60, 90, 60]])
   tool = Tool { ..banks, lot: List.filled(25, Size(0)) }
-  tab = open_tab("/")
-  tab.store(:local, "wafer-tools", "\{\"last_opened\": {json.encode(tool)}}")
-  tab.reload()
+  tab = open_on(tool)
   expect tab.texts(css(".figures dd")) == ["3,485 s", "25 of 25", "1,125 s", "52"]
   expect tab.count(css(".move-list tbody tr")) == 225
   working = tab.texts(css(".chamber-times tbody td:nth-child(2)"))
   expect working[0] == "3,060 s" and working[5] == "1,800 s"
   tab.click("Edit the tool")
   expect tab.is_disabled("Add a chamber to step 1 of {tool.recipes[0].name}")
-}
-
-fn open_from_menu(tool: Tool) -> BrowserTab {
-  tab = open_tab("/")
-  tab.store(:local, "wafer-tools", "\{\"tools\": [{json.encode(tool)}]}")
-  tab.click("Open a tool")
-  tab.click("Open {tool.name}")
-  tab
 }
 
 fn figures(tab: BrowserTab) -> List<Text> { tab.texts(css(".figures dd")) }
@@ -238,8 +222,8 @@ const two_banks_figures: List<Text> = ["1,125 s", "25 of 25", "1,125 s", "124"]
 
 test "Two banks is saved and reloaded, and its first refusal's trial is followed to the end" {
   set_time_limit(120s)
-  tab = open_from_menu(two_banks())
-  for button in ["Edit the tool", "Save and plan"] { tab.click(button) }
+  tab = open_from_menu("Two banks", saved: [two_banks()])
+  click_all(tab, ["Edit the tool", "Save and plan"])
   expect figures(tab) == two_banks_figures and tab.count(css(".move-list tbody tr")) == 225
   expect tab.is_visible("Choosing move 6") and tab.is_visible("Force W6 to F")
   expect last_step_of(tab, "See W6’s trial for F")
@@ -251,10 +235,10 @@ test "Two banks is saved and reloaded, and its first refusal's trial is followed
 
 test "in Two banks, a move by hand is kept and undone, and forcing ends in deadlock" {
   set_time_limit(120s)
-  tab = open_from_menu(two_banks())
-  for button in ["Rewind to the start", "Move W1 to B instead"] { tab.click(button) }
+  tab = open_from_menu("Two banks", saved: [two_banks()])
+  click_all(tab, ["Rewind to the start", "Move W1 to B instead"])
   expect figures(tab) == two_banks_figures
-  for button in ["Edit the tool", "Save and plan"] { tab.click(button) }
+  click_all(tab, ["Edit the tool", "Save and plan"])
   expect tab.is_visible("Moves kept: 1 of 1.")
   tab.click("Restore the robot’s plan")
   expect tab.texts(css("[data-move='1'] td"))[2..5] == ["W1", "Load port", "A"]
@@ -271,7 +255,7 @@ test "in Two banks, a move by hand is kept and undone, and forcing ends in deadl
 
 test "a tool whose wafers wander far before they're stuck is planned, and a late order is found" {
   set_time_limit(120s)
-  tab = open_from_menu(wanderers())
+  tab = open_from_menu("Sample", saved: [wanderers()])
   expect figures(tab) == ["42,812 s", "25 of 25", "450 s", "129"]
   expect tab.count(css(".move-list tbody tr")) == 225
   tab.type("Moves made", "40")
@@ -297,9 +281,7 @@ test "no clicking about makes the page panic" {
 
 test "nor does any in a tool with choices" {
   set_time_limit(120s)
-  tab = open_tab("/")
-  tab.set_frame_rate(10)
-  for button in ["Open a tool", "Open Twin etch"] { tab.click(button) }
+  tab = open_from_menu("Twin etch")
   tab.click(each("Force W3 to Etch A", "Edit the tool"))
   tab.run_random_steps(40)
 }

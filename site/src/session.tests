@@ -1,13 +1,9 @@
 // What becomes of the run when an edit is saved.
-import json
 import test_tabs { BrowserTab, css, open_tab, wait }
+import ./page_steps { click_all, delete_tool, open_from_menu, open_on }
 import ./rules/samples { named_tool }
 
 with test_tabs
-
-fn click_all(tab: BrowserTab, buttons: [Str]) {
-  for button in buttons { tab.click(button) }
-}
 
 fn open_my_plan() -> BrowserTab {
   tab = open_tab("/")
@@ -15,9 +11,9 @@ fn open_my_plan() -> BrowserTab {
   tab
 }
 
-fn open_twin_etch(turn: Int, button: Str) -> BrowserTab {
-  tab = open_tab("/")
-  click_all(tab, ["Open a tool", "Open Twin etch", "Go to move {turn}", button])
+fn overrule_twin_etch(move: Int, button: Str) -> BrowserTab {
+  tab = open_from_menu("Twin etch")
+  click_all(tab, ["Go to move {move}", button])
   tab
 }
 
@@ -103,7 +99,7 @@ test "a kept move that the robot wouldn't now choose is by hand, so restoring it
 
 test "a chamber is the same one after it's renamed and another is removed" {
   set_time_limit(120s)
-  tab = open_twin_etch(1, "Move W1 to Etch B instead")
+  tab = overrule_twin_etch(1, "Move W1 to Etch B instead")
   click_all(tab, ["Edit the tool", "Remove chamber 1"])
   tab.type("Name of chamber 1", "Strip")
   expect save(tab) == "Moves kept: 1 of 1."
@@ -113,7 +109,7 @@ test "a chamber is the same one after it's renamed and another is removed" {
 
 test "a move to a removed chamber is dropped with all that follow it" {
   set_time_limit(120s)
-  tab = open_twin_etch(11, "Move W3 to Etch B instead")
+  tab = overrule_twin_etch(11, "Move W3 to Etch B instead")
   click_all(tab, ["Edit the tool", "Remove chamber 2"])
   expect save(tab) == "Moves kept: 1 of 11."
   expect run_time(tab) == "240 s" and by_hand(tab) == []
@@ -121,7 +117,7 @@ test "a move to a removed chamber is dropped with all that follow it" {
 
 test "a forced move is kept, until its wafer is removed" {
   set_time_limit(120s)
-  tab = open_twin_etch(4, "Force W3 to Etch A")
+  tab = overrule_twin_etch(4, "Force W3 to Etch A")
   ending = tab.texts(css(".ending"))
   set_step(tab, "step 2 of Double etch", "50")
   expect save(tab) == "Moves kept: 4 of 4."
@@ -145,7 +141,7 @@ test "with no move by hand, a save plans afresh and has no notice" {
 
 test "a chamber that's added in place of a removed one isn't the same one" {
   set_time_limit(120s)
-  tab = open_twin_etch(11, "Move W3 to Etch B instead")
+  tab = overrule_twin_etch(11, "Move W3 to Etch B instead")
   click_all(tab, ["Edit the tool", "Remove chamber 3", "Add a chamber"])
   tab.type("Name of chamber 3", "Rinse")
 
@@ -160,7 +156,7 @@ test "a chamber that's added in place of a removed one isn't the same one" {
 
 test "a wafer goes by its number, even if an earlier one is removed" {
   set_time_limit(120s)
-  tab = open_twin_etch(1, "Move W1 to Etch B instead")
+  tab = overrule_twin_etch(1, "Move W1 to Etch B instead")
   click_all(tab, ["Edit the tool", "Remove W1"])
   expect save(tab) == "Moves kept: 1 of 1."
   expect move_at(tab, 1) == "W1 to Etch B at 0 s"
@@ -168,7 +164,7 @@ test "a wafer goes by its number, even if an earlier one is removed" {
 
 test "there's a notice even if no move could be kept, and the edit is saved" {
   set_time_limit(120s)
-  tab = open_twin_etch(1, "Move W1 to Etch B instead")
+  tab = overrule_twin_etch(1, "Move W1 to Etch B instead")
   click_all(tab, ["Edit the tool", "Remove chamber 2"])
   expect save(tab) == "Moves kept: 0 of 1."
   tab.reload()
@@ -190,11 +186,11 @@ test "a saved tool's moves are kept under a new name, and dropped when it's open
 
 test "if Undo opens another tool behind the editor, no moves are left for the save to keep" {
   set_time_limit(120s)
-  tab = open_twin_etch(1, "Move W1 to Etch B instead")
+  tab = overrule_twin_etch(1, "Move W1 to Etch B instead")
   tab.click("Edit the tool")
   _ = save(tab)
-  click_all(tab, ["Open a tool", "Delete My tool 1", "Go to move 11", "Move W2 instead"])
-  click_all(tab, ["Edit the tool", "Undo"])
+  delete_tool(tab, "My tool 1")
+  click_all(tab, ["Go to move 11", "Move W2 instead", "Edit the tool", "Undo"])
   tab.type("Tool name", "Bench")
   expect save(tab) is none
   expect run_time(tab) == "540 s"
@@ -214,9 +210,7 @@ test "the longest run is kept up to its last choice" {
   names: List<Text> = ["P1", "P2", "P3", "Q1", "Q2", "Q3"]
   banks = named_tool(names, ["[ABC][DEF]".repeat(4)], [[90, 60, 90, 60, 90, 60, 90, 60]])
   full = Tool { ..banks, lot: List.filled(25, Size(0)) }
-  tab = open_tab("/")
-  tab.store(:local, "wafer-tools", "\{\"last_opened\": {json.encode(full)}}")
-  tab.reload()
+  tab = open_on(full)
   click_all(tab, ["Go to move 224", "Move W25 instead", "Edit the tool"])
   tab.type("Name of recipe 1", "Banks")
   tab.type("Seconds for step 1 of Banks", "10")

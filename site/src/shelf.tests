@@ -1,6 +1,9 @@
 import json
 import random
-import test_tabs { BrowserTab, css, open_blank_tab, open_tab, role, wait }
+import test_tabs { BrowserTab, css, open_tab, role, wait }
+import ./page_steps {
+  click_all, delete_tool, open_stored, pick_tool, save_as, shelf_key, shelf_text, visit_stored,
+}
 import ./rules/samples { tool_of }
 import ./rules/tool { Seconds }
 
@@ -10,7 +13,7 @@ with test_tabs
 const tool_names: List<Text> = ["Bench", "bench", "Rig", "Six-chamber metallization tool"]
 
 fn stored(tab: BrowserTab) -> Shelf {
-  json.decode<Shelf>(tab.stored(:local, "wafer-tools") else return Shelf {})
+  json.decode<Shelf>(tab.stored(:local, shelf_key) else return Shelf {})
 }
 
 fn is_same_name(one: Str, other: Str) -> Bool { one.lower_ascii() == other.lower_ascii() }
@@ -65,7 +68,7 @@ fn Engineer.be_overtaken(edit self, rival: Text?) {
   var shelf = stored(@tab)
   shelf.tools.retain(it => not is_same_name(it.name, name))
   shelf.tools.push(Tool { ..tool_of(["A"]), name, transfer_seconds: @last_seconds })
-  @tab.store(:local, "wafer-tools", json.encode(shelf), is_heard: false)
+  @tab.store(:local, shelf_key, json.encode(shelf), is_heard: false)
 }
 
 // A form replaces only the tool that it was opened on, and is refused any other's name.
@@ -143,29 +146,12 @@ fn tool_text(name: Str, seconds: Int) -> Text {
   )
 }
 
-fn shelf_text(entries: [Text], opened: Str) -> Text {
-  "\{\"tools\":[{entries.join(",")}],\"last_opened\":{opened}}"
-}
-
-fn open_stored(text: Str) -> BrowserTab {
-  tab = open_blank_tab()
-  tab.store(:local, "wafer-tools", text)
-  tab.visit("/")
-  tab
-}
-
 // The names of the saved tools in the menu.
 fn listed(tab: BrowserTab) -> List<Text> {
   tab.click("Open a tool")
   items = tab.texts(role(:menuitemradio))[Example.all.size..].map(item => copy item)
   tab.press("escape")
   items.map(item => Text(item.cut_text(" Yours: ").0))
-}
-
-fn save_as(tab: BrowserTab, name: Str) {
-  tab.click("Edit the tool")
-  tab.type("Tool name", name)
-  tab.click("Save and plan")
 }
 
 fn is_in_storage(tab: BrowserTab, text: Str) -> Bool {
@@ -175,7 +161,7 @@ fn is_in_storage(tab: BrowserTab, text: Str) -> Bool {
 test "a damaged tool is reported and kept, and doesn't hide a good one" {
   set_time_limit(120s)
   (bench, rig) = (tool_text("Bench", 30), tool_text("Rig", 0))
-  tab = open_stored(shelf_text([bench, rig], bench))
+  tab = open_stored(shelf_text([bench, rig], last_opened: bench))
   expect tab.texts(css("#tool h2")) == ["Bench"] and tab.texts(css(".figures dd"))[0] == "40 s"
 
   // The notice waits for someone who has looked away.
@@ -191,7 +177,7 @@ test "a damaged tool is reported and kept, and doesn't hide a good one" {
 test "if the damaged tool was open last, Two products opens, and the tool is counted once" {
   set_time_limit(120s)
   (bench, rig) = (tool_text("Bench", 30), tool_text("Rig", 0))
-  tab = open_stored(shelf_text([bench, rig], rig))
+  tab = open_stored(shelf_text([bench, rig], last_opened: rig))
   expect tab.texts(css("#tool h2")) == ["Two products"] and listed(tab) == ["Bench"]
   expect tab.is_visible("1 saved tool couldn’t be read.")
 }
@@ -207,7 +193,7 @@ test "tools that were saved with names that can't be told apart still open, and 
   twins = Tool { ..tool_of(["AB"]), chambers: ["Etch A", "Etch  A"] }
   titles: List<Text> = ["Old rig", "Old  rig", "\u{200b}"]
   saved = titles.map(name => Tool { ..twins, name })
-  tab = open_stored(shelf_text(saved.map(tool => json.encode(tool)), "null"))
+  tab = open_stored(shelf_text(saved.map(tool => json.encode(tool))))
   for at, tool in saved {
     tab.click("Open a tool")
     tab.click(css("[aria-label='Open {tool.name}']"))
@@ -219,7 +205,7 @@ test "tools that were saved with names that can't be told apart still open, and 
     tab.type("Name of chamber 2", "Etch B")
     tab.click("Save and plan")
     expect tab.is_visible("There’s already a tool called “Old rig”.")
-    for button in ["Cancel", "Discard"] { tab.click(button) }
+    click_all(tab, ["Cancel", "Discard"])
   }
 
   expect holds_just(tab, saved) and listed(tab).size == 3
@@ -258,27 +244,25 @@ test "whatever is damaged and whatever is done next, good tools are listed and n
   }
 
   last = rng.below(entries.size)
-  tab = open_stored(shelf_text(entries, entries[last]))
+  tab = open_stored(shelf_text(entries, last_opened: entries[last]))
   expect tab.texts(css("#tool h2"))[0]
     == if good.has("Tool {last}") { "Tool {last}" } else { "Two products" }
   expect tab.is_visible("{damaged.size.with_noun("saved tool", "saved tools")} couldn’t be read.")
   expect listed(tab) == good
   for step in 0..4 {
     // More damage is done, which this tab doesn't hear of before its next click.
-    text = tab.stored(:local, "wafer-tools") else panic("nothing is stored")
+    text = tab.stored(:local, shelf_key) else panic("nothing is stored")
     damaged.push(damaged_texts("Late {step}")[rng.below(9)])
     separator = if text.contains(`"tools":[]`) { "" } else { "," }
     spoiled = text.replace(`"tools":[`, "\"tools\":[{damaged[damaged.size - 1]}{separator}")
-    tab.store(:local, "wafer-tools", spoiled, is_heard: false)
+    tab.store(:local, shelf_key, spoiled, is_heard: false)
 
     shown = tab.texts(css("#tool h2"))[0]
     if good.has(shown) and rng.below(2) == 0 {
-      tab.click("Open a tool")
-      tab.click("Delete {shown}")
+      delete_tool(tab, shown)
       good.retain(name => name != shown)
     } else if rng.below(2) == 0 {
-      tab.click("Open a tool")
-      tab.click("Open {good.first() else "Head-on"}")
+      pick_tool(tab, good.first() else "Head-on")
     } else {
       save_as(tab, "New {step}")
       good.push("New {step}")
@@ -300,12 +284,11 @@ test "damage outside any tool hides nothing that can be read, and is kept howeve
     ("[{bench}]", "[{bench}]", "Two products", []),
     ("\{\"tools\":\{\"0\":{bench}},\"last_opened\":{bench}}", "\{\"0\":{bench}}", "Bench", []),
     ("\{\"tols\":[{bench}]}", bench, "Two products", []),
-    (shelf_text([bench], rig), rig, "Two products", ["Bench"]),
+    (shelf_text([bench], last_opened: rig), rig, "Two products", ["Bench"]),
   ]
 
   for (text, unreadable, opens, lists) in rounds {
-    tab.store(:local, "wafer-tools", text)
-    tab.reload()
+    visit_stored(tab, text)
     expect tab.texts(css("#tool h2")) == [opens] and listed(tab) == lists
     expect tab.is_visible("Your saved tools couldn’t be read.") == lists.is_empty()
     expect tab.screen().contains("couldn’t be read") == lists.is_empty()
@@ -321,7 +304,7 @@ test "damage outside any tool hides nothing that can be read, and is kept howeve
 test "a damaged tool is still there after a save that there's no room for" {
   set_time_limit(120s)
   (bench, rig) = (tool_text("Bench", 30), tool_text("Rig", 0))
-  tab = open_stored(shelf_text([bench, rig], bench))
+  tab = open_stored(shelf_text([bench, rig], last_opened: bench))
   tab.set_storage_full(true)
   save_as(tab, "Third")
   tab.reload()

@@ -1,5 +1,5 @@
-import json
 import test_tabs { BrowserTab, becomes_true, css, open_tab, wait }
+import ../page_steps { click_all, click_and_wait, open_from_menu, open_on }
 import ../rules/samples { named_tool, tool_of }
 import ../rules/tool { Seconds, Tool }
 
@@ -76,19 +76,9 @@ test "the end of the lot shows each wafer's time in the tool" {
     == ["W1 In at 0 s, out at 165 s Gate", "W2 In at 5 s, out at 265 s Contact Waited 130 s"]
 }
 
-fn open_routes(routes: [Str]) -> BrowserTab { open_tool(tool_of(routes)) }
-
-fn open_tool(tool: Tool) -> BrowserTab {
-  tab = open_tab("/")
-  tab.store(:local, "wafer-tools", "\{\"last_opened\": {json.encode(tool)}}")
-  tab.reload()
-  tab.set_frame_rate(10)
-  tab
-}
-
 test "a wafer that isn't next to load is offered no move, and doesn't stop a deadlock's clock" {
   set_time_limit(120s)
-  tab = open_routes(["AB", "BA", "A", "C"])
+  tab = open_on(tool_of(["AB", "BA", "A", "C"]))
   tab.click("Force W2")
   wait(3s)
   expect tab.is_visible("Deadlock")
@@ -100,7 +90,7 @@ test "a wafer that isn't next to load is offered no move, and doesn't stop a dea
 
 test "when a second circle closes, both are listed, drawn and reported" {
   set_time_limit(120s)
-  tab = open_routes(["AB", "BA", "CD", "DC"])
+  tab = open_on(tool_of(["AB", "BA", "CD", "DC"]))
   for name in ["W2", "W3", "W4"] {
     tab.click("Force {name}")
     wait(3s)
@@ -121,7 +111,7 @@ test "when a second circle closes, both are listed, drawn and reported" {
 
 test "a circle of three is listed in the order that its wafers wait, without one that's behind it" {
   set_time_limit(120s)
-  tab = open_routes(["AC", "BA", "CB", "DA"])
+  tab = open_on(tool_of(["AC", "BA", "CB", "DA"]))
   for name in ["W3", "W4"] {
     tab.click("Force {name}")
     wait(3s)
@@ -152,7 +142,7 @@ fn check_keys_reach(tab: BrowserTab, target: Str) {
 
 test "the keyboard can reach the last wafer's time in a long lot" {
   set_time_limit(120s)
-  tab = open_tool(Tool { ..tool_of(["A"]), lot: List.filled(25, Size(0)) })
+  tab = open_on(Tool { ..tool_of(["A"]), lot: List.filled(25, Size(0)) })
   tab.type("Moves made", "50")
   check_keys_reach(tab, css(".journeys li:last-child"))
 }
@@ -167,7 +157,7 @@ test "the keyboard can reach the end of the panel, however the run stands" {
   )
 
   tool = tool_of(routes.split(' ').list())
-  tab = open_tool(Tool { ..tool, lot: List.filled_by(12, wafer => Size(wafer % 4)) })
+  tab = open_on(Tool { ..tool, lot: List.filled_by(12, wafer => Size(wafer % 4)) })
   tab.resize(1280, 500)
   tab.type("Moves made", "{moves_made}")
   for name in forced {
@@ -177,19 +167,6 @@ test "the keyboard can reach the end of the panel, however the run stands" {
 
   expect tab.is_visible(heading)
   check_keys_reach(tab, css("#look-ahead > ul > li:last-child"))
-}
-
-fn open_twin_etch() -> BrowserTab {
-  tab = open_tab("/")
-  tab.set_frame_rate(10)
-  tab.click("Open a tool")
-  tab.click("Open Twin etch")
-  tab
-}
-
-fn press_and_wait(tab: BrowserTab, button: Str) {
-  tab.click(button)
-  wait(10s)
 }
 
 // The run's time, and its refusals.
@@ -204,7 +181,7 @@ fn move_row(tab: BrowserTab, number: Int) -> List<Text> {
 
 test "a wafer with a choice has one card, which gives each chamber's verdict" {
   set_time_limit(120s)
-  tab = open_twin_etch()
+  tab = open_from_menu("Twin etch")
   expect tab.is_visible("Choosing move 4") and totals(tab) == ["155 s", "1"]
   expect tab.texts(css(".candidate .wafer-chip")) == ["W3", "W1", "W2"]
   expect tab.texts(css(".candidate h3"))
@@ -228,8 +205,8 @@ test "a wafer with a choice has one card, which gives each chamber's verdict" {
 
 test "a circle with a choice shows every wait, and another chamber can be chosen by hand" {
   set_time_limit(120s)
-  tab = open_twin_etch()
-  press_and_wait(tab, "Force W3 to Etch A")
+  tab = open_from_menu("Twin etch")
+  click_and_wait(tab, "Force W3 to Etch A")
   expect tab.texts(css(".ending"))
     == ["The run ends in deadlock: W1 waits for W3 or W2, W2 waits for W1, W3 waits for W1."]
   expect tab.texts(css(".circle li")) == [
@@ -241,7 +218,7 @@ test "a circle with a choice shows every wait, and another chamber can be chosen
   expect tab.texts(css(".activity"))[2..] == List.filled(3, Text("blocked for good"))
   expect tab.texts(css(".figures > :first-child > *")) == ["Stopped at", "75 s"]
 
-  for button in ["Take back move 4", "Rewind to the start"] { tab.click(button) }
+  click_all(tab, ["Take back move 4", "Rewind to the start"])
   tab.click("Move W1 to Etch B instead")
   expect move_row(tab, 2) == ["5 s", "W2", "Load port", "Etch A"] and totals(tab)[0] == "155 s"
   expect tab.texts(css(".chamber-times tbody td:nth-child(2)")) == ["70 s", "50 s", "60 s"]
@@ -252,19 +229,19 @@ const twins: List<Text> = ["Etch A", "Etch B", "Rinse"]
 
 test "a wafer that's refused one chamber is taken to the other, and can be forced to the first" {
   set_time_limit(120s)
-  tab = open_tool(named_tool(twins, ["CA", "[AB]C"], [[30, 20], [20, 10]]))
+  tab = open_on(named_tool(twins, ["CA", "[AB]C"], [[30, 20], [20, 10]]))
   expect tab.is_visible("Choosing move 2") and totals(tab) == ["65 s", "1"]
   expect tab.texts(css(".choice .badge")) == ["Refused", "Next move"]
   expect tab.count(css(".arrow.refused")) == 1 and tab.count(css(".arrow.allowed")) == 1
   expect move_row(tab, 2) == ["5 s", "W2", "Load port", "Etch B"]
-  press_and_wait(tab, "Force W2 to Etch A")
+  click_and_wait(tab, "Force W2 to Etch A")
   expect tab.is_visible("The run ends in deadlock: W1 waits for W2, which waits for W1.")
   expect tab.texts(css(".activity"))[3] == "empty"
 }
 
 test "each of a wafer's refused moves is counted and marked" {
   set_time_limit(120s)
-  tab = open_routes(["CDAB", "[AB]ADC"])
+  tab = open_on(tool_of(["CDAB", "[AB]ADC"]))
   expect tab.texts(css(".choice .badge")) == ["Refused", "Refused"]
   expect tab.count(css(".arrow.refused .cross")) == 2
   expect tab.is_visible("W2 to A, W2 to B refused at move 2")
@@ -275,7 +252,7 @@ test "each of a wafer's refused moves is counted and marked" {
 
 test "two wafers that want each other's chambers aren't deadlocked while one has a way out" {
   set_time_limit(120s)
-  tab = open_tool(named_tool(twins, ["AC", "B", "C[AB]"], [[20, 20], [60], [20, 20]]))
+  tab = open_on(named_tool(twins, ["AC", "B", "C[AB]"], [[20, 20], [60], [20, 20]]))
   expect move_row(tab, 3) == ["10 s", "W3", "Load port", "Rinse"]
   expect tab.texts(css("[data-move='3'] td"))[7].starts_with("W2, ")
   tab.type("Moves made", "3")
@@ -287,11 +264,11 @@ test "two wafers that want each other's chambers aren't deadlocked while one has
 test "there's no circle while a wafer that it would need can still move within its chamber" {
   set_time_limit(120s)
   times: List<List<Seconds>> = [[20, 20], [20, 20], [20, 20, 20]]
-  tab = open_tool(named_tool(["Coat", "Bake", "Cool"], ["AB", "B[AC]", "CCA"], times))
+  tab = open_on(named_tool(["Coat", "Bake", "Cool"], ["AB", "B[AC]", "CCA"], times))
   expect tab.is_visible("Choosing move 3")
-  press_and_wait(tab, "Force W3")
+  click_and_wait(tab, "Force W3")
   expect tab.is_visible("No way to finish") and tab.count(css(".circle, .arrow.waiting")) == 0
-  press_and_wait(tab, "Keep forcing")
+  click_and_wait(tab, "Keep forcing")
   expect move_row(tab, 4) == ["35 s", "W3", "Cool", "Cool"] and totals(tab)[0] == "60 s"
   expect tab.texts(css(".ending"))
     == ["The run ends in deadlock: W1 waits for W2, W2 waits for W1 or W3, W3 waits for W1."]
@@ -300,10 +277,10 @@ test "there's no circle while a wafer that it would need can still move within i
 test "wafers that want each other's chambers, but only queue behind a circle, are left out of it" {
   set_time_limit(120s)
   times = List.filled(4, List.filled(2, Seconds(20)))
-  tab = open_tool(named_tool(["Coat", "Bake", "Cool", "Scan"], ["A[BC]", "BA", "CD", "DC"], times))
+  tab = open_on(named_tool(["Coat", "Bake", "Cool", "Scan"], ["A[BC]", "BA", "CD", "DC"], times))
   expect totals(tab)[0] == "130 s"
   tab.type("Moves made", "3")
-  press_and_wait(tab, "Force W4")
+  click_and_wait(tab, "Force W4")
   expect tab.is_visible("The run ends in deadlock: W3 waits for W4, which waits for W3.")
   expect tab.texts(css(".activity"))[2..].map(it => it == "blocked for good")
     == [false, false, true, true]

@@ -1,4 +1,5 @@
 import test_tabs { BrowserTab, css, open_tab }
+import ../page_steps { click_all, delete_tool, open_from_menu, pick_tool, save_as }
 
 with test_tabs
 
@@ -23,11 +24,9 @@ test "a described tool is planned, saved and listed" {
   expect tab.texts(css(".chamber-times tbody td:nth-child(2)"))
     == ["30 s", "60 s", "0 s", "0 s", "14 s"]
 
-  tab.click("Open a tool")
-  tab.click("Open Head-on")
+  pick_tool(tab, "Head-on")
   tab.reload()
-  tab.click("Open a tool")
-  tab.click("Open Bench")
+  pick_tool(tab, "Bench")
   expect tab.texts(css(".readout")) == ["0 of 8 moves made · 0 s"]
 }
 
@@ -124,8 +123,7 @@ test "undoing a deletion doesn't overwrite a tool that has taken the name since"
   tab = open_tab("/")
   tab.click("Edit the tool")
   tab.click("Save and plan")
-  tab.click("Open a tool")
-  tab.click("Delete My tool 1")
+  delete_tool(tab, "My tool 1")
   tab.click("Edit the tool")
   tab.click("Add a wafer for Gate")
   tab.click("Save and plan")
@@ -142,8 +140,7 @@ test "a tool that's brought back while the editor is open isn't overwritten by t
   tab.click("Edit the tool")
   tab.click("Add a wafer for Gate")
   tab.click("Save and plan")
-  tab.click("Open a tool")
-  tab.click("Delete My tool 1")
+  delete_tool(tab, "My tool 1")
 
   // The form starts as a copy of an example, under the name that has just come free.
   tab.click("Edit the tool")
@@ -155,12 +152,6 @@ test "a tool that's brought back while the editor is open isn't overwritten by t
   tab.click("Open a tool")
   expect tab.is_visible("Yours: 5 chambers, 7 wafers.")
     and tab.is_visible("Yours: 5 chambers, 6 wafers.")
-}
-
-fn save_as(tab: BrowserTab, name: Str) {
-  tab.click("Edit the tool")
-  tab.type("Tool name", name)
-  tab.click("Save and plan")
 }
 
 test "a tool can still be saved after its name's capitals have been changed" {
@@ -181,10 +172,9 @@ test "a tool that Undo brings back can be saved again, whatever has taken its na
   (deleted, taker) = each((longest, longest), ("Bench", "bench"))
   tab = open_tab("/")
   save_as(tab, deleted)
-  tab.click("Open a tool")
-  tab.click("Delete {deleted}")
+  delete_tool(tab, deleted)
   save_as(tab, taker)
-  for button in ["Undo", "Edit the tool", "Save and plan"] { tab.click(button) }
+  click_all(tab, ["Undo", "Edit the tool", "Save and plan"])
   expect not tab.is_visible("Describe the tool")
 }
 
@@ -224,8 +214,8 @@ fn first_move_to(tab: BrowserTab) -> Text { tab.texts(css("[data-move='1'] td"))
 
 test "a step's chambers can be put in another order, and outlast the removal of one" {
   set_time_limit(120s)
-  tab = open_tab("/")
-  for button in ["Open a tool", "Open Twin etch", "Edit the tool"] { tab.click(button) }
+  tab = open_from_menu("Twin etch")
+  tab.click("Edit the tool")
 
   // Choosing a chamber that the step lists already makes the two change places.
   tab.type("Chamber for step 1 of Double etch", "Etch B")
@@ -237,7 +227,7 @@ test "a step's chambers can be put in another order, and outlast the removal of 
   expect tab.texts(css(".candidate:first-child .route li"))
     == ["Etch B or Etch A", "Rinse", "Etch A or Etch B"]
 
-  for button in ["Edit the tool", "Remove chamber 2", "Save and plan"] { tab.click(button) }
+  click_all(tab, ["Edit the tool", "Remove chamber 2", "Save and plan"])
   expect tab.texts(css(".candidate:first-child .route li")) == ["Etch A", "Rinse", "Etch A"]
   expect tab.texts(css(".figures dd"))[0] == "240 s"
 }
@@ -258,12 +248,9 @@ test "a step can be given three chambers and no fourth, and any of them can be t
 
 test "a wafer stays in its own chamber if the preferred one is full, and otherwise moves on" {
   set_time_limit(120s)
-  tab = open_tab("/")
-  for button in ["Open a tool", "Open Return visit", "Edit the tool"] { tab.click(button) }
-  for button in ["Remove W3", "Remove W2", "Remove step 3 of Double etch", "Add a recipe"] {
-    tab.click(button)
-  }
-
+  tab = open_from_menu("Return visit")
+  tab.click("Edit the tool")
+  click_all(tab, ["Remove W3", "Remove W2", "Remove step 3 of Double etch", "Add a recipe"])
   tab.click("Add a chamber to step 2 of Double etch")
   expect tab.is_disabled("Add a chamber to step 2 of Double etch")
   for (field, text) in [
@@ -280,7 +267,7 @@ test "a wafer stays in its own chamber if the preferred one is full, and otherwi
   tab.click("Save and plan")
   expect tab.texts(css("[data-move='3'] td"))[1..5] == ["15 s", "W1", "Bake A", "Bake A"]
   expect tab.texts(css(".figures dd"))[0] == "75 s"
-  for button in ["Edit the tool", "Remove W2", "Save and plan"] { tab.click(button) }
+  click_all(tab, ["Edit the tool", "Remove W2", "Save and plan"])
   expect tab.texts(css("[data-move='2'] td"))[2..5] == ["W1", "Bake A", "Bake B"]
   expect tab.texts(css(".figures dd"))[0] == "35 s"
 }

@@ -1,6 +1,6 @@
-import json
 import random
 import test_tabs { BrowserTab, css, open_tab, wait }
+import ../page_steps { click_all, open_from_menu, shelf_key, visit_tool }
 import ../rules/samples { tool_of }
 
 with test_tabs
@@ -81,22 +81,19 @@ test "the download is marked as UTF-8, so that a spreadsheet shows a chamber's n
 
 test "the download and the saved tool have right-to-left names with nothing added" {
   set_time_limit(120s)
-  tab = open_tab("/")
-  for button in ["Open a tool", "Open Head-on", "Edit the tool"] { tab.click(button) }
+  tab = open_from_menu("Head-on")
+  tab.click("Edit the tool")
   for at, name in ["ציפוי", "אפייה", "קירור"] { tab.type("Name of chamber {at + 1}", name) }
-  for button in ["Save and plan", "Force W2", "Download CSV"] { tab.click(button) }
+  click_all(tab, ["Save and plan", "Force W2", "Download CSV"])
   sheet = tab.downloads()[0].text()
   expect sheet.contains("1,0,W1,Load port,ציפוי,20,") and sheet.contains("\nאפייה,0,0,0,")
   expect sheet.contains("Still holding a wafer: ציפוי, קירור.")
-  saved = tab.stored(:local, "wafer-tools") else panic("nothing is stored")
+  saved = tab.stored(:local, shelf_key) else panic("nothing is stored")
   expect saved.contains(`["ציפוי","אפייה","קירור"]`)
 }
 
 fn open_and_force(example: Str, wafer: Str) -> BrowserTab {
-  tab = open_tab("/")
-  tab.set_frame_rate(10)
-  tab.click("Open a tool")
-  tab.click("Open {example}")
+  tab = open_from_menu(example)
   tab.click("Force {wafer}")
   wait(4s)
   tab
@@ -219,10 +216,7 @@ test "whatever is forced, a blocked time is marked just when it includes a stay 
       List.filled_by(3, _ => "{Char('A' + u8(rng.below(5)))}").join("")
     })
 
-    tool = tool_of(routes.map(route => route[..]))
-    tab.store(:local, "wafer-tools", "\{\"last_opened\": {json.encode(tool)}}")
-    tab.reload()
-    tab.set_frame_rate(10)
+    visit_tool(tab, tool_of(routes.map(route => route[..])))
     tab.click("6×")
     expect check_marks(tab) == 0
     for _ in 0..5 {

@@ -1,6 +1,6 @@
-import json
 import random
 import test_tabs { BoundingBox, BrowserTab, css, open_tab, wait }
+import ../page_steps { visit_tool }
 import ../picture/geometry { Point }
 import ../rules/tool { Recipe, Step, Tool, max_chambers }
 
@@ -36,7 +36,7 @@ test "each wafer is drawn where it is, and each arrow points where it's wanted" 
 }
 
 // Each wafer goes round the chambers twice.
-fn open_chambers(tab: BrowserTab, chambers: List<Text>) {
+fn visit_chambers(tab: BrowserTab, chambers: List<Text>) {
   steps = List.filled_by(min(2 * chambers.size, 8), at => Step {
     chamber: at % chambers.size,
     seconds: 3600,
@@ -51,12 +51,7 @@ fn open_chambers(tab: BrowserTab, chambers: List<Text>) {
     transfer_seconds: 1,
   }
 
-  open_tool(tab, tool)
-}
-
-fn open_tool(tab: BrowserTab, tool: Tool) {
-  tab.store(:local, "wafer-tools", "\{\"last_opened\": {json.encode(tool)}}")
-  tab.reload()
+  visit_tool(tab, tool)
 }
 
 fn touches(one: BoundingBox, other: BoundingBox) -> Bool {
@@ -97,7 +92,7 @@ test "long names are whole and apart, on a phone and on a desktop" {
     "WARM CHAMBER",
   ]
   tab = open_tab("/")
-  open_chambers(tab, names)
+  visit_chambers(tab, names)
   for width in [375, 1280] {
     tab.resize(width, 800)
     check_captions(tab)
@@ -132,7 +127,7 @@ test "every caption is whole and clear, with any number of chambers, in a run an
   count = each(1..=max_chambers)
   tab = open_tab("/")
   for names in awkward_names(count) {
-    open_chambers(tab, names)
+    visit_chambers(tab, names)
     expect tab.texts(css(".station .name"))[2..] == names
     check_at_each_width(tab)
     tab.click("See W{count}’s trial")
@@ -149,14 +144,14 @@ test "every caption is whole and clear, with any number of chambers, in a run an
 }
 
 // There's a wafer for each chamber, and each has two steps that list the same three.
-fn open_triplets(tab: BrowserTab, chambers: List<Text>) {
+fn visit_triplets(tab: BrowserTab, chambers: List<Text>) {
   recipes = [0, 3].map(first => {
     step = Step(List.filled_by(3, at => Size((first + at) % chambers.size)), 3600)
     Recipe { name: "From {first}", steps: [step, step] }
   })
 
   lot = List.filled_by(chambers.size, wafer => Size(wafer / 3))
-  open_tool(tab, Tool { name: "Triplets", chambers, recipes, lot, transfer_seconds: 1 })
+  visit_tool(tab, Tool { name: "Triplets", chambers, recipes, lot, transfer_seconds: 1 })
 }
 
 test "so is a trial's caption that names three chambers" {
@@ -164,7 +159,7 @@ test "so is a trial's caption that names three chambers" {
   count = each(3..=max_chambers)
   tab = open_tab("/")
   for names in awkward_names(count) {
-    open_triplets(tab, names)
+    visit_triplets(tab, names)
 
     // Every chamber is full once the wafer that's tried has moved.
     tab.type("Moves made", "{count - 1}")
@@ -183,7 +178,7 @@ fn fits_phone(tab: BrowserTab, frames: [Str]) -> Bool {
 test "cards, trials and the editor fit a phone, with three long names in a step" {
   set_time_limit(120s)
   tab = open_tab("/")
-  open_triplets(tab, ["A", "B", "C"].map(letter => "WWWWWWWWWWW{letter}"))
+  visit_triplets(tab, ["A", "B", "C"].map(letter => "WWWWWWWWWWW{letter}"))
   tab.resize(375, 800)
   tab.type("Moves made", "1")
   expect tab.is_visible("Move W2 to WWWWWWWWWWWC instead")

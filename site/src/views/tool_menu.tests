@@ -1,4 +1,5 @@
 import test_tabs { css, open_tab, wait }
+import ../page_steps { open_stored, pick_tool }
 
 with test_tabs
 
@@ -9,8 +10,7 @@ test "an example opens at its first refusal, even during a move, and is still op
   tab.type("Moves made", "30")
   tab.click("Play")
   wait(1500ms)
-  tab.click("Open a tool")
-  tab.click("Open Return visit")
+  pick_tool(tab, "Return visit")
   wait(3s)
   expect tab.texts(css(".readout")) == ["2 of 12 moves made · 40 s"]
   tab.reload()
@@ -21,17 +21,14 @@ test "opening a smaller tool closes the trial" {
   set_time_limit(120s)
   tab = open_tab("/")
   tab.click("See W2’s trial")
-  tab.click("Open a tool")
-  tab.click("Open Head-on")
+  pick_tool(tab, "Head-on")
   expect tab.texts(css(".readout")) == ["1 of 12 moves made · 4 s"]
 }
 
 test "a saved tool that names a missing chamber isn't loaded" {
   (chamber, title) = each((0, "Saved"), (1, "Two products"))
-  tab = open_tab("/")
   saved = `{"last_opened": {"name": "Saved", "chambers": ["A"], "lot": [0], "transfer_seconds": 1,`
     + `"recipes": [{"name": "R", "steps": [{"chamber": ?, "seconds": 1}]}]}}`
-  tab.store(:local, "wafer-tools", saved.replace("?", "{chamber}"))
-  tab.reload()
+  tab = open_stored(saved.replace("?", "{chamber}"))
   expect tab.texts(css("#tool h2")) == [title]
 }

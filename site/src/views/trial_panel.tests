@@ -1,6 +1,7 @@
-import json
 import test_tabs { BrowserTab, css, open_tab, wait }
-import ../rules/tool { Recipe, Step, Tool }
+import ../page_steps { open_on }
+import ../rules/samples { named_tool }
+import ../rules/tool { Seconds, max_steps }
 
 with test_tabs
 
@@ -62,31 +63,19 @@ const explained =
   "W2 and W3 can’t both finish, wherever the others go, so no other guess here can do better."
 
 // There's a wafer for each route, and the last of them is refused as it enters.
-fn open_trial(routes: [List<Size>]) -> BrowserTab {
-  tool = Tool {
-    name: "Coats",
-    chambers: ["Coat", "Bake", "Cool", "Rinse", "Dry"],
-    recipes: routes.map(route => Recipe {
-      name: "From {route[0]}",
-      steps: route.map(chamber => Step { chamber, seconds: 20 }),
-    }),
-    lot: List.filled_by(routes.size, wafer => wafer),
-    transfer_seconds: 5,
-  }
-
-  tab = open_tab("/")
-  tab.store(:local, "wafer-tools", "\{\"last_opened\": {json.encode(tool)}}")
-  tab.reload()
+fn see_last_wafers_trial(routes: [Str]) -> BrowserTab {
+  times = List.filled(routes.size, List.filled(max_steps, Seconds(20)))
+  tab = open_on(named_tool(["Coat", "Bake", "Cool", "Rinse", "Dry"], routes, times))
   expect tab.is_visible("Choosing move {routes.size}")
   tab.click("See W{routes.size}’s trial")
   tab
 }
 
 // W1 begins with two steps in Coat, and W2 goes the other way.
-fn open_two_coats() -> BrowserTab { open_trial([[0, 0, 1, 2], [2, 1, 0]]) }
+fn open_two_coats() -> BrowserTab { see_last_wafers_trial(["AABC", "CBA"]) }
 
 // W1 wanders between Rinse and Dry, while W2 and W3 meet head-on.
-fn open_bystander() -> BrowserTab { open_trial([[3, 4, 3, 4, 3, 4, 3, 0], [0, 1, 2], [2, 1, 0]]) }
+fn open_bystander() -> BrowserTab { see_last_wafers_trial(["DEDEDEDA", "ABC", "CBA"]) }
 
 test "a trial says why it tries a step within one chamber only on the way to another" {
   set_time_limit(120s)
