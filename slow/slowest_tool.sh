@@ -32,12 +32,12 @@ test "the slowest tool known" {
 
   lot = "1001212012100101001112210".bytes.map(digit => Size(digit - '0'))
   tab = open_from_menu("Sample", saved: [Tool { ..routed, lot }])
-  expect figures(tab) == ["13,302 s", "25 of 25", "1,125 s", "232"]
+  expect figures(tab) == Figures { run_time: "13,302 s", finished: "25 of 25", arm_busy: "1,125 s", refusals: "232" }
   tab.reload()
   tab.type("Moves made", "39")
   expect last_step_of(tab, "See W9’s trial for A")
     == "No order finishes every wafer, so the move is refused."
-  expect tab.texts(css(".readout")) == ["Only imagined · step 290612 of 290612"]
+  expect readout(tab) == "Only imagined · step 290612 of 290612"
 }
 END
 

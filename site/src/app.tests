@@ -1,4 +1,8 @@
 import test_tabs { BrowserTab, css, open_tab, wait }
+import ./page_reading {
+  Figures, chamber_captions, chamber_times, figures, listed_moves, move_summary, port_captions,
+  readout, tool_title,
+}
 import ./page_steps { click_all, open_from_menu, open_on }
 import ./rules/samples { named_tool, tool_of, two_banks, wanderers }
 import ./rules/tool { Recipe, Seconds, Step, Tool }
@@ -11,10 +15,10 @@ test "the run can be stepped both ways, and scrubbed" {
   tab.type("Moves made", "0")
   tab.click("Step")
   wait(3s)
-  expect tab.texts(css(".readout")) == ["1 of 33 moves made · 5 s"]
+  expect readout(tab) == "1 of 33 moves made · 5 s"
   tab.type("Moves made", "4")
   tab.click("Back")
-  expect tab.texts(css(".readout")) == ["3 of 33 moves made · 30 s"]
+  expect readout(tab) == "3 of 33 moves made · 30 s"
   tab.click("Rewind to the start")
   expect tab.is_disabled("Back")
 }
@@ -51,15 +55,13 @@ test "Next refusal goes from one to another until there are no more" {
 test "the picture says what each chamber is doing, and has an arrow for each verdict" {
   set_time_limit(120s)
   tab = open_tab("/")
-  expect tab.texts(css(".activity")) == [
-    "3 to go", "0 finished", "20 s left", "35 s left", "empty", "blocked 0 s",
-    "empty",
-  ]
+  expect port_captions(tab) == ["3 to go", "0 finished"]
+  expect chamber_captions(tab) == ["20 s left", "35 s left", "empty", "blocked 0 s", "empty"]
   expect tab.count(css(".arrow")) == 2
   tab.click("Step")
   wait(4s)
-  expect tab.texts(css(".activity"))
-    == ["3 to go", "0 finished", "blocked 20 s", "empty", "20 s left", "blocked 40 s", "empty"]
+  expect port_captions(tab) == ["3 to go", "0 finished"]
+  expect chamber_captions(tab) == ["blocked 20 s", "empty", "20 s left", "blocked 40 s", "empty"]
 }
 
 test "playing runs to the end of the lot" {
@@ -72,7 +74,7 @@ test "playing runs to the end of the lot" {
   expect tab.is_visible("The lot is finished")
     and tab.is_disabled("Play")
     and tab.is_disabled("Step")
-  expect tab.texts(css(".activity"))[..2] == ["0 to go", "6 finished"]
+  expect port_captions(tab) == ["0 to go", "6 finished"]
 }
 
 test "a pause holds the clock partway through a move, and Back returns to its start" {
@@ -81,11 +83,11 @@ test "a pause holds the clock partway through a move, and Back returns to its st
   tab.click("Play")
   wait(600ms)
   tab.click("Pause")
-  paused = tab.texts(css(".readout"))
+  paused = readout(tab)
   wait(10s)
-  expect tab.texts(css(".readout")) == paused and paused != ["4 of 33 moves made · 35 s"]
+  expect readout(tab) == paused and paused != "4 of 33 moves made · 35 s"
   tab.click("Back")
-  expect tab.texts(css(".readout")) == ["4 of 33 moves made · 35 s"]
+  expect readout(tab) == "4 of 33 moves made · 35 s"
 }
 
 test "three quick presses of Step make three moves" {
@@ -110,7 +112,7 @@ test "the arrow keys move through an open trial, and otherwise through the run" 
   set_time_limit(120s)
   tab = open_tab("/")
   for key in ["t", "right", "right", "left", "p"] { tab.press(key) }
-  expect tab.texts(css(".readout")) == ["Only imagined · step 2 of 10"]
+  expect readout(tab) == "Only imagined · step 2 of 10"
   for key in ["escape", "left"] { tab.press(key) }
   expect tab.is_visible("Choosing move 4") and tab.is_visible("Play")
   tab.press("n")
@@ -163,8 +165,8 @@ test "the largest and most tangled tool finishes its lot" {
   tangled = tool_of(["EEBDADDF", "CBDEBEEF", "AACCCECD", "FFDAFAEB"])
   largest = Tool { ..tangled, lot: List.filled_by(25, wafer => Size(wafer % 4)) }
   tab = open_on(largest)
-  expect tab.texts(css(".figures dd"))[1..3] == ["25 of 25", "450 s"]
-  expect tab.count(css(".move-list tbody tr")) == 225
+  expect figures(tab).finished == "25 of 25" and figures(tab).arm_busy == "450 s"
+  expect listed_moves(tab).size == 225
 }
 
 // This was bred to be slow, by a search that kept changing the routes, times and lot.
@@ -188,11 +190,11 @@ test "a hard tool with no choices is planned, and a long trial of it can be foll
   lot = "2323012301000000002301000".bytes.map(digit => Size(digit - '0'))
   hardest = Tool { ..routed, recipes, lot }
   tab = open_on(hardest)
-  expect tab.texts(css(".figures dd"))[1] == "25 of 25"
+  expect figures(tab).finished == "25 of 25"
   tab.type("Moves made", "76")
   tab.click("See W7’s trial")
   tab.press_in("Trial step", "end")
-  expect tab.texts(css(".readout")) == ["Only imagined · step 176 of 176"]
+  expect readout(tab) == "Only imagined · step 176 of 176"
   expect tab.texts(css(".trial-step [aria-current=step]")) == tab.texts(css(".caption"))
 }
 
@@ -202,15 +204,14 @@ test "a full lot goes through two banks of three chambers" {
   banks = named_tool(names, ["[ABC][DEF]".repeat(4)], [[90, 60, 90, 60, 90, 60, 90, 60]])
   tool = Tool { ..banks, lot: List.filled(25, Size(0)) }
   tab = open_on(tool)
-  expect tab.texts(css(".figures dd")) == ["3,485 s", "25 of 25", "1,125 s", "52"]
-  expect tab.count(css(".move-list tbody tr")) == 225
-  working = tab.texts(css(".chamber-times tbody td:nth-child(2)"))
+  expect figures(tab)
+    == Figures { run_time: "3,485 s", finished: "25 of 25", arm_busy: "1,125 s", refusals: "52" }
+  expect listed_moves(tab).size == 225
+  working = chamber_times(tab).working
   expect working[0] == "3,060 s" and working[5] == "1,800 s"
   tab.click("Edit the tool")
   expect tab.is_disabled("Add a chamber to step 1 of {tool.recipes[0].name}")
 }
-
-fn figures(tab: BrowserTab) -> List<Text> { tab.texts(css(".figures dd")) }
 
 fn last_step_of(tab: BrowserTab, trial: Str) -> Text {
   tab.click(trial)
@@ -218,18 +219,23 @@ fn last_step_of(tab: BrowserTab, trial: Str) -> Text {
   tab.texts(css(".caption"))[0]
 }
 
-const two_banks_figures: List<Text> = ["1,125 s", "25 of 25", "1,125 s", "124"]
+const two_banks_figures = Figures {
+  run_time: "1,125 s",
+  finished: "25 of 25",
+  arm_busy: "1,125 s",
+  refusals: "124",
+}
 
 test "Two banks is saved and reloaded, and its first refusal's trial is followed to the end" {
   set_time_limit(120s)
   tab = open_from_menu("Two banks", saved: [two_banks()])
   click_all(tab, ["Edit the tool", "Save and plan"])
-  expect figures(tab) == two_banks_figures and tab.count(css(".move-list tbody tr")) == 225
+  expect figures(tab) == two_banks_figures and listed_moves(tab).size == 225
   expect tab.is_visible("Choosing move 6") and tab.is_visible("Force W6 to F")
   expect last_step_of(tab, "See W6’s trial for F")
     == "No order finishes every wafer, so the move is refused."
   tab.reload()
-  expect tab.texts(css("#tool h2")) == ["Two banks"] and figures(tab) == two_banks_figures
+  expect tool_title(tab) == "Two banks" and figures(tab) == two_banks_figures
   expect tab.count(css(".toast")) == 0
 }
 
@@ -241,23 +247,24 @@ test "in Two banks, a move by hand is kept and undone, and forcing ends in deadl
   click_all(tab, ["Edit the tool", "Save and plan"])
   expect tab.is_visible("Moves kept: 1 of 1.")
   tab.click("Restore the robot’s plan")
-  expect tab.texts(css("[data-move='1'] td"))[2..5] == ["W1", "Load port", "A"]
+  expect move_summary(tab, 1) == "W1 from Load port to A at 0 s"
 
   tab.type("Moves made", "5")
   tab.click("Force W6 to F")
   tab.type("Moves made", "6")
   tab.click("Keep forcing")
   tab.type("Moves made", "42")
-  expect tab.is_visible("Deadlock") and tab.count(css(".move-list tbody tr")) == 42
+  expect tab.is_visible("Deadlock") and listed_moves(tab).size == 42
   expect tab.texts(css(".circle .wafer-chip")) == ["W1", "W2", "W3", "W4", "W5", "W6"]
-  expect tab.is_visible("Stopped at") and figures(tab)[0] == "330 s"
+  expect tab.is_visible("Stopped at") and figures(tab).run_time == "330 s"
 }
 
 test "a tool whose wafers wander far before they're stuck is planned, and a late order is found" {
   set_time_limit(120s)
   tab = open_from_menu("Sample", saved: [wanderers()])
-  expect figures(tab) == ["42,812 s", "25 of 25", "450 s", "129"]
-  expect tab.count(css(".move-list tbody tr")) == 225
+  expect figures(tab)
+    == Figures { run_time: "42,812 s", finished: "25 of 25", arm_busy: "450 s", refusals: "129" }
+  expect listed_moves(tab).size == 225
   tab.type("Moves made", "40")
   expect last_step_of(tab, "See W9’s trial for E")
     == "No wafer is left inside, so the move is allowed."

@@ -1,5 +1,6 @@
 // test/unfinished_opening.py really stops the page. These begin with the mark that it then leaves.
 import test_tabs { BrowserTab, css, open_blank_tab, open_tab }
+import ./page_reading { tool_title }
 import ./page_steps { open_stored, pick_tool, shelf_key, shelf_text, visit_stored }
 import ./rules/samples { tool_of }
 
@@ -21,17 +22,15 @@ fn open_after_stop(shelf: Str) -> BrowserTab {
   tab
 }
 
-fn title(tab: BrowserTab) -> Text { tab.texts(css("#tool h2"))[0] }
-
 test "a tool that didn't finish opening is reported once, and can be opened again" {
   set_time_limit(120s)
   tab = open_after_stop(shelf_with_sample())
-  expect title(tab) == "Two products" and tab.is_visible(notice)
+  expect tool_title(tab) == "Two products" and tab.is_visible(notice)
   tab.reload()
-  expect title(tab) == "Two products" and tab.count(css(".toast")) == 0
+  expect tool_title(tab) == "Two products" and tab.count(css(".toast")) == 0
   pick_tool(tab, "Sample")
   tab.reload()
-  expect title(tab) == "Sample" and tab.count(css(".toast")) == 0
+  expect tool_title(tab) == "Sample" and tab.count(css(".toast")) == 0
 }
 
 test "a damaged tool is reported as well" {
@@ -44,7 +43,7 @@ test "a plain visit leaves the saved tools' text as it was, and so any notice of
   tab = open_stored(shelf_with_sample(others: [damaged_tool]))
   before = tab.stored(:local, shelf_key)
   tab.reload()
-  expect title(tab) == "Sample" and tab.is_visible("1 saved tool couldn’t be read.")
+  expect tool_title(tab) == "Sample" and tab.is_visible("1 saved tool couldn’t be read.")
   expect tab.stored(:local, shelf_key) == before
 }
 
@@ -57,5 +56,5 @@ test "a tool opens as usual in a second tab, in a hidden one and with storage fu
   second.close()
   first.set_storage_full(true)
   first.reload()
-  expect title(first) == "Sample" and first.count(css(".toast")) == 0
+  expect tool_title(first) == "Sample" and first.count(css(".toast")) == 0
 }

@@ -1,6 +1,7 @@
 import json
 import random
 import test_tabs { BrowserTab, css, open_tab, role, wait }
+import ./page_reading { figures, tool_title }
 import ./page_steps {
   click_all, delete_tool, open_stored, pick_tool, save_as, shelf_key, shelf_text, visit_stored,
 }
@@ -162,7 +163,7 @@ test "a damaged tool is reported and kept, and doesn't hide a good one" {
   set_time_limit(120s)
   (bench, rig) = (tool_text("Bench", 30), tool_text("Rig", 0))
   tab = open_stored(shelf_text([bench, rig], last_opened: bench))
-  expect tab.texts(css("#tool h2")) == ["Bench"] and tab.texts(css(".figures dd"))[0] == "40 s"
+  expect tool_title(tab) == "Bench" and figures(tab).run_time == "40 s"
 
   // The notice waits for someone who has looked away.
   wait(1m)
@@ -178,13 +179,13 @@ test "if the damaged tool was open last, Two products opens, and the tool is cou
   set_time_limit(120s)
   (bench, rig) = (tool_text("Bench", 30), tool_text("Rig", 0))
   tab = open_stored(shelf_text([bench, rig], last_opened: rig))
-  expect tab.texts(css("#tool h2")) == ["Two products"] and listed(tab) == ["Bench"]
+  expect tool_title(tab) == "Two products" and listed(tab) == ["Bench"]
   expect tab.is_visible("1 saved tool couldn’t be read.")
 }
 
 test "text that can't be divided into tools is reported" {
   tab = open_stored(`{"tools": [`)
-  expect tab.texts(css("#tool h2")) == ["Two products"]
+  expect tool_title(tab) == "Two products"
   expect tab.is_visible("Your saved tools couldn’t be read.")
 }
 
@@ -197,7 +198,7 @@ test "tools that were saved with names that can't be told apart still open, and 
   for at, tool in saved {
     tab.click("Open a tool")
     tab.click(css("[aria-label='Open {tool.name}']"))
-    expect stored(tab).last_opened == tool and tab.texts(css(".figures dd"))[0] == "26 s"
+    expect stored(tab).last_opened == tool and figures(tab).run_time == "26 s"
     if at > 0 { continue }
 
     // Mending its chambers isn't enough, while its name is another tool's too.
@@ -245,8 +246,7 @@ test "whatever is damaged and whatever is done next, good tools are listed and n
 
   last = rng.below(entries.size)
   tab = open_stored(shelf_text(entries, last_opened: entries[last]))
-  expect tab.texts(css("#tool h2"))[0]
-    == if good.has("Tool {last}") { "Tool {last}" } else { "Two products" }
+  expect tool_title(tab) == if good.has("Tool {last}") { "Tool {last}" } else { "Two products" }
   expect tab.is_visible("{damaged.size.with_noun("saved tool", "saved tools")} couldn’t be read.")
   expect listed(tab) == good
   for step in 0..4 {
@@ -257,7 +257,7 @@ test "whatever is damaged and whatever is done next, good tools are listed and n
     spoiled = text.replace(`"tools":[`, "\"tools\":[{damaged[damaged.size - 1]}{separator}")
     tab.store(:local, shelf_key, spoiled, is_heard: false)
 
-    shown = tab.texts(css("#tool h2"))[0]
+    shown = tool_title(tab)
     if good.has(shown) and rng.below(2) == 0 {
       delete_tool(tab, shown)
       good.retain(name => name != shown)
@@ -289,7 +289,7 @@ test "damage outside any tool hides nothing that can be read, and is kept howeve
 
   for (text, unreadable, opens, lists) in rounds {
     visit_stored(tab, text)
-    expect tab.texts(css("#tool h2")) == [opens] and listed(tab) == lists
+    expect tool_title(tab) == opens and listed(tab) == lists
     expect tab.is_visible("Your saved tools couldn’t be read.") == lists.is_empty()
     expect tab.screen().contains("couldn’t be read") == lists.is_empty()
     save_as(tab, "Third")

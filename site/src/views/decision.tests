@@ -1,4 +1,7 @@
 import test_tabs { BrowserTab, becomes_true, css, open_tab, wait }
+import ../page_reading {
+  chamber_captions, chamber_times, figures, listed_move, move_summary, readout, run_time_label,
+}
 import ../page_steps { click_all, click_and_wait, open_from_menu, open_on }
 import ../rules/samples { named_tool, tool_of }
 import ../rules/tool { Seconds, Tool }
@@ -54,7 +57,7 @@ test "rewinding keeps a forced move until another is chosen in its place" {
     == ["Forced", "Allowed", "Chamber full", "Chamber full"]
   tab.click("Move W1 instead")
   wait(4s)
-  expect tab.texts(css(".readout")) == ["5 of 33 moves made · 75 s"]
+  expect readout(tab) == "5 of 33 moves made · 75 s"
 }
 
 test "forcing partway through the robot's move replaces that move" {
@@ -64,7 +67,7 @@ test "forcing partway through the robot's move replaces that move" {
   wait(2s)
   tab.click("Force W2")
   wait(5s)
-  expect tab.texts(css(".readout")) == ["5 of 5 moves made · 40 s"]
+  expect readout(tab) == "5 of 5 moves made · 40 s"
 }
 
 test "the end of the lot shows each wafer's time in the tool" {
@@ -84,8 +87,8 @@ test "a wafer that isn't next to load is offered no move, and doesn't stop a dea
   expect tab.is_visible("Deadlock")
   expect tab.texts(css(".candidate .wafer-chip")) == ["W3", "W1", "W2"]
   expect tab.count(css(".candidate button")) == 0
-  expect tab.texts(css(".readout")) == ["2 of 2 moves made · 14 s"]
-  expect tab.texts(css(".activity"))[2..5] == ["blocked for good", "blocked for good", "empty"]
+  expect readout(tab) == "2 of 2 moves made · 14 s"
+  expect chamber_captions(tab)[..3] == ["blocked for good", "blocked for good", "empty"]
 }
 
 test "when a second circle closes, both are listed, drawn and reported" {
@@ -169,20 +172,11 @@ test "the keyboard can reach the end of the panel, however the run stands" {
   check_keys_reach(tab, css("#look-ahead > ul > li:last-child"))
 }
 
-// The run's time, and its refusals.
-fn totals(tab: BrowserTab) -> List<Text> {
-  tab.texts(css(".figures > :is(:first-child, :last-child) > dd"))
-}
-
-// A move's start, wafer, and the places that it's from and to.
-fn move_row(tab: BrowserTab, number: Int) -> List<Text> {
-  tab.texts(css("[data-move='{number}'] td"))[1..5]
-}
-
 test "a wafer with a choice has one card, which gives each chamber's verdict" {
   set_time_limit(120s)
   tab = open_from_menu("Twin etch")
-  expect tab.is_visible("Choosing move 4") and totals(tab) == ["155 s", "1"]
+  expect tab.is_visible("Choosing move 4")
+  expect figures(tab).run_time == "155 s" and figures(tab).refusals == "1"
   expect tab.texts(css(".candidate .wafer-chip")) == ["W3", "W1", "W2"]
   expect tab.texts(css(".candidate h3"))
     == ["Load port → Etch A or Etch B", "Rinse → Etch A or Etch B", "Etch B → Rinse"]
@@ -215,13 +209,14 @@ test "a circle with a choice shows every wait, and another chamber can be chosen
     "W3 is in Etch A and needs Rinse, which holds W1.",
   ]
   expect tab.count(css(".arrow")) == 4 and tab.count(css(".arrow.waiting")) == 4
-  expect tab.texts(css(".activity"))[2..] == List.filled(3, Text("blocked for good"))
-  expect tab.texts(css(".figures > :first-child > *")) == ["Stopped at", "75 s"]
+  expect chamber_captions(tab) == List.filled(3, Text("blocked for good"))
+  expect run_time_label(tab) == "Stopped at" and figures(tab).run_time == "75 s"
 
   click_all(tab, ["Take back move 4", "Rewind to the start"])
   tab.click("Move W1 to Etch B instead")
-  expect move_row(tab, 2) == ["5 s", "W2", "Load port", "Etch A"] and totals(tab)[0] == "155 s"
-  expect tab.texts(css(".chamber-times tbody td:nth-child(2)")) == ["70 s", "50 s", "60 s"]
+  expect move_summary(tab, 2) == "W2 from Load port to Etch A at 5 s"
+  expect figures(tab).run_time == "155 s"
+  expect chamber_times(tab).working == ["70 s", "50 s", "60 s"]
   expect tab.texts(css("[data-chamber='1'] .working"))[0] == "W1"
 }
 
@@ -230,13 +225,14 @@ const twins: List<Text> = ["Etch A", "Etch B", "Rinse"]
 test "a wafer that's refused one chamber is taken to the other, and can be forced to the first" {
   set_time_limit(120s)
   tab = open_on(named_tool(twins, ["CA", "[AB]C"], [[30, 20], [20, 10]]))
-  expect tab.is_visible("Choosing move 2") and totals(tab) == ["65 s", "1"]
+  expect tab.is_visible("Choosing move 2")
+  expect figures(tab).run_time == "65 s" and figures(tab).refusals == "1"
   expect tab.texts(css(".choice .badge")) == ["Refused", "Next move"]
   expect tab.count(css(".arrow.refused")) == 1 and tab.count(css(".arrow.allowed")) == 1
-  expect move_row(tab, 2) == ["5 s", "W2", "Load port", "Etch B"]
+  expect move_summary(tab, 2) == "W2 from Load port to Etch B at 5 s"
   click_and_wait(tab, "Force W2 to Etch A")
   expect tab.is_visible("The run ends in deadlock: W1 waits for W2, which waits for W1.")
-  expect tab.texts(css(".activity"))[3] == "empty"
+  expect chamber_captions(tab)[1] == "empty"
 }
 
 test "each of a wafer's refused moves is counted and marked" {
@@ -247,18 +243,19 @@ test "each of a wafer's refused moves is counted and marked" {
   expect tab.is_visible("W2 to A, W2 to B refused at move 2")
 
   // Both are refused again once W1 is in D, and then B is while W1 is in A.
-  expect totals(tab)[1] == "5"
+  expect figures(tab).refusals == "5"
 }
 
 test "two wafers that want each other's chambers aren't deadlocked while one has a way out" {
   set_time_limit(120s)
   tab = open_on(named_tool(twins, ["AC", "B", "C[AB]"], [[20, 20], [60], [20, 20]]))
-  expect move_row(tab, 3) == ["10 s", "W3", "Load port", "Rinse"]
-  expect tab.texts(css("[data-move='3'] td"))[7].starts_with("W2, ")
+  expect move_summary(tab, 3) == "W3 from Load port to Rinse at 10 s"
+  expect listed_move(tab, 3).order.starts_with("W2, ")
   tab.type("Moves made", "3")
   expect tab.is_visible("Choosing move 4") and tab.count(css(".arrow.waiting")) == 0
-  expect move_row(tab, 4) == ["70 s", "W2", "Etch B", "Unload port"]
-  expect move_row(tab, 5) == ["75 s", "W3", "Rinse", "Etch B"] and totals(tab) == ["110 s", "0"]
+  expect move_summary(tab, 4) == "W2 from Etch B to Unload port at 70 s"
+  expect move_summary(tab, 5) == "W3 from Rinse to Etch B at 75 s"
+  expect figures(tab).run_time == "110 s" and figures(tab).refusals == "0"
 }
 
 test "there's no circle while a wafer that it would need can still move within its chamber" {
@@ -269,7 +266,8 @@ test "there's no circle while a wafer that it would need can still move within i
   click_and_wait(tab, "Force W3")
   expect tab.is_visible("No way to finish") and tab.count(css(".circle, .arrow.waiting")) == 0
   click_and_wait(tab, "Keep forcing")
-  expect move_row(tab, 4) == ["35 s", "W3", "Cool", "Cool"] and totals(tab)[0] == "60 s"
+  expect move_summary(tab, 4) == "W3 from Cool to Cool at 35 s"
+  expect figures(tab).run_time == "60 s"
   expect tab.texts(css(".ending"))
     == ["The run ends in deadlock: W1 waits for W2, W2 waits for W1 or W3, W3 waits for W1."]
 }
@@ -278,12 +276,11 @@ test "wafers that want each other's chambers, but only queue behind a circle, ar
   set_time_limit(120s)
   times = List.filled(4, List.filled(2, Seconds(20)))
   tab = open_on(named_tool(["Coat", "Bake", "Cool", "Scan"], ["A[BC]", "BA", "CD", "DC"], times))
-  expect totals(tab)[0] == "130 s"
+  expect figures(tab).run_time == "130 s"
   tab.type("Moves made", "3")
   click_and_wait(tab, "Force W4")
   expect tab.is_visible("The run ends in deadlock: W3 waits for W4, which waits for W3.")
-  expect tab.texts(css(".activity"))[2..].map(it => it == "blocked for good")
-    == [false, false, true, true]
+  expect chamber_captions(tab).map(it => it == "blocked for good") == [false, false, true, true]
   expect tab.texts(css(".ending + p"))[0]
     .ends_with("Still holding a wafer: Coat, Bake, Cool, Scan.")
 }

@@ -1,4 +1,5 @@
-import test_tabs { BrowserTab, css, open_tab }
+import test_tabs { css, open_tab }
+import ../page_reading { chamber_times, figures, listed_move, move_summary, readout, tool_title }
 import ../page_steps { click_all, delete_tool, open_from_menu, pick_tool, save_as }
 
 with test_tabs
@@ -19,15 +20,13 @@ test "a described tool is planned, saved and listed" {
   tab.click("Remove step 1 of Contact")
   tab.click("Remove W1")
   tab.click("Save and plan")
-  expect tab.texts(css(".chamber-times tbody td:nth-child(1)"))
-    == ["Clean", "Deposit", "Anneal", "Cool", "Polish"]
-  expect tab.texts(css(".chamber-times tbody td:nth-child(2)"))
-    == ["30 s", "60 s", "0 s", "0 s", "14 s"]
+  expect chamber_times(tab).names == ["Clean", "Deposit", "Anneal", "Cool", "Polish"]
+  expect chamber_times(tab).working == ["30 s", "60 s", "0 s", "0 s", "14 s"]
 
   pick_tool(tab, "Head-on")
   tab.reload()
   pick_tool(tab, "Bench")
-  expect tab.texts(css(".readout")) == ["0 of 8 moves made · 0 s"]
+  expect readout(tab) == "0 of 8 moves made · 0 s"
 }
 
 test "a mistake is explained until it's mended" {
@@ -85,7 +84,8 @@ test "steps and wafers can be put in another order" {
   }
 
   tab.click("Save and plan")
-  expect tab.texts(css("[data-move='1'] td"))[2..6] == ["W1", "Load port", "Cool", "35 s"]
+  expect move_summary(tab, 1) == "W1 from Load port to Cool at 0 s"
+  expect listed_move(tab, 1).working == "35 s"
 }
 
 test "two tabs don't overwrite each other's tools" {
@@ -115,7 +115,7 @@ test "each list can be filled to its limit and no further, and the result can be
   }
 
   tab.click("Save and plan")
-  expect tab.texts(css(".figures dd"))[1] == "25 of 25"
+  expect figures(tab).finished == "25 of 25"
 }
 
 test "undoing a deletion doesn't overwrite a tool that has taken the name since" {
@@ -128,7 +128,7 @@ test "undoing a deletion doesn't overwrite a tool that has taken the name since"
   tab.click("Add a wafer for Gate")
   tab.click("Save and plan")
   tab.click("Undo")
-  expect tab.texts(css("#tool h2")) == ["My tool 1 1"]
+  expect tool_title(tab) == "My tool 1 1"
   tab.click("Open a tool")
   expect tab.is_visible("Yours: 5 chambers, 6 wafers.")
     and tab.is_visible("Yours: 5 chambers, 7 wafers.")
@@ -210,8 +210,6 @@ test "each way out of the editor asks first, just when there are changes that it
   expect has_asked == (is_changed and way_out != :save)
 }
 
-fn first_move_to(tab: BrowserTab) -> Text { tab.texts(css("[data-move='1'] td"))[4] }
-
 test "a step's chambers can be put in another order, and outlast the removal of one" {
   set_time_limit(120s)
   tab = open_from_menu("Twin etch")
@@ -223,13 +221,13 @@ test "a step's chambers can be put in another order, and outlast the removal of 
   expect tab.value("Second chamber for step 1 of Double etch") == "0"
   tab.click("Save and plan")
   tab.reload()
-  expect first_move_to(tab) == "Etch B"
+  expect listed_move(tab, 1).to == "Etch B"
   expect tab.texts(css(".candidate:first-child .route li"))
     == ["Etch B or Etch A", "Rinse", "Etch A or Etch B"]
 
   click_all(tab, ["Edit the tool", "Remove chamber 2", "Save and plan"])
   expect tab.texts(css(".candidate:first-child .route li")) == ["Etch A", "Rinse", "Etch A"]
-  expect tab.texts(css(".figures dd"))[0] == "240 s"
+  expect figures(tab).run_time == "240 s"
 }
 
 test "a step can be given three chambers and no fourth, and any of them can be taken off" {
@@ -265,9 +263,9 @@ test "a wafer stays in its own chamber if the preferred one is full, and otherwi
   }
 
   tab.click("Save and plan")
-  expect tab.texts(css("[data-move='3'] td"))[1..5] == ["15 s", "W1", "Bake A", "Bake A"]
-  expect tab.texts(css(".figures dd"))[0] == "75 s"
+  expect move_summary(tab, 3) == "W1 from Bake A to Bake A at 15 s"
+  expect figures(tab).run_time == "75 s"
   click_all(tab, ["Edit the tool", "Remove W2", "Save and plan"])
-  expect tab.texts(css("[data-move='2'] td"))[2..5] == ["W1", "Bake A", "Bake B"]
-  expect tab.texts(css(".figures dd"))[0] == "35 s"
+  expect move_summary(tab, 2) == "W1 from Bake A to Bake B at 15 s"
+  expect figures(tab).run_time == "35 s"
 }

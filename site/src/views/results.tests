@@ -1,5 +1,9 @@
 import random
 import test_tabs { BrowserTab, css, open_tab, wait }
+import ../page_reading {
+  Figures, ListedMove, chamber_captions, chamber_times, figures, listed_move, listed_moves,
+  run_time_label,
+}
 import ../page_steps { click_all, open_from_menu, shelf_key, visit_tool }
 import ../rules/samples { tool_of }
 
@@ -9,9 +13,8 @@ test "each chamber's working time is the sum of the lot's steps there" {
   tab = open_tab("/")
 
   // There are three wafers of each recipe, so Etch works for 3 × (40 + 40) + 3 × 30 seconds.
-  expect tab.texts(css(".chamber-times tbody td:nth-child(2)"))
-    == ["105 s", "330 s", "60 s", "75 s", "150 s"]
-  expect tab.texts(css(".figures dd"))[1..3] == ["6 of 6", "165 s"]
+  expect chamber_times(tab).working == ["105 s", "330 s", "60 s", "75 s", "150 s"]
+  expect figures(tab).finished == "6 of 6" and figures(tab).arm_busy == "165 s"
 }
 
 test "the figures follow a forced move, and so does the download" {
@@ -20,10 +23,22 @@ test "the figures follow a forced move, and so does the download" {
   tab.set_frame_rate(10)
   tab.click("Force W2")
   wait(3s)
-  expect tab.texts(css(".figures dd")) == ["75 s", "0 of 6", "25 s", "3"]
-  expect tab.texts(css(".chamber-times tbody td"))[..4] == ["Clean", "40 s", "20 s or more", "15 s"]
-  expect tab.texts(css("[data-move='4'] td"))
-    == ["4", "30 s", "W3", "Load port", "Clean", "20 s", "20 s or more", "W1, W3, W2"]
+  expect figures(tab)
+    == Figures { run_time: "75 s", finished: "0 of 6", arm_busy: "25 s", refusals: "3" }
+  times = chamber_times(tab)
+  expect times.names[0] == "Clean" and times.working[0] == "40 s"
+  expect times.blocked[0] == "20 s or more" and times.empty[0] == "15 s"
+  expect listed_move(tab, 4) == ListedMove {
+    number: "4",
+    start: "30 s",
+    wafer: "W3",
+    from: "Load port",
+    to: "Clean",
+    working: "20 s",
+    blocked: "20 s or more",
+    order: "W1, W3, W2",
+  }
+
   tab.click("Download CSV")
   expect tab.downloads()[0].text().contains("5,35,W2,Anneal,Cool,35,0,None: forced")
   tab.click("Restore the robot’s plan")
@@ -40,9 +55,9 @@ test "a move that's chosen by hand is compared with the robot's own time" {
   tab = open_tab("/")
   tab.click("Go to move 4")
   tab.click("Move W2 instead")
-  expect tab.texts(css(".figures dd"))[0] == "525 s"
+  expect figures(tab).run_time == "525 s"
   expect tab.is_visible("Left alone, the robot takes 540 s.")
-  expect tab.has_text(css("[data-move='4']"), "(by hand)")
+  expect listed_move(tab, 4).order.ends_with("(by hand)")
 }
 
 test "a chamber's bar is in proportion to its times" {
@@ -58,14 +73,14 @@ test "a chamber's bar is in proportion to its times" {
 test "restoring the robot's plan undoes every move by hand, and not just the last" {
   set_time_limit(120s)
   tab = open_tab("/")
-  before = tab.texts(css(".move-list tbody tr"))
+  before = listed_moves(tab)
   tab.click("Go to move 2")
   tab.click("Move W1 instead")
   tab.click("Go to move 3")
   tab.click("Move W1 instead")
-  expect tab.texts(css(".move-list tbody tr")).count(row => row.contains("(by hand)")) == 2
+  expect listed_moves(tab).count(move => move.order.contains("(by hand)")) == 2
   tab.click("Restore the robot’s plan")
-  expect tab.texts(css(".move-list tbody tr")) == before and tab.is_visible("Choosing move 2")
+  expect listed_moves(tab) == before and tab.is_visible("Choosing move 2")
 }
 
 test "the download is marked as UTF-8, so that a spreadsheet shows a chamber's name as typed" {
@@ -99,26 +114,16 @@ fn open_and_force(example: Str, wafer: Str) -> BrowserTab {
   tab
 }
 
-fn chambers_blocked(tab: BrowserTab) -> List<Text> {
-  tab.texts(css(".chamber-times tbody td:nth-child(3)"))
-}
-
-fn moves_blocked(tab: BrowserTab) -> List<Text> {
-  tab.texts(css(".move-list tbody td:nth-child(7)"))
-}
-
-fn run_time(tab: BrowserTab) -> List<Text> { tab.texts(css(".figures > :first-child > *")) }
-
 test "a deadlocked run's times are marked as cut short, but stay plain numbers in the download" {
   set_time_limit(120s)
   tab = open_and_force("Roundabout", "W3")
-  expect run_time(tab) == ["Stopped at", "45 s"]
+  expect run_time_label(tab) == "Stopped at" and figures(tab).run_time == "45 s"
   expect tab.texts(css(".ending + p"))
     == ["Times stop at 45 s. Still holding a wafer: Etch, Strip, Clean."]
-  expect chambers_blocked(tab) == ["0 s or more", "0 s or more", "0 s or more"]
-  expect moves_blocked(tab) == ["0 s or more", "0 s or more", "0 s or more"]
-  expect tab.texts(css(".activity"))[2..]
-    == ["blocked for good", "blocked for good", "blocked for good"]
+  expect chamber_times(tab).blocked == ["0 s or more", "0 s or more", "0 s or more"]
+  expect listed_moves(tab).map(move => move.blocked)
+    == ["0 s or more", "0 s or more", "0 s or more"]
+  expect chamber_captions(tab) == ["blocked for good", "blocked for good", "blocked for good"]
   tab.click("Download CSV")
   expect tab.downloads()[0].text().replace("\r", "").lines()[1..] == [
     "1,0,W1,Load port,Etch,40,0,W1",
@@ -139,15 +144,15 @@ test "times are cut short before a circle has closed, and not once the forcing i
   set_time_limit(120s)
   tab = open_and_force("Head-on", "W2")
   expect tab.is_visible("Times stop at 24 s. Still holding a wafer: Coat, Cool.")
-  expect chambers_blocked(tab) == ["0 s or more", "0 s", "1 s or more"]
+  expect chamber_times(tab).blocked == ["0 s or more", "0 s", "1 s or more"]
   expect not tab.screen().contains("blocked for good")
   tab.click("Keep forcing")
   wait(10s)
   expect tab.is_visible("Times stop at 52 s. Still holding a wafer: Coat, Bake.")
-  expect chambers_blocked(tab) == ["28 s or more", "0 s or more", "0 s"]
-  expect tab.texts(css(".activity"))[2..] == ["blocked for good", "blocked for good", "empty"]
+  expect chamber_times(tab).blocked == ["28 s or more", "0 s or more", "0 s"]
+  expect chamber_captions(tab) == ["blocked for good", "blocked for good", "empty"]
   tab.click("Take back move 2")
-  expect run_time(tab) == ["Run time", "258 s"]
+  expect run_time_label(tab) == "Run time" and figures(tab).run_time == "258 s"
   expect not tab.screen().contains("Times stop") and not tab.screen().contains("or more")
 }
 
@@ -156,29 +161,28 @@ test "a stay that ended isn't marked, and rewinding changes the picture but not 
   tab = open_and_force("Return visit", "W2")
 
   // W1 left Etch, though W2 is stuck there now.
-  expect moves_blocked(tab) == ["0 s", "15 s or more", "0 s or more"]
-  expect tab.texts(css(".activity"))[2..] == ["blocked for good", "blocked for good"]
+  expect listed_moves(tab).map(move => move.blocked) == ["0 s", "15 s or more", "0 s or more"]
+  expect chamber_captions(tab) == ["blocked for good", "blocked for good"]
   tab.click("Back")
-  expect tab.texts(css(".activity"))[2..] == ["empty", "20 s left"]
-  expect moves_blocked(tab) == ["0 s", "15 s or more", "0 s or more"]
-  expect chambers_blocked(tab) == ["0 s or more", "15 s or more"]
+  expect chamber_captions(tab) == ["empty", "20 s left"]
+  expect listed_moves(tab).map(move => move.blocked) == ["0 s", "15 s or more", "0 s or more"]
+  expect chamber_times(tab).blocked == ["0 s or more", "15 s or more"]
 }
 
 fn is_marked(time: Str) -> Bool { time.ends_with(" s or more") }
 
 // Works out from the move list's wafers and places which stays never end, and returns their number.
 fn check_marks(tab: BrowserTab) -> Int {
-  wafers = tab.texts(css(".move-list tbody td:nth-child(3)"))
-  places = tab.texts(css(".move-list tbody td:nth-child(5)"))
+  moves = listed_moves(tab)
   var holders = Map<Text, Text>()
-  for at, time in moves_blocked(tab) {
-    never_ends = places[at] != "Unload port" and not wafers[at + 1..].has(wafers[at])
-    expect is_marked(time) == never_ends
-    if never_ends { holders[places[at]] = wafers[at] }
+  for at, move in moves {
+    never_ends = move.to != "Unload port" and moves[at + 1..].all(it => it.wafer != move.wafer)
+    expect is_marked(move.blocked) == never_ends
+    if never_ends { holders[move.to] = move.wafer }
   }
 
-  chambers = tab.texts(css(".chamber-times tbody td:nth-child(1)"))
-  for at, time in chambers_blocked(tab) {
+  chambers = chamber_times(tab).names
+  for at, time in chamber_times(tab).blocked {
     expect is_marked(time) == holders.has(chambers[at])
 
     // The timeline has a bar for the present stay only if it has been blocked for some time.
@@ -188,7 +192,7 @@ fn check_marks(tab: BrowserTab) -> Int {
     expect tab.count(css("{lane} [data-tip$=' s or more']:not(.hatched:last-child)")) == 0
   }
 
-  [label, time] = run_time(tab) else panic("there's no run time")
+  (label, time) = (run_time_label(tab), figures(tab).run_time)
   if holders.size == 0 {
     expect label == "Run time" and not tab.screen().contains("Times stop")
   } else {
@@ -197,9 +201,9 @@ fn check_marks(tab: BrowserTab) -> Int {
     expect tab.is_visible("Times stop at {time}. Still holding a wafer: {holding}.")
   }
 
-  // A chamber in a circle that's still working says so. The first two stations are the ports.
+  // A chamber in a circle that's still working says so.
   in_circle = tab.texts(css(".in-circle .name"))
-  for at, caption in tab.texts(css(".activity"))[2..] {
+  for at, caption in chamber_captions(tab) {
     expect (caption == "blocked for good")
       == (caption.starts_with("blocked") and in_circle.has(chambers[at]))
   }
@@ -236,7 +240,7 @@ test "on a phone, the marks don't push a chamber's empty time out of sight" {
   tab = open_and_force("Head-on", "W2")
   tab.click("Keep forcing")
   tab.resize(375, 800)
-  expect chambers_blocked(tab)[0] == "28 s or more"
+  expect chamber_times(tab).blocked[0] == "28 s or more"
   marked_width = tab.bounding_box(css(".chamber-times thead")).width
   tab.click("Take back move 2")
   expect marked_width == tab.bounding_box(css(".chamber-times thead")).width

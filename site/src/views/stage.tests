@@ -1,5 +1,6 @@
 import random
 import test_tabs { BoundingBox, BrowserTab, css, open_tab, wait }
+import ../page_reading { chamber_captions, pictured_chambers }
 import ../page_steps { visit_tool }
 import ../picture/geometry { Point }
 import ../rules/tool { Recipe, Step, Tool, max_chambers }
@@ -96,7 +97,7 @@ test "long names are whole and apart, on a phone and on a desktop" {
   for width in [375, 1280] {
     tab.resize(width, 800)
     check_captions(tab)
-    expect tab.texts(css(".station .name"))[2..] == names
+    expect pictured_chambers(tab) == names
   }
 }
 
@@ -128,17 +129,17 @@ test "every caption is whole and clear, with any number of chambers, in a run an
   tab = open_tab("/")
   for names in awkward_names(count) {
     visit_chambers(tab, names)
-    expect tab.texts(css(".station .name"))[2..] == names
+    expect pictured_chambers(tab) == names
     check_at_each_width(tab)
     tab.click("See W{count}’s trial")
-    expect tab.texts(css(".activity")).has("needs {names[0]}")
+    expect chamber_captions(tab).has("needs {names[0]}")
     check_at_each_width(tab)
     tab.click("Close trial")
     if count == 1 { continue }
 
     tab.click("Force W{count}")
     tab.type("Moves made", tab.attribute("Moves made", "max") else panic("the slider has no end"))
-    expect tab.texts(css(".activity"))[2..].all(caption => caption == "blocked for good")
+    expect chamber_captions(tab).all(caption => caption == "blocked for good")
     check_at_each_width(tab)
   }
 }
@@ -164,7 +165,7 @@ test "so is a trial's caption that names three chambers" {
     // Every chamber is full once the wafer that's tried has moved.
     tab.type("Moves made", "{count - 1}")
     tab.press("t")
-    captions = tab.texts(css(".activity"))[2..]
+    captions = chamber_captions(tab)
     expect captions[0] == "needs {names[..3].join(" or ")}"
     expect captions.all(it => it.split_text(" or ").list().size == 3)
     check_at_each_width(tab)

@@ -1,4 +1,5 @@
-import test_tabs { css, open_tab, wait }
+import test_tabs { open_tab, wait }
+import ../page_reading { readout, tool_title }
 import ../page_steps { open_stored, pick_tool }
 
 with test_tabs
@@ -12,9 +13,9 @@ test "an example opens at its first refusal, even during a move, and is still op
   wait(1500ms)
   pick_tool(tab, "Return visit")
   wait(3s)
-  expect tab.texts(css(".readout")) == ["2 of 12 moves made · 40 s"]
+  expect readout(tab) == "2 of 12 moves made · 40 s"
   tab.reload()
-  expect tab.texts(css(".readout")) == ["2 of 12 moves made · 40 s"]
+  expect readout(tab) == "2 of 12 moves made · 40 s"
 }
 
 test "opening a smaller tool closes the trial" {
@@ -22,7 +23,7 @@ test "opening a smaller tool closes the trial" {
   tab = open_tab("/")
   tab.click("See W2’s trial")
   pick_tool(tab, "Head-on")
-  expect tab.texts(css(".readout")) == ["1 of 12 moves made · 4 s"]
+  expect readout(tab) == "1 of 12 moves made · 4 s"
 }
 
 test "a saved tool that names a missing chamber isn't loaded" {
@@ -30,5 +31,5 @@ test "a saved tool that names a missing chamber isn't loaded" {
   saved = `{"last_opened": {"name": "Saved", "chambers": ["A"], "lot": [0], "transfer_seconds": 1,`
     + `"recipes": [{"name": "R", "steps": [{"chamber": ?, "seconds": 1}]}]}}`
   tab = open_stored(saved.replace("?", "{chamber}"))
-  expect tab.texts(css("#tool h2")) == [title]
+  expect tool_title(tab) == title
 }

@@ -1,4 +1,5 @@
 import test_tabs { BrowserTab, css, open_tab, wait }
+import ../page_reading { chamber_captions, port_captions, readout }
 import ../page_steps { open_on }
 import ../rules/samples { named_tool }
 import ../rules/tool { Seconds, max_steps }
@@ -27,8 +28,7 @@ test "a refused move's trial shows each dead end, and leaves the run as it was" 
   for _ in 0..3 { tab.click("Step") }
   expect tab.texts(css(".in-circle .name")) == ["Clean", "Etch", "Cool"]
   tab.click("Put W1 back in Deposit.")
-  expect tab.texts(css(".activity"))[2..]
-    == ["needs Etch", "empty", "needs Etch", "empty", "needs Clean"]
+  expect chamber_captions(tab) == ["needs Etch", "empty", "needs Etch", "empty", "needs Clean"]
   tab.click("Close trial")
   expect tab.screen() == before
 }
@@ -42,7 +42,7 @@ test "an allowed move's trial empties the tool" {
   expect tab.texts(css(".caption")) == ["W1 has a clear road: Etch → Cool → Unload port."]
   expect tab.count(css(".arrow.allowed")) == 3
   tab.type("Trial step", "4")
-  expect tab.texts(css(".activity"))[..2] == ["3 to go", "3 finished"] and tab.is_disabled("Step")
+  expect port_captions(tab) == ["3 to go", "3 finished"] and tab.is_disabled("Step")
 }
 
 test "opening a trial stops the arm" {
@@ -54,7 +54,7 @@ test "opening a trial stops the arm" {
   tab.click("See W2’s trial")
   wait(10s)
   tab.click("Close trial")
-  expect tab.texts(css(".readout")) == ["4 of 33 moves made · 35 s"]
+  expect readout(tab) == "4 of 33 moves made · 35 s"
 }
 
 const delayed = "No road is clear, and a step within one chamber makes no room. Try W1 in Bake, after 1 more step in Coat."
@@ -92,7 +92,7 @@ test "a trial says why it tries nothing else once it has found which wafers are 
   set_time_limit(120s)
   tab = open_bystander()
   tab.press_in("Trial step", "end")
-  expect tab.texts(css(".readout")) == ["Only imagined · step 26 of 26"]
+  expect readout(tab) == "Only imagined · step 26 of 26"
   tab.click("Back")
   expect tab.texts(css(".caption")) == [explained]
 }
