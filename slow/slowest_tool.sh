@@ -11,27 +11,9 @@ cd "$scratch"
 
 cat >> site/src/app.tests <<'END'
 
-// A search that kept changing the routes, choices, times and lot found this one.
 test "the slowest tool known" {
   set_time_limit(20m)
-  routed = named_tool(
-    ["A", "B", "C", "D", "E", "F"],
-    [
-      "[EFD][CDE][EFD][CDE][CDE]F[BA][CF]",
-      "[BA][ABF][AFB][BAF][BFA][AB]F[CDE]",
-      "[EDF][CED][ECF][CEF][EDC]F[BA]D",
-      "E[BA][FBD][CDE]E[EDC][CDE][CFA]",
-    ],
-    [
-      [182, 192, 127, 72, 313, 13, 10, 5],
-      [1361, 151, 145, 64, 176, 191, 1, 60],
-      [102, 1192, 449, 91, 37, 43, 58, 3],
-      [149, 104, 115, 143, 260, 108, 31, 129],
-    ],
-  )
-
-  lot = "1001212012100101001112210".bytes.map(digit => Size(digit - '0'))
-  tab = open_from_menu("Sample", saved: [Tool { ..routed, lot }])
+  tab = open_from_menu("Sample", saved: [large_samples.slowest_known()])
   expect figures(tab) == Figures { run_time: "13,302 s", finished: "25 of 25", arm_busy: "1,125 s", refusals: "232" }
   tab.reload()
   tab.type("Moves made", "39")

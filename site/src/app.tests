@@ -4,8 +4,7 @@ import ./page_reading {
   readout, tool_title,
 }
 import ./page_steps { click_all, open_from_menu, open_on }
-import ./rules/samples { named_tool, tool_of, two_banks, wanderers }
-import ./rules/tool { Recipe, Seconds, Step, Tool }
+import ./rules/large_samples { alternating_banks, irregular_tangle, tangled, two_banks, wanderers }
 
 with test_tabs
 
@@ -159,37 +158,16 @@ test "keys do nothing to the run while the help is open" {
   expect tab.is_visible("Choosing move 5")
 }
 
-// A search over thousands of tools found these recipes to give the look-ahead a lot of work.
 test "the largest and most tangled tool finishes its lot" {
   set_time_limit(120s)
-  tangled = tool_of(["EEBDADDF", "CBDEBEEF", "AACCCECD", "FFDAFAEB"])
-  largest = Tool { ..tangled, lot: List.filled_by(25, wafer => Size(wafer % 4)) }
-  tab = open_on(largest)
+  tab = open_on(tangled())
   expect figures(tab).finished == "25 of 25" and figures(tab).arm_busy == "450 s"
   expect listed_moves(tab).size == 225
 }
 
-// This was bred to be slow, by a search that kept changing the routes, times and lot.
-test "a hard tool with no choices is planned, and a long trial of it can be followed to the end" {
+test "a full lot with no choices is planned, and a trial of 176 steps is followed to its end" {
   set_time_limit(120s)
-  routed = tool_of(["DDDDDDBF", "EBCCBCAE", "AFBFACEE", "CAECAFDB"])
-  times: [[Seconds; 8]; 4] = [
-    [174, 109, 21, 130, 69, 4, 19, 10],
-    [19, 38, 52, 40, 4, 175, 102, 96],
-    [44, 189, 140, 60, 44, 21, 49, 85],
-    [72, 151, 43, 40, 14, 194, 34, 146],
-  ]
-  recipes = List.filled_by(4, at => Recipe {
-    ..routed.recipes[at],
-    steps: List.filled_by(8, step => Step {
-      ..routed.recipes[at].steps[step],
-      seconds: times[at][step],
-    }),
-  })
-
-  lot = "2323012301000000002301000".bytes.map(digit => Size(digit - '0'))
-  hardest = Tool { ..routed, recipes, lot }
-  tab = open_on(hardest)
+  tab = open_on(irregular_tangle())
   expect figures(tab).finished == "25 of 25"
   tab.type("Moves made", "76")
   tab.click("See W7’s trial")
@@ -200,9 +178,7 @@ test "a hard tool with no choices is planned, and a long trial of it can be foll
 
 test "a full lot goes through two banks of three chambers" {
   set_time_limit(120s)
-  names: List<Text> = ["P1", "P2", "P3", "Q1", "Q2", "Q3"]
-  banks = named_tool(names, ["[ABC][DEF]".repeat(4)], [[90, 60, 90, 60, 90, 60, 90, 60]])
-  tool = Tool { ..banks, lot: List.filled(25, Size(0)) }
+  tool = alternating_banks()
   tab = open_on(tool)
   expect figures(tab)
     == Figures { run_time: "3,485 s", finished: "25 of 25", arm_busy: "1,125 s", refusals: "52" }

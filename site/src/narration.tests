@@ -4,7 +4,7 @@ import ./rules/samples { first_hop, hop_to, layout_of, possible_hops, random_ste
 import ./rules/trial { look_ahead }
 
 // The trial of loading the second wafer, once the first is in.
-fn sentences(routes: [Str]) -> List<Text> {
+fn sentences(routes: [Text]) -> List<Text> {
   layout = layout_of(routes, [0])
   trial = look_ahead(layout, first_hop(layout, 1))
   List.filled_by(trial.steps.size, at => narrate(tool_of(routes), trial, at))
@@ -36,7 +36,7 @@ test "a story says why it doesn't try a step within one chamber, and counts thos
 }
 
 test "a story names the wafers of a trap that it meets again, or that makes it give up" {
-  routes: [Str; 3] = ["FABCDE", "ABCDE", "EDCBA"]
+  routes: List<Text> = ["FABCDE", "ABCDE", "EDCBA"]
   trial = look_ahead(layout_of(routes, [0, 1]), hop_to(2, 'E'))
   story = List.filled_by(trial.steps.size, at => narrate(tool_of(routes), trial, at))
   expect story.has(
@@ -83,7 +83,7 @@ test "a trial never leaves a guess untried without saying why, and the reason is
       }
     }
 
-    tool = tool_of(routes.map(route => route[..]))
+    tool = tool_of(routes)
     trial = look_ahead(Layout(tool).after(hop_to(0, 'A')).after(hop_to(1, 'B')), hop_to(2, 'C'))
     var guesses = List<(Hop, Size)>()
     for at, step in trial.steps {

@@ -2,7 +2,7 @@
 import test_tabs { BrowserTab, css, open_tab, wait }
 import ./page_reading { chamber_times, figures, listed_moves, move_summary, tool_title }
 import ./page_steps { click_all, delete_tool, open_from_menu, open_on }
-import ./rules/samples { named_tool }
+import ./rules/large_samples { alternating_banks }
 
 with test_tabs
 
@@ -201,10 +201,7 @@ test "a notice is clear of the editor's buttons, so the next edit can be saved a
 
 test "the longest run is kept up to its last choice" {
   set_time_limit(120s)
-  names: List<Text> = ["P1", "P2", "P3", "Q1", "Q2", "Q3"]
-  banks = named_tool(names, ["[ABC][DEF]".repeat(4)], [[90, 60, 90, 60, 90, 60, 90, 60]])
-  full = Tool { ..banks, lot: List.filled(25, Size(0)) }
-  tab = open_on(full)
+  tab = open_on(alternating_banks())
   click_all(tab, ["Go to move 224", "Move W25 instead", "Edit the tool"])
   tab.type("Name of recipe 1", "Banks")
   tab.type("Seconds for step 1 of Banks", "10")

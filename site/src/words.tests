@@ -2,7 +2,7 @@ import ./rules/circle { find_circles }
 import ./rules/samples { layout_of, tool_of }
 
 test "a circle with a choice goes by its wafers' numbers, with the holders in the step's order" {
-  routes = ["A[DCB]", "BA", "C[BA]", "DA"]
+  routes: List<Text> = ["A[DCB]", "BA", "C[BA]", "DA"]
   circle = find_circles(layout_of(routes, [0, 1, 2, 3]))[0]
   expect chain(circle)
     == "W1 waits for W4 or W3 or W2, W2 waits for W1, W3 waits for W2 or W1, W4 waits for W1"

@@ -1,7 +1,7 @@
 import random
 import ./samples { layout_of, random_step, tool_of }
 
-fn circles_in(routes: [Str], moved: [Size]) -> List<List<Size>> {
+fn circles_in(routes: [Text], moved: [Size]) -> List<List<Size>> {
   find_circles(layout_of(routes, moved)).map(circle => circle.wafers)
 }
 
@@ -53,8 +53,8 @@ test "the circles are just the smallest groups that have no way out" {
     chamber_count = 4 + rng.below(2)
     routes =
       List.filled_by(4, wafer => "{Char('A' + u8(wafer))}{random_step(edit rng, chamber_count)}")
-    layout = layout_of(routes.map(route => route[..]), [0, 1, 2, 3])
-    wanted = tool_of(routes.map(route => route[..])).recipes.map(it => it.steps[1].chambers())
+    layout = layout_of(routes, [0, 1, 2, 3])
+    wanted = tool_of(routes).recipes.map(it => it.steps[1].chambers())
     found = find_circles(layout)
     expect found.map(circle => circle.wafers.sorted()) == circles_slowly(wanted).sorted()
     with_choice += found.count(circle => circle.has_choice())

@@ -19,8 +19,8 @@ test "a move that wasn't forced is dropped if it's now refused, so the lot still
 }
 
 test "a move is dropped if its place isn't next in its wafer's recipe" {
-  (routes, count) = each((["AB", "CE"], 2), (["AB", "C"], 2), (["AB", "DC"], 1), (["BA", "CD"], 0))
-  expect keep_moves(second_wafer_first(), tool_of(routes), same_chambers).count == count
+  (first, second, count) = each(("AB", "CE", 2), ("AB", "C", 2), ("AB", "DC", 1), ("BA", "CD", 0))
+  expect keep_moves(second_wafer_first(), tool_of([first, second]), same_chambers).count == count
 }
 
 test "a forced move that's now allowed is a plain move by hand" {
@@ -40,7 +40,7 @@ fn random_tool(edit rng: random.Rng) -> Tool {
     for _ in 0..2 { route.add(random_step(edit rng, 5)) }
   }
 
-  tool_of(routes.map(route => route[..]))
+  tool_of(routes)
 }
 
 fn force_first_refusal(edit run: Run) {

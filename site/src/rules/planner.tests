@@ -1,9 +1,7 @@
 import random
+import ./large_samples { bottleneck, random_banks }
+import ./samples { Routes, generated_tool, hop_out, hop_to, possible_hops, random_step, tool_of }
 import ./trial { look_ahead }
-import ./samples {
-  Routes, generated_tool, bottleneck, hop_out, hop_to, possible_hops, random_banks, random_step,
-  tool_of,
-}
 
 test "a wafer is held back until the one ahead has made its return visit" {
   run = plan(tool_of(["ABA", "ABA"]))
@@ -111,7 +109,7 @@ test "with choices, the robot and forcing on both take the soonest move, and the
       for _ in 0..2 { route.add(random_step(edit rng, 6)) }
     }
 
-    planned = plan(Tool { ..tool_of(routes.map(route => route[..])), transfer_seconds: 5 })
+    planned = plan(Tool { ..tool_of(routes), transfer_seconds: 5 })
     check_moves(planned)
     all_refused = refusals(planned)
     for turn, move in planned.moves {

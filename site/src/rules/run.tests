@@ -1,7 +1,7 @@
 import ./samples { first_hop, tool_of }
 import ./trial { look_ahead }
 
-fn run_of(routes: [Str], moved: [Size]) -> Run {
+fn run_of(routes: [Text], moved: [Size]) -> Run {
   var run = Run(tool_of(routes))
   for wafer in moved {
     hop = first_hop(run.last_layout(), wafer)

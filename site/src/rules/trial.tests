@@ -1,7 +1,8 @@
 import random
+import ./large_samples { random_banks, two_banks }
 import ./samples {
-  Routes, first_hop, generated_tool, hop_out, hop_to, layout_of, possible_hops, random_banks,
-  random_step, tool_of, two_banks,
+  Routes, first_hop, generated_tool, hop_out, hop_to, layout_of, possible_hops, random_step,
+  tool_of,
 }
 import ./tool { Tool, max_chambers, max_steps }
 
@@ -97,7 +98,7 @@ test "an order isn't missed when it lies beyond several dead ends" {
       }
     }
 
-    layout = layout_of(routes.map(route => route[..]), [0, 1, 2])
+    layout = layout_of(routes, [0, 1, 2])
     trial = look_ahead(layout, hop_to(3, 'D'))
     expect (trial.order is not none) == finishes_slowly(layout.after(hop_to(3, 'D')))
     if trial.order is not none and trial.steps.count(step => step.event is :take_back(_)) > 1 {
@@ -168,7 +169,7 @@ test "the verdicts match a model's with every chamber full, and with the longest
   for _ in 0..tool_count {
     routes = List.filled_by(4, _ => longest_route(edit rng, choices_in_ten))
     lot = List.filled_by(12, _ => Size(rng.below(4)))
-    tool = Tool { ..tool_of(routes.map(route => route[..])), lot }
+    tool = Tool { ..tool_of(routes), lot }
     var layout = Layout(tool)
     loop {
       var safe = List<Hop>()
@@ -314,8 +315,7 @@ test "each step of a trial follows from the one before, and they add up to its o
       for _ in 0..=rng.below(4) { route.push('A' + u8(rng.below(max_chambers))) }
     }
 
-    tool = tool_of(routes.map(route => route[..]))
-    check_story(tool, layout_of(routes.map(route => route[..]), [0, 1, 2]), hop_to(3, 'D'))
+    check_story(tool_of(routes), layout_of(routes, [0, 1, 2]), hop_to(3, 'D'))
   }
 }
 
@@ -327,8 +327,8 @@ test "that holds with choices too, and the answer is the model's" (seed: u32) {
       for _ in 0..=rng.below(3) { route.add(random_step(edit rng, 5)) }
     }
 
-    tool = tool_of(routes.map(route => route[..]))
-    (layout, hop) = (layout_of(routes.map(route => route[..]), [0, 1, 2]), hop_to(3, 'D'))
+    tool = tool_of(routes)
+    (layout, hop) = (layout_of(routes, [0, 1, 2]), hop_to(3, 'D'))
     check_story(tool, layout, hop)
     var seen = Set<List<Traveler>>()
     expect (look_ahead(layout, hop).order is not none)

@@ -18,7 +18,8 @@ test "in a deadlock the clock stops when the last chamber does" {
 }
 
 test "a wafer that isn't next to load doesn't hold the clock back" {
-  var run = plan(tool_of(each(["AB", "BA", "A"][..], ["AB", "BA", "A", "C"][..])))
+  routes: List<Text> = ["AB", "BA", "A", "C"]
+  var run = plan(tool_of(routes[..each(3, 4)]))
   overrule(edit run, 1, hop_to(1, 'B'))
   expect time_at(run, 2) == 14
 }

@@ -3,8 +3,8 @@ import ../page_reading {
   chamber_captions, chamber_times, figures, listed_move, move_summary, readout, run_time_label,
 }
 import ../page_steps { click_all, click_and_wait, open_from_menu, open_on }
-import ../rules/samples { named_tool, tool_of }
-import ../rules/tool { Seconds, Tool }
+import ../rules/samples { named_tool, tool_of, with_lot }
+import ../rules/tool { Seconds }
 
 with test_tabs
 
@@ -145,22 +145,21 @@ fn check_keys_reach(tab: BrowserTab, target: Str) {
 
 test "the keyboard can reach the last wafer's time in a long lot" {
   set_time_limit(120s)
-  tab = open_on(Tool { ..tool_of(["A"]), lot: List.filled(25, Size(0)) })
+  tab = open_on(with_lot(tool_of(["A"]), "0".repeat(25)))
   tab.type("Moves made", "50")
   check_keys_reach(tab, css(".journeys li:last-child"))
 }
 
 test "the keyboard can reach the end of the panel, however the run stands" {
   set_time_limit(120s)
-  (routes, moves_made, forced, heading) = each(
-    ("A B C D", 4, List<Text>(), "Choosing move 5"),
-    ("ABC CBA D E", 1, ["W2", "W3", "W4"], "No way to finish"),
-    ("AB BA D E", 1, ["W2", "W3", "W4"], "Deadlock"),
-    ("A B C D", 24, [], "The lot is finished"),
+  (routes, moves_made, forced, heading): (List<Text>, Int, List<Text>, Text) = each(
+    (["A", "B", "C", "D"], 4, [], "Choosing move 5"),
+    (["ABC", "CBA", "D", "E"], 1, ["W2", "W3", "W4"], "No way to finish"),
+    (["AB", "BA", "D", "E"], 1, ["W2", "W3", "W4"], "Deadlock"),
+    (["A", "B", "C", "D"], 24, [], "The lot is finished"),
   )
 
-  tool = tool_of(routes.split(' ').list())
-  tab = open_on(Tool { ..tool, lot: List.filled_by(12, wafer => Size(wafer % 4)) })
+  tab = open_on(with_lot(tool_of(routes), "0123".repeat(3)))
   tab.resize(1280, 500)
   tab.type("Moves made", "{moves_made}")
   for name in forced {

@@ -220,7 +220,7 @@ test "whatever is forced, a blocked time is marked just when it includes a stay 
       List.filled_by(3, _ => "{Char('A' + u8(rng.below(5)))}").join("")
     })
 
-    visit_tool(tab, tool_of(routes.map(route => route[..])))
+    visit_tool(tab, tool_of(routes))
     tab.click("6×")
     expect check_marks(tab) == 0
     for _ in 0..5 {

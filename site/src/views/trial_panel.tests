@@ -63,7 +63,7 @@ const explained =
   "W2 and W3 can’t both finish, wherever the others go, so no other guess here can do better."
 
 // There's a wafer for each route, and the last of them is refused as it enters.
-fn see_last_wafers_trial(routes: [Str]) -> BrowserTab {
+fn see_last_wafers_trial(routes: [Text]) -> BrowserTab {
   times = List.filled(routes.size, List.filled(max_steps, Seconds(20)))
   tab = open_on(named_tool(["Coat", "Bake", "Cool", "Rinse", "Dry"], routes, times))
   expect tab.is_visible("Choosing move {routes.size}")
