@@ -262,7 +262,7 @@ test "no clicking about makes the page panic" {
   tab.run_random_steps(40)
 }
 
-test "nor does any in a tool with choices" {
+test "no clicking about in a tool with choices makes the page panic" {
   set_time_limit(120s)
   tab = open_from_menu("Twin etch")
   tab.click(each("Force W3 to Etch A", "Edit the tool"))

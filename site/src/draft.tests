@@ -96,7 +96,7 @@ test "a time that's out of range or isn't a whole number is refused" {
     == "Step 3 of Contact has to take a whole number of seconds, from 1 to 3600."
 }
 
-test "each other mistake is explained" {
+test "a taken, blank or long name, an empty recipe and an empty lot are each explained" {
   expect problem_after(draft => draft.name = "taken") == "There’s already a tool called “taken”."
   expect problem_after(draft => draft.chambers[2].name = " ") == "Every chamber needs a name."
   expect problem_after(draft => draft.chambers[2].name = "etch ")

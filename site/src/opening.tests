@@ -33,7 +33,7 @@ test "a tool that didn't finish opening is reported once, and can be opened agai
   expect tool_title(tab) == "Sample" and tab.count(css(".toast")) == 0
 }
 
-test "a damaged tool is reported as well" {
+test "an unfinished opening and a damaged tool are both reported at one visit" {
   tab = open_after_stop(shelf_with_sample(others: [damaged_tool]))
   expect tab.is_visible(notice) and tab.is_visible("1 saved tool couldn’t be read.")
 }

@@ -19,7 +19,7 @@ test "a label loses no letter" (name: Text, chamber: u8) {
   expect lines_of(chamber % 6, name).join("") == name
 }
 
-test "nor does one of several phrases" (phrases: [Text; 3], chamber: u8) {
+test "a label of several phrases loses no letter" (phrases: [Text; 3], chamber: u8) {
   label = label_for(tool_of(["A"]), :chamber(chamber % 6), :status, phrases)
   expect label.lines.join("") == phrases.join(" ")
 }

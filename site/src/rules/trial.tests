@@ -319,7 +319,7 @@ test "each step of a trial follows from the one before, and they add up to its o
   }
 }
 
-test "that holds with choices too, and the answer is the model's" (seed: u32) {
+test "with choices, a trial's steps follow on, and its answer is the model's" (seed: u32) {
   var rng = random.new(seed)
   for _ in 0..5 {
     var routes: List<Text> = ["A", "B", "C", "D"]
@@ -337,7 +337,7 @@ test "that holds with choices too, and the answer is the model's" (seed: u32) {
 }
 
 // The model is slow with banks, so each recipe keeps just its last four steps.
-test "and in banks of chambers, where several wafers have each recipe" (seed: u32) {
+test "in banks, with wafers alike, a trial's steps follow on and match the model" (seed: u32) {
   set_time_limit(120s)
   var rng = random.new(seed), tool = random_banks(edit rng)
   for edit recipe in tool.recipes { recipe.steps = recipe.steps[4..] }

@@ -155,7 +155,7 @@ fn visit_triplets(tab: BrowserTab, chambers: List<Text>) {
   visit_tool(tab, Tool { name: "Triplets", chambers, recipes, lot, transfer_seconds: 1 })
 }
 
-test "so is a trial's caption that names three chambers" {
+test "a trial's caption that names three chambers is whole and clear" {
   set_time_limit(5m)
   count = each(3..=max_chambers)
   tab = open_tab("/")
