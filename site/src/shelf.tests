@@ -212,6 +212,19 @@ test "tools that were saved with names that can't be told apart still open, and 
   expect holds_just(tab, saved) and listed(tab).size == 3
 }
 
+test "undoing a deletion adds a number to a name that only a space tells from another's" {
+  set_time_limit(120s)
+  (first, second) =
+    (Tool { ..tool_of(["A"]), name: "Old rig" }, Tool { ..tool_of(["B"]), name: "Old  rig" })
+  tab = open_stored(shelf_text([json.encode(first), json.encode(second)]))
+  click_all(tab, ["Open a tool", css("[aria-label='Open Old  rig']")])
+  delete_tool(tab, "Old rig")
+  tab.click("Undo")
+  restored = Tool { ..second, name: "Old  rig 1" }
+  expect stored(tab).last_opened == restored and stored(tab).tools == [first, restored]
+  expect tool_title(tab) == "Old rig 1"
+}
+
 // Each of these is a way for a tool to be damaged. json.parse couldn't read the last two at all.
 fn damaged_texts(name: Str) -> List<Text> {
   whole = tool_text(name, 30)
@@ -309,4 +322,16 @@ test "a damaged tool is still there after a save that there's no room for" {
   save_as(tab, "Third")
   tab.reload()
   expect listed(tab) == ["Bench"] and is_in_storage(tab, rig)
+}
+
+test "a tool that there's no room to save still opens, and is gone without a notice at a reload" {
+  set_time_limit(120s)
+  tab = open_stored(shelf_text([tool_text("Old rig", 30)]))
+  tab.set_storage_full(true)
+  save_as(tab, "Bench")
+  expect tool_title(tab) == "Bench"
+  expect tab.is_visible("Your changes couldn't be saved on this device.")
+  tab.reload()
+  expect tool_title(tab) == "Two products" and tab.count(css(".toast")) == 0
+  expect listed(tab) == ["Old rig"]
 }

@@ -1,6 +1,7 @@
 import test_tabs { BrowserTab, becomes_true, css, open_tab, wait }
 import ../page_reading {
-  chamber_captions, chamber_times, figures, listed_move, move_summary, readout, run_time_label,
+  chamber_captions, chamber_times, figures, listed_move, listed_moves, move_summary, readout,
+  run_time_label,
 }
 import ../page_steps { click_all, click_and_wait, open_from_menu, open_on }
 import ../rules/samples { named_tool, tool_of, with_lot }
@@ -32,6 +33,21 @@ test "a forced move dooms the run, and deadlock is announced once the circle has
     "W3 is in Etch and needs Deposit, which holds W1.",
   ]
   expect tab.texts(css(".in-circle .name")) == ["Etch", "Deposit"]
+}
+
+test "forcing W2 in Two products stops the run at 120 s, and taking it back restores the plan" {
+  set_time_limit(120s)
+  tab = open_tab("/")
+  tab.set_frame_rate(10)
+  planned = figures(tab)
+  expect tab.is_visible("Choosing move 5")
+  expect planned.run_time == "540 s" and planned.refusals == "9"
+  for button in ["Force W2", "Keep forcing"] { click_and_wait(tab, button) }
+  expect listed_moves(tab).size == 8 and figures(tab).refusals == "7"
+  expect tab.is_visible("The run ends in deadlock: W1 waits for W3, which waits for W1.")
+  expect tab.is_visible("Times stop at 120 s. Still holding a wafer: Etch, Deposit, Anneal, Cool.")
+  tab.click("Take back move 5")
+  expect figures(tab) == planned
 }
 
 test "taking back returns to the first forced move, even while the arm is moving" {

@@ -40,6 +40,23 @@ test "a mistake is explained until it's mended" {
   expect not tab.is_visible("There’s already a chamber called “Etch”.")
 }
 
+test "of two mistakes the first in the form is explained first, and the mended tool is planned" {
+  set_time_limit(120s)
+  tab = open_tab("/")
+  tab.click("Edit the tool")
+  tab.type("Tool name", "Six-chamber metallization tools")
+  tab.type("Seconds for a transfer", "0")
+  tab.click("Save and plan")
+  expect tab.is_visible(
+    "“Six-chamber metallization tools” is too long. A tool’s name can have 30 characters."
+  )
+  tab.type("Tool name", "Six-chamber metallization tool")
+  expect tab.is_visible("A transfer has to take a whole number of seconds, from 1 to 3600.")
+  tab.type("Seconds for a transfer", "7")
+  tab.click("Save and plan")
+  expect figures(tab).run_time == "582 s" and figures(tab).arm_busy == "231 s"
+}
+
 test "a half-filled form isn't lost without a question" {
   set_time_limit(120s)
   tab = open_tab("/")

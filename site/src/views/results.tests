@@ -1,3 +1,4 @@
+import csv
 import random
 import test_tabs { BrowserTab, css, open_tab, wait }
 import ../page_reading {
@@ -49,6 +50,38 @@ test "a row of the move list rewinds to that move" {
   tab = open_tab("/")
   tab.click("Go to move 2")
   expect tab.is_visible("Choosing move 2")
+}
+
+// The first row has the headings, so move 1 is in row 1.
+fn download_rows(tab: BrowserTab) -> List<List<Text>> {
+  tab.click("Download CSV")
+  csv.rows(tab.downloads()[0].text(), ',')
+}
+
+test "the move list can be sorted by blocked time, and the download stays in the moves' order" {
+  set_time_limit(120s)
+  tab = open_tab("/")
+  in_order = listed_moves(tab)
+  heading = css(".move-list th button", text: "Blocked")
+  click_all(tab, [heading, heading])
+  expect listed_moves(tab)[..4].map(move => "{move.number}: {move.blocked}")
+    == ["2: 130 s", "12: 95 s", "4: 90 s", "21: 45 s"]
+  tab.click(css(".move-list tbody tr:nth-child(2) button"))
+  expect tab.is_visible("Choosing move 12")
+  expect download_rows(tab)[1..=33].map(row => row[0]) == List.filled_by(33, turn => "{turn + 1}")
+  tab.click(heading)
+  expect listed_moves(tab) == in_order
+}
+
+test "the download quotes a name with a comma, and puts an apostrophe before one like a formula" {
+  set_time_limit(120s)
+  tab = open_from_menu("Return visit")
+  tab.click("Edit the tool")
+  tab.type("Name of chamber 1", `Etch, "hot"`)
+  tab.type("Name of chamber 2", "=1+1")
+  tab.click("Save and plan")
+  expect tab.texts(css(".candidate h3")).has(`=1+1 → Etch, "hot"`)
+  expect download_rows(tab)[2] == ["2", "35", "W1", `Etch, "hot"`, "'=1+1", "20", "0", "W1"]
 }
 
 test "a move that's chosen by hand is compared with the robot's own time" {

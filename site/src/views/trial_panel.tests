@@ -1,7 +1,9 @@
 import test_tabs { BrowserTab, css, open_tab, wait }
-import ../page_reading { chamber_captions, port_captions, readout }
-import ../page_steps { open_on }
-import ../rules/samples { named_tool }
+import ../page_reading {
+  chamber_captions, chamber_times, figures, listed_moves, port_captions, readout,
+}
+import ../page_steps { open_from_menu, open_on }
+import ../rules/samples { named_tool, six_chambers }
 import ../rules/tool { Seconds, max_steps }
 
 with test_tabs
@@ -43,6 +45,22 @@ test "an allowed move's trial empties the tool" {
   expect tab.count(css(".arrow.allowed")) == 3
   tab.type("Trial step", "4")
   expect port_captions(tab) == ["3 to go", "3 finished"] and tab.is_disabled("Step")
+}
+
+test "Passing place runs for 410 s, and the trial of its last move has no wafer to get out" {
+  set_time_limit(120s)
+  tab = open_from_menu("Passing place")
+  expect listed_moves(tab).size == 27
+  expect figures(tab).run_time == "410 s" and figures(tab).refusals == "6"
+  times = chamber_times(tab)
+  expect times.names == ["Degas", "Sputter", "Measure", "Anneal"]
+  expect times.working == ["135 s", "195 s", "45 s", "135 s"]
+  expect times.blocked == ["5 s", "0 s", "130 s", "15 s"]
+  tab.click("Go to move 27")
+  expect tab.texts(css(".reason")) == ["No wafer is left inside."]
+  tab.click("See W6’s trial")
+  expect tab.texts(css(".trial-step"))
+    == ["Suppose W6 moves to Unload port.", "No wafer is left inside, so the move is allowed."]
 }
 
 test "opening a trial stops the arm" {
@@ -95,6 +113,19 @@ test "a trial says why it tries nothing else once it has found which wafers are 
   expect readout(tab) == "Only imagined · step 26 of 26"
   tab.click("Back")
   expect tab.texts(css(".caption")) == [explained]
+}
+
+test "a trial names a trap of three wafers when it skips the other guesses" {
+  set_time_limit(120s)
+  times = List.filled(4, List.filled(3, Seconds(20)))
+  tab = open_on(named_tool(six_chambers, ["EFA", "ABC", "CD", "DBA"], times))
+  expect listed_moves(tab).size == 15 and tab.is_visible("Choosing move 4")
+  expect figures(tab).run_time == "145 s" and figures(tab).refusals == "3"
+  tab.click("See W4’s trial")
+  steps = tab.texts(css(".trial-step"))
+  expect steps.size == 11 and steps[8] == "Put W1 back in E."
+  expect steps[9]
+    == "W2, W3 and W4 can’t all finish, wherever the others go, so no other guess here can do better."
 }
 
 test "on a phone, all of each reason shows under the picture and in the list, however deep it is" {
