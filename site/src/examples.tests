@@ -12,7 +12,7 @@ test "every example has a refused move to show" {
 
 test "the passing place needs a wafer to step aside" {
   trial = look_ahead(plan(Example.passing_place.tool()).layouts[1], hop_to(1, 'D'))
-  expect trial.order is not none and trial.steps.any(step => step.event is :advance(_, _))
+  expect trial.order is not none and trial.steps.any(step => step.event is :guess(_, _))
 }
 
 test "Twin etch's moves and totals go by the chamber that was really used" {

@@ -1,7 +1,7 @@
 // Tells the story of a trial, with a sentence for each of its steps.
 import ./rules/layout { Hop, Layout }
 import ./rules/tool { Tool }
-import ./rules/trial { Trial }
+import ./rules/trial { DeadEnd, Trial }
 import ./words { place_name, wafer_name }
 
 pub fn narrate(tool: Tool, trial: Trial, at: Size) -> Text {
@@ -12,12 +12,8 @@ pub fn narrate(tool: Tool, trial: Trial, at: Size) -> Text {
       places = road.map(place => place_name(tool, place)).join(" → ")
       "{wafer_name(wafer)} has a clear road: {places}."
     }
-    :advance(hop, stays) => guess(tool, trial.steps[at - 1].layout, hop, stays)
-    :dead_end(circle) => "Dead end: {words.chain(circle)}."
-    :boxed_in(wafers) => "Dead end: however long {words.all_of(wafers)} stay in their chambers, each way out is held by another of them."
-    :tried_before(wafers) if wafers.size == layout.wafers_inside().size =>
-      "Dead end: this position has been tried already."
-    :tried_before(wafers) => "Dead end: the position of {words.all_of(wafers)} has been tried already, and the others can’t help."
+    :guess(hop, stays) => guess(tool, trial.steps[at - 1].layout, hop, stays)
+    :dead_end(kind) => "Dead end: {dead_end(layout, kind)}."
     :take_back(wafer) => "Put {wafer_name(wafer)} back in {place_name(tool, layout.place(wafer))}."
     :skip_rest(wafers) => {
       all = if wafers.size == 2 { "both" } else { "all" }
@@ -25,6 +21,17 @@ pub fn narrate(tool: Tool, trial: Trial, at: Size) -> Text {
     }
     :found => "No wafer is left inside, so the move is allowed."
     :exhausted => "No order finishes every wafer, so the move is refused."
+  }
+}
+
+fn dead_end(layout: Layout, kind: DeadEnd) -> Text {
+  match kind {
+    :circle(circle) => words.chain(circle)
+    :boxed_in(wafers) => "however long {words.all_of(wafers)} stay in their chambers, each way out is held by another of them"
+    :tried_before(wafers) if wafers.size == layout.wafers_inside().size =>
+      "this position has been tried already"
+    :tried_before(wafers) =>
+      "the position of {words.all_of(wafers)} has been tried already, and the others can’t help"
   }
 }
 

@@ -87,7 +87,7 @@ test "a trial never leaves a guess untried without saying why, and the reason is
     trial = look_ahead(Layout(tool).after(hop_to(0, 'A')).after(hop_to(1, 'B')), hop_to(2, 'C'))
     var guesses = List<(Hop, Size)>()
     for at, step in trial.steps {
-      if step.event is :advance(hop, stays) {
+      if step.event is :guess(hop, stays) {
         before = trial.steps[at - 1].layout
         is_first = trial.steps[at - 1].event is not :take_back(_)
         expect not is_first or (hop, stays) == possible_guesses(before)[0]
@@ -102,7 +102,7 @@ test "a trial never leaves a guess untried without saying why, and the reason is
       guess = guesses.pop() else panic("nothing was guessed")
       possible = possible_guesses(step.layout)
       untried = possible[(possible.find(guess) else panic("it wasn't possible")) + 1..]
-      if trial.steps[at + 1].event is :advance(hop, stays) {
+      if trial.steps[at + 1].event is :guess(hop, stays) {
         expect untried.first() == (hop, stays)
         continue
       }

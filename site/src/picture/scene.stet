@@ -64,9 +64,9 @@ pub fn trial_scene(tool: Tool, real: Layout, trial: Trial, at: Size) -> Scene {
       chamber => bound_for(layout, chamber) else :empty,
     ),
     arrows: match trial.steps[at].event {
-      :suppose(hop) | :advance(hop, _) => [arrow_for(before, hop, :supposed)]
+      :suppose(hop) | :guess(hop, _) => [arrow_for(before, hop, :supposed)]
       :run_out(wafer, road) => road_arrows(wafer, [before.place(wafer)] + road)
-      :dead_end(circle) => circle_arrows(circle)
+      :dead_end(:circle(circle)) => circle_arrows(circle)
       else => []
     },
     pose: none,

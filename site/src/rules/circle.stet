@@ -74,7 +74,7 @@ pub spec fn has_circle(layout: Layout) -> Bool {
   any wafers: List<Size> { is_circle(layout, wafers) }
 }
 
-pub spec fn is_listed(wafers: [Size], circles: [Circle]) -> Bool {
+pub spec fn is_among(wafers: [Size], circles: [Circle]) -> Bool {
   any circle in circles { has_same_wafers(circle.wafers, wafers) }
 }
 
@@ -87,7 +87,7 @@ pub fn find_circles(layout: Layout) -> List<Circle> {
   claim every circle in result { circle.layout == layout }
   claim result.is_empty() == not has_circle(layout)
   claim every wafers: List<Size> {
-    if is_circle(layout, wafers) { is_listed(wafers, result) }
+    if is_circle(layout, wafers) { is_among(wafers, result) }
   }
 
   var circles = List<Circle>()
@@ -95,7 +95,7 @@ pub fn find_circles(layout: Layout) -> List<Circle> {
   for at, wafer in inside {
     invariant every wafers: List<Size> {
       if is_circle(layout, wafers) and wafers.min() is some(lowest) and inside[..at].has(lowest) {
-        is_listed(wafers, circles)
+        is_among(wafers, circles)
       }
     }
 
@@ -170,9 +170,9 @@ fn stuck_with(layout: Layout, first: Size) -> List<Size>? {
 
 // Adds those that a wafer waits for to a group. Returns false if it has a way out.
 fn add_holders(layout: Layout, wafer: Size, edit group: List<Size>) -> Bool {
-  proved require layout.is_inside(wafer) and are_inside(layout, group)
+  proved require layout.is_inside(wafer) and are_distinct_and_inside(layout, group)
   spec wanted = layout.next_places(wafer)
-  claim are_inside(layout, group)
+  claim are_distinct_and_inside(layout, group)
     and (old group).size <= group.size <= (old group).size + wanted.size
   claim every at in 0..(old group).size { group[at] == (old group)[at] }
   claim every at in (old group).size..group.size {
@@ -186,7 +186,7 @@ fn add_holders(layout: Layout, wafer: Size, edit group: List<Size>) -> Bool {
   }
 
   for count, to in layout.next_places(wafer) {
-    invariant are_inside(layout, group)
+    invariant are_distinct_and_inside(layout, group)
       and (old group).size <= group.size <= (old group).size + count
 
     holder = layout.blocker(Hop(wafer, to)) else return false

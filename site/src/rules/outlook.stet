@@ -1,6 +1,6 @@
 // How a run stands at a turn.
 import ./circle {
-  Circle, circle_rules_out_finishing, find_circles, has_circle, is_circle, is_listed,
+  Circle, circle_rules_out_finishing, find_circles, has_circle, is_among, is_circle,
 }
 import ./finishing { can_finish }
 import ./run { Run, only_forcing_dooms }
@@ -20,7 +20,7 @@ pub fn outlook_at(run: Run, turn: Size) -> Outlook {
   claim (result is :deadlock(_)) == has_circle(run.layouts[turn])
   claim every wafers: List<Size> {
     if is_circle(run.layouts[turn], wafers) {
-      result is :deadlock(circles) and is_listed(wafers, circles)
+      result is :deadlock(circles) and is_among(wafers, circles)
     }
   }
 

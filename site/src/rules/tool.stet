@@ -1,7 +1,7 @@
 // What an engineer describes: the chambers, the recipes and the lot of wafers to run.
 import json { Json }
 
-// The look-ahead tries every order, so these limits are what keeps it quick.
+// The look-ahead is never cut short, and its work can grow very fast with these limits.
 pub const max_chambers = 6
 pub const max_recipes = 4
 pub const max_steps = 8

@@ -77,12 +77,12 @@ pub spec fn is_exit(layout: Layout, exit: Exit) -> Bool {
 pub spec fn are_all_exits(layout: Layout, exits: [Exit]) -> Bool {
   (every exit in exits { is_exit(layout, exit) }) and every hop: Hop {
     every stays: Size {
-      if is_way_out(layout, hop, stays) { is_listed(exits, hop, stays) }
+      if is_way_out(layout, hop, stays) { has_exit(exits, hop, stays) }
     }
   }
 }
 
-spec fn is_listed(exits: [Exit], hop: Hop, stays: Size) -> Bool {
+spec fn has_exit(exits: [Exit], hop: Hop, stays: Size) -> Bool {
   any exit in exits { exit.hop == hop and exit.stays == stays }
 }
 
@@ -98,7 +98,7 @@ fn exits_of(layout: Layout, wafer: Size) -> List<Exit> {
   claim every exit in result { is_exit(layout, exit) }
   claim every to: Place {
     every stays: Size {
-      if is_way_out(layout, Hop(wafer, to), stays) { is_listed(result, Hop(wafer, to), stays) }
+      if is_way_out(layout, Hop(wafer, to), stays) { has_exit(result, Hop(wafer, to), stays) }
     }
   }
 
@@ -109,12 +109,12 @@ fn exits_of(layout: Layout, wafer: Size) -> List<Exit> {
     invariant every exit in exits { is_exit(layout, exit) }
     invariant every to: Place {
       every fewer in 0..stays {
-        if is_way_out(layout, Hop(wafer, to), fewer) { is_listed(exits, Hop(wafer, to), fewer) }
+        if is_way_out(layout, Hop(wafer, to), fewer) { has_exit(exits, Hop(wafer, to), fewer) }
       }
     }
 
     exits += places.filter(to => to != here).map(to => Exit(layout, Hop(wafer, to), stays))
-    prove every to in places { to == here or is_listed(exits, Hop(wafer, to), stays) }
+    prove every to in places { to == here or has_exit(exits, Hop(wafer, to), stays) }
     if not places.has(here) { break }
   }
 

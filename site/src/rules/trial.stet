@@ -13,19 +13,21 @@ import ./trap {
   like_wafers_are_trap, shut_group_is_trap, trap_around, trap_rules_out_finishing, trap_shuts_exit,
 }
 
-// A guess is an `advance`, whose wafer first does `stays` more steps where it is. The events that
-// have `wafers` name a trap.
+// A guess's wafer first does `stays` more steps where it is. `skip_rest` names the trap that makes
+// the other guesses pointless.
 pub type Event =
   | suppose(Hop)
   | run_out(wafer: Size, road: List<Place>)
-  | advance(hop: Hop, stays: Size)
-  | dead_end(Circle)
-  | boxed_in(wafers: List<Size>)
-  | tried_before(wafers: List<Size>)
+  | guess(hop: Hop, stays: Size)
+  | dead_end(DeadEnd)
   | take_back(wafer: Size)
   | skip_rest(wafers: List<Size>)
   | found
   | exhausted
+
+// The three kinds of trap that are seen without a guess. Wafers are boxed in if each way out is
+// held by another of them, however long they stay in their chambers.
+pub type DeadEnd = circle(Circle) | boxed_in(wafers: List<Size>) | tried_before(wafers: List<Size>)
 
 // `layout` is how things stand after the event, and `depth` counts the guesses that it rests on.
 pub data TrialStep { event: Event, layout: Layout, depth: Size }
@@ -93,13 +95,13 @@ fn Search.explore(edit self, start: Layout, depth: Size, edit memory: Memory) ->
   decreases (start.moves_left(), 1)
 
   if memory.trap_in(start) is some(wafers) {
-    @note(:tried_before(wafers), start, depth)
+    @note(:dead_end(:tried_before(wafers)), start, depth)
     return :trapped(wafers)
   }
 
   if find_circles(start).first() is some(circle) {
     proof circle_is_trap(start, circle.wafers)
-    @note(:dead_end(circle), start, depth)
+    @note(:dead_end(:circle(circle)), start, depth)
     return :trapped(circle.wafers)
   }
 
@@ -191,7 +193,7 @@ fn Search.guess(edit self, layout: Layout, depth: Size, edit memory: Memory) -> 
   var exits = exits_from(layout)
   for wafer in inside {
     wafers = trap_around(layout, wafer, exits) else continue
-    @note(:boxed_in(wafers), layout, depth)
+    @note(:dead_end(:boxed_in(wafers)), layout, depth)
     return :trapped(wafers)
   }
 
@@ -201,7 +203,7 @@ fn Search.guess(edit self, layout: Layout, depth: Size, edit memory: Memory) -> 
     exit = copy exits[at]
     if exit.shut_by is not none { continue }
     (hops, next) = take_exit(layout, exit)
-    @note(:advance(exit.hop, exit.stays), next, depth + 1)
+    @note(:guess(exit.hop, exit.stays), next, depth + 1)
     blamed = match @explore(next, depth + 1, edit memory) {
       :finished(rest) => {
         proof orders_join(layout, hops, next, rest)

@@ -11,10 +11,10 @@ fn story(trial: Trial) -> Text {
     .map(step => match step.event {
       :suppose(hop) => "suppose {hop.wafer}"
       :run_out(wafer, _) => "out {wafer}"
-      :advance(hop, stays) => "{"stay, ".repeat(stays)}try {hop.wafer}"
-      :dead_end(circle) => "circle of {circle.wafers.size}"
-      :boxed_in(wafers) => "{wafers.size} boxed in"
-      :tried_before(_) => "again"
+      :guess(hop, stays) => "{"stay, ".repeat(stays)}try {hop.wafer}"
+      :dead_end(:circle(circle)) => "circle of {circle.wafers.size}"
+      :dead_end(:boxed_in(wafers)) => "{wafers.size} boxed in"
+      :dead_end(:tried_before(_)) => "again"
       :skip_rest(wafers) => "trap of {wafers.size}"
       :take_back(wafer) => "back {wafer}"
       :found => "found"
@@ -252,7 +252,7 @@ fn check_story(tool: Tool, real: Layout, moved: Hop) {
 
         expect shown.place(wafer) == :unload_port
       }
-      :advance(hop, stays) => {
+      :guess(hop, stays) => {
         // The page says "No road is clear."
         for inside in shown.wafers_inside() {
           var alone = copy shown
@@ -269,8 +269,8 @@ fn check_story(tool: Tool, real: Layout, moved: Hop) {
 
         guesses.push((hop, before, copy shown))
       }
-      :dead_end(circle) => expect circle.layout == shown
-      :boxed_in(wafers) => for wafer in wafers {
+      :dead_end(:circle(circle)) => expect circle.layout == shown
+      :dead_end(:boxed_in(wafers)) => for wafer in wafers {
         var alone = copy shown
         here = Hop(wafer, shown.place(wafer))
         loop {
@@ -282,7 +282,7 @@ fn check_story(tool: Tool, real: Layout, moved: Hop) {
           alone = alone.after(here)
         }
       }
-      :tried_before(wafers) => {
+      :dead_end(:tried_before(wafers)) => {
         expect given_up.any(earlier => wafers.all(wafer => stood_there(earlier, shown, wafer)))
         expect are_trapped(tool, shown, wafers)
       }

@@ -28,7 +28,7 @@ pub view TrialPanel(open: OpenTrial) {
       <li class="trial-step" class.ahead={at > open.at}>
         <button
           class="plain"
-          class.bad={step.event is :dead_end(_) | :boxed_in(_) | :tried_before(_) | :exhausted}
+          class.bad={step.event is :dead_end(_) | :exhausted}
           class.good={step.event is :found}
           aria-current={if at == open.at { "step" } else { "false" }}
           style.margin-left="{0.9 * F64(min(step.depth, 10))}rem"

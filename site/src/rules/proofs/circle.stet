@@ -1,14 +1,13 @@
 // Lemmas for why following who waits for whom finds every circle.
 part of circle
 
-// These are different wafers, and all are inside the tool.
-spec fn are_inside(layout: Layout, wafers: [Size]) -> Bool {
+spec fn are_distinct_and_inside(layout: Layout, wafers: [Size]) -> Bool {
   wafers.all_distinct(wafer => Int(wafer)) and every wafer in wafers { layout.is_inside(wafer) }
 }
 
 // If the last wafer waited for any but the first, a smaller group would be closed.
 proof fn chain_comes_round(layout: Layout, wafers: List<Size>) {
-  require is_circle(layout, wafers) and are_inside(layout, wafers)
+  require is_circle(layout, wafers) and are_distinct_and_inside(layout, wafers)
   require is_chain(layout, wafers) and not has_choice(layout, wafers)
   require wafers.size <= Size.max_items()
   claim is_ring(layout, wafers)
