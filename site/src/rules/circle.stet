@@ -133,6 +133,7 @@ fn circle_from(layout: Layout, first: Size) -> Circle? {
 }
 
 // Follows who waits for whom, from the first wafer. It's none if any of them has a way out.
+// trap.stet has a walk like this one, and says at `trap_around` why the two are apart.
 fn stuck_with(layout: Layout, first: Size) -> List<Size>? {
   require layout.is_inside(first)
   claim if result is some(group) {

@@ -46,6 +46,8 @@ spec fn can_stay_until(layout: Layout, wafer: Size, stage: Int) -> Bool {
 // `shut_by` has the wafers that are to blame, once it's known that this way is no use.
 pub data Exit { hop: Hop, stays: Size, shut_by: List<Size>? }
 
+pub fn Exit.is_open(self) -> Bool { @shut_by is none }
+
 spec fn is_way_out(layout: Layout, hop: Hop, stays: Int) -> Bool {
   if not layout.is_inside(hop.wafer) { return false }
   stage = layout.stages[hop.wafer] + stays
@@ -128,9 +130,47 @@ fn Exit.new(layout: Layout, hop: Hop, stays: Size) -> Exit {
   Exit { hop, stays, shut_by: layout.blocker(hop).map(holder => [holder]) }
 }
 
+// Before any guess, an exit is shut only by the wafer that holds its chamber. So a trap that shows
+// then is of wafers that box each other in.
+pub fn find_boxed_in(layout: Layout, exits: [Exit]) -> List<Size>? {
+  proved require are_all_exits(layout, exits)
+  claim if result is some(wafers) { is_trap(layout, wafers) }
+
+  for wafer in layout.wafers_inside() {
+    if trap_around(layout, wafer, exits) is some(wafers) { return wafers }
+  }
+
+  none
+}
+
+// These wafers make the exit useless. Unless its own wafer is one of them, they're trapped already.
+pub spec fn are_to_blame(layout: Layout, exit: Exit, blamed: List<Size>) -> Bool {
+  is_exit(layout, Exit { ..exit, shut_by: blamed })
+    and (blamed.has(exit.hop.wafer) or is_trap(layout, blamed))
+}
+
+// Records who is to blame for a guess that failed, and gives the trap if that shows one.
+pub fn shut_exit(layout: Layout, edit exits: List<Exit>, at: Size, blamed: List<Size>) -> List<Size>? {
+  proved require are_all_exits(layout, exits)
+  proved require at < exits.size and are_to_blame(layout, exits[at], blamed)
+  claim are_all_exits(layout, exits) and exits.size == (old exits).size
+  claim every other, exit in exits { exit.is_open() == (other != at and (old exits)[other].is_open()) }
+  claim if result is some(wafers) { is_trap(layout, wafers) }
+
+  exits[at].shut_by = blamed
+  moved = exits[at].hop.wafer
+
+  // If the wafer that moved isn't to blame, the trap was there before the guess.
+  if blamed.has(moved) { trap_around(layout, moved, exits) } else { blamed }
+}
+
 // Follows who is to blame for whose exits, from the first wafer. It's none if any of those wafers
-// has an exit that may still be of use.
-pub fn trap_around(layout: Layout, first: Size, exits: [Exit]) -> List<Size>? {
+// has an exit that's still open.
+//
+// `stuck_with` in circle.stet has the same short loop, but they share no proof. That one follows
+// just the next step, and has to give the smallest group in the order of waiting, since the page
+// announces it. This one follows blame, which grows with each guess, and any closed group will do.
+fn trap_around(layout: Layout, first: Size, exits: [Exit]) -> List<Size>? {
   proved require layout.is_inside(first) and are_all_exits(layout, exits)
   claim if result is some(wafers) { is_trap(layout, wafers) }
 

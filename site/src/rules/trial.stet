@@ -9,8 +9,9 @@ import ./layout { Hop, Layout }
 import ./memory { Memory }
 import ./tool { Place }
 import ./trap {
-  Exit, are_all_exits, circle_is_trap, exits_from, follows_exit, is_exit, is_trap,
-  like_wafers_are_trap, shut_group_is_trap, trap_around, trap_rules_out_finishing, trap_shuts_exit,
+  Exit, are_all_exits, are_to_blame, circle_is_trap, exits_from, find_boxed_in, follows_exit,
+  is_exit, is_trap, like_wafers_are_trap, shut_exit, shut_group_is_trap, trap_is_to_blame,
+  trap_rules_out_finishing,
 }
 
 // A guess's wafer first does `stays` more steps where it is. `skip_rest` names the trap that makes
@@ -60,6 +61,8 @@ pub fn look_ahead_with(layout: Layout, hop: Hop, edit memory: Memory) -> Trial {
   search.note(:suppose(hop), supposed, 0)
   match search.explore(supposed, 0, edit memory) {
     :finished(order) => {
+      // This is proved never to fail. But the proof is of the source, and the browser runs what an
+      // experimental compiler makes of it, so the rule that matters most is checked there too.
       if not is_finishing_order(supposed, order) { panic("the search's order doesn't finish") }
       proof order_shows_can_finish(supposed, order)
       Trial { steps: search.steps, order }
@@ -87,12 +90,13 @@ fn Search.note(edit self, take event: Event, layout: Layout, depth: Size) {
   @steps.push(TrialStep { event, layout, depth })
 }
 
+// Looks for a dead end, runs out the wafers whose roads are clear, and has the rest make way.
 fn Search.explore(edit self, start: Layout, depth: Size, edit memory: Memory) -> Outcome {
   // Each guess has been noted, which is why `depth` can't overflow.
   proved require memory.is_for(start) and depth < @steps.size
   claim memory.is_for(start) and is_right(start, result)
   claim @steps.size >= old @steps.size
-  decreases (start.moves_left(), 1)
+  decreases (start.moves_left(), 3)
 
   if memory.trap_in(start) is some(wafers) {
     @note(:dead_end(:tried_before(wafers)), start, depth)
@@ -113,7 +117,7 @@ fn Search.explore(edit self, start: Layout, depth: Size, edit memory: Memory) ->
     return :finished(certain)
   }
 
-  match @guess(layout, depth, edit memory) {
+  match @make_way(layout, depth, edit memory) {
     :finished(rest) => {
       // The certain moves lead to the layout that the rest finishes from.
       proof orders_join(start, certain, layout, rest)
@@ -183,59 +187,91 @@ fn open_place(layout: Layout, wafer: Size, places: [Place]) -> Place? {
 }
 
 // When no wafer can run straight out, one may still make way for another by leaving its chamber.
-fn Search.guess(edit self, layout: Layout, depth: Size, edit memory: Memory) -> Outcome {
+fn Search.make_way(edit self, layout: Layout, depth: Size, edit memory: Memory) -> Outcome {
   proved require memory.is_for(layout) and not layout.is_empty() and depth < @steps.size
   claim memory.is_for(layout) and is_right(layout, result)
   claim @steps.size >= old @steps.size
-  decreases (layout.moves_left(), 0)
+  decreases (layout.moves_left(), 2)
 
-  inside = layout.wafers_inside()
-  var exits = exits_from(layout)
-  for wafer in inside {
-    wafers = trap_around(layout, wafer, exits) else continue
+  exits = exits_from(layout)
+  if find_boxed_in(layout, exits) is some(wafers) {
     @note(:dead_end(:boxed_in(wafers)), layout, depth)
     return :trapped(wafers)
   }
 
-  for at in 0..exits.size {
-    invariant every earlier in 0..at { exits[earlier].shut_by is not none }
+  @try_exits(layout, exits, depth, edit memory)
+}
 
-    exit = copy exits[at]
-    if exit.shut_by is not none { continue }
-    (hops, next) = take_exit(layout, exit)
-    @note(:guess(exit.hop, exit.stays), next, depth + 1)
-    blamed = match @explore(next, depth + 1, edit memory) {
-      :finished(rest) => {
-        proof orders_join(layout, hops, next, rest)
-        return :finished(hops + rest)
-      }
+// Guesses each open exit in turn, until one finishes or the failures add up to a trap.
+fn Search.try_exits(
+  edit self,
+  layout: Layout,
+  take exits: List<Exit>,
+  depth: Size,
+  edit memory: Memory,
+) -> Outcome {
+  proved require memory.is_for(layout) and not layout.is_empty() and depth < @steps.size
+  proved require are_all_exits(layout, exits)
+  claim memory.is_for(layout) and is_right(layout, result)
+  claim @steps.size >= old @steps.size
+  decreases (layout.moves_left(), 1)
+
+  for at in 0..exits.size {
+    invariant every earlier in 0..at { not exits[earlier].is_open() }
+
+    if not exits[at].is_open() { continue }
+    blamed = match @guess(layout, exits[at], depth, edit memory) {
+      :finished(order) => return :finished(order)
       :trapped(wafers) => wafers
     }
 
-    @note(:take_back(exit.hop.wafer), layout, depth + 1)
-    proof trap_shuts_exit(layout, exit, next, blamed)
-    exits[at].shut_by = blamed
-
-    // If the wafer that moved isn't to blame, the trap was there before the guess.
-    proof if not blamed.has(exit.hop.wafer) { like_wafers_are_trap(next, blamed, layout, blamed) }
-    trap = if blamed.has(exit.hop.wafer) {
-      trap_around(layout, exit.hop.wafer, exits) else continue
-    } else {
-      blamed
-    }
-
-    if exits.any(it => it.shut_by is none) { @note(:skip_rest(trap), layout, depth) }
+    trap = shut_exit(layout, edit exits, at, blamed) else continue
+    if exits.any(exit => exit.is_open()) { @note(:skip_rest(trap), layout, depth) }
     return :trapped(trap)
   }
 
   // The last guess to fail always closes a trap, but this answer saves having to prove that.
+  inside = layout.wafers_inside()
   proof shut_group_is_trap(layout, inside, exits)
   :trapped(inside)
 }
 
+// Takes one exit and searches on. If that fails, the trap is one that's there after the guess.
+fn Search.guess(
+  edit self,
+  layout: Layout,
+  exit: Exit,
+  depth: Size,
+  edit memory: Memory,
+) -> Outcome {
+  proved require memory.is_for(layout) and depth < @steps.size
+  proved require is_exit(layout, exit) and exit.is_open()
+  claim memory.is_for(layout) and match result {
+    :finished(order) => finishes(layout, order)
+    :trapped(wafers) => are_to_blame(layout, exit, wafers)
+  }
+
+  claim @steps.size >= old @steps.size
+  decreases (layout.moves_left(), 0)
+
+  (hops, next) = take_exit(layout, exit)
+  @note(:guess(exit.hop, exit.stays), next, depth + 1)
+  match @explore(next, depth + 1, edit memory) {
+    :finished(rest) => {
+      proof orders_join(layout, hops, next, rest)
+      :finished(hops + rest)
+    }
+    :trapped(wafers) => {
+      @note(:take_back(exit.hop.wafer), layout, depth + 1)
+      proof trap_is_to_blame(layout, exit, next, wafers)
+      :trapped(wafers)
+    }
+  }
+}
+
 // The moves that an exit takes, and the layout after them.
 fn take_exit(layout: Layout, exit: Exit) -> (List<Hop>, Layout) {
-  proved require is_exit(layout, exit) and exit.shut_by is none
+  proved require is_exit(layout, exit) and exit.is_open()
   claim reaches(layout, result.0, result.1) and follows_exit(layout, exit, result.1)
   claim result.1.moves_left() < layout.moves_left()
 

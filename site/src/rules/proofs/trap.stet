@@ -74,7 +74,7 @@ pub spec fn follows_exit(layout: Layout, exit: Exit, next: Layout) -> Bool {
 }
 
 // An exit that leads to a trap is shut by the trap's wafers.
-pub proof fn trap_shuts_exit(layout: Layout, exit: Exit, next: Layout, blamed: List<Size>) {
+proof fn trap_shuts_exit(layout: Layout, exit: Exit, next: Layout, blamed: List<Size>) {
   require is_exit(layout, exit) and follows_exit(layout, exit, next) and is_trap(next, blamed)
   claim is_exit(layout, Exit { ..exit, shut_by: blamed })
 
@@ -88,6 +88,14 @@ pub proof fn trap_shuts_exit(layout: Layout, exit: Exit, next: Layout, blamed: L
       }
     }
   }
+}
+
+pub proof fn trap_is_to_blame(layout: Layout, exit: Exit, next: Layout, blamed: List<Size>) {
+  require is_exit(layout, exit) and follows_exit(layout, exit, next) and is_trap(next, blamed)
+  claim are_to_blame(layout, exit, blamed)
+
+  trap_shuts_exit(layout, exit, next, blamed)
+  if not blamed.has(exit.hop.wafer) { like_wafers_are_trap(next, blamed, layout, blamed) }
 }
 
 pub spec fn is_like(one: Layout, wafer: Size, other: Layout, twin: Size) -> Bool {
