@@ -28,7 +28,7 @@ pub fn keep_moves(before: Run, tool: Tool, origins: [Size?]) -> Kept {
   claim never panics except ["deep recursion"]
 
   wanted = before.moves.find_last_where(move => move.is_by_hand).map(turn => turn + 1) else 0
-  var run = Run(tool), memory = Memory()
+  var run = Run(tool), memory = Memory(run.layouts[0])
   for at, move in before.moves[..wanted] {
     invariant run.tool == tool and run.moves.size == at
     invariant every turn in 0..at { is_kept(before.moves[turn], run, turn, origins) }
@@ -57,6 +57,8 @@ fn place_now(place: Place, origins: [Size?]) -> Place? {
 // `hop` is the move `was`, in the edited tool. Only an engineer may force a move, so one that's now
 // refused is added only if it was forced before.
 fn add_again(edit run: Run, hop: Hop, was: Move, edit memory: Memory) -> Bool {
+  proved require memory.is_for(run.layouts[0])
+  claim memory.is_for(run.layouts[0])
   spec at = (old run).moves.size
   claim result == may_repeat(was, (old run).last_layout(), hop)
   claim keeps_the_past(old run, run, at) and run.moves.size == at + Int(result)

@@ -26,16 +26,13 @@ pub type Memory {
     }
   }
 
-pub fn Memory.new() -> Memory { Memory { routes: Frozen.of([]), kinds: [] } }
+// A memory is of one lot, and serves for every layout of it.
+pub fn Memory.new(layout: Layout) -> Memory {
+  claim result.is_for(layout)
 
-// It starts afresh unless it's about this layout's lot.
-pub fn Memory.prepare_for(edit self, layout: Layout) {
-  claim @is_for(layout)
-
-  if @routes == layout.routes { return }
   kinds: List<Size> =
     layout.routes.map(route => layout.routes.find(route) else panic("it's in the list"))
-  self = Memory { routes: layout.routes, kinds }
+  Memory { routes: layout.routes, kinds }
 }
 
 pub spec fn Memory.is_for(self, layout: Layout) -> Bool { @routes == layout.routes }

@@ -61,7 +61,7 @@ pub fn candidates(run: Run, turn: Size) -> List<Candidate> {
 
   layout = run.layouts[turn]
   hops = queue(run, turn)
-  var judged = List<Candidate>(), memory = Memory()
+  var judged = List<Candidate>(), memory = Memory(layout)
   for at, hop in hops {
     invariant judged.map(it => it.hop) == hops[..at]
 
@@ -83,11 +83,13 @@ pub fn refusals(run: Run) -> List<List<Hop>> {
     every hop: Hop { refused.has(hop) == is_refused(run.layouts[turn], hop) }
   }
 
-  var memory = Memory()
+  var memory = Memory(run.layouts[0])
   List.filled_by(run.layouts.size, turn => refused_at(run, turn, edit memory))
 }
 
 fn refused_at(run: Run, turn: Size, edit memory: Memory) -> List<Hop> {
+  proved require memory.is_for(run.layouts[0])
+  claim memory.is_for(run.layouts[0])
   claim every hop: Hop { result.has(hop) == is_refused(run.layouts[turn], hop) }
 
   layout = run.layouts[turn]
@@ -132,6 +134,8 @@ spec fn is_in_order(run: Run, turn: Size, hops: [Hop]) -> Bool {
 }
 
 fn judge(layout: Layout, hop: Hop, edit memory: Memory) -> Verdict {
+  proved require memory.is_for(layout)
+  claim memory.is_for(layout)
   claim is_right_verdict(layout, hop, result)
 
   if layout.blocker(hop) is some(occupant) { return :occupied(occupant) }
@@ -149,7 +153,7 @@ pub fn plan(tool: Tool) -> Run {
   claim terminates
   claim never panics except ["deep recursion"]
 
-  var run = Run(tool), memory = Memory()
+  var run = Run(tool), memory = Memory(run.layouts[0])
   carry_on(edit run, edit memory)
   run
 }
@@ -172,7 +176,7 @@ pub fn overrule(edit run: Run, turn: Size, hop: Hop) {
   claim terminates
   claim never panics except ["deep recursion"]
 
-  var memory = Memory()
+  var memory = Memory(run.layouts[0])
   run.rewind(turn)
   if not add_if_allowed(edit run, hop, edit memory, is_by_hand: true) {
     // allow(slow-guard): Not even a forced move may enter a full chamber, and a lot is small.
@@ -224,13 +228,15 @@ pub fn replan_from(edit run: Run, turn: Size) {
   claim terminates
   claim never panics except ["deep recursion"]
 
-  var memory = Memory()
+  var memory = Memory(run.layouts[0])
   run.rewind(turn)
   carry_on(edit run, edit memory)
 }
 
 // Adds moves until the lot has finished or none is allowed.
 fn carry_on(edit run: Run, edit memory: Memory) {
+  proved require memory.is_for(run.layouts[0])
+  claim memory.is_for(run.layouts[0])
   claim adds_only_cleared(old run, run)
   claim if can_finish((old run).last_layout()) {
     run.last_layout().is_finished()
@@ -246,6 +252,8 @@ fn carry_on(edit run: Run, edit memory: Memory) {
 }
 
 fn add_soonest_allowed(edit run: Run, edit memory: Memory) -> Bool {
+  proved require memory.is_for(run.layouts[0])
+  claim memory.is_for(run.layouts[0])
   claim adds_only_cleared(old run, run)
   claim result
     == (can_finish((old run).last_layout()) and not (old run).last_layout().is_finished())
@@ -267,6 +275,8 @@ fn add_soonest_allowed(edit run: Run, edit memory: Memory) -> Bool {
 }
 
 fn add_if_allowed(edit run: Run, hop: Hop, edit memory: Memory, is_by_hand: Bool = false) -> Bool {
+  proved require memory.is_for(run.layouts[0])
+  claim memory.is_for(run.layouts[0])
   spec turn = (old run).moves.size
   claim result == is_allowed((old run).last_layout(), hop)
   claim keeps_the_past(old run, run, turn) and run.moves.size == turn + Int(result)

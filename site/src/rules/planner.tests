@@ -140,7 +140,7 @@ const quick_steps = 150_000
 // The steps of every look-ahead in the robot's run.
 fn search_steps(tool: Tool) -> Int {
   run = plan(tool)
-  var total = 0, memory = Memory()
+  var total = 0, memory = Memory(run.layouts[0])
   for layout in run.layouts {
     for hop in possible_hops(layout) {
       total += look_ahead_with(layout, hop, edit memory).steps.size
@@ -161,11 +161,13 @@ test "a trap that the lot meets again and again is searched once" {
   expect search_steps(bottleneck()) < quick_steps
 }
 
-test "what's remembered, of this lot or another, changes no verdict and no order" (seed: u32) {
+test "what's remembered of a lot changes no verdict and no order" (seed: u32) {
   set_time_limit(120s)
-  var rng = random.new(seed), memory = Memory()
+  var rng = random.new(seed)
   for _ in 0..2 {
-    for layout in plan(random_banks(edit rng)).layouts[..60] {
+    run = plan(random_banks(edit rng))
+    var memory = Memory(run.layouts[0])
+    for layout in run.layouts[..60] {
       for hop in possible_hops(layout) {
         expect look_ahead_with(layout, hop, edit memory).order == look_ahead(layout, hop).order
       }

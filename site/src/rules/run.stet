@@ -33,6 +33,7 @@ pub type Run {
 }
   claim @layouts.size == @moves.size + 1 and @layouts[0] == Layout(@tool)
   claim every layout in @layouts { layout.wafer_count() == @tool.lot.size }
+  claim every layout in @layouts { layout.routes == @layouts[0].routes }
   claim every turn in 0..@moves.size { leads_to(@layouts[turn], @moves[turn], @layouts[turn + 1]) }
   // An unforced move is allowed only when a finishing order has been found.
   claim every turn in 0..@moves.size {

@@ -150,11 +150,19 @@ pub spec fn are_to_blame(layout: Layout, exit: Exit, blamed: List<Size>) -> Bool
 }
 
 // Records who is to blame for a guess that failed, and gives the trap if that shows one.
-pub fn shut_exit(layout: Layout, edit exits: List<Exit>, at: Size, blamed: List<Size>) -> List<Size>? {
+pub fn shut_exit(
+  layout: Layout,
+  edit exits: List<Exit>,
+  at: Size,
+  blamed: List<Size>,
+) -> List<Size>? {
   proved require are_all_exits(layout, exits)
   proved require at < exits.size and are_to_blame(layout, exits[at], blamed)
   claim are_all_exits(layout, exits) and exits.size == (old exits).size
-  claim every other, exit in exits { exit.is_open() == (other != at and (old exits)[other].is_open()) }
+  claim every other, exit in exits {
+    exit.is_open() == (other != at and (old exits)[other].is_open())
+  }
+
   claim if result is some(wafers) { is_trap(layout, wafers) }
 
   exits[at].shut_by = blamed

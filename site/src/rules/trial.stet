@@ -44,7 +44,7 @@ pub fn look_ahead(layout: Layout, hop: Hop) -> Trial {
   claim terminates
   claim never panics except ["deep recursion"]
 
-  var memory = Memory()
+  var memory = Memory(layout)
   look_ahead_with(layout, hop, edit memory)
 }
 
@@ -52,11 +52,12 @@ pub fn look_ahead(layout: Layout, hop: Hop) -> Trial {
 // changes no order, since it only cuts off guesses that would fail.
 pub fn look_ahead_with(layout: Layout, hop: Hop, edit memory: Memory) -> Trial {
   require layout.can_move(hop)
+  proved require memory.is_for(layout)
+  claim memory.is_for(layout)
   claim if result.order is some(order) { finishes(layout.after(hop), order) }
   claim (result.order is none) == not can_finish(layout.after(hop))
 
   supposed = layout.after(hop)
-  memory.prepare_for(layout)
   var search = Search {}
   search.note(:suppose(hop), supposed, 0)
   match search.explore(supposed, 0, edit memory) {
