@@ -49,12 +49,9 @@ pub fn Memory.add(edit self, layout: Layout, trap: [Size]) {
   proved require @is_for(layout) and is_trap(layout, trap)
   claim @is_for(layout)
 
-  wafers = trap.sorted_by(wafer => {
-    :chamber(chamber) = layout.place(wafer) else panic("it isn't inside")
-    chamber
-  })
-
+  wafers = by_chamber(layout, trap)
   position = position_of(layout, wafers, @kinds)
+  prove is_trap(layout, wafers)
   prove every other: Layout {
     every twins: List<Size> {
       if other.routes == @routes
@@ -73,6 +70,20 @@ pub fn Memory.add(edit self, layout: Layout, trap: [Size]) {
     @sites.push(site)
     @sites.sort_by(it => it.size)
   }
+}
+
+// This doesn't use `sorted_by`. Proving that its key never panics would rest on a claim of the
+// library's that's only assumed, and so would nearly every proof of the look-ahead.
+fn by_chamber(layout: Layout, wafers: [Size]) -> List<Size> {
+  claim (every wafer in wafers { result.has(wafer) })
+    and every wafer in result { wafers.has(wafer) }
+
+  numbered = wafers.map(wafer => {
+    :chamber(chamber) = layout.place(wafer) else panic("it isn't inside")
+    (chamber, wafer)
+  })
+
+  numbered.sorted().map(((_, wafer)) => wafer)
 }
 
 // The wafers of the smallest trap in this layout that's known.
