@@ -1,7 +1,8 @@
 import ./report
-import ./rules/planner { candidates, plan }
+import ./rules/planner { plan }
 import ./rules/samples { hop_to }
 import ./rules/trial { look_ahead }
+import ./rules/verdict { candidates }
 
 test "every example has a refused move to show" {
   run = plan(each(Example.all).tool())

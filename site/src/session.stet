@@ -8,6 +8,7 @@ import ./rules/run { Run }
 import ./rules/tool { Tool }
 import ./rules/trial { Trial, look_ahead }
 import ./rules/usage
+import ./rules/verdict
 import ./shelf
 
 // The trial of a move at the current turn, and the step of it that's shown.
@@ -20,7 +21,7 @@ pub table Speed | label: Str | factor: F64 {
 }
 
 pub var run = planner.plan(opening.begin_visit())
-pub live refusals = planner.refusals(@run)
+pub live refusals = verdict.refusals(@run)
 pub var turn: Size = opening_turn(@refusals)
 pub var phase = Phase.resting
 pub var open_trial: OpenTrial? = none
@@ -45,7 +46,7 @@ pub live is_at_end = @next_move is none
 pub live outlook = outlook_at(@run, @turn)
 pub live first_forced = @run.moves.find_where(move => move.permit == :forced)
 pub live first_by_hand = @run.moves.find_where(move => move.is_by_hand)
-pub live candidates = planner.candidates(@run, @turn)
+pub live candidates = verdict.candidates(@run, @turn)
 
 pub live next_refusal =
   @refusals[@turn + 1..].find_where(it => not it.is_empty()).map(gap => @turn + 1 + gap)

@@ -1,5 +1,6 @@
-import ../rules/planner { keep_forcing, overrule, plan, refusals }
+import ../rules/planner { keep_forcing, overrule, plan }
 import ../rules/samples { hop_to, tool_of }
+import ../rules/verdict { refusals }
 
 fn scene_at(run: Run, turn: Size) -> Scene { real_scene(run, turn, :resting, refusals(run)[turn]) }
 

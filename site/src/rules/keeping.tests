@@ -1,6 +1,7 @@
 import random
 import ./samples { hop_to, possible_hops, random_step, tool_of }
 import ./tool { Step }
+import ./verdict { candidates, refusals }
 import ../words { place_name }
 
 const same_chambers: List<Size?> = [0, 1, 2, 3, 4, 5]

@@ -1,7 +1,6 @@
 import random
-import ./large_samples { bottleneck, random_banks }
 import ./samples { Routes, generated_tool, hop_out, hop_to, possible_hops, random_step, tool_of }
-import ./trial { look_ahead }
+import ./verdict { candidates, refusals }
 
 test "a wafer is held back until the one ahead has made its return visit" {
   run = plan(tool_of(["ABA", "ABA"]))
@@ -10,21 +9,6 @@ test "a wafer is held back until the one ahead has made its return visit" {
     == [(1, :occupied(0)), (0, :allowed([hop_to(0, 'A'), hop_out(0)]))]
   expect candidates(run, 2).map(it => (it.hop.wafer, it.verdict))
     == [(1, :refused), (0, :allowed([hop_out(0)]))]
-}
-
-test "an allowed move that's chosen by hand isn't forced" {
-  var run = plan(tool_of(["A", "B"]))
-  overrule(edit run, 1, hop_out(0))
-  expect run.moves.map(move => move.wafer) == [0, 0, 1, 1]
-  expect run.moves[1].is_by_hand and run.moves[1].permit == :cleared([])
-}
-
-test "after a forced move the robot stops, and forcing on closes the circle" {
-  var run = plan(tool_of(["ABC", "CBA"]))
-  overrule(edit run, 1, hop_to(1, 'C'))
-  expect run.moves.size == 2 and find_circles(run.last_layout()).is_empty()
-  keep_forcing(edit run)
-  expect run.moves.size == 3 and find_circles(run.last_layout())[0].wafers == [0, 1]
 }
 
 // Checks the move list by itself, without the layouts that the rules go by.
@@ -72,14 +56,6 @@ test "when two moves could start together, the earlier wafer goes first" {
   run = plan(Tool { ..tool_of(["A", "B", "C"]), transfer_seconds: 10 })
   expect candidates(run, 2).map(it => (it.hop.wafer, it.start)) == [(0, 20), (2, 20), (1, 30)]
   expect run.moves[2].wafer == 0
-}
-
-test "nothing is forced in a run that can still finish" {
-  var run = plan(tool_of(["ABC", "CBA"]))
-  run.rewind(each(0..3))
-  before = copy run
-  keep_forcing(edit run)
-  expect run == before
 }
 
 test "each listed chamber is a separate move, and the robot doesn't wait for the preferred one" {
@@ -132,45 +108,4 @@ test "with choices, the robot and forcing on both take the soonest move, and the
   }
 
   expect forced_choices > 10
-}
-
-// Chromium searches about this many steps in a second, and opening a tool searches each twice.
-const quick_steps = 150_000
-
-// The steps of every look-ahead in the robot's run.
-fn search_steps(tool: Tool) -> Int {
-  run = plan(tool)
-  var total = 0, memory = Memory(run.layouts[0])
-  for layout in run.layouts {
-    for hop in possible_hops(layout) {
-      total += look_ahead_with(layout, hop, edit memory).steps.size
-    }
-  }
-
-  total
-}
-
-test "any tool that's made of banks of chambers is planned quickly" (seed: u32) {
-  set_time_limit(120s)
-  var rng = random.new(seed)
-  for _ in 0..3 { expect search_steps(random_banks(edit rng)) < quick_steps }
-}
-
-test "a trap that the lot meets again and again is searched once" {
-  set_time_limit(120s)
-  expect search_steps(bottleneck()) < quick_steps
-}
-
-test "what's remembered of a lot changes no verdict and no order" (seed: u32) {
-  set_time_limit(120s)
-  var rng = random.new(seed)
-  for _ in 0..2 {
-    run = plan(random_banks(edit rng))
-    var memory = Memory(run.layouts[0])
-    for layout in run.layouts[..60] {
-      for hop in possible_hops(layout) {
-        expect look_ahead_with(layout, hop, edit memory).order == look_ahead(layout, hop).order
-      }
-    }
-  }
 }

@@ -1,7 +1,7 @@
 // The moves that are wanted at this turn, and what the look-ahead says of each.
 import icons { Icon }
 import ../rules/layout { Hop }
-import ../rules/planner { Candidate }
+import ../rules/verdict { Candidate }
 import ../session
 import ../words { place_name, seconds, wafer_name }
 import ./chips { Route, WaferChip }
