@@ -58,8 +58,8 @@ fn place_now(place: Place, origins: [Size?]) -> Place? {
 // refused is added only if it was forced before.
 fn add_again(edit run: Run, hop: Hop, was: Move, edit memory: Memory) -> Bool {
   proved require memory.is_for(run.layouts[0])
-  claim memory.is_for(run.layouts[0])
   spec at = (old run).moves.size
+  claim memory.is_for(run.layouts[0])
   claim result == may_repeat(was, (old run).last_layout(), hop)
   claim keeps_the_past(old run, run, at) and run.moves.size == at + Int(result)
   claim if result {

@@ -80,8 +80,8 @@ fn add_soonest_allowed(edit run: Run, edit memory: Memory) -> Bool {
 
 fn add_if_allowed(edit run: Run, hop: Hop, edit memory: Memory, is_by_hand: Bool = false) -> Bool {
   proved require memory.is_for(run.layouts[0])
-  claim memory.is_for(run.layouts[0])
   spec turn = (old run).moves.size
+  claim memory.is_for(run.layouts[0])
   claim result == is_allowed((old run).last_layout(), hop)
   claim keeps_the_past(old run, run, turn) and run.moves.size == turn + Int(result)
   claim result or identical(run, old run)

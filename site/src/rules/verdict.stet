@@ -45,20 +45,13 @@ pub fn candidates(run: Run, turn: Size) -> List<Candidate> {
   }
 
   layout = run.layouts[turn]
-  hops = queue(run, turn)
-  var judged = List<Candidate>(), memory = Memory(layout)
-  for at, hop in hops {
-    invariant judged.map(it => it.hop) == hops[..at]
-
-    judged.push(Candidate {
-      hop,
-      from: layout.place(hop.wafer),
-      start: run.earliest_start(turn, hop.wafer),
-      verdict: judge(layout, hop, edit memory),
-    })
-  }
-
-  judged
+  var memory = Memory(layout)
+  judge_queue(run, turn, edit memory).map(it => Candidate {
+    hop: it.hop,
+    from: layout.place(it.hop.wafer),
+    start: run.earliest_start(turn, it.hop.wafer),
+    verdict: it.verdict,
+  })
 }
 
 // The moves that are refused, at each turn.
@@ -77,18 +70,34 @@ fn refused_at(run: Run, turn: Size, edit memory: Memory) -> List<Hop> {
   claim memory.is_for(run.layouts[0])
   claim every hop: Hop { result.has(hop) == is_refused(run.layouts[turn], hop) }
 
-  layout = run.layouts[turn]
-  hops = queue(run, turn)
-  var refused = List<Hop>()
-  for at, hop in hops {
-    invariant every it: Hop {
-      refused.has(it) == (hops[..at].has(it) and is_refused(layout, it))
-    }
+  judge_queue(run, turn, edit memory).filter(it => it.verdict == :refused).map(it => it.hop)
+}
 
-    if judge(layout, hop, edit memory) == :refused { refused.push(hop) }
+type Judged { hop: Hop, verdict: Verdict }
+
+// Each move in the queue, with its verdict.
+fn judge_queue(run: Run, turn: Size, edit memory: Memory) -> List<Judged> {
+  proved require memory.is_for(run.layouts[0])
+  claim memory.is_for(run.layouts[0])
+  claim every hop: Hop {
+    is_wanted(run.layouts[turn], hop) == any it in result { it.hop == hop }
   }
 
-  refused
+  claim every it in result { is_right_verdict(run.layouts[turn], it.hop, it.verdict) }
+  claim every it in result {
+    (it.verdict == :refused) == is_refused(run.layouts[turn], it.hop)
+  }
+
+  layout = run.layouts[turn]
+  hops = queue(run, turn)
+  var judged = List<Judged>()
+  for at, hop in hops {
+    invariant judged.map(it => it.hop) == hops[..at]
+
+    judged.push(Judged { hop, verdict: judge(layout, hop, edit memory) })
+  }
+
+  judged
 }
 
 fn judge(layout: Layout, hop: Hop, edit memory: Memory) -> Verdict {
