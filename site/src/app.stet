@@ -4,7 +4,7 @@ import widgets/shortcuts
 import widgets/toasts
 import widgets/tooltips
 import ./commands
-import ./direction { drawn }
+import ./names { drawn }
 import ./opening
 import ./session
 import ./shelf

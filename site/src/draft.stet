@@ -1,13 +1,10 @@
 // A tool while it's being edited. It may be half filled in, so numbers are kept as they were typed,
 // and its parts refer to each other by ids, which survive a removal or a change of order.
 import unicode
-import ./direction { drawn }
+import ./names {
+  drawn, has_name, is_blank_name, is_port_name, max_chamber_name, max_name, unused_name,
+}
 import ./rules/tool { Recipe, Seconds, Step, Tool, max_choices, max_seconds, max_wafers }
-import ./words { load_port_name, unload_port_name }
-
-// Anything longer wouldn't fit beside its chamber in the picture.
-pub const max_chamber_name = 12
-pub const max_name = 30
 
 // `origin` is its position in the tool that's being edited, and is none for one that was added. The
 // id can't say that, since a new chamber may be given that of a removed one.
@@ -26,6 +23,10 @@ pub data Draft {
 }
 
 pub data Problem { message: Text }
+
+pub fn DraftChamber.drawn_name(self) -> Text { drawn(@name) }
+
+pub fn DraftRecipe.drawn_name(self) -> Text { drawn(@name) }
 
 pub fn Draft.new(tool: Tool) -> Draft {
   Draft {
@@ -52,45 +53,6 @@ fn draft_recipe(id: Int, recipe: Recipe) -> DraftRecipe {
 }
 
 fn unused_id(ids: [Int]) -> Int { (ids.max() else 0) + 1 }
-
-// The first of "Chamber 1", "Chamber 2" and so on that isn't taken. A long stem is cut to fit.
-pub fn unused_name(stem: Str, taken: [Text]) -> Text {
-  var number = 1
-  loop {
-    ending = " {number}"
-    name = "{stem.first_chars(max_name - ending.size)}{ending}"
-    if not has_name(taken, name) { return name }
-    number += 1
-  }
-}
-
-// Capitals, repeated spaces and invisible characters don't tell two names apart.
-pub fn is_same_name(one: Str, other: Str) -> Bool {
-  unicode.name_key(visible(one)) == unicode.name_key(visible(other))
-}
-
-// What can be seen of a name, with one space between its words.
-fn visible(name: Str) -> Text {
-  var seen = ""
-  for letter in name.chars {
-    // A Braille cell with no dots looks like a space.
-    if letter.is_space() or letter == '\u{2800}' {
-      seen.push(' ')
-    } else if not is_invisible(letter) {
-      seen.push_char(letter)
-    }
-  }
-
-  seen.words().list().join(" ")
-}
-
-// Unicode's own list leaves out the control characters, and the marks for notes and objects.
-fn is_invisible(letter: Char) -> Bool {
-  unicode.is_default_ignorable(letter)
-    or letter is '\u{0}'..='\u{1f}' | '\u{7f}'..='\u{9f}' | '\u{fff9}'..='\u{fffc}'
-}
-
-pub fn has_name(names: [Text], name: Str) -> Bool { names.any(other => is_same_name(other, name)) }
 
 pub fn Draft.add_chamber(edit self) {
   name = unused_name("Chamber", @chambers.map(it => it.name))
@@ -207,7 +169,7 @@ fn Draft.read_recipe(self, recipe: DraftRecipe, taken: [Text]) -> Recipe {
 // The move list knows a place only by its name.
 fn read_chamber_name(typed: Str, taken: [Text]) -> Text {
   name = read_name(typed, "chamber", max_chamber_name, taken)
-  if is_same_name(name, load_port_name) or is_same_name(name, unload_port_name) {
+  if is_port_name(name) {
     fail Problem {
       message: "Every tool has a port called “{drawn(name)}”, so a chamber needs another name.",
     }
@@ -218,7 +180,7 @@ fn read_chamber_name(typed: Str, taken: [Text]) -> Text {
 
 fn read_name(typed: Str, kind: Str, limit: Int, taken: [Text]) -> Text {
   name = unicode.trim(typed)
-  if visible(name).is_empty() { fail Problem { message: "Every {kind} needs a name." } }
+  if is_blank_name(name) { fail Problem { message: "Every {kind} needs a name." } }
   if name.char_count() > limit {
     fail Problem {
       message: "“{drawn(name)}” is too long. A {kind}’s name can have {limit} characters.",

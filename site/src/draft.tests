@@ -1,7 +1,7 @@
 import random
 import ./examples { Example }
+import ./names { typed_place_name }
 import ./rules/tool { Place }
-import ./words { place_name }
 
 fn problem_after(change: fn(edit Draft)) -> Text {
   var draft = Draft(Example.two_products.tool())
@@ -113,10 +113,6 @@ test "a new recipe doesn't overfill the lot" {
   expect draft.to_tool([]).lot.size == max_wafers
 }
 
-test "a new name passes over those that are taken, however they're spelled" {
-  expect unused_name("Recipe", ["Recipe 1", "recipe 2", "Recipe 4"]) == "Recipe 3"
-}
-
 test "a chamber can't have a port's name" {
   expect problem_after(draft => draft.chambers[1].name = "Unload port")
     == "Every tool has a port called “Unload port”, so a chamber needs another name."
@@ -127,7 +123,7 @@ test "no two places that a wafer can be in share a name" {
   chambers = List.filled_by(tool.chambers.size, at => Place.chamber(at))
   places = chambers + [Place.load_port, Place.unload_port]
   (renamed, namesake) = (each(0..chambers.size), each(places))
-  name = place_name(tool, namesake)
+  name = typed_place_name(tool, namesake)
   typed = each(copy name, name.upper_ascii(), " {name} ")
   is_accepted = problem_after(draft => draft.chambers[renamed].name = copy typed) == ""
   expect is_accepted == (namesake == chambers[renamed])

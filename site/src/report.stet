@@ -1,10 +1,11 @@
 // The page's output: the move list, and each chamber's working and blocked time.
 import csv
 import fields
+import ./names { drawn, typed_place_name }
 import ./rules/outlook { outlook_at }
 import ./rules/run { Move, Run, full_means_stayed, recipe_seconds, stays_until }
 import ./rules/usage
-import ./words { typed_name, wafer_name }
+import ./words { wafer_name }
 
 // `working` and `blocked` are the times of the stay that this move begins. There's no stay at the
 // unload port. A row is cut short if its blocked time includes a stay that the run never ends.
@@ -32,6 +33,13 @@ pub data ChamberRow {
 
 pub MoveRow is fields.Fields
 pub ChamberRow is fields.Fields
+
+// A row has its names as they were typed, since the tables sort by them and the CSV lists them.
+pub fn MoveRow.drawn_from(self) -> Text { drawn(@from) }
+
+pub fn MoveRow.drawn_to(self) -> Text { drawn(@to) }
+
+pub fn ChamberRow.drawn_name(self) -> Text { drawn(@name) }
 
 // Whether this move begins a stay, and no later one ends it.
 spec fn never_ends(run: Run, turn: Int) -> Bool {
@@ -66,8 +74,8 @@ pub fn move_rows(run: Run) -> List<MoveRow> {
       number: turn + 1,
       start: move.start,
       wafer: move.wafer,
-      from: typed_name(run.tool, move.from),
-      to: typed_name(run.tool, move.to),
+      from: typed_place_name(run.tool, move.from),
+      to: typed_place_name(run.tool, move.to),
       working: stay.map(it => it.working()),
       blocked: stay.map(it => it.blocked()),
       is_cut_short: stay?.is_cut_short else false,
@@ -129,13 +137,25 @@ pub fn ending(run: Run) -> Text {
   }
 }
 
-// The sentence that follows the ending of a run that doesn't finish. `write` is given each name.
-pub fn cut_off(run: Run, write: fn(Str) -> Text) -> Text? {
+// When the times stop in a run that doesn't finish, and the chambers that still hold a wafer then.
+pub type CutOff { time: Int, holding: List<Text> }
+
+pub fn cut_off(run: Run) -> CutOff? {
   claim (result is none) == run.last_layout().is_finished()
 
   if outlook_at(run, run.moves.size) == :finished { return none }
-  holding = chamber_rows(run).filter(row => row.is_cut_short).map(row => write(row.name)).join(", ")
-  "Times stop at {words.seconds(usage.end_time(run))}. Still holding a wafer: {holding}."
+  holding = chamber_rows(run).filter(row => row.is_cut_short).map(row => row.name)
+  CutOff { time: usage.end_time(run), holding }
+}
+
+fn CutOff.typed_sentence(self) -> Text { cut_off_sentence(@time, @holding) }
+
+pub fn CutOff.drawn_sentence(self) -> Text {
+  cut_off_sentence(@time, @holding.map(name => drawn(name)))
+}
+
+fn cut_off_sentence(time: Int, holding: [Text]) -> Text {
+  "Times stop at {words.seconds(time)}. Still holding a wafer: {holding.join(", ")}."
 }
 
 // Both tables go in one sheet, with a row of empty cells between them.
@@ -171,7 +191,7 @@ pub fn spreadsheet(run: Run) -> Text {
 
   out.write_row(["", ""])
   out.write_row([ending(run)])
-  if cut_off(run, name => Text(name)) is some(sentence) { out.write_row([sentence]) }
+  if cut_off(run) is some(stop) { out.write_row([stop.typed_sentence()]) }
 
   // Without this byte-order mark, Excel garbles any name that isn't ASCII.
   "\u{feff}{out.take_text()}"

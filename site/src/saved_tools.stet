@@ -1,5 +1,6 @@
 // How a tool joins those that are saved.
-import ./draft { Draft, has_name, is_same_name, unused_name }
+import ./draft { Draft }
+import ./names { has_name, is_same_name, unused_name }
 import ./rules/tool { Tool }
 
 // A draft may keep the name of its `original`, the saved tool that the editor was opened on.

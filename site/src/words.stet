@@ -1,11 +1,9 @@
-// How the page names things. People count wafers and moves from 1.
-import ./direction { drawn }
+// The phrases that the page is made of. A place in one has its drawn name, and people count wafers
+// and moves from 1.
+import ./names { drawn_place_name }
 import ./rules/circle { Circle }
 import ./rules/layout { Hop, Layout }
 import ./rules/tool { Place, Tool }
-
-pub const load_port_name = "Load port"
-pub const unload_port_name = "Unload port"
 
 pub fn wafer_name(wafer: Size) -> Text { "W{wafer + 1}" }
 
@@ -15,24 +13,14 @@ pub fn all_of(wafers: [Size]) -> Text {
   "{names[..names.size - 1].join(", ")} and {names[names.size - 1]}"
 }
 
-pub fn place_name(tool: Tool, place: Place) -> Text { drawn(typed_name(tool, place)) }
-
-pub fn typed_name(tool: Tool, place: Place) -> Text {
-  match place {
-    :load_port => load_port_name
-    :chamber(chamber) => tool.chambers[chamber]
-    :unload_port => unload_port_name
-  }
-}
-
 pub fn any_of(tool: Tool, places: [Place]) -> Text {
-  places.map(place => place_name(tool, place)).join(" or ")
+  places.map(place => drawn_place_name(tool, place)).join(" or ")
 }
 
 // A move goes by its wafer's name, and by its chamber's too where there's a choice.
 pub fn hop_name(tool: Tool, layout: Layout, hop: Hop) -> Text {
   name = wafer_name(hop.wafer)
-  if layout.has_choice(hop.wafer) { "{name} to {place_name(tool, hop.to)}" } else { name }
+  if layout.has_choice(hop.wafer) { "{name} to {drawn_place_name(tool, hop.to)}" } else { name }
 }
 
 pub fn seconds(count: Int) -> Text { "{count.with_commas()} s" }
@@ -43,7 +31,7 @@ pub fn seconds_or_more(count: Int, is_cut_short: Bool) -> Text {
 }
 
 pub fn transfer(tool: Tool, from: Place, to: Place) -> Text {
-  "{place_name(tool, from)} → {place_name(tool, to)}"
+  "{drawn_place_name(tool, from)} → {drawn_place_name(tool, to)}"
 }
 
 // A circle goes in the order that its wafers wait. With a choice there's no one such order, so it
@@ -55,10 +43,10 @@ pub fn in_order(circle: Circle) -> List<Size> {
 // This follows the name of the wafer that's waiting.
 pub fn wait(tool: Tool, circle: Circle, wafer: Size) -> Text {
   needs = circle.holders(wafer).map(holder => {
-    "{place_name(tool, circle.layout.place(holder))}, which holds {wafer_name(holder)}"
+    "{drawn_place_name(tool, circle.layout.place(holder))}, which holds {wafer_name(holder)}"
   })
 
-  "is in {place_name(tool, circle.layout.place(wafer))} and needs {needs.join(", or ")}."
+  "is in {drawn_place_name(tool, circle.layout.place(wafer))} and needs {needs.join(", or ")}."
 }
 
 pub fn chain(circle: Circle) -> Text {

@@ -1,6 +1,6 @@
 // Fits each part of a station's caption into the room that it has. SVG doesn't wrap text, so this
 // goes by the most that it could take up in any common font.
-import ../direction { closing_mark, opening_mark }
+import ../names { isolate_end, isolate_start }
 import ../rules/tool { Place, Tool }
 import ./geometry { Anchor, half_width }
 
@@ -124,7 +124,7 @@ fn widest(lines: [Text]) -> F64 {
 
 // No narrower than in DejaVu Sans Bold, which is a wide font, or in one with Arial Bold's widths.
 fn ems(letter: Char) -> F64 {
-  if letter == opening_mark or letter == closing_mark { return 0.0 }
+  if letter == isolate_start or letter == isolate_end { return 0.0 }
   match letter {
     'i' | 'j' | 'l' | ' ' | 'I' | ',' => 0.38
     'f' | 'r' | 't' | '-' => 0.5

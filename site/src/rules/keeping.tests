@@ -2,7 +2,7 @@ import random
 import ./samples { hop_to, possible_hops, random_step, tool_of }
 import ./tool { Step }
 import ./verdict { candidates, refusals }
-import ../words { place_name }
+import ../names { typed_place_name }
 
 const same_chambers: List<Size?> = [0, 1, 2, 3, 4, 5]
 
@@ -97,9 +97,9 @@ fn redo_by_hand(before: Run, tool: Tool) -> Kept {
 
   var run = plan(tool), count: Size = 0
   for turn, move in before.moves[..wanted] {
-    name = place_name(before.tool, move.to)
+    name = typed_place_name(before.tool, move.to)
     card = candidates(run, turn)
-        .first_where(it => it.hop.wafer == move.wafer and place_name(tool, it.hop.to) == name)
+        .first_where(it => it.hop.wafer == move.wafer and typed_place_name(tool, it.hop.to) == name)
       else break
 
     if not card.has_room() or (card.verdict == :refused and move.permit != :forced) { break }

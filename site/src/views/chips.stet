@@ -1,5 +1,5 @@
 // Small pieces that name a wafer in the same way all over the page.
-import ../direction { drawn }
+import ../names { drawn_place_name }
 import ../rules/layout { Layout }
 import ../session
 import ../words
@@ -23,7 +23,7 @@ pub view Route(layout: Layout, wafer: Size) {
           is_here = is_current and layout.place(wafer) == :chamber(chamber)
           if choice > 0 { " or " }
           <span aria-current={if is_here { "location" } else { none }}>
-            {drawn(session.tool.chambers[chamber])}
+            {drawn_place_name(session.tool, :chamber(chamber))}
           </span>
         }
       </li>

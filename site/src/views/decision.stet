@@ -1,9 +1,10 @@
 // The moves that are wanted at this turn, and what the look-ahead says of each.
 import icons { Icon }
+import ../names { drawn_place_name }
 import ../rules/layout { Hop }
 import ../rules/verdict { Candidate }
 import ../session
-import ../words { place_name, seconds, wafer_name }
+import ../words { seconds, wafer_name }
 import ./chips { Route, WaferChip }
 import ./finish { Finish }
 import ./tool_panel { reveal_tool }
@@ -90,7 +91,7 @@ fn is_next(candidate: Candidate) -> Bool {
 // `moves` has one for each chamber that the wafer's next step lists.
 view WaferCard(wafer: Size, moves: [Candidate]) {
   first = moves.first() else return
-  from = place_name(session.tool, first.from)
+  from = drawn_place_name(session.tool, first.from)
   with_room = moves.filter(it => it.has_room())
 
   // A card takes the color of its next move, and is otherwise red if it has only refusals to offer.
@@ -114,7 +115,7 @@ view WaferCard(wafer: Size, moves: [Candidate]) {
       for candidate in moves {
         <div class="choice">
           <div class="row">
-            <h4>{place_name(session.tool, candidate.hop.to)}</h4>
+            <h4>{drawn_place_name(session.tool, candidate.hop.to)}</h4>
             <Badge candidate={candidate}/>
           </div>
           <Details candidate={candidate}/>
@@ -139,7 +140,7 @@ view Badge(candidate: Candidate) {
 view Details(candidate: Candidate) {
   Hop { wafer, to } = candidate.hop
   chamber = if session.layout.has_choice(wafer) {
-    " for {place_name(session.tool, to)}"
+    " for {drawn_place_name(session.tool, to)}"
   } else {
     ""
   }
@@ -182,6 +183,6 @@ fn reason(candidate: Candidate) -> Text {
     :allowed(order) => words.finishing_order(order)
     :refused => "There’s room, but then no order finishes every wafer."
     :occupied(occupant) =>
-      "{place_name(session.tool, candidate.hop.to)} is holding {wafer_name(occupant)}."
+      "{drawn_place_name(session.tool, candidate.hop.to)} is holding {wafer_name(occupant)}."
   }
 }

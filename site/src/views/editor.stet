@@ -4,8 +4,8 @@ import router
 import extra/sortable { Sortable }
 import widgets/dialog
 import widgets/toasts
-import ../direction { drawn }
-import ../draft { Draft, unused_name }
+import ../draft { Draft }
+import ../names { unused_name }
 import ../rules/tool { Tool, max_chambers, max_choices, max_recipes, max_wafers }
 import ../saved_tools
 import ../session
@@ -165,7 +165,7 @@ view Lot(edit edited: Draft) {
       view row(wafer) {
         recipe = @edited.recipe_position(wafer.recipe_id)
         <span class="wafer-chip recipe-{recipe}">{name_of(wafer.id)}</span>
-        <small>{drawn(@edited.recipes[recipe].name)}</small>
+        <small>{@edited.recipes[recipe].drawn_name()}</small>
         <RemoveButton
           subject={name_of(wafer.id)}
           on.click={@edited.lot.retain(it => it.id != wafer.id)}
@@ -179,7 +179,7 @@ view Lot(edit edited: Draft) {
           disabled={@edited.lot.size == max_wafers}
           on.click={@edited.add_wafer(recipe.id)}
         >
-          <span class="key recipe-{at}"></span>"Add a wafer for {drawn(recipe.name)}"
+          <span class="key recipe-{at}"></span>"Add a wafer for {recipe.drawn_name()}"
         </button>
       }
     </div>

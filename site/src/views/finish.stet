@@ -1,5 +1,5 @@
 // What each wafer went through, once the whole lot is out.
-import ../direction { drawn }
+import ../names { drawn_recipe_name }
 import ../report
 import ../session
 import ../words { seconds }
@@ -13,7 +13,7 @@ pub view Finish() {
         <WaferChip wafer={wafer}/>
         <div>
           "In at {seconds(journey.entered)}, out at {seconds(journey.left)}"
-          <small>{drawn(session.tool.recipe_of(wafer).name)}</small>
+          <small>{drawn_recipe_name(session.tool.recipe_of(wafer))}</small>
         </div>
         if journey.waited > 0 {
           <span class="badge warning">"Waited {seconds(journey.waited)}"</span>

@@ -1,7 +1,6 @@
 // One recipe's part of the editor.
 import icons { Icon }
 import extra/sortable { Sortable }
-import ../direction { drawn }
 import ../draft { Draft, DraftChamber, DraftRecipe, DraftStep }
 import ../rules/tool { max_choices, max_steps }
 
@@ -80,7 +79,7 @@ view Choices(edit step: DraftStep, subject: Str, chambers: [DraftChamber]) {
       if at > 0 { <span class="muted">"or"</span> }
       <select aria-label={label} value={chosen} on.change={@step.choose(at, value)}>
         for chamber in chambers {
-          <option value="{chamber.id}">{drawn(chamber.name)}</option>
+          <option value="{chamber.id}">{chamber.drawn_name()}</option>
         }
       </select>
       if @step.chamber_ids.size > 1 {

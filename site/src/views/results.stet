@@ -2,7 +2,6 @@
 import browser
 import icons { Icon }
 import extra/data_table { column }
-import ../direction { drawn }
 import ../report { ChamberRow, MoveRow }
 import ../rules/tool { max_steps, max_wafers }
 import ../session
@@ -38,10 +37,10 @@ pub view Results() {
 
 view Summary() {
   finished = session.run.last_layout().count_at(:unload_port)
-  cut_off = report.cut_off(session.run, drawn)
+  cut_off = report.cut_off(session.run)
 
   <p class="ending" class.danger={session.first_forced is not none}>{report.ending(session.run)}</p>
-  if cut_off is some(sentence) { <p>{sentence}</p> }
+  if cut_off is some(stop) { <p>{stop.drawn_sentence()}</p> }
   <dl class="figures">
     <div>
       <dt>
@@ -79,7 +78,7 @@ view ChamberTable() {
   <data_table.Table table={@table} label="Chambers" class="chamber-times" cards={false}>
     view cell(row, field) {
       match field {
-        "name" => "{drawn(row.name)}"
+        "name" => "{row.drawn_name()}"
         "working" => "{seconds(row.working)}"
         "blocked" => <span class.cut-short={row.is_cut_short}>
           {seconds_or_more(row.blocked, row.is_cut_short)}
@@ -147,8 +146,8 @@ view MoveCell(row: MoveRow, field: Text) {
     </button>
     "start" => "{seconds(row.start)}"
     "wafer" => <WaferChip wafer={row.wafer}/>
-    "from" => "{drawn(row.from)}"
-    "to" => "{drawn(row.to)}"
+    "from" => "{row.drawn_from()}"
+    "to" => "{row.drawn_to()}"
     "working" => "{row.working.map(seconds) else "–"}"
     "blocked" => <span class.held={(row.blocked else 0) > 0}>
       {row.blocked.map(time => seconds_or_more(time, row.is_cut_short)) else "–"}

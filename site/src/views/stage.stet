@@ -1,12 +1,12 @@
 // The tool, seen from above.
-import ../direction
+import ../names { drawn_place_name, mended }
 import ../picture/arrows { Arrow }
 import ../picture/geometry { Point, Spot, half_width, station_radius, wafer_radius }
 import ../picture/labels { Label, label_for, line_height }
 import ../picture/scene { Activity, real_scene, trial_scene }
 import ../rules/tool { Place }
 import ../session
-import ../words { place_name, seconds, wafer_name }
+import ../words { seconds, wafer_name }
 import ./arm { Arm }
 
 pub view Stage() {
@@ -104,7 +104,7 @@ fn describe(activity: Activity, is_in_circle: Bool) -> List<Text> {
     :transfer => ["transfer"]
     :bound_for(places) if places.has(:unload_port) => ["can leave"]
     :bound_for(places) => List.filled_by(places.size, at => {
-      "{if at == 0 { "needs" } else { "or" }} {place_name(session.tool, places[at])}"
+      "{if at == 0 { "needs" } else { "or" }} {drawn_place_name(session.tool, places[at])}"
     })
     :working(left, _) => ["{seconds(left)} left"]
     :blocked(_) if is_in_circle => ["blocked for good"]
@@ -114,7 +114,7 @@ fn describe(activity: Activity, is_in_circle: Bool) -> List<Text> {
 
 view Station(place: Place, status: [Text], children: view(), ...g) {
   (caption, _) = geometry.caption_of(session.tool, place)
-  name = label_for(session.tool, place, :title, [place_name(session.tool, place)])
+  name = label_for(session.tool, place, :title, [drawn_place_name(session.tool, place)])
   doing = label_for(session.tool, place, :status, status)
 
   <g class="station" transform="translate({geometry.center_of(session.tool, place).text()})" ...>
@@ -138,7 +138,7 @@ view Station(place: Place, status: [Text], children: view(), ...g) {
 view Lines(label: Label, top: F64, ...text) {
   <text text-anchor={label.anchor.name} style.--max-size="{label.max_size}px" ...>
     for at, line in label.lines key at {
-      <tspan x={label.x} y="{top + line_height * F64(at)}em">{direction.mended(line)}</tspan>
+      <tspan x={label.x} y="{top + line_height * F64(at)}em">{mended(line)}</tspan>
     }
   </text>
 }

@@ -1,5 +1,5 @@
 // The whole run against the clock, with a lane for the arm and one for each chamber.
-import ../direction { drawn }
+import ../names { drawn_place_name }
 import ../rules/usage { Stay }
 import ../session
 import ../words { seconds, seconds_or_more, wafer_name }
@@ -36,7 +36,9 @@ pub view Timeline() {
       <div class="lane-names">
         <div></div>
         <div class="muted">"Arm"</div>
-        for at, name in session.tool.chambers key at { <div>{drawn(name)}</div> }
+        for chamber in 0..session.tool.chambers.size {
+          <div>{drawn_place_name(session.tool, :chamber(chamber))}</div>
+        }
       </div>
       <div id="timeline-frame" class="scroller"><Lanes/></div>
     </div>

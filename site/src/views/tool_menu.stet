@@ -1,8 +1,8 @@
 import icons { Icon }
 import widgets/menus
 import widgets/toasts
-import ../direction { drawn }
 import ../examples { Example }
+import ../names { drawn_tool_name }
 import ../rules/tool { Tool }
 import ../session
 import ../shelf
@@ -22,7 +22,7 @@ pub view ToolMenu() {
     if session.saved_tool is not none {
       <hr/>
       <menus.MenuItem on.click={delete(session.tool)}>
-        <Icon name={icons.trash_2}/>"Delete {drawn(session.tool.name)}"
+        <Icon name={icons.trash_2}/>"Delete {drawn_tool_name(session.tool)}"
       </menus.MenuItem>
     }
   </menus.Menu>
@@ -33,7 +33,7 @@ action delete(deleted: Tool) {
 
   shelf.remove(deleted)
   session.open_tool(Example.two_products.tool())
-  if await toasts.show_with_button("Deleted {drawn(deleted.name)}.", "Undo") {
+  if await toasts.show_with_button("Deleted {drawn_tool_name(deleted)}.", "Undo") {
     session.open_tool(shelf.restore(deleted))
   }
 }
@@ -44,6 +44,6 @@ view ToolItem(tool: Tool, detail: Str) {
     checked={tool == session.tool}
     on.click={session.open_tool(tool)}
   >
-    <span class="lines">{drawn(tool.name)}<small class="muted">{detail}</small></span>
+    <span class="lines">{drawn_tool_name(tool)}<small class="muted">{detail}</small></span>
   </menus.RadioItem>
 }

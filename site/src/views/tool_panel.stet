@@ -1,5 +1,5 @@
 // The picture of the tool with its controls. It turns into a blueprint while a trial is open.
-import ../direction { drawn }
+import ../names { drawn_recipe_name, drawn_tool_name }
 import ../session
 import ../words
 import ./stage { Stage }
@@ -16,9 +16,9 @@ pub view ToolPanel() {
     aria-label="The tool"
   >
     <header class="row">
-      <h2>{drawn(session.tool.name)}</h2>
+      <h2>{drawn_tool_name(session.tool)}</h2>
       for at, recipe in session.tool.recipes key at {
-        <span class="key recipe-{at}">{drawn(recipe.name)}</span>
+        <span class="key recipe-{at}">{drawn_recipe_name(recipe)}</span>
       }
       <p class="readout end">
         if session.open_trial is some(open) {
