@@ -4,10 +4,7 @@ import widgets/shortcuts
 import widgets/toasts
 import widgets/tooltips
 import ./commands
-import ./names { drawn }
-import ./opening
 import ./session
-import ./shelf
 import ./views/decision { Decision }
 import ./views/editor { Editor }
 import ./views/help { Help }
@@ -19,14 +16,6 @@ import ./views/trial_panel { TrialPanel }
 
 view Page() {
   var listener = shortcuts.Listener()
-
-  // Giving up changes what's saved, after which any damage is no longer counted.
-  task report_troubles {
-    report_damage()
-    name = opening.unfinished else return
-    warn("“{drawn(name)}” didn’t finish opening last time.")
-    opening.give_up(name)
-  }
 
   <main
     on.keydown={
@@ -45,18 +34,6 @@ view Page() {
     <tooltips.Tooltips/>
   </main>
 }
-
-fn report_damage() {
-  subject = match shelf.damage else return {
-    :tools(count) => count.with_noun("saved tool", "saved tools")
-    :list => "Your saved tools"
-  }
-
-  warn("{subject} couldn’t be read.")
-}
-
-// The notice stays until it's dismissed.
-fn warn(notice: Str) { toasts.show(notice, kind: :warning, duration: 0s) }
 
 view Masthead() {
   var is_editing = false

@@ -20,17 +20,15 @@ pub table Speed | label: Str | factor: F64 {
   rushed        | "6×"       | 6.0
 }
 
-pub var run = planner.plan(opening.begin_visit())
+pub var run = planner.plan(opening.first_tool)
 pub live refusals = verdict.refusals(@run)
-pub var turn: Size = opening_turn(@refusals)
+pub var turn: Size = first_refusal(@refusals)
 pub var phase = Phase.resting
 pub var open_trial: OpenTrial? = none
 pub var speed = Speed.ordinary
 
 // While the arm is being played, this is the turn at which it will stop.
 var stop_at: Size? = none
-
-var is_opening = true
 
 pub live is_playing = @stop_at is not none
 pub live tool = @run.tool
@@ -52,12 +50,14 @@ pub live next_refusal =
   @refusals[@turn + 1..].find_where(it => not it.is_empty()).map(gap => @turn + 1 + gap)
 
 // A run opens at its first refusal, since that's what there is to see.
-fn opening_turn(refused: [List<Hop>]) -> Size { refused.find_where(it => not it.is_empty()) else 0 }
+fn first_refusal(refused: [List<Hop>]) -> Size {
+  refused.find_where(it => not it.is_empty()) else 0
+}
 
 pub fn open_tool(opened: Tool) {
   opening.begin(opened)
   @run = planner.plan(opened)
-  show_opened()
+  go_to(first_refusal(@refusals))
 }
 
 // Opens what the open tool has been edited into, and keeps the moves by hand. `origins` has the
@@ -66,22 +66,8 @@ pub fn open_edited(edited: Tool, origins: [Size?]) -> planner.Kept {
   opening.begin(edited)
   kept = planner.keep_moves(@run, edited, origins)
   @run = kept.run
-  show_opened()
+  go_to(first_refusal(@refusals))
   kept
-}
-
-fn show_opened() {
-  go_to(opening_turn(@refusals))
-  @is_opening = true
-}
-
-task finish_opening {
-  run while @is_opening
-
-  // This lets the page be drawn first. It can't wait for a frame, since a hidden tab has none.
-  await sleep(0s)
-  opening.finish(@tool.name)
-  @is_opening = false
 }
 
 pub fn go_to(wanted: Int) {
