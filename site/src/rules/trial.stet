@@ -276,6 +276,9 @@ fn take_exit(layout: Layout, exit: Exit) -> (List<Hop>, Layout) {
   claim reaches(layout, result.0, result.1) and follows_exit(layout, exit, result.1)
   claim result.1.moves_left() < layout.moves_left()
 
+  // This only saves a copy of the layout, which the search would make at every guess.
+  if exit.stays == 0 { return ([exit.hop], layout.after(exit.hop)) }
+
   wafer = exit.hop.wafer
   var hops = List<Hop>(), next = copy layout
   for stays in 0..exit.stays {
