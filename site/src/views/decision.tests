@@ -35,6 +35,7 @@ test "a forced move dooms the run, and deadlock is announced once the circle has
   expect tab.texts(css(".in-circle .name")) == ["Etch", "Deposit"]
 }
 
+// This is the example in README.md.
 test "forcing W2 in Two products stops the run at 120 s, and taking it back restores the plan" {
   set_time_limit(120s)
   tab = open_tab("/")
@@ -42,6 +43,7 @@ test "forcing W2 in Two products stops the run at 120 s, and taking it back rest
   planned = figures(tab)
   expect tab.is_visible("Choosing move 5")
   expect planned.run_time == "540 s" and planned.refusals == "9"
+  click_all(tab, ["See W2’s trial", "Step", "Close trial"])
   for button in ["Force W2", "Keep forcing"] { click_and_wait(tab, button) }
   expect listed_moves(tab).size == 8 and figures(tab).refusals == "7"
   expect tab.is_visible("The run ends in deadlock: W1 waits for W3, which waits for W1.")
