@@ -186,10 +186,7 @@ fn add_holders(layout: Layout, wafer: Size, edit group: List<Size>) -> Bool {
     any to in wanted { layout.blocker(Hop(wafer, to)) is none }
   }
 
-  for count, to in layout.next_places(wafer) {
-    invariant are_distinct_and_inside(layout, group)
-      and (old group).size <= group.size <= (old group).size + count
-
+  for to in layout.next_places(wafer) {
     holder = layout.blocker(Hop(wafer, to)) else return false
     if not group.has(holder) { group.push(holder) }
   }

@@ -184,8 +184,6 @@ fn trap_around(layout: Layout, first: Size, exits: [Exit]) -> List<Size>? {
 
   var group: List<Size> = [first], followed = 0
   while group.get(followed) is some(wafer) {
-    invariant are_inside(layout, group) and group.all_distinct(it => Int(it)) and group.has(first)
-
     // So all of the group's exits are shut from within once all of it has been followed.
     invariant every at in 0..followed { is_shut_in(group[at], group, exits) }
     decreases layout.wafer_count() - followed

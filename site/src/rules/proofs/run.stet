@@ -56,5 +56,6 @@ pub proof fn step_takes_time(run: Run, turn: Size) {
   require turn < run.moves.size and run.moves[turn].to is :chamber(_)
   claim recipe_seconds(run, turn) > 0
 
+  // A move to a chamber begins one of the recipe's steps, and each of those takes time.
   recipe_is_followed(run, run.moves[turn].wafer, turn)
 }
