@@ -2,9 +2,11 @@
 """Times the built page at two commits, and fails if the new one is clearly slower.
 
 The two take turns, each time in a fresh Chromium. One timing can be twice another, so it takes
-dozens of pairs to see a few percent, and nothing else should be running.
+dozens of pairs to see a few percent, and nothing else should be running. About one row in 40 looks
+slower by chance, so time a tool again before you believe a narrow loss.
 """
 import argparse
+import contextlib
 import json
 import os
 import pathlib
@@ -16,7 +18,15 @@ import time
 
 PROJECT = pathlib.Path(__file__).resolve().parent.parent
 sys.path.insert(0, str(PROJECT / "test"))
-from chromium import Tab, browser
+from chromium import Tab, browser, expect
+
+SAMPLES = [
+    "slowest_known", "two_banks", "alternating_banks", "bottleneck", "wanderers", "tangled",
+    "irregular_tangle",
+]
+
+# The slowest known tool has its longest search once 39 moves are made.
+TURNS_TO_STEP_THROUGH = range(35, 40)
 
 
 def run(*command, folder=PROJECT):
@@ -30,28 +40,54 @@ def build(commit, folder):
     return f"{folder}/site/tmp/site"
 
 
-def sample(call):
-    """Gives the tool that a call in large_samples.tests makes."""
-    printed = run("stet", "eval", "-v", "site/src/rules/large_samples.tests", f"json.encode({call})")
-    return json.loads(printed.split("`")[1])
+def sample(name):
+    encoded = f"json.encode({name}())"
+    printed = run("stet", "eval", "-v", "site/src/rules/large_samples.tests", encoded)
+    tool = json.loads(printed.split("`")[1])
+
+    # A sample's recipes are named for their routes, which are too long for the editor to save.
+    for number, recipe in enumerate(tool["recipes"], 1):
+        recipe["name"] = f"R{number}"
+
+    return tool
 
 
-def seconds_to_press(tab, *labels):
-    start = time.monotonic()
-    tab.press(*labels)
-    return time.monotonic() - start
+def time_tasks(site, tool):
+    """Uses the tool in a fresh Chromium, and gives the seconds that each task took."""
+    seconds = {}
 
+    @contextlib.contextmanager
+    def timed(task):
+        start = time.monotonic()
+        yield
+        seconds[task] = time.monotonic() - start
 
-def seconds_to_open(site, tool):
     os.environ["SITE"] = site
     with browser() as chromium:
         tab = Tab(chromium)
         tab.store({"tools": [tool], "last_opened": None})
         tab.visit()
         tab.press("Open a tool")
-        seconds = seconds_to_press(tab, f"Open {tool['name']}")
-        assert tab.texts("#tool h2") == [tool["name"]]
-        return seconds
+        with timed("open"):
+            tab.press(f"Open {tool['name']}")
+
+        expect(tab.texts("#tool h2"), [tool["name"]])
+        tab.press("Edit the tool")
+        with timed("save"):
+            tab.press("Save and plan")
+
+        expect(tab.texts(".editor"), [])
+        with timed("step"):
+            for turn in TURNS_TO_STEP_THROUGH:
+                tab.type("Moves made", str(turn))
+
+        first_trial = next(it for it in tab.texts(".candidate button") if it.startswith("See "))
+        with timed("trial"):
+            tab.press(first_trial, "Step")
+
+        assert tab.texts(".readout")[0].startswith("Only imagined · step 2 ")
+
+    return seconds
 
 
 def report(title, old, new):
@@ -68,26 +104,33 @@ def report(title, old, new):
     return change > margin
 
 
-def is_slower(call, sites, pairs):
-    tool = sample(call)
-    timings = {site: [] for site in sites}
+def slower_tasks(name, sites, pairs):
+    tool = sample(name)
+    visits = {site: [] for site in sites}
     for pair in range(pairs):
         for site in reversed(sites) if pair % 2 else sites:
-            timings[site].append(seconds_to_open(site, tool))
+            visits[site].append(time_tasks(site, tool))
 
-    return report(f"{call}, open", *timings.values())
+    old, new = visits.values()
+    for task in old[0]:
+        title = f"{name}, {task}"
+        if report(title, [it[task] for it in old], [it[task] for it in new]):
+            yield title
 
 
 def main():
     parser = argparse.ArgumentParser(description=__doc__)
     parser.add_argument("old")
     parser.add_argument("new")
+    parser.add_argument("samples", nargs="*", default=SAMPLES, help="tools in large_samples.tests")
     parser.add_argument("--pairs", type=int, default=40)
     given = parser.parse_args()
     with tempfile.TemporaryDirectory() as scratch:
         sites = [build(given.old, f"{scratch}/old"), build(given.new, f"{scratch}/new")]
-        if is_slower("slowest_known()", sites, given.pairs):
-            sys.exit(f"{given.new} is slower than {given.old}")
+        slower = [it for name in given.samples for it in slower_tasks(name, sites, given.pairs)]
+
+    if slower:
+        sys.exit(f"{given.new} is slower than {given.old} at: {'; '.join(slower)}")
 
 
 if __name__ == "__main__":
