@@ -1,6 +1,6 @@
 // Where every wafer is, with no clock. The real run and the look-ahead's imagined ones are both
 // made of layouts, so neither can put two wafers in a chamber.
-import ./tool { Place, Tool }
+import ./tool { Place, Tool, max_moves }
 
 // A move, without its times.
 pub data Hop { wafer: Size, to: Place }
@@ -15,6 +15,7 @@ pub type Layout {
   pub readonly places: List<Place>,
 }
   claim @stages.size == @routes.size and @places.size == @routes.size
+  claim @routes.sum(route => route.size) <= max_moves
   claim every wafer in 0..@stages.size { @stages[wafer] <= @routes[wafer].size }
   claim every wafer in 0..@stages.size { is_route(@routes[wafer]) }
   // A wafer is only ever in a place that its step lists.
@@ -182,7 +183,7 @@ pub fn Layout.first_move(self, wafer: Size) -> Hop? {
 
 // Each move takes one from this, so no run or trial can go on for ever.
 pub spec fn Layout.moves_left(self) -> Int {
-  claim result >= 0
+  claim 0 <= result <= max_moves
 
   @routes.sum(route => route.size) - @stages.sum()
 }

@@ -45,3 +45,19 @@ test "what's remembered of a lot changes no verdict and no order" (seed: u32) {
     }
   }
 }
+
+test "a search that keeps no steps finds the same order and the same traps" (seed: u32) {
+  set_time_limit(120s)
+  var rng = random.new(seed)
+  run = plan(random_banks(edit rng))
+  var memory = Memory(run.layouts[0]), stepless_memory = Memory(run.layouts[0])
+  for layout in run.layouts[..60] {
+    for hop in possible_hops(layout) {
+      trial = look_ahead_with(layout, hop, edit memory)
+      stepless = look_ahead_with(layout, hop, edit stepless_memory, keeps_steps: false)
+      expect stepless.order == trial.order and stepless.steps.is_empty()
+    }
+  }
+
+  expect stepless_memory == memory
+}

@@ -93,7 +93,8 @@ fn add_if_allowed(edit run: Run, hop: Hop, edit memory: Memory, is_by_hand: Bool
   }
 
   if not run.last_layout().can_move(hop) { return false }
-  order = look_ahead_with(run.last_layout(), hop, edit memory).order else return false
+  order =
+    look_ahead_with(run.last_layout(), hop, edit memory, keeps_steps: false).order else return false
   run.add_move(hop, :cleared(order), is_by_hand)
   true
 }

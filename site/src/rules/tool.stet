@@ -11,6 +11,9 @@ pub const max_choices = 3
 pub const max_wafers = 25
 pub const max_seconds = 3600
 
+// A wafer is carried to each of its steps, and then to the unload port.
+pub const max_moves = max_wafers * (max_steps + 1)
+
 pub type Seconds = Int where 1 <= it <= max_seconds
 pub type Place = load_port | chamber(Size) | unload_port
 

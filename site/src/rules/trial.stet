@@ -1,5 +1,5 @@
 // The look-ahead. It supposes that a move has been made, searches for an order in which every wafer
-// inside could then finish, and keeps each step of that search so that it can be shown.
+// inside could then finish, and keeps each step of that search if it's to be shown.
 import ./circle { Circle, find_circles }
 import ./finishing {
   can_finish, finishes, is_finishing_order, is_no_harder, order_shows_can_finish, orders_join,
@@ -7,7 +7,7 @@ import ./finishing {
 }
 import ./layout { Hop, Layout }
 import ./memory { Memory }
-import ./tool { Place }
+import ./tool { Place, max_moves }
 import ./trap {
   Exit, are_all_exits, are_to_blame, circle_is_trap, exits_from, find_boxed_in, follows_exit,
   is_exit, is_trap, like_wafers_are_trap, shut_exit, shut_group_is_trap, trap_is_to_blame,
@@ -50,7 +50,15 @@ pub fn look_ahead(layout: Layout, hop: Hop) -> Trial {
 
 // A lot meets the same traps again and again, so the look-aheads of a run share a memory. That
 // changes no order, since it only cuts off guesses that would fail.
-pub fn look_ahead_with(layout: Layout, hop: Hop, edit memory: Memory) -> Trial {
+//
+// A long search has hundreds of thousands of steps, each with its layout. So a caller that only
+// wants the order turns off `keeps_steps`, and gets the same search with no steps listed.
+pub fn look_ahead_with(
+  layout: Layout,
+  hop: Hop,
+  edit memory: Memory,
+  keeps_steps: Bool = true,
+) -> Trial {
   require layout.can_move(hop)
   proved require memory.is_for(layout)
   claim memory.is_for(layout)
@@ -58,7 +66,7 @@ pub fn look_ahead_with(layout: Layout, hop: Hop, edit memory: Memory) -> Trial {
   claim (result.order is none) == not can_finish(layout.after(hop))
 
   supposed = layout.after(hop)
-  var search = Search {}
+  var search = Search { keeps_steps }
   search.note(:suppose(hop), supposed, 0)
   match search.explore(supposed, 0, edit memory) {
     :finished(order) => {
@@ -76,7 +84,7 @@ pub fn look_ahead_with(layout: Layout, hop: Hop, edit memory: Memory) -> Trial {
   }
 }
 
-type Search { steps: List<TrialStep> = [] }
+type Search { keeps_steps: Bool, steps: List<TrialStep> = [] }
 
 type Outcome = finished(order: List<Hop>) | trapped(wafers: List<Size>)
 
@@ -87,14 +95,18 @@ spec fn is_right(layout: Layout, outcome: Outcome) -> Bool {
   }
 }
 
+// Each guess uses up a move, which is why `depth` can't overflow.
+spec fn is_possible_depth(layout: Layout, depth: Size) -> Bool {
+  depth + layout.moves_left() <= max_moves
+}
+
 fn Search.note(edit self, take event: Event, layout: Layout, depth: Size) {
-  @steps.push(TrialStep { event, layout, depth })
+  if @keeps_steps { @steps.push(TrialStep { event, layout, depth }) }
 }
 
 // Looks for a dead end, runs out the wafers whose roads are clear, and has the rest make way.
 fn Search.explore(edit self, start: Layout, depth: Size, edit memory: Memory) -> Outcome {
-  // Each guess has been noted, which is why `depth` can't overflow.
-  proved require memory.is_for(start) and depth < @steps.size
+  proved require memory.is_for(start) and is_possible_depth(start, depth)
   claim memory.is_for(start) and is_right(start, result)
   claim @steps.size >= old @steps.size
   decreases (start.moves_left(), 3)
@@ -189,7 +201,9 @@ fn open_place(layout: Layout, wafer: Size, places: [Place]) -> Place? {
 
 // When no wafer can run straight out, one may still make way for another by leaving its chamber.
 fn Search.make_way(edit self, layout: Layout, depth: Size, edit memory: Memory) -> Outcome {
-  proved require memory.is_for(layout) and not layout.is_empty() and depth < @steps.size
+  proved require memory.is_for(layout)
+    and not layout.is_empty()
+    and is_possible_depth(layout, depth)
   claim memory.is_for(layout) and is_right(layout, result)
   claim @steps.size >= old @steps.size
   decreases (layout.moves_left(), 2)
@@ -211,7 +225,9 @@ fn Search.try_exits(
   depth: Size,
   edit memory: Memory,
 ) -> Outcome {
-  proved require memory.is_for(layout) and not layout.is_empty() and depth < @steps.size
+  proved require memory.is_for(layout)
+    and not layout.is_empty()
+    and is_possible_depth(layout, depth)
   proved require are_all_exits(layout, exits)
   claim memory.is_for(layout) and is_right(layout, result)
   claim @steps.size >= old @steps.size
@@ -245,7 +261,7 @@ fn Search.guess(
   depth: Size,
   edit memory: Memory,
 ) -> Outcome {
-  proved require memory.is_for(layout) and depth < @steps.size
+  proved require memory.is_for(layout) and is_possible_depth(layout, depth)
   proved require is_exit(layout, exit) and exit.is_open()
   claim memory.is_for(layout) and match result {
     :finished(order) => finishes(layout, order)

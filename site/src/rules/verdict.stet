@@ -106,7 +106,7 @@ fn judge(layout: Layout, hop: Hop, edit memory: Memory) -> Verdict {
   claim is_right_verdict(layout, hop, result)
 
   if layout.blocker(hop) is some(occupant) { return :occupied(occupant) }
-  if look_ahead_with(layout, hop, edit memory).order is some(order) {
+  if look_ahead_with(layout, hop, edit memory, keeps_steps: false).order is some(order) {
     :allowed(order)
   } else {
     :refused
