@@ -192,16 +192,18 @@ Each is followed by where its claims are, in site/src.
 
 The search is never cut short, and the page doesn't respond while it plans. In Chromium, most tools
 with a full lot open in under a second, though some made of banks of identical chambers take two or
-three. **The slowest known takes 9 to 10 seconds,** and there may be slower ones. Saving, reloading,
-moving by hand and restoring the plan each take about as long as opening, and a trial takes less. Now
-and then, reloading a slow tool has taken three times as long.
+three. **The slowest known has taken from 3.5 to 7.5 seconds** on one machine, and longer when that
+was busy. There may be slower tools. Saving, reloading, moving by hand and restoring the plan each
+take about as long as opening, and a trial takes less. Now and then, reloading a slow tool has taken
+three times as long.
 
 ## The code
 
     stet prove
-    stet test --scripts     # needs Chromium, and Python for the scripts in test/
-    slow/slowest_tool.sh    # times the slowest tool, as it's committed
-    stet release            # writes the site to site/dist
+    stet test --scripts              # needs Chromium, and Python for the scripts in test/
+    slow/slowest_tool.sh             # checks and times the slowest tool, as it's committed
+    slow/compare_speed.py OLD NEW    # fails if the commit NEW makes a large tool slower to use
+    stet release                     # writes the site to site/dist
 
 | In site/src | What it has |
 |-|-|
